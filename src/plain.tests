@@ -19,3 +19,16 @@ pub fn read_id(pattern: Str, line: [u8]) -> List<u8>? {
   if at != line.size { return none }
   List.filled_by(16, i => u8(digits[2 * i] * 16 + digits[2 * i + 1]))
 }
+
+// Does what an arrangement's name says, such as "reverse 1-4 7-8", where bytes count from 1.
+pub fn rearrange(name: Str, id: [u8]) -> List<u8> {
+  var moved = copy id
+  for word in name.words() {
+    (first, some(last)) = word.cut('-') else continue
+    from = first.to_int() else panic("a range starts with a number")
+    to = last.to_int() else panic("a range ends with a number")
+    for byte in from..=to { moved[byte - 1] = id[from + to - byte - 1] }
+  }
+
+  moved
+}
