@@ -1,0 +1,77 @@
+// A hash set of identifiers, which numbers them in the order that they were added. Unlike a Set, it
+// can prefetch, which matters since nearly every lookup in a large export misses the cache.
+import splitmix
+import ./id { Id }
+
+// A loop should prefetch this many identifiers ahead of the one that it looks up.
+pub const lookahead = 16
+
+const empty_slot: u64 = 0
+
+pub type IdSet {
+  pub readonly ids: List<Id>,
+
+  // These are probed linearly, and their count is a power of two. The low bits of a slot hold a
+  // position in `ids` plus one. The rest are from that identifier's hash, so that a probe seldom
+  // has to read an identifier that differs.
+  slots: List<u64>,
+}
+
+// Where a search ended: at the identifier, or at the slot where it belongs.
+type Probe = found(position: Size) | vacant(slot: Size)
+
+pub fn IdSet.with_room(count: Size) -> IdSet {
+  var ids = List<Id>()
+  ids.reserve(count)
+  IdSet { ids, slots: List.filled(1 << (2 * count).bit_width(), empty_slot) }
+}
+
+// Returns the position of `id` in `ids`.
+pub inline fn IdSet.find(self, id: Id) -> Size? {
+  claim if result is some(position) { position < @ids.size and @ids[position] == id }
+
+  if @probe(id) is :found(position) { position } else { none }
+}
+
+// Adds `id` and returns none, unless it's already there. Then it returns its position.
+pub inline fn IdSet.add(edit self, id: Id) -> Size? {
+  require 2 * @ids.size < @slots.size
+  claim if result is some(position) { @ids == old @ids and @ids[position] == id }
+  claim if result is none { @ids == old @ids + [id] }
+
+  match @probe(id) {
+    :found(position) => position
+    :vacant(slot) => {
+      @ids.push(id)
+      @slots[slot] = (hash(id) & ~@low_bits()) | u64(@ids.size)
+      none
+    }
+  }
+}
+
+pub inline fn IdSet.prefetch(self, id: Id) { @slots.prefetch(Int(hash(id) & @low_bits())) }
+
+inline fn IdSet.probe(self, id: Id) -> Probe {
+  claim if result is :found(position) { position < @ids.size and @ids[position] == id }
+
+  hashed = hash(id)
+  low_bits = @low_bits()
+  var slot = hashed & low_bits
+  loop {
+    held = @slots[Int(slot)]
+    if held == empty_slot { return :vacant(Int(slot)) }
+    if (held & ~low_bits) == (hashed & ~low_bits) {
+      position = Int(held & low_bits) - 1
+      if @ids[position] == id { return :found(position) }
+    }
+
+    slot = (slot + 1) & low_bits
+  }
+}
+
+inline fn IdSet.low_bits(self) -> u64 { u64(@slots.size - 1) }
+
+// Identifiers often count upward, in any of their bytes, so both halves are mixed in full.
+inline fn hash(id: Id) -> u64 {
+  splitmix.mix(id.load_le64(0) ^ splitmix.mix(id.load_le64(8)))
+}

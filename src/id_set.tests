@@ -1,0 +1,41 @@
+fn id_of(low: u64, high: u64) -> Id {
+  var id = [u8(0); 16]
+  id.store_le64(0, low)
+  id.store_le64(8, high)
+  id
+}
+
+type Few = u8 where it < 6
+
+test "agrees with a plain list" (halves: List<(Few, Few)>) {
+  var set = IdSet.with_room(halves.size), model = List<Id>()
+  for (low, high) in halves {
+    id = id_of(low, high)
+    expect set.find(id) == model.find(id)
+    expect set.add(id) == model.find(id)
+    model.push_unique(id)
+  }
+
+  expect set.ids == model
+  for position, id in model { expect set.find(id) == position }
+}
+
+test "a set with no room finds nothing" { expect IdSet.with_room(0).find(id_of(0, 0)) is none }
+
+test "identifiers with the same hash are told apart" {
+  colliding = List.filled_by(31, i => id_of(splitmix.mix(u64(i)) ^ 7, u64(i)))
+  expect colliding.all(id => hash(id) == hash(colliding[0]))
+
+  var set = IdSet.with_room(colliding.size)
+  for id in colliding { expect set.add(id) is none }
+  for position, id in colliding { expect set.find(id) == position }
+}
+
+test "a probe goes on from the last slot to the first" {
+  var set = IdSet.with_room(3)
+  last = set.low_bits()
+  ids = List.filled_by(200, i => id_of(u64(i), 0)).filter(id => (hash(id) & last) == last)
+  for id in ids[..3] { expect set.add(id) is none }
+  for position, id in ids[..3] { expect set.find(id) == position }
+  expect set.find(ids[3]) is none
+}
