@@ -1,0 +1,67 @@
+import csv
+import ./pattern { Pattern }
+
+const bare = "xxxxxxxxxxxxxxxxxxxxxxxxxxxxxxxx"
+const a = "000102030405060708090a0b0c0d0e0f"
+const a_backward = "0F0E0D0C0B0A09080706050403020100"
+const b = "101112131415161718191a1b1c1d1e1f"
+const c = "202122232425262728292a2b2c2d2e2f"
+
+fn reconcile(claims: [u8], payments: [u8], pattern: Str = bare) -> Reconciliation {
+  Reconciliation(Export(copy claims, Pattern(pattern)), Export(copy payments, Pattern(pattern)))
+}
+
+fn Reconciliation.sheet(self, sheet: Sheet) -> Text {
+  var out = List<u8>()
+  write(sheet, self, piece => out.extend(piece))
+  out.into_text() else panic("a sheet is UTF-8")
+}
+
+test "each sheet lists its lines by number, as they were printed" {
+  outcome = reconcile("{b}\noops\n{a}\n{b}\n", "{a_backward}\n{c}\n\n{a_backward.lower_ascii()}\n")
+  expect sheets_of(outcome) == Sheet.all.list()
+  expect outcome.sheet(:matches)
+    == "claim_line,claim_id,payment_line,payment_id\n3,{a},1,{a_backward}\n"
+  expect outcome.sheet(:unmatched_claims) == "line,id\n1,{b}\n"
+  expect outcome.sheet(:unmatched_payments) == "line,id\n2,{c}\n"
+  expect outcome.sheet(:malformed) == "export,line,text\nclaims,2,oops\npayments,3,\n"
+  expect outcome.sheet(:duplicates)
+    == "export,line,id,first_line\nclaims,4,{b},1\npayments,4,{a_backward.lower_ascii()},1\n"
+
+  scores = outcome.sheet(:arrangements)
+  expect scores.starts_with("arrangement,matches\nreverse 1-16,1\nunchanged,0\nreverse 1-4,0\n")
+  expect scores.lines().size == 59
+}
+
+test "a tie has no cross-reference and no leftovers" {
+  outcome = reconcile("{a}\n{b}\n", "{a_backward}\n{b}\n")
+  expect sheets_of(outcome) == [:arrangements, :malformed, :duplicates]
+}
+
+test "an identifier whose punctuation has commas or quotes stays one cell" {
+  outcome = reconcile("\"{a}\",", "", pattern: "\"{bare}\",")
+  expect csv.rows(outcome.sheet(:unmatched_claims), ',') == [["line", "id"], ["1", "\"{a}\","]]
+}
+
+test "a malformed line can't act on a terminal or a spreadsheet" {
+  expect reconcile("=1+1\n\u{1b}[2J\r\t\né\\\na,\"b\"\n", "").sheet(:malformed).lines()[1..] == [
+    `claims,1,\x3d1+1`,
+    `claims,2,\x1b[2J\x0d\x09`,
+    `claims,3,\xc3\xa9\x5c`,
+    `claims,4,"a,""b"""`,
+  ]
+}
+
+test "any bytes at all give one row of three cells for each malformed line" (bytes: List<u8>) {
+  outcome = reconcile(bytes, "")
+  rows = csv.rows(outcome.sheet(:malformed), ',')
+  expect rows.size == 1 + outcome.claims.malformed.size
+  expect rows.all(row => row.size == 3)
+}
+
+test "no row is lost where one piece ends and the next begins" {
+  numbers = List.filled_by(2 * rows_per_piece + each(-1, 0, 1), i => i)
+  var out = List<u8>()
+  write_rows(numbers, piece => out.extend(piece), (edit row, n) => row.extend_number(n, 10))
+  expect out == numbers.map(n => "{n}\n").join("").into_bytes()
+}
