@@ -1,13 +1,39 @@
 // Tries the whole catalog on every claim.
 import ./arrangement { catalog }
+import ./filter { Filter }
+import ./id { Id }
 import ./id_set { IdSet }
 
+// Each stage runs over a whole batch, so that the memory it prefetches arrives before the next.
+const batch_size = 64
+
+// A rearranged claim that the filter couldn't rule out.
+type Candidate { id: Id, arrangement_at: Size }
+
 // Returns how many claims each arrangement matches, in the catalog's order.
-pub simd fn count_matches(claims: IdSet, payments: IdSet) -> List<Size> {
-  var scores = List.filled(catalog.size, Size(0))
-  for id in claims.ids {
-    for position, arrangement in catalog {
-      if payments.find(arrangement.apply(id)) is not none { scores[position] += 1 }
+pub fn count_matches(claims: IdSet, payments: IdSet) -> List<Size> {
+  score_part(claims.ids, payments, Filter(payments.ids))
+}
+
+simd fn score_part(claims: [Id], payments: IdSet, filter: Filter) -> List<Size> {
+  var scores = List.filled(catalog.size, Size(0)), candidates = List<Candidate>()
+  for batch in claims.chunks(batch_size) {
+    for id in batch { filter.prefetch(id) }
+
+    candidates.clear()
+    for id in batch {
+      block = filter.block_of(id)
+      for arrangement_at, arrangement in catalog {
+        moved = arrangement.apply(id)
+        if block.may_have(moved) {
+          payments.prefetch(moved)
+          candidates.push(Candidate { id: moved, arrangement_at })
+        }
+      }
+    }
+
+    for candidate in candidates {
+      if payments.find(candidate.id) is not none { scores[candidate.arrangement_at] += 1 }
     }
   }
 
