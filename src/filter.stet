@@ -38,7 +38,10 @@ pub inline fn Filter.prefetch(self, id: Id) { @blocks.prefetch(@position_of(id))
 pub inline fn Block.may_have(self, id: Id) -> Bool {
   bits = bits_of(id)
   var missing: u32 = 0
-  for k in 0..words { missing |= bits[k] & ~@bits[k] }
+  for k in 0..words {
+    missing |= if (bits[k] & @bits[k]) == 0 { u32(1) << k } else { 0 }
+  }
+
   missing == 0
 }
 
