@@ -2,6 +2,7 @@
 import cli
 import file_trees
 import io
+import parallel
 import system
 import ./export { Export }
 import ./pattern { Pattern }
@@ -65,8 +66,12 @@ fn save_report(folder: Path, outcome: Reconciliation) {
 fn run(options: Options) -> u8 {
   claims_pattern = compile("--claims-pattern", options.claims_pattern)
   payments_pattern = compile("--payments-pattern", options.payments_pattern)
-  claims = Export(read_input(options.claims.path()), claims_pattern)
-  payments = Export(read_input(options.payments.path()), payments_pattern)
+  var claims_bytes = read_input(options.claims.path())
+  var payments_bytes = read_input(options.payments.path())
+  (claims, payments) = parallel.both_complete(
+    () => Export(replace(edit claims_bytes, []), claims_pattern),
+    () => Export(replace(edit payments_bytes, []), payments_pattern),
+  )
 
   outcome = Reconciliation(claims, payments)
   save_report(options.out.path(), outcome)

@@ -1,4 +1,5 @@
 // The report's CSV files.
+import parallel
 import ./arrangement { catalog }
 import ./export { Export, Line }
 import ./pairing { Pairing }
@@ -13,7 +14,9 @@ pub table Sheet      | file_name: Str           | header: Str {
   duplicates         | "duplicates.csv"         | "export,line,id,first_line"
 }
 
-const rows_per_piece = 4096
+// Cores format a round of pieces side by side, and then those are written in order.
+const rows_per_piece = 512
+const rows_per_round = 32 * rows_per_piece
 
 // After a tie, the sheets that depend on an arrangement are left out.
 pub fn sheets_of(outcome: Reconciliation) -> List<Sheet> {
@@ -81,15 +84,18 @@ fn write_duplicates<E>(name: Str, export: Export, add: fn([u8]) fails E) {
 }
 
 fn write_rows<T: Plain, E>(rows: [T], add: fn([u8]) fails E, put_row: pure fn(edit List<u8>, T)) {
-  var out = List<u8>()
-  for piece in rows.chunks(rows_per_piece) {
-    out.clear()
-    for row in piece {
-      put_row(edit out, row)
-      out.push('\n')
-    }
+  for round in rows.chunks(rows_per_round) {
+    pieces = parallel.map(round.chunks(rows_per_piece).list(), piece => {
+      var out = List<u8>()
+      for row in piece {
+        put_row(edit out, row)
+        out.push('\n')
+      }
 
-    add(out)
+      out
+    })
+
+    for piece in pieces { add(piece) }
   }
 }
 

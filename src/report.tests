@@ -59,8 +59,8 @@ test "any bytes at all give one row of three cells for each malformed line" (byt
   expect rows.all(row => row.size == 3)
 }
 
-test "no row is lost where one piece ends and the next begins" {
-  numbers = List.filled_by(2 * rows_per_piece + each(-1, 0, 1), i => i)
+test "no row is lost where a piece or a round ends" {
+  numbers = List.filled_by(each(rows_per_piece, rows_per_round) + each(-1, 0, 1), i => i)
   var out = List<u8>()
   write_rows(numbers, piece => out.extend(piece), (edit row, n) => row.extend_number(n, 10))
   expect out == numbers.map(n => "{n}\n").join("").into_bytes()

@@ -1,4 +1,5 @@
 // Tries the whole catalog on every claim.
+import parallel
 import ./arrangement { catalog }
 import ./filter { Filter }
 import ./id { Id }
@@ -7,12 +8,18 @@ import ./id_set { IdSet }
 // Each stage runs over a whole batch, so that the memory it prefetches arrives before the next.
 const batch_size = 64
 
+// A core takes this many claims at a time.
+const part_size = 4096
+
 // A rearranged claim that the filter couldn't rule out.
 type Candidate { id: Id, arrangement_at: Size }
 
 // Returns how many claims each arrangement matches, in the catalog's order.
 pub fn count_matches(claims: IdSet, payments: IdSet) -> List<Size> {
-  score_part(claims.ids, payments, Filter(payments.ids))
+  filter = Filter(payments.ids)
+  parts =
+    parallel.map(claims.ids.chunks(part_size).list(), ids => score_part(ids, payments, filter))
+  List.filled_by(catalog.size, arrangement_at => parts.sum(scores => scores[arrangement_at]))
 }
 
 simd fn score_part(claims: [Id], payments: IdSet, filter: Filter) -> List<Size> {
