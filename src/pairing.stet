@@ -34,7 +34,7 @@ pub simd fn pair_up(claims: IdSet, payments: IdSet, arrangement: Arrangement) ->
 }
 
 // All sixteen bytes agree after rearranging.
-spec fn agrees(pair: Pair, claims: IdSet, payments: IdSet, arrangement: Arrangement) -> Bool {
+pub spec fn agrees(pair: Pair, claims: IdSet, payments: IdSet, arrangement: Arrangement) -> Bool {
   pair.claim_at < claims.ids.size and pair.payment_at < payments.ids.size and every k in 0..16 {
     payments.ids[pair.payment_at][k] == claims.ids[pair.claim_at][Int(arrangement.sources[k])]
   }

@@ -1,7 +1,7 @@
 // The whole job, from two exports to the pairs and the leftovers.
 import ./arrangement { catalog }
 import ./export { Export }
-import ./pairing { Pairing, pair_up }
+import ./pairing { Pairing, agrees, pair_up }
 import ./scoring
 import ./verdict { Verdict, decide }
 
@@ -15,7 +15,18 @@ pub type Reconciliation {
   // Nothing is paired after a tie.
   claim (@pairing is none) == (@verdict is :tie(_))
 
+  // Every pair agrees under one arrangement, which is the chosen one.
+  claim if @pairing is some(pairing) {
+    every pair in pairing.pairs {
+      @verdict is :chosen(winner)
+        and winner < catalog.size
+        and agrees(pair, @claims.distinct, @payments.distinct, catalog[winner])
+    }
+  }
+
 pub fn Reconciliation.new(take claims: Export, take payments: Export) -> Reconciliation {
+  claim result.verdict == decide(result.scores)
+
   scores = scoring.count_matches(claims.distinct, payments.distinct)
   verdict = decide(scores)
   pairing: Pairing? = match verdict {
