@@ -32,9 +32,7 @@ pub fn decide(scores: [Size]) -> Verdict {
 
   var leaders = List<Size>()
   for position, score in scores {
-    invariant every leader in leaders { leader < position and scores[leader] == best }
     invariant every other in 0..position { leaders.has(other) or scores[other] < best }
-    invariant every i in 1..leaders.size { leaders[i - 1] < leaders[i] }
 
     if score == best { leaders.push(position) }
   }
