@@ -1,5 +1,7 @@
+import codec
 import csv
 import ./pattern { Pattern }
+import ./samples { Sample }
 
 const bare = "xxxxxxxxxxxxxxxxxxxxxxxxxxxxxxxx"
 const a = "000102030405060708090a0b0c0d0e0f"
@@ -64,4 +66,38 @@ test "no row is lost where a piece or a round ends" {
   var out = List<u8>()
   write_rows(numbers, piece => out.extend(piece), (edit row, n) => row.extend_number(n, 10))
   expect out == numbers.map(n => "{n}\n").join("").into_bytes()
+}
+
+// A missing sample is a malformed line.
+fn export_text(lines: [Sample?]) -> Text {
+  lines.map(line => (line.map(sample => codec.hex(sample.id())) else "?") + "\n").join("")
+}
+
+// Returns the export and the line number of each line that a row lists.
+fn lines_listed(sheet: Sheet, row: [Text]) -> List<Text> {
+  match sheet {
+    :arrangements => []
+    :matches => ["claims {row[0]}", "payments {row[2]}"]
+    :unmatched_claims => ["claims {row[0]}"]
+    :unmatched_payments => ["payments {row[0]}"]
+    :malformed | :duplicates => ["{row[0]} {row[1]}"]
+  }
+}
+
+test "unless there's a tie, every line is listed exactly once" (
+  claims: List<Sample?>,
+  payments: List<Sample?>,
+) {
+  outcome = reconcile(export_text(claims), export_text(payments))
+  if outcome.verdict is :tie(_) { return }
+
+  var listed = List<Text>()
+  for sheet in sheets_of(outcome) {
+    rows = csv.rows(outcome.sheet(sheet), ',')
+    for row in rows[1..] { listed.append(lines_listed(sheet, row)) }
+  }
+
+  expected = List.filled_by(claims.size, i => "claims {i + 1}")
+    + List.filled_by(payments.size, i => "payments {i + 1}")
+  expect listed.sorted() == expected.sorted()
 }
