@@ -19,3 +19,15 @@
    or a duplicate, and is listed once, with its line number.
 5. A line is an identifier only if it fits its pattern exactly. Nothing is guessed or repaired.
 6. A report is whole or absent, and never replaces a file or mixes with an earlier report.
+
+## Other rules
+- Lines count from 1, and end in LF or CR LF. A UTF-8 byte-order mark at the start is ignored.
+- A blank line, a header, and a line with spaces that its pattern lacks are all malformed.
+- Duplicates are found by their bytes, so the case of their digits doesn't matter. They add nothing
+  to an arrangement's count. A malformed line is never a duplicate.
+- If no arrangement matches any claim, that isn't called a tie. None is chosen, matches.csv has only
+  its header, and every distinct identifier is left over.
+- Malformed lines, duplicates and leftovers don't change the exit code.
+- Rows are in their export's order, and matches.csv is in the claims' order.
+- In malformed.csv, a byte is written as `\xNN` if it isn't printable ASCII, if it's a backslash, or
+  if it's a leading `=`, `+`, `-` or `@`, which a spreadsheet would take for a formula.
