@@ -32,3 +32,111 @@ pub fn rearrange(name: Str, id: [u8]) -> List<u8> {
 
   moved
 }
+
+// An export's rows. `cells` has the line number and the text of each distinct identifier.
+type Export {
+  cells: Map<List<u8>, Text> = Map(),
+  first_numbers: Map<List<u8>, Int> = Map(),
+  malformed: List<Text> = [],
+  duplicates: List<Text> = [],
+}
+
+fn read_export(name: Str, pattern: Str, bytes: [u8]) -> Export {
+  var lines = (bytes.strip_prefix("\u{feff}") else bytes).split('\n').list()
+  if lines.last() is some([]) { lines.pop() }
+
+  var export = Export {}
+  for i, whole_line in lines {
+    line = whole_line.strip_suffix("\r") else whole_line
+    id = read_id(pattern, line) else {
+      export.malformed.push("{name},{i + 1},{quoted(escaped(line))}")
+      continue
+    }
+
+    cells = "{i + 1},{quoted(line.utf8_lossy())}"
+    if export.first_numbers.get(id) is some(first) {
+      export.duplicates.push("{name},{cells},{first}")
+    } else {
+      export.first_numbers[id] = i + 1
+      export.cells[id] = cells
+    }
+  }
+
+  export
+}
+
+fn escaped(line: [u8]) -> Text {
+  var text = ""
+  for at, byte in line {
+    is_unsafe = byte < ' ' or byte > '~' or byte == '\\' or (at == 0 and "=+-@".bytes.has(byte))
+    text.add(if is_unsafe { "\\x{byte.hex(2)}" } else { "{Char(byte)}" })
+  }
+
+  text
+}
+
+fn quoted(cell: Str) -> Text {
+  if cell.has(',') or cell.has('"') { "\"" + cell.replace("\"", "\"\"") + "\"" } else { cell }
+}
+
+fn Export.describe(self) -> Text {
+  lines = (@cells.size + @malformed.size + @duplicates.size).with_noun("line")
+  "{lines}, {@malformed.size.with_commas()} malformed, {@duplicates.size.with_noun("duplicate")}"
+}
+
+// Returns the text of each file of the report, by its name. `catalog` has the arrangements' names.
+pub fn report(
+  catalog: [Text],
+  claims_pattern: Str,
+  claims_bytes: [u8],
+  payments_pattern: Str,
+  payments_bytes: [u8],
+) -> Map<Text, Text> {
+  claims = read_export("claims", claims_pattern, claims_bytes)
+  payments = read_export("payments", payments_pattern, payments_bytes)
+  scores = catalog
+    .map(name => (name, claims.cells.count((id, _) => payments.cells.has(rearrange(name, id)))))
+    .sorted_by(((_, score)) => -score)
+  (best_name, best) = scores[0]
+  leaders = scores.filter(((_, score)) => score == best)
+
+  var files = Map<Text, List<Text>>()
+  files["arrangements.csv"] = ["arrangement,matches"] + scores.map(((name, n)) => "{name},{n}")
+  files["malformed.csv"] = ["export,line,text"] + claims.malformed + payments.malformed
+  files["duplicates.csv"] = ["export,line,id,first_line"] + claims.duplicates + payments.duplicates
+
+  var summary: List<Text> = ["claims: {claims.describe()}", "payments: {payments.describe()}"]
+  matched = best.with_noun("claim")
+  if best > 0 and leaders.size > 1 {
+    summary.push("arrangement: none, because these {leaders.size} tie with {matched} each")
+    for (name, _) in leaders { summary.push("  {name}") }
+  } else {
+    var matches = List<Text>(), unpaid = List<Text>(), paid = Set<Text>()
+    for id, claim_cells in claims.cells {
+      if payments.cells.get(rearrange(best_name, id)) is some(payment_cells) {
+        matches.push("{claim_cells},{payment_cells}")
+        paid.add(payment_cells)
+      } else {
+        unpaid.push(claim_cells)
+      }
+    }
+
+    spare = payments.cells.values().filter(cells => not paid.has(cells))
+    files["matches.csv"] = ["claim_line,claim_id,payment_line,payment_id"] + matches
+    files["unmatched-claims.csv"] = ["line,id"] + unpaid
+    files["unmatched-payments.csv"] = ["line,id"] + spare
+    if best == 0 {
+      summary.push("arrangement: none, because none matches any claim")
+    } else {
+      summary.push("arrangement: {best_name}\nmatched: {matched}")
+      summary.push("next best arrangement: {scores[1].1.with_noun("claim")}")
+    }
+
+    summary.push(
+      "left over: {unpaid.size.with_noun("claim")} and {spare.size.with_noun("payment")}"
+    )
+  }
+
+  files["summary.txt"] = summary
+  Map.of_pairs(files.map((name, lines) => (name, lines.join("\n") + "\n")))
+}

@@ -1,7 +1,7 @@
 import codec
 import csv
 import ./pattern { Pattern }
-import ./samples { Sample }
+import ./samples { Printed, Sample }
 
 const bare = "xxxxxxxxxxxxxxxxxxxxxxxxxxxxxxxx"
 const a = "000102030405060708090a0b0c0d0e0f"
@@ -100,4 +100,35 @@ test "unless there's a tie, every line is listed exactly once" (
   expected = List.filled_by(claims.size, i => "claims {i + 1}")
     + List.filled_by(payments.size, i => "payments {i + 1}")
   expect listed.sorted() == expected.sorted()
+}
+
+fn report_of(claims: Printed, payments: Printed) -> Map<Text, Text> {
+  outcome = Reconciliation(
+    Export(claims.bytes, Pattern(claims.pattern)),
+    Export(payments.bytes, Pattern(payments.pattern)),
+  )
+
+  var files = Map<Text, Text>()
+  files["summary.txt"] = outcome.summary()
+  for sheet in sheets_of(outcome) { files[sheet.file_name] = outcome.sheet(sheet) }
+  files
+}
+
+test "the whole report is the plain version's" (
+  claimed: List<Sample>,
+  paid: List<Sample>,
+  seed: u32,
+) {
+  claims = samples.print(claimed.map(sample => sample.id()), seed)
+  payments = samples.print(paid.map(sample => sample.id()), u64(seed) + 1)
+  expect report_of(claims, payments) == samples.plain_report(claims, payments)
+}
+
+const example_claims: [u8] = embed "../example/claims.txt"
+const example_payments: [u8] = embed "../example/payments.txt"
+
+test "the example's report is the plain version's" {
+  claims = Printed { pattern: "xxxxxxxx-xxxx-xxxx-xxxx-xxxxxxxxxxxx", bytes: example_claims }
+  payments = Printed { pattern: bare, bytes: example_payments }
+  expect report_of(claims, payments) == samples.plain_report(claims, payments)
 }

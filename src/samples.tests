@@ -1,5 +1,7 @@
 // Identifiers for generated tests. Random ones would never match, so these come from a few families
 // whose members are rearrangements of one another.
+import codec
+import random
 import ./arrangement { catalog }
 import ./id { Id }
 import ./id_set { IdSet }
@@ -27,4 +29,51 @@ pub fn set_of(ids: [Id]) -> IdSet {
   var set = IdSet.with_room(ids.size)
   for id in ids { _ = set.add(id) }
   set
+}
+
+const patterns: List<Text> = [
+  "x".repeat(32),
+  "xxxxxxxx-xxxx-xxxx-xxxx-xxxxxxxxxxxx",
+  "\"{"x".repeat(31)}\",x",
+  "Ab·" + "xx:".repeat(16),
+]
+
+pub data Printed { pattern: Text, bytes: List<u8> }
+
+// Prints an export in a style that `seed` chooses, with some lines repeated and some damaged.
+pub fn print(ids: [Id], seed: u64) -> Printed {
+  var rng = random.new(seed)
+  pattern = patterns[rng.below(patterns.size)]
+  capitals = rng.below(3)
+  returns = rng.below(3)
+
+  var bytes = List<u8>()
+  if rng.below(4) == 0 { bytes.extend("\u{feff}") }
+  for i, id in ids {
+    digits = codec.hex(if rng.below(8) == 0 { ids[rng.below(i + 1)] } else { id })
+    var line = copy pattern.bytes, used = 0
+    for edit character in line {
+      if character != 'x' { continue }
+      character = if rng.below(2) < capitals { digits[used].upper_ascii() } else { digits[used] }
+      used += 1
+    }
+
+    match rng.below(24) {
+      0 => line.truncate(rng.below(line.size))
+      1 => line[rng.below(line.size)] = u8(rng.below(256))
+      2 => line.insert(rng.below(line.size + 1), "\r\n0"[rng.below(3)])
+      else => {}
+    }
+
+    bytes.extend(line)
+    bytes.extend(if rng.below(2) < returns { "\r\n" } else { "\n" })
+  }
+
+  if rng.below(2) == 0 { bytes.pop() }
+  Printed { pattern, bytes }
+}
+
+pub fn plain_report(claims: Printed, payments: Printed) -> Map<Text, Text> {
+  names = catalog.map(arrangement => arrangement.name)
+  plain.report(names, claims.pattern, claims.bytes, payments.pattern, payments.bytes)
 }
