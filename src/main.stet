@@ -1,13 +1,12 @@
 // reconcile CLAIMS PAYMENTS --claims-pattern PATTERN --payments-pattern PATTERN --out FOLDER
 import cli
-import file_trees
 import io
 import parallel
-import system
 import ./export { Export }
 import ./pattern { Pattern }
 import ./reconciliation { Reconciliation }
 import ./report
+import ./saving
 
 // Matches two lists of 16-byte identifiers, and finds which groups of bytes one has reversed.
 // In a pattern, each x is a hexadecimal digit, and \x is the letter itself.
@@ -44,19 +43,11 @@ fn read_input(path: Path) -> List<u8> {
   io.reader(path).read_all() catch e { fail Failure { exit_code: exit_bad_input, message: "{e}" } }
 }
 
-// The folder appears all at once, and only where there's nothing to overwrite. So a cross-reference
-// from an earlier run can't be left beside the report of a tie.
 fn save_report(folder: Path, outcome: Reconciliation) {
-  options = system.TreeOptions {
-    max_total_bytes: Size.largest(),
-    mode: 0o666,
-    allow_empty_target: true,
-  }
-
-  file_trees.save_tree_with(folder, options, (edit tree) => {
-    tree.add_file("summary.txt", fill: add => add(outcome.summary()))
+  saving.save_folder(folder, () => {
+    saving.add_file("summary.txt", send => report.write_text(outcome.summary(), send))
     for sheet in report.sheets_of(outcome) {
-      tree.add_file(sheet.file_name, fill: add => report.write(sheet, outcome, add))
+      saving.add_file(sheet.file_name, send => report.write(sheet, outcome, send))
     }
   }) catch e {
     fail Failure { exit_code: exit_not_written, message: "can't write the report: {e}" }
@@ -74,7 +65,7 @@ fn run(options: Options) -> u8 {
   )
 
   outcome = Reconciliation(claims, payments)
-  save_report(options.out.path(), outcome)
+  with saving.Mail = saving.Mailboxes() { save_report(options.out.path(), outcome) }
   io.with_stdout(add => add(outcome.summary())) catch e {
     fail Failure { exit_code: exit_not_written, message: "can't print the summary: {e}" }
   }

@@ -4,6 +4,7 @@ import ./arrangement { catalog }
 import ./export { Export, Line }
 import ./pairing { Pairing }
 import ./reconciliation { Reconciliation }
+import ./saving { Pieces }
 
 pub table Sheet      | file_name: Str           | header: Str {
   arrangements       | "arrangements.csv"       | "arrangement,matches"
@@ -23,58 +24,67 @@ pub fn sheets_of(outcome: Reconciliation) -> List<Sheet> {
   if outcome.pairing is none { [:arrangements, :malformed, :duplicates] } else { Sheet.all.list() }
 }
 
-// Passes one of `sheets_of(outcome)` to `add`, a piece at a time.
-pub fn write<E>(sheet: Sheet, outcome: Reconciliation, add: fn([u8]) fails E) {
-  add("{sheet.header}\n")
+// Passes one of `sheets_of(outcome)` to `send`, a batch at a time.
+pub fn write<E>(sheet: Sheet, outcome: Reconciliation, send: fn(edit Pieces) fails E) {
+  write_text("{sheet.header}\n", send)
   match sheet {
-    :arrangements => write_scores(outcome.scores, add)
-    :matches => write_matches(outcome.claims, outcome.payments, pairing_of(outcome), add)
-    :unmatched_claims => write_unmatched(outcome.claims, pairing_of(outcome).unmatched_claims, add)
+    :arrangements => write_scores(outcome.scores, send)
+    :matches => write_matches(outcome.claims, outcome.payments, pairing_of(outcome), send)
+    :unmatched_claims => write_unmatched(outcome.claims, pairing_of(outcome).unmatched_claims, send)
     :unmatched_payments => {
-      write_unmatched(outcome.payments, pairing_of(outcome).unmatched_payments, add)
+      write_unmatched(outcome.payments, pairing_of(outcome).unmatched_payments, send)
     }
     :malformed => {
-      write_malformed("claims", outcome.claims, add)
-      write_malformed("payments", outcome.payments, add)
+      write_malformed("claims", outcome.claims, send)
+      write_malformed("payments", outcome.payments, send)
     }
     :duplicates => {
-      write_duplicates("claims", outcome.claims, add)
-      write_duplicates("payments", outcome.payments, add)
+      write_duplicates("claims", outcome.claims, send)
+      write_duplicates("payments", outcome.payments, send)
     }
   }
+}
+
+pub fn write_text<E>(take text: Text, send: fn(edit Pieces) fails E) {
+  var pieces: Pieces = [text.into_bytes()]
+  send(edit pieces)
 }
 
 fn pairing_of(outcome: Reconciliation) -> read Pairing {
   outcome.pairing else panic("this sheet isn't written after a tie")
 }
 
-fn write_scores<E>(scores: [Size], add: fn([u8]) fails E) {
-  for position in scores.sorted_indexes((a, b) => a > b) {
-    add("{catalog[position].name},{scores[position]}\n")
-  }
+fn write_scores<E>(scores: [Size], send: fn(edit Pieces) fails E) {
+  best_first = scores.sorted_indexes((a, b) => a > b)
+  write_text(best_first.map(at => "{catalog[at].name},{scores[at]}\n").join(""), send)
 }
 
-fn write_matches<E>(claims: Export, payments: Export, pairing: Pairing, add: fn([u8]) fails E) {
-  write_rows(pairing.pairs, add, (edit out, pair) => {
+fn write_matches<E>(
+  claims: Export,
+  payments: Export,
+  pairing: Pairing,
+  send: fn(edit Pieces) fails E,
+) {
+  write_rows(pairing.pairs, send, (edit out, pair) => {
     put_id(edit out, claims, claims.first_lines[pair.claim_at])
     out.push(',')
     put_id(edit out, payments, payments.first_lines[pair.payment_at])
   })
 }
 
-fn write_unmatched<E>(export: Export, positions: [Size], add: fn([u8]) fails E) {
-  write_rows(positions, add, (edit out, at) => put_id(edit out, export, export.first_lines[at]))
+fn write_unmatched<E>(export: Export, positions: [Size], send: fn(edit Pieces) fails E) {
+  write_rows(positions, send, (edit out, at) => put_id(edit out, export, export.first_lines[at]))
 }
 
-fn write_malformed<E>(name: Str, export: Export, add: fn([u8]) fails E) {
-  write_rows(export.malformed, add, (edit out, line) => {
+fn write_malformed<E>(name: Str, export: Export, send: fn(edit Pieces) fails E) {
+  write_rows(export.malformed, send, (edit out, line) => {
     out.extend("{name},{line.number},")
     put_cell(edit out, defused(export.text_of(line)))
   })
 }
 
-fn write_duplicates<E>(name: Str, export: Export, add: fn([u8]) fails E) {
-  write_rows(export.duplicates, add, (edit out, duplicate) => {
+fn write_duplicates<E>(name: Str, export: Export, send: fn(edit Pieces) fails E) {
+  write_rows(export.duplicates, send, (edit out, duplicate) => {
     out.extend(name)
     out.push(',')
     put_id(edit out, export, duplicate.line)
@@ -83,9 +93,13 @@ fn write_duplicates<E>(name: Str, export: Export, add: fn([u8]) fails E) {
   })
 }
 
-fn write_rows<T: Plain, E>(rows: [T], add: fn([u8]) fails E, put_row: pure fn(edit List<u8>, T)) {
+fn write_rows<T: Plain, E>(
+  rows: [T],
+  send: fn(edit Pieces) fails E,
+  put_row: pure fn(edit List<u8>, T),
+) {
   for round in rows.chunks(rows_per_round) {
-    pieces = parallel.map(round.chunks(rows_per_piece).list(), piece => {
+    var pieces = parallel.map(round.chunks(rows_per_piece).list(), piece => {
       var out = List<u8>()
       for row in piece {
         put_row(edit out, row)
@@ -95,7 +109,7 @@ fn write_rows<T: Plain, E>(rows: [T], add: fn([u8]) fails E, put_row: pure fn(ed
       out
     })
 
-    for piece in pieces { add(piece) }
+    send(edit pieces)
   }
 }
 

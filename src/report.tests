@@ -15,7 +15,7 @@ fn reconcile(claims: [u8], payments: [u8], pattern: Str = bare) -> Reconciliatio
 
 fn Reconciliation.sheet(self, sheet: Sheet) -> Text {
   var out = List<u8>()
-  write(sheet, self, piece => out.extend(piece))
+  write(sheet, self, (edit pieces) => out.extend(pieces.flatten()))
   out.into_text() else panic("a sheet is UTF-8")
 }
 
@@ -64,7 +64,11 @@ test "any bytes at all give one row of three cells for each malformed line" (byt
 test "no row is lost where a piece or a round ends" {
   numbers = List.filled_by(each(rows_per_piece, rows_per_round) + each(-1, 0, 1), i => i)
   var out = List<u8>()
-  write_rows(numbers, piece => out.extend(piece), (edit row, n) => row.extend_number(n, 10))
+  write_rows(
+    numbers,
+    (edit pieces) => out.extend(pieces.flatten()),
+    (edit row, n) => row.extend_number(n, 10),
+  )
   expect out == numbers.map(n => "{n}\n").join("").into_bytes()
 }
 
