@@ -1,23 +1,21 @@
 // One system's list of identifiers, with every line sorted into distinct, duplicate or malformed.
-import ./id { Id }
+import ./id { Line }
 import ./id_set { IdSet, lookahead }
 import ./pattern { Pattern }
+import ./printer { Printer }
 
 const byte_order_mark = "\u{feff}"
 
-// A line's number counts from 1. Its range of the export's bytes leaves out the line break.
-pub data Line { number: Size, start: Size, end: Size }
+pub data Malformed { number: Size, text: List<u8> }
 pub data Duplicate { line: Line, first_number: Size }
 
 pub type Export {
-  bytes: List<u8>,
+  pub readonly printer: Printer,
   pub readonly distinct: IdSet,
   pub readonly first_lines: List<Line>,  // This has the line of each of the distinct identifiers.
   pub readonly duplicates: List<Duplicate>,
-  pub readonly malformed: List<Line>,
+  pub readonly malformed: List<Malformed>,
 }
-
-type Entry { id: Id, line: Line }
 
 pub fn Export.new(take bytes: List<u8>, pattern: Pattern) -> Export {
   (entries, malformed) = read_lines(bytes, pattern)
@@ -28,22 +26,20 @@ pub fn Export.new(take bytes: List<u8>, pattern: Pattern) -> Export {
   for i, entry in entries {
     if entries.get(i + lookahead) is some(later) { distinct.prefetch(later.id) }
     if distinct.add(entry.id) is some(earlier) {
-      duplicates.push(Duplicate { line: entry.line, first_number: first_lines[earlier].number })
+      duplicates.push(Duplicate { line: entry, first_number: first_lines[earlier].number })
     } else {
-      first_lines.push(entry.line)
+      first_lines.push(entry)
     }
   }
 
-  Export { bytes, distinct, first_lines, duplicates, malformed }
+  Export { printer: Printer(pattern), distinct, first_lines, duplicates, malformed }
 }
 
 pub fn Export.line_count(self) -> Int { @first_lines.size + @duplicates.size + @malformed.size }
 
-pub fn Export.text_of(self, line: Line) -> [u8] { @bytes[line.start..line.end] }
-
 // Returns the lines that fit the pattern, and those that don't.
-fn read_lines(bytes: [u8], pattern: Pattern) -> (List<Entry>, List<Line>) {
-  var entries = List<Entry>(), malformed = List<Line>()
+fn read_lines(bytes: [u8], pattern: Pattern) -> (List<Line>, List<Malformed>) {
+  var entries = List<Line>(), malformed = List<Malformed>()
   entries.reserve(bytes.size / pattern.width)
 
   var start = if bytes.starts_with(byte_order_mark) { byte_order_mark.size } else { 0 }
@@ -51,11 +47,10 @@ fn read_lines(bytes: [u8], pattern: Pattern) -> (List<Entry>, List<Line>) {
   while start < bytes.size {
     line_feed = start + bytes[start..].find_or_end('\n')
     end = if bytes[start..line_feed].ends_with("\r") { line_feed - 1 } else { line_feed }
-    line = Line { number, start, end }
-    if pattern.read(bytes[start..end]) is some(id) {
-      entries.push(Entry { id, line })
+    if pattern.read(bytes[start..end]) is some(reading) {
+      entries.push(Line { number, id: reading.id, capitals: reading.capitals })
     } else {
-      malformed.push(line)
+      malformed.push(Malformed { number, text: bytes[start..end] })
     }
 
     start = line_feed + 1

@@ -6,14 +6,18 @@ fn export_of(text: Str) -> Export {
 }
 
 fn Export.show(self, lines: [Line]) -> List<Text> {
-  lines.map(line => "{line.number}:{@text_of(line).utf8_lossy()}")
+  lines.map(line => {
+    var out = List.filled(@printer.room(line.number), u8(0))
+    out[..@printer.put(edit out, 0, line, '\n') - 1].utf8_lossy().replace(",", ":")
+  })
 }
 
 test "each line is distinct, a duplicate or malformed" {
   export = export_of("{a}\nnonsense\n{b}\n{a.upper_ascii()}\n\n {b}\n{a}\nnonsense\n")
   expect export.line_count() == 8
   expect export.show(export.first_lines) == ["1:{a}", "3:{b}"]
-  expect export.show(export.malformed) == ["2:nonsense", "5:", "6: {b}", "8:nonsense"]
+  expect export.malformed.map(line => "{line.number}:{line.text.utf8_lossy()}")
+    == ["2:nonsense", "5:", "6: {b}", "8:nonsense"]
   expect export.duplicates.map(each => (each.line.number, each.first_number)) == [(4, 1), (7, 1)]
 }
 

@@ -4,30 +4,34 @@
 // punctuation and move its digits to the lane of the byte that they belong to: one for each byte's
 // high digit, and one for its low digit.
 import masks
-import ./id { Id, id_size }
+import ./id { Capitals, Id, id_size }
+import ./row { Row, lanes, load, nowhere, shuffle }
 
 const digit_count = 2 * id_size
-const lanes = 16
-type Row = [u8; lanes]
-
-// In a shuffle, this stands for a lane that takes no character, and is zero.
-const nowhere: u8 = 0x80
 
 // What a pattern asks for at one position of a line.
-type Symbol = digit | literal(u8)
+pub type Symbol = digit | literal(u8)
 
-type Window {
+pub data Window {
   start: Size,
   punctuation: Row = [0; lanes],
   is_punctuation: Row = [0; lanes],  // All of a lane's bits are set if it holds punctuation.
   high_digits: Row = [nowhere; lanes],
   low_digits: Row = [nowhere; lanes],
+
+  // These undo the two shuffles above, for printing.
+  high_sources: Row = [nowhere; lanes],
+  low_sources: Row = [nowhere; lanes],
 }
 
 pub type Pattern {
   pub readonly width: Size,  // This is the size in bytes of every line that fits.
+  pub readonly symbols: List<Symbol>,
   windows: List<Window>,
 }
+
+// `capitals` and `smalls` have a bit for each digit that's a letter of that case.
+pub data Reading { id: Id, capitals: Capitals, smalls: Capitals }
 
 pub type PatternError = wrong_digit_count(Int) | unfinished_escape | line_break
 
@@ -48,13 +52,13 @@ pub fn Pattern.new(text: Str) -> Pattern {
   digits = symbols.count(symbol => symbol is :digit)
   if digits != digit_count { fail PatternError.wrong_digit_count(digits) }
 
-  // The last window overlaps the one before it, so that no load passes the end of a line.
-  var windows = List<Window>()
-  for start in 0..symbols.size by lanes {
-    windows.push(window_at(symbols, min(start, symbols.size - lanes)))
-  }
+  Pattern { width: symbols.size, windows: windows_of(symbols), symbols }
+}
 
-  Pattern { width: symbols.size, windows }
+// The last window overlaps the one before it, so that none passes the end of a line.
+pub fn windows_of(symbols: [Symbol]) -> List<Window> {
+  last_start = symbols.size - lanes
+  List.filled_by(symbols.size.ceil_div(lanes), n => window_at(symbols, min(n * lanes, last_start)))
 }
 
 fn read_symbols(text: Str) -> List<Symbol> {
@@ -84,8 +88,13 @@ fn window_at(symbols: [Symbol], start: Size) -> Window {
         window.is_punctuation[lane] = 0xff
       }
       :digit => {
-        edit order = if digits_before % 2 == 0 { window.high_digits } else { window.low_digits }
-        order[digits_before / 2] = u8(lane)
+        byte_at = digits_before / 2
+        if digits_before % 2 == 0 {
+          (window.high_digits[byte_at], window.high_sources[lane]) = (u8(lane), u8(byte_at))
+        } else {
+          (window.low_digits[byte_at], window.low_sources[lane]) = (u8(lane), u8(byte_at))
+        }
+
         digits_before += 1
       }
     }
@@ -95,12 +104,12 @@ fn window_at(symbols: [Symbol], start: Size) -> Window {
 }
 
 // Returns the identifier that `line` spells, or none unless the whole line fits the pattern.
-pub simd fn Pattern.read(self, line: [u8]) -> Id? {
+pub simd fn Pattern.read(self, line: [u8]) -> Reading? {
   if line.size != @width { return none }
 
   var high_digits = [u8(0); lanes], low_digits = [u8(0); lanes], mistakes = [u8(0); lanes]
   for window in @windows {
-    characters = load(line[window.start..window.start + lanes])
+    characters = load(line, window.start)
     high = shuffle(characters, window.high_digits)
     low = shuffle(characters, window.low_digits)
     for k in 0..lanes {
@@ -116,25 +125,17 @@ pub simd fn Pattern.read(self, line: [u8]) -> Id? {
     id[k] = (digit_value(high_digits[k]) <<% 4) | digit_value(low_digits[k])
   }
 
-  if masks.bitmask_x16(k => mistakes[k] != 0) == 0 { id } else { none }
+  if masks.bitmask_x16(k => mistakes[k] != 0) != 0 { return none }
+
+  // Of the hexadecimal digits, only letters have bit 6, and only capitals lack bit 5.
+  letters = digits_with(0x40, high_digits, low_digits)
+  capitals = ~digits_with(0x20, high_digits, low_digits)
+  Reading { id, capitals, smalls: letters & ~capitals }
 }
 
-inline fn load(bytes: [u8]) -> Row {
-  require bytes.size == lanes
-
-  var row = [u8(0); lanes]
-  for k in 0..lanes { row[k] = bytes[k] }
-  row
-}
-
-// This is the exact meaning of x86's pshufb, so it compiles to that one instruction.
-inline fn shuffle(row: Row, order: Row) -> Row {
-  var moved = [u8(0); lanes]
-  for k in 0..lanes {
-    moved[k] = if order[k] >= nowhere { 0 } else { row[Int(order[k] & 15)] }
-  }
-
-  moved
+inline fn digits_with(bit: u8, high_digits: Row, low_digits: Row) -> u32 {
+  u32(masks.bitmask_x16(k => (high_digits[k] & bit) != 0))
+    | (u32(masks.bitmask_x16(k => (low_digits[k] & bit) != 0)) << 16)
 }
 
 // These tables are indexed by half of a character, so a row of lookups is one shuffle. In the first

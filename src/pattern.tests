@@ -7,17 +7,19 @@ const example: Id = [
   0x01, 0x23, 0x45, 0x67, 0x89, 0xab, 0xcd, 0xef, 0xfe, 0xdc, 0xba, 0x98, 0x76, 0x54, 0x32, 0x10,
 ]
 
-fn read_bytes(pattern: Pattern, line: [u8]) -> List<u8>? { pattern.read(line).map(id => id.list()) }
+fn read_bytes(pattern: Pattern, line: [u8]) -> List<u8>? {
+  pattern.read(line).map(reading => reading.id.list())
+}
 
 test "punctuation is stripped, and digits may be in either case" {
-  expect Pattern(dashed).read("01234567-89ab-cdef-FEDC-BA9876543210") == example
-  expect Pattern("X".repeat(32)).read("0123456789abcdefFEDCBA9876543210") == example
-  expect Pattern("\{{dashed}}").read("\{01234567-89ab-cdef-fedc-ba9876543210}") == example
+  expect Pattern(dashed).read("01234567-89ab-cdef-FEDC-BA9876543210")?.id == example
+  expect Pattern("X".repeat(32)).read("0123456789abcdefFEDCBA9876543210")?.id == example
+  expect Pattern("\{{dashed}}").read("\{01234567-89ab-cdef-fedc-ba9876543210}")?.id == example
 }
 
 test "a backslash makes the next character stand for itself" {
   pattern = Pattern(`0\x` + "x".repeat(32) + `\\`)
-  expect pattern.read(`0x0123456789abcdeffedcba9876543210\`) == example
+  expect pattern.read(`0x0123456789abcdeffedcba9876543210\`)?.id == example
   expect pattern.read(`000123456789abcdeffedcba9876543210\`) is none
 }
 
@@ -80,7 +82,7 @@ test "any pattern reads back what it prints, and agrees with the plain version o
   }
 
   pattern = Pattern(text)
-  expect pattern.read(line) == id
+  expect pattern.read(line)?.id == id
 
   line[Int(damaged_at) % line.size] = damage
   expect read_bytes(pattern, line) == plain.read_id(text, line)

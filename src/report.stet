@@ -1,7 +1,8 @@
 // The report's CSV files.
 import parallel
 import ./arrangement { catalog }
-import ./export { Export, Line }
+import ./export { Export }
+import ./id { Line }
 import ./pairing { Pairing }
 import ./reconciliation { Reconciliation }
 import ./saving { Pieces }
@@ -79,7 +80,7 @@ fn write_unmatched<E>(export: Export, positions: [Size], send: fn(edit Pieces) f
 fn write_malformed<E>(name: Str, export: Export, send: fn(edit Pieces) fails E) {
   write_rows(export.malformed, send, (edit out, line) => {
     out.extend("{name},{line.number},")
-    put_cell(edit out, defused(export.text_of(line)))
+    put_cell(edit out, defused(line.text))
   })
 }
 
@@ -93,7 +94,7 @@ fn write_duplicates<E>(name: Str, export: Export, send: fn(edit Pieces) fails E)
   })
 }
 
-fn write_rows<T: Plain, E>(
+fn write_rows<T: Owned, E>(
   rows: [T],
   send: fn(edit Pieces) fails E,
   put_row: pure fn(edit List<u8>, T),
@@ -114,10 +115,11 @@ fn write_rows<T: Plain, E>(
 }
 
 // Appends two cells: the line's number, and the identifier exactly as its own system printed it.
-fn put_id(edit out: List<u8>, export: Export, line: Line) {
-  out.extend_number(line.number, 10)
-  out.push(',')
-  put_cell(edit out, export.text_of(line))
+simd fn put_id(edit out: List<u8>, export: Export, line: Line) {
+  start = out.size
+  out.grow_by(export.printer.room(line.number), 0)
+  end = export.printer.put(edit out, start, line, ',')
+  out.truncate(end - 1)
 }
 
 // No cell has a line break, since a pattern can't have one and `defused` escapes them.
