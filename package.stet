@@ -5,4 +5,4 @@ limits src/main.stet
   may read $1, $2
   may edit $--out
   only src/saving may use files except files.read
-  only src/main, src/saving may use files.read
+  only src/saving, src/source may use files.read

@@ -1,12 +1,15 @@
 // One system's list of identifiers, with every line sorted into distinct, duplicate or malformed.
+import cores
+import ./block { Block }
 import ./id { Line }
 import ./id_set { IdSet, lookahead }
 import ./pattern { Pattern }
 import ./printer { Printer }
+import ./source { Piece, Source }
 
-const byte_order_mark = "\u{feff}"
+// A core reads this many pieces in a row.
+const run_size = 8
 
-pub data Malformed { number: Size, text: List<u8> }
 pub data Duplicate { line: Line, first_number: Size }
 
 pub type Export {
@@ -14,11 +17,17 @@ pub type Export {
   pub readonly distinct: IdSet,
   pub readonly first_lines: List<Line>,  // This has the line of each of the distinct identifiers.
   pub readonly duplicates: List<Duplicate>,
-  pub readonly malformed: List<Malformed>,
+  pub readonly blocks: List<Block>,
 }
 
-pub fn Export.new(take bytes: List<u8>, pattern: Pattern) -> Export {
-  (entries, malformed) = read_lines(bytes, pattern)
+pub fn Export.new(source: Source, pattern: Pattern) -> Export {
+  var blocks = read_blocks(source, pattern), entries = List<Line>(), line_count: Size = 0
+  entries.reserve(blocks.sum(block => block.ids.size))
+  for edit block in blocks {
+    block.place_after(line_count)
+    line_count = block.last_number()
+    for at in 0..block.ids.size { entries.push(block.line(at)) }
+  }
 
   var distinct = IdSet.with_room(entries.size)
   var first_lines = List<Line>(), duplicates = List<Duplicate>()
@@ -32,30 +41,24 @@ pub fn Export.new(take bytes: List<u8>, pattern: Pattern) -> Export {
     }
   }
 
-  Export { printer: Printer(pattern), distinct, first_lines, duplicates, malformed }
+  Export { printer: Printer(pattern), distinct, first_lines, duplicates, blocks }
 }
 
-pub fn Export.line_count(self) -> Int { @first_lines.size + @duplicates.size + @malformed.size }
+pub fn Export.line_count(self) -> Size { @blocks.last()?.last_number() else 0 }
 
-// Returns the lines that fit the pattern, and those that don't.
-fn read_lines(bytes: [u8], pattern: Pattern) -> (List<Line>, List<Malformed>) {
-  var entries = List<Line>(), malformed = List<Malformed>()
-  entries.reserve(bytes.size / pattern.width)
+pub fn Export.malformed_count(self) -> Size { @blocks.sum(block => block.malformed.count()) }
 
-  var start = if bytes.starts_with(byte_order_mark) { byte_order_mark.size } else { 0 }
-  var number = 1
-  while start < bytes.size {
-    line_feed = start + bytes[start..].find_or_end('\n')
-    end = if bytes[start..line_feed].ends_with("\r") { line_feed - 1 } else { line_feed }
-    if pattern.read(bytes[start..end]) is some(reading) {
-      entries.push(Line { number, id: reading.id, capitals: reading.capitals })
-    } else {
-      malformed.push(Malformed { number, text: bytes[start..end] })
-    }
+fn read_blocks(source: Source, pattern: Pattern) -> List<Block> {
+  numbers = List.filled_by(source.piece_count(), number => number)
+  runs = cores.map(numbers.chunks(run_size).list(), run => {
+    var piece = Piece()
+    run.map(number => {
+      source.read(number, edit piece)
+      Block(piece.lines(), pattern)
+    })
+  })
 
-    start = line_feed + 1
-    number += 1
-  }
-
-  (entries, malformed)
+  var blocks = List<Block>()
+  for run in take runs { blocks.append(run) }
+  blocks
 }

@@ -1,12 +1,12 @@
 // reconcile CLAIMS PAYMENTS --claims-pattern PATTERN --payments-pattern PATTERN --out FOLDER
 import cli
 import io
-import parallel
 import ./export { Export }
 import ./pattern { Pattern }
 import ./reconciliation { Reconciliation }
 import ./report
 import ./saving
+import ./source { Source }
 
 // Matches two lists of 16-byte identifiers, and finds which groups of bytes one has reversed.
 // In a pattern, each x is a hexadecimal digit, and \x is the letter itself.
@@ -39,8 +39,10 @@ fn compile(option: Literal, text: Str) -> Pattern {
   }
 }
 
-fn read_input(path: Path) -> List<u8> {
-  io.reader(path).read_all() catch e { fail Failure { exit_code: exit_bad_input, message: "{e}" } }
+fn read_export(path: Path, pattern: Pattern) -> Export {
+  Export(Source.open(path), pattern) catch e {
+    fail Failure { exit_code: exit_bad_input, message: "{e}" }
+  }
 }
 
 fn save_report(folder: Path, outcome: Reconciliation) {
@@ -57,13 +59,8 @@ fn save_report(folder: Path, outcome: Reconciliation) {
 fn run(options: Options) -> u8 {
   claims_pattern = compile("--claims-pattern", options.claims_pattern)
   payments_pattern = compile("--payments-pattern", options.payments_pattern)
-  var claims_bytes = read_input(options.claims.path())
-  var payments_bytes = read_input(options.payments.path())
-  (claims, payments) = parallel.both_complete(
-    () => Export(replace(edit claims_bytes, []), claims_pattern),
-    () => Export(replace(edit payments_bytes, []), payments_pattern),
-  )
-
+  claims = read_export(options.claims.path(), claims_pattern)
+  payments = read_export(options.payments.path(), payments_pattern)
   outcome = Reconciliation(claims, payments)
   with saving.Mail = saving.Mailboxes() { save_report(options.out.path(), outcome) }
   io.with_stdout(add => add(outcome.summary())) catch e {

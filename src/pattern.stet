@@ -104,7 +104,7 @@ fn window_at(symbols: [Symbol], start: Size) -> Window {
 }
 
 // Returns the identifier that `line` spells, or none unless the whole line fits the pattern.
-pub simd fn Pattern.read(self, line: [u8]) -> Reading? {
+pub inline fn Pattern.read(self, line: [u8]) -> Reading? {
   if line.size != @width { return none }
 
   var high_digits = [u8(0); lanes], low_digits = [u8(0); lanes], mistakes = [u8(0); lanes]

@@ -71,5 +71,5 @@ pub fn Reconciliation.summary(self) -> Text {
 fn describe(export: Export) -> Text {
   lines = export.line_count().with_noun("line")
   duplicates = export.duplicates.size.with_noun("duplicate")
-  "{lines}, {export.malformed.size.with_commas()} malformed, {duplicates}"
+  "{lines}, {export.malformed_count().with_commas()} malformed, {duplicates}"
 }

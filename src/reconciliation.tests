@@ -1,5 +1,6 @@
 import ./pairing { Pair }
 import ./pattern { Pattern }
+import ./source { Source }
 
 const a = "000102030405060708090a0b0c0d0e0f"
 const a_as_guid = "030201000504070608090a0b0c0d0e0f"
@@ -10,8 +11,8 @@ const c = "202122232425262728292a2b2c2d2e2f"
 fn reconcile(claims: [Str], payments: [Str]) -> Reconciliation {
   pattern = Pattern("x".repeat(32))
   Reconciliation(
-    Export(claims.join("\n").into_bytes(), pattern),
-    Export(payments.join("\n").into_bytes(), pattern),
+    Export(Source.of(claims.join("\n").into_bytes()), pattern),
+    Export(Source.of(payments.join("\n").into_bytes()), pattern),
   )
 }
 

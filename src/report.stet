@@ -18,7 +18,8 @@ pub table Sheet      | file_name: Str           | header: Str {
 
 // Cores format a round of pieces side by side, and then those are written in order.
 const rows_per_piece = 512
-const rows_per_round = 32 * rows_per_piece
+const pieces_per_round = 32
+const rows_per_round = pieces_per_round * rows_per_piece
 
 // After a tie, the sheets that depend on an arrangement are left out.
 pub fn sheets_of(outcome: Reconciliation) -> List<Sheet> {
@@ -78,10 +79,20 @@ fn write_unmatched<E>(export: Export, positions: [Size], send: fn(edit Pieces) f
 }
 
 fn write_malformed<E>(name: Str, export: Export, send: fn(edit Pieces) fails E) {
-  write_rows(export.malformed, send, (edit out, line) => {
-    out.extend("{name},{line.number},")
-    put_cell(edit out, defused(line.text))
-  })
+  for round in export.blocks.chunks(pieces_per_round) {
+    var pieces = parallel.map(round, block => {
+      var out = List<u8>()
+      block.malformed.each_line((number, text) => {
+        out.extend("{name},{number},")
+        put_cell(edit out, defused(text))
+        out.push('\n')
+      })
+
+      out
+    })
+
+    send(edit pieces)
+  }
 }
 
 fn write_duplicates<E>(name: Str, export: Export, send: fn(edit Pieces) fails E) {

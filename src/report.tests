@@ -2,6 +2,7 @@ import codec
 import csv
 import ./pattern { Pattern }
 import ./samples { Printed, Sample }
+import ./source { Source }
 
 const bare = "xxxxxxxxxxxxxxxxxxxxxxxxxxxxxxxx"
 const a = "000102030405060708090a0b0c0d0e0f"
@@ -10,7 +11,10 @@ const b = "101112131415161718191a1b1c1d1e1f"
 const c = "202122232425262728292a2b2c2d2e2f"
 
 fn reconcile(claims: [u8], payments: [u8], pattern: Str = bare) -> Reconciliation {
-  Reconciliation(Export(copy claims, Pattern(pattern)), Export(copy payments, Pattern(pattern)))
+  Reconciliation(
+    Export(Source.of(claims), Pattern(pattern)),
+    Export(Source.of(payments), Pattern(pattern)),
+  )
 }
 
 fn Reconciliation.sheet(self, sheet: Sheet) -> Text {
@@ -57,7 +61,7 @@ test "a malformed line can't act on a terminal or a spreadsheet" {
 test "any bytes at all give one row of three cells for each malformed line" (bytes: List<u8>) {
   outcome = reconcile(bytes, "")
   rows = csv.rows(outcome.sheet(:malformed), ',')
-  expect rows.size == 1 + outcome.claims.malformed.size
+  expect rows.size == 1 + outcome.claims.malformed_count()
   expect rows.all(row => row.size == 3)
 }
 
@@ -108,8 +112,8 @@ test "unless there's a tie, every line is listed exactly once" (
 
 fn report_of(claims: Printed, payments: Printed) -> Map<Text, Text> {
   outcome = Reconciliation(
-    Export(claims.bytes, Pattern(claims.pattern)),
-    Export(payments.bytes, Pattern(payments.pattern)),
+    Export(Source.of(claims.bytes, 100), Pattern(claims.pattern)),
+    Export(Source.of(payments.bytes, 100), Pattern(payments.pattern)),
   )
 
   var files = Map<Text, Text>()

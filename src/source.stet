@@ -1,0 +1,79 @@
+// An export's bytes, cut into pieces that can be read in any order and on any core. A piece has the
+// lines that start in its range of bytes.
+import io
+import ./block { block_bytes }
+
+const byte_order_mark = "\u{feff}"
+
+// A piece is read with this many more bytes, which nearly always have the end of its last line.
+const overrun = 256
+
+type Contents = in_file(io.File) | in_memory(List<u8>)
+pub type Source { contents: Contents, size: Size, piece_size: Size } where piece_size > 0
+
+// A pipe can't be read out of order, so it's read whole. So is a small file, since those in /proc
+// and /sys don't know their size. Whatever is added to a file from now on is left out.
+pub fn Source.open(path: Path, piece_size: Size = block_bytes) -> Source {
+  file = io.open(path)
+  reader = file.reader()
+  if reader.size() is some(size) and size > piece_size {
+    return Source { contents: :in_file(file), size, piece_size }
+  }
+
+  Source.of(reader.read_all(), piece_size)
+}
+
+pub fn Source.of(take bytes: List<u8>, piece_size: Size = block_bytes) -> Source {
+  Source { size: bytes.size, contents: :in_memory(bytes), piece_size }
+}
+
+pub fn Source.piece_count(self) -> Size { @size.ceil_div(@piece_size) }
+
+// A buffer for one piece after another.
+pub type Piece { bytes: List<u8>, start: Size, end: Size }
+
+pub fn Piece.new() -> Piece { Piece { bytes: [], start: 0, end: 0 } }
+
+pub fn Piece.lines(self) -> [u8] { @bytes[@start..@end] }
+
+pub fn Source.read(self, number: Size, edit piece: Piece) {
+  require number < @piece_count()
+
+  // A line starts in the range if the line feed before it is in `from..to`.
+  from = max(number * @piece_size - 1, 0)
+  to = min((number + 1) * @piece_size, @size) - 1
+  var filled = @fill(edit piece.bytes, from, 0, to - from + overrun)
+  piece.start = if number > 0 {
+    piece.bytes[..to - from].find_or_end('\n') + 1
+  } else if piece.bytes[..filled].starts_with(byte_order_mark) {
+    byte_order_mark.size
+  } else {
+    0
+  }
+
+  piece.end = piece.start
+  if number > 0 and piece.start > to - from { return }
+
+  loop {
+    line_feed = to - from + piece.bytes[to - from..filled].find_or_end('\n')
+    piece.end = min(line_feed + 1, filled)
+    if line_feed < filled or from + filled == @size { return }
+    filled = @fill(edit piece.bytes, from, filled, 2 * filled)
+  }
+}
+
+// `bytes` has `filled` bytes from offset `from` on. This reads until it has `wanted`, or all that
+// there are, and returns how many that is.
+fn Source.fill(self, edit bytes: List<u8>, from: Size, filled: Size, wanted: Size) -> Size {
+  size = min(wanted, @size - from)
+  bytes.grow_to(size, 0)
+  match @contents {
+    :in_memory(whole) => bytes[filled..size].copy_from(whole[from + filled..from + size])
+    :in_file(file) => {
+      has_shrunk = file.read_at(from + filled, edit bytes[filled..size]) < size - filled
+      if has_shrunk { fail file.error(:busy) }
+    }
+  }
+
+  size
+}

@@ -1,0 +1,44 @@
+import system { Disk, FakeDisk, Fs }
+import unix { FileControl, FileInfo }
+
+with Fs, Disk, FileInfo, FileControl = FakeDisk.new()
+
+fn Source.pieces(self) -> List<List<u8>> {
+  var piece = Piece()
+  List.filled_by(@piece_count(), number => {
+    @read(number, edit piece)
+    piece.lines().list()
+  })
+}
+
+table Part    | text: Str {
+  letter      | "a"
+  line_feed   | "\n"
+  both_breaks | "\r\n"
+  mark        | "\u{feff}"
+}
+
+test "the pieces are whole lines, and add up to the file" (parts: List<Part>, size: u8) {
+  text = parts.map(part => part.text).join("")
+  Fs.files["export"] = text.bytes
+  pieces = Source.open("export", size % 8 + 1).pieces().filter(piece => not piece.is_empty())
+  expect pieces.flatten() == text.trim_prefix(byte_order_mark).bytes
+  for at in 1..pieces.size { expect pieces[at - 1].ends_with("\n") }
+}
+
+test "a line may be far longer than a piece" {
+  long = "a".repeat(9 * overrun)
+  pieces = Source.of("{long}\nb\n{long}".into_bytes(), each(1, 100)).pieces()
+  expect pieces[0] == "{long}\n".bytes
+  expect pieces[1..].flatten() == "b\n{long}".bytes
+}
+
+test "a file that grows is read as far as it went, and one that shrinks fails" {
+  Fs.files["export"] = "one\ntwo".bytes
+  source = Source.open("export", 2)
+  io.open_to_write("export").add("\nthree")
+  expect source.pieces().flatten() == "one\ntwo".bytes
+
+  io.open_to_write("export").resize(5)
+  expect source.pieces() fails io.Error { reason: :busy, .. }
+}
