@@ -3,8 +3,10 @@
 import codec
 import random
 import ./arrangement { catalog }
+import ./block { Block }
 import ./id { Id }
 import ./id_set { IdSet }
+import ./pattern { Pattern }
 import ./plain
 
 // The symmetric families look the same under several arrangements, which makes ties.
@@ -29,6 +31,30 @@ pub fn set_of(ids: [Id]) -> IdSet {
   var set = IdSet.with_room(ids.size)
   for id in ids { _ = set.add(id) }
   set
+}
+
+// A longer list starts with the same identifiers, here and in `one_family`.
+pub fn random_ids(count: Size) -> List<Id> {
+  var rng = random.new(1)
+  List.filled_by(count, _ => {
+    var id = [u8(0); 16]
+    for edit byte in id { byte = u8(rng.below(256)) }
+    id
+  })
+}
+
+// Each is an arrangement of the one before.
+pub fn one_family(count: Size) -> List<Id> {
+  var rng = random.new(1), id = Family.counting.bytes
+  List.filled_by(count, _ => {
+    id.copy_from(plain.rearrange(catalog[rng.below(catalog.size)].name, id))
+    id
+  })
+}
+
+pub fn blocks_of(ids: [Id]) -> List<Block> {
+  pattern = Pattern("x".repeat(32))
+  ids.chunks(50).map(part => Block(part.map(id => codec.hex(id)).join("\n"), pattern))
 }
 
 const patterns: List<Text> = [

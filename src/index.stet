@@ -1,0 +1,209 @@
+// Finds the payments that may be a claim in any arrangement, usually with one cache miss.
+//
+// Every group in the catalog starts and ends at an even offset, so an arrangement only reorders the
+// eight pairs of bytes and swaps the bytes within pairs. Identifiers that differ in just those ways
+// are a family. This hash table ignores such differences, so a family shares a bucket.
+import masks
+import parallel
+import ./arrangement { catalog }
+import ./block { Block, block_bits, block_capacity }
+import ./id { Id, Line, id_size }
+import ./id_set { IdSet, lookahead }
+
+// The top bits of a hash choose a shard, which one core fills, within its cache.
+const shard_count = 64
+const hash_bits_in_shard = 26
+
+// A bucket is one cache line. It starts with its positions, of as few bytes as they need, and ends
+// with a byte of each one's hash, its tag. A tag of 0 is a free slot.
+type Bucket = [u8; 64]
+const tags_start = 48
+const max_slots = 16
+
+// A line goes in the first bucket that has room, out of this many from its home on.
+const reach = 4
+
+// A line's position is its block's number, followed by `block_bits` for its place in that block.
+pub type Index {
+  pub readonly blocks: List<Block>,
+  shape: Shape,
+  buckets: List<Bucket>,
+
+  // These are the lines that found no room, as when a family is huge. Looking here takes a search
+  // for each arrangement.
+  crowd: IdSet,
+  crowd_positions: List<Size>,
+}
+
+type Shape { homes: Size, position_size: Size, slots: Size }
+
+fn Shape.shard_size(self) -> Size { @homes + reach - 1 }
+
+inline fn Shape.home_in_shard(self, hash: u32) -> Size {
+  (Int(hash % (1 << hash_bits_in_shard)) * @homes) >> hash_bits_in_shard
+}
+
+inline fn shard_of(hash: u32) -> Size { hash >> hash_bits_in_shard }
+
+inline fn tag_of(hash: u32) -> u8 { max(u8.wrap(hash), 1) }
+
+inline fn family_hash(id: Id) -> u32 {
+  var sum: u32 = 0
+  for k in 0..id_size / 2 {
+    pair = id.load_le16(2 * k)
+    spread = u32(min(pair, pair.swap_bytes())) *% 0x9e37_79b1
+    mixed = (spread ^ (spread >> 15)) *% 0x85eb_ca6b
+    sum +%= mixed ^ (mixed >> 16)
+  }
+
+  sum
+}
+
+// A block with its hashes sorted by shard. Making one needs no other block.
+pub type Part { block: Block, entries: List<Entry>, starts: [u16; shard_count + 1] }
+
+// The hash's bits within its shard, and then the line's place in its block.
+type Entry = [u8; 5]
+
+pub simd fn Part.new(take block: Block) -> Part {
+  hashes = block.ids.map(id => family_hash(id))
+  var starts = [u16(0); shard_count + 1]
+  for hash in hashes { starts[shard_of(hash) + 1] += 1 }
+  for shard in 0..shard_count { starts[shard + 1] += starts[shard] }
+
+  var entries = List<Entry>.filled(hashes.size, [0; 5]), ends = copy starts
+  for at, hash in hashes {
+    edit entry = entries[ends[shard_of(hash)]]
+    entry.store_le32(0, (hash % (1 << hash_bits_in_shard)) | u32((at >> 8) << hash_bits_in_shard))
+    entry[4] = u8.wrap(at)
+    ends[shard_of(hash)] += 1
+  }
+
+  Part { block, entries, starts }
+}
+
+fn Part.entries_of(self, shard: Size) -> [Entry] { @entries[@starts[shard]..@starts[shard + 1]] }
+
+// The parts are in their export's order.
+pub fn Index.new(take parts: List<Part>) -> Index {
+  position_size = (parts.size << block_bits).bit_width().ceil_div(8)
+  slots = min(tags_start / max(position_size, 1), max_slots)
+
+  // With 11 slots in 16 taken, about one bucket in ten is full.
+  homes = parts.sum(part => part.entries.size) / (shard_count * slots * 11 / 16) + 1
+  index_with(parts, Shape { homes, position_size, slots })
+}
+
+fn index_with(take parts: List<Part>, shape: Shape) -> Index {
+  var buckets = List<Bucket>.filled(shard_count * shape.shard_size(), [0; 64])
+  bounds = List.filled_by(shard_count + 1, shard => shard * shape.shard_size())
+  left_out = parallel
+    .map_parts(edit buckets, bounds, (shard, edit own) => {
+      fill_shard(edit own, shard, parts, shape)
+    })
+    .flatten()
+
+  var blocks = List<Block>()
+  for part in take parts { blocks.push(take part.block) }
+  for n in 1..blocks.size { blocks[n].place_after(blocks[n - 1].last_number()) }
+
+  var index = Index {
+    blocks,
+    shape,
+    buckets,
+    crowd: IdSet.with_room(left_out.size),
+    crowd_positions: [],
+  }
+
+  ids = parallel.map(left_out, position => index.id_at(position))
+  for i, id in ids {
+    if ids.get(i + lookahead) is some(later) { index.crowd.prefetch(later) }
+    if index.crowd.add(id) is none { index.crowd_positions.push(left_out[i]) }
+  }
+
+  index
+}
+
+// Returns the positions that found no room.
+simd fn fill_shard(edit buckets: [Bucket], shard: Size, parts: [Part], shape: Shape) -> List<Size> {
+  var counts = List.filled(buckets.size, u8(0)), left_out = List<Size>()
+  for number, part in parts {
+    for entry in part.entries_of(shard) {
+      hash = entry.load_le32(0)
+      position = (number << block_bits) | (Int(hash >> hash_bits_in_shard) << 8) | Int(entry[4])
+      home = shape.home_in_shard(hash)
+      var at = home
+      while at < home + reach and counts[at] == shape.slots { at += 1 }
+      if at == home + reach {
+        left_out.push(position)
+        continue
+      }
+
+      edit bucket = buckets[at]
+      slot = Int(counts[at])
+      start = slot * shape.position_size
+      bucket.store_le64(start, bucket.load_le64(start) | u64(position))
+      bucket[tags_start + slot] = tag_of(hash)
+      counts[at] += 1
+    }
+  }
+
+  left_out
+}
+
+pub inline fn Index.id_at(self, position: Size) -> Id {
+  @blocks[position / block_capacity].ids[position % block_capacity]
+}
+
+pub inline fn Index.prefetch(self, position: Size) {
+  @blocks[position / block_capacity].ids.prefetch(position % block_capacity)
+}
+
+pub inline fn Index.line_at(self, position: Size) -> Line {
+  @blocks[position / block_capacity].line(position % block_capacity)
+}
+
+// An identifier's place in a list of claims, and a position in the index.
+pub data Pair { claim_at: Size, payment_at: Size }
+
+// For each of `ids` in order, returns the first line that has each arrangement of it. There may be
+// other lines too, but none comes before the first with the same identifier.
+pub simd fn Index.candidates(self, ids: [Id]) -> List<Pair> {
+  hashes = ids.map(id => family_hash(id))
+  homes = hashes.map(hash => shard_of(hash) * @shape.shard_size() + @shape.home_in_shard(hash))
+  position_mask = (u64(1) << (8 * @shape.position_size)) - 1
+  var found = List<Pair>()
+  found.reserve(2 * ids.size)
+  for claim_at, home in homes {
+    if homes.get(claim_at + lookahead) is some(later) { @buckets.prefetch(later) }
+    tag = tag_of(hashes[claim_at])
+    var at = home
+    loop {
+      bucket = @buckets[at][..]
+      var slots = u64(masks.bitmask_x16(slot => bucket[tags_start + slot] == tag))
+      while slots != 0 {
+        start = masks.first_set_bit(slots) * @shape.position_size
+        found.push(Pair { claim_at, payment_at: Int(bucket.load_le64(start) & position_mask) })
+        slots = masks.clear_first_set_bit(slots)
+      }
+
+      if bucket[tags_start + @shape.slots - 1] == 0 { break }
+      at += 1
+      if at == home + reach {
+        @search_crowd(ids[claim_at], claim_at, edit found)
+        break
+      }
+    }
+  }
+
+  found
+}
+
+simd fn Index.search_crowd(self, id: Id, claim_at: Size, edit found: List<Pair>) {
+  for arrangement in catalog { @crowd.prefetch(arrangement.apply(id)) }
+  for arrangement in catalog {
+    if @crowd.find(arrangement.apply(id)) is some(at) {
+      found.push(Pair { claim_at, payment_at: @crowd_positions[at] })
+    }
+  }
+}

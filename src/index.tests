@@ -1,0 +1,50 @@
+import ./samples { Sample, blocks_of, one_family, random_ids }
+
+fn parts_of(ids: [Id]) -> List<Part> { blocks_of(ids).map(block => Part(block)) }
+
+fn expect_first_lines(index: Index, claims: [Id], payments: [Id]) {
+  var first_numbers = Map<Id, Int>()
+  for at, id in payments { _ = first_numbers.get_or_insert(id, at + 1) }
+
+  candidates = index.candidates(claims)
+  expect candidates.is_sorted_by(pair => pair.claim_at)
+  var found = Map<(Int, Id), Int>()
+  for pair in candidates {
+    line = index.line_at(pair.payment_at)
+    _ = found.get_or_insert((pair.claim_at, line.id), line.number)
+  }
+
+  for claim_at, id in claims {
+    for arrangement in catalog {
+      moved = arrangement.apply(id)
+      expect found.get((claim_at, moved)) == first_numbers.get(moved)
+    }
+  }
+}
+
+test "no arrangement changes an identifier's hash" (id: Id) {
+  for arrangement in catalog { expect family_hash(arrangement.apply(id)) == family_hash(id) }
+}
+
+test "the first line with each arrangement is a candidate" (
+  claimed: List<Sample>,
+  paid: List<Sample>,
+) {
+  payments = paid.map(sample => sample.id())
+  expect_first_lines(Index(parts_of(payments)), claimed.map(sample => sample.id()), payments)
+}
+
+test "a family that overflows its buckets is found, whatever the size of a position" {
+  payments = one_family(100) + random_ids(100) + one_family(120)
+  position_size = each(3..=7)
+  shape = Shape { homes: 1, position_size, slots: tags_start / position_size }
+  index = index_with(parts_of(payments), shape)
+  expect index.crowd.ids.size > 0
+  expect_first_lines(index, one_family(130) + random_ids(110), payments)
+}
+
+// An index that offered every line would give the right answers too, but slowly.
+test "few candidates are from another family" {
+  ids = random_ids(2000)
+  expect Index(parts_of(ids)).candidates(ids).size < 2200
+}
