@@ -1,6 +1,8 @@
 // The whole job, from two exports to the pairs and the leftovers.
+import parallel
 import ./arrangement { catalog }
 import ./export { Export }
+import ./index { Index, Part }
 import ./pairing { Pairing, agrees, pair_up }
 import ./scoring
 import ./verdict { Verdict, decide }
@@ -27,7 +29,12 @@ pub type Reconciliation {
 pub fn Reconciliation.new(take claims: Export, take payments: Export) -> Reconciliation {
   claim result.verdict == decide(result.scores)
 
-  scores = scoring.count_matches(claims.distinct, payments.distinct)
+  index = Index(parallel.map(payments.blocks, block => Part(block)))
+  parts = parallel.map(claims.distinct.ids.chunks(4096).list(), ids => {
+    scoring.count_matches(ids, index, index.candidates(ids))
+  })
+
+  scores: List<Size> = List.filled_by(catalog.size, at => parts.sum(part => part[at]))
   verdict = decide(scores)
   pairing: Pairing? = match verdict {
     :chosen(winner) => pair_up(claims.distinct, payments.distinct, catalog[winner])

@@ -6,6 +6,7 @@ import ./arrangement { catalog }
 import ./block { Block }
 import ./id { Id }
 import ./id_set { IdSet }
+import ./index { Index, Part }
 import ./pattern { Pattern }
 import ./plain
 
@@ -56,6 +57,8 @@ pub fn blocks_of(ids: [Id]) -> List<Block> {
   pattern = Pattern("x".repeat(32))
   ids.chunks(50).map(part => Block(part.map(id => codec.hex(id)).join("\n"), pattern))
 }
+
+pub fn index_of(ids: [Id]) -> Index { Index(blocks_of(ids).map(block => Part(block))) }
 
 const patterns: List<Text> = [
   "x".repeat(32),
