@@ -33,6 +33,8 @@ const integer_layouts: List<List<Size>> = [
 // No two of these move the bytes in the same way, or they would always tie.
 pub const catalog: List<Arrangement> = build_catalog()
 
+pub const unchanged: Arrangement = reversing([])
+
 fn build_catalog() -> List<Arrangement> {
   var choices = Set<List<Group>>()
   for sizes in integer_layouts { choices.extend(subsets(groups_of(sizes))) }

@@ -104,6 +104,11 @@ fn Malformed.add_line(edit self, text: [u8], ids_before: Size) -> Size {
 
 pub fn Malformed.count(self) -> Size { @gaps.size }
 
+// Returns what `Block.number` does, but slowly, for when the rest of the block is gone.
+pub fn Malformed.number_of_id(self, at: Size) -> Size {
+  @lines_before + at + @gaps.partition_point(gap => gap <= at) + 1
+}
+
 // Passes each line's number and text to `visit`.
 pub fn Malformed.each_line(self, visit: fn(Size, [u8])) {
   var rest = @texts[..]

@@ -151,6 +151,14 @@ simd fn fill_shard(edit buckets: [Bucket], shard: Size, parts: [Part], shape: Sh
   left_out
 }
 
+pub fn Index.line_count(self) -> Size { @blocks.last()?.last_number() else 0 }
+
+// Every position is less than this.
+pub fn Index.position_limit(self) -> Size { @blocks.size << block_bits }
+
+// This many bytes can hold any number up to `position_limit`.
+pub fn Index.position_size(self) -> Size { @shape.position_size }
+
 pub inline fn Index.id_at(self, position: Size) -> Id {
   @blocks[position / block_capacity].ids[position % block_capacity]
 }

@@ -1,11 +1,10 @@
 // reconcile CLAIMS PAYMENTS --claims-pattern PATTERN --payments-pattern PATTERN --out FOLDER
 import cli
+import error
 import io
-import ./export { Export }
+import ./job { ClaimsChanged, Job, Outcome }
 import ./pattern { Pattern }
-import ./reconciliation { Reconciliation }
-import ./report
-import ./saving
+import ./payments { Payments }
 import ./source { Source }
 
 // Matches two lists of 16-byte identifiers, and finds which groups of bytes one has reversed.
@@ -39,35 +38,34 @@ fn compile(option: Literal, text: Str) -> Pattern {
   }
 }
 
-fn read_export(path: Path, pattern: Pattern) -> Export {
-  Export(Source.open(path), pattern) catch e {
-    fail Failure { exit_code: exit_bad_input, message: "{e}" }
-  }
-}
-
-fn save_report(folder: Path, outcome: Reconciliation) {
-  saving.save_folder(folder, () => {
-    saving.add_file("summary.txt", send => report.write_text(outcome.summary(), send))
-    for sheet in report.sheets_of(outcome) {
-      saving.add_file(sheet.file_name, send => report.write(sheet, outcome, send))
-    }
-  }) catch e {
-    fail Failure { exit_code: exit_not_written, message: "can't write the report: {e}" }
-  }
+fn reconcile(options: Options) -> Outcome {
+  claims_pattern = compile("--claims-pattern", options.claims_pattern)
+  payments_pattern = compile("--payments-pattern", options.payments_pattern)
+  claims = Source.open(options.claims.path())
+  payments = Payments(Source.open(options.payments.path()), payments_pattern)
+  job = Job { claims, claims_pattern, payments }
+  job.save_report(options.out.path())
 }
 
 fn run(options: Options) -> u8 {
-  claims_pattern = compile("--claims-pattern", options.claims_pattern)
-  payments_pattern = compile("--payments-pattern", options.payments_pattern)
-  claims = read_export(options.claims.path(), claims_pattern)
-  payments = read_export(options.payments.path(), payments_pattern)
-  outcome = Reconciliation(claims, payments)
-  with saving.Mail = saving.Mailboxes() { save_report(options.out.path(), outcome) }
-  io.with_stdout(add => add(outcome.summary())) catch e {
+  outcome = reconcile(options) catch e {
+    fail match e {
+      Failure(failure) => failure
+      io.Error(cause) => Failure { exit_code: exit_bad_input, message: "{cause}" }
+      ClaimsChanged(_) => {
+        Failure { exit_code: exit_bad_input, message: "the claims changed while they were read" }
+      }
+      error.Error(cause) => {
+        Failure { exit_code: exit_not_written, message: "can't write the report: {cause}" }
+      }
+    }
+  }
+
+  io.with_stdout(add => add(outcome.summary)) catch e {
     fail Failure { exit_code: exit_not_written, message: "can't print the summary: {e}" }
   }
 
-  if outcome.verdict is :chosen(_) { exit_chosen } else { exit_not_chosen }
+  if outcome.is_chosen { exit_chosen } else { exit_not_chosen }
 }
 
 fn main() -> u8 {

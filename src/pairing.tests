@@ -1,31 +1,30 @@
 import ./arrangement { catalog }
 import ./plain
-import ./samples { Family, Sample, set_of }
+import ./samples { Family, Sample, index_of, set_of }
 
-test "the pairs and leftovers are those of comparing everything with everything" (
+// Returns each pair's places in the two lists.
+fn pairs_of(claims: [Id], payments: [Id], arrangement: Arrangement) -> List<(Int, Int)> {
+  index = index_of(payments)
+  pair_up(claims, index, index.candidates(claims), arrangement)
+    .map(pair => (pair.claim_at, index.line_at(pair.payment_at).number - 1))
+}
+
+test "the pairs are those of comparing everything with everything" (
   claim_samples: List<Sample>,
   paid: List<Sample>,
   choice: u8,
 ) {
   arrangement = catalog[Int(choice) % catalog.size]
   claims = set_of(claim_samples.map(sample => sample.id()))
-  payments = set_of(paid.map(sample => sample.id()))
-  restored = payments.ids.map(id => plain.rearrange(arrangement.name, id))
+  payments = paid.map(sample => sample.id())
+  restored = payments.map(id => plain.rearrange(arrangement.name, id))
 
-  var expected = Pairing { pairs: [], unmatched_claims: [], unmatched_payments: [] }
+  var expected = List<(Int, Int)>()
   for claim_at, id in claims.ids {
-    if restored.find(id.list()) is some(payment_at) {
-      expected.pairs.push(Pair { claim_at, payment_at })
-    } else {
-      expected.unmatched_claims.push(claim_at)
-    }
+    if restored.find(id.list()) is some(payment_at) { expected.push((claim_at, payment_at)) }
   }
 
-  for payment_at, bytes in restored {
-    if not claims.ids.any(id => id.list() == bytes) { expected.unmatched_payments.push(payment_at) }
-  }
-
-  expect pair_up(claims, payments, arrangement) == expected
+  expect pairs_of(claims.ids, payments, arrangement) == expected
 }
 
 test "identifiers that differ in any one bit don't match" {
@@ -39,7 +38,7 @@ test "identifiers that differ in any one bit don't match" {
       payments.push(near_miss)
     }
 
-    expect pair_up(set_of([id]), set_of(payments[1..]), arrangement).pairs == []
-    expect pair_up(set_of([id]), set_of(payments), arrangement).pairs.size == 1
+    expect pairs_of([id], payments[1..], arrangement) == []
+    expect pairs_of([id], payments, arrangement).size == 1
   }
 }

@@ -1,10 +1,6 @@
-// The whole job, from two exports to the pairs and the leftovers.
-import parallel
+// What's known once every claim has been read: the counts, the verdict and the unpaired lines.
 import ./arrangement { catalog }
 import ./export { Export }
-import ./index { Index, Part }
-import ./pairing { Pairing, agrees, pair_up }
-import ./scoring
 import ./verdict { Verdict, decide }
 
 pub type Reconciliation {
@@ -12,41 +8,27 @@ pub type Reconciliation {
   pub readonly payments: Export,
   pub readonly scores: List<Size>,  // These are in the catalog's order.
   pub readonly verdict: Verdict,
-  pub readonly pairing: Pairing?,
 }
-  // Nothing is paired after a tie.
-  claim (@pairing is none) == (@verdict is :tie(_))
 
-  // Every pair agrees under one arrangement, which is the chosen one.
-  claim if @pairing is some(pairing) {
-    every pair in pairing.pairs {
-      @verdict is :chosen(winner)
-        and winner < catalog.size
-        and agrees(pair, @claims.distinct, @payments.distinct, catalog[winner])
-    }
+pub data WrongGuess { winner: Size? }
+
+// `guess` is the arrangement that the claims were paired under, or none if nothing was paired.
+pub fn Reconciliation.new(
+  take claims: Export,
+  take payments: Export,
+  take scores: List<Size>,
+  guess: Size?,
+) -> Reconciliation {
+  tested claim if succeeds { result.verdict == decide(result.scores) }
+
+  // The pairs were made under the chosen arrangement, and there are none after a tie.
+  tested claim if succeeds {
+    if result.verdict is :chosen(winner) { guess == winner } else { guess is none }
   }
 
-pub fn Reconciliation.new(take claims: Export, take payments: Export) -> Reconciliation {
-  claim result.verdict == decide(result.scores)
-
-  index = Index(parallel.map(payments.blocks, block => Part(block)))
-  parts = parallel.map(claims.distinct.ids.chunks(4096).list(), ids => {
-    scoring.count_matches(ids, index, index.candidates(ids))
-  })
-
-  scores: List<Size> = List.filled_by(catalog.size, at => parts.sum(part => part[at]))
   verdict = decide(scores)
-  pairing: Pairing? = match verdict {
-    :chosen(winner) => pair_up(claims.distinct, payments.distinct, catalog[winner])
-    :no_matches => Pairing {
-      pairs: [],
-      unmatched_claims: List.filled_by(claims.first_lines.size, i => i),
-      unmatched_payments: List.filled_by(payments.first_lines.size, i => i),
-    }
-    :tie(_) => none
-  }
-
-  Reconciliation { claims, payments, scores, verdict, pairing }
+  if verdict.winner() != guess { fail WrongGuess { winner: verdict.winner() } }
+  Reconciliation { claims, payments, scores, verdict }
 }
 
 pub fn Reconciliation.summary(self) -> Text {
@@ -66,9 +48,9 @@ pub fn Reconciliation.summary(self) -> Text {
     :no_matches => lines.push("arrangement: none, because none matches any claim")
   }
 
-  if @pairing is some(pairing) {
-    claims = pairing.unmatched_claims.size.with_noun("claim")
-    payments = pairing.unmatched_payments.size.with_noun("payment")
+  if @verdict is not :tie(_) {
+    claims = @claims.unmatched_count().with_noun("claim")
+    payments = @payments.unmatched_count().with_noun("payment")
     lines.push("left over: {claims} and {payments}")
   }
 
@@ -76,7 +58,7 @@ pub fn Reconciliation.summary(self) -> Text {
 }
 
 fn describe(export: Export) -> Text {
-  lines = export.line_count().with_noun("line")
-  duplicates = export.duplicates.size.with_noun("duplicate")
+  lines = export.line_count.with_noun("line")
+  duplicates = export.duplicate_count().with_noun("duplicate")
   "{lines}, {export.malformed_count().with_commas()} malformed, {duplicates}"
 }

@@ -1,6 +1,4 @@
-import ./pairing { Pair }
-import ./pattern { Pattern }
-import ./source { Source }
+import ./dry_run { DryRun }
 
 const a = "000102030405060708090a0b0c0d0e0f"
 const a_as_guid = "030201000504070608090a0b0c0d0e0f"
@@ -8,23 +6,20 @@ const b = "101112131415161718191a1b1c1d1e1f"
 const b_as_guid = "131211101514171618191a1b1c1d1e1f"
 const c = "202122232425262728292a2b2c2d2e2f"
 
-fn reconcile(claims: [Str], payments: [Str]) -> Reconciliation {
-  pattern = Pattern("x".repeat(32))
-  Reconciliation(
-    Export(Source.of(claims.join("\n").into_bytes()), pattern),
-    Export(Source.of(payments.join("\n").into_bytes()), pattern),
-  )
+fn reconcile(claims: [Str], payments: [Str]) -> DryRun {
+  DryRun(claims.join("\n"), payments.join("\n"), "x".repeat(32))
+}
+
+fn unmatched(export: Export) -> List<Size> {
+  export.remainders.flat_map(remainder => remainder.unmatched.map(line => line.number))
 }
 
 test "the best arrangement is used for every line, even one that another would match" {
-  outcome = reconcile([a, b, c], [c, b_as_guid, a_as_guid, "?"])
-  expect outcome.pairing == Pairing {
-    pairs: [Pair { claim_at: 0, payment_at: 2 }, Pair { claim_at: 1, payment_at: 1 }],
-    unmatched_claims: [2],
-    unmatched_payments: [0],
-  }
-
-  expect outcome.summary() == """
+  run = reconcile([a, b, c], [c, b_as_guid, a_as_guid, "?"])
+  expect run.matches == "1,{a},3,{a_as_guid}\n2,{b},2,{b_as_guid}\n".bytes
+  expect unmatched(run.outcome.claims) == [3]
+  expect unmatched(run.outcome.payments) == [1]
+  expect run.outcome.summary() == """
     claims: 3 lines, 0 malformed, 0 duplicates
     payments: 4 lines, 1 malformed, 0 duplicates
     arrangement: reverse 1-4 5-6 7-8
@@ -36,9 +31,9 @@ test "the best arrangement is used for every line, even one that another would m
 }
 
 test "a tie pairs nothing, and duplicates don't break it" {
-  outcome = reconcile([a, a, c], [a_as_guid, a_as_guid, a_as_guid, c])
-  expect outcome.pairing is none
-  expect outcome.summary() == """
+  run = reconcile([a, a, c], [a_as_guid, a_as_guid, a_as_guid, c])
+  expect run.matches == []
+  expect run.outcome.summary() == """
     claims: 3 lines, 0 malformed, 1 duplicate
     payments: 4 lines, 0 malformed, 2 duplicates
     arrangement: none, because these 2 tie with 1 claim each
@@ -49,10 +44,12 @@ test "a tie pairs nothing, and duplicates don't break it" {
 }
 
 test "if nothing matches, everything is left over" {
-  outcome = reconcile([a, b], [c])
-  expect outcome.pairing == Pairing { pairs: [], unmatched_claims: [0, 1], unmatched_payments: [0] }
-  expect outcome.summary().ends_with(
+  run = reconcile([a, b], [c])
+  expect run.matches == []
+  expect unmatched(run.outcome.claims) == [1, 2]
+  expect unmatched(run.outcome.payments) == [1]
+  expect run.outcome.summary().ends_with(
     "arrangement: none, because none matches any claim\nleft over: 2 claims and 1 payment\n"
   )
-  expect reconcile([], []).verdict == :no_matches
+  expect reconcile([], []).outcome.verdict == :no_matches
 }

@@ -1,9 +1,12 @@
 // The report's CSV files.
 import parallel
-import ./arrangement { catalog }
-import ./export { Export }
+import ./arrangement { Arrangement, catalog }
+import ./block { block_capacity }
+import ./export { Export, Remainder }
 import ./id { Line }
-import ./pairing { Pairing }
+import ./ledger { Comparison }
+import ./payments { Payments }
+import ./printer { Printer }
 import ./reconciliation { Reconciliation }
 import ./saving { Pieces }
 
@@ -16,26 +19,25 @@ pub table Sheet      | file_name: Str           | header: Str {
   duplicates         | "duplicates.csv"         | "export,line,id,first_line"
 }
 
-// Cores format a round of pieces side by side, and then those are written in order.
-const rows_per_piece = 512
-const pieces_per_round = 32
-const rows_per_round = pieces_per_round * rows_per_piece
+// Cores format this many blocks side by side, and then those are sent to be written.
+const blocks_per_round = 64
 
 // After a tie, the sheets that depend on an arrangement are left out.
 pub fn sheets_of(outcome: Reconciliation) -> List<Sheet> {
-  if outcome.pairing is none { [:arrangements, :malformed, :duplicates] } else { Sheet.all.list() }
+  if outcome.verdict is :tie(_) {
+    [:arrangements, :malformed, :duplicates]
+  } else {
+    Sheet.all.list()
+  }
 }
 
-// Passes one of `sheets_of(outcome)` to `send`, a batch at a time.
+// Passes the rows of one of `sheets_of(outcome)` to `send`, a batch at a time.
 pub fn write<E>(sheet: Sheet, outcome: Reconciliation, send: fn(edit Pieces) fails E) {
-  write_text("{sheet.header}\n", send)
   match sheet {
     :arrangements => write_scores(outcome.scores, send)
-    :matches => write_matches(outcome.claims, outcome.payments, pairing_of(outcome), send)
-    :unmatched_claims => write_unmatched(outcome.claims, pairing_of(outcome).unmatched_claims, send)
-    :unmatched_payments => {
-      write_unmatched(outcome.payments, pairing_of(outcome).unmatched_payments, send)
-    }
+    :matches => panic("the cross-reference is written as the claims are read")
+    :unmatched_claims => write_unmatched(outcome.claims, send)
+    :unmatched_payments => write_unmatched(outcome.payments, send)
     :malformed => {
       write_malformed("claims", outcome.claims, send)
       write_malformed("payments", outcome.payments, send)
@@ -52,85 +54,90 @@ pub fn write_text<E>(take text: Text, send: fn(edit Pieces) fails E) {
   send(edit pieces)
 }
 
-fn pairing_of(outcome: Reconciliation) -> read Pairing {
-  outcome.pairing else panic("this sheet isn't written after a tie")
-}
-
 fn write_scores<E>(scores: [Size], send: fn(edit Pieces) fails E) {
   best_first = scores.sorted_indexes((a, b) => a > b)
   write_text(best_first.map(at => "{catalog[at].name},{scores[at]}\n").join(""), send)
 }
 
-fn write_matches<E>(
-  claims: Export,
-  payments: Export,
-  pairing: Pairing,
-  send: fn(edit Pieces) fails E,
+// Replaces what's in `out` with a block's rows of the cross-reference.
+pub simd fn put_matches(
+  edit out: List<u8>,
+  comparison: Comparison,
+  printer: Printer,
+  payments: Payments,
+  arrangement: Arrangement,
 ) {
-  write_rows(pairing.pairs, send, (edit out, pair) => {
-    put_id(edit out, claims, claims.first_lines[pair.claim_at])
-    out.push(',')
-    put_id(edit out, payments, payments.first_lines[pair.payment_at])
-  })
+  row_room = printer.room(comparison.claims.last_number())
+    + payments.printer.room(payments.index.line_count())
+  out.grow_to(comparison.pairs.size * row_room, 0)
+
+  var end: Size = 0
+  for pair in comparison.pairs {
+    claimed = comparison.claims.line(pair.claim_at)
+    block = payments.index.blocks[pair.payment_at / block_capacity]
+    at = pair.payment_at % block_capacity
+
+    // Rearranging the claim gives the payment's bytes without a cache miss.
+    id = arrangement.apply(claimed.id)
+    paid = Line { number: block.number(at), id, capitals: block.capitals(at) }
+    end = printer.put(edit out, end, claimed, ',')
+    end = payments.printer.put(edit out, end, paid, '\n')
+  }
+
+  out.truncate(end)
 }
 
-fn write_unmatched<E>(export: Export, positions: [Size], send: fn(edit Pieces) fails E) {
-  write_rows(positions, send, (edit out, at) => put_id(edit out, export, export.first_lines[at]))
+fn write_unmatched<E>(export: Export, send: fn(edit Pieces) fails E) {
+  write_blocks(export, send, remainder => unmatched_rows(export, remainder.unmatched))
+}
+
+simd fn unmatched_rows(export: Export, lines: [Line]) -> List<u8> {
+  var out = List.filled(lines.size * export.printer.room(export.line_count), u8(0)), end: Size = 0
+  for line in lines { end = export.printer.put(edit out, end, line, '\n') }
+  out.truncate(end)
+  out
 }
 
 fn write_malformed<E>(name: Str, export: Export, send: fn(edit Pieces) fails E) {
-  for round in export.blocks.chunks(pieces_per_round) {
-    var pieces = parallel.map(round, block => {
-      var out = List<u8>()
-      block.malformed.each_line((number, text) => {
-        out.extend("{name},{number},")
-        put_cell(edit out, defused(text))
-        out.push('\n')
-      })
-
-      out
+  write_blocks(export, send, remainder => {
+    var out = List<u8>()
+    remainder.malformed.each_line((number, text) => {
+      out.extend("{name},{number},")
+      put_cell(edit out, defused(text))
+      out.push('\n')
     })
 
-    send(edit pieces)
-  }
-}
-
-fn write_duplicates<E>(name: Str, export: Export, send: fn(edit Pieces) fails E) {
-  write_rows(export.duplicates, send, (edit out, duplicate) => {
-    out.extend(name)
-    out.push(',')
-    put_id(edit out, export, duplicate.line)
-    out.push(',')
-    out.extend_number(duplicate.first_number, 10)
+    out
   })
 }
 
-fn write_rows<T: Owned, E>(
-  rows: [T],
-  send: fn(edit Pieces) fails E,
-  put_row: pure fn(edit List<u8>, T),
-) {
-  for round in rows.chunks(rows_per_round) {
-    var pieces = parallel.map(round.chunks(rows_per_piece).list(), piece => {
-      var out = List<u8>()
-      for row in piece {
-        put_row(edit out, row)
-        out.push('\n')
-      }
-
-      out
-    })
-
-    send(edit pieces)
-  }
+fn write_duplicates<E>(name: Str, export: Export, send: fn(edit Pieces) fails E) {
+  write_blocks(export, send, remainder => duplicate_rows(name, export, remainder))
 }
 
-// Appends two cells: the line's number, and the identifier exactly as its own system printed it.
-simd fn put_id(edit out: List<u8>, export: Export, line: Line) {
-  start = out.size
-  out.grow_by(export.printer.room(line.number), 0)
-  end = export.printer.put(edit out, start, line, ',')
-  out.truncate(end - 1)
+simd fn duplicate_rows(name: Str, export: Export, remainder: Remainder) -> List<u8> {
+  var out = List<u8>(), cells = List.filled(export.printer.room(export.line_count), u8(0))
+  for duplicate in remainder.duplicates {
+    end = export.printer.put(edit cells, 0, duplicate.line, ',')
+    out.extend(name)
+    out.push(',')
+    out.extend(cells[..end])
+    out.extend_number(duplicate.first_number, 10)
+    out.push('\n')
+  }
+
+  out
+}
+
+fn write_blocks<E>(
+  export: Export,
+  send: fn(edit Pieces) fails E,
+  rows_of: pure fn(Remainder) -> List<u8>,
+) {
+  for round in export.remainders.chunks(blocks_per_round) {
+    var pieces = parallel.map(round, rows_of)
+    send(edit pieces)
+  }
 }
 
 // No cell has a line break, since a pattern can't have one and `defused` escapes them.

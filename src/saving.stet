@@ -82,14 +82,18 @@ pub fn save_folder<T: Copy + Owned, E: Copy>(
 
 // Adds a file inside `save_folder`. `fill` gets a function that sends the file's next pieces, and
 // leaves some used ones in their place.
-pub fn add_file<E>(name: Str, fill: fn(fn(edit Pieces) fails error.Error) fails E | error.Error) {
+pub fn add_file<T: Owned, E>(
+  name: Str,
+  fill: fn(fn(edit Pieces) fails error.Error) -> T fails E | error.Error,
+) -> T {
   order(:begin(name))
-  fill((edit pieces) => {
+  filled = fill((edit pieces) => {
     order(:write(Batch { pieces: pieces.take() }))
     pieces = next_spare() else panic("a folder isn't saved before its end")
   })
 
   order(:end)
+  filled
 }
 
 fn finish() {

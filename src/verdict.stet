@@ -3,6 +3,10 @@
 // An arrangement is named by its position in the catalog.
 pub type Verdict = chosen(Size) | tie(List<Size>) | no_matches
 
+pub fn Verdict.winner(self) -> Size? {
+  if self is :chosen(winner) { winner } else { none }
+}
+
 pub fn decide(scores: [Size]) -> Verdict {
   claim (result is :no_matches) == every score in scores { score == 0 }
 

@@ -1,0 +1,76 @@
+import codec
+import io
+import system { Disk, FakeDisk, Fs }
+import unix { FakeProcess, FileControl, FileInfo, Process }
+import ./block { block_bytes }
+import ./dry_run { job_of }
+import ./id { Id }
+import ./samples { Printed, Sample, one_family, plain_report, print, random_ids }
+
+with Fs, Disk, FileInfo, FileControl = FakeDisk.new(), Process = FakeProcess.new()
+
+const bare = "x".repeat(32)
+
+fn expect_plain_report(claims: Printed, payments: Printed, piece_size: Size) {
+  _ = job_of(claims, payments, piece_size).save_report("out")
+  saved = Map.of(io.list_names("out"), name => (name, io.read_text("out/{name}")))
+  expect saved == plain_report(claims, payments)
+  expect io.list_names(".") == ["out"]
+}
+
+fn tidy(ids: [Id]) -> Printed {
+  Printed { pattern: bare, bytes: ids.map(id => codec.hex(id) + "\n").join("").into_bytes() }
+}
+
+test "the whole report is the plain version's" (
+  claimed: List<Sample>,
+  paid: List<Sample>,
+  seed: u32,
+  piece_size: u8,
+) {
+  claims = print(claimed.map(sample => sample.id()), seed)
+  payments = print(paid.map(sample => sample.id()), u64(seed) + 1)
+  expect_plain_report(claims, payments, Int(piece_size) + 20)
+}
+
+test "so is that of exports that mostly match" (seed: u32, choice: u8) {
+  ids = random_ids(60)
+  paid = ids[10..].reversed().map(id => catalog[Int(choice) % catalog.size].apply(id))
+  expect_plain_report(print(ids[..50], seed), print(paid, u64(seed) + 1), 100)
+}
+
+test "so is that of long blocks, with a family that overflows its buckets" {
+  ids = random_ids(200) + one_family(200)
+  expect_plain_report(print(ids[..380], 1), print(ids[20..].reversed(), 2), block_bytes)
+}
+
+const example_claims: [u8] = embed "../example/claims.txt"
+const example_payments: [u8] = embed "../example/payments.txt"
+
+test "so is the example's" {
+  claims = Printed { pattern: "xxxxxxxx-xxxx-xxxx-xxxx-xxxxxxxxxxxx", bytes: example_claims }
+  expect_plain_report(claims, Printed { pattern: bare, bytes: example_payments }, block_bytes)
+}
+
+// With a piece for each line, the sample has the first claim and not the next two.
+const line_size = 33
+const many = random_ids(4 * sample_pieces)
+
+test "a misleading sample changes nothing, whether it hides a winner, a tie or every match" {
+  paid = [many[0], catalog[1].apply(many[1]), catalog[1].apply(many[2])]
+  (first, end) = each((0, 3), (0, 2), (1, 3))
+  payments = tidy(paid[first..end])
+  job = job_of(tidy(many), payments, line_size)
+  expect job.reconcile(job.guess(), (edit _) => {}) fails WrongGuess { .. }
+  expect_plain_report(tidy(many), payments, line_size)
+}
+
+test "a tie is saved on a disk that has no room for the guess's cross-reference" {
+  ids = random_ids(800)
+  paid = List.filled_by(ids.size, i => catalog[i % 2].apply(ids[i]))
+  job = job_of(tidy(ids), tidy(paid), line_size)
+  expect job.guess() == 0
+
+  Fs.free_bytes = 20_000
+  expect job.save_report("out").summary.contains("these 2 tie with 400 claims each")
+}

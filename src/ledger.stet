@@ -1,0 +1,152 @@
+// What has to be remembered of the claims, as they pass a block at a time.
+//
+// A claim that repeats a paired one is known at once, since its payment is taken. So only the
+// claims that weren't paired are kept, and searched for duplicates at the end.
+import parallel
+import ./arrangement { catalog }
+import ./block { Block }
+import ./export { Duplicate, Remainder }
+import ./id { Id }
+import ./id_set { IdSet, lookahead }
+import ./index { Index, Pair }
+import ./marks { Marks }
+import ./pairing { pair_up }
+import ./scoring { count_matches }
+
+pub type Ledger {
+  pub readonly arrangement_at: Size?,  // Nothing is paired without one.
+  pub readonly line_count: Size = 0,
+  pub readonly paired: Marks,
+  claimed_again: Marks,
+  scores: List<Size>,  // Until the end, these count duplicates too.
+  records: List<Record> = [],
+}
+
+// A block of claims, and what they match.
+pub type Comparison {
+  pub readonly claims: Block,
+  pub readonly pairs: List<Pair>,
+  scores: List<Size>,
+}
+
+// What's kept of a block. For each of its identifiers, `partners` has its payment's position plus
+// one, or else 0, in as few bytes as the index uses.
+pub type Record { remainder: Remainder, partners: List<u8> }
+
+// A position is read and written as eight bytes, so `partners` has that many to spare.
+const spare_bytes = 8
+
+pub fn Ledger.new(payments: Index, arrangement_at: Size?) -> Ledger {
+  Ledger {
+    arrangement_at,
+    paired: Marks.below(payments.position_limit()),
+    claimed_again: Marks.below(payments.position_limit()),
+    scores: List.filled(catalog.size, 0),
+  }
+}
+
+// Blocks may be compared in any order.
+pub fn Ledger.compare(self, take claims: Block, payments: Index) -> Comparison {
+  candidates = payments.candidates(claims.ids)
+  scores = count_matches(claims.ids, payments, candidates)
+  pairs: List<Pair> = if @arrangement_at is some(at) {
+    pair_up(claims.ids, payments, candidates, catalog[at])
+  } else {
+    []
+  }
+
+  Comparison { claims, pairs, scores }
+}
+
+// Takes the blocks in order. It numbers their lines, and drops each pair whose payment is taken.
+pub fn Ledger.enter(edit self, edit comparison: Comparison) {
+  comparison.claims.place_after(@line_count)
+  @line_count = comparison.claims.last_number()
+  for at, score in comparison.scores { @scores[at] += score }
+  comparison.pairs.retain(pair => {
+    is_taken = @paired.has(pair.payment_at)
+    if is_taken { @claimed_again.add(pair.payment_at) } else { @paired.add(pair.payment_at) }
+    not is_taken
+  })
+}
+
+// Returns what to `keep` of a block that has been entered.
+pub fn Comparison.record(self, payments: Index) -> Record {
+  width = payments.position_size()
+  var partners = List.filled(@claims.ids.size * width + spare_bytes, u8(0))
+  var remainder = Remainder { malformed: @claims.malformed }, next: Size = 0
+  remainder.unmatched.reserve_exact(@claims.ids.size - @pairs.size)
+  for pair in @pairs {
+    for at in next..pair.claim_at { remainder.unmatched.push(@claims.line(at)) }
+    partners.store_le64(pair.claim_at * width, u64(pair.payment_at + 1))
+    next = pair.claim_at + 1
+  }
+
+  for at in next..@claims.ids.size { remainder.unmatched.push(@claims.line(at)) }
+  Record { remainder, partners }
+}
+
+pub fn Ledger.keep(edit self, take records: List<Record>) { @records.append(records) }
+
+// Returns the claims that weren't paired, and how many claims each arrangement matches.
+pub fn Ledger.close(take self, payments: Index) -> (List<Remainder>, List<Size>) {
+  originals = parallel.map(@records, record => @originals_in(record, payments)).flatten()
+  var remainders = List<Remainder>(), scores = take @scores
+  for record in take @records { remainders.push(take record.remainder) }
+  separate_duplicates(edit remainders, originals)
+
+  excesses = parallel.map(remainders, remainder => {
+    ids = remainder.duplicates.map(duplicate => duplicate.line.id)
+    count_matches(ids, payments, payments.candidates(ids))
+  })
+
+  for excess in excesses {
+    for at, count in excess { scores[at] -= count }
+  }
+
+  (remainders, scores)
+}
+
+// A paired claim that a later line repeats.
+type Original { id: Id, number: Size }
+
+fn Ledger.originals_in(self, record: Record, payments: Index) -> List<Original> {
+  arrangement = catalog[@arrangement_at else return []]
+  width = payments.position_size()
+  mask = (u64(1) << (8 * width)) - 1
+  var originals = List<Original>()
+  for at in 0..(record.partners.size - spare_bytes) / width {
+    partner = Int(record.partners.load_le64(at * width) & mask)
+    if partner > 0 and @claimed_again.has(partner - 1) {
+      id = arrangement.apply(payments.id_at(partner - 1))
+      originals.push(Original { id, number: record.remainder.malformed.number_of_id(at) })
+    }
+  }
+
+  originals
+}
+
+// Moves each line that repeats an original or an earlier line from `unmatched` to `duplicates`.
+fn separate_duplicates(edit remainders: [Remainder], originals: [Original]) {
+  var seen = IdSet.with_room(originals.size + remainders.sum(each => each.unmatched.size))
+  for original in originals { _ = seen.add(original.id) }
+
+  var first_numbers = originals.map(original => original.number)
+  for edit remainder in remainders {
+    edit lines = remainder.unmatched
+    var kept: Size = 0
+    for i in 0..lines.size {
+      if lines.get(i + lookahead) is some(later) { seen.prefetch(later.id) }
+      line = lines[i]
+      if seen.add(line.id) is some(earlier) {
+        remainder.duplicates.push(Duplicate { line, first_number: first_numbers[earlier] })
+      } else {
+        first_numbers.push(line.number)
+        lines[kept] = line
+        kept += 1
+      }
+    }
+
+    lines.truncate(kept)
+  }
+}
