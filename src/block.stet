@@ -1,8 +1,10 @@
 // Some thousands of an export's lines, decoded. A line that fits takes only its identifier's
 // sixteen bytes, since its number follows from where it is, and its case is usually the whole
 // block's.
+import masks
 import ./id { Capitals, Id, Line, all_capitals, id_size, no_capitals }
 import ./pattern { Pattern, Reading }
+import ./row { lanes }
 
 pub const block_bits = 13
 pub const block_capacity = 1 << block_bits
@@ -10,16 +12,11 @@ pub const block_capacity = 1 << block_bits
 // The lines that start within this many bytes have room in one block, whatever the pattern.
 pub const block_bytes = block_capacity * 2 * id_size
 
-const stride = 128
-
 pub type Block {
   pub readonly ids: List<Id>,
   pub readonly malformed: Malformed,
-  shared_capitals: Capitals,
+  pub readonly shared_capitals: Capitals,
   own_capitals: List<Capitals>,  // This is empty unless the block has letters of both cases.
-
-  // For the first identifier of each stride, this counts the malformed lines before it.
-  gaps_before: [u32; block_capacity / stride],
 }
 
 // The lines of a block that don't fit the pattern.
@@ -30,46 +27,66 @@ pub type Malformed {
 }
 
 // `text` is whole lines, which all start within `block_bytes`.
-pub simd fn Block.new(text: [u8], pattern: Pattern) -> Block {
-  var ids = List<Id>(), malformed = Malformed {}
-  ids.reserve_exact(min(text.size / pattern.width, block_capacity))
-  var capitals = [no_capitals; block_capacity], any_capitals: u32 = 0, any_smalls: u32 = 0
-  var start: Size = 0
-  while start < text.size {
-    if read_line(text[start..], pattern) is some((reading, size)) {
-      capitals[ids.size] = reading.capitals
-      ids.push(reading.id)
-      any_capitals |= reading.capitals
-      any_smalls |= reading.smalls
-      start += size
+pub fn Block.new(text: [u8], pattern: Pattern) -> Block {
+  room = min(text.size / pattern.layout.width, block_capacity)
+  var ids = List<Id>.filled(room, [0; id_size]), capitals = List.filled(room, no_capitals)
+  var malformed = Malformed {}, count: Size = 0, has_smalls = false, rest = text
+  while not rest.is_empty() {
+    run = read_run(rest, pattern, edit ids[count..], edit capitals[count..])
+    count += run.count
+    has_smalls |= run.has_smalls
+    rest = rest[run.size..]
+    if rest.is_empty() { break }
+
+    (whole_line, after) = rest.cut('\n')
+    line = whole_line.strip_suffix("\r") else whole_line
+    rest = after else []
+    if read_one(line, pattern) is some(reading) {
+      (ids[count], capitals[count]) = (reading.id, reading.capitals())
+      count += 1
+      has_smalls |= reading.digits.any(digit => digit >= 'a')
     } else {
-      start += malformed.add_line(text[start..], ids.size)
+      malformed.add(line, count)
     }
   }
 
-  var gaps_before = [u32(0); block_capacity / stride]
-  for n, edit count in gaps_before {
-    count = u32(malformed.gaps.partition_point(gap => gap <= n * stride))
-  }
-
+  ids.truncate(count)
+  capitals.truncate(count)
+  var any_capitals = no_capitals
+  for each in capitals { any_capitals |= each }
   Block {
-    shared_capitals: if any_capitals == 0 { no_capitals } else { all_capitals },
-    own_capitals: if any_capitals == 0 or any_smalls == 0 { [] } else { capitals[..ids.size] },
     ids,
     malformed,
-    gaps_before,
+    shared_capitals: if any_capitals == no_capitals { no_capitals } else { all_capitals },
+    own_capitals: if any_capitals != no_capitals and has_smalls { capitals } else { [] },
   }
 }
 
-// If the first line fits, returns it and its size with its line break. A pattern has no line break,
-// so there's only one place to look for it.
-inline fn read_line(text: [u8], pattern: Pattern) -> (Reading, Size)? {
-  if text.size < pattern.width { return none }
+simd fn read_one(line: [u8], pattern: Pattern) -> Reading? { pattern.read(line) }
 
-  var end = pattern.width
-  if end < text.size and text[end] == '\r' { end += 1 }
-  if end < text.size and text[end] != '\n' { return none }
-  (try pattern.read(text[..pattern.width]), end + 1)
+type Run { count: Size, size: Size, has_smalls: Bool }
+
+// Reads lines up to one that's malformed or at the very end. A pattern has no line break, so
+// there's only one place to look for each.
+simd fn read_run(text: [u8], pattern: Pattern, edit ids: [Id], edit capitals: [Capitals]) -> Run {
+  require ids.size == capitals.size
+
+  width = pattern.layout.width
+  var start: Size = 0, count: Size = 0, highest = [u8(0); lanes]
+  while start <= text.size - width - 2 and count < ids.size {
+    line = text[start..][..width + 2]
+    ending = line.load_le16(width)
+    if u8.wrap(ending) != '\n' and ending != 0x0a0d { break }
+
+    reading = pattern.read(line[..width]) else break
+    ids[count] = reading.id
+    capitals[count] = reading.capitals()
+    for k in 0..lanes { highest[k] = max(highest[k], reading.digits[k]) }
+    count += 1
+    start += width + 1 + Int(ending == 0x0a0d)
+  }
+
+  Run { count, size: start, has_smalls: masks.bitmask_x32(k => highest[k] >= 'a') != 0 }
 }
 
 // Lines count from 1 until a block is told how many came before it.
@@ -79,34 +96,44 @@ pub fn Block.last_number(self) -> Size { @malformed.lines_before + @ids.size + @
 
 // Returns the line of `ids[at]`.
 pub inline fn Block.line(self, at: Size) -> Line {
-  Line { number: @number(at), id: @ids[at], capitals: @capitals(at) }
+  Line { number: @malformed.number_of_id(at), id: @ids[at], capitals: @capitals(at) }
 }
 
-pub inline fn Block.number(self, at: Size) -> Size {
-  gaps = @malformed.gaps[..]
-  var skipped = Int(@gaps_before[at / stride])
-  while skipped < gaps.size and gaps[skipped] <= at { skipped += 1 }
-  @malformed.lines_before + at + skipped + 1
+// Returns the line number of each identifier.
+pub simd fn Block.numbers(self) -> List<Size> {
+  var numbers = List.filled(@ids.size, Size(0)), start: Size = 0
+  for skipped in 0..=@malformed.count() {
+    end = Int(@malformed.gaps.get(skipped) else u16(@ids.size))
+    first = @malformed.lines_before + skipped + 1
+    for at in start..end { numbers[at] = first + at }
+    start = end
+  }
+
+  numbers
 }
+
+pub fn Block.has_both_cases(self) -> Bool { not @own_capitals.is_empty() }
 
 pub inline fn Block.capitals(self, at: Size) -> Capitals {
   if @own_capitals.is_empty() { @shared_capitals } else { @own_capitals[at] }
 }
 
-// Adds the first line of `text`, and returns its size with its line break.
-fn Malformed.add_line(edit self, text: [u8], ids_before: Size) -> Size {
-  line = text[..text.find_or_end('\n')]
+fn Malformed.add(edit self, line: [u8], ids_before: Size) {
   @gaps.push(u16(ids_before))
-  @texts.extend(line.strip_suffix("\r") else line)
+  @texts.extend(line)
   @texts.push('\n')
-  line.size + 1
 }
 
 pub fn Malformed.count(self) -> Size { @gaps.size }
 
-// Returns what `Block.number` does, but slowly, for when the rest of the block is gone.
+// Returns the line number of the block's identifier `at`.
 pub fn Malformed.number_of_id(self, at: Size) -> Size {
   @lines_before + at + @gaps.partition_point(gap => gap <= at) + 1
+}
+
+// Returns the gaps that are after identifier `start` and before identifier `end - 1`.
+pub fn Malformed.gaps_between(self, start: Size, end: Size) -> [u16] {
+  @gaps[@gaps.partition_point(gap => gap <= start)..@gaps.partition_point(gap => gap < end)]
 }
 
 // Passes each line's number and text to `visit`.

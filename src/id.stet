@@ -3,8 +3,7 @@
 pub const id_size = 16
 pub type Id = [u8; id_size]
 
-// Which digits were printed as capitals. Bit k is for byte k's high digit, and bit 16 + k for its
-// low one. The bit of a digit from 0 to 9 means nothing.
+// Bit k is set if digit k was printed as a capital. The bit of a digit from 0 to 9 means nothing.
 pub type Capitals = u32
 pub const no_capitals: Capitals = 0
 pub const all_capitals: Capitals = 0xffff_ffff

@@ -1,11 +1,11 @@
 // Punctuation patterns, and the vector code that reads an identifier by one.
 //
-// A pattern is compiled to windows of 16 characters. Each window has two shuffles, which drop its
-// punctuation and move its digits to the lane of the byte that they belong to: one for each byte's
-// high digit, and one for its low digit.
+// A line is taken as two halves of 16 digits each, side by side in one vector. A pattern is
+// compiled to windows, which have 16 characters of each half. A window's shuffle drops its
+// punctuation and moves its digits to their lanes.
 import masks
 import ./id { Capitals, Id, id_size }
-import ./row { Row, lanes, load, nowhere, shuffle }
+import ./row { Row, half, lanes, load_halves, nowhere, shuffle }
 
 const digit_count = 2 * id_size
 
@@ -13,25 +13,25 @@ const digit_count = 2 * id_size
 pub type Symbol = digit | literal(u8)
 
 pub data Window {
-  start: Size,
+  first_start: Size = 0,
+  second_start: Size = 0,
   punctuation: Row = [0; lanes],
   is_punctuation: Row = [0; lanes],  // All of a lane's bits are set if it holds punctuation.
-  high_digits: Row = [nowhere; lanes],
-  low_digits: Row = [nowhere; lanes],
-
-  // These undo the two shuffles above, for printing.
-  high_sources: Row = [nowhere; lanes],
-  low_sources: Row = [nowhere; lanes],
+  to_digits: Row = [nowhere; lanes],
+  from_digits: Row = [nowhere; lanes],
 }
 
-pub type Pattern {
-  pub readonly width: Size,  // This is the size in bytes of every line that fits.
-  pub readonly symbols: List<Symbol>,
-  windows: List<Window>,
-}
+// The usual patterns need no more than two windows, which can then stay in registers.
+pub data Layout { width: Size, first: Window, second: Window, others: List<Window> }
+  where first.first_start + half <= width,
+    first.second_start + half <= width,
+    second.first_start + half <= width,
+    second.second_start + half <= width
 
-// `capitals` and `smalls` have a bit for each digit that's a letter of that case.
-pub data Reading { id: Id, capitals: Capitals, smalls: Capitals }
+pub type Pattern { pub readonly symbols: List<Symbol>, pub readonly layout: Layout }
+
+// `digits` are the line's characters without their punctuation.
+pub data Reading { id: Id, digits: Row }
 
 pub type PatternError = wrong_digit_count(Int) | unfinished_escape | line_break
 
@@ -52,13 +52,21 @@ pub fn Pattern.new(text: Str) -> Pattern {
   digits = symbols.count(symbol => symbol is :digit)
   if digits != digit_count { fail PatternError.wrong_digit_count(digits) }
 
-  Pattern { width: symbols.size, windows: windows_of(symbols), symbols }
+  Pattern { layout: Layout(symbols), symbols }
 }
 
-// The last window overlaps the one before it, so that none passes the end of a line.
-pub fn windows_of(symbols: [Symbol]) -> List<Window> {
-  last_start = symbols.size - lanes
-  List.filled_by(symbols.size.ceil_div(lanes), n => window_at(symbols, min(n * lanes, last_start)))
+pub fn Layout.new(symbols: [Symbol]) -> Layout {
+  positions = List.filled_by(symbols.size, at => at).filter(at => symbols[at] is :digit)
+  middle = positions[digit_count / 2]
+  count = max(middle, symbols.size - middle).ceil_div(half)
+  windows = List.filled_by(max(count, 2), number => {
+    var window = Window {}
+    window.first_start = window.fill_half(0, symbols[..middle], number)
+    window.second_start = middle + window.fill_half(half, symbols[middle..], number)
+    window
+  })
+
+  Layout { width: symbols.size, first: windows[0], second: windows[1], others: windows[2..] }
 }
 
 fn read_symbols(text: Str) -> List<Symbol> {
@@ -78,71 +86,69 @@ fn read_symbols(text: Str) -> List<Symbol> {
   symbols
 }
 
-fn window_at(symbols: [Symbol], start: Size) -> Window {
-  var window = Window { start }
+// Sets the lanes from `offset` on for one half of a pattern, and returns where in that half they
+// start. The last window overlaps the one before it, so that none passes the end of its half.
+fn Window.fill_half(edit self, offset: Size, symbols: [Symbol], number: Size) -> Size {
+  start = min(number * half, symbols.size - half)
   var digits_before = symbols[..start].count(symbol => symbol is :digit)
-  for lane, symbol in symbols[start..start + lanes] {
+  for lane, symbol in symbols[start..start + half] {
     match symbol {
       :literal(byte) => {
-        window.punctuation[lane] = byte
-        window.is_punctuation[lane] = 0xff
+        @punctuation[offset + lane] = byte
+        @is_punctuation[offset + lane] = 0xff
       }
       :digit => {
-        byte_at = digits_before / 2
-        if digits_before % 2 == 0 {
-          (window.high_digits[byte_at], window.high_sources[lane]) = (u8(lane), u8(byte_at))
-        } else {
-          (window.low_digits[byte_at], window.low_sources[lane]) = (u8(lane), u8(byte_at))
-        }
-
+        @to_digits[offset + digits_before] = u8(lane)
+        @from_digits[offset + lane] = u8(digits_before)
         digits_before += 1
       }
     }
   }
 
-  window
+  start
 }
 
 // Returns the identifier that `line` spells, or none unless the whole line fits the pattern.
 pub inline fn Pattern.read(self, line: [u8]) -> Reading? {
-  if line.size != @width { return none }
+  if line.size != @layout.width { return none }
 
-  var high_digits = [u8(0); lanes], low_digits = [u8(0); lanes], mistakes = [u8(0); lanes]
-  for window in @windows {
-    characters = load(line, window.start)
-    high = shuffle(characters, window.high_digits)
-    low = shuffle(characters, window.low_digits)
-    for k in 0..lanes {
-      mistakes[k] |= (characters[k] ^ window.punctuation[k]) & window.is_punctuation[k]
-      high_digits[k] |= high[k]
-      low_digits[k] |= low[k]
-    }
+  var digits = [u8(0); lanes], mistakes = [u8(0); lanes]
+  @layout.first.read(line, edit digits, edit mistakes)
+  @layout.second.read(line, edit digits, edit mistakes)
+  for window in @layout.others { window.read(line, edit digits, edit mistakes) }
+  if masks.bitmask_x32(k => (mistakes[k] == 0) & is_hex_digit(digits[k])) != 0xffff_ffff {
+    return none
   }
 
-  var id = [u8(0); id_size]
-  for k in 0..lanes {
-    mistakes[k] |= if is_hex_digit(high_digits[k]) & is_hex_digit(low_digits[k]) { 0 } else { 1 }
-    id[k] = (digit_value(high_digits[k]) <<% 4) | digit_value(low_digits[k])
+  var values = [u8(0); lanes], id = [u8(0); id_size]
+  for k in 0..lanes { values[k] = digit_value(digits[k]) }
+  for k in 0..id_size {
+    both = values.load_le16(2 * k)
+    id[k] = u8.wrap((both <<% 4) | (both >> 8))
   }
 
-  if masks.bitmask_x16(k => mistakes[k] != 0) != 0 { return none }
-
-  // Of the hexadecimal digits, only letters have bit 6, and only capitals lack bit 5.
-  letters = digits_with(0x40, high_digits, low_digits)
-  capitals = ~digits_with(0x20, high_digits, low_digits)
-  Reading { id, capitals, smalls: letters & ~capitals }
+  Reading { id, digits }
 }
 
-inline fn digits_with(bit: u8, high_digits: Row, low_digits: Row) -> u32 {
-  u32(masks.bitmask_x16(k => (high_digits[k] & bit) != 0))
-    | (u32(masks.bitmask_x16(k => (low_digits[k] & bit) != 0)) << 16)
+inline fn Window.read(self, line: [u8], edit digits: Row, edit mistakes: Row) {
+  characters = load_halves(line, @first_start, @second_start)
+  found = shuffle(characters, @to_digits)
+  for k in 0..lanes {
+    mistakes[k] |= (characters[k] ^ @punctuation[k]) & @is_punctuation[k]
+    digits[k] |= found[k]
+  }
+}
+
+// Of the hexadecimal digits, only the capitals lack bit 5.
+pub inline fn Reading.capitals(self) -> Capitals {
+  masks.bitmask_x32(k => (@digits[k] & 0x20) == 0)
 }
 
 // These tables are indexed by half of a character, so a row of lookups is one shuffle. In the first
 // two, bit 0 means that the character may be 0 to 9, and bit 1 that it may be A to F or a to f.
-const kinds_by_high_half: Row = [0, 0, 0, 1, 2, 0, 2, 0, 0, 0, 0, 0, 0, 0, 0, 0]
-const kinds_by_low_half: Row = [1, 3, 3, 3, 3, 3, 3, 1, 1, 1, 0, 0, 0, 0, 0, 0]
-const offsets_by_high_half: Row = [0, 0, 0, 0, 9, 0, 9, 0, 0, 0, 0, 0, 0, 0, 0, 0]
+const kinds_by_high_half: [u8; 16] = [0, 0, 0, 1, 2, 0, 2, 0, 0, 0, 0, 0, 0, 0, 0, 0]
+const kinds_by_low_half: [u8; 16] = [1, 3, 3, 3, 3, 3, 3, 1, 1, 1, 0, 0, 0, 0, 0, 0]
+const offsets_by_high_half: [u8; 16] = [0, 0, 0, 0, 9, 0, 9, 0, 0, 0, 0, 0, 0, 0, 0, 0]
 
 inline fn is_hex_digit(character: u8) -> Bool {
   claim result == (character is '0'..='9' | 'a'..='f' | 'A'..='F')

@@ -1,10 +1,10 @@
 // Prints an identifier again exactly as its export had it, so that no export's text has to be kept.
 // It's reading in reverse: shuffles spread the digits out among the punctuation.
-import ./id { Capitals, Line, all_capitals, no_capitals }
-import ./pattern { Pattern, Symbol, Window, windows_of }
-import ./row { Row, lanes, shuffle, store }
+import ./id { Line, id_size }
+import ./pattern { Layout, Pattern, Symbol, Window }
+import ./row { Row, lanes, shuffle, store_halves }
 
-pub type Printer { width: Size, windows: List<Window> }
+pub type Printer { layout: Layout }
 
 pub fn Printer.new(pattern: Pattern) -> Printer {
   var cell = copy pattern.symbols
@@ -14,57 +14,59 @@ pub fn Printer.new(pattern: Pattern) -> Printer {
     cell = quote + doubled + quote
   }
 
-  Printer { width: cell.size, windows: windows_of(cell) }
+  Printer { layout: Layout(cell) }
 }
 
 // Returns how many bytes `put` needs for a line whose number is at most `last_number`.
-pub fn Printer.room(self, last_number: Size) -> Size { "{last_number}".size + @width + 2 }
+pub fn Printer.room(self, last_number: Size) -> Size { "{last_number}".size + @layout.width + 2 }
 
 // Writes a line's number and its identifier as two CSV cells, and then `end`. Returns where it
 // stopped.
 pub inline fn Printer.put(self, edit out: [u8], at: Size, line: Line, end: u8) -> Size {
-  start = put_number(edit out, at, line.number) + 1
-  out[start - 1] = ','
+  comma_at = put_number(edit out, at, line.number)
+  edit rest = out[comma_at..][..@layout.width + 2]
+  rest[0] = ','
+  rest[@layout.width + 1] = end
 
-  var high_values = [u8(0); lanes], low_values = [u8(0); lanes]
-  for k in 0..lanes {
-    (high_values[k], low_values[k]) = (line.id[k] >> 4, line.id[k] & 15)
-  }
-
-  alphabet = if line.capitals == all_capitals { capital_digits } else { small_digits }
-  var high_digits = shuffle(alphabet, high_values), low_digits = shuffle(alphabet, low_values)
-  if is_mixed(line.capitals) {
-    high_digits = capitalized(high_digits, u16.wrap(line.capitals))
-    low_digits = capitalized(low_digits, u16(line.capitals >> 16))
-  }
-
-  for window in @windows {
-    high = shuffle(high_digits, window.high_sources)
-    low = shuffle(low_digits, window.low_sources)
-    var characters = [u8(0); lanes]
-    for k in 0..lanes { characters[k] = window.punctuation[k] | high[k] | low[k] }
-    store(edit out, start + window.start, characters)
-  }
-
-  out[start + @width] = end
-  start + @width + 1
+  digits = digits_of(line)
+  edit cell = rest[1..][..@layout.width]
+  put_window(edit cell, @layout.first, digits)
+  put_window(edit cell, @layout.second, digits)
+  for window in @layout.others { put_window(edit cell, window, digits) }
+  comma_at + @layout.width + 2
 }
 
-const small_digits: Row = row.load("0123456789abcdef", 0)
-const capital_digits: Row = row.load("0123456789ABCDEF", 0)
+const small_digits: [u8; 16] = [
+  '0', '1', '2', '3', '4', '5', '6', '7', '8', '9', 'a', 'b', 'c', 'd', 'e', 'f',
+]
 
-inline fn is_mixed(capitals: Capitals) -> Bool {
-  capitals != no_capitals and capitals != all_capitals
-}
+const bit_of_lane: Row = [
+  1, 2, 4, 8, 16, 32, 64, 128, 1, 2, 4, 8, 16, 32, 64, 128,
+  1, 2, 4, 8, 16, 32, 64, 128, 1, 2, 4, 8, 16, 32, 64, 128,
+]
 
-inline fn capitalized(digits: Row, chosen: u16) -> Row {
-  var changed = [u8(0); lanes]
-  for k in 0..lanes {
-    is_capital = ((chosen & (u16(1) << k)) != 0) & (digits[k] >= 'a')
-    changed[k] = digits[k] ^ (if is_capital { 'a' - 'A' } else { 0 })
+const case_bits: [u8; 16] = [0, 0, 0, 0, 0, 0, 0, 0, 0, 0, 32, 32, 32, 32, 32, 32]
+
+inline fn digits_of(line: Line) -> Row {
+  var values = [u8(0); lanes], digits = [u8(0); lanes], copies = [u8(0); lanes]
+  for k in 0..id_size {
+    values.store_le16(2 * k, (u16(line.id[k]) >> 4) | (u16(line.id[k]) << 8))
   }
 
-  changed
+  for k in 0..lanes / 4 { copies.store_le32(4 * k, line.capitals) }
+  for k in 0..lanes {
+    is_capital = (copies[(k & 16) + k / 8] & bit_of_lane[k]) == bit_of_lane[k]
+    value = Int(values[k] & 15)
+    digits[k] = small_digits[value] ^ (if is_capital { case_bits[value] } else { 0 })
+  }
+
+  digits
+}
+
+inline fn put_window(edit cell: [u8], window: Window, digits: Row) {
+  var characters = shuffle(digits, window.from_digits)
+  for k in 0..lanes { characters[k] |= window.punctuation[k] }
+  store_halves(edit cell, window.first_start, window.second_start, characters)
 }
 
 // This writes at least eight bytes, whatever the number's size.

@@ -1,7 +1,6 @@
 // The report's CSV files.
 import parallel
 import ./arrangement { Arrangement, catalog }
-import ./block { block_capacity }
 import ./export { Export, Remainder }
 import ./id { Line }
 import ./ledger { Comparison }
@@ -71,15 +70,17 @@ pub simd fn put_matches(
     + payments.printer.room(payments.index.line_count())
   out.grow_to(comparison.pairs.size * row_room, 0)
 
+  claims = comparison.claims
+  claim_numbers = claims.numbers()
+  printings = comparison.pairs.map(pair => payments.printing_of(pair.payment_at))
   var end: Size = 0
-  for pair in comparison.pairs {
-    claimed = comparison.claims.line(pair.claim_at)
-    block = payments.index.blocks[pair.payment_at / block_capacity]
-    at = pair.payment_at % block_capacity
+  for i, pair in comparison.pairs {
+    at = pair.claim_at
+    claimed = Line { number: claim_numbers[at], id: claims.ids[at], capitals: claims.capitals(at) }
 
     // Rearranging the claim gives the payment's bytes without a cache miss.
-    id = arrangement.apply(claimed.id)
-    paid = Line { number: block.number(at), id, capitals: block.capitals(at) }
+    (number, capitals) = printings[i]
+    paid = Line { number, id: arrangement.apply(claimed.id), capitals }
     end = printer.put(edit out, end, claimed, ',')
     end = payments.printer.put(edit out, end, paid, '\n')
   }

@@ -1,30 +1,39 @@
-// Vectors of 16 bytes. In a `simd fn`, each function here is one instruction.
+// Vectors of 32 bytes, in two halves. In a `simd fn`, each function here is an instruction or two.
 
-pub const lanes = 16
+pub const lanes = 32
+pub const half = lanes / 2
 pub type Row = [u8; lanes]
 
 // In a shuffle, this stands for a lane that takes no byte, and is zero.
 pub const nowhere: u8 = 0x80
 
-pub inline fn load(bytes: [u8], at: Size) -> Row {
-  require at + lanes <= bytes.size
-
+pub inline fn twice(bytes: [u8; half]) -> Row {
   var row = [u8(0); lanes]
-  for k in 0..lanes { row[k] = bytes[at + k] }
+  for k in 0..lanes { row[k] = bytes[k % half] }
   row
 }
 
-pub inline fn store(edit bytes: [u8], at: Size, row: Row) {
-  require at + lanes <= bytes.size
+pub inline fn load_halves(bytes: [u8], first: Size, second: Size) -> Row {
+  require first + half <= bytes.size, second + half <= bytes.size
 
-  for k in 0..lanes { bytes[at + k] = row[k] }
+  var row = [u8(0); lanes]
+  for k in 0..half { row[k] = bytes[first + k] }
+  for k in 0..half { row[half + k] = bytes[second + k] }
+  row
 }
 
-// This is the exact meaning of x86's pshufb.
+pub inline fn store_halves(edit bytes: [u8], first: Size, second: Size, row: Row) {
+  require first + half <= bytes.size, second + half <= bytes.size
+
+  for k in 0..half { bytes[first + k] = row[k] }
+  for k in 0..half { bytes[second + k] = row[half + k] }
+}
+
+// Each half takes bytes only from itself. This is the exact meaning of x86's vpshufb.
 pub inline fn shuffle(row: Row, order: Row) -> Row {
   var moved = [u8(0); lanes]
   for k in 0..lanes {
-    moved[k] = if order[k] >= nowhere { 0 } else { row[Int(order[k] & 15)] }
+    moved[k] = if order[k] >= nowhere { 0 } else { row[(k & half) + Int(order[k] & 15)] }
   }
 
   moved

@@ -1,10 +1,10 @@
 // Tries the whole catalog on each claim and the few payments that it may match.
 import masks
-import ./arrangement { catalog }
+import ./arrangement { Arrangement, catalog }
 import ./id { Id, id_size }
 import ./id_set { lookahead }
 import ./index { Index, Pair }
-import ./row { Row, shuffle }
+import ./row { Row, half, lanes, shuffle, twice }
 
 // Returns how many claims each arrangement matches, in the catalog's order.
 pub simd fn count_matches(claims: [Id], payments: Index, candidates: [Pair]) -> List<Size> {
@@ -28,46 +28,62 @@ pub simd fn count_matches(claims: [Id], payments: Index, candidates: [Pair]) -> 
 
 // Returns a bit for each arrangement that turns one identifier into the other.
 inline fn fitting(from: Id, to: Id) -> u64 {
+  (source, target) = (twice(from), twice(to))
   var fits = u64.max_value()
   for n in 0..trial_count {
-    moved = shuffle(from, trials[n].sources)
-    agreed = masks.bitmask_x16(k => moved[k] == to[k])
+    moved = shuffle(source, trials[n].sources)
+    agreed = masks.bitmask_x16(k => moved.load_le16(2 * k) == target.load_le16(2 * k))
     fits &= trials[n].by_first_half[agreed & 255] & trials[n].by_second_half[agreed >> 8]
   }
 
   fits
 }
 
-// In the whole catalog, each byte comes from one of only a few places. So a few shuffles try them
-// all, and each byte that then differs rules out the arrangements that take it from that place.
-// Given a bit for each of eight bytes that agreed, a table has a bit for each arrangement that's
-// left.
+// In the whole catalog, each pair of bytes comes from one of only a few places. So a few shuffles
+// try them all, two in each vector, and a pair that then differs rules out the arrangements that
+// take it from that place. Given a bit for each pair that agreed, a table has one for each
+// arrangement that's left.
 type Trial { sources: Row, by_first_half: [u64; 256], by_second_half: [u64; 256] }
 
-const sources_by_byte: List<List<u8>> =
-  List.filled_by(id_size, k => Set.of(catalog.map(each => u8(each.sources[k]))).keys())
+const pair_count = id_size / 2
 
-const trial_count = sources_by_byte.map(sources => sources.size).max() else 0
-const trials: List<Trial> = List.filled_by(trial_count, n => Trial(n))
-
-fn Trial.new(n: Size) -> Trial {
-  var sources = [u8(0); id_size]
-  for k, choices in sources_by_byte { sources[k] = choices[n % choices.size] }
-  Trial { sources, by_first_half: survivors(sources, 0), by_second_half: survivors(sources, 8) }
+fn sources_of_pair(arrangement: Arrangement, pair: Size) -> (u8, u8) {
+  (arrangement.sources[2 * pair], arrangement.sources[2 * pair + 1])
 }
 
-fn survivors(sources: Row, first: Size) -> [u64; 256] {
-  var left = [(u64(1) << catalog.size) - 1; 256]
-  for k in first..first + 8 {
+const choices_by_pair: List<List<(u8, u8)>> = List.filled_by(
+  pair_count,
+  pair => Set.of(catalog.map(each => sources_of_pair(each, pair))).keys(),
+)
+
+const trial_count = 3
+const trials: [Trial; trial_count] = build_trials()
+
+fn build_trials() -> [Trial; trial_count] {
+  require choices_by_pair.all(choices => choices.size <= 2 * trial_count)
+
+  all = [(u64(1) << catalog.size) - 1; 256]
+  var built = [Trial { sources: [0; lanes], by_first_half: all, by_second_half: all }; trial_count]
+  for n, edit trial in built {
+    try_choice(2 * n, edit trial.sources[..half], edit trial.by_first_half)
+    try_choice(2 * n + 1, edit trial.sources[half..], edit trial.by_second_half)
+  }
+
+  built
+}
+
+fn try_choice(choice: Size, edit sources: [u8], edit left: [u64; 256]) {
+  for pair, choices in choices_by_pair {
+    tried = choices[choice % choices.size]
+    (sources[2 * pair], sources[2 * pair + 1]) = tried
+
     var takers: u64 = 0
     for at, arrangement in catalog {
-      if arrangement.sources[k] == sources[k] { takers |= u64(1) << at }
+      if sources_of_pair(arrangement, pair) == tried { takers |= u64(1) << at }
     }
 
     for agreed in 0..256 {
-      if ((agreed >> (k - first)) & 1) == 0 { left[agreed] &= ~takers }
+      if ((agreed >> pair) & 1) == 0 { left[agreed] &= ~takers }
     }
   }
-
-  left
 }
