@@ -15,9 +15,11 @@ pub const block_bytes = block_capacity * 2 * id_size
 pub type Block {
   pub readonly ids: List<Id>,
   pub readonly malformed: Malformed,
-  pub readonly shared_capitals: Capitals,
-  own_capitals: List<Capitals>,  // This is empty unless the block has letters of both cases.
+  pub readonly casing: Casing,
 }
+
+// `own` has each identifier's capitals, but only if the block has letters of both cases.
+pub data Casing { has_capitals: Bool, has_smalls: Bool, own: List<Capitals> }
 
 // The lines of a block that don't fit the pattern.
 pub type Malformed {
@@ -54,12 +56,9 @@ pub fn Block.new(text: [u8], pattern: Pattern) -> Block {
   capitals.truncate(count)
   var any_capitals = no_capitals
   for each in capitals { any_capitals |= each }
-  Block {
-    ids,
-    malformed,
-    shared_capitals: if any_capitals == no_capitals { no_capitals } else { all_capitals },
-    own_capitals: if any_capitals != no_capitals and has_smalls { capitals } else { [] },
-  }
+  has_capitals = any_capitals != no_capitals
+  own: List<Capitals> = if has_capitals and has_smalls { capitals } else { [] }
+  Block { ids, malformed, casing: Casing { has_capitals, has_smalls, own } }
 }
 
 simd fn read_one(line: [u8], pattern: Pattern) -> Reading? { pattern.read(line) }
@@ -96,26 +95,22 @@ pub fn Block.last_number(self) -> Size { @malformed.lines_before + @ids.size + @
 
 // Returns the line of `ids[at]`.
 pub inline fn Block.line(self, at: Size) -> Line {
-  Line { number: @malformed.number_of_id(at), id: @ids[at], capitals: @capitals(at) }
+  Line { number: @malformed.number_of_id(at), id: @ids[at], capitals: @casing.of(at) }
 }
 
 // Returns the line number of each identifier.
 pub simd fn Block.numbers(self) -> List<Size> {
-  var numbers = List.filled(@ids.size, Size(0)), start: Size = 0
-  for skipped in 0..=@malformed.count() {
-    end = Int(@malformed.gaps.get(skipped) else u16(@ids.size))
+  var numbers = List.filled(@ids.size, Size(0))
+  @malformed.each_run(@ids.size, (start, end, skipped) => {
     first = @malformed.lines_before + skipped + 1
     for at in start..end { numbers[at] = first + at }
-    start = end
-  }
+  })
 
   numbers
 }
 
-pub fn Block.has_both_cases(self) -> Bool { not @own_capitals.is_empty() }
-
-pub inline fn Block.capitals(self, at: Size) -> Capitals {
-  if @own_capitals.is_empty() { @shared_capitals } else { @own_capitals[at] }
+pub inline fn Casing.of(self, at: Size) -> Capitals {
+  if not @has_smalls { all_capitals } else if not @has_capitals { no_capitals } else { @own[at] }
 }
 
 fn Malformed.add(edit self, line: [u8], ids_before: Size) {
@@ -131,9 +126,22 @@ pub fn Malformed.number_of_id(self, at: Size) -> Size {
   @lines_before + at + @gaps.partition_point(gap => gap <= at) + 1
 }
 
-// Returns the gaps that are after identifier `start` and before identifier `end - 1`.
-pub fn Malformed.gaps_between(self, start: Size, end: Size) -> [u16] {
-  @gaps[@gaps.partition_point(gap => gap <= start)..@gaps.partition_point(gap => gap < end)]
+// Copies a value for each of the block's identifiers to a list with a place for each of its lines.
+pub fn Malformed.spread<T: Plain>(self, values: [T], edit by_line: [T]) {
+  @each_run(values.size, (start, end, skipped) => {
+    by_line[start + skipped..end + skipped].copy_from(values[start..end])
+  })
+}
+
+// Passes `visit` each range of identifiers on adjacent lines, and the malformed lines before it.
+inline fn Malformed.each_run(self, id_count: Size, visit: fn(Size, Size, Size)) {
+  var start: Size = 0
+  for skipped, gap in @gaps {
+    visit(start, gap, skipped)
+    start = gap
+  }
+
+  visit(start, id_count, @gaps.size)
 }
 
 // Passes each line's number and text to `visit`.

@@ -4,7 +4,7 @@ import splitmix
 import ./id { Id }
 
 // A loop should prefetch this many identifiers ahead of the one that it looks up.
-pub const lookahead = 16
+pub const lookahead = 32
 
 const empty_slot: u64 = 0
 

@@ -6,8 +6,7 @@
 import masks
 import parallel
 import ./arrangement { catalog }
-import ./block { Block, block_bits, block_capacity }
-import ./id { Id, Line, id_size }
+import ./id { Id, id_size }
 import ./id_set { IdSet, lookahead }
 
 // The top bits of a hash choose a shard, which one core fills, within its cache.
@@ -23,9 +22,10 @@ const max_slots = 16
 // A line goes in the first bucket that has room, out of this many from its home on.
 const reach = 4
 
-// A line's position is its block's number, followed by `block_bits` for its place in that block.
+// A line's position is its number less one. A malformed line has a place in `ids`, but is never
+// found.
 pub type Index {
-  pub readonly blocks: List<Block>,
+  pub readonly ids: List<Id>,
   shape: Shape,
   buckets: List<Bucket>,
 
@@ -59,42 +59,58 @@ inline fn family_hash(id: Id) -> u32 {
   sum
 }
 
-// A block with its hashes sorted by shard. Making one needs no other block.
-pub type Part { block: Block, entries: List<Entry>, starts: [u16; shard_count + 1] }
+// The hashes of some nearby lines, sorted by shard. Making a part needs no other lines.
+pub type Part { first_position: Size, entries: List<Entry>, starts: [u16; shard_count + 1] }
 
-// The hash's bits within its shard, and then the line's place in its block.
+// The hash's bits within its shard, and then the line's offset from the part's first.
 type Entry = [u8; 5]
+const part_span = 1 << (40 - hash_bits_in_shard)
 
-pub simd fn Part.new(take block: Block) -> Part {
-  hashes = block.ids.map(id => family_hash(id))
+// `numbers` are the identifiers' line numbers, in order.
+pub fn parts_of(ids: [Id], numbers: [Size]) -> List<Part> {
+  var parts = List<Part>(), start: Size = 0
+  while start < ids.size {
+    end = numbers.partition_point(number => number < numbers[start] + part_span)
+    parts.push(Part(ids[start..end], numbers[start..end]))
+    start = end
+  }
+
+  parts
+}
+
+simd fn Part.new(ids: [Id], numbers: [Size]) -> Part {
+  require ids.size == numbers.size, ids.size > 0
+
+  hashes = ids.map(id => family_hash(id))
   var starts = [u16(0); shard_count + 1]
   for hash in hashes { starts[shard_of(hash) + 1] += 1 }
   for shard in 0..shard_count { starts[shard + 1] += starts[shard] }
 
   var entries = List<Entry>.filled(hashes.size, [0; 5]), ends = copy starts
   for at, hash in hashes {
+    offset = u32(u16(numbers[at] - numbers[0]))
     edit entry = entries[ends[shard_of(hash)]]
-    entry.store_le32(0, (hash % (1 << hash_bits_in_shard)) | u32((at >> 8) << hash_bits_in_shard))
-    entry[4] = u8.wrap(at)
+    entry.store_le32(0, (hash % (1 << hash_bits_in_shard)) | ((offset >> 8) << hash_bits_in_shard))
+    entry[4] = u8.wrap(offset)
     ends[shard_of(hash)] += 1
   }
 
-  Part { block, entries, starts }
+  Part { first_position: numbers[0] - 1, entries, starts }
 }
 
 fn Part.entries_of(self, shard: Size) -> [Entry] { @entries[@starts[shard]..@starts[shard + 1]] }
 
 // The parts are in their export's order.
-pub fn Index.new(take parts: List<Part>) -> Index {
-  position_size = (parts.size << block_bits).bit_width().ceil_div(8)
+pub fn Index.new(take ids: List<Id>, take parts: List<Part>) -> Index {
+  position_size = ids.size.bit_width().ceil_div(8)
   slots = min(tags_start / max(position_size, 1), max_slots)
 
   // With 11 slots in 16 taken, about one bucket in ten is full.
   homes = parts.sum(part => part.entries.size) / (shard_count * slots * 11 / 16) + 1
-  index_with(parts, Shape { homes, position_size, slots })
+  index_with(ids, parts, Shape { homes, position_size, slots })
 }
 
-fn index_with(take parts: List<Part>, shape: Shape) -> Index {
+fn index_with(take ids: List<Id>, take parts: List<Part>, shape: Shape) -> Index {
   var buckets = List<Bucket>.filled(shard_count * shape.shard_size(), [0; 64])
   bounds = List.filled_by(shard_count + 1, shard => shard * shape.shard_size())
   left_out = parallel
@@ -103,34 +119,23 @@ fn index_with(take parts: List<Part>, shape: Shape) -> Index {
     })
     .flatten()
 
-  var blocks = List<Block>()
-  for part in take parts { blocks.push(take part.block) }
-  for n in 1..blocks.size { blocks[n].place_after(blocks[n - 1].last_number()) }
-
-  var index = Index {
-    blocks,
-    shape,
-    buckets,
-    crowd: IdSet.with_room(left_out.size),
-    crowd_positions: [],
+  var crowd = IdSet.with_room(left_out.size), crowd_positions = List<Size>()
+  crowded = parallel.map(left_out, position => ids[position])
+  for i, id in crowded {
+    if crowded.get(i + lookahead) is some(later) { crowd.prefetch(later) }
+    if crowd.add(id) is none { crowd_positions.push(left_out[i]) }
   }
 
-  ids = parallel.map(left_out, position => index.id_at(position))
-  for i, id in ids {
-    if ids.get(i + lookahead) is some(later) { index.crowd.prefetch(later) }
-    if index.crowd.add(id) is none { index.crowd_positions.push(left_out[i]) }
-  }
-
-  index
+  Index { ids, shape, buckets, crowd, crowd_positions }
 }
 
 // Returns the positions that found no room.
 simd fn fill_shard(edit buckets: [Bucket], shard: Size, parts: [Part], shape: Shape) -> List<Size> {
   var counts = List.filled(buckets.size, u8(0)), left_out = List<Size>()
-  for number, part in parts {
+  for part in parts {
     for entry in part.entries_of(shard) {
       hash = entry.load_le32(0)
-      position = (number << block_bits) | (Int(hash >> hash_bits_in_shard) << 8) | Int(entry[4])
+      position = part.first_position + (Int(hash >> hash_bits_in_shard) << 8) + Int(entry[4])
       home = shape.home_in_shard(hash)
       var at = home
       while at < home + reach and counts[at] == shape.slots { at += 1 }
@@ -151,25 +156,8 @@ simd fn fill_shard(edit buckets: [Bucket], shard: Size, parts: [Part], shape: Sh
   left_out
 }
 
-pub fn Index.line_count(self) -> Size { @blocks.last()?.last_number() else 0 }
-
-// Every position is less than this.
-pub fn Index.position_limit(self) -> Size { @blocks.size << block_bits }
-
-// This many bytes can hold any number up to `position_limit`.
+// This many bytes can hold any line's position or number.
 pub fn Index.position_size(self) -> Size { @shape.position_size }
-
-pub inline fn Index.id_at(self, position: Size) -> Id {
-  @blocks[position / block_capacity].ids[position % block_capacity]
-}
-
-pub inline fn Index.prefetch(self, position: Size) {
-  @blocks[position / block_capacity].ids.prefetch(position % block_capacity)
-}
-
-pub inline fn Index.line_at(self, position: Size) -> Line {
-  @blocks[position / block_capacity].line(position % block_capacity)
-}
 
 // An identifier's place in a list of claims, and a position in the index.
 pub data Pair { claim_at: Size, payment_at: Size }

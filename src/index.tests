@@ -1,6 +1,4 @@
-import ./samples { Sample, blocks_of, one_family, random_ids }
-
-fn parts_of(ids: [Id]) -> List<Part> { blocks_of(ids).map(block => Part(block)) }
+import ./samples { Sample, index_of, one_family, random_ids }
 
 fn expect_first_lines(index: Index, claims: [Id], payments: [Id]) {
   var first_numbers = Map<Id, Int>()
@@ -10,8 +8,7 @@ fn expect_first_lines(index: Index, claims: [Id], payments: [Id]) {
   expect candidates.is_sorted_by(pair => pair.claim_at)
   var found = Map<(Int, Id), Int>()
   for pair in candidates {
-    line = index.line_at(pair.payment_at)
-    _ = found.get_or_insert((pair.claim_at, line.id), line.number)
+    _ = found.get_or_insert((pair.claim_at, index.ids[pair.payment_at]), pair.payment_at + 1)
   }
 
   for claim_at, id in claims {
@@ -31,14 +28,14 @@ test "the first line with each arrangement is a candidate" (
   paid: List<Sample>,
 ) {
   payments = paid.map(sample => sample.id())
-  expect_first_lines(Index(parts_of(payments)), claimed.map(sample => sample.id()), payments)
+  expect_first_lines(index_of(payments), claimed.map(sample => sample.id()), payments)
 }
 
 test "a family that overflows its buckets is found, whatever the size of a position" {
   payments = one_family(100) + random_ids(100) + one_family(120)
   position_size = each(3..=7)
   shape = Shape { homes: 1, position_size, slots: tags_start / position_size }
-  index = index_with(parts_of(payments), shape)
+  index = index_with(payments, samples.parts_of(payments), shape)
   expect index.crowd.ids.size > 0
   expect_first_lines(index, one_family(130) + random_ids(110), payments)
 }
@@ -46,5 +43,5 @@ test "a family that overflows its buckets is found, whatever the size of a posit
 // An index that offered every line would give the right answers too, but slowly.
 test "few candidates are from another family" {
   ids = random_ids(2000)
-  expect Index(parts_of(ids)).candidates(ids).size < 2200
+  expect index_of(ids).candidates(ids).size < 2200
 }

@@ -21,9 +21,6 @@ import ./verdict { decide }
 
 const sample_pieces = 8
 
-// Cores work on a round of pieces side by side.
-const pieces_per_round = 12
-
 pub data Job { claims: Source, claims_pattern: Pattern, payments: Payments }
 
 // The claims had other counts when they were read again.
@@ -98,31 +95,51 @@ fn add_sheet<T: Owned, E>(
 
 // Reads all of the claims, and sends the rows of their cross-reference under `guess`.
 pub fn Job.reconcile<E>(self, guess: Size?, send: fn(edit Pieces) fails E) -> Reconciliation {
-  index = @payments.index
-  printer = Printer(@claims_pattern)
-  var ledger = Ledger(index, guess), rows = Pieces()
-  var pieces = List.filled(pieces_per_round, Piece())
-  for first in 0..@claims.piece_count() by pieces_per_round {
-    pieces.truncate(@claims.piece_count() - first)
-    for n, edit piece in pieces { @claims.read(first + n, edit piece) }
+  pattern = @claims_pattern
+  payments = @payments
+  index = payments.index
+  printer = Printer(pattern)
+  var pass = Pass { ledger: Ledger(index, guess), rows: [] }
+  @claims.each_round(
+    edit pass,
+    (edit state, pieces) => state.add_round(pieces, pattern, printer, payments),
+    (edit state) => send(edit state.rows),
+  )
 
-    var comparisons =
-      parallel.map(pieces, piece => ledger.compare(Block(piece.lines(), @claims_pattern), index))
-    for edit comparison in comparisons { ledger.enter(edit comparison) }
-    ledger.keep(parallel.map(comparisons, comparison => comparison.record(index)))
-
-    arrangement = catalog[guess else continue]
-    rows.grow_to(pieces.size, [])
-    rows.truncate(pieces.size)
-    rows.parallel_each((n, edit out) => {
-      report.put_matches(edit out, comparisons[n], printer, @payments, arrangement)
-    })
-
-    send(edit rows)
-  }
-
-  payments = @payments.without(ledger.paired)
+  ledger = take pass.ledger
+  unpaired = payments.without(ledger.paired)
   line_count = ledger.line_count
   (remainders, scores) = ledger.close(index)
-  Reconciliation(Export { printer, line_count, remainders }, payments, scores, guess)
+  Reconciliation(Export { printer, line_count, remainders }, unpaired, scores, guess)
+}
+
+// `rows` has the latest round's part of the cross-reference.
+type Pass { ledger: Ledger, rows: Pieces }
+
+fn Pass.add_round(
+  edit self,
+  pieces: [Piece],
+  pattern: Pattern,
+  printer: Printer,
+  payments: Payments,
+) {
+  index = payments.index
+  var comparisons =
+    parallel.map(pieces, piece => { @ledger.compare(Block(piece.lines(), pattern), index) })
+
+  for edit comparison in comparisons { @ledger.enter(edit comparison) }
+
+  guess = @ledger.arrangement_at
+  @rows.grow_to(pieces.size, [])
+  @rows.truncate(pieces.size)
+  bounds = List.filled_by(pieces.size + 1, n => n)
+  records = parallel.map_parts(edit @rows, bounds, (n, edit own) => {
+    if guess is some(at) {
+      report.put_matches(edit own[0], comparisons[n], printer, payments, catalog[at])
+    }
+
+    comparisons[n].record(index)
+  })
+
+  @ledger.keep(records)
 }

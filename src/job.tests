@@ -44,6 +44,13 @@ test "so is that of long blocks, with a family that overflows its buckets" {
   expect_plain_report(print(ids[..380], 1), print(ids[20..].reversed(), 2), block_bytes)
 }
 
+test "so is that of exports with far more lines than their size suggests" {
+  ids = random_ids(3)
+  var spaced = tidy(ids)
+  spaced.bytes = concat([spaced.bytes[..66], "\n".repeat(16_381), spaced.bytes[33..]])
+  expect_plain_report(tidy(ids.reversed()), spaced, block_bytes)
+}
+
 const example_claims: [u8] = embed "../example/claims.txt"
 const example_payments: [u8] = embed "../example/payments.txt"
 

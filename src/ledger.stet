@@ -39,8 +39,8 @@ const spare_bytes = 8
 pub fn Ledger.new(payments: Index, arrangement_at: Size?) -> Ledger {
   Ledger {
     arrangement_at,
-    paired: Marks.below(payments.position_limit()),
-    claimed_again: Marks.below(payments.position_limit()),
+    paired: Marks.below(payments.ids.size),
+    claimed_again: Marks.below(payments.ids.size),
     scores: List.filled(catalog.size, 0),
   }
 }
@@ -63,11 +63,22 @@ pub fn Ledger.enter(edit self, edit comparison: Comparison) {
   comparison.claims.place_after(@line_count)
   @line_count = comparison.claims.last_number()
   for at, score in comparison.scores { @scores[at] += score }
-  comparison.pairs.retain(pair => {
-    is_taken = @paired.has(pair.payment_at)
-    if is_taken { @claimed_again.add(pair.payment_at) } else { @paired.add(pair.payment_at) }
-    not is_taken
-  })
+
+  edit pairs = comparison.pairs
+  var kept: Size = 0
+  for i in 0..pairs.size {
+    if pairs.get(i + lookahead) is some(later) { @paired.prefetch(later.payment_at) }
+    pair = pairs[i]
+    if @paired.has(pair.payment_at) {
+      @claimed_again.add(pair.payment_at)
+    } else {
+      @paired.add(pair.payment_at)
+      pairs[kept] = pair
+      kept += 1
+    }
+  }
+
+  pairs.truncate(kept)
 }
 
 // Returns what to `keep` of a block that has been entered.
@@ -118,7 +129,7 @@ fn Ledger.originals_in(self, record: Record, payments: Index) -> List<Original> 
   for at in 0..(record.partners.size - spare_bytes) / width {
     partner = Int(record.partners.load_le64(at * width) & mask)
     if partner > 0 and @claimed_again.has(partner - 1) {
-      id = arrangement.apply(payments.id_at(partner - 1))
+      id = arrangement.apply(payments.ids[partner - 1])
       originals.push(Original { id, number: record.remainder.malformed.number_of_id(at) })
     }
   }

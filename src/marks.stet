@@ -15,15 +15,16 @@ pub inline fn Marks.add(edit self, position: Size) {
   @words[position / 64] |= u64(1) << (position % 64)
 }
 
-// Returns which of the `count` positions from `start` on aren't in the set.
-pub fn Marks.missing(self, start: Size, count: Size) -> List<Size> {
-  require start % 64 == 0
+pub inline fn Marks.prefetch(self, position: Size) { @words.prefetch(position / 64) }
 
+// Returns the positions in `start..end` that aren't in the set.
+pub fn Marks.missing(self, start: Size, end: Size) -> List<Size> {
   var found = List<Size>()
-  for first in start..start + count by 64 {
-    var bits = ~@words[first / 64]
-    while bits != 0 and first + masks.first_set_bit(bits) < start + count {
-      found.push(first + masks.first_set_bit(bits))
+  for word in start / 64..end.ceil_div(64) {
+    var bits = ~@words[word]
+    while bits != 0 {
+      position = 64 * word + masks.first_set_bit(bits)
+      if start <= position < end { found.push(position) }
       bits = masks.clear_first_set_bit(bits)
     }
   }
@@ -31,11 +32,11 @@ pub fn Marks.missing(self, start: Size, count: Size) -> List<Size> {
   found
 }
 
-test "agrees with a plain list" (added: List<u8>, count: u8) {
-  var marks = Marks.below(64 + 256)
+test "agrees with a plain list" (added: List<u8>, start: u8, count: u8) {
+  var marks = Marks.below(512)
   for position in added { marks.add(position) }
-  asked = List.filled_by(count, i => 64 + i)
+  asked = List.filled_by(count, i => start + i)
   absent = asked.filter(position => not added.any(each => each == position))
-  expect marks.missing(64, count) == absent
+  expect marks.missing(start, Int(start) + count) == absent
   expect asked.filter(position => not marks.has(position)) == absent
 }

@@ -15,7 +15,7 @@ pub simd fn pair_up(
   var pairs = List<Pair>(), last_claim_at = -1
   pairs.reserve(claims.size)
   for pair in candidates {
-    is_same = arrangement.apply(claims[pair.claim_at]) == payments.id_at(pair.payment_at)
+    is_same = arrangement.apply(claims[pair.claim_at]) == payments.ids[pair.payment_at]
     if is_same and pair.claim_at > last_claim_at {
       pairs.push(pair)
       last_claim_at = pair.claim_at
@@ -27,7 +27,7 @@ pub simd fn pair_up(
 
 // All sixteen bytes agree after rearranging.
 pub spec fn agrees(pair: Pair, claims: [Id], payments: Index, arrangement: Arrangement) -> Bool {
-  pair.claim_at < claims.size and every k in 0..16 {
-    payments.id_at(pair.payment_at)[k] == claims[pair.claim_at][Int(arrangement.sources[k])]
+  pair.claim_at < claims.size and pair.payment_at < payments.ids.size and every k in 0..16 {
+    payments.ids[pair.payment_at][k] == claims[pair.claim_at][Int(arrangement.sources[k])]
   }
 }

@@ -6,7 +6,7 @@ import ./samples { Family, Sample, index_of, set_of }
 fn pairs_of(claims: [Id], payments: [Id], arrangement: Arrangement) -> List<(Int, Int)> {
   index = index_of(payments)
   pair_up(claims, index, index.candidates(claims), arrangement)
-    .map(pair => (pair.claim_at, index.line_at(pair.payment_at).number - 1))
+    .map(pair => (pair.claim_at, pair.payment_at))
 }
 
 test "the pairs are those of comparing everything with everything" (

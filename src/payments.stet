@@ -1,115 +1,111 @@
 // The payments export, which is the only one that's held in memory.
-import cores
 import parallel
 import ./arrangement { unchanged }
-import ./block { Block, block_capacity }
+import ./block { Block, Casing, Malformed }
 import ./export { Duplicate, Export, Remainder }
-import ./id { Capitals, all_capitals }
-import ./index { Index, Part }
+import ./id { Id, Line, id_size, no_capitals }
+import ./index { Index, Part, parts_of }
 import ./marks { Marks }
 import ./pairing { pair_up }
 import ./pattern { Pattern }
 import ./printer { Printer }
 import ./source { Piece, Source }
 
-// A core reads this many pieces in a row.
-const run_size = 8
-
 pub type Payments {
   pub readonly index: Index,
   pub readonly printer: Printer,
-  strides: List<Stride>,
+  starts: List<Size>,  // This has the position of each block's first line, and then the line count.
+  malformed: List<Malformed>,
+  pub readonly casing: Casing,
 }
 
-// Payments are printed in no order, so what it takes is kept small enough to stay in the cache. A
-// stride is this many positions. It's regular if they share a case, and have at most one malformed
-// line among them, which comes just before the one at `gap`.
-const stride_size = 128
-
-type Stride {
-  first_number: u32 = 0,
-  gap: u8 = 0,
-  is_capital: Bool = false,
-  is_regular: Bool = false,
+// The identifiers go in one long list, which gets huge pages, since they'll be read in no order.
+type Loading {
+  ids: List<Id>,
+  starts: List<Size> = [0],
+  parts: List<Part> = [],
+  malformed: List<Malformed> = [],
+  casings: List<Casing> = [],
 }
 
 pub fn Payments.new(source: Source, pattern: Pattern) -> Payments {
-  numbers = List.filled_by(source.piece_count(), number => number)
-  runs = cores.map(numbers.chunks(run_size).list(), run => {
-    var piece = Piece()
-    run.map(number => {
-      source.read(number, edit piece)
-      Part(Block(piece.lines(), pattern))
-    })
-  })
-
-  var parts = List<Part>()
-  for run in take runs { parts.append(run) }
-  index = Index(parts)
-  strides = parallel.filled_by(index.position_limit() / stride_size, n => {
-    Stride(index.blocks[n * stride_size / block_capacity], n * stride_size % block_capacity)
-  })
-
-  Payments { index, printer: Printer(pattern), strides }
-}
-
-fn Stride.new(block: Block, start: Size) -> Stride {
-  first_number = u32.of(block.malformed.number_of_id(start)) else return Stride {}
-  gaps = block.malformed.gaps_between(start, start + stride_size)
-  if gaps.size > 1 or block.has_both_cases() { return Stride {} }
-
-  gap = if gaps is [only] { only - start } else { stride_size }
-  Stride {
-    first_number,
-    gap: u8(gap),
-    is_capital: block.shared_capitals == all_capitals,
-    is_regular: true,
-  }
-}
-
-// Returns the number and the capitals of the line at `position`.
-pub inline fn Payments.printing_of(self, position: Size) -> (Size, Capitals) {
-  stride = @strides[position / stride_size]
-  if not stride.is_regular { return @irregular_printing_of(position) }
-
-  at = position % stride_size
-  (
-    Int(stride.first_number) + at + Int(at >= stride.gap),
-    all_capitals * u32(Int(stride.is_capital)),
+  // Room that's never used costs nothing, and there has to be some for short lines.
+  room = source.size / pattern.layout.width * 9 / 8
+  var loading = Loading { ids: List.filled(room, [0; id_size]) }
+  source.each_round(
+    edit loading,
+    (edit state, pieces) => state.add(pieces, pattern),
+    (edit _) => {},
   )
+
+  loading.ids.truncate(loading.line_count())
+  casing = loading.whole_casing()
+  Loading { ids, starts, parts, malformed, .. } = take loading
+  Payments { index: Index(ids, parts), printer: Printer(pattern), starts, malformed, casing }
 }
 
-fn Payments.irregular_printing_of(self, position: Size) -> (Size, Capitals) {
-  block = @index.blocks[position / block_capacity]
-  at = position % block_capacity
-  (block.malformed.number_of_id(at), block.capitals(at))
+fn Loading.line_count(self) -> Size { @starts[@starts.size - 1] }
+
+fn Loading.whole_casing(self) -> Casing {
+  has_capitals = @casings.any(casing => casing.has_capitals)
+  has_smalls = @casings.any(casing => casing.has_smalls)
+  if not (has_capitals and has_smalls) { return Casing { has_capitals, has_smalls, own: [] } }
+
+  var own = List.filled(@line_count(), no_capitals)
+  parallel.parts(edit own, @starts, (n, edit lines) => {
+    casing = @casings[n]
+    if casing.own.is_empty() {
+      lines.fill(casing.of(0))
+    } else {
+      @malformed[n].spread(casing.own, edit lines)
+    }
+  })
+
+  Casing { has_capitals, has_smalls, own }
+}
+
+fn Loading.add(edit self, pieces: [Piece], pattern: Pattern) {
+  first = @starts.size - 1
+  for piece in pieces { @starts.push(@line_count() + piece.line_count) }
+  bounds = copy @starts[first..]
+  @ids.grow_to(@line_count(), [0; id_size])
+  results = parallel.map_parts(edit @ids, bounds, (n, edit lines) => {
+    var block = Block(pieces[n].lines(), pattern)
+    block.place_after(bounds[n])
+    block.malformed.spread(block.ids, edit lines)
+    (parts_of(block.ids, block.numbers()), block.malformed, block.casing)
+  })
+
+  for (parts, malformed, casing) in take results {
+    @parts.append(parts)
+    @malformed.push(malformed)
+    @casings.push(casing)
+  }
 }
 
 // Lists the lines whose positions aren't among `paired`.
-pub fn Payments.without(self, paired: Marks) -> Export {
-  Export {
-    printer: @printer,
-    line_count: @index.line_count(),
-    remainders: parallel.filled_by(@index.blocks.size, number => @remainder(number, paired)),
-  }
+pub fn Payments.without(self, take paired: Marks) -> Export {
+  var listed = paired
+  for malformed in @malformed { malformed.each_line((number, _) => listed.add(number - 1)) }
+  remainders = parallel.filled_by(@malformed.size, n => {
+    @remainder(@malformed[n], listed.missing(@starts[n], @starts[n + 1]))
+  })
+
+  Export { printer: @printer, line_count: @index.ids.size, remainders }
 }
 
 // Only an identifier's first line is ever paired, so every duplicate is among the rest.
-fn Payments.remainder(self, number: Size, paired: Marks) -> Remainder {
-  block = @index.blocks[number]
-  start = number * block_capacity
-  lines = paired.missing(start, block.ids.size).map(position => block.line(position - start))
-  ids = lines.map(line => line.id)
-
-  var remainder = Remainder { malformed: block.malformed }
-  remainder.unmatched.reserve_exact(lines.size)
+fn Payments.remainder(self, take malformed: Malformed, positions: [Size]) -> Remainder {
+  ids = positions.map(position => @index.ids[position])
+  var remainder = Remainder { malformed }
+  remainder.unmatched.reserve_exact(ids.size)
   for first in pair_up(ids, @index, @index.candidates(ids), unchanged) {
-    line = lines[first.claim_at]
-    first_number = @index.line_at(first.payment_at).number
-    if first_number == line.number {
+    position = positions[first.claim_at]
+    line = Line { number: position + 1, id: ids[first.claim_at], capitals: @casing.of(position) }
+    if first.payment_at == position {
       remainder.unmatched.push(line)
     } else {
-      remainder.duplicates.push(Duplicate { line, first_number })
+      remainder.duplicates.push(Duplicate { line, first_number: first.payment_at + 1 })
     }
   }
 

@@ -66,21 +66,25 @@ pub simd fn put_matches(
   payments: Payments,
   arrangement: Arrangement,
 ) {
-  row_room = printer.room(comparison.claims.last_number())
-    + payments.printer.room(payments.index.line_count())
+  row_room =
+    printer.room(comparison.claims.last_number()) + payments.printer.room(payments.index.ids.size)
   out.grow_to(comparison.pairs.size * row_room, 0)
 
   claims = comparison.claims
   claim_numbers = claims.numbers()
-  printings = comparison.pairs.map(pair => payments.printing_of(pair.payment_at))
+  paid_capitals = comparison.pairs.map(pair => payments.casing.of(pair.payment_at))
   var end: Size = 0
   for i, pair in comparison.pairs {
     at = pair.claim_at
-    claimed = Line { number: claim_numbers[at], id: claims.ids[at], capitals: claims.capitals(at) }
+    claimed = Line { number: claim_numbers[at], id: claims.ids[at], capitals: claims.casing.of(at) }
 
     // Rearranging the claim gives the payment's bytes without a cache miss.
-    (number, capitals) = printings[i]
-    paid = Line { number, id: arrangement.apply(claimed.id), capitals }
+    paid = Line {
+      number: pair.payment_at + 1,
+      id: arrangement.apply(claimed.id),
+      capitals: paid_capitals[i],
+    }
+
     end = printer.put(edit out, end, claimed, ',')
     end = payments.printer.put(edit out, end, paid, '\n')
   }

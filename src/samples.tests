@@ -3,11 +3,9 @@
 import codec
 import random
 import ./arrangement { catalog }
-import ./block { Block }
 import ./id { Id }
 import ./id_set { IdSet }
 import ./index { Index, Part }
-import ./pattern { Pattern }
 import ./plain
 
 // The symmetric families look the same under several arrangements, which makes ties.
@@ -53,12 +51,13 @@ pub fn one_family(count: Size) -> List<Id> {
   })
 }
 
-pub fn blocks_of(ids: [Id]) -> List<Block> {
-  pattern = Pattern("x".repeat(32))
-  ids.chunks(50).map(part => Block(part.map(id => codec.hex(id)).join("\n"), pattern))
+// Each identifier is on a line of its own, in parts of 50.
+pub fn parts_of(ids: [Id]) -> List<Part> {
+  numbers = List.filled_by(ids.size, at => Size(at + 1))
+  numbers.chunks(50).list().flat_map(few => index.parts_of(ids[few[0] - 1..][..few.size], few))
 }
 
-pub fn index_of(ids: [Id]) -> Index { Index(blocks_of(ids).map(block => Part(block))) }
+pub fn index_of(ids: [Id]) -> Index { Index(ids, parts_of(ids)) }
 
 const patterns: List<Text> = [
   "x".repeat(32),

@@ -10,8 +10,8 @@ import ./row { Row, half, lanes, shuffle, twice }
 pub simd fn count_matches(claims: [Id], payments: Index, candidates: [Pair]) -> List<Size> {
   var fits = List.filled(claims.size, u64(0))
   for i, pair in candidates {
-    if candidates.get(i + 2 * lookahead) is some(later) { payments.prefetch(later.payment_at) }
-    fits[pair.claim_at] |= fitting(claims[pair.claim_at], payments.id_at(pair.payment_at))
+    if candidates.get(i + lookahead) is some(later) { payments.ids.prefetch(later.payment_at) }
+    fits[pair.claim_at] |= fitting(claims[pair.claim_at], payments.ids[pair.payment_at])
   }
 
   var scores = List.filled(catalog.size, Size(0))

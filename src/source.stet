@@ -1,6 +1,8 @@
-// An export's bytes, cut into pieces that can be read in any order and on any core. A piece has the
+// An export's bytes, cut into pieces that can be read in any order. A piece has the
 // lines that start in its range of bytes.
 import io
+import parallel
+import system { Disk }
 import ./block { block_bytes }
 
 const byte_order_mark = "\u{feff}"
@@ -8,8 +10,13 @@ const byte_order_mark = "\u{feff}"
 // A piece is read with this many more bytes, which nearly always have the end of its last line.
 const overrun = 256
 
+// Cores work on this many pieces side by side.
+const round_size = 16
+
 type Contents = in_file(io.File) | in_memory(List<u8>)
-pub type Source { contents: Contents, size: Size, piece_size: Size } where piece_size > 0
+
+pub type Source { contents: Contents, pub readonly size: Size, piece_size: Size }
+  where piece_size > 0
 
 // A pipe can't be read out of order, so it's read whole. So is a small file, since those in /proc
 // and /sys don't know their size. Whatever is added to a file from now on is left out.
@@ -30,11 +37,39 @@ pub fn Source.of(take bytes: List<u8>, piece_size: Size = block_bytes) -> Source
 pub fn Source.piece_count(self) -> Size { @size.ceil_div(@piece_size) }
 
 // A buffer for one piece after another.
-pub type Piece { bytes: List<u8>, start: Size, end: Size }
+pub type Piece { bytes: List<u8>, start: Size, end: Size, pub readonly line_count: Size }
 
-pub fn Piece.new() -> Piece { Piece { bytes: [], start: 0, end: 0 } }
+pub fn Piece.new() -> Piece { Piece { bytes: [], start: 0, end: 0, line_count: 0 } }
 
 pub fn Piece.lines(self) -> [u8] { @bytes[@start..@end] }
+
+// Passes the pieces to `work` in order, a round at a time, while it reads the next round. Then it
+// passes that round's result to `finish`.
+pub inline fn Source.each_round<S: Owned, E>(
+  self,
+  edit state: S,
+  work: pure fn(edit S, [Piece]),
+  finish: fn(edit S) fails E | io.Error,
+) {
+  var current = List<Piece>(), next = List<Piece>()
+  @read_round(0, edit current)
+  for first in 0..@piece_count() by round_size {
+    _ = parallel.both_complete(
+      () => @read_round(first + round_size, edit next),
+      () => work(edit state, current),
+    )
+
+    finish(edit state)
+    swap(edit current, edit next)
+  }
+}
+
+fn Source.read_round(self, first: Size, edit pieces: List<Piece>) {
+  count = (@piece_count() - first).clamp(0, round_size)
+  pieces.grow_to(count, Piece())
+  pieces.truncate(count)
+  for n, edit piece in pieces { @read(first + n, edit piece) }
+}
 
 pub fn Source.read(self, number: Size, edit piece: Piece) {
   require number < @piece_count()
@@ -51,15 +86,21 @@ pub fn Source.read(self, number: Size, edit piece: Piece) {
     0
   }
 
-  piece.end = piece.start
+  (piece.end, piece.line_count) = (piece.start, 0)
   if number > 0 and piece.start > to - from { return }
 
   loop {
     line_feed = to - from + piece.bytes[to - from..filled].find_or_end('\n')
     piece.end = min(line_feed + 1, filled)
-    if line_feed < filled or from + filled == @size { return }
+    if line_feed < filled or from + filled == @size { break }
     filled = @fill(edit piece.bytes, from, filled, 2 * filled)
   }
+
+  piece.line_count = count_lines(piece.lines())
+}
+
+simd fn count_lines(text: [u8]) -> Size {
+  if text.is_empty() { 0 } else { text[..text.size - 1].count(byte => byte == '\n') + 1 }
 }
 
 // `bytes` has `filled` bytes from offset `from` on. This reads until it has `wanted`, or all that
@@ -70,8 +111,11 @@ fn Source.fill(self, edit bytes: List<u8>, from: Size, filled: Size, wanted: Siz
   match @contents {
     :in_memory(whole) => bytes[filled..size].copy_from(whole[from + filled..from + size])
     :in_file(file) => {
-      has_shrunk = file.read_at(from + filled, edit bytes[filled..size]) < size - filled
-      if has_shrunk { fail file.error(:busy) }
+      // Unlike `File.read_at`, this may be called beside a parallel loop.
+      match Disk.read_at(file.handle, from + filled, edit bytes[filled..size]) {
+        :ok(count) => if filled + count < size { fail file.error(:busy) }  // The file has shrunk.
+        :failed(reason) => fail file.error(reason)
+      }
     }
   }
 

@@ -7,6 +7,7 @@ fn Source.pieces(self) -> List<List<u8>> {
   var piece = Piece()
   List.filled_by(@piece_count(), number => {
     @read(number, edit piece)
+    expect piece.line_count == piece.lines().split_inclusive('\n').size
     piece.lines().list()
   })
 }
