@@ -1,17 +1,15 @@
 // Finds the payments that may be a claim in any arrangement, usually with one cache miss.
-//
-// Every group in the catalog starts and ends at an even offset, so an arrangement only reorders the
-// eight pairs of bytes and swaps the bytes within pairs. Identifiers that differ in just those ways
-// are a family. This hash table ignores such differences, so a family shares a bucket.
+// It's a hash table in which a whole family of identifiers shares a bucket.
 import masks
 import parallel
 import ./arrangement { catalog }
-import ./id { Id, id_size }
+import ./family { family_hashes }
+import ./id { Id }
 import ./id_set { IdSet, lookahead }
 
 // The top bits of a hash choose a shard, which one core fills, within its cache.
-const shard_count = 64
-const hash_bits_in_shard = 26
+const shard_count = 128
+const hash_bits_in_shard = 25
 
 // A bucket is one cache line. It starts with its positions, of as few bytes as they need, and ends
 // with a byte of each one's hash, its tag. A tag of 0 is a free slot.
@@ -35,7 +33,9 @@ pub type Index {
   crowd_positions: List<Size>,
 }
 
-type Shape { homes: Size, position_size: Size, slots: Size }
+type Shape { homes: Size, position_size: PositionSize, slots: SlotCount }
+pub type PositionSize = Int where 0 <= it < 8
+type SlotCount = Int where 1 <= it <= max_slots
 
 fn Shape.shard_size(self) -> Size { @homes + reach - 1 }
 
@@ -47,23 +47,12 @@ inline fn shard_of(hash: u32) -> Size { hash >> hash_bits_in_shard }
 
 inline fn tag_of(hash: u32) -> u8 { max(u8.wrap(hash), 1) }
 
-inline fn family_hash(id: Id) -> u32 {
-  var sum: u32 = 0
-  for k in 0..id_size / 2 {
-    pair = id.load_le16(2 * k)
-    spread = u32(min(pair, pair.swap_bytes())) *% 0x9e37_79b1
-    mixed = (spread ^ (spread >> 15)) *% 0x85eb_ca6b
-    sum +%= mixed ^ (mixed >> 16)
-  }
-
-  sum
-}
-
 // The hashes of some nearby lines, sorted by shard. Making a part needs no other lines.
 pub type Part { first_position: Size, entries: List<Entry>, starts: [u16; shard_count + 1] }
 
 // The hash's bits within its shard, and then the line's offset from the part's first.
 type Entry = [u8; 5]
+const entries_per_line = 12  // This many fit in a cache line.
 const part_span = 1 << (40 - hash_bits_in_shard)
 
 // `numbers` are the identifiers' line numbers, in order.
@@ -81,7 +70,7 @@ pub fn parts_of(ids: [Id], numbers: [Size]) -> List<Part> {
 simd fn Part.new(ids: [Id], numbers: [Size]) -> Part {
   require ids.size == numbers.size, ids.size > 0
 
-  hashes = ids.map(id => family_hash(id))
+  hashes = family_hashes(ids)
   var starts = [u16(0); shard_count + 1]
   for hash in hashes { starts[shard_of(hash) + 1] += 1 }
   for shard in 0..shard_count { starts[shard + 1] += starts[shard] }
@@ -99,6 +88,11 @@ simd fn Part.new(ids: [Id], numbers: [Size]) -> Part {
 }
 
 fn Part.entries_of(self, shard: Size) -> [Entry] { @entries[@starts[shard]..@starts[shard + 1]] }
+
+inline fn Part.prefetch_entries(self, shard: Size) {
+  entries = @entries_of(shard)
+  for at in 0..entries.size + entries_per_line by entries_per_line { entries.prefetch(at) }
+}
 
 // The parts are in their export's order.
 pub fn Index.new(take ids: List<Id>, take parts: List<Part>) -> Index {
@@ -132,7 +126,10 @@ fn index_with(take ids: List<Id>, take parts: List<Part>, shape: Shape) -> Index
 // Returns the positions that found no room.
 simd fn fill_shard(edit buckets: [Bucket], shard: Size, parts: [Part], shape: Shape) -> List<Size> {
   var counts = List.filled(buckets.size, u8(0)), left_out = List<Size>()
-  for part in parts {
+  for at in 0..buckets.size { buckets.prefetch(at) }
+  for n, part in parts {
+    if parts.get(n + 4) is some(later) { later.starts.prefetch(shard) }
+    if parts.get(n + 2) is some(later) { later.prefetch_entries(shard) }
     for entry in part.entries_of(shard) {
       hash = entry.load_le32(0)
       position = part.first_position + (Int(hash >> hash_bits_in_shard) << 8) + Int(entry[4])
@@ -157,7 +154,7 @@ simd fn fill_shard(edit buckets: [Bucket], shard: Size, parts: [Part], shape: Sh
 }
 
 // This many bytes can hold any line's position or number.
-pub fn Index.position_size(self) -> Size { @shape.position_size }
+pub fn Index.position_size(self) -> PositionSize { @shape.position_size }
 
 // An identifier's place in a list of claims, and a position in the index.
 pub data Pair { claim_at: Size, payment_at: Size }
@@ -165,13 +162,17 @@ pub data Pair { claim_at: Size, payment_at: Size }
 // For each of `ids` in order, returns the first line that has each arrangement of it. There may be
 // other lines too, but none comes before the first with the same identifier.
 pub simd fn Index.candidates(self, ids: [Id]) -> List<Pair> {
-  hashes = ids.map(id => family_hash(id))
+  hashes = family_hashes(ids)
   homes = hashes.map(hash => shard_of(hash) * @shape.shard_size() + @shape.home_in_shard(hash))
   position_mask = (u64(1) << (8 * @shape.position_size)) - 1
   var found = List<Pair>()
   found.reserve(2 * ids.size)
   for claim_at, home in homes {
     if homes.get(claim_at + lookahead) is some(later) { @buckets.prefetch(later) }
+    if homes.get(claim_at + lookahead / 2) is some(soon) {
+      @buckets.prefetch(soon + Int(@is_full(soon)))
+    }
+
     tag = tag_of(hashes[claim_at])
     var at = home
     loop {
@@ -183,7 +184,7 @@ pub simd fn Index.candidates(self, ids: [Id]) -> List<Pair> {
         slots = masks.clear_first_set_bit(slots)
       }
 
-      if bucket[tags_start + @shape.slots - 1] == 0 { break }
+      if not @is_full(at) { break }
       at += 1
       if at == home + reach {
         @search_crowd(ids[claim_at], claim_at, edit found)
@@ -194,6 +195,8 @@ pub simd fn Index.candidates(self, ids: [Id]) -> List<Pair> {
 
   found
 }
+
+inline fn Index.is_full(self, at: Size) -> Bool { @buckets[at][tags_start + @shape.slots - 1] != 0 }
 
 simd fn Index.search_crowd(self, id: Id, claim_at: Size, edit found: List<Pair>) {
   for arrangement in catalog { @crowd.prefetch(arrangement.apply(id)) }

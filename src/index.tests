@@ -19,10 +19,6 @@ fn expect_first_lines(index: Index, claims: [Id], payments: [Id]) {
   }
 }
 
-test "no arrangement changes an identifier's hash" (id: Id) {
-  for arrangement in catalog { expect family_hash(arrangement.apply(id)) == family_hash(id) }
-}
-
 test "the first line with each arrangement is a candidate" (
   claimed: List<Sample>,
   paid: List<Sample>,

@@ -47,7 +47,7 @@ test "so is that of long blocks, with a family that overflows its buckets" {
 test "so is that of exports with far more lines than their size suggests" {
   ids = random_ids(3)
   var spaced = tidy(ids)
-  spaced.bytes = concat([spaced.bytes[..66], "\n".repeat(16_381), spaced.bytes[33..]])
+  spaced.bytes = concat([spaced.bytes[..66], "\n".repeat(32_765), spaced.bytes[33..]])
   expect_plain_report(tidy(ids.reversed()), spaced, block_bytes)
 }
 

@@ -4,6 +4,7 @@ import io
 import parallel
 import system { Disk }
 import ./block { block_bytes }
+import ./row { lanes }
 
 const byte_order_mark = "\u{feff}"
 
@@ -100,7 +101,23 @@ pub fn Source.read(self, number: Size, edit piece: Piece) {
 }
 
 simd fn count_lines(text: [u8]) -> Size {
-  if text.is_empty() { 0 } else { text[..text.size - 1].count(byte => byte == '\n') + 1 }
+  if text.is_empty() { return 0 }
+
+  var total: Size = 1
+  for part in text[..text.size - 1].chunks(255 * lanes) {
+    // Each lane counts by itself, as far as a byte can.
+    var counts = [u8(0); lanes]
+    for n in 0..part.size / lanes {
+      for k in 0..lanes {
+        counts[k] +%= if part[n * lanes + k] == '\n' { 1 } else { 0 }
+      }
+    }
+
+    total += counts.sum(count => Int(count))
+    total += part.last_items(part.size % lanes).count(byte => byte == '\n')
+  }
+
+  total
 }
 
 // `bytes` has `filled` bytes from offset `from` on. This reads until it has `wanted`, or all that

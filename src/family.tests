@@ -1,0 +1,10 @@
+import ./arrangement { catalog }
+
+test "no arrangement changes an identifier's hash" (id: Id) {
+  hashes = family_hashes(catalog.map(arrangement => arrangement.apply(id)))
+  expect hashes == family_hashes([id]).repeat(catalog.size)
+}
+
+test "nor do its neighbors" (ids: List<Id>) {
+  expect family_hashes(ids) == ids.flat_map(id => family_hashes([id]))
+}
