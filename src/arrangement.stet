@@ -1,4 +1,5 @@
 // The catalog of group reversals, each of which is one shuffle.
+import masks
 import ./id { Id, id_size }
 
 type Position = u8 where it < id_size
@@ -18,6 +19,11 @@ pub inline fn Arrangement.apply(self, id: Id) -> Id {
   moved
 }
 
+pub inline fn Arrangement.turns(self, from: Id, into: Id) -> Bool {
+  moved = @apply(from)
+  masks.bitmask_x16(k => moved[k] == into[k]) == 0xffff
+}
+
 // The bytes from `start` up to `end`, which isn't included.
 data Group { start: Size, end: Size }
 
@@ -33,7 +39,7 @@ const integer_layouts: List<List<Size>> = [
 // No two of these move the bytes in the same way, or they would always tie.
 pub const catalog: List<Arrangement> = build_catalog()
 
-pub const unchanged: Arrangement = reversing([])
+pub const unchanged_at = 0
 
 fn build_catalog() -> List<Arrangement> {
   var choices = Set<List<Group>>()

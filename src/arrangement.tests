@@ -22,6 +22,7 @@ test "the catalog has the well-known reversals" {
 
 test "the catalog has 58 arrangements, and no two are alike" {
   expect catalog.size == 58
+  expect catalog[unchanged_at].name == "unchanged"
   expect Set.of(catalog.map(arrangement => arrangement.apply(counting))).size == 58
 }
 

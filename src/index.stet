@@ -31,6 +31,7 @@ pub type Index {
   // for each arrangement.
   crowd: IdSet,
   crowd_positions: List<Size>,
+  crowded_families: Set<u32>,
 }
 
 type Shape { homes: Size, position_size: PositionSize, slots: SlotCount }
@@ -120,7 +121,8 @@ fn index_with(take ids: List<Id>, take parts: List<Part>, shape: Shape) -> Index
     if crowd.add(id) is none { crowd_positions.push(left_out[i]) }
   }
 
-  Index { ids, shape, buckets, crowd, crowd_positions }
+  crowded_families = Set.of(family_hashes(crowd.ids))
+  Index { ids, shape, buckets, crowd, crowd_positions, crowded_families }
 }
 
 // Returns the positions that found no room.
@@ -159,44 +161,64 @@ pub fn Index.position_size(self) -> PositionSize { @shape.position_size }
 // An identifier's place in a list of claims, and a position in the index.
 pub data Pair { claim_at: Size, payment_at: Size }
 
-// For each of `ids` in order, returns the first line that has each arrangement of it. There may be
-// other lines too, but none comes before the first with the same identifier.
+// For each of `ids`, returns the first line that has each arrangement of it, and maybe a few
+// others. They're in no order.
 pub simd fn Index.candidates(self, ids: [Id]) -> List<Pair> {
   hashes = family_hashes(ids)
   homes = hashes.map(hash => shard_of(hash) * @shape.shard_size() + @shape.home_in_shard(hash))
-  position_mask = (u64(1) << (8 * @shape.position_size)) - 1
   var found = List<Pair>()
   found.reserve(2 * ids.size)
-  for claim_at, home in homes {
-    if homes.get(claim_at + lookahead) is some(later) { @buckets.prefetch(later) }
-    if homes.get(claim_at + lookahead / 2) is some(soon) {
-      @buckets.prefetch(soon + Int(@is_full(soon)))
-    }
 
-    tag = tag_of(hashes[claim_at])
-    var at = home
-    loop {
-      bucket = @buckets[at][..]
-      var slots = u64(masks.bitmask_x16(slot => bucket[tags_start + slot] == tag))
-      while slots != 0 {
-        start = masks.first_set_bit(slots) * @shape.position_size
-        found.push(Pair { claim_at, payment_at: Int(bucket.load_le64(start) & position_mask) })
-        slots = masks.clear_first_set_bit(slots)
-      }
+  // The searches that go past a full bucket wait for the next wave, so that they're prefetched too.
+  var unfinished = @scan(homes.size, edit found, claim_at => {
+    Search { claim_at, bucket_at: homes[claim_at], tag: tag_of(hashes[claim_at]) }
+  })
 
-      if not @is_full(at) { break }
-      at += 1
-      if at == home + reach {
-        @search_crowd(ids[claim_at], claim_at, edit found)
-        break
-      }
-    }
+  for _ in 1..reach {
+    unfinished = @scan(unfinished.size, edit found, i => unfinished[i])
+  }
+
+  for search in unfinished {
+    at = search.claim_at
+    if @crowded_families.has(hashes[at]) { @search_crowd(ids[at], at, edit found) }
   }
 
   found
 }
 
-inline fn Index.is_full(self, at: Size) -> Bool { @buckets[at][tags_start + @shape.slots - 1] != 0 }
+type Search { claim_at: Size, bucket_at: Int, tag: u8 }
+
+// Looks in one bucket for each search, and returns those that have to go on to the next.
+inline fn Index.scan(
+  self,
+  count: Size,
+  edit found: List<Pair>,
+  search_at: fn(Size) -> Search,
+) -> List<Search> {
+  position_mask = (u64(1) << (8 * @shape.position_size)) - 1
+  var unfinished = List<Search>()
+  unfinished.reserve(count / 4)
+  for i in 0..count {
+    if i + lookahead < count {
+      @buckets[search_at(i + lookahead).bucket_at].prefetch(tags_start)
+    }
+
+    Search { claim_at, bucket_at, tag } = search_at(i)
+    bucket = @buckets[bucket_at][..]
+    var slots = u64(masks.bitmask_x16(slot => bucket[tags_start + slot] == tag))
+    while slots != 0 {
+      start = masks.first_set_bit(slots) * @shape.position_size
+      found.push(Pair { claim_at, payment_at: Int(bucket.load_le64(start) & position_mask) })
+      slots = masks.clear_first_set_bit(slots)
+    }
+
+    if bucket[tags_start + @shape.slots - 1] != 0 {
+      unfinished.push(Search { claim_at, bucket_at: bucket_at + 1, tag })
+    }
+  }
+
+  unfinished
+}
 
 simd fn Index.search_crowd(self, id: Id, claim_at: Size, edit found: List<Pair>) {
   for arrangement in catalog { @crowd.prefetch(arrangement.apply(id)) }

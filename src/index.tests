@@ -4,8 +4,7 @@ fn expect_first_lines(index: Index, claims: [Id], payments: [Id]) {
   var first_numbers = Map<Id, Int>()
   for at, id in payments { _ = first_numbers.get_or_insert(id, at + 1) }
 
-  candidates = index.candidates(claims)
-  expect candidates.is_sorted_by(pair => pair.claim_at)
+  candidates = index.candidates(claims).sorted_by(pair => pair.payment_at)
   var found = Map<(Int, Id), Int>()
   for pair in candidates {
     _ = found.get_or_insert((pair.claim_at, index.ids[pair.payment_at]), pair.payment_at + 1)

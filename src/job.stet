@@ -5,17 +5,17 @@
 // that report is dropped unsaved, and the claims are read again.
 import error
 import parallel
-import ./arrangement { catalog }
+import ./arrangement { catalog, unchanged_at }
 import ./block { Block }
 import ./export { Export }
 import ./ledger { Ledger }
+import ./pairing { pair_up }
 import ./pattern { Pattern }
 import ./payments { Payments }
 import ./printer { Printer }
 import ./reconciliation { Reconciliation, WrongGuess }
 import ./report { Sheet }
 import ./saving { Mail, Mailboxes, Pieces }
-import ./scoring { count_matches }
 import ./source { Piece, Source }
 import ./verdict { decide }
 
@@ -42,7 +42,7 @@ fn Job.guess(self) -> Size? {
 
   parts = parallel.map(pieces, piece => {
     block = Block(piece.lines(), @claims_pattern)
-    count_matches(block.ids, @payments.index, @payments.index.candidates(block.ids))
+    pair_up(block.ids, @payments.index, unchanged_at).scores
   })
 
   decide(List.filled_by(catalog.size, at => parts.sum(scores => scores[at]))).winner()

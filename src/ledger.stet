@@ -3,15 +3,14 @@
 // A claim that repeats a paired one is known at once, since its payment is taken. So only the
 // claims that weren't paired are kept, and searched for duplicates at the end.
 import parallel
-import ./arrangement { catalog }
+import ./arrangement { catalog, unchanged_at }
 import ./block { Block }
 import ./export { Duplicate, Remainder }
 import ./id { Id }
 import ./id_set { IdSet, lookahead }
 import ./index { Index, Pair }
 import ./marks { Marks }
-import ./pairing { pair_up }
-import ./scoring { count_matches }
+import ./pairing { Pairing, pair_up }
 
 pub type Ledger {
   pub readonly arrangement_at: Size?,  // Nothing is paired without one.
@@ -47,15 +46,8 @@ pub fn Ledger.new(payments: Index, arrangement_at: Size?) -> Ledger {
 
 // Blocks may be compared in any order.
 pub fn Ledger.compare(self, take claims: Block, payments: Index) -> Comparison {
-  candidates = payments.candidates(claims.ids)
-  scores = count_matches(claims.ids, payments, candidates)
-  pairs: List<Pair> = if @arrangement_at is some(at) {
-    pair_up(claims.ids, payments, candidates, catalog[at])
-  } else {
-    []
-  }
-
-  Comparison { claims, pairs, scores }
+  Pairing { pairs, scores } = pair_up(claims.ids, payments, @arrangement_at else unchanged_at)
+  Comparison { claims, pairs: if @arrangement_at is none { [] } else { pairs }, scores }
 }
 
 // Takes the blocks in order. It numbers their lines, and drops each pair whose payment is taken.
@@ -108,7 +100,7 @@ pub fn Ledger.close(take self, payments: Index) -> (List<Remainder>, List<Size>)
 
   excesses = parallel.map(remainders, remainder => {
     ids = remainder.duplicates.map(duplicate => duplicate.line.id)
-    count_matches(ids, payments, payments.candidates(ids))
+    pair_up(ids, payments, unchanged_at).scores
   })
 
   for excess in excesses {

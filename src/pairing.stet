@@ -1,28 +1,39 @@
-// Pairs claims with payments under one arrangement.
-import ./arrangement { Arrangement }
+// Pairs claims with payments under one arrangement, and scores the whole catalog on the way.
+import ./arrangement { Arrangement, catalog }
 import ./id { Id }
+import ./id_set { lookahead }
 import ./index { Index, Pair }
+import ./scoring { fitting, tally }
 
-// Pairs each claim with the first of its candidates that agrees, if there is one.
-pub simd fn pair_up(
-  claims: [Id],
-  payments: Index,
-  candidates: [Pair],
-  arrangement: Arrangement,
-) -> List<Pair> {
-  tested claim every pair in result { agrees(pair, claims, payments, arrangement) }
+// The pairs are in the claims' order, and the scores in the catalog's.
+pub data Pairing { pairs: List<Pair>, scores: List<Size> }
 
-  var pairs = List<Pair>(), last_claim_at = -1
-  pairs.reserve(claims.size)
-  for pair in candidates {
-    is_same = arrangement.apply(claims[pair.claim_at]) == payments.ids[pair.payment_at]
-    if is_same and pair.claim_at > last_claim_at {
-      pairs.push(pair)
-      last_claim_at = pair.claim_at
-    }
+// Pairs each claim with the first payment that agrees, if there is one.
+pub simd fn pair_up(claims: [Id], payments: Index, arrangement_at: Size) -> Pairing {
+  require arrangement_at < catalog.size
+  tested claim every pair in result.pairs {
+    agrees(pair, claims, payments, catalog[arrangement_at])
   }
 
-  pairs
+  arrangement = catalog[arrangement_at]
+  candidates = payments.candidates(claims)
+  nobody: Size = payments.ids.size
+  var fits = List.filled(claims.size, u64(0)), partners = List.filled(claims.size, nobody)
+  for i, pair in candidates {
+    if candidates.get(i + lookahead) is some(later) { payments.ids.prefetch(later.payment_at) }
+    (claimed, paid) = (claims[pair.claim_at], payments.ids[pair.payment_at])
+    fits[pair.claim_at] |= fitting(claimed, paid)
+    offered = if arrangement.turns(claimed, paid) { pair.payment_at } else { nobody }
+    partners[pair.claim_at] = min(partners[pair.claim_at], offered)
+  }
+
+  var pairs = List<Pair>()
+  pairs.reserve(claims.size)
+  for claim_at, payment_at in partners {
+    if payment_at < nobody { pairs.push(Pair { claim_at, payment_at }) }
+  }
+
+  Pairing { pairs, scores: tally(fits, arrangement_at) }
 }
 
 // All sixteen bytes agree after rearranging.

@@ -1,11 +1,9 @@
-import ./arrangement { catalog }
 import ./plain
 import ./samples { Family, Sample, index_of, set_of }
 
 // Returns each pair's places in the two lists.
-fn pairs_of(claims: [Id], payments: [Id], arrangement: Arrangement) -> List<(Int, Int)> {
-  index = index_of(payments)
-  pair_up(claims, index, index.candidates(claims), arrangement)
+fn pairs_of(claims: [Id], payments: [Id], arrangement_at: Size) -> List<(Int, Int)> {
+  pair_up(claims, index_of(payments), arrangement_at).pairs
     .map(pair => (pair.claim_at, pair.payment_at))
 }
 
@@ -14,7 +12,8 @@ test "the pairs are those of comparing everything with everything" (
   paid: List<Sample>,
   choice: u8,
 ) {
-  arrangement = catalog[Int(choice) % catalog.size]
+  arrangement_at = Int(choice) % catalog.size
+  arrangement = catalog[arrangement_at]
   claims = set_of(claim_samples.map(sample => sample.id()))
   payments = paid.map(sample => sample.id())
   restored = payments.map(id => plain.rearrange(arrangement.name, id))
@@ -24,12 +23,12 @@ test "the pairs are those of comparing everything with everything" (
     if restored.find(id.list()) is some(payment_at) { expected.push((claim_at, payment_at)) }
   }
 
-  expect pairs_of(claims.ids, payments, arrangement) == expected
+  expect pairs_of(claims.ids, payments, arrangement_at) == expected
 }
 
 test "identifiers that differ in any one bit don't match" {
   id = Family.counting.bytes
-  for arrangement in catalog {
+  for arrangement_at, arrangement in catalog {
     moved = arrangement.apply(id)
     var payments = [moved].list()
     for bit in 0..128 {
@@ -38,7 +37,7 @@ test "identifiers that differ in any one bit don't match" {
       payments.push(near_miss)
     }
 
-    expect pairs_of([id], payments[1..], arrangement) == []
-    expect pairs_of([id], payments, arrangement).size == 1
+    expect pairs_of([id], payments[1..], arrangement_at) == []
+    expect pairs_of([id], payments, arrangement_at).size == 1
   }
 }

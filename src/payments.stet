@@ -1,6 +1,6 @@
 // The payments export, which is the only one that's held in memory.
 import parallel
-import ./arrangement { unchanged }
+import ./arrangement { unchanged_at }
 import ./block { Block, Casing, Malformed }
 import ./export { Duplicate, Export, Remainder }
 import ./id { Id, Line, id_size, no_capitals }
@@ -99,7 +99,7 @@ fn Payments.remainder(self, take malformed: Malformed, positions: [Size]) -> Rem
   ids = positions.map(position => @index.ids[position])
   var remainder = Remainder { malformed }
   remainder.unmatched.reserve_exact(ids.size)
-  for first in pair_up(ids, @index, @index.candidates(ids), unchanged) {
+  for first in pair_up(ids, @index, unchanged_at).pairs {
     position = positions[first.claim_at]
     line = Line { number: position + 1, id: ids[first.claim_at], capitals: @casing.of(position) }
     if first.payment_at == position {

@@ -1,22 +1,18 @@
-// Tries the whole catalog on each claim and the few payments that it may match.
+// Tries the whole catalog on a claim and a payment at once.
 import masks
 import ./arrangement { Arrangement, catalog }
 import ./id { Id, id_size }
-import ./id_set { lookahead }
-import ./index { Index, Pair }
 import ./row { Row, half, lanes, shuffle, twice }
 
-// Returns how many claims each arrangement matches, in the catalog's order.
-pub simd fn count_matches(claims: [Id], payments: Index, candidates: [Pair]) -> List<Size> {
-  var fits = List.filled(claims.size, u64(0))
-  for i, pair in candidates {
-    if candidates.get(i + lookahead) is some(later) { payments.ids.prefetch(later.payment_at) }
-    fits[pair.claim_at] |= fitting(claims[pair.claim_at], payments.ids[pair.payment_at])
-  }
-
+// Given a bit for each arrangement that matches each claim, returns how many claims each
+// arrangement matches, in the catalog's order. It's quickest if most have just the bit of
+// `likely_at`.
+pub inline fn tally(fits: [u64], likely_at: Size) -> List<Size> {
   var scores = List.filled(catalog.size, Size(0))
+  likely = u64(1) << likely_at
+  scores[likely_at] = fits.count(all => (all & likely) != 0)
   for all in fits {
-    var left = all
+    var left = all & ~likely
     while left != 0 {
       scores[masks.first_set_bit(left)] += 1
       left = masks.clear_first_set_bit(left)
@@ -27,7 +23,7 @@ pub simd fn count_matches(claims: [Id], payments: Index, candidates: [Pair]) -> 
 }
 
 // Returns a bit for each arrangement that turns one identifier into the other.
-inline fn fitting(from: Id, to: Id) -> u64 {
+pub inline fn fitting(from: Id, to: Id) -> u64 {
   (source, target) = (twice(from), twice(to))
   var fits = u64.max_value()
   for n in 0..trial_count {

@@ -1,3 +1,4 @@
+import ./pairing { pair_up }
 import ./plain
 import ./samples { Family, Sample, index_of, one_family, set_of }
 
@@ -7,8 +8,7 @@ fn plain_scores(claims: [Id], payments: [Id]) -> List<Int> {
 }
 
 fn scores_of(claims: [Id], payments: [Id]) -> List<Size> {
-  index = index_of(payments)
-  count_matches(claims, index, index.candidates(claims))
+  pair_up(claims, index_of(payments), claims.size % catalog.size).scores
 }
 
 test "the scores are the plain version's" (claim_samples: List<Sample>, paid: List<Sample>) {
