@@ -83,6 +83,10 @@ fn Loading.add(edit self, pieces: [Piece], pattern: Pattern) {
   }
 }
 
+pub inline fn Payments.line(self, position: Size) -> Line {
+  Line { number: position + 1, id: @index.ids[position], capitals: @casing.of(position) }
+}
+
 // Lists the lines whose positions aren't among `paired`.
 pub fn Payments.without(self, take paired: Marks) -> Export {
   var listed = paired
@@ -101,7 +105,7 @@ fn Payments.remainder(self, take malformed: Malformed, positions: [Size]) -> Rem
   remainder.unmatched.reserve_exact(ids.size)
   for first in pair_up(ids, @index, unchanged_at).pairs {
     position = positions[first.claim_at]
-    line = Line { number: position + 1, id: ids[first.claim_at], capitals: @casing.of(position) }
+    line = @line(position)
     if first.payment_at == position {
       remainder.unmatched.push(line)
     } else {

@@ -1,6 +1,7 @@
 // Prints an identifier again exactly as its export had it, so that no export's text has to be kept.
 // It's reading in reverse: shuffles spread the digits out among the punctuation.
-import ./id { Line, id_size }
+import ./id { Capitals, Id, Line, id_size }
+import ./numbers { Digits, put_digits, put_number }
 import ./pattern { Layout, Pattern, Symbol, Window }
 import ./row { Row, lanes, shuffle, store_halves }
 
@@ -24,16 +25,37 @@ pub fn Printer.room(self, last_number: Size) -> Size { "{last_number}".size + @l
 // stopped.
 pub inline fn Printer.put(self, edit out: [u8], at: Size, line: Line, end: u8) -> Size {
   comma_at = put_number(edit out, at, line.number)
-  edit rest = out[comma_at..][..@layout.width + 2]
+  @put_id(edit out[comma_at..][..@layout.width + 2], line.id, line.capitals, end)
+  comma_at + @layout.width + 2
+}
+
+// Does the same at the start of `out`, and more quickly, for a number that's already in decimal.
+pub inline fn Printer.put_short(
+  self,
+  edit out: [u8],
+  number: Digits,
+  id: Id,
+  capitals: Capitals,
+  end: u8,
+) -> Int {
+  require out.size == @short_room()
+
+  comma_at = put_digits(edit out, number)
+  @put_id(edit out[comma_at..][..@layout.width + 2], id, capitals, end)
+  comma_at + @layout.width + 2
+}
+
+pub inline fn Printer.short_room(self) -> Int { 8 + @layout.width + 2 }
+
+inline fn Printer.put_id(self, edit rest: [u8], id: Id, capitals: Capitals, end: u8) {
   rest[0] = ','
   rest[@layout.width + 1] = end
 
-  digits = digits_of(line)
+  digits = digits_of(id, capitals)
   edit cell = rest[1..][..@layout.width]
   put_window(edit cell, @layout.first, digits)
   put_window(edit cell, @layout.second, digits)
   for window in @layout.others { put_window(edit cell, window, digits) }
-  comma_at + @layout.width + 2
 }
 
 const small_digits: [u8; 16] = [
@@ -47,13 +69,13 @@ const bit_of_lane: Row = [
 
 const case_bits: [u8; 16] = [0, 0, 0, 0, 0, 0, 0, 0, 0, 0, 32, 32, 32, 32, 32, 32]
 
-inline fn digits_of(line: Line) -> Row {
+inline fn digits_of(id: Id, capitals: Capitals) -> Row {
   var values = [u8(0); lanes], digits = [u8(0); lanes], copies = [u8(0); lanes]
   for k in 0..id_size {
-    values.store_le16(2 * k, (u16(line.id[k]) >> 4) | (u16(line.id[k]) << 8))
+    values.store_le16(2 * k, (u16(id[k]) >> 4) | (u16(id[k]) << 8))
   }
 
-  for k in 0..lanes / 4 { copies.store_le32(4 * k, line.capitals) }
+  for k in 0..lanes / 4 { copies.store_le32(4 * k, capitals) }
   for k in 0..lanes {
     is_capital = (copies[(k & 16) + k / 8] & bit_of_lane[k]) == bit_of_lane[k]
     value = Int(values[k] & 15)
@@ -67,27 +89,4 @@ inline fn put_window(edit cell: [u8], window: Window, digits: Row) {
   var characters = shuffle(digits, window.from_digits)
   for k in 0..lanes { characters[k] |= window.punctuation[k] }
   store_halves(edit cell, window.first_start, window.second_start, characters)
-}
-
-// This writes at least eight bytes, whatever the number's size.
-inline fn put_number(edit out: [u8], at: Size, number: Size) -> Size {
-  require number > 0
-
-  if number >= 100_000_000 { return put_long_number(edit out, at, number) }
-
-  digits = u64(four_digits[number / 10_000]) | (u64(four_digits[number % 10_000]) << 32)
-  zeros = digits.trailing_zeros() / 8
-  out.store_le64(at, (digits | 0x3030_3030_3030_3030) >> (8 * zeros))
-  at + 8 - zeros
-}
-
-// Each byte has the value of a decimal digit, and the lowest byte has the first.
-const four_digits: List<u32> = List.filled_by(10_000, n => {
-  u32((n / 1000) | ((n / 100 % 10) << 8) | ((n / 10 % 10) << 16) | ((n % 10) << 24))
-})
-
-fn put_long_number(edit out: [u8], at: Size, number: Size) -> Size {
-  text = "{number}"
-  out[at..at + text.size].copy_from(text)
-  at + text.size
 }

@@ -4,6 +4,7 @@ import ./arrangement { Arrangement, catalog }
 import ./export { Export, Remainder }
 import ./id { Line }
 import ./ledger { Comparison }
+import ./numbers { digits_of_each, short_limit }
 import ./payments { Payments }
 import ./printer { Printer }
 import ./reconciliation { Reconciliation }
@@ -59,37 +60,74 @@ fn write_scores<E>(scores: [Size], send: fn(edit Pieces) fails E) {
 }
 
 // Replaces what's in `out` with a block's rows of the cross-reference.
-pub simd fn put_matches(
+pub fn put_matches(
   edit out: List<u8>,
   comparison: Comparison,
   printer: Printer,
   payments: Payments,
   arrangement: Arrangement,
 ) {
-  row_room =
-    printer.room(comparison.claims.last_number()) + payments.printer.room(payments.index.ids.size)
-  out.grow_to(comparison.pairs.size * row_room, 0)
-
-  claims = comparison.claims
-  claim_numbers = claims.numbers()
-  paid_capitals = comparison.pairs.map(pair => payments.casing.of(pair.payment_at))
-  var end: Size = 0
-  for i, pair in comparison.pairs {
-    at = pair.claim_at
-    claimed = Line { number: claim_numbers[at], id: claims.ids[at], capitals: claims.casing.of(at) }
-
-    // Rearranging the claim gives the payment's bytes without a cache miss.
-    paid = Line {
-      number: pair.payment_at + 1,
-      id: arrangement.apply(claimed.id),
-      capitals: paid_capitals[i],
-    }
-
-    end = printer.put(edit out, end, claimed, ',')
-    end = payments.printer.put(edit out, end, paid, '\n')
+  last_number = max(comparison.claims.last_number(), payments.index.ids.size)
+  has_one_case = comparison.claims.casing.own.is_empty() and payments.casing.own.is_empty()
+  row_room = printer.room(last_number) + payments.printer.room(last_number)
+  out.grow_to(comparison.pairs.size * row_room + printer.short_room(), 0)
+  size = if last_number < short_limit and has_one_case {
+    put_usual_matches(edit out, comparison, printer, payments, arrangement)
+  } else {
+    put_any_matches(edit out, comparison, printer, payments)
   }
 
-  out.truncate(end)
+  out.truncate(size)
+}
+
+simd fn put_any_matches(
+  edit out: [u8],
+  comparison: Comparison,
+  printer: Printer,
+  payments: Payments,
+) -> Size {
+  paid = comparison.pairs.map(pair => payments.line(pair.payment_at))
+  var end: Size = 0
+  for i, pair in comparison.pairs {
+    end = printer.put(edit out, end, comparison.claims.line(pair.claim_at), ',')
+    end = payments.printer.put(edit out, end, paid[i], '\n')
+  }
+
+  end
+}
+
+simd fn put_usual_matches(
+  edit out: [u8],
+  comparison: Comparison,
+  printer: Printer,
+  payments: Payments,
+  arrangement: Arrangement,
+) -> Size {
+  claims = comparison.claims
+  claim_numbers = digits_of_each(claims.numbers().map(number => u32(number)))
+  paid_numbers = digits_of_each(comparison.pairs.map(pair => u32(pair.payment_at + 1)))
+  (claim_capitals, paid_capitals) = (claims.casing.of(0), payments.casing.of(0))
+  (claim_room, paid_room) = (printer.short_room(), payments.printer.short_room())
+  var end = 0
+  for i, pair in comparison.pairs {
+    edit row = out[end..][..claim_room + paid_room]
+    id = claims.ids[pair.claim_at]
+    middle = printer.put_short(
+      edit row[..claim_room],
+      claim_numbers[pair.claim_at],
+      id,
+      claim_capitals,
+      ',',
+    )
+
+    // Rearranging the claim gives the payment's bytes without a cache miss.
+    paid_id = arrangement.apply(id)
+    edit rest = row[middle..][..paid_room]
+    end += middle
+      + payments.printer.put_short(edit rest, paid_numbers[i], paid_id, paid_capitals, '\n')
+  }
+
+  end
 }
 
 fn write_unmatched<E>(export: Export, send: fn(edit Pieces) fails E) {
