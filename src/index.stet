@@ -100,8 +100,8 @@ pub fn Index.new(take ids: List<Id>, take parts: List<Part>) -> Index {
   position_size = ids.size.bit_width().ceil_div(8)
   slots = min(tags_start / max(position_size, 1), max_slots)
 
-  // With 11 slots in 16 taken, about one bucket in ten is full.
-  homes = parts.sum(part => part.entries.size) / (shard_count * slots * 11 / 16) + 1
+  // With 10 slots in 16 taken, about one bucket in twenty is full.
+  homes = parts.sum(part => part.entries.size) / (shard_count * slots * 10 / 16) + 1
   index_with(ids, parts, Shape { homes, position_size, slots })
 }
 

@@ -7,8 +7,7 @@ import error
 import parallel
 import ./arrangement { catalog, unchanged_at }
 import ./block { Block }
-import ./export { Export }
-import ./ledger { Ledger }
+import ./ledger { Comparison, Ledger }
 import ./pairing { pair_up }
 import ./pattern { Pattern }
 import ./payments { Payments }
@@ -95,27 +94,35 @@ fn add_sheet<T: Owned, E>(
 
 // Reads all of the claims, and sends the rows of their cross-reference under `guess`.
 pub fn Job.reconcile<E>(self, guess: Size?, send: fn(edit Pieces) fails E) -> Reconciliation {
+  printer = Printer(@claims_pattern)
+  @read_claims(guess, printer, send).close(printer, @payments)
+}
+
+fn Job.read_claims<E>(
+  self,
+  guess: Size?,
+  printer: Printer,
+  send: fn(edit Pieces) fails E,
+) -> Ledger {
+  // A parallel loop can't capture all of `self`, which has an open file.
   pattern = @claims_pattern
   payments = @payments
-  index = payments.index
-  printer = Printer(pattern)
-  var pass = Pass { ledger: Ledger(index, guess), rows: [] }
+  var pass = Pass { ledger: Ledger(payments.index, guess) }
   @claims.each_round(
     edit pass,
     (edit state, pieces) => state.add_round(pieces, pattern, printer, payments),
     (edit state) => send(edit state.rows),
   )
 
-  ledger = take pass.ledger
-  unpaired = payments.without(ledger.paired)
-  line_count = ledger.line_count
-  (remainders, scores) = ledger.close(index)
-  Reconciliation(Export { printer, line_count, remainders }, unpaired, scores, guess)
+  pass.add_round([], pattern, printer, payments)
+  send(edit pass.rows)
+  take pass.ledger
 }
 
-// `rows` has the latest round's part of the cross-reference.
-type Pass { ledger: Ledger, rows: Pieces }
+// The latest round has been entered in the ledger, and the one before it has become rows.
+type Pass { ledger: Ledger, entered: List<Comparison> = [], rows: Pieces = [] }
 
+// Entering is work for one core, so the others print the last round meanwhile.
 fn Pass.add_round(
   edit self,
   pieces: [Piece],
@@ -124,22 +131,28 @@ fn Pass.add_round(
   payments: Payments,
 ) {
   index = payments.index
-  var comparisons =
-    parallel.map(pieces, piece => { @ledger.compare(Block(piece.lines(), pattern), index) })
-
-  for edit comparison in comparisons { @ledger.enter(edit comparison) }
-
   guess = @ledger.arrangement_at
-  @rows.grow_to(pieces.size, [])
-  @rows.truncate(pieces.size)
-  bounds = List.filled_by(pieces.size + 1, n => n)
-  records = parallel.map_parts(edit @rows, bounds, (n, edit own) => {
-    if guess is some(at) {
-      report.put_matches(edit own[0], comparisons[n], printer, payments, catalog[at])
-    }
+  edit ledger = @ledger
+  edit rows = @rows
+  earlier = @entered.take()
+  rows.grow_to(earlier.size, [])
+  rows.truncate(earlier.size)
+  (entered, records) = parallel.both_complete(
+    () => {
+      var comparisons =
+        parallel.map(pieces, piece => ledger.compare(Block(piece.lines(), pattern), index))
+      for edit comparison in comparisons { ledger.enter(edit comparison) }
+      comparisons
+    },
+    () => parallel.map_parts(edit rows, List.filled_by(earlier.size + 1, n => n), (n, edit own) => {
+      if guess is some(at) {
+        report.put_matches(edit own[0], earlier[n], printer, payments, catalog[at])
+      }
 
-    comparisons[n].record(index)
-  })
+      earlier[n].record(index)
+    }),
+  )
 
+  @entered = entered
   @ledger.keep(records)
 }

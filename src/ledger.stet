@@ -5,19 +5,22 @@
 import parallel
 import ./arrangement { catalog, unchanged_at }
 import ./block { Block }
-import ./export { Duplicate, Remainder }
+import ./export { Duplicate, Export, Remainder }
 import ./id { Id }
 import ./id_set { IdSet, lookahead }
 import ./index { Index, Pair }
 import ./marks { Marks }
 import ./pairing { Pairing, pair_up }
+import ./payments { Payments }
+import ./printer { Printer }
+import ./reconciliation { Reconciliation }
 
 pub type Ledger {
   pub readonly arrangement_at: Size?,  // Nothing is paired without one.
-  pub readonly line_count: Size = 0,
-  pub readonly paired: Marks,
-  claimed_again: Marks,
-  scores: List<Size>,  // Until the end, these count duplicates too.
+  line_count: Size = 0,
+  paired: Marks,
+  claimed_again: Marks,  // This has line numbers, as `Record.partners` does, and not positions.
+  scores: List<Size>,    // Until the end, these count duplicates too.
   records: List<Record> = [],
 }
 
@@ -28,18 +31,18 @@ pub type Comparison {
   scores: List<Size>,
 }
 
-// What's kept of a block. For each of its identifiers, `partners` has its payment's position plus
-// one, or else 0, in as few bytes as the index uses.
+// What's kept of a block. For each of its identifiers, `partners` has its payment's line number,
+// or else 0, in as few bytes as the index uses.
 pub type Record { remainder: Remainder, partners: List<u8> }
 
-// A position is read and written as eight bytes, so `partners` has that many to spare.
+// A number is read and written as eight bytes, so `partners` has that many to spare.
 const spare_bytes = 8
 
 pub fn Ledger.new(payments: Index, arrangement_at: Size?) -> Ledger {
   Ledger {
     arrangement_at,
     paired: Marks.below(payments.ids.size),
-    claimed_again: Marks.below(payments.ids.size),
+    claimed_again: Marks.below(payments.ids.size + 1),
     scores: List.filled(catalog.size, 0),
   }
 }
@@ -62,7 +65,7 @@ pub fn Ledger.enter(edit self, edit comparison: Comparison) {
     if pairs.get(i + lookahead) is some(later) { @paired.prefetch(later.payment_at) }
     pair = pairs[i]
     if @paired.has(pair.payment_at) {
-      @claimed_again.add(pair.payment_at)
+      @claimed_again.add(pair.payment_at + 1)
     } else {
       @paired.add(pair.payment_at)
       pairs[kept] = pair
@@ -91,23 +94,26 @@ pub fn Comparison.record(self, payments: Index) -> Record {
 
 pub fn Ledger.keep(edit self, take records: List<Record>) { @records.append(records) }
 
-// Returns the claims that weren't paired, and how many claims each arrangement matches.
-pub fn Ledger.close(take self, payments: Index) -> (List<Remainder>, List<Size>) {
-  originals = parallel.map(@records, record => @originals_in(record, payments)).flatten()
-  var remainders = List<Remainder>(), scores = take @scores
-  for record in take @records { remainders.push(take record.remainder) }
-  separate_duplicates(edit remainders, originals)
+// `printer` is the claims'.
+pub fn Ledger.close(take self, take printer: Printer, payments: Payments) -> Reconciliation {
+  index = payments.index
+  originals = parallel.map(@records, record => @originals_in(record, index)).flatten()
+  Ledger { arrangement_at, line_count, paired, scores, records, .. } = take self
+  var remainders = List<Remainder>()
+  for record in take records { remainders.push(take record.remainder) }
+  (_, unpaired) = parallel.both_complete(
+    () => separate_duplicates(edit remainders, originals),
+    () => payments.without(paired),
+  )
 
   excesses = parallel.map(remainders, remainder => {
-    ids = remainder.duplicates.map(duplicate => duplicate.line.id)
-    pair_up(ids, payments, unchanged_at).scores
+    pair_up(remainder.duplicates.map(duplicate => duplicate.line.id), index, unchanged_at).scores
   })
 
-  for excess in excesses {
-    for at, count in excess { scores[at] -= count }
-  }
-
-  (remainders, scores)
+  distinct_scores: List<Size> =
+    List.filled_by(catalog.size, at => scores[at] - excesses.sum(excess => excess[at]))
+  claims = Export { printer, line_count, remainders }
+  Reconciliation(claims, unpaired, distinct_scores, arrangement_at)
 }
 
 // A paired claim that a later line repeats.
@@ -117,16 +123,17 @@ fn Ledger.originals_in(self, record: Record, payments: Index) -> List<Original> 
   arrangement = catalog[@arrangement_at else return []]
   width = payments.position_size()
   mask = (u64(1) << (8 * width)) - 1
-  var originals = List<Original>()
-  for at in 0..(record.partners.size - spare_bytes) / width {
-    partner = Int(record.partners.load_le64(at * width) & mask)
-    if partner > 0 and @claimed_again.has(partner - 1) {
-      id = arrangement.apply(payments.ids[partner - 1])
-      originals.push(Original { id, number: record.remainder.malformed.number_of_id(at) })
-    }
+  partners = record.partners[..]
+  var repeated = List<Pair>()
+  for claim_at in 0..(partners.size - spare_bytes) / width {
+    partner = Int(partners.load_le64(claim_at * width) & mask)
+    if @claimed_again.has(partner) { repeated.push(Pair { claim_at, payment_at: partner - 1 }) }
   }
 
-  originals
+  repeated.map(pair => Original {
+    id: arrangement.apply(payments.ids[pair.payment_at]),
+    number: record.remainder.malformed.number_of_id(pair.claim_at),
+  })
 }
 
 // Moves each line that repeats an original or an earlier line from `unmatched` to `duplicates`.

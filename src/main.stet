@@ -1,6 +1,5 @@
 // reconcile CLAIMS PAYMENTS --claims-pattern PATTERN --payments-pattern PATTERN --out FOLDER
 import cli
-import cores
 import error
 import io
 import ./job { ClaimsChanged, Job, Outcome }
@@ -70,7 +69,6 @@ fn run(options: Options) -> u8 {
 }
 
 fn main() -> u8 {
-  cores.use_huge_pages()
   options = cli.read<Options>("reconcile") catch e { return cli.report(e) }
   run(options) catch failure { io.report(failure.exit_code, "reconcile: {failure.message}") }
 }

@@ -12,7 +12,7 @@ const byte_order_mark = "\u{feff}"
 const overrun = 256
 
 // Cores work on this many pieces side by side.
-const round_size = 16
+const round_size = 12
 
 type Contents = in_file(io.File) | in_memory(List<u8>)
 
