@@ -7,7 +7,7 @@ pub data Export { printer: Printer, line_count: Size, remainders: List<Remainder
 
 // The lines of one block that weren't paired, in order.
 pub data Remainder {
-  malformed: Malformed,
+  malformed: Frozen<Malformed>,
   duplicates: List<Duplicate> = [],
   unmatched: List<Line> = [],
 }

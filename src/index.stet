@@ -90,6 +90,10 @@ simd fn Part.new(ids: [Id], numbers: [Size]) -> Part {
 
 fn Part.entries_of(self, shard: Size) -> [Entry] { @entries[@starts[shard]..@starts[shard + 1]] }
 
+inline fn Part.position_of(self, entry: Entry) -> Int {
+  @first_position + (Int(entry.load_le32(0) >> hash_bits_in_shard) << 8) + Int(entry[4])
+}
+
 inline fn Part.prefetch_entries(self, shard: Size) {
   entries = @entries_of(shard)
   for at in 0..entries.size + entries_per_line by entries_per_line { entries.prefetch(at) }
@@ -110,7 +114,7 @@ fn index_with(take ids: List<Id>, take parts: List<Part>, shape: Shape) -> Index
   bounds = List.filled_by(shard_count + 1, shard => shard * shape.shard_size())
   left_out = parallel
     .map_parts(edit buckets, bounds, (shard, edit own) => {
-      fill_shard(edit own, shard, parts, shape)
+      fill_shard(edit own, shard, parts, shape, ids)
     })
     .flatten()
 
@@ -125,16 +129,45 @@ fn index_with(take ids: List<Id>, take parts: List<Part>, shape: Shape) -> Index
   Index { ids, shape, buckets, crowd, crowd_positions, crowded_families }
 }
 
-// Returns the positions that found no room.
-simd fn fill_shard(edit buckets: [Bucket], shard: Size, parts: [Part], shape: Shape) -> List<Size> {
-  var counts = List.filled(buckets.size, u8(0)), left_out = List<Size>()
+// Returns the positions that found no room. Duplicates are usually too few to be worth looking for,
+// so they're only dropped if they may be why the shard is crowded.
+fn fill_shard(
+  edit buckets: [Bucket],
+  shard: Size,
+  parts: [Part],
+  shape: Shape,
+  ids: [Id],
+) -> List<Size> {
+  left_out = place(edit buckets, shard, parts, shape, _ => true)
+  if left_out.size <= shape.homes / 4 { return left_out }
+
+  shard_ids =
+    parts.flat_map(part => part.entries_of(shard).map(entry => ids[part.position_of(entry)]))
+  var seen = IdSet.with_room(shard_ids.size)
+  is_first = shard_ids.map(id => seen.add(id) is none)
+  buckets.fill([0; 64])
+  place(edit buckets, shard, parts, shape, n => is_first[n])
+}
+
+// Fills a shard with the entries that `is_wanted`, given how many came before.
+simd fn place(
+  edit buckets: [Bucket],
+  shard: Size,
+  parts: [Part],
+  shape: Shape,
+  is_wanted: fn(Int) -> Bool,
+) -> List<Size> {
+  var counts = List.filled(buckets.size, u8(0)), left_out = List<Size>(), passed = 0
   for at in 0..buckets.size { buckets.prefetch(at) }
   for n, part in parts {
     if parts.get(n + 4) is some(later) { later.starts.prefetch(shard) }
     if parts.get(n + 2) is some(later) { later.prefetch_entries(shard) }
     for entry in part.entries_of(shard) {
+      passed += 1
+      if not is_wanted(passed - 1) { continue }
+
       hash = entry.load_le32(0)
-      position = part.first_position + (Int(hash >> hash_bits_in_shard) << 8) + Int(entry[4])
+      position = part.position_of(entry)
       home = shape.home_in_shard(hash)
       var at = home
       while at < home + reach and counts[at] == shape.slots { at += 1 }

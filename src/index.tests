@@ -40,3 +40,8 @@ test "few candidates are from another family" {
   ids = random_ids(2000)
   expect index_of(ids).candidates(ids).size < 2200
 }
+
+test "a payment that's repeated very often is only one candidate" {
+  ids = random_ids(1)
+  expect index_of(ids.repeat(200)).candidates(ids) == [Pair { claim_at: 0, payment_at: 0 }]
+}

@@ -80,7 +80,7 @@ pub fn Ledger.enter(edit self, edit comparison: Comparison) {
 pub fn Comparison.record(self, payments: Index) -> Record {
   width = payments.position_size()
   var partners = List.filled(@claims.ids.size * width + spare_bytes, u8(0))
-  var remainder = Remainder { malformed: @claims.malformed }, next: Size = 0
+  var remainder = Remainder { malformed: Frozen.of(@claims.malformed) }, next: Size = 0
   remainder.unmatched.reserve_exact(@claims.ids.size - @pairs.size)
   for pair in @pairs {
     for at in next..pair.claim_at { remainder.unmatched.push(@claims.line(at)) }

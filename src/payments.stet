@@ -15,7 +15,7 @@ pub type Payments {
   pub readonly index: Index,
   pub readonly printer: Printer,
   starts: List<Size>,  // This has the position of each block's first line, and then the line count.
-  malformed: List<Malformed>,
+  malformed: List<Frozen<Malformed>>,
   pub readonly casing: Casing,
 }
 
@@ -24,7 +24,7 @@ type Loading {
   ids: List<Id>,
   starts: List<Size> = [0],
   parts: List<Part> = [],
-  malformed: List<Malformed> = [],
+  malformed: List<Frozen<Malformed>> = [],
   casings: List<Casing> = [],
 }
 
@@ -78,7 +78,7 @@ fn Loading.add(edit self, pieces: [Piece], pattern: Pattern) {
 
   for (parts, malformed, casing) in take results {
     @parts.append(parts)
-    @malformed.push(malformed)
+    @malformed.push(Frozen.of(malformed))
     @casings.push(casing)
   }
 }
@@ -99,7 +99,7 @@ pub fn Payments.without(self, take paired: Marks) -> Export {
 }
 
 // Only an identifier's first line is ever paired, so every duplicate is among the rest.
-fn Payments.remainder(self, take malformed: Malformed, positions: [Size]) -> Remainder {
+fn Payments.remainder(self, take malformed: Frozen<Malformed>, positions: [Size]) -> Remainder {
   ids = positions.map(position => @index.ids[position])
   var remainder = Remainder { malformed }
   remainder.unmatched.reserve_exact(ids.size)
