@@ -20,6 +20,8 @@ pub inline fn Arrangement.apply(self, id: Id) -> Id {
 }
 
 pub inline fn Arrangement.turns(self, from: Id, into: Id) -> Bool {
+  claim result == every k in 0..id_size { into[k] == from[Int(@sources[k])] }
+
   moved = @apply(from)
   masks.bitmask_x16(k => moved[k] == into[k]) == 0xffff
 }

@@ -6,8 +6,7 @@ import ./id { Capitals, Id, Line, all_capitals, id_size, no_capitals }
 import ./pattern { Pattern, Reading }
 import ./row { lanes }
 
-pub const block_bits = 13
-pub const block_capacity = 1 << block_bits
+const block_capacity = 8192
 
 // The lines that start within this many bytes have room in one block, whatever the pattern.
 pub const block_bytes = block_capacity * 2 * id_size

@@ -11,15 +11,18 @@ pub data Pairing { pairs: List<Pair>, scores: List<Size> }
 // Pairs each claim with the first payment that agrees, if there is one.
 pub simd fn pair_up(claims: [Id], payments: Index, arrangement_at: Size) -> Pairing {
   require arrangement_at < catalog.size
-  tested claim every pair in result.pairs {
-    agrees(pair, claims, payments, catalog[arrangement_at])
-  }
+  claim every pair in result.pairs { agrees(pair, claims, payments, catalog[arrangement_at]) }
 
   arrangement = catalog[arrangement_at]
   candidates = payments.candidates(claims)
   nobody: Size = payments.ids.size
   var fits = List.filled(claims.size, u64(0)), partners = List.filled(claims.size, nobody)
   for i, pair in candidates {
+    invariant every at in 0..claims.size {
+      partners[at] == nobody
+        or agrees(Pair { claim_at: at, payment_at: partners[at] }, claims, payments, arrangement)
+    }
+
     if candidates.get(i + lookahead) is some(later) { payments.ids.prefetch(later.payment_at) }
     (claimed, paid) = (claims[pair.claim_at], payments.ids[pair.payment_at])
     fits[pair.claim_at] |= fitting(claimed, paid)
@@ -30,6 +33,8 @@ pub simd fn pair_up(claims: [Id], payments: Index, arrangement_at: Size) -> Pair
   var pairs = List<Pair>()
   pairs.reserve(claims.size)
   for claim_at, payment_at in partners {
+    invariant every pair in pairs { agrees(pair, claims, payments, arrangement) }
+
     if payment_at < nobody { pairs.push(Pair { claim_at, payment_at }) }
   }
 

@@ -19,10 +19,10 @@ pub fn Reconciliation.new(
   take scores: List<Size>,
   guess: Size?,
 ) -> Reconciliation {
-  tested claim if succeeds { result.verdict == decide(result.scores) }
+  claim if succeeds { result.verdict == decide(result.scores) }
 
   // The pairs were made under the chosen arrangement, and there are none after a tie.
-  tested claim if succeeds {
+  claim if succeeds {
     if result.verdict is :chosen(winner) { guess == winner } else { guess is none }
   }
 
