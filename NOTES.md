@@ -28,6 +28,8 @@
 - If no arrangement matches any claim, that isn't called a tie. None is chosen, matches.csv has only
   its header, and every distinct identifier is left over.
 - Malformed lines, duplicates and leftovers don't change the exit code.
+- What's added to an export after it's opened is left out. The exit code is 2 if one shrinks while
+  it's read, or if the claims have to be read twice and then choose differently.
 - Rows are in their export's order, and matches.csv is in the claims' order.
 - In malformed.csv, a byte is written as `\xNN` if it isn't printable ASCII, if it's a backslash, or
   if it's a leading `=`, `+`, `-` or `@`, which a spreadsheet would take for a formula.
