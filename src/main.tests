@@ -1,7 +1,10 @@
 // These tests run the real main on a simulated machine.
+import sim
 import server/scenarios {
-  CommandResult, check_all_or_nothing, check_concurrent, read_file, run_command, write_file,
+  CommandResult, check_all_or_nothing, check_concurrent, main_host, read_file, run_command,
+  write_file,
 }
+import ./block { block_bytes }
 
 const dashed = "xxxxxxxx-xxxx-xxxx-xxxx-xxxxxxxxxxxx"
 const bare = "XXXXXXXXXXXXXXXXXXXXXXXXXXXXXXXX"
@@ -66,6 +69,48 @@ test "bad input exits with 2, and saves nothing" with scenarios {
 
     expect run_command("claims payments -o report").exit_code == 2
     expect read_file("report/summary.txt") is none
+  })
+}
+
+// Returns how a run ends if another program rewrites the claims just before that file operation.
+// The repeated claim misleads the sample, so that they're read twice. The padding is there because
+// a small export would be held in memory.
+fn run_with_rewrite(operation: Int) -> CommandResult {
+  repeated = "00010203-0405-0607-0809-0a0b0c0d0e0f\n".repeat(2)
+  padding = "?".repeat(block_bytes)
+  write_file("claims", "{repeated}10111213-1415-1617-1819-1a1b1c1d1e1f\n{padding}")
+  (ran, _) = sim.pause_at_file_operation(
+    operation,
+    1m,
+    () => run_command("claims payments {patterns} --out report{operation}"),
+    _ => write_file("claims", "{repeated}ffffffff-ffff-ffff-ffff-ffffffffffff\n{padding}"),
+  )
+
+  ran
+}
+
+test "claims that choose differently when read again exit with 2, and save nothing" with scenarios {
+  set_time_limit(120s)
+  with_tool(one_guid + one_unchanged, () => {
+    var exit_codes = List<Int>()
+    while not exit_codes.has(1) {
+      operation = exit_codes.size + 1
+      ran = run_with_rewrite(operation)
+      exit_codes.push(ran.exit_code)
+      if ran.exit_code == 2 {
+        expect ran.stdout == ""
+        expect ran.stderr == "reconcile: the claims changed while they were read\n"
+        main_host().edit_disk(disk => {
+          expect not disk.files.any((name, _) => name.contains("report{operation}"))
+        })
+      } else {
+        expect read_file("report{operation}/summary.txt") == ran.stdout
+      }
+    }
+
+    // Before both readings, the rewrite breaks a tie. After both, it isn't seen.
+    exit_codes.dedup()
+    expect exit_codes == [0, 2, 1]
   })
 }
 
