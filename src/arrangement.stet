@@ -19,8 +19,13 @@ pub inline fn Arrangement.apply(self, id: Id) -> Id {
   moved
 }
 
+// All sixteen bytes agree after rearranging.
+pub spec fn Arrangement.agrees(self, from: Id, into: Id) -> Bool {
+  every k in 0..16 { into[k] == from[Int(@sources[k])] }
+}
+
 pub inline fn Arrangement.turns(self, from: Id, into: Id) -> Bool {
-  claim result == every k in 0..id_size { into[k] == from[Int(@sources[k])] }
+  claim result == @agrees(from, into)
 
   moved = @apply(from)
   masks.bitmask_x16(k => moved[k] == into[k]) == 0xffff

@@ -94,6 +94,8 @@ fn add_sheet<T: Owned, E>(
 
 // Reads all of the claims, and sends the rows of their cross-reference under `guess`.
 pub fn Job.reconcile<E>(self, guess: Size?, send: fn(edit Pieces) fails E) -> Reconciliation {
+  claim if succeeds { result.cross_reference.payment_ids == @payments.index.ids }
+
   printer = Printer(@claims_pattern)
   @read_claims(guess, printer, send).close(printer, @payments)
 }
@@ -104,6 +106,8 @@ fn Job.read_claims<E>(
   printer: Printer,
   send: fn(edit Pieces) fails E,
 ) -> Ledger {
+  claim if succeeds { result.cross_reference.payment_ids == @payments.index.ids }
+
   // A parallel loop can't capture all of `self`, which has an open file.
   pattern = @claims_pattern
   payments = @payments
@@ -121,6 +125,9 @@ fn Job.read_claims<E>(
 
 // The latest round has been entered in the ledger, and the one before it has become rows.
 type Pass { ledger: Ledger, entered: List<Comparison> = [], rows: Pieces = [] }
+  claim every comparison in @entered {
+    comparison.payment_ids == @ledger.cross_reference.payment_ids
+  }
 
 // Entering is work for one core, so the others print the last round meanwhile.
 fn Pass.add_round(
@@ -130,8 +137,10 @@ fn Pass.add_round(
   printer: Printer,
   payments: Payments,
 ) {
+  proved require @ledger.cross_reference.payment_ids == payments.index.ids
+  claim @ledger.cross_reference.payment_ids == payments.index.ids
+
   index = payments.index
-  guess = @ledger.arrangement_at
   edit ledger = @ledger
   edit rows = @rows
   earlier = @entered.take()
@@ -145,10 +154,7 @@ fn Pass.add_round(
       comparisons
     },
     () => parallel.map_parts(edit rows, List.filled_by(earlier.size + 1, n => n), (n, edit own) => {
-      if guess is some(at) {
-        report.put_matches(edit own[0], earlier[n], printer, payments, catalog[at])
-      }
-
+      report.put_matches(edit own[0], earlier[n], printer, payments)
       earlier[n].record(index)
     }),
   )

@@ -5,12 +5,13 @@
 import parallel
 import ./arrangement { catalog, unchanged_at }
 import ./block { Block }
+import ./cross_reference { CrossReference, Match }
 import ./export { Duplicate, Export, Remainder }
 import ./id { Id }
 import ./id_set { IdSet, lookahead }
 import ./index { Index, Pair }
 import ./marks { Marks }
-import ./pairing { Pairing, pair_up }
+import ./pairing { Pairing, agrees, pair_up }
 import ./payments { Payments }
 import ./printer { Printer }
 import ./reconciliation { Reconciliation }
@@ -22,14 +23,23 @@ pub type Ledger {
   claimed_again: Marks,  // This has line numbers, as `Record.partners` does, and not positions.
   scores: List<Size>,    // Until the end, these count duplicates too.
   records: List<Record> = [],
+  pub readonly cross_reference: ProofOnly<CrossReference>,
 }
+  claim @cross_reference.agrees_under(@arrangement_at)
+  claim @cross_reference.has_no_payment_twice()
+  claim every pair in @cross_reference.matches { @paired.holds(pair.payment_at) }
 
 // A block of claims, and what they match.
 pub type Comparison {
   pub readonly claims: Block,
   pub readonly pairs: List<Pair>,
+  pub readonly arrangement_at: Size?,
+  pub readonly payment_ids: ProofOnly<List<Id>>,
   scores: List<Size>,
 }
+  claim every pair in @pairs {
+    @arrangement_at is some(at) and agrees(pair, @claims.ids, @payment_ids, at)
+  }
 
 // What's kept of a block. For each of its identifiers, `partners` has its payment's line number,
 // or else 0, in as few bytes as the index uses.
@@ -44,30 +54,84 @@ pub fn Ledger.new(payments: Index, arrangement_at: Size?) -> Ledger {
     paired: Marks.below(payments.ids.size),
     claimed_again: Marks.below(payments.ids.size + 1),
     scores: List.filled(catalog.size, 0),
+    cross_reference: proof_only(CrossReference { payment_ids: payments.ids, matches: [] }),
   }
 }
 
 // Blocks may be compared in any order.
 pub fn Ledger.compare(self, take claims: Block, payments: Index) -> Comparison {
   Pairing { pairs, scores } = pair_up(claims.ids, payments, @arrangement_at else unchanged_at)
-  Comparison { claims, pairs: if @arrangement_at is none { [] } else { pairs }, scores }
+  Comparison {
+    claims,
+    pairs: if @arrangement_at is none { [] } else { pairs },
+    arrangement_at: @arrangement_at,
+    payment_ids: proof_only(payments.ids),
+    scores,
+  }
 }
 
 // Takes the blocks in order. It numbers their lines, and drops each pair whose payment is taken.
 pub fn Ledger.enter(edit self, edit comparison: Comparison) {
+  proved require comparison.arrangement_at == @arrangement_at
+  proved require comparison.payment_ids == @cross_reference.payment_ids
+  claim @cross_reference.payment_ids == old @cross_reference.payment_ids
+
   comparison.claims.place_after(@line_count)
   @line_count = comparison.claims.last_number()
   for at, score in comparison.scores { @scores[at] += score }
 
-  edit pairs = comparison.pairs
+  drop_taken(edit comparison.pairs, edit @paired, edit @claimed_again)
+  @cross_reference = proof_only(
+    CrossReference {
+      payment_ids: @cross_reference.payment_ids,
+      matches: @cross_reference.matches + comparison.matches(),
+    }
+  )
+}
+
+pub spec fn Comparison.matches(self) -> [Match] {
+  @pairs.map(pair => Match {
+    claimed: @claims.ids.get(pair.claim_at) else [0; 16],
+    payment_at: pair.payment_at,
+  })
+}
+
+fn drop_taken(edit pairs: List<Pair>, edit paired: Marks, edit claimed_again: Marks) {
+  claim every pair in pairs { (old pairs).has(pair) }
+  claim every pair in pairs {
+    paired.holds(pair.payment_at) and not (old paired).holds(pair.payment_at)
+  }
+
+  claim every at: Int {
+    if (old paired).holds(at) { paired.holds(at) }
+  }
+
+  claim every j in 0..pairs.size {
+    every i in 0..j { pairs[i].payment_at != pairs[j].payment_at }
+  }
+
   var kept: Size = 0
   for i in 0..pairs.size {
-    if pairs.get(i + lookahead) is some(later) { @paired.prefetch(later.payment_at) }
+    invariant kept <= i
+    invariant every pair in pairs { (old pairs).has(pair) }
+    invariant every k in 0..kept {
+      paired.holds(pairs[k].payment_at) and not (old paired).holds(pairs[k].payment_at)
+    }
+
+    invariant every at: Int {
+      if (old paired).holds(at) { paired.holds(at) }
+    }
+
+    invariant every j in 0..kept {
+      every k in 0..j { pairs[k].payment_at != pairs[j].payment_at }
+    }
+
+    if pairs.get(i + lookahead) is some(later) { paired.prefetch(later.payment_at) }
     pair = pairs[i]
-    if @paired.has(pair.payment_at) {
-      @claimed_again.add(pair.payment_at + 1)
+    if paired.has(pair.payment_at) {
+      claimed_again.add(pair.payment_at + 1)
     } else {
-      @paired.add(pair.payment_at)
+      paired.add(pair.payment_at)
       pairs[kept] = pair
       kept += 1
     }
@@ -96,9 +160,11 @@ pub fn Ledger.keep(edit self, take records: List<Record>) { @records.append(reco
 
 // `printer` is the claims'.
 pub fn Ledger.close(take self, take printer: Printer, payments: Payments) -> Reconciliation {
+  claim if succeeds { result.cross_reference == old @cross_reference }
+
   index = payments.index
   originals = parallel.map(@records, record => @originals_in(record, index)).flatten()
-  Ledger { arrangement_at, line_count, paired, scores, records, .. } = take self
+  Ledger { arrangement_at, line_count, paired, scores, records, cross_reference, .. } = take self
   var remainders = List<Remainder>()
   for record in take records { remainders.push(take record.remainder) }
   (_, unpaired) = parallel.both_complete(
@@ -113,7 +179,7 @@ pub fn Ledger.close(take self, take printer: Printer, payments: Payments) -> Rec
   distinct_scores: List<Size> =
     List.filled_by(catalog.size, at => scores[at] - excesses.sum(excess => excess[at]))
   claims = Export { printer, line_count, remainders }
-  Reconciliation(claims, unpaired, distinct_scores, arrangement_at)
+  Reconciliation(claims, unpaired, distinct_scores, arrangement_at, cross_reference)
 }
 
 // A paired claim that a later line repeats.

@@ -3,15 +3,27 @@ import masks
 
 pub type Marks { words: List<u64> }
 
+pub spec fn Marks.holds(self, position: Int) -> Bool {
+  0 <= position < 64 * @words.size and has_bit(@words[position / 64], position % 64)
+}
+
 pub fn Marks.below(limit: Size) -> Marks {
+  claim every position: Int { not result.holds(position) }
+
   Marks { words: List.filled(limit.ceil_div(64), u64(0)) }
 }
 
 pub inline fn Marks.has(self, position: Size) -> Bool {
+  claim result == @holds(position)
+
   ((@words[position / 64] >> (position % 64)) & 1) == 1
 }
 
 pub inline fn Marks.add(edit self, position: Size) {
+  claim every other: Int {
+    @holds(other) == (other == position or (old self).holds(other))
+  }
+
   @words[position / 64] |= u64(1) << (position % 64)
 }
 

@@ -1,5 +1,5 @@
 // Pairs claims with payments under one arrangement, and scores the whole catalog on the way.
-import ./arrangement { Arrangement, catalog }
+import ./arrangement { catalog }
 import ./id { Id }
 import ./id_set { lookahead }
 import ./index { Index, Pair }
@@ -11,7 +11,7 @@ pub data Pairing { pairs: List<Pair>, scores: List<Size> }
 // Pairs each claim with the first payment that agrees, if there is one.
 pub simd fn pair_up(claims: [Id], payments: Index, arrangement_at: Size) -> Pairing {
   require arrangement_at < catalog.size
-  claim every pair in result.pairs { agrees(pair, claims, payments, catalog[arrangement_at]) }
+  claim every pair in result.pairs { agrees(pair, claims, payments.ids, arrangement_at) }
 
   arrangement = catalog[arrangement_at]
   candidates = payments.candidates(claims)
@@ -20,7 +20,12 @@ pub simd fn pair_up(claims: [Id], payments: Index, arrangement_at: Size) -> Pair
   for i, pair in candidates {
     invariant every at in 0..claims.size {
       partners[at] == nobody
-        or agrees(Pair { claim_at: at, payment_at: partners[at] }, claims, payments, arrangement)
+        or agrees(
+          Pair { claim_at: at, payment_at: partners[at] },
+          claims,
+          payments.ids,
+          arrangement_at,
+        )
     }
 
     if candidates.get(i + lookahead) is some(later) { payments.ids.prefetch(later.payment_at) }
@@ -33,7 +38,7 @@ pub simd fn pair_up(claims: [Id], payments: Index, arrangement_at: Size) -> Pair
   var pairs = List<Pair>()
   pairs.reserve(claims.size)
   for claim_at, payment_at in partners {
-    invariant every pair in pairs { agrees(pair, claims, payments, arrangement) }
+    invariant every pair in pairs { agrees(pair, claims, payments.ids, arrangement_at) }
 
     if payment_at < nobody { pairs.push(Pair { claim_at, payment_at }) }
   }
@@ -41,9 +46,9 @@ pub simd fn pair_up(claims: [Id], payments: Index, arrangement_at: Size) -> Pair
   Pairing { pairs, scores: tally(fits, arrangement_at) }
 }
 
-// All sixteen bytes agree after rearranging.
-pub spec fn agrees(pair: Pair, claims: [Id], payments: Index, arrangement: Arrangement) -> Bool {
-  pair.claim_at < claims.size and pair.payment_at < payments.ids.size and every k in 0..16 {
-    payments.ids[pair.payment_at][k] == claims[pair.claim_at][Int(arrangement.sources[k])]
-  }
+pub spec fn agrees(pair: Pair, claims: [Id], payments: [Id], arrangement_at: Size) -> Bool {
+  pair.claim_at < claims.size
+    and pair.payment_at < payments.size
+    and arrangement_at < catalog.size
+    and catalog[arrangement_at].agrees(claims[pair.claim_at], payments[pair.payment_at])
 }

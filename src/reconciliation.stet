@@ -1,5 +1,6 @@
 // What's known once every claim has been read: the counts, the verdict and the unpaired lines.
 import ./arrangement { catalog }
+import ./cross_reference { CrossReference }
 import ./export { Export }
 import ./verdict { Verdict, decide }
 
@@ -8,7 +9,15 @@ pub type Reconciliation {
   pub readonly payments: Export,
   pub readonly scores: List<Size>,  // These are in the catalog's order.
   pub readonly verdict: Verdict,
+  pub readonly cross_reference: ProofOnly<CrossReference>,
 }
+  // Every pair agrees in all sixteen bytes under one arrangement, which is the chosen one.
+  claim if @verdict is :chosen(winner) { @cross_reference.agrees_under(winner) }
+
+  // A tie pairs nothing.
+  claim if @verdict is not :chosen(_) { @cross_reference.matches.size == 0 }
+
+  claim @cross_reference.has_no_payment_twice()
 
 pub data WrongGuess { winner: Size? }
 
@@ -18,7 +27,10 @@ pub fn Reconciliation.new(
   take payments: Export,
   take scores: List<Size>,
   guess: Size?,
+  cross_reference: ProofOnly<CrossReference>,
 ) -> Reconciliation {
+  proved require cross_reference.agrees_under(guess)
+  proved require cross_reference.has_no_payment_twice()
   claim if succeeds { result.verdict == decide(result.scores) }
 
   // The pairs were made under the chosen arrangement, and there are none after a tie.
@@ -28,7 +40,7 @@ pub fn Reconciliation.new(
 
   verdict = decide(scores)
   if verdict.winner() != guess { fail WrongGuess { winner: verdict.winner() } }
-  Reconciliation { claims, payments, scores, verdict }
+  Reconciliation { claims, payments, scores, verdict, cross_reference }
 }
 
 pub fn Reconciliation.summary(self) -> Text {

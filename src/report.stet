@@ -1,6 +1,6 @@
 // The report's CSV files.
 import parallel
-import ./arrangement { Arrangement, catalog }
+import ./arrangement { Arrangement, catalog, unchanged_at }
 import ./export { Export, Remainder }
 import ./id { Line }
 import ./ledger { Comparison }
@@ -65,8 +65,10 @@ pub fn put_matches(
   comparison: Comparison,
   printer: Printer,
   payments: Payments,
-  arrangement: Arrangement,
 ) {
+  proved require comparison.payment_ids == payments.index.ids
+
+  arrangement = catalog[comparison.arrangement_at else unchanged_at]
   last_number = max(comparison.claims.last_number(), payments.index.ids.size)
   has_one_case = comparison.claims.casing.own.is_empty() and payments.casing.own.is_empty()
   row_room = printer.room(last_number) + payments.printer.room(last_number)
@@ -103,6 +105,13 @@ simd fn put_usual_matches(
   payments: Payments,
   arrangement: Arrangement,
 ) -> Size {
+  // This never reads a payment, so a wrong pair would look right in the report.
+  proved require every pair in comparison.pairs {
+    comparison.claims.ids.get(pair.claim_at) is some(claimed)
+      and payments.index.ids.get(pair.payment_at) is some(paid)
+      and arrangement.agrees(claimed, paid)
+  }
+
   claims = comparison.claims
   claim_numbers = digits_of_each(claims.numbers().map(number => u32(number)))
   paid_numbers = digits_of_each(comparison.pairs.map(pair => u32(pair.payment_at + 1)))
