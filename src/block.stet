@@ -16,6 +16,7 @@ pub type Block {
   pub readonly malformed: Malformed,
   pub readonly casing: Casing,
 }
+  claim every gap in @malformed.gaps { gap <= @ids.size }
 
 // `own` has each identifier's capitals, but only if the block has letters of both cases.
 pub data Casing { has_capitals: Bool, has_smalls: Bool, own: List<Capitals> }
@@ -26,6 +27,63 @@ pub type Malformed {
   gaps: List<u16> = [],    // For each line, this counts the block's identifiers before it.
   texts: List<u8> = [],    // Each ends in a line feed.
 }
+  claim every j in 0..@gaps.size {
+    every i in 0..j { @gaps[i] <= @gaps[j] }
+  }
+
+// Each kind of line is numbered by counting the lines of both kinds that come before it.
+pub spec fn Malformed.numbers(self) -> [Int] { range_list(0, @gaps.size).map(n => @own_number(n)) }
+
+spec fn Malformed.own_number(self, n: Int) -> Int { @lines_before + (@gaps.get(n) else 0) + n + 1 }
+
+pub spec fn Malformed.id_number(self, at: Int) -> Int {
+  @lines_before + at + @gaps.count(gap => gap <= at) + 1
+}
+
+// How many of the block's first `count` identifiers have this line number.
+pub spec fn Malformed.ids_numbered(self, count: Int, number: Int) -> Int {
+  if count <= 0 {
+    0
+  } else {
+    @ids_numbered(count - 1, number) + Int(@id_number(count - 1) == number)
+  }
+}
+
+// Each number in a block's range belongs to one identifier or one malformed line.
+pub proof fn lines_are_numbered_once(block: Block, number: Int) {
+  claim block.malformed.ids_numbered(block.ids.size, number)
+      + block.malformed.numbers().count_of(number)
+    == Int(block.first_number() <= number < block.first_number() + block.line_count())
+
+  first_lines_are_numbered_once(block.malformed, block.ids.size, block.malformed.gaps.size, number)
+}
+
+proof fn first_lines_are_numbered_once(lines: Malformed, ids: Size, others: Size, number: Int) {
+  require others <= lines.gaps.size
+  require every n, gap in lines.gaps {
+    if n < others { gap <= ids } else { gap >= ids }
+  }
+
+  decreases ids + others
+  claim lines.ids_numbered(ids, number) + lines.numbers()[..others].count_of(number)
+    == Int(lines.lines_before < number <= lines.lines_before + ids + others)
+
+  if others > 0 and lines.gaps[others - 1] == ids {
+    first_lines_are_numbered_once(lines, ids, others - 1, number)
+    prove lines.numbers()[others - 1] == lines.lines_before + ids + others
+  } else if ids > 0 {
+    first_lines_are_numbered_once(lines, ids - 1, others, number)
+    gaps_up_to(lines.gaps, ids - 1, others)
+  }
+}
+
+proof fn gaps_up_to(gaps: [u16], at: Int, count: Int) {
+  require 0 <= count <= gaps.size, every n, gap in gaps { (n < count) == (gap <= at) }
+  claim gaps.count(gap => gap <= at) == count
+
+  prove gaps[..count].count(gap => gap <= at) == count
+  prove gaps[count..].count(gap => gap <= at) == 0
+}
 
 // `text` is whole lines, which all start within `block_bytes`.
 pub fn Block.new(text: [u8], pattern: Pattern) -> Block {
@@ -33,6 +91,8 @@ pub fn Block.new(text: [u8], pattern: Pattern) -> Block {
   var ids = List<Id>.filled(room, [0; id_size]), capitals = List.filled(room, no_capitals)
   var malformed = Malformed {}, count: Size = 0, has_smalls = false, rest = text
   while not rest.is_empty() {
+    invariant count <= ids.size and every gap in malformed.gaps { gap <= count }
+
     run = read_run(rest, pattern, edit ids[count..], edit capitals[count..])
     count += run.count
     has_smalls |= run.has_smalls
@@ -90,6 +150,10 @@ simd fn read_run(text: [u8], pattern: Pattern, edit ids: [Id], edit capitals: [C
 // Lines count from 1 until a block is told how many came before it.
 pub fn Block.place_after(edit self, lines: Size) { @malformed.lines_before = lines }
 
+pub spec fn Block.first_number(self) -> Int { @malformed.lines_before + 1 }
+
+pub spec fn Block.line_count(self) -> Int { @ids.size + @malformed.gaps.size }
+
 pub fn Block.last_number(self) -> Size { @malformed.lines_before + @ids.size + @malformed.count() }
 
 // Returns the line of `ids[at]`.
@@ -113,6 +177,8 @@ pub inline fn Casing.of(self, at: Size) -> Capitals {
 }
 
 fn Malformed.add(edit self, line: [u8], ids_before: Size) {
+  proved require every gap in @gaps { gap <= ids_before }
+
   @gaps.push(u16(ids_before))
   @texts.extend(line)
   @texts.push('\n')
@@ -122,6 +188,9 @@ pub fn Malformed.count(self) -> Size { @gaps.size }
 
 // Returns the line number of the block's identifier `at`.
 pub fn Malformed.number_of_id(self, at: Size) -> Size {
+  claim result == @id_number(at)
+
+  proof gaps_up_to(@gaps, at, @gaps.partition_point(gap => gap <= at))
   @lines_before + at + @gaps.partition_point(gap => gap <= at) + 1
 }
 

@@ -2,7 +2,7 @@
 import ./arrangement { catalog }
 import ./id { Id }
 
-pub spec data Match { claimed: Id, payment_at: Int }
+pub spec data Match { claim_number: Int, claimed: Id, payment_at: Int }
 
 // `payment_ids` has a place for each line of the payments.
 pub spec data CrossReference { payment_ids: List<Id>, matches: List<Match> }
@@ -22,3 +22,5 @@ pub spec fn CrossReference.has_no_payment_twice(self) -> Bool {
     every i in 0..j { @matches[i].payment_at != @matches[j].payment_at }
   }
 }
+
+pub spec fn CrossReference.claim_numbers(self) -> [Int] { @matches.map(pair => pair.claim_number) }

@@ -19,3 +19,70 @@ pub fn Export.malformed_count(self) -> Size { @remainders.sum(each => each.malfo
 pub fn Export.duplicate_count(self) -> Size { @remainders.sum(each => each.duplicates.size) }
 
 pub fn Export.unmatched_count(self) -> Size { @remainders.sum(each => each.unmatched.size) }
+
+pub spec fn numbers_of(lines: [Line]) -> [Int] { lines.map(line => Int(line.number)) }
+
+pub spec fn Remainder.numbers(self) -> [Int] {
+  numbers_of(@unmatched)
+    + @duplicates.map(duplicate => Int(duplicate.line.number))
+    + @malformed.numbers()
+}
+
+// How often a line is listed as left over, a duplicate or malformed.
+pub spec fn times_listed(remainders: [Remainder], number: Int) -> Int {
+  remainders.sum(remainder => remainder.numbers().count_of(number))
+}
+
+// Each line is listed once, here or among the numbers of those that were `paired`.
+pub spec fn Export.lists_each_line_once(self, paired: [Int]) -> Bool {
+  paired.all(number => 1 <= number <= @line_count) and every number: Int {
+    paired.count_of(number) + times_listed(@remainders, number) == Int(1 <= number <= @line_count)
+  }
+}
+
+// The lines that are neither malformed nor duplicates.
+pub spec fn Export.distinct_lines(self) -> Int {
+  @line_count
+    - @remainders.sum(each => each.malformed.numbers().size)
+    - @remainders.sum(each => each.duplicates.size)
+}
+
+pub spec fn Export.leftover_lines(self) -> Int { @remainders.sum(each => each.unmatched.size) }
+
+pub proof fn counts_add_up(export: Export, paired: [Int]) {
+  require export.lists_each_line_once(paired)
+  claim paired.size + export.leftover_lines() == export.distinct_lines()
+
+  listed = numbers_in(export.remainders)
+  all = range_list(1, export.line_count + 1)
+  prove every number in paired + listed + all {
+    (paired + listed).count_of(number) == all.count_of(number)
+  } by {
+    prove 0 <= number <= Int.max_value()
+    prove listed.count_of(number) == times_listed(export.remainders, number)
+    range_has_each_once(export.line_count, number)
+  }
+
+  permutation_size(paired + listed, all)
+}
+
+spec fn numbers_in(remainders: [Remainder]) -> [Int] {
+  claim every number in result { 0 <= number <= Int.max_value() }
+  claim every number: Int { result.count_of(number) == times_listed(remainders, number) }
+  claim result.size
+    == remainders.sum(each => each.unmatched.size)
+      + remainders.sum(each => each.duplicates.size)
+      + remainders.sum(each => each.malformed.numbers().size)
+
+  last = remainders.last() else return []
+  numbers_in(remainders[..remainders.size - 1]) + last.numbers()
+}
+
+proof fn range_has_each_once(last: Size, number: Int) {
+  claim range_list(1, last + 1).count_of(number) == Int(1 <= number <= last)
+
+  if last > 0 {
+    range_has_each_once(last - 1, number)
+    prove range_list(1, last + 1) == range_list(1, last) + [Int(last)]
+  }
+}

@@ -106,6 +106,10 @@ fn Job.read_claims<E>(
   printer: Printer,
   send: fn(edit Pieces) fails E,
 ) -> Ledger {
+  claim if succeeds {
+    every number: Int { result.times_owed(number) == 0 }
+  }
+
   claim if succeeds { result.cross_reference.payment_ids == @payments.index.ids }
 
   // A parallel loop can't capture all of `self`, which has an open file.
@@ -125,6 +129,9 @@ fn Job.read_claims<E>(
 
 // The latest round has been entered in the ledger, and the one before it has become rows.
 type Pass { ledger: Ledger, entered: List<Comparison> = [], rows: Pieces = [] }
+  claim every number: Int {
+    @ledger.times_owed(number) == @entered.sum(comparison => comparison.times_unpaired(number))
+  }
   claim every comparison in @entered {
     comparison.payment_ids == @ledger.cross_reference.payment_ids
   }
@@ -139,6 +146,7 @@ fn Pass.add_round(
 ) {
   proved require @ledger.cross_reference.payment_ids == payments.index.ids
   claim @ledger.cross_reference.payment_ids == payments.index.ids
+  claim @entered.size == pieces.size
 
   index = payments.index
   edit ledger = @ledger
@@ -150,7 +158,7 @@ fn Pass.add_round(
     () => {
       var comparisons =
         parallel.map(pieces, piece => ledger.compare(Block(piece.lines(), pattern), index))
-      for edit comparison in comparisons { ledger.enter(edit comparison) }
+      ledger.enter_all(edit comparisons)
       comparisons
     },
     () => parallel.map_parts(edit rows, List.filled_by(earlier.size + 1, n => n), (n, edit own) => {
@@ -158,6 +166,11 @@ fn Pass.add_round(
       earlier[n].record(index)
     }),
   )
+
+  prove every number: Int {
+    records.sum(record => record.times_listed(number))
+      == earlier.sum(comparison => comparison.times_unpaired(number))
+  }
 
   @entered = entered
   @ledger.keep(records)

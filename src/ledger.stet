@@ -4,14 +4,14 @@
 // claims that weren't paired are kept, and searched for duplicates at the end.
 import parallel
 import ./arrangement { catalog, unchanged_at }
-import ./block { Block }
+import ./block { Block, lines_are_numbered_once }
 import ./cross_reference { CrossReference, Match }
-import ./export { Duplicate, Export, Remainder }
-import ./id { Id }
+import ./export { Duplicate, Export, Remainder, numbers_of, times_listed }
+import ./id { Id, Line }
 import ./id_set { IdSet, lookahead }
 import ./index { Index, Pair }
 import ./marks { Marks }
-import ./pairing { Pairing, agrees, pair_up }
+import ./pairing { Pairing, agrees, is_in_order, pair_up }
 import ./payments { Payments }
 import ./printer { Printer }
 import ./reconciliation { Reconciliation }
@@ -28,6 +28,7 @@ pub type Ledger {
   claim @cross_reference.agrees_under(@arrangement_at)
   claim @cross_reference.has_no_payment_twice()
   claim every pair in @cross_reference.matches { @paired.holds(pair.payment_at) }
+  claim every pair in @cross_reference.matches { 1 <= pair.claim_number <= @line_count }
 
 // A block of claims, and what they match.
 pub type Comparison {
@@ -40,6 +41,7 @@ pub type Comparison {
   claim every pair in @pairs {
     @arrangement_at is some(at) and agrees(pair, @claims.ids, @payment_ids, at)
   }
+  claim is_in_order(@pairs)
 
 // What's kept of a block. For each of its identifiers, `partners` has its payment's line number,
 // or else 0, in as few bytes as the index uses.
@@ -58,6 +60,24 @@ pub fn Ledger.new(payments: Index, arrangement_at: Size?) -> Ledger {
   }
 }
 
+// A line that isn't paired is owed from when it's entered until its record is kept.
+pub spec fn Ledger.times_owed(self, number: Int) -> Int {
+  Int(1 <= number <= @line_count)
+    - @cross_reference.claim_numbers().count_of(number)
+    - @records.sum(record => record.times_listed(number))
+}
+
+pub spec fn Record.times_listed(self, number: Int) -> Int { @remainder.numbers().count_of(number) }
+
+pub spec fn Comparison.times_unpaired(self, number: Int) -> Int {
+  first = @claims.first_number()
+  Int(first <= number < first + @claims.line_count()) - @claim_numbers().count_of(number)
+}
+
+spec fn Comparison.claim_numbers(self) -> [Int] {
+  @pairs.map(pair => @claims.malformed.id_number(pair.claim_at))
+}
+
 // Blocks may be compared in any order.
 pub fn Ledger.compare(self, take claims: Block, payments: Index) -> Comparison {
   Pairing { pairs, scores } = pair_up(claims.ids, payments, @arrangement_at else unchanged_at)
@@ -71,10 +91,42 @@ pub fn Ledger.compare(self, take claims: Block, payments: Index) -> Comparison {
 }
 
 // Takes the blocks in order. It numbers their lines, and drops each pair whose payment is taken.
-pub fn Ledger.enter(edit self, edit comparison: Comparison) {
-  proved require comparison.arrangement_at == @arrangement_at
-  proved require comparison.payment_ids == @cross_reference.payment_ids
+pub fn Ledger.enter_all(edit self, edit comparisons: [Comparison]) {
+  proved require every comparison in comparisons { @is_source_of(comparison) }
   claim @cross_reference.payment_ids == old @cross_reference.payment_ids
+  claim every comparison in comparisons { @is_source_of(comparison) }
+  claim every number: Int {
+    @times_owed(number)
+      == (old self).times_owed(number) + comparisons.sum(each => each.times_unpaired(number))
+  }
+
+  for n in 0..comparisons.size {
+    invariant @cross_reference.payment_ids == old @cross_reference.payment_ids
+    invariant every each in comparisons { @is_source_of(each) }
+    invariant every number: Int {
+      @times_owed(number)
+        == (old self).times_owed(number) + comparisons[..n].sum(each => each.times_unpaired(number))
+    }
+
+    spec done = comparisons[..n]
+    @enter(edit comparisons[n])
+    prove comparisons[..n + 1] == done + [comparisons[n]]
+  }
+}
+
+// The comparison was made under this ledger's arrangement, and against its payments.
+pub spec fn Ledger.is_source_of(self, comparison: Comparison) -> Bool {
+  comparison.arrangement_at == @arrangement_at
+    and comparison.payment_ids == @cross_reference.payment_ids
+}
+
+fn Ledger.enter(edit self, edit comparison: Comparison) {
+  proved require @is_source_of(comparison)
+  claim @is_source_of(comparison) and @arrangement_at == old @arrangement_at
+  claim @cross_reference.payment_ids == old @cross_reference.payment_ids
+  claim every number: Int {
+    @times_owed(number) == (old self).times_owed(number) + comparison.times_unpaired(number)
+  }
 
   comparison.claims.place_after(@line_count)
   @line_count = comparison.claims.last_number()
@@ -87,16 +139,21 @@ pub fn Ledger.enter(edit self, edit comparison: Comparison) {
       matches: @cross_reference.matches + comparison.matches(),
     }
   )
+  prove @cross_reference.claim_numbers()
+    == (old self).cross_reference.claim_numbers() + comparison.claim_numbers()
 }
 
 pub spec fn Comparison.matches(self) -> [Match] {
   @pairs.map(pair => Match {
+    claim_number: @claims.malformed.id_number(pair.claim_at),
     claimed: @claims.ids.get(pair.claim_at) else [0; 16],
     payment_at: pair.payment_at,
   })
 }
 
 fn drop_taken(edit pairs: List<Pair>, edit paired: Marks, edit claimed_again: Marks) {
+  proved require is_in_order(pairs)
+  claim is_in_order(pairs)
   claim every pair in pairs { (old pairs).has(pair) }
   claim every pair in pairs {
     paired.holds(pair.payment_at) and not (old paired).holds(pair.payment_at)
@@ -113,6 +170,12 @@ fn drop_taken(edit pairs: List<Pair>, edit paired: Marks, edit claimed_again: Ma
   var kept: Size = 0
   for i in 0..pairs.size {
     invariant kept <= i
+    invariant every k in i..pairs.size { pairs[k] == (old pairs)[k] }
+    invariant every k in 0..kept {
+      every j in i..pairs.size { pairs[k].claim_at < pairs[j].claim_at }
+    }
+
+    invariant is_in_order(pairs[..kept])
     invariant every pair in pairs { (old pairs).has(pair) }
     invariant every k in 0..kept {
       paired.holds(pairs[k].payment_at) and not (old paired).holds(pairs[k].payment_at)
@@ -142,31 +205,82 @@ fn drop_taken(edit pairs: List<Pair>, edit paired: Marks, edit claimed_again: Ma
 
 // Returns what to `keep` of a block that has been entered.
 pub fn Comparison.record(self, payments: Index) -> Record {
+  claim every number: Int { result.times_listed(number) == @times_unpaired(number) }
+
   width = payments.position_size()
   var partners = List.filled(@claims.ids.size * width + spare_bytes, u8(0))
   var remainder = Remainder { malformed: Frozen.of(@claims.malformed) }, next: Size = 0
   remainder.unmatched.reserve_exact(@claims.ids.size - @pairs.size)
-  for pair in @pairs {
-    for at in next..pair.claim_at { remainder.unmatched.push(@claims.line(at)) }
+  for i, pair in @pairs {
+    invariant next == if i == 0 { 0 } else { @pairs[i - 1].claim_at + 1 }
+    invariant every number: Int {
+      numbers_of(remainder.unmatched).count_of(number) + @claim_numbers()[..i].count_of(number)
+        == @claims.malformed.ids_numbered(next, number)
+    }
+
+    add_lines(edit remainder.unmatched, @claims, next, pair.claim_at)
+    prove @claim_numbers()[..i + 1]
+      == @claim_numbers()[..i] + [@claims.malformed.id_number(pair.claim_at)]
     partners.store_le64(pair.claim_at * width, u64(pair.payment_at + 1))
     next = pair.claim_at + 1
   }
 
-  for at in next..@claims.ids.size { remainder.unmatched.push(@claims.line(at)) }
+  add_lines(edit remainder.unmatched, @claims, next, @claims.ids.size)
+  prove every number: Int {
+    remainder.numbers().count_of(number) == @times_unpaired(number)
+  } by {
+    lines_are_numbered_once(@claims, number)
+  }
+
   Record { remainder, partners }
 }
 
-pub fn Ledger.keep(edit self, take records: List<Record>) { @records.append(records) }
+inline fn add_lines(edit lines: List<Line>, block: Block, start: Size, end: Size) {
+  proved require start <= end
+  claim every number: Int {
+    numbers_of(lines).count_of(number) - numbers_of(old lines).count_of(number)
+      == block.malformed.ids_numbered(end, number) - block.malformed.ids_numbered(start, number)
+  }
+
+  for at in start..end {
+    invariant every number: Int {
+      numbers_of(lines).count_of(number) - numbers_of(old lines).count_of(number)
+        == block.malformed.ids_numbered(at, number) - block.malformed.ids_numbered(start, number)
+    }
+
+    lines.push(block.line(at))
+  }
+}
+
+pub fn Ledger.keep(edit self, take records: List<Record>) {
+  claim every number: Int {
+    @times_owed(number)
+      == (old self).times_owed(number) - (old records).sum(record => record.times_listed(number))
+  }
+
+  @records.append(records)
+}
 
 // `printer` is the claims'.
 pub fn Ledger.close(take self, take printer: Printer, payments: Payments) -> Reconciliation {
+  proved require every number: Int { @times_owed(number) == 0 }
   claim if succeeds { result.cross_reference == old @cross_reference }
 
   index = payments.index
   originals = parallel.map(@records, record => @originals_in(record, index)).flatten()
   Ledger { arrangement_at, line_count, paired, scores, records, cross_reference, .. } = take self
   var remainders = List<Remainder>()
-  for record in take records { remainders.push(take record.remainder) }
+  spec kept = records
+  for n, record in take records {
+    invariant remainders == kept[..n].map(each => each.remainder)
+
+    remainders.push(take record.remainder)
+  }
+
+  prove every number: Int {
+    times_listed(remainders, number) == kept.sum(record => record.times_listed(number))
+  }
+
   (_, unpaired) = parallel.both_complete(
     () => separate_duplicates(edit remainders, originals),
     () => payments.without(paired),
@@ -204,25 +318,58 @@ fn Ledger.originals_in(self, record: Record, payments: Index) -> List<Original> 
 
 // Moves each line that repeats an original or an earlier line from `unmatched` to `duplicates`.
 fn separate_duplicates(edit remainders: [Remainder], originals: [Original]) {
+  claim every number: Int {
+    times_listed(remainders, number) == times_listed(old remainders, number)
+  }
+
   var seen = IdSet.with_room(originals.size + remainders.sum(each => each.unmatched.size))
   for original in originals { _ = seen.add(original.id) }
 
   var first_numbers = originals.map(original => original.number)
   for edit remainder in remainders {
-    edit lines = remainder.unmatched
-    var kept: Size = 0
-    for i in 0..lines.size {
-      if lines.get(i + lookahead) is some(later) { seen.prefetch(later.id) }
-      line = lines[i]
-      if seen.add(line.id) is some(earlier) {
-        remainder.duplicates.push(Duplicate { line, first_number: first_numbers[earlier] })
-      } else {
-        first_numbers.push(line.number)
-        lines[kept] = line
-        kept += 1
-      }
+    invariant every number: Int {
+      times_listed(remainders, number) == times_listed(old remainders, number)
     }
 
-    lines.truncate(kept)
+    move_seen(edit remainder, edit seen, edit first_numbers)
   }
+}
+
+// `first_numbers` has the first line of each identifier in `seen`.
+fn move_seen(edit remainder: Remainder, edit seen: IdSet, edit first_numbers: List<Size>) {
+  claim every number: Int {
+    remainder.numbers().count_of(number) == (old remainder).numbers().count_of(number)
+  }
+
+  edit lines = remainder.unmatched
+  edit duplicates = remainder.duplicates
+  var kept: Size = 0
+  spec before = lines
+  spec earlier_duplicates = duplicates
+  for i in 0..lines.size {
+    invariant kept <= i
+      and lines.size == before.size
+      and every k in i..lines.size { lines[k] == before[k] }
+    invariant every number: Int {
+      numbers_of(lines[..kept]).count_of(number)
+          + duplicates.map(duplicate => Int(duplicate.line.number)).count_of(number)
+        == numbers_of(before[..i]).count_of(number)
+          + earlier_duplicates.map(duplicate => Int(duplicate.line.number)).count_of(number)
+    }
+
+    if lines.get(i + lookahead) is some(later) { seen.prefetch(later.id) }
+    line = lines[i]
+    spec done = lines[..kept]
+    prove numbers_of(before[..i + 1]) == numbers_of(before[..i]) + [Int(line.number)]
+    if seen.add(line.id) is some(earlier) {
+      duplicates.push(Duplicate { line, first_number: first_numbers[earlier] })
+    } else {
+      first_numbers.push(line.number)
+      lines[kept] = line
+      kept += 1
+      prove numbers_of(lines[..kept]) == numbers_of(done) + [Int(before[i].number)]
+    }
+  }
+
+  lines.truncate(kept)
 }

@@ -12,6 +12,7 @@ pub data Pairing { pairs: List<Pair>, scores: List<Size> }
 pub simd fn pair_up(claims: [Id], payments: Index, arrangement_at: Size) -> Pairing {
   require arrangement_at < catalog.size
   claim every pair in result.pairs { agrees(pair, claims, payments.ids, arrangement_at) }
+  claim is_in_order(result.pairs)
 
   arrangement = catalog[arrangement_at]
   candidates = payments.candidates(claims)
@@ -38,6 +39,7 @@ pub simd fn pair_up(claims: [Id], payments: Index, arrangement_at: Size) -> Pair
   var pairs = List<Pair>()
   pairs.reserve(claims.size)
   for claim_at, payment_at in partners {
+    invariant is_in_order(pairs) and every pair in pairs { pair.claim_at < claim_at }
     invariant every pair in pairs { agrees(pair, claims, payments.ids, arrangement_at) }
 
     if payment_at < nobody { pairs.push(Pair { claim_at, payment_at }) }
@@ -51,4 +53,10 @@ pub spec fn agrees(pair: Pair, claims: [Id], payments: [Id], arrangement_at: Siz
     and pair.payment_at < payments.size
     and arrangement_at < catalog.size
     and catalog[arrangement_at].agrees(claims[pair.claim_at], payments[pair.payment_at])
+}
+
+pub spec fn is_in_order(pairs: [Pair]) -> Bool {
+  every j in 0..pairs.size {
+    every i in 0..j { pairs[i].claim_at < pairs[j].claim_at }
+  }
 }

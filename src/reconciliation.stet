@@ -1,7 +1,7 @@
 // What's known once every claim has been read: the counts, the verdict and the unpaired lines.
 import ./arrangement { catalog }
 import ./cross_reference { CrossReference }
-import ./export { Export }
+import ./export { Export, counts_add_up }
 import ./verdict { Verdict, decide }
 
 pub type Reconciliation {
@@ -18,6 +18,10 @@ pub type Reconciliation {
   claim if @verdict is not :chosen(_) { @cross_reference.matches.size == 0 }
 
   claim @cross_reference.has_no_payment_twice()
+  claim @claims.lists_each_line_once(@cross_reference.claim_numbers())
+
+  // The pairs and the leftover claims add up to the distinct claims.
+  claim @cross_reference.matches.size + @claims.leftover_lines() == @claims.distinct_lines()
 
 pub data WrongGuess { winner: Size? }
 
@@ -31,6 +35,7 @@ pub fn Reconciliation.new(
 ) -> Reconciliation {
   proved require cross_reference.agrees_under(guess)
   proved require cross_reference.has_no_payment_twice()
+  proved require claims.lists_each_line_once(cross_reference.claim_numbers())
   claim if succeeds { result.verdict == decide(result.scores) }
 
   // The pairs were made under the chosen arrangement, and there are none after a tie.
@@ -38,6 +43,7 @@ pub fn Reconciliation.new(
     if result.verdict is :chosen(winner) { guess == winner } else { guess is none }
   }
 
+  proof counts_add_up(claims, cross_reference.claim_numbers())
   verdict = decide(scores)
   if verdict.winner() != guess { fail WrongGuess { winner: verdict.winner() } }
   Reconciliation { claims, payments, scores, verdict, cross_reference }
