@@ -8,6 +8,8 @@ pub type Row = [u8; lanes]
 pub const nowhere: u8 = 0x80
 
 pub inline fn twice(bytes: [u8; half]) -> Row {
+  claim every k in 0..lanes { result[k] == bytes[k % half] }
+
   var row = [u8(0); lanes]
   for k in 0..lanes { row[k] = bytes[k % half] }
   row
@@ -31,6 +33,16 @@ pub inline fn store_halves(edit bytes: [u8], first: Size, second: Size, row: Row
 
 // Each half takes bytes only from itself. This is the exact meaning of x86's vpshufb.
 pub inline fn shuffle(row: Row, order: Row) -> Row {
+  claim every k in 0..lanes {
+    if order[k] < half {
+      result[k] == row[k / half * half + order[k]]
+    } else if order[k] == nowhere {
+      result[k] == 0
+    } else {
+      true
+    }
+  }
+
   var moved = [u8(0); lanes]
   for k in 0..lanes {
     moved[k] = if order[k] >= nowhere { 0 } else { row[(k & half) + Int(order[k] & 15)] }

@@ -1,4 +1,6 @@
 // Tries the whole catalog on a claim and a payment at once.
+part proofs/scoring
+
 import masks
 import ./arrangement { Arrangement, catalog }
 import ./id { Id, id_size }
@@ -8,12 +10,29 @@ import ./row { Row, half, lanes, shuffle, twice }
 // arrangement matches, in the catalog's order. It's quickest if most have just the bit of
 // `likely_at`.
 pub inline fn tally(fits: [u64], likely_at: Size) -> List<Size> {
+  claim result.size == catalog.size
+  claim every at in 0..catalog.size { result[at] == fits.count(all => has_bit(all, at)) }
+
   var scores = List.filled(catalog.size, Size(0))
   likely = u64(1) << likely_at
   scores[likely_at] = fits.count(all => (all & likely) != 0)
-  for all in fits {
+  prove every all in fits { ((all & likely) != 0) == has_bit(all, likely_at) }
+  for i, all in fits {
+    invariant every at in 0..catalog.size {
+      scores[at]
+        == fits[..if at == likely_at { fits.size } else { i }].count(each => has_bit(each, at))
+    }
+
     var left = all & ~likely
     while left != 0 {
+      invariant not has_bit(left, likely_at)
+      invariant every at in 0..catalog.size {
+        scores[at] + Int(has_bit(left, at))
+          == fits[..if at == likely_at { fits.size } else { i + 1 }].count(
+            each => has_bit(each, at)
+          )
+      }
+
       scores[masks.first_set_bit(left)] += 1
       left = masks.clear_first_set_bit(left)
     }
@@ -24,12 +43,20 @@ pub inline fn tally(fits: [u64], likely_at: Size) -> List<Size> {
 
 // Returns a bit for each arrangement that turns one identifier into the other.
 pub inline fn fitting(from: Id, to: Id) -> u64 {
-  (source, target) = (twice(from), twice(to))
+  claim every at, arrangement in catalog { has_bit(result, at) == arrangement.agrees(from, to) }
+
+  prove are_right_for(trials.all, catalog)
   var fits = u64.max_value()
   for n in 0..trial_count {
-    moved = shuffle(source, trials[n].sources)
-    agreed = masks.bitmask_x16(k => moved.load_le16(2 * k) == target.load_le16(2 * k))
-    fits &= trials[n].by_first_half[agreed & 255] & trials[n].by_second_half[agreed >> 8]
+    invariant every at, arrangement in catalog {
+      has_bit(fits, at) == every m in 0..n { trials.all[m].allows(arrangement, from, to) }
+    }
+
+    fits &= trials.all[n].survivors(from, to)
+  }
+
+  prove every at, arrangement in catalog { has_bit(fits, at) == arrangement.agrees(from, to) } by {
+    trials_decide(trials.all, arrangement, from, to)
   }
 
   fits
@@ -43,6 +70,39 @@ type Trial { sources: Row, by_first_half: [u64; 256], by_second_half: [u64; 256]
 
 const pair_count = id_size / 2
 
+inline fn Trial.survivors(self, from: Id, to: Id) -> u64 {
+  proved require every at, arrangement in catalog { at < 64 and @has_tables_for(arrangement, at) }
+  claim every at, arrangement in catalog { has_bit(result, at) == @allows(arrangement, from, to) }
+
+  agreed = @agreed_pairs(from, to)
+  left = @by_first_half[agreed & 255] & @by_second_half[agreed >> 8]
+  prove every at, arrangement in catalog {
+    has_bit(left, at) == @allows(arrangement, from, to)
+  } by {
+    tables_decide(self, arrangement, at, agreed)
+  }
+
+  left
+}
+
+inline fn Trial.agreed_pairs(self, from: Id, to: Id) -> u16 {
+  claim every arrangement in catalog {
+    every k in 0..2 * pair_count {
+      if @tries(arrangement, k) {
+        has_bit(result, k) == pair_agrees(arrangement, from, to, k % pair_count)
+      }
+    }
+  }
+
+  (moved, target) = (shuffle(twice(from), @sources), twice(to))
+  prove every k in 0..16 {
+    (moved.load_le16(2 * k) == target.load_le16(2 * k))
+      == (moved[2 * k] == target[2 * k] and moved[2 * k + 1] == target[2 * k + 1])
+  }
+
+  masks.bitmask_x16(k => moved.load_le16(2 * k) == target.load_le16(2 * k))
+}
+
 fn sources_of_pair(arrangement: Arrangement, pair: Size) -> (u8, u8) {
   (arrangement.sources[2 * pair], arrangement.sources[2 * pair + 1])
 }
@@ -53,7 +113,8 @@ const choices_by_pair: List<List<(u8, u8)>> = List.filled_by(
 )
 
 const trial_count = 3
-const trials: [Trial; trial_count] = build_trials()
+type Trials { all: [Trial; trial_count] } where are_right_for(all, catalog)
+const trials = Trials { all: build_trials() }
 
 fn build_trials() -> [Trial; trial_count] {
   require choices_by_pair.all(choices => choices.size <= 2 * trial_count)
