@@ -3,9 +3,12 @@
 // A line is taken as two halves of 16 digits each, side by side in one vector. A pattern is
 // compiled to windows, which have 16 characters of each half. A window's shuffle drops its
 // punctuation and moves its digits to their lanes.
+part proofs/pattern
+
 import masks
 import ./id { Capitals, Id, id_size }
 import ./row { Row, half, lanes, load_halves, nowhere, shuffle }
+import ./spelling { digit_at, digit_for, digits_before, fits, is_hexadecimal, spells }
 
 const digit_count = 2 * id_size
 
@@ -29,6 +32,7 @@ pub data Layout { width: Size, first: Window, second: Window, others: List<Windo
     second.second_start + half <= width
 
 pub type Pattern { pub readonly symbols: List<Symbol>, pub readonly layout: Layout }
+  claim @layout.is_for(@symbols)
 
 // `digits` are the line's characters without their punctuation.
 pub data Reading { id: Id, digits: Row }
@@ -56,17 +60,58 @@ pub fn Pattern.new(text: Str) -> Pattern {
 }
 
 pub fn Layout.new(symbols: [Symbol]) -> Layout {
-  positions = List.filled_by(symbols.size, at => at).filter(at => symbols[at] is :digit)
-  middle = positions[digit_count / 2]
-  count = max(middle, symbols.size - middle).ceil_div(half)
-  windows = List.filled_by(max(count, 2), number => {
-    var window = Window {}
-    window.first_start = window.fill_half(0, symbols[..middle], number)
-    window.second_start = middle + window.fill_half(half, symbols[middle..], number)
-    window
-  })
+  require symbols.count(symbol => symbol is :digit) == digit_count
+  claim result.is_for(symbols)
 
-  Layout { width: symbols.size, first: windows[0], second: windows[1], others: windows[2..] }
+  middle = middle_of(symbols)
+  count = max(middle, symbols.size - middle).ceil_div(half)
+  windows = List.filled_by(max(count, 2), number => Window(symbols, middle, number))
+  layout = Layout {
+    width: symbols.size,
+    first: windows[0],
+    second: windows[1],
+    others: windows[2..],
+  }
+
+  prove every at in 0..symbols.size { layout.covers(at, layout.others.size) } by {
+    number = (if at < middle { at } else { at - middle }) / half
+    prove windows[number].covers(at)
+    prove number < 2 or layout.others[number - 2].covers(at)
+  }
+
+  layout
+}
+
+// Returns where the first digit of the second half is.
+fn middle_of(symbols: [Symbol]) -> Size {
+  claim result <= symbols.size and digits_before(symbols, result) == half
+
+  var at: Size = 0, passed = 0
+  while passed < half or symbols[at] is not :digit {
+    invariant at <= symbols.size and passed == digits_before(symbols, at) <= half
+
+    passed += Int(symbols[at] is :digit)
+    at += 1
+  }
+
+  at
+}
+
+fn Window.new(symbols: [Symbol], middle: Size, number: Size) -> Window {
+  proved require middle <= symbols.size and digits_before(symbols, middle) == half
+  proved require digits_before(symbols, symbols.size) == digit_count
+  claim result.is_for(symbols)
+  claim result.first_start == min(number * half, middle - half)
+  claim result.second_start == min(middle + number * half, symbols.size - half)
+
+  proof halves_have_the_same_digits(symbols, middle)
+  var window = Window {}
+  first_start = window.fill_half(0, symbols[..middle], number)
+  prove every k in 0..half { window.is_set_up(symbols, 0, first_start, k, 0) }
+  second_start = middle + window.fill_half(half, symbols[middle..], number)
+  prove every k in 0..half { window.is_set_up(symbols, 0, first_start, k, 0) }
+  prove every k in 0..half { window.is_set_up(symbols, half, second_start, k, half) }
+  Window { ..window, first_start, second_start }
 }
 
 fn read_symbols(text: Str) -> List<Symbol> {
@@ -89,18 +134,44 @@ fn read_symbols(text: Str) -> List<Symbol> {
 // Sets the lanes from `offset` on for one half of a pattern, and returns where in that half they
 // start. The last window overlaps the one before it, so that none passes the end of its half.
 fn Window.fill_half(edit self, offset: Size, symbols: [Symbol], number: Size) -> Size {
+  proved require offset <= half and digits_before(symbols, symbols.size) == half
+  proved require every lane in offset..offset + half { @is_like(Window {}, lane) }
+  claim result == min(number * half, symbols.size - half)
+  claim every k in 0..half { @is_set_up(symbols, offset, result, k, 0) }
+  claim every lane in 0..lanes { offset <= lane < offset + half or @is_like(old self, lane) }
+
   start = min(number * half, symbols.size - half)
-  var digits_before = symbols[..start].count(symbol => symbol is :digit)
+  var digit = symbols[..start].count(symbol => symbol is :digit)
   for lane, symbol in symbols[start..start + half] {
+    invariant digit == digits_before(symbols, start + lane)
+    invariant every k in 0..lane {
+      symbols[start + k] is not :digit or digits_before(symbols, start + k) < digit
+    }
+
+    invariant every k in 0..lane {
+      @sends(symbols[start + k], offset, k, digits_before(symbols, start + k))
+    }
+
+    invariant every k in offset + lane..offset + half {
+      @punctuation[k] == 0 and @is_punctuation[k] == 0 and @from_digits[k] == nowhere
+    }
+
+    invariant every k in 0..half {
+      is_source_of_digit(symbols, start, @to_digits[offset + k], k)
+    }
+
+    invariant every k in 0..lanes { offset <= k < offset + half or @is_like(old self, k) }
+
+    prove symbol is not :digit or (digit_place(symbols, digit) == start + lane and digit < half)
     match symbol {
       :literal(byte) => {
         @punctuation[offset + lane] = byte
         @is_punctuation[offset + lane] = 0xff
       }
       :digit => {
-        @to_digits[offset + digits_before] = u8(lane)
-        @from_digits[offset + lane] = u8(digits_before)
-        digits_before += 1
+        @to_digits[offset + digit] = u8(lane)
+        @from_digits[offset + lane] = u8(digit)
+        digit += 1
       }
     }
   }
@@ -110,15 +181,48 @@ fn Window.fill_half(edit self, offset: Size, symbols: [Symbol], number: Size) ->
 
 // Returns the identifier that `line` spells, or none unless the whole line fits the pattern.
 pub inline fn Pattern.read(self, line: [u8]) -> Reading? {
+  claim (result is not none) == fits(line, @symbols)
+  claim if result is some(reading) { spells(line, @symbols, reading.id, reading.capitals()) }
+
   if line.size != @layout.width { return none }
 
   var digits = [u8(0); lanes], mistakes = [u8(0); lanes]
-  @layout.first.read(line, edit digits, edit mistakes)
-  @layout.second.read(line, edit digits, edit mistakes)
-  for window in @layout.others { window.read(line, edit digits, edit mistakes) }
-  if masks.bitmask_x32(k => (mistakes[k] == 0) & is_hex_digit(digits[k])) != 0xffff_ffff {
-    return none
+  symbols: ProofOnly<List<Symbol>> = proof_only(@symbols)
+  @layout.first.read(line, edit digits, edit mistakes, symbols)
+  @layout.second.read(line, edit digits, edit mistakes, symbols)
+  for n, window in @layout.others {
+    invariant every k in 0..lanes { digits[k] == 0 or digits[k] == digit_in(line, @symbols, k) }
+    invariant every k in 0..lanes {
+      if @layout.covers(digit_place(@symbols, k), n) { digits[k] == digit_in(line, @symbols, k) }
+    }
+
+    invariant if is_zero(mistakes) {
+      every at in 0..line.size {
+        if @layout.covers(at, n) { is_punctuated_at(line, @symbols, at) }
+      }
+    }
+
+    invariant if fits(line, @symbols) { is_zero(mistakes) }
+
+    window.read(line, edit digits, edit mistakes, symbols)
   }
+
+  proof digits_decide(line, @symbols, digits)
+  if not is_faultless(digits, mistakes) { return none }
+
+  Reading.of(digits)
+}
+
+inline fn is_faultless(digits: Row, mistakes: Row) -> Bool {
+  claim result == (is_zero(mistakes) and every k in 0..lanes { is_hexadecimal(digits[k]) })
+
+  masks.bitmask_x32(k => (mistakes[k] == 0) & is_hex_digit(digits[k])) == 0xffff_ffff
+}
+
+inline fn Reading.of(digits: Row) -> Reading {
+  proved require every k in 0..lanes { is_hexadecimal(digits[k]) }
+  claim result.digits == digits
+  claim every k in 0..lanes { digits[k] == digit_at(k, result.id, result.capitals()) }
 
   var values = [u8(0); lanes], id = [u8(0); id_size]
   for k in 0..lanes { values[k] = digit_value(digits[k]) }
@@ -127,20 +231,81 @@ pub inline fn Pattern.read(self, line: [u8]) -> Reading? {
     id[k] = u8.wrap((both <<% 4) | (both >> 8))
   }
 
+  prove every k in 0..lanes {
+    values[k] < 16 and digits[k] == digit_for(values[k], (digits[k] & 0x20) == 0)
+  }
+
+  prove every k in 0..id_size { id[k] == 16 * values[2 * k] + values[2 * k + 1] }
   Reading { id, digits }
 }
 
-inline fn Window.read(self, line: [u8], edit digits: Row, edit mistakes: Row) {
+inline fn Window.read(
+  self,
+  line: [u8],
+  edit digits: Row,
+  edit mistakes: Row,
+  symbols: ProofOnly<List<Symbol>>,
+) {
+  proved require @is_for(symbols) and line.size == symbols.size
+  proved require digits_before(symbols, symbols.size) == digit_count
+  proved require every k in 0..lanes { digits[k] == 0 or digits[k] == digit_in(line, symbols, k) }
+  claim every k in 0..lanes {
+    digits[k]
+      == if @covers(digit_place(symbols, k)) { digit_in(line, symbols, k) } else { (old digits)[k] }
+  }
+
+  claim if is_zero(mistakes) {
+    is_zero(old mistakes) and every at in 0..line.size {
+      if @covers(at) { is_punctuated_at(line, symbols, at) }
+    }
+  }
+
+  claim if is_zero(old mistakes) and fits(line, symbols) { is_zero(mistakes) }
+
   characters = load_halves(line, @first_start, @second_start)
   found = shuffle(characters, @to_digits)
   for k in 0..lanes {
+    invariant every j in 0..lanes {
+      mistakes[j]
+        == (old mistakes)[j]
+          | (if j < k { (characters[j] ^ @punctuation[j]) & @is_punctuation[j] } else { 0 })
+    }
+
+    invariant every j in 0..lanes {
+      digits[j] == if j < k { (old digits)[j] | found[j] } else { (old digits)[j] }
+    }
+
     mistakes[k] |= (characters[k] ^ @punctuation[k]) & @is_punctuation[k]
     digits[k] |= found[k]
+  }
+
+  prove every k in 0..lanes { characters[k] == line[@place_of(k)] }
+  prove every k in 0..lanes {
+    found[k] == if @covers(digit_place(symbols, k)) { digit_in(line, symbols, k) } else { 0 }
+  } by {
+    at = digit_place(symbols, k)
+    prove @has_lane_for(symbols, k)
+    prove if @covers(at) { @has_lane_for(symbols, @lane_of(at)) }
+  }
+
+  prove every k in 0..lanes {
+    (mistakes[k] == 0) == ((old mistakes)[k] == 0 and is_punctuated_at(line, symbols, @place_of(k)))
+  } by {
+    prove @has_lane_for(symbols, k)
+    mistake_is_noted((old mistakes)[k], characters[k], @punctuation[k], @is_punctuation[k])
+  }
+
+  prove every at in 0..line.size {
+    if is_zero(mistakes) and @covers(at) { is_punctuated_at(line, symbols, at) }
+  } by {
+    prove mistakes[@lane_of(at)] == 0
   }
 }
 
 // Of the hexadecimal digits, only the capitals lack bit 5.
 pub inline fn Reading.capitals(self) -> Capitals {
+  claim every k in 0..lanes { has_bit(result, k) == ((@digits[k] & 0x20) == 0) }
+
   masks.bitmask_x32(k => (@digits[k] & 0x20) == 0)
 }
 

@@ -17,6 +17,9 @@ pub inline fn twice(bytes: [u8; half]) -> Row {
 
 pub inline fn load_halves(bytes: [u8], first: Size, second: Size) -> Row {
   require first + half <= bytes.size, second + half <= bytes.size
+  claim every k in 0..lanes {
+    result[k] == bytes[if k < half { first + k } else { second + k - half }]
+  }
 
   var row = [u8(0); lanes]
   for k in 0..half { row[k] = bytes[first + k] }
