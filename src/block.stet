@@ -77,6 +77,14 @@ proof fn first_lines_are_numbered_once(lines: Malformed, ids: Size, others: Size
   }
 }
 
+pub proof fn numbers_rise(lines: Malformed, count: Int) {
+  claim every j in 0..count {
+    every i in 0..j { lines.id_number(i) < lines.id_number(j) }
+  } by {
+    prove lines.gaps.count(gap => gap <= i) <= lines.gaps.count(gap => gap <= j)
+  }
+}
+
 proof fn gaps_up_to(gaps: [u16], at: Int, count: Int) {
   require 0 <= count <= gaps.size, every n, gap in gaps { (n < count) == (gap <= at) }
   claim gaps.count(gap => gap <= at) == count
@@ -163,11 +171,19 @@ pub inline fn Block.line(self, at: Size) -> Line {
 
 // Returns the line number of each identifier.
 pub simd fn Block.numbers(self) -> List<Size> {
+  claim result.size == @ids.size
+    and every at, number in result { number == @malformed.id_number(at) }
+
   var numbers = List.filled(@ids.size, Size(0))
-  @malformed.each_run(@ids.size, (start, end, skipped) => {
+  for skipped in 0..@malformed.gaps.size + 1 {
+    invariant every at in 0..@malformed.run_start(skipped, @ids.size) {
+      numbers[at] == @malformed.id_number(at)
+    }
+
+    (start, end) = @malformed.run(skipped, @ids.size)
     first = @malformed.lines_before + skipped + 1
     for at in start..end { numbers[at] = first + at }
-  })
+  }
 
   numbers
 }
@@ -196,20 +212,36 @@ pub fn Malformed.number_of_id(self, at: Size) -> Size {
 
 // Copies a value for each of the block's identifiers to a list with a place for each of its lines.
 pub fn Malformed.spread<T: Plain>(self, values: [T], edit by_line: [T]) {
-  @each_run(values.size, (start, end, skipped) => {
+  claim every at in 0..values.size { @has_spread(values, by_line, at) }
+
+  for skipped in 0..@gaps.size + 1 {
+    invariant every at in 0..@run_start(skipped, values.size) {
+      @has_spread(values, by_line, at) and @id_number(at) <= @lines_before + at + skipped
+    }
+
+    (start, end) = @run(skipped, values.size)
     by_line[start + skipped..end + skipped].copy_from(values[start..end])
-  })
+  }
 }
 
-// Passes `visit` each range of identifiers on adjacent lines, and the malformed lines before it.
-inline fn Malformed.each_run(self, id_count: Size, visit: fn(Size, Size, Size)) {
-  var start: Size = 0
-  for skipped, gap in @gaps {
-    visit(start, gap, skipped)
-    start = gap
+pub spec fn Malformed.has_spread<T: Exact>(self, values: [T], by_line: [T], at: Int) -> Bool {
+  place = @id_number(at) - @lines_before - 1
+  0 <= at < values.size and place < by_line.size and identical(by_line[place], values[at])
+}
+
+// Returns the range of the identifiers that come after just `skipped` malformed lines.
+inline fn Malformed.run(self, skipped: Size, id_count: Size) -> (Size, Size) {
+  proved require skipped <= @gaps.size
+  claim result == (@run_start(skipped, id_count), @run_start(skipped + 1, id_count))
+  claim every at in result.0..result.1 { @id_number(at) == @lines_before + at + skipped + 1 } by {
+    gaps_up_to(@gaps, at, skipped)
   }
 
-  visit(start, id_count, @gaps.size)
+  (@run_start(skipped, id_count), @run_start(skipped + 1, id_count))
+}
+
+inline fn Malformed.run_start(self, skipped: Int, id_count: Size) -> Size {
+  if skipped <= 0 { 0 } else if skipped > @gaps.size { id_count } else { @gaps[skipped - 1] }
 }
 
 // Passes each line's number and text to `visit`.

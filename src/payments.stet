@@ -1,14 +1,15 @@
 // The payments export, which is the only one that's held in memory.
 import parallel
 import ./arrangement { unchanged_at }
-import ./block { Block, Casing, Malformed }
+import ./block { Block, Casing, Malformed, numbers_rise }
 import ./export { Duplicate, Export, Remainder }
 import ./id { Id, Line, id_size, no_capitals }
-import ./index { Index, Part, parts_of }
+import ./index { Index }
 import ./marks { Marks }
 import ./pairing { pair_up }
 import ./pattern { Pattern }
 import ./printer { Printer }
+import ./shard { Listing, Part, are_placed, lines_in, parts_of }
 import ./source { Piece, Source }
 
 pub type Payments {
@@ -27,6 +28,9 @@ type Loading {
   malformed: List<Frozen<Malformed>> = [],
   casings: List<Casing> = [],
 }
+  claim @starts.last() is some(count)
+    and count <= @ids.size
+    and are_placed(lines_in(@parts), @ids[..count], 0)
 
 pub fn Payments.new(source: Source, pattern: Pattern) -> Payments {
   // Room that's never used costs nothing, and there has to be some for short lines.
@@ -65,22 +69,61 @@ fn Loading.whole_casing(self) -> Casing {
 }
 
 fn Loading.add(edit self, pieces: [Piece], pattern: Pattern) {
-  first = @starts.size - 1
-  for piece in pieces { @starts.push(@line_count() + piece.line_count) }
-  bounds = copy @starts[first..]
-  @ids.grow_to(@line_count(), [0; id_size])
-  results = parallel.map_parts(edit @ids, bounds, (n, edit lines) => {
-    var block = Block(pieces[n].lines(), pattern)
-    block.place_after(bounds[n])
-    block.malformed.spread(block.ids, edit lines)
-    (parts_of(block.ids, block.numbers()), block.malformed, block.casing)
+  var bounds: List<Size> = [@line_count()]
+  for n, piece in pieces { bounds.push(bounds[n] + piece.line_count) }
+  @ids.grow_to(bounds[pieces.size], [0; id_size])
+  blocks = parallel.map_parts(edit @ids, bounds, (n, edit lines) => {
+    load(pieces[n].lines(), pattern, bounds[n], edit lines)
   })
 
-  for (parts, malformed, casing) in take results {
+  spec loaded = blocks
+  prove every n, block in loaded {
+    are_placed(lines_in(block.parts), @ids[bounds[n]..bounds[n + 1]], bounds[n])
+  }
+
+  for n, block in take blocks {
+    invariant @starts.last() == bounds[n]
+      and bounds[n] <= @ids.size
+      and are_placed(lines_in(@parts), @ids[..bounds[n]], 0)
+
+    proof placed_lines_join(lines_in(@parts), lines_in(block.parts), @ids, bounds[n], bounds[n + 1])
+    prove lines_in(@parts + block.parts) == lines_in(@parts) + lines_in(block.parts)
+    Loaded { parts, malformed, casing } = take block
+    @starts.push(bounds[n + 1])
     @parts.append(parts)
     @malformed.push(Frozen.of(malformed))
     @casings.push(casing)
   }
+}
+
+type Loaded { parts: List<Part>, malformed: Malformed, casing: Casing }
+
+// Decodes a block whose first line is at position `first`. `lines` has a place for each line.
+fn load(text: [u8], pattern: Pattern, first: Size, edit lines: [Id]) -> Loaded {
+  claim are_placed(lines_in(result.parts), lines, first)
+
+  var block = Block(text, pattern)
+  block.place_after(first)
+  block.malformed.spread(block.ids, edit lines)
+  proof numbers_rise(block.malformed, block.ids.size)
+  Loaded {
+    parts: parts_of(block.ids, block.numbers()),
+    malformed: block.malformed,
+    casing: block.casing,
+  }
+}
+
+proof fn placed_lines_join(
+  earlier: [Listing],
+  later: [Listing],
+  ids: [Id],
+  middle: Size,
+  end: Size,
+) {
+  require middle <= end <= ids.size,
+    are_placed(earlier, ids[..middle], 0),
+    are_placed(later, ids[middle..end], middle)
+  claim are_placed(earlier + later, ids[..end], 0)
 }
 
 pub inline fn Payments.line(self, position: Size) -> Line {

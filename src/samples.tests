@@ -5,8 +5,9 @@ import random
 import ./arrangement { catalog }
 import ./id { Id }
 import ./id_set { IdSet }
-import ./index { Index, Part }
+import ./index { Index }
 import ./plain
+import ./shard { Part }
 
 // The symmetric families look the same under several arrangements, which makes ties.
 pub table Family | bytes: Id {
@@ -54,7 +55,7 @@ pub fn one_family(count: Size) -> List<Id> {
 // Each identifier is on a line of its own, in parts of 50.
 pub fn parts_of(ids: [Id]) -> List<Part> {
   numbers = List.filled_by(ids.size, at => Size(at + 1))
-  numbers.chunks(50).list().flat_map(few => index.parts_of(ids[few[0] - 1..][..few.size], few))
+  numbers.chunks(50).list().flat_map(few => shard.parts_of(ids[few[0] - 1..][..few.size], few))
 }
 
 pub fn index_of(ids: [Id]) -> Index { Index(ids, parts_of(ids)) }
