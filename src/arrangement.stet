@@ -9,6 +9,13 @@ type Position = u8 where it < id_size
 pub type Arrangement {
   pub readonly name: Text,
   pub readonly sources: [Position; id_size],  // This says where each byte of the result comes from.
+} where every k in 0..id_size { sources[sources[k]] == k }
+
+pub proof fn only_one_agrees(arrangement: Arrangement, a: Id, b: Id, into: Id) {
+  require arrangement.agrees(a, into), arrangement.agrees(b, into)
+  claim a == b
+
+  prove every k in 0..id_size { a[k] == into[arrangement.sources[k]] == b[k] }
 }
 
 pub inline fn Arrangement.apply(self, id: Id) -> Id {

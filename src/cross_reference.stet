@@ -1,19 +1,61 @@
 // The whole cross-reference, which only proofs hold. The program prints each pair and forgets it.
 import ./arrangement { catalog }
+import ./export { Export, Remainder }
 import ./id { Id }
+import ./shard { Listing }
 
 pub spec data Match { claim_number: Int, claimed: Id, payment_at: Int }
 
-// `payment_ids` has a place for each line of the payments.
-pub spec data CrossReference { payment_ids: List<Id>, matches: List<Match> }
+// The first two have every line that fits its pattern, including duplicates.
+pub spec data CrossReference {
+  claim_ids: List<Id>,
+  payment_lines: List<Listing>,
+  matches: List<Match>,
+}
 
-// Each pair agrees in all sixteen bytes under this one arrangement. Without one, there's no pair.
+pub spec fn pays(line: Listing, claimed: Id, arrangement_at: Int) -> Bool {
+  0 <= arrangement_at < catalog.size and catalog[arrangement_at].agrees(claimed, line.id)
+}
+
+pub spec fn is_paid(claimed: Id, lines: [Listing], arrangement_at: Int) -> Bool {
+  any line in lines { pays(line, claimed, arrangement_at) }
+}
+
+pub spec fn is_paid_at(position: Int, claimed: Id, lines: [Listing], arrangement_at: Int) -> Bool {
+  any line in lines {
+    line.position == position and pays(line, claimed, arrangement_at)
+  }
+}
+
+pub spec fn is_first_paid_at(
+  position: Int,
+  claimed: Id,
+  lines: [Listing],
+  arrangement_at: Int,
+) -> Bool {
+  is_paid_at(position, claimed, lines, arrangement_at) and every line in lines {
+    line.position >= position or not pays(line, claimed, arrangement_at)
+  }
+}
+
+pub spec fn count_paid(claims: [Id], lines: [Listing], arrangement_at: Int) -> Int {
+  claims.count(claimed => is_paid(claimed, lines, arrangement_at))
+}
+
+// Each pair has the first payment that agrees under this one arrangement. Without one, there's no
+// pair.
 pub spec fn CrossReference.agrees_under(self, arrangement_at: Size?) -> Bool {
   every pair in @matches {
     arrangement_at is some(at)
-      and at < catalog.size
-      and 0 <= pair.payment_at < @payment_ids.size
-      and catalog[at].agrees(pair.claimed, @payment_ids[pair.payment_at])
+      and is_first_paid_at(pair.payment_at, pair.claimed, @payment_lines, at)
+  }
+}
+
+pub spec fn CrossReference.misses_nothing_under(self, arrangement_at: Size?) -> Bool {
+  every id in @claim_ids {
+    if arrangement_at is some(at) and is_paid(id, @payment_lines, at) {
+      any pair in @matches { pair.claimed == id }
+    }
   }
 }
 
@@ -23,4 +65,25 @@ pub spec fn CrossReference.has_no_payment_twice(self) -> Bool {
   }
 }
 
+pub spec fn CrossReference.has_payment(self, position: Int) -> Bool {
+  any pair in @matches { pair.payment_at == position }
+}
+
 pub spec fn CrossReference.claim_numbers(self) -> [Int] { @matches.map(pair => pair.claim_number) }
+
+// How many lines of the claims an arrangement matches.
+pub spec fn CrossReference.lines_matched(self, arrangement_at: Int) -> Int {
+  count_paid(@claim_ids, @payment_lines, arrangement_at)
+}
+
+// The same, without the lines that are listed as duplicates.
+pub spec fn CrossReference.score(self, claims: Export, arrangement_at: Int) -> Int {
+  @lines_matched(arrangement_at)
+    - claims.remainders.sum(each => duplicates_matched(each, @payment_lines, arrangement_at))
+}
+
+pub spec fn duplicates_matched(remainder: Remainder, lines: [Listing], arrangement_at: Int) -> Int {
+  opaque
+
+  count_paid(remainder.duplicates.map(duplicate => duplicate.line.id), lines, arrangement_at)
+}

@@ -94,7 +94,9 @@ fn add_sheet<T: Owned, E>(
 
 // Reads all of the claims, and sends the rows of their cross-reference under `guess`.
 pub fn Job.reconcile<E>(self, guess: Size?, send: fn(edit Pieces) fails E) -> Reconciliation {
-  claim if succeeds { result.cross_reference.payment_ids == @payments.index.ids }
+  claim if succeeds {
+    result.cross_reference.payment_lines == @payments.index.lines
+  }
 
   printer = Printer(@claims_pattern)
   @read_claims(guess, printer, send).close(printer, @payments)
@@ -110,7 +112,9 @@ fn Job.read_claims<E>(
     every number: Int { result.times_owed(number) == 0 }
   }
 
-  claim if succeeds { result.cross_reference.payment_ids == @payments.index.ids }
+  claim if succeeds {
+    result.cross_reference.payment_lines == @payments.index.lines
+  }
 
   // A parallel loop can't capture all of `self`, which has an open file.
   pattern = @claims_pattern
@@ -133,7 +137,7 @@ type Pass { ledger: Ledger, entered: List<Comparison> = [], rows: Pieces = [] }
     @ledger.times_owed(number) == @entered.sum(comparison => comparison.times_unpaired(number))
   }
   claim every comparison in @entered {
-    comparison.payment_ids == @ledger.cross_reference.payment_ids
+    comparison.payment_lines == @ledger.cross_reference.payment_lines
   }
 
 // Entering is work for one core, so the others print the last round meanwhile.
@@ -144,8 +148,8 @@ fn Pass.add_round(
   printer: Printer,
   payments: Payments,
 ) {
-  proved require @ledger.cross_reference.payment_ids == payments.index.ids
-  claim @ledger.cross_reference.payment_ids == payments.index.ids
+  proved require @ledger.cross_reference.payment_lines == payments.index.lines
+  claim @ledger.cross_reference.payment_lines == payments.index.lines
   claim @entered.size == pieces.size
 
   index = payments.index

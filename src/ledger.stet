@@ -3,18 +3,19 @@
 // A claim that repeats a paired one is known at once, since its payment is taken. So only the
 // claims that weren't paired are kept, and searched for duplicates at the end.
 import parallel
-import ./arrangement { catalog, unchanged_at }
+import ./arrangement { catalog, only_one_agrees, unchanged_at }
 import ./block { Block, lines_are_numbered_once }
-import ./cross_reference { CrossReference, Match }
+import ./cross_reference { CrossReference, Match, duplicates_matched, is_paid_at }
 import ./export { Duplicate, Export, Remainder, numbers_of, times_listed }
 import ./id { Id, Line }
 import ./id_set { IdSet, lookahead }
 import ./index { Index, Pair }
 import ./marks { Marks }
-import ./pairing { Pairing, agrees, is_in_order, pair_up }
+import ./pairing { Pairing, agrees, are_scores_of, has_each_paid_claim, is_in_order, pair_up }
 import ./payments { Payments }
 import ./printer { Printer }
 import ./reconciliation { Reconciliation }
+import ./shard { Listing, are_in_order }
 
 pub type Ledger {
   pub readonly arrangement_at: Size?,  // Nothing is paired without one.
@@ -27,7 +28,13 @@ pub type Ledger {
 }
   claim @cross_reference.agrees_under(@arrangement_at)
   claim @cross_reference.has_no_payment_twice()
+  claim @cross_reference.misses_nothing_under(@arrangement_at)
+  claim are_scores_of(@scores, @cross_reference.claim_ids, @cross_reference.payment_lines)
+  claim are_in_order(@cross_reference.payment_lines)
   claim every pair in @cross_reference.matches { @paired.holds(pair.payment_at) }
+  claim every at: Int {
+    if @paired.holds(at) { @cross_reference.has_payment(at) }
+  }
   claim every pair in @cross_reference.matches { 1 <= pair.claim_number <= @line_count }
 
 // A block of claims, and what they match.
@@ -35,13 +42,14 @@ pub type Comparison {
   pub readonly claims: Block,
   pub readonly pairs: List<Pair>,
   pub readonly arrangement_at: Size?,
-  pub readonly payment_ids: ProofOnly<List<Id>>,
+  pub readonly payment_lines: ProofOnly<List<Listing>>,
   scores: List<Size>,
 }
   claim every pair in @pairs {
-    @arrangement_at is some(at) and agrees(pair, @claims.ids, @payment_ids, at)
+    @arrangement_at is some(at) and agrees(pair, @claims.ids, @payment_lines, at)
   }
   claim is_in_order(@pairs)
+  claim are_scores_of(@scores, @claims.ids, @payment_lines)
 
 // What's kept of a block. For each of its identifiers, `partners` has its payment's line number,
 // or else 0, in as few bytes as the index uses.
@@ -56,7 +64,9 @@ pub fn Ledger.new(payments: Index, arrangement_at: Size?) -> Ledger {
     paired: Marks.below(payments.ids.size),
     claimed_again: Marks.below(payments.ids.size + 1),
     scores: List.filled(catalog.size, 0),
-    cross_reference: proof_only(CrossReference { payment_ids: payments.ids, matches: [] }),
+    cross_reference: proof_only(
+      CrossReference { claim_ids: [], payment_lines: payments.lines, matches: [] }
+    ),
   }
 }
 
@@ -80,20 +90,27 @@ spec fn Comparison.claim_numbers(self) -> [Int] {
 
 // Blocks may be compared in any order.
 pub fn Ledger.compare(self, take claims: Block, payments: Index) -> Comparison {
+  claim result.is_complete()
+    and result.arrangement_at == @arrangement_at
+    and result.payment_lines == payments.lines
+
   Pairing { pairs, scores } = pair_up(claims.ids, payments, @arrangement_at else unchanged_at)
   Comparison {
     claims,
     pairs: if @arrangement_at is none { [] } else { pairs },
     arrangement_at: @arrangement_at,
-    payment_ids: proof_only(payments.ids),
+    payment_lines: proof_only(payments.lines),
     scores,
   }
 }
 
 // Takes the blocks in order. It numbers their lines, and drops each pair whose payment is taken.
 pub fn Ledger.enter_all(edit self, edit comparisons: [Comparison]) {
-  proved require every comparison in comparisons { @is_source_of(comparison) }
-  claim @cross_reference.payment_ids == old @cross_reference.payment_ids
+  proved require every comparison in comparisons {
+    @is_source_of(comparison) and comparison.is_complete()
+  }
+
+  claim @cross_reference.payment_lines == old @cross_reference.payment_lines
   claim every comparison in comparisons { @is_source_of(comparison) }
   claim every number: Int {
     @times_owed(number)
@@ -101,7 +118,8 @@ pub fn Ledger.enter_all(edit self, edit comparisons: [Comparison]) {
   }
 
   for n in 0..comparisons.size {
-    invariant @cross_reference.payment_ids == old @cross_reference.payment_ids
+    invariant every k in n..comparisons.size { comparisons[k].is_complete() }
+    invariant @cross_reference.payment_lines == old @cross_reference.payment_lines
     invariant every each in comparisons { @is_source_of(each) }
     invariant every number: Int {
       @times_owed(number)
@@ -117,30 +135,58 @@ pub fn Ledger.enter_all(edit self, edit comparisons: [Comparison]) {
 // The comparison was made under this ledger's arrangement, and against its payments.
 pub spec fn Ledger.is_source_of(self, comparison: Comparison) -> Bool {
   comparison.arrangement_at == @arrangement_at
-    and comparison.payment_ids == @cross_reference.payment_ids
+    and comparison.payment_lines == @cross_reference.payment_lines
+}
+
+// This is true until it's entered, which drops the pairs that repeat a claim.
+pub spec fn Comparison.is_complete(self) -> Bool {
+  if @arrangement_at is some(at) {
+    has_each_paid_claim(@pairs, @claims.ids, @payment_lines, at)
+  } else {
+    true
+  }
 }
 
 fn Ledger.enter(edit self, edit comparison: Comparison) {
-  proved require @is_source_of(comparison)
+  proved require @is_source_of(comparison) and comparison.is_complete()
   claim @is_source_of(comparison) and @arrangement_at == old @arrangement_at
-  claim @cross_reference.payment_ids == old @cross_reference.payment_ids
+  claim @cross_reference.payment_lines == old @cross_reference.payment_lines
   claim every number: Int {
     @times_owed(number) == (old self).times_owed(number) + comparison.times_unpaired(number)
   }
 
   comparison.claims.place_after(@line_count)
   @line_count = comparison.claims.last_number()
-  for at, score in comparison.scores { @scores[at] += score }
+  for at, score in comparison.scores {
+    invariant every k in 0..catalog.size {
+      @scores[k] == (old @scores)[k] + if k < at { comparison.scores[k] } else { 0 }
+    }
+
+    @scores[at] += score
+  }
 
   drop_taken(edit comparison.pairs, edit @paired, edit @claimed_again)
   @cross_reference = proof_only(
     CrossReference {
-      payment_ids: @cross_reference.payment_ids,
+      claim_ids: @cross_reference.claim_ids + comparison.claims.ids,
+      payment_lines: @cross_reference.payment_lines,
       matches: @cross_reference.matches + comparison.matches(),
     }
   )
   prove @cross_reference.claim_numbers()
     == (old self).cross_reference.claim_numbers() + comparison.claim_numbers()
+  prove every pair in (old comparison).pairs {
+    any made in @cross_reference.matches { made.claimed == comparison.claims.ids[pair.claim_at] }
+  } by {
+    if @arrangement_at is some(at) {
+      taken_payment_has_same_claim(
+        @cross_reference,
+        at,
+        comparison.claims.ids[pair.claim_at],
+        pair.payment_at,
+      )
+    }
+  }
 }
 
 pub spec fn Comparison.matches(self) -> [Match] {
@@ -151,10 +197,29 @@ pub spec fn Comparison.matches(self) -> [Match] {
   })
 }
 
+// So dropping a pair whose payment is taken loses no identifier.
+proof fn taken_payment_has_same_claim(whole: CrossReference, at: Size, claimed: Id, position: Int) {
+  require whole.agrees_under(at), are_in_order(whole.payment_lines), whole.has_payment(position)
+  require is_paid_at(position, claimed, whole.payment_lines, at)
+  claim any pair in whole.matches { pair.claimed == claimed }
+
+  pair = whole.matches[whole.matches.find_where(each => each.payment_at == position) else 0]
+  line =
+    whole.payment_lines[whole.payment_lines.find_where(each => each.position == position) else 0]
+  only_one_agrees(catalog[at], pair.claimed, claimed, line.id)
+}
+
 fn drop_taken(edit pairs: List<Pair>, edit paired: Marks, edit claimed_again: Marks) {
   proved require is_in_order(pairs)
   claim is_in_order(pairs)
   claim every pair in pairs { (old pairs).has(pair) }
+  claim every pair in old pairs { paired.holds(pair.payment_at) }
+  claim every at: Int {
+    if paired.holds(at) {
+      (old paired).holds(at) or any pair in pairs { pair.payment_at == at }
+    }
+  }
+
   claim every pair in pairs {
     paired.holds(pair.payment_at) and not (old paired).holds(pair.payment_at)
   }
@@ -176,6 +241,13 @@ fn drop_taken(edit pairs: List<Pair>, edit paired: Marks, edit claimed_again: Ma
     }
 
     invariant is_in_order(pairs[..kept])
+    invariant every k in 0..i { paired.holds((old pairs)[k].payment_at) }
+    invariant every at: Int {
+      if paired.holds(at) {
+        (old paired).holds(at) or any k in 0..kept { pairs[k].payment_at == at }
+      }
+    }
+
     invariant every pair in pairs { (old pairs).has(pair) }
     invariant every k in 0..kept {
       paired.holds(pairs[k].payment_at) and not (old paired).holds(pairs[k].payment_at)
@@ -263,6 +335,7 @@ pub fn Ledger.keep(edit self, take records: List<Record>) {
 
 // `printer` is the claims'.
 pub fn Ledger.close(take self, take printer: Printer, payments: Payments) -> Reconciliation {
+  proved require @cross_reference.payment_lines == payments.index.lines
   proved require every number: Int { @times_owed(number) == 0 }
   claim if succeeds { result.cross_reference == old @cross_reference }
 
@@ -286,14 +359,36 @@ pub fn Ledger.close(take self, take printer: Printer, payments: Payments) -> Rec
     () => payments.without(paired),
   )
 
-  excesses = parallel.map(remainders, remainder => {
-    pair_up(remainder.duplicates.map(duplicate => duplicate.line.id), index, unchanged_at).scores
-  })
+  distinct_scores = without_duplicates(scores, remainders, index)
 
-  distinct_scores: List<Size> =
-    List.filled_by(catalog.size, at => scores[at] - excesses.sum(excess => excess[at]))
   claims = Export { printer, line_count, remainders }
   Reconciliation(claims, unpaired, distinct_scores, arrangement_at, cross_reference)
+}
+
+fn without_duplicates(scores: [Size], remainders: [Remainder], payments: Index) -> List<Size> {
+  claim result.size == catalog.size
+  claim every at, score in result {
+    score == scores[at] - remainders.sum(each => duplicates_matched(each, payments.lines, at))
+  }
+
+  excesses = parallel.map(remainders, remainder => scores_of_duplicates(remainder, payments))
+  prove every at in 0..catalog.size {
+    excesses.sum(excess => excess[at])
+      == remainders.sum(each => duplicates_matched(each, payments.lines, at))
+  } by {
+    prove every n, each in remainders {
+      excesses[n][at] == duplicates_matched(each, payments.lines, at)
+    }
+  }
+
+  List.filled_by(catalog.size, at => scores[at] - excesses.sum(excess => excess[at]))
+}
+
+fn scores_of_duplicates(remainder: Remainder, payments: Index) -> List<Size> {
+  claim result.size == catalog.size
+  claim every at, score in result { score == duplicates_matched(remainder, payments.lines, at) }
+
+  pair_up(remainder.duplicates.map(duplicate => duplicate.line.id), payments, unchanged_at).scores
 }
 
 // A paired claim that a later line repeats.

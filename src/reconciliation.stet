@@ -14,6 +14,12 @@ pub type Reconciliation {
   // Every pair agrees in all sixteen bytes under one arrangement, which is the chosen one.
   claim if @verdict is :chosen(winner) { @cross_reference.agrees_under(winner) }
 
+  // Every identifier that agrees with a payment under that arrangement is paired.
+  claim if @verdict is :chosen(winner) { @cross_reference.misses_nothing_under(winner) }
+
+  claim @scores.size == catalog.size
+    and every at, score in @scores { score == @cross_reference.score(@claims, at) }
+
   // A tie pairs nothing.
   claim if @verdict is not :chosen(_) { @cross_reference.matches.size == 0 }
 
@@ -34,6 +40,9 @@ pub fn Reconciliation.new(
   cross_reference: ProofOnly<CrossReference>,
 ) -> Reconciliation {
   proved require cross_reference.agrees_under(guess)
+  proved require cross_reference.misses_nothing_under(guess)
+  proved require scores.size == catalog.size
+    and every at, score in scores { score == cross_reference.score(claims, at) }
   proved require cross_reference.has_no_payment_twice()
   proved require claims.lists_each_line_once(cross_reference.claim_numbers())
   claim if succeeds { result.verdict == decide(result.scores) }

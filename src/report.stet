@@ -66,7 +66,7 @@ pub fn put_matches(
   printer: Printer,
   payments: Payments,
 ) {
-  proved require comparison.payment_ids == payments.index.ids
+  proved require comparison.payment_lines == payments.index.lines
 
   arrangement = catalog[comparison.arrangement_at else unchanged_at]
   last_number = max(comparison.claims.last_number(), payments.index.ids.size)
