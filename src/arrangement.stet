@@ -14,8 +14,6 @@ pub type Arrangement {
 pub proof fn only_one_agrees(arrangement: Arrangement, a: Id, b: Id, into: Id) {
   require arrangement.agrees(a, into), arrangement.agrees(b, into)
   claim a == b
-
-  prove every k in 0..id_size { a[k] == into[arrangement.sources[k]] == b[k] }
 }
 
 pub inline fn Arrangement.apply(self, id: Id) -> Id {

@@ -70,7 +70,6 @@ proof fn first_lines_are_numbered_once(lines: Malformed, ids: Size, others: Size
 
   if others > 0 and lines.gaps[others - 1] == ids {
     first_lines_are_numbered_once(lines, ids, others - 1, number)
-    prove lines.numbers()[others - 1] == lines.lines_before + ids + others
   } else if ids > 0 {
     first_lines_are_numbered_once(lines, ids - 1, others, number)
     gaps_up_to(lines.gaps, ids - 1, others)
@@ -80,17 +79,12 @@ proof fn first_lines_are_numbered_once(lines: Malformed, ids: Size, others: Size
 pub proof fn numbers_rise(lines: Malformed, count: Int) {
   claim every j in 0..count {
     every i in 0..j { lines.id_number(i) < lines.id_number(j) }
-  } by {
-    prove lines.gaps.count(gap => gap <= i) <= lines.gaps.count(gap => gap <= j)
   }
 }
 
 proof fn gaps_up_to(gaps: [u16], at: Int, count: Int) {
   require 0 <= count <= gaps.size, every n, gap in gaps { (n < count) == (gap <= at) }
   claim gaps.count(gap => gap <= at) == count
-
-  prove gaps[..count].count(gap => gap <= at) == count
-  prove gaps[count..].count(gap => gap <= at) == 0
 }
 
 // `text` is whole lines, which all start within `block_bytes`.
@@ -99,8 +93,6 @@ pub fn Block.new(text: [u8], pattern: Pattern) -> Block {
   var ids = List<Id>.filled(room, [0; id_size]), capitals = List.filled(room, no_capitals)
   var malformed = Malformed {}, count: Size = 0, has_smalls = false, rest = text
   while not rest.is_empty() {
-    invariant count <= ids.size and every gap in malformed.gaps { gap <= count }
-
     run = read_run(rest, pattern, edit ids[count..], edit capitals[count..])
     count += run.count
     has_smalls |= run.has_smalls
@@ -206,7 +198,6 @@ pub fn Malformed.count(self) -> Size { @gaps.size }
 pub fn Malformed.number_of_id(self, at: Size) -> Size {
   claim result == @id_number(at)
 
-  proof gaps_up_to(@gaps, at, @gaps.partition_point(gap => gap <= at))
   @lines_before + at + @gaps.partition_point(gap => gap <= at) + 1
 }
 
@@ -233,9 +224,7 @@ pub spec fn Malformed.has_spread<T: Exact>(self, values: [T], by_line: [T], at: 
 inline fn Malformed.run(self, skipped: Size, id_count: Size) -> (Size, Size) {
   proved require skipped <= @gaps.size
   claim result == (@run_start(skipped, id_count), @run_start(skipped + 1, id_count))
-  claim every at in result.0..result.1 { @id_number(at) == @lines_before + at + skipped + 1 } by {
-    gaps_up_to(@gaps, at, skipped)
-  }
+  claim every at in result.0..result.1 { @id_number(at) == @lines_before + at + skipped + 1 }
 
   (@run_start(skipped, id_count), @run_start(skipped + 1, id_count))
 }

@@ -68,15 +68,11 @@ pub inline fn fill_slot(
 
   start = slot * size
   add_number(edit bucket, size, start, u64(position))
-  spec untagged = bucket
   bucket[tags_start + slot] = tag
 
-  proof number_is_its_bytes(bucket, untagged, size, start)
-  prove position_in(bucket, size, slot) == position
   prove every other in 0..slot {
     position_in(bucket, size, other) == position_in(old bucket, size, other)
   } by {
-    prove other * size + size <= start
     number_is_its_bytes(bucket, old bucket, size, other * size)
   }
 }
@@ -88,23 +84,12 @@ inline fn add_number(edit bucket: Bucket, size: PositionSize, start: Int, number
   claim every at in 0..64 { start <= at < start + size or bucket[at] == (old bucket)[at] }
 
   word = bucket.load_le64(start)
-  proof bytes_are_loaded(bucket, start)
   bucket.store_le64(start, word | number)
-  prove bucket.load_le64(start) == (word | number)
-  proof bytes_are_loaded(bucket, start)
   proof low_bytes_are_set(word, number, size)
-  prove every at in start + size..start + 8 { bucket[at] == (old bucket)[at] } by {
-    prove byte_of(word | number, at - start) == byte_of(word, at - start)
-  }
 }
 
 spec fn byte_of(word: u64, k: Int) -> u8 {
   if 0 <= k < 8 { u8.wrap(word >> (8 * k)) } else { 0 }
-}
-
-proof fn bytes_are_loaded(bucket: Bucket, start: Int) {
-  require 0 <= start <= 56
-  claim every k in 0..8 { byte_of(bucket.load_le64(start), k) == bucket[start + k] } by { cases k }
 }
 
 proof fn low_bytes_are_set(word: u64, number: u64, size: PositionSize) {
@@ -113,16 +98,7 @@ proof fn low_bytes_are_set(word: u64, number: u64, size: PositionSize) {
   claim every k in 0..8 { k < size or byte_of(word | number, k) == byte_of(word, k) } by bits
 }
 
-proof fn low_bytes_decide(a: u64, b: u64, size: PositionSize) {
-  require every k in 0..8 { k >= size or byte_of(a, k) == byte_of(b, k) }
-  claim (a & ((u64(1) << (8 * size)) - 1)) == (b & ((u64(1) << (8 * size)) - 1)) by bits
-}
-
 proof fn number_is_its_bytes(a: Bucket, b: Bucket, size: PositionSize, start: Int) {
   require 0 <= start <= 56, every at in start..start + size { a[at] == b[at] }
   claim number_at(a, size, start) == number_at(b, size, start)
-
-  bytes_are_loaded(a, start)
-  bytes_are_loaded(b, start)
-  low_bytes_decide(a.load_le64(start), b.load_le64(start), size)
 }

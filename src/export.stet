@@ -58,8 +58,6 @@ pub proof fn counts_add_up(export: Export, paired: [Int]) {
   prove every number in paired + listed + all {
     (paired + listed).count_of(number) == all.count_of(number)
   } by {
-    prove 0 <= number <= Int.max_value()
-    prove listed.count_of(number) == times_listed(export.remainders, number)
     range_has_each_once(export.line_count, number)
   }
 
@@ -81,8 +79,5 @@ spec fn numbers_in(remainders: [Remainder]) -> [Int] {
 proof fn range_has_each_once(last: Size, number: Int) {
   claim range_list(1, last + 1).count_of(number) == Int(1 <= number <= last)
 
-  if last > 0 {
-    range_has_each_once(last - 1, number)
-    prove range_list(1, last + 1) == range_list(1, last) + [Int(last)]
-  }
+  if last > 0 { range_has_each_once(last - 1, number) }
 }

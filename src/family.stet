@@ -31,12 +31,7 @@ pub simd fn family_hashes(ids: [Id]) -> List<u32> {
 
   var hashes = List<u32>()
   hashes.reserve_exact(ids.size + group_size)
-  for n in 0..ids.size / group_size {
-    invariant hashes.size == n * group_size
-    invariant every at, hash in hashes { hash == family_hash(ids[at]) }
-
-    hashes.extend(hash_group(ids.chunk(n, group_size)))
-  }
+  for n in 0..ids.size / group_size { hashes.extend(hash_group(ids.chunk(n, group_size))) }
 
   var last: [Id; group_size] = [[0; id_size]; group_size]
   last[..ids.size - hashes.size].copy_from(ids[hashes.size..])
@@ -56,7 +51,7 @@ inline fn hash_group(ids: [Id]) -> [u32; group_size] {
   )
 
   var hashes = [u32(0); group_size]
-  prove every k in 0..group_size { sums[k] == sum_of_pairs(ids[k]) } by { cases k }
+  prove every k in 0..group_size { sums[k] == sum_of_pairs(ids[k]) }
   for k in 0..group_size { hashes[k] = finished(u32.wrap(sums[k])) }
   hashes
 }
@@ -82,10 +77,6 @@ inline fn mix(first: Id, second: Id) -> Sums {
   for k in 0..id_size { both[k] = first[k] }
   for k in 0..id_size { both[id_size + k] = second[k] }
   for k in 0..16 { (left[k], right[k]) = factors(both.load_le16(2 * k)) }
-  prove every k in 0..8 {
-    both.load_le16(2 * k) == first.load_le16(2 * k)
-      and both.load_le16(16 + 2 * k) == second.load_le16(2 * k)
-  }
 
   prove every k in 0..8 {
     i32(left[k]) * i32(right[k]) == mixed(first, k)

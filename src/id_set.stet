@@ -35,7 +35,6 @@ type Probe = found(position: Size) | vacant(slot: Size)
 pub fn IdSet.with_room(count: Size) -> IdSet {
   claim result.ids.is_empty()
 
-  proof shift_is_power_of_two((2 * count).bit_width())
   var ids = List<Id>()
   ids.reserve(count)
   IdSet { ids, slots: List.filled(1 << (2 * count).bit_width(), empty_slot) }
@@ -82,7 +81,6 @@ inline fn IdSet.probe(self, id: Id) -> Probe {
   low_bits = @low_bits()
   var slot = hashed & low_bits
   loop {
-    invariant is_reached(@slots, id, Int(slot))
     invariant every at in 0..@ids.size {
       @ids[at] != id or not is_between(Int(hashed & low_bits), @slot_of[at], Int(slot))
     }

@@ -80,12 +80,6 @@ fn index_with(take ids: List<Id>, take parts: List<Part>, shape: Shape) -> Index
   (crowd, crowd_positions) = crowd_of(left_out, ids)
   crowded_families = Set.of(family_hashes(crowd.ids))
   prove every id in crowd.ids { crowded_families.has(family_hash(id)) }
-  prove every position in crowd_positions { has_position(lines_in(parts), position) }
-  prove every line in lines_in(parts) {
-    if is_first(line, lines_in(parts)) and left_out.has(line.position) {
-      any at, id in crowd.ids { id == line.id and crowd_positions[at] == line.position }
-    }
-  }
 
   Index {
     ids,
@@ -108,13 +102,8 @@ fn crowd_of(positions: [Size], ids: [Id]) -> (IdSet, List<Size>) {
 
   var crowd = IdSet.with_room(positions.size), firsts = List<Size>()
   crowded = parallel.map(positions, position => ids[position])
-  prove every i, position in positions { ids.get(position) == crowded[i] }
   for i, id in crowded {
     invariant firsts.size == crowd.ids.size
-    invariant every at, first in firsts { positions.has(first) and ids.get(first) == crowd.ids[at] }
-    invariant every k in 0..i {
-      any at in 0..firsts.size { crowd.ids[at] == crowded[k] and firsts[at] <= positions[k] }
-    }
 
     if crowded.get(i + lookahead) is some(later) { crowd.prefetch(later) }
     if crowd.add(id) is some(at) {
@@ -145,8 +134,6 @@ fn fill_shards(edit buckets: [Bucket], parts: [Part], shape: Shape, ids: [Id]) -
     fill_shard(edit own, shard, parts, shape, ids)
   })
 
-  prove by_shard.size == shard_count
-  prove every shard in 0..shard_count { 0 <= bounds[shard] <= bounds[shard + 1] <= buckets.size }
   prove every shard in 0..shard_count {
     shape.has_filled(shard, lines, buckets[bounds[shard]..bounds[shard + 1]], by_shard[shard])
   }
@@ -158,9 +145,6 @@ fn fill_shards(edit buckets: [Bucket], parts: [Part], shape: Shape, ids: [Id]) -
     }
   } by {
     shard = shard_of(family_hash(line.id))
-    prove in_shard(lines, shard).has(line) and bounds[shard] == shape.start_for(line.id)
-    prove every position in by_shard[shard] { left_out.has(position) }
-    prove shape.has_filled(shard, lines, buckets[bounds[shard]..bounds[shard + 1]], by_shard[shard])
     is_dealt_with_in_whole(
       shape,
       line,
@@ -215,7 +199,6 @@ fn ids_of_shard(shard: Size, parts: [Part], ids: [Id]) -> List<Id> {
 
     proof comes_next(parts, n, shard)
     own = part.entries_of(shard).map(entry => ids[part.position_of(entry)])
-    prove own == in_shard(part.lines, shard).map(line => line.id)
     found.append(own)
   }
 
@@ -230,9 +213,6 @@ fn repeats_in(ids: [Id]) -> List<Bool> {
   var seen = IdSet.with_room(ids.size), is_repeat = List.filled(ids.size, false)
   for n, id in ids {
     invariant every each in seen.ids { ids[..n].has(each) }
-    invariant every k in 0..ids.size {
-      if is_repeat[k] { ids[..k].has(ids[k]) }
-    }
 
     is_repeat[n] = seen.add(id) is not none
   }
@@ -263,16 +243,11 @@ simd fn place(
   for at in 0..buckets.size { buckets.prefetch(at) }
   for n, part in parts {
     invariant passed == in_shard(lines_in(parts[..n]), shard).size <= own.size
-    invariant shape.is_filling(buckets, counts, left_out, lines)
-    invariant every k in 0..passed {
-      is_dropped.get(k) == true or shape.has_dealt_with(own[k], buckets, 0, left_out)
-    }
 
     proof comes_next(parts, n, shard)
     if parts.get(n + 4) is some(later) { later.prefetch_start(shard) }
     if parts.get(n + 2) is some(later) { later.prefetch_entries(shard) }
     for i, entry in part.entries_of(shard) {
-      invariant passed == in_shard(lines_in(parts[..n]), shard).size + i
       invariant shape.is_filling(buckets, counts, left_out, lines)
       invariant every k in 0..passed {
         is_dropped.get(k) == true or shape.has_dealt_with(own[k], buckets, 0, left_out)
@@ -293,7 +268,6 @@ simd fn place(
         left_out.push(position)
       }
 
-      prove shape.has_dealt_with(line, buckets, 0, left_out)
       prove every k in 0..passed - 1 {
         if is_dropped.get(k) != true { shape.has_dealt_with(own[k], buckets, 0, left_out) }
       } by {
@@ -328,15 +302,10 @@ inline fn Shape.insert(
 
   home = @home_in_shard(hash)
   var at = home
-  while at < home + reach and counts[at] == @slots {
-    invariant home <= at <= home + reach and @are_full(buckets, home, at)
-
-    at += 1
-  }
+  while at < home + reach and counts[at] == @slots { at += 1 }
 
   if at == home + reach { return false }
 
-  prove (Int(counts[at]) + 1) * @position_size <= @slots * @position_size
   fill_slot(edit buckets[at], @position_size, counts[at], position, tag_of(hash))
   counts[at] += 1
   true
@@ -379,20 +348,11 @@ pub simd fn Index.candidates(self, ids: [Id]) -> List<Pair> {
 
   // The searches that go past a full bucket wait for the next wave, so that they're prefetched too.
   var unfinished = @first_wave(homes, hashes, edit found)
-  prove every at, id in ids { @has_searched(at, id, 1, found, unfinished) } by {
-    prove @has_scanned(at, homes[at], tag_of(hashes[at]), found, unfinished)
-  }
 
   for count in 1..reach {
-    invariant @lists_all(found)
     invariant every at, id in ids { @has_searched(at, id, count, found, unfinished) }
 
-    spec had = found
-    spec waiting = unfinished
     unfinished = @next_wave(unfinished, edit found)
-    prove every at, id in ids { @has_searched(at, id, count + 1, found, unfinished) } by {
-      search_goes_on(self, at, id, count, had, waiting, found, unfinished)
-    }
   }
 
   spec in_buckets = found
@@ -439,11 +399,6 @@ inline fn Index.first_wave(
   var unfinished = List<Search>()
   unfinished.reserve(homes.size / 4)
   for claim_at, bucket_at in homes {
-    invariant @lists_all(found)
-    invariant every at in 0..claim_at {
-      @has_scanned(at, homes[at], tag_of(hashes[at]), found, unfinished)
-    }
-
     if homes.get(claim_at + lookahead) is some(later) { @buckets[later].prefetch(tags_start) }
     @scan(
       Search { claim_at, bucket_at, tag: tag_of(hashes[claim_at]) },
@@ -464,11 +419,6 @@ inline fn Index.next_wave(self, searches: [Search], edit found: List<Pair>) -> L
 
   var unfinished = List<Search>()
   for i, search in searches {
-    invariant @lists_all(found) and (old found).is_prefix_of(found)
-    invariant every each in searches[..i] {
-      @has_scanned(each.claim_at, each.bucket_at, each.tag, found, unfinished)
-    }
-
     if searches.get(i + lookahead) is some(later) { @buckets[later.bucket_at].prefetch(tags_start) }
     @scan(search, edit found, edit unfinished)
   }

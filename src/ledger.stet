@@ -118,17 +118,9 @@ pub fn Ledger.enter_all(edit self, edit comparisons: [Comparison]) {
   }
 
   for n in 0..comparisons.size {
-    invariant every k in n..comparisons.size { comparisons[k].is_complete() }
     invariant @cross_reference.payment_lines == old @cross_reference.payment_lines
-    invariant every each in comparisons { @is_source_of(each) }
-    invariant every number: Int {
-      @times_owed(number)
-        == (old self).times_owed(number) + comparisons[..n].sum(each => each.times_unpaired(number))
-    }
 
-    spec done = comparisons[..n]
     @enter(edit comparisons[n])
-    prove comparisons[..n + 1] == done + [comparisons[n]]
   }
 }
 
@@ -234,31 +226,13 @@ fn drop_taken(edit pairs: List<Pair>, edit paired: Marks, edit claimed_again: Ma
 
   var kept: Size = 0
   for i in 0..pairs.size {
-    invariant kept <= i
     invariant every k in i..pairs.size { pairs[k] == (old pairs)[k] }
     invariant every k in 0..kept {
       every j in i..pairs.size { pairs[k].claim_at < pairs[j].claim_at }
     }
 
-    invariant is_in_order(pairs[..kept])
-    invariant every k in 0..i { paired.holds((old pairs)[k].payment_at) }
-    invariant every at: Int {
-      if paired.holds(at) {
-        (old paired).holds(at) or any k in 0..kept { pairs[k].payment_at == at }
-      }
-    }
-
-    invariant every pair in pairs { (old pairs).has(pair) }
-    invariant every k in 0..kept {
-      paired.holds(pairs[k].payment_at) and not (old paired).holds(pairs[k].payment_at)
-    }
-
     invariant every at: Int {
       if (old paired).holds(at) { paired.holds(at) }
-    }
-
-    invariant every j in 0..kept {
-      every k in 0..j { pairs[k].payment_at != pairs[j].payment_at }
     }
 
     if pairs.get(i + lookahead) is some(later) { paired.prefetch(later.payment_at) }
@@ -284,15 +258,12 @@ pub fn Comparison.record(self, payments: Index) -> Record {
   var remainder = Remainder { malformed: Frozen.of(@claims.malformed) }, next: Size = 0
   remainder.unmatched.reserve_exact(@claims.ids.size - @pairs.size)
   for i, pair in @pairs {
-    invariant next == if i == 0 { 0 } else { @pairs[i - 1].claim_at + 1 }
     invariant every number: Int {
       numbers_of(remainder.unmatched).count_of(number) + @claim_numbers()[..i].count_of(number)
         == @claims.malformed.ids_numbered(next, number)
     }
 
     add_lines(edit remainder.unmatched, @claims, next, pair.claim_at)
-    prove @claim_numbers()[..i + 1]
-      == @claim_numbers()[..i] + [@claims.malformed.id_number(pair.claim_at)]
     partners.store_le64(pair.claim_at * width, u64(pair.payment_at + 1))
     next = pair.claim_at + 1
   }
@@ -372,14 +343,6 @@ fn without_duplicates(scores: [Size], remainders: [Remainder], payments: Index) 
   }
 
   excesses = parallel.map(remainders, remainder => scores_of_duplicates(remainder, payments))
-  prove every at in 0..catalog.size {
-    excesses.sum(excess => excess[at])
-      == remainders.sum(each => duplicates_matched(each, payments.lines, at))
-  } by {
-    prove every n, each in remainders {
-      excesses[n][at] == duplicates_matched(each, payments.lines, at)
-    }
-  }
 
   List.filled_by(catalog.size, at => scores[at] - excesses.sum(excess => excess[at]))
 }
@@ -421,13 +384,7 @@ fn separate_duplicates(edit remainders: [Remainder], originals: [Original]) {
   for original in originals { _ = seen.add(original.id) }
 
   var first_numbers = originals.map(original => original.number)
-  for edit remainder in remainders {
-    invariant every number: Int {
-      times_listed(remainders, number) == times_listed(old remainders, number)
-    }
-
-    move_seen(edit remainder, edit seen, edit first_numbers)
-  }
+  for edit remainder in remainders { move_seen(edit remainder, edit seen, edit first_numbers) }
 }
 
 // `first_numbers` has the first line of each identifier in `seen`.
@@ -455,7 +412,6 @@ fn move_seen(edit remainder: Remainder, edit seen: IdSet, edit first_numbers: Li
     if lines.get(i + lookahead) is some(later) { seen.prefetch(later.id) }
     line = lines[i]
     spec done = lines[..kept]
-    prove numbers_of(before[..i + 1]) == numbers_of(before[..i]) + [Int(line.number)]
     if seen.add(line.id) is some(earlier) {
       duplicates.push(Duplicate { line, first_number: first_numbers[earlier] })
     } else {

@@ -23,8 +23,6 @@ pub simd fn pair_up(claims: [Id], payments: Index, arrangement_at: Size) -> Pair
   pairs.reserve(claims.size)
   for claim_at, payment_at in partners {
     invariant is_in_order(pairs) and every pair in pairs { pair.claim_at < claim_at }
-    invariant every pair in pairs { agrees(pair, claims, payments.lines, arrangement_at) }
-    invariant has_each_paid_claim(pairs, claims[..claim_at], payments.lines, arrangement_at)
 
     if payment_at < payments.ids.size { pairs.push(Pair { claim_at, payment_at }) }
   }
@@ -89,7 +87,6 @@ inline fn try_candidates(
 
     if candidates.get(i + lookahead) is some(later) { payments.ids.prefetch(later.payment_at) }
     (claimed, paid) = (claims[pair.claim_at], payments.ids[pair.payment_at])
-    prove lines.has(Listing { position: pair.payment_at, id: paid })
     fits[pair.claim_at] |= fitting(claimed, paid)
     offered = if arrangement.turns(claimed, paid) { pair.payment_at } else { nobody }
     partners[pair.claim_at] = min(partners[pair.claim_at], offered)
@@ -103,19 +100,9 @@ inline fn try_candidates(
         }
       }
     }
-  } by {
-    first = first_like(line, lines)
-    prove has_pair(candidates, n, first.position) and payments.ids[first.position] == line.id
   }
 
   (fits, partners)
-}
-
-spec fn first_like(line: Listing, lines: [Listing]) -> Listing {
-  require lines.has(line), are_in_order(lines)
-  claim lines.has(result) and result.id == line.id and is_first(result, lines)
-
-  lines[lines.find_where(other => other.id == line.id) else 0]
 }
 
 pub spec fn agrees(pair: Pair, claims: [Id], payments: [Listing], arrangement_at: Size) -> Bool {

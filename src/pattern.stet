@@ -76,7 +76,6 @@ pub fn Layout.new(symbols: [Symbol]) -> Layout {
   prove every at in 0..symbols.size { layout.covers(at, layout.others.size) } by {
     number = (if at < middle { at } else { at - middle }) / half
     prove windows[number].covers(at)
-    prove number < 2 or layout.others[number - 2].covers(at)
   }
 
   layout
@@ -88,8 +87,6 @@ fn middle_of(symbols: [Symbol]) -> Size {
 
   var at: Size = 0, passed = 0
   while passed < half or symbols[at] is not :digit {
-    invariant at <= symbols.size and passed == digits_before(symbols, at) <= half
-
     passed += Int(symbols[at] is :digit)
     at += 1
   }
@@ -109,8 +106,6 @@ fn Window.new(symbols: [Symbol], middle: Size, number: Size) -> Window {
   first_start = window.fill_half(0, symbols[..middle], number)
   prove every k in 0..half { window.is_set_up(symbols, 0, first_start, k, 0) }
   second_start = middle + window.fill_half(half, symbols[middle..], number)
-  prove every k in 0..half { window.is_set_up(symbols, 0, first_start, k, 0) }
-  prove every k in 0..half { window.is_set_up(symbols, half, second_start, k, half) }
   Window { ..window, first_start, second_start }
 }
 
@@ -144,9 +139,6 @@ fn Window.fill_half(edit self, offset: Size, symbols: [Symbol], number: Size) ->
   var digit = symbols[..start].count(symbol => symbol is :digit)
   for lane, symbol in symbols[start..start + half] {
     invariant digit == digits_before(symbols, start + lane)
-    invariant every k in 0..lane {
-      symbols[start + k] is not :digit or digits_before(symbols, start + k) < digit
-    }
 
     invariant every k in 0..lane {
       @sends(symbols[start + k], offset, k, digits_before(symbols, start + k))
@@ -160,9 +152,6 @@ fn Window.fill_half(edit self, offset: Size, symbols: [Symbol], number: Size) ->
       is_source_of_digit(symbols, start, @to_digits[offset + k], k)
     }
 
-    invariant every k in 0..lanes { offset <= k < offset + half or @is_like(old self, k) }
-
-    prove symbol is not :digit or (digit_place(symbols, digit) == start + lane and digit < half)
     match symbol {
       :literal(byte) => {
         @punctuation[offset + lane] = byte
@@ -191,7 +180,6 @@ pub inline fn Pattern.read(self, line: [u8]) -> Reading? {
   @layout.first.read(line, edit digits, edit mistakes, symbols)
   @layout.second.read(line, edit digits, edit mistakes, symbols)
   for n, window in @layout.others {
-    invariant every k in 0..lanes { digits[k] == 0 or digits[k] == digit_in(line, @symbols, k) }
     invariant every k in 0..lanes {
       if @layout.covers(digit_place(@symbols, k), n) { digits[k] == digit_in(line, @symbols, k) }
     }
@@ -271,34 +259,24 @@ inline fn Window.read(
           | (if j < k { (characters[j] ^ @punctuation[j]) & @is_punctuation[j] } else { 0 })
     }
 
-    invariant every j in 0..lanes {
-      digits[j] == if j < k { (old digits)[j] | found[j] } else { (old digits)[j] }
-    }
-
     mistakes[k] |= (characters[k] ^ @punctuation[k]) & @is_punctuation[k]
     digits[k] |= found[k]
   }
 
-  prove every k in 0..lanes { characters[k] == line[@place_of(k)] }
   prove every k in 0..lanes {
     found[k] == if @covers(digit_place(symbols, k)) { digit_in(line, symbols, k) } else { 0 }
   } by {
-    at = digit_place(symbols, k)
     prove @has_lane_for(symbols, k)
-    prove if @covers(at) { @has_lane_for(symbols, @lane_of(at)) }
   }
 
   prove every k in 0..lanes {
     (mistakes[k] == 0) == ((old mistakes)[k] == 0 and is_punctuated_at(line, symbols, @place_of(k)))
   } by {
-    prove @has_lane_for(symbols, k)
     mistake_is_noted((old mistakes)[k], characters[k], @punctuation[k], @is_punctuation[k])
   }
 
   prove every at in 0..line.size {
     if is_zero(mistakes) and @covers(at) { is_punctuated_at(line, symbols, at) }
-  } by {
-    prove mistakes[@lane_of(at)] == 0
   }
 }
 

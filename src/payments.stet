@@ -86,7 +86,6 @@ fn Loading.add(edit self, pieces: [Piece], pattern: Pattern) {
       and bounds[n] <= @ids.size
       and are_placed(lines_in(@parts), @ids[..bounds[n]], 0)
 
-    proof placed_lines_join(lines_in(@parts), lines_in(block.parts), @ids, bounds[n], bounds[n + 1])
     prove lines_in(@parts + block.parts) == lines_in(@parts) + lines_in(block.parts)
     Loaded { parts, malformed, casing } = take block
     @starts.push(bounds[n + 1])
@@ -111,19 +110,6 @@ fn load(text: [u8], pattern: Pattern, first: Size, edit lines: [Id]) -> Loaded {
     malformed: block.malformed,
     casing: block.casing,
   }
-}
-
-proof fn placed_lines_join(
-  earlier: [Listing],
-  later: [Listing],
-  ids: [Id],
-  middle: Size,
-  end: Size,
-) {
-  require middle <= end <= ids.size,
-    are_placed(earlier, ids[..middle], 0),
-    are_placed(later, ids[middle..end], middle)
-  claim are_placed(earlier + later, ids[..end], 0)
 }
 
 pub inline fn Payments.line(self, position: Size) -> Line {

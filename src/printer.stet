@@ -110,10 +110,6 @@ inline fn digits_of(id: Id, capitals: Capitals) -> Row {
 
   var values = [u8(0); lanes], digits = [u8(0); lanes], copies = [u8(0); lanes]
   for k in 0..id_size {
-    invariant every j in 0..k {
-      (values[2 * j] & 15) == id[j] / 16 and values[2 * j + 1] == id[j]
-    }
-
     values.store_le16(2 * k, (u16(id[k]) >> 4) | (u16(id[k]) << 8))
   }
 
@@ -129,13 +125,9 @@ inline fn digits_of(id: Id, capitals: Capitals) -> Row {
 
   prove every k in 0..lanes {
     ((copies[(k & 16) + k / 8] & bit_of_lane[k]) == bit_of_lane[k]) == has_bit(capitals, k)
-  } by {
-    cases k
   }
 
   for k in 0..lanes {
-    invariant every j in 0..k { digits[j] == digit_at(j, id, capitals) }
-
     is_capital = (copies[(k & 16) + k / 8] & bit_of_lane[k]) == bit_of_lane[k]
     digits[k] = digit_of(values[k], is_capital)
   }
@@ -183,7 +175,5 @@ proof fn window_prints(
   require every k in 0..lanes { digits[k] == digit_at(k, id, capitals) }
   claim every at in 0..line.size {
     if window.covers(at) { printed_by(window, digits, window.lane_of(at)) == line[at] }
-  } by {
-    prove window.has_lane_for(symbols, window.lane_of(at))
   }
 }

@@ -16,7 +16,6 @@ pub inline fn tally(fits: [u64], likely_at: Size) -> List<Size> {
   var scores = List.filled(catalog.size, Size(0))
   likely = u64(1) << likely_at
   scores[likely_at] = fits.count(all => (all & likely) != 0)
-  prove every all in fits { ((all & likely) != 0) == has_bit(all, likely_at) }
   for i, all in fits {
     invariant every at in 0..catalog.size {
       scores[at]
@@ -25,7 +24,6 @@ pub inline fn tally(fits: [u64], likely_at: Size) -> List<Size> {
 
     var left = all & ~likely
     while left != 0 {
-      invariant not has_bit(left, likely_at)
       invariant every at in 0..catalog.size {
         scores[at] + Int(has_bit(left, at))
           == fits[..if at == likely_at { fits.size } else { i + 1 }].count(
@@ -95,10 +93,6 @@ inline fn Trial.agreed_pairs(self, from: Id, to: Id) -> u16 {
   }
 
   (moved, target) = (shuffle(twice(from), @sources), twice(to))
-  prove every k in 0..16 {
-    (moved.load_le16(2 * k) == target.load_le16(2 * k))
-      == (moved[2 * k] == target[2 * k] and moved[2 * k + 1] == target[2 * k + 1])
-  }
 
   masks.bitmask_x16(k => moved.load_le16(2 * k) == target.load_le16(2 * k))
 }

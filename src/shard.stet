@@ -69,7 +69,6 @@ pub proof fn comes_next(parts: [Part], n: Int, shard: Int) {
   claim in_shard(lines_in(parts[..n + 1]), shard).is_prefix_of(in_shard(lines_in(parts), shard))
   claim every line in in_shard(parts[n].lines, shard) { lines_in(parts).has(line) }
 
-  prove lines_in(parts[..n + 1]) == lines_in(parts[..n]) + parts[n].lines
   prove lines_in(parts) == lines_in(parts[..n + 1]) + lines_in(parts[n + 1..])
 }
 
@@ -108,7 +107,6 @@ pub fn parts_of(ids: [Id], numbers: [Size]) -> List<Part> {
 
     end = numbers.partition_point(number => number < numbers[start] + part_span)
     parts.push(Part(ids[start..end], numbers[start..end]))
-    prove listings(ids[start..end], numbers[start..end]) == listings(ids, numbers)[start..end]
     start = end
   }
 
@@ -136,7 +134,6 @@ simd fn Part.new(ids: [Id], numbers: [Size]) -> Part {
 
     proof is_next_in_shard(lines, at, shard_of(hash))
     fill_entry(edit entries[ends[shard_of(hash)]], hash, u16(numbers[at] - numbers[0]))
-    prove is_entry_for(entries.get(ends[shard_of(hash)]), numbers[0] - 1, lines[at])
     ends[shard_of(hash)] += 1
   }
 
@@ -155,21 +152,11 @@ inline fn starts_of(hashes: [u32], lines: ProofOnly<List<Listing>>) -> [u16; sha
   }
 
   var starts = [u16(0); shard_count + 1]
-  for at, hash in hashes {
-    invariant every shard in 0..shard_count {
-      starts[shard + 1] == count_in_shard(lines, at, shard)
-    }
-
-    starts[shard_of(hash) + 1] += 1
-  }
+  for hash in hashes { starts[shard_of(hash) + 1] += 1 }
 
   for shard in 0..shard_count {
     invariant every n in 0..shard_count {
       starts[n + 1] == in_shard(lines, n).size + if n < shard { Int(starts[n]) } else { 0 }
-    }
-
-    invariant every j in 0..shard + 1 {
-      every i in 0..j { starts[i] <= starts[j] }
     }
 
     starts[shard + 1] += starts[shard]
@@ -190,8 +177,6 @@ proof fn is_next_in_shard(lines: [Listing], at: Int, shard: Int) {
   claim in_shard(lines, shard).get(count_in_shard(lines, at, shard)) == lines[at]
 
   prove lines == lines[..at] + [lines[at]] + lines[at + 1..]
-  prove in_shard(lines, shard)
-    == in_shard(lines[..at], shard) + [lines[at]] + in_shard(lines[at + 1..], shard)
 }
 
 pub fn Part.size(self) -> Size { @entries.size }

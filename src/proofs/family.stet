@@ -50,8 +50,6 @@ proof fn sum_is_kept(arrangement: Arrangement, from: Id, to: Id) {
   }
 
   exchanges_keep_a_sum(order, range_list(0, 8).map(pair => Int(mixed(from, pair))))
-  sum_is_wrapped(from)
-  sum_is_wrapped(to)
   prove exact_sum(from) == exact_sum(to)
 }
 
@@ -66,8 +64,6 @@ spec fn exact_sum(id: Id) -> Int {
     + mixed(id, 7)
 }
 
-proof fn sum_is_wrapped(id: Id) { claim (exact_sum(id) - sum_of_pairs(id)) % (1 << 32) == 0 }
-
 proof fn exchanges_keep_a_sum(order: [Int], terms: [Int]) {
   require order.size == 8,
     terms.size == 8,
@@ -81,15 +77,6 @@ proof fn exchanges_keep_a_sum(order: [Int], terms: [Int]) {
       + terms[order[6]]
       + terms[order[7]]
     == terms[0] + terms[1] + terms[2] + terms[3] + terms[4] + terms[5] + terms[6] + terms[7]
-
-  prove every k in 0..8 { order.count_of(k) == 1 } by {
-    prove order[..order[k]].count_of(k) == 0 and order[order[k] + 1..].count_of(k) == 0
-  }
-
-  all = [0, 1, 2, 3, 4, 5, 6, 7][..]
-  prove is_permutation(order, all)
-  permutation_sum(order, all, k => terms.get(k) else 0)
-  prove order == [order[0], order[1], order[2], order[3], order[4], order[5], order[6], order[7]]
 }
 
 proof fn pair_is_mixed_alike(a: Id, i: Int, b: Id, j: Int) {
@@ -97,9 +84,4 @@ proof fn pair_is_mixed_alike(a: Id, i: Int, b: Id, j: Int) {
   require (a[2 * i] == b[2 * j] and a[2 * i + 1] == b[2 * j + 1])
     or (a[2 * i] == b[2 * j + 1] and a[2 * i + 1] == b[2 * j])
   claim mixed(a, i) == mixed(b, j)
-
-  (x, y) = (a.load_le16(2 * i), b.load_le16(2 * j))
-  prove x == y or (x == y.swap_bytes() and y == x.swap_bytes())
-  prove min(x, x.swap_bytes()) == min(y, y.swap_bytes())
-  prove factors(x) == factors(y)
 }

@@ -22,11 +22,6 @@ spec fn leads_to(held: u64, hashed: u64, size: Size, position: Int) -> Bool {
     and Int(held & low_bits) == position + 1
 }
 
-proof fn shift_is_power_of_two(shift: Int) {
-  require 0 <= shift <= 64
-  claim (1 << shift) > Size.largest() or is_power_of_two(1 << shift) by { cases shift }
-}
-
 proof fn slot_is_unpacked(hashed: u64, size: Size, position: Size) {
   require is_power_of_two(size), position + 1 < size
   claim leads_to((hashed & ~u64(size - 1)) | u64(position + 1), hashed, size, position) by bits

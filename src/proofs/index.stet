@@ -128,10 +128,6 @@ proof fn is_dealt_with_in_whole(
     if shape.are_full(buckets[start..end], home, stop) {
       shape.are_full(buckets, start + home, start + stop)
     }
-  } by {
-    prove every at in start + home..start + stop { shape.is_full(buckets, at) } by {
-      prove shape.is_full(buckets[start..end], at - start)
-    }
   }
 }
 
@@ -194,24 +190,6 @@ spec fn Index.has_searched(
   })
     and (not @overflows(id, count)
       or has_search(unfinished, claim_at, @home_for(id) + count, tag_of(family_hash(id))))
-}
-
-proof fn search_goes_on(
-  index: Index,
-  at: Int,
-  id: Id,
-  count: Int,
-  had: [Pair],
-  waiting: [Search],
-  found: [Pair],
-  unfinished: [Search],
-) {
-  require count >= 0, index.has_searched(at, id, count, had, waiting), had.is_prefix_of(found)
-  require every search in waiting {
-    index.has_scanned(search.claim_at, search.bucket_at, search.tag, found, unfinished)
-  }
-
-  claim index.has_searched(at, id, count + 1, found, unfinished)
 }
 
 spec fn Shape.is_filling(

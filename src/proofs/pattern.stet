@@ -139,16 +139,6 @@ proof fn digits_decide(line: [u8], symbols: [Symbol], digits: Row) {
   claim fits(line, symbols)
     == ((every at in 0..symbols.size { is_punctuated_at(line, symbols, at) })
       and every k in 0..lanes { is_hexadecimal(digits[k]) })
-
-  prove every at, symbol in symbols {
-    if symbol is :digit {
-      digits_before(symbols, at) < lanes and line[at] == digits[digits_before(symbols, at)]
-    }
-  } by {
-    prove digit_place(symbols, digits_before(symbols, at)) == at
-  }
-
-  prove every k in 0..lanes { is_digit_number(symbols, digit_place(symbols, k), k) }
 }
 
 proof fn halves_have_the_same_digits(symbols: [Symbol], middle: Size) {

@@ -59,17 +59,6 @@ proof fn tables_decide(trial: Trial, arrangement: Arrangement, at: Size, agreed:
 
   (first, second) = (trial.tried_bits(arrangement, 0), trial.tried_bits(arrangement, 8))
   prove has_bit(trial.by_first_half[agreed & 255], at) == ((first & ~u8(agreed & 255)) == 0)
-  prove has_bit(trial.by_second_half[agreed >> 8], at) == ((second & ~u8(agreed >> 8)) == 0)
-  halves_are_within(first, second, agreed)
-  prove every k in 0..16 {
-    trial.tries(arrangement, k) == if k < 8 { has_bit(first, k) } else { has_bit(second, k - 8) }
-  }
-}
-
-proof fn halves_are_within(first: u8, second: u8, whole: u16) {
-  claim ((first & ~u8(whole & 255)) == 0 and (second & ~u8(whole >> 8)) == 0) == every k in 0..16 {
-    if (if k < 8 { has_bit(first, k) } else { has_bit(second, k - 8) }) { has_bit(whole, k) }
-  } by bits
 }
 
 proof fn trials_decide(all: [Trial; trial_count], arrangement: Arrangement, from: Id, to: Id) {
