@@ -81,6 +81,8 @@ inline fn IdSet.probe(self, id: Id) -> Probe {
   low_bits = @low_bits()
   var slot = hashed & low_bits
   loop {
+    // The probe has met no empty slot, and hasn't passed the identifier's own.
+    invariant is_reached(@slots, id, Int(slot))
     invariant every at in 0..@ids.size {
       @ids[at] != id or not is_between(Int(hashed & low_bits), @slot_of[at], Int(slot))
     }
