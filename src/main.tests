@@ -2,7 +2,7 @@
 import sim
 import server/scenarios {
   CommandResult, check_all_or_nothing, check_concurrent, main_host, read_file, run_command,
-  write_file,
+  start_command, write_file,
 }
 import ./block { block_bytes }
 
@@ -69,6 +69,16 @@ test "bad input exits with 2, and saves nothing" with scenarios {
 
     expect run_command("claims payments -o report").exit_code == 2
     expect read_file("report/summary.txt") is none
+  })
+}
+
+test "a summary that nobody reads exits with 3, and the report is still saved" with scenarios {
+  with_tool(one_guid, () => {
+    process = start_command(command, has_piped_output: true)
+    process.close_output()
+    expect process.wait_for_exit(1m) == 3
+    expect process.stderr().starts_with("reconcile: can't print the summary: ")
+    expect read_file("report/summary.txt") is not none
   })
 }
 
