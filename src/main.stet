@@ -61,7 +61,7 @@ fn run(options: Options) -> u8 {
     }
   }
 
-  io.with_stdout(add => add(outcome.summary)) catch e {
+  io.write_stdout(outcome.summary) catch e {
     fail Failure { exit_code: exit_not_written, message: "can't print the summary: {e}" }
   }
 
