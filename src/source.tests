@@ -1,4 +1,5 @@
 import system { Disk, FakeDisk, Fs }
+import tasks
 import unix { FileControl, FileInfo }
 
 with Fs, Disk, FileInfo, FileControl = FakeDisk.new()
@@ -42,4 +43,16 @@ test "a file that grows is read as far as it went, and one that shrinks fails" {
 
   io.open_to_write("export").resize(5)
   expect source.pieces() fails io.Error { reason: :busy, .. }
+}
+
+test "a file that's rewritten between two pieces fails, and isn't read as a mix" {
+  Fs.files["export"] = "one\ntwo\n".bytes
+  source = Source.open("export", 4)
+  var piece = Piece()
+  source.read(0, edit piece)
+  expect piece.lines() == "one\n".bytes
+
+  _ = tasks.sleep(1s)
+  Fs.write_file("export", "two\none\n")
+  expect source.read(1, edit piece) fails io.Error { reason: :changed, .. }
 }
