@@ -124,6 +124,32 @@ test "claims that choose differently when read again exit with 2, and save nothi
   })
 }
 
+test "a small export that's rewritten at any moment is read as one version" with scenarios {
+  versions: List<Text> = [one_guid, one_unchanged.repeat(2)]
+  with_tool("", () => {
+    results = versions.map(version => {
+      write_file("payments", version)
+      run_command("{command}-of-{version.size}")
+    })
+
+    // The rewrite comes later each time, until it comes too late to be seen.
+    for operation in 1..100 {
+      write_file("payments", versions[0])
+      (ran, _) = sim.pause_at_file_operation(
+        operation,
+        1m,
+        () => run_command("{command}{operation}"),
+        _ => write_file("payments", versions[1]),
+      )
+
+      if ran == results[0] { return }
+      expect ran == results[1]
+    }
+
+    panic("the payments are read within 100 file operations")
+  })
+}
+
 test "a report replaces neither an earlier report nor an input" with scenarios {
   with_tool(one_guid, () => {
     summary = run_command(command).stdout

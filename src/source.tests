@@ -56,3 +56,29 @@ test "a file that's rewritten between two pieces fails, and isn't read as a mix"
   Fs.write_file("export", "two\none\n")
   expect source.read(1, edit piece) fails io.Error { reason: :changed, .. }
 }
+
+test "whatever is written to a file, and whenever, no piece has any of it" (
+  parts: List<Part>,
+  later_parts: List<Part>,
+  size: u8,
+  moment: u8,
+) {
+  text = parts.map(part => part.text).join("")
+  Fs.files["export"] = text.bytes
+  source = Source.open("export", size % 8 + 1)
+  var piece = Piece()
+  for number, lines in source.pieces() {
+    is_rewritten = number == Int(moment) % source.piece_count()
+    if is_rewritten {
+      _ = tasks.sleep(1s)
+      Fs.write_file("export", later_parts.map(part => part.text).join(""))
+    }
+
+    source.read(number, edit piece) catch e {
+      expect is_rewritten and e.reason is :changed
+      return
+    }
+
+    expect piece.lines() == lines
+  }
+}
