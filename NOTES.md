@@ -9,6 +9,9 @@
   those happens to fit.
 - **How should a user settle a tie?** The spec says not to choose, so there's no option that forces
   an arrangement, and a tie stands even if the tied arrangements would make the same pairs.
+- **May an export grow during a run?** Here that exits with 2, since its size and time can't tell an
+  append from a longer version written over it. The other choice is to read as far as it first went,
+  and risk a report that mixes two versions.
 
 ## Rules that must always hold
 1. A claim is paired with a payment only if all sixteen bytes agree after rearranging, and every
@@ -19,6 +22,7 @@
    or a duplicate, and is listed once, with its line number.
 5. A line is an identifier only if it fits its pattern exactly. Nothing is guessed or repaired.
 6. A report is whole or absent, and never replaces a file or mixes with an earlier report.
+7. A report is of one version of each export, as far as a file's size and time can tell.
 
 ## Other rules
 - Lines count from 1, and end in LF or CR LF. A UTF-8 byte-order mark at the start is ignored.
@@ -28,8 +32,9 @@
 - If no arrangement matches any claim, that isn't called a tie. None is chosen, matches.csv has only
   its header, and every distinct identifier is left over.
 - Malformed lines, duplicates and leftovers don't change the exit code.
-- What's added to an export after it's opened is left out. The exit code is 2 if one shrinks while
-  it's read, or if the claims have to be read twice and then choose differently.
+- The exit code is 2 if an export's size or modification time changes while it's read, though one of
+  up to 256 KB is just read again. It's also 2 if the claims have to be read twice and then choose
+  differently. Renaming another file over an export does no harm.
 - Rows are in their export's order, and matches.csv is in the claims' order.
 - In malformed.csv, a byte is written as `\xNN` if it isn't printable ASCII, if it's a backslash, or
   if it's a leading `=`, `+`, `-` or `@`, which a spreadsheet would take for a formula.

@@ -82,18 +82,26 @@ test "a summary that nobody reads exits with 3, and the report is still saved" w
   })
 }
 
+fn write_claims(text: Str, keeps_time: Bool) {
+  if keeps_time {
+    main_host().edit_disk(disk => { disk.files["claims"] = text.bytes })
+  } else {
+    write_file("claims", text)
+  }
+}
+
 // Returns how a run ends if another program rewrites the claims just before that file operation.
 // The repeated claim misleads the sample, so that they're read twice. The padding is there because
 // a small export would be held in memory.
-fn run_with_rewrite(operation: Int) -> CommandResult {
+fn run_with_rewrite(operation: Int, keeps_time: Bool) -> CommandResult {
   repeated = "00010203-0405-0607-0809-0a0b0c0d0e0f\n".repeat(2)
   padding = "?".repeat(block_bytes)
-  write_file("claims", "{repeated}10111213-1415-1617-1819-1a1b1c1d1e1f\n{padding}")
+  write_claims("{repeated}10111213-1415-1617-1819-1a1b1c1d1e1f\n{padding}", keeps_time)
   (ran, _) = sim.pause_at_file_operation(
     operation,
     1m,
     () => run_command("claims payments {patterns} --out report{operation}"),
-    _ => write_file("claims", "{repeated}ffffffff-ffff-ffff-ffff-ffffffffffff\n{padding}"),
+    _ => write_claims("{repeated}ffffffff-ffff-ffff-ffff-ffffffffffff\n{padding}", keeps_time),
   )
 
   ran
@@ -101,15 +109,22 @@ fn run_with_rewrite(operation: Int) -> CommandResult {
 
 test "claims that choose differently when read again exit with 2, and save nothing" with scenarios {
   set_time_limit(120s)
+
+  // If a rewrite keeps the file's size and time, only the counts give it away.
+  (keeps_time, message) = each(
+    (true, "the claims changed while they were read"),
+    (false, "\"claims\": it has changed since it was read"),
+  )
+
   with_tool(one_guid + one_unchanged, () => {
     var exit_codes = List<Int>()
     while not exit_codes.has(1) {
       operation = exit_codes.size + 1
-      ran = run_with_rewrite(operation)
+      ran = run_with_rewrite(operation, keeps_time)
       exit_codes.push(ran.exit_code)
       if ran.exit_code == 2 {
         expect ran.stdout == ""
-        expect ran.stderr == "reconcile: the claims changed while they were read\n"
+        expect ran.stderr == "reconcile: {message}\n"
         main_host().edit_disk(disk => {
           expect not disk.files.any((name, _) => name.contains("report{operation}"))
         })

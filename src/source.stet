@@ -14,21 +14,21 @@ const overrun = 256
 // Cores work on this many pieces side by side.
 const round_size = 12
 
-type Contents = in_file(io.File) | in_memory(List<u8>)
+type Contents = in_file(file: io.File, when_opened: io.Stat) | in_memory(List<u8>)
 
 pub type Source { contents: Contents, pub readonly size: Size, piece_size: Size }
   where piece_size > 0
 
 // A pipe can't be read out of order, so it's read whole. So is a small file, since those in /proc
-// and /sys don't know their size. Whatever is added to a file from now on is left out.
+// and /sys don't know their size. Any other file can only be read until it changes.
 pub fn Source.open(path: Path, piece_size: Size = block_bytes) -> Source {
   file = io.open(path)
-  reader = file.reader()
-  if reader.size() is some(size) and size > piece_size {
-    return Source { contents: :in_file(file), size, piece_size }
+  stat = file.stat()
+  if stat.kind is :file and stat.size > piece_size {
+    return Source { contents: :in_file(file, stat), size: stat.size, piece_size }
   }
 
-  Source.of(reader.read_all(), piece_size)
+  Source.of(file.read_all(), piece_size)
 }
 
 pub fn Source.of(take bytes: List<u8>, piece_size: Size = block_bytes) -> Source {
@@ -127,14 +127,24 @@ fn Source.fill(self, edit bytes: List<u8>, from: Size, filled: Size, wanted: Siz
   bytes.grow_to(size, 0)
   match @contents {
     :in_memory(whole) => bytes[filled..size].copy_from(whole[from + filled..from + size])
-    :in_file(file) => {
-      // Unlike `File.read_at`, this may be called beside a parallel loop.
-      match Disk.read_at(file.handle, from + filled, edit bytes[filled..size]) {
-        :ok(count) => if filled + count < size { fail file.error(:busy) }  // The file has shrunk.
-        :failed(reason) => fail file.error(reason)
-      }
+    :in_file(file, when_opened) => {
+      read_unchanged(file, when_opened, from + filled, edit bytes[filled..size])
     }
   }
 
   size
+}
+
+// Even growth counts as a change, since a longer version written over the old one looks the same.
+// Unlike File's methods, Disk's operations may be called beside a parallel loop.
+fn read_unchanged(file: io.File, when_opened: io.Stat, at: Size, edit bytes: [u8]) {
+  match Disk.read_at(file.handle, at, edit bytes) {
+    :ok(count) => if count < bytes.size { fail file.error(:changed) }
+    :failed(reason) => fail file.error(reason)
+  }
+
+  match Disk.stat_file(file.handle) {
+    :ok(now) => if now != when_opened { fail file.error(:changed) }
+    :failed(reason) => fail file.error(reason)
+  }
 }

@@ -35,14 +35,21 @@ test "a line may be far longer than a piece" {
   expect pieces[1..].flatten() == "b\n{long}".bytes
 }
 
-test "a file that grows is read as far as it went, and one that shrinks fails" {
+test "a file that grows or shrinks fails" {
   Fs.files["export"] = "one\ntwo".bytes
   source = Source.open("export", 2)
   io.open_to_write("export").add("\nthree")
-  expect source.pieces().flatten() == "one\ntwo".bytes
+  expect source.pieces() fails io.Error { reason: :changed, .. }
 
   io.open_to_write("export").resize(5)
-  expect source.pieces() fails io.Error { reason: :busy, .. }
+  expect source.pieces() fails io.Error { reason: :changed, .. }
+}
+
+test "a file whose name is given to another is still read as it was" {
+  Fs.files["export"] = "one\ntwo".bytes
+  source = Source.open("export", 2)
+  io.save("export", "three")
+  expect source.pieces().flatten() == "one\ntwo".bytes
 }
 
 test "a file that's rewritten between two pieces fails, and isn't read as a mix" {
