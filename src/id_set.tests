@@ -1,3 +1,5 @@
+import ./samples
+
 fn id_of(low: u64, high: u64) -> Id {
   var id = [u8(0); 16]
   id.store_le64(0, low)
@@ -38,4 +40,23 @@ test "a probe goes on from the last slot to the first" {
   for id in ids[..3] { expect set.add(id) is none }
   for position, id in ids[..3] { expect set.find(id) == position }
   expect set.find(ids[3]) is none
+}
+
+// Returns the identifiers that are in the first eighth of the slots.
+fn IdSet.neighbors(self) -> List<Id> {
+  @slots[..@slots.size / 8]
+    .filter(held => held != empty_slot)
+    .map(held => @ids[Int(held & @low_bits()) - 1])
+}
+
+// Otherwise an export could be made of neighbors, and each probe would have to pass them all.
+test "identifiers that are neighbors in one set are scattered in the next" (start: Id, place: u8) {
+  ids = List.filled_by(1000, n => {
+    var id = start
+    id.store_le16(place % 15, u16(n))
+    id
+  })
+
+  (first, second) = (samples.set_of(ids).neighbors(), samples.set_of(ids).neighbors())
+  expect first.count(id => second.has(id)) < first.size / 2
 }
