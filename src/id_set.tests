@@ -7,10 +7,12 @@ fn id_of(low: u64, high: u64) -> Id {
   id
 }
 
+const no_salt = Salt { bits: 0 }
+
 type Few = u8 where it < 6
 
 test "agrees with a plain list" (halves: List<(Few, Few)>) {
-  var set = IdSet.with_room(halves.size), model = List<Id>()
+  var set = IdSet.with_room(halves.size, Salt()), model = List<Id>()
   for (low, high) in halves {
     id = id_of(low, high)
     expect set.find(id) == model.find(id)
@@ -22,21 +24,23 @@ test "agrees with a plain list" (halves: List<(Few, Few)>) {
   for position, id in model { expect set.find(id) == position }
 }
 
-test "a set with no room finds nothing" { expect IdSet.with_room(0).find(id_of(0, 0)) is none }
+test "a set with no room finds nothing" {
+  expect IdSet.with_room(0, Salt()).find(id_of(0, 0)) is none
+}
 
 test "identifiers with the same hash are told apart" {
   colliding = List.filled_by(31, i => id_of(splitmix.mix(u64(i)) ^ 7, u64(i)))
-  expect colliding.all(id => hash(id) == hash(colliding[0]))
+  expect colliding.all(id => no_salt.hash(id) == no_salt.hash(colliding[0]))
 
-  var set = IdSet.with_room(colliding.size)
+  var set = IdSet.with_room(colliding.size, no_salt)
   for id in colliding { expect set.add(id) is none }
   for position, id in colliding { expect set.find(id) == position }
 }
 
 test "a probe goes on from the last slot to the first" {
-  var set = IdSet.with_room(3)
+  var set = IdSet.with_room(3, no_salt)
   last = set.low_bits()
-  ids = List.filled_by(200, i => id_of(u64(i), 0)).filter(id => (hash(id) & last) == last)
+  ids = List.filled_by(200, i => id_of(u64(i), 0)).filter(id => (no_salt.hash(id) & last) == last)
   for id in ids[..3] { expect set.add(id) is none }
   for position, id in ids[..3] { expect set.find(id) == position }
   expect set.find(ids[3]) is none

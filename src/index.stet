@@ -11,7 +11,7 @@ import ./bucket {
 }
 import ./family { family_hash, family_hashes, no_arrangement_changes_the_hash }
 import ./id { Id }
-import ./id_set { IdSet, lookahead }
+import ./id_set { IdSet, Salt, lookahead }
 import ./shard {
   Listing, Part, are_in_order, are_placed, bits_in_shard, comes_next, has_position,
   hash_bits_in_shard, in_shard, is_first, lines_in, shard_count, shard_of,
@@ -42,7 +42,8 @@ pub type Index {
     if is_first(line, @lines) { @finds(line.id, reach, line.position) or @is_in_crowd(line) }
   }
 
-type Shape { homes: Size, position_size: PositionSize, slots: SlotCount }
+// `salt` is for the sets that deal with crowded buckets.
+type Shape { homes: Size, position_size: PositionSize, slots: SlotCount, salt: Salt }
   where slots * position_size <= tags_start
 
 type SlotCount = Int where 1 <= it <= max_slots
@@ -64,7 +65,7 @@ pub fn Index.new(take ids: List<Id>, take parts: List<Part>) -> Index {
 
   // With 10 slots in 16 taken, about one bucket in twenty is full.
   homes = parts.sum(part => part.size()) / (shard_count * slots * 10 / 16) + 1
-  index_with(ids, parts, Shape { homes, position_size, slots })
+  index_with(ids, parts, Shape { homes, position_size, slots, salt: Salt() })
 }
 
 spec fn Shape.suits(self, parts: [Part], ids: [Id]) -> Bool {
@@ -77,7 +78,7 @@ fn index_with(take ids: List<Id>, take parts: List<Part>, shape: Shape) -> Index
 
   var buckets = List<Bucket>.filled(shard_count * shape.shard_size(), empty_bucket)
   left_out = fill_shards(edit buckets, parts, shape, ids)
-  (crowd, crowd_positions) = crowd_of(left_out, ids)
+  (crowd, crowd_positions) = crowd_of(left_out, ids, shape.salt)
   crowded_families = Set.of(family_hashes(crowd.ids))
   prove every id in crowd.ids { crowded_families.has(family_hash(id)) }
 
@@ -93,14 +94,14 @@ fn index_with(take ids: List<Id>, take parts: List<Part>, shape: Shape) -> Index
 }
 
 // Returns the distinct identifiers at these positions, and the first position of each.
-fn crowd_of(positions: [Size], ids: [Id]) -> (IdSet, List<Size>) {
+fn crowd_of(positions: [Size], ids: [Id], salt: Salt) -> (IdSet, List<Size>) {
   claim result.1.size == result.0.ids.size
   claim every at, first in result.1 { positions.has(first) and ids.get(first) == result.0.ids[at] }
   claim every position in positions {
     any at, id in result.0.ids { ids.get(position) == id and result.1[at] <= position }
   }
 
-  var crowd = IdSet.with_room(positions.size), firsts = List<Size>()
+  var crowd = IdSet.with_room(positions.size, salt), firsts = List<Size>()
   crowded = parallel.map(positions, position => ids[position])
   for i, id in crowded {
     invariant firsts.size == crowd.ids.size
@@ -179,7 +180,7 @@ fn fill_shard(
   left_out = place(edit buckets, shard, parts, shape, [])
   if left_out.size <= shape.homes / 4 { return left_out }
 
-  is_repeat = repeats_in(ids_of_shard(shard, parts, ids))
+  is_repeat = repeats_in(ids_of_shard(shard, parts, ids), shape.salt)
   prove are_in_order(own)
   prove every n, line in own {
     if is_repeat[n] { not is_first(line, lines) }
@@ -205,12 +206,12 @@ fn ids_of_shard(shard: Size, parts: [Part], ids: [Id]) -> List<Id> {
   found
 }
 
-fn repeats_in(ids: [Id]) -> List<Bool> {
+fn repeats_in(ids: [Id], salt: Salt) -> List<Bool> {
   claim result.size == ids.size and every n, id in ids {
     if result[n] { ids[..n].has(id) }
   }
 
-  var seen = IdSet.with_room(ids.size), is_repeat = List.filled(ids.size, false)
+  var seen = IdSet.with_room(ids.size, salt), is_repeat = List.filled(ids.size, false)
   for n, id in ids {
     invariant every each in seen.ids { ids[..n].has(each) }
 

@@ -29,7 +29,7 @@ test "the first line with each arrangement is a candidate" (
 test "a family that overflows its buckets is found, whatever the size of a position" {
   payments = one_family(100) + random_ids(100) + one_family(120)
   position_size = each(3..=7)
-  shape = Shape { homes: 1, position_size, slots: tags_start / position_size }
+  shape = Shape { homes: 1, position_size, slots: tags_start / position_size, salt: Salt() }
   index = index_with(payments, samples.parts_of(payments), shape)
   expect index.crowd.ids.size > 0
   expect_first_lines(index, one_family(130) + random_ids(110), payments)

@@ -8,7 +8,7 @@ import ./block { Block, lines_are_numbered_once }
 import ./cross_reference { CrossReference, Match, duplicates_matched, is_paid_at }
 import ./export { Duplicate, Export, Remainder, numbers_of, times_listed }
 import ./id { Id, Line }
-import ./id_set { IdSet, lookahead }
+import ./id_set { IdSet, Salt, lookahead }
 import ./index { Index, Pair }
 import ./marks { Marks }
 import ./pairing { Pairing, agrees, are_scores_of, has_each_paid_claim, is_in_order, pair_up }
@@ -325,8 +325,9 @@ pub fn Ledger.close(take self, take printer: Printer, payments: Payments) -> Rec
     times_listed(remainders, number) == kept.sum(record => record.times_listed(number))
   }
 
+  salt = Salt()
   (_, unpaired) = parallel.both_complete(
-    () => separate_duplicates(edit remainders, originals),
+    () => separate_duplicates(edit remainders, originals, salt),
     () => payments.without(paired),
   )
 
@@ -375,12 +376,12 @@ fn Ledger.originals_in(self, record: Record, payments: Index) -> List<Original> 
 }
 
 // Moves each line that repeats an original or an earlier line from `unmatched` to `duplicates`.
-fn separate_duplicates(edit remainders: [Remainder], originals: [Original]) {
+fn separate_duplicates(edit remainders: [Remainder], originals: [Original], salt: Salt) {
   claim every number: Int {
     times_listed(remainders, number) == times_listed(old remainders, number)
   }
 
-  var seen = IdSet.with_room(originals.size + remainders.sum(each => each.unmatched.size))
+  var seen = IdSet.with_room(originals.size + remainders.sum(each => each.unmatched.size), salt)
   for original in originals { _ = seen.add(original.id) }
 
   var first_numbers = originals.map(original => original.number)

@@ -4,7 +4,7 @@ import codec
 import random
 import ./arrangement { catalog }
 import ./id { Id }
-import ./id_set { IdSet }
+import ./id_set { IdSet, Salt }
 import ./index { Index }
 import ./plain
 import ./shard { Part }
@@ -28,7 +28,7 @@ pub fn Sample.id(self) -> Id {
 }
 
 pub fn set_of(ids: [Id]) -> IdSet {
-  var set = IdSet.with_room(ids.size)
+  var set = IdSet.with_room(ids.size, Salt())
   for id in ids { _ = set.add(id) }
   set
 }

@@ -8,9 +8,9 @@ spec fn is_between(start: Int, slot: Int, end: Int) -> Bool {
   if start <= end { start <= slot < end } else { start <= slot or slot < end }
 }
 
-spec fn is_reached(slots: List<u64>, id: Id, slot: Int) -> Bool {
+spec fn is_reached(slots: List<u64>, hashed: u64, slot: Int) -> Bool {
   0 <= slot < slots.size and slots.size <= Size.largest() and every other in 0..slots.size {
-    if is_between(Int(hash(id) & u64(slots.size - 1)), other, slot) { slots[other] != empty_slot }
+    if is_between(Int(hashed & u64(slots.size - 1)), other, slot) { slots[other] != empty_slot }
   }
 }
 
