@@ -42,6 +42,8 @@ pub spec fn Malformed.id_number(self, at: Int) -> Int {
 
 // How many of the block's first `count` identifiers have this line number.
 pub spec fn Malformed.ids_numbered(self, count: Int, number: Int) -> Int {
+  claim result >= 0 and (result > 0) == any at in 0..count { @id_number(at) == number }
+
   if count <= 0 {
     0
   } else {

@@ -1,7 +1,9 @@
 // The payments export, which is the only one that's held in memory.
+part proofs/payments
+
 import parallel
 import ./arrangement { unchanged_at }
-import ./block { Block, Casing, Malformed, numbers_rise }
+import ./block { Block, Casing, Malformed, lines_are_numbered_once, numbers_rise }
 import ./export { Duplicate, Export, Remainder }
 import ./id { Id, Line, id_size, no_capitals }
 import ./index { Index }
@@ -9,7 +11,7 @@ import ./marks { Marks }
 import ./pairing { pair_up }
 import ./pattern { Pattern }
 import ./printer { Printer }
-import ./shard { Listing, Part, are_placed, lines_in, parts_of }
+import ./shard { Listing, Part, are_placed, has_position, lines_in, parts_of }
 import ./source { Piece, Source }
 
 pub type Payments {
@@ -18,6 +20,25 @@ pub type Payments {
   starts: List<Size>,  // This has the position of each block's first line, and then the line count.
   malformed: List<Frozen<Malformed>>,
   pub readonly casing: Casing,
+}
+  claim @starts.last() == @index.ids.size and no_line_is_lost(@starts, @malformed, @index.lines)
+
+// The blocks follow one another, and each line of each is either malformed or among `lines`.
+spec fn no_line_is_lost(starts: [Size], malformed: [Frozen<Malformed>], lines: [Listing]) -> Bool {
+  starts.size == malformed.size + 1 and starts[0] == 0 and every n in 0..malformed.size {
+    starts[n] <= starts[n + 1] <= starts[malformed.size]
+      and are_the_rest(malformed[n], lines, starts[n], starts[n + 1])
+  }
+}
+
+// The malformed lines are exactly those in `start..end` that aren't among `lines`.
+spec fn are_the_rest(malformed: Malformed, lines: [Listing], start: Int, end: Int) -> Bool {
+  opaque
+
+  every number: Int {
+    malformed.numbers().count_of(number)
+      == Int(start < number <= end and not has_position(lines, number - 1))
+  }
 }
 
 // The identifiers go in one long list, which gets huge pages, since they'll be read in no order.
@@ -31,6 +52,7 @@ type Loading {
   claim @starts.last() is some(count)
     and count <= @ids.size
     and are_placed(lines_in(@parts), @ids[..count], 0)
+  claim no_line_is_lost(@starts, @malformed, lines_in(@parts))
 
 pub fn Payments.new(source: Source, pattern: Pattern) -> Payments {
   // Room that's never used costs nothing, and there has to be some for short lines.
@@ -81,12 +103,27 @@ fn Loading.add(edit self, pieces: [Piece], pattern: Pattern) {
     are_placed(lines_in(block.parts), @ids[bounds[n]..bounds[n + 1]], bounds[n])
   }
 
+  prove every n, block in loaded {
+    bounds[n] <= bounds[n + 1]
+      and are_the_rest(block.malformed, lines_in(block.parts), bounds[n], bounds[n + 1])
+  }
+
   for n, block in take blocks {
+    invariant no_line_is_lost(@starts, @malformed, lines_in(@parts))
     invariant @starts.last() == bounds[n]
       and bounds[n] <= @ids.size
       and are_placed(lines_in(@parts), @ids[..bounds[n]], 0)
 
     prove lines_in(@parts + block.parts) == lines_in(@parts) + lines_in(block.parts)
+    proof next_block_loses_none(
+      @starts,
+      @malformed,
+      lines_in(@parts),
+      bounds[n + 1],
+      Frozen.of(block.malformed),
+      lines_in(block.parts),
+    )
+
     Loaded { parts, malformed, casing } = take block
     @starts.push(bounds[n + 1])
     @parts.append(parts)
@@ -100,16 +137,17 @@ type Loaded { parts: List<Part>, malformed: Malformed, casing: Casing }
 // Decodes a block whose first line is at position `first`. `lines` has a place for each line.
 fn load(text: [u8], pattern: Pattern, first: Size, edit lines: [Id]) -> Loaded {
   claim are_placed(lines_in(result.parts), lines, first)
+  claim are_the_rest(result.malformed, lines_in(result.parts), first, first + lines.size)
 
   var block = Block(text, pattern)
   block.place_after(first)
+  if block.last_number() != first + lines.size { panic("a block has its piece's lines") }
+
   block.malformed.spread(block.ids, edit lines)
   proof numbers_rise(block.malformed, block.ids.size)
-  Loaded {
-    parts: parts_of(block.ids, block.numbers()),
-    malformed: block.malformed,
-    casing: block.casing,
-  }
+  parts = parts_of(block.ids, block.numbers())
+  proof the_rest_are_malformed(block, lines_in(parts))
+  Loaded { parts, malformed: block.malformed, casing: block.casing }
 }
 
 pub inline fn Payments.line(self, position: Size) -> Line {

@@ -1,0 +1,44 @@
+// Why no line of the payments is lost, or listed twice.
+part of payments
+
+proof fn the_rest_are_malformed(block: Block, lines: [Listing]) {
+  require lines.size == block.ids.size
+  require every at, line in lines { line.position == block.malformed.id_number(at) - 1 }
+
+  spec start = block.first_number() - 1
+  claim are_the_rest(block.malformed, lines, start, start + block.line_count())
+
+  prove every number: Int {
+    block.malformed.numbers().count_of(number)
+      == Int(start < number <= start + block.line_count() and not has_position(lines, number - 1))
+  } by {
+    lines_are_numbered_once(block, number)
+    prove has_position(lines, number - 1) == (block.malformed.ids_numbered(lines.size, number) > 0)
+  }
+}
+
+proof fn next_block_loses_none(
+  starts: [Size],
+  malformed: [Frozen<Malformed>],
+  lines: [Listing],
+  end: Size,
+  next: Frozen<Malformed>,
+  added: [Listing],
+) {
+  require no_line_is_lost(starts, malformed, lines)
+
+  spec start = starts[malformed.size]
+
+  require start <= end, are_the_rest(next, added, start, end)
+  require every line in lines { line.position < start }
+  require every line in added { line.position >= start }
+
+  claim no_line_is_lost(starts + [end], malformed + [next], lines + added)
+
+  prove are_the_rest(next, lines + added, start, end)
+  prove every n in 0..malformed.size {
+    are_the_rest(malformed[n], lines + added, starts[n], starts[n + 1])
+  } by {
+    prove are_the_rest(malformed[n], lines, starts[n], starts[n + 1])
+  }
+}
