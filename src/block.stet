@@ -196,6 +196,13 @@ fn Malformed.add(edit self, line: [u8], ids_before: Size) {
 
 pub fn Malformed.count(self) -> Size { @gaps.size }
 
+// Returns the line number of the block's malformed line `n`.
+pub fn Malformed.number(self, n: Size) -> Size {
+  claim n < @gaps.size and result == @numbers()[n]
+
+  @lines_before + @gaps[n] + n + 1
+}
+
 // Returns the line number of the block's identifier `at`.
 pub fn Malformed.number_of_id(self, at: Size) -> Size {
   claim result == @id_number(at)
@@ -238,9 +245,9 @@ inline fn Malformed.run_start(self, skipped: Int, id_count: Size) -> Size {
 // Passes each line's number and text to `visit`.
 pub fn Malformed.each_line(self, visit: fn(Size, [u8])) {
   var rest = @texts[..]
-  for skipped, gap in @gaps {
+  for n in 0..@count() {
     size = rest.find_or_end('\n')
-    visit(@lines_before + gap + skipped + 1, rest[..size])
+    visit(@number(n), rest[..size])
     rest = rest[size + 1..]
   }
 }

@@ -71,6 +71,22 @@ pub spec fn CrossReference.has_payment(self, position: Int) -> Bool {
 
 pub spec fn CrossReference.claim_numbers(self) -> [Int] { @matches.map(pair => pair.claim_number) }
 
+pub spec fn CrossReference.payment_numbers(self) -> [Int] {
+  @matches.map(pair => pair.payment_at + 1)
+}
+
+pub proof fn payments_are_numbered_once(whole: CrossReference, number: Int) {
+  require whole.has_no_payment_twice()
+  decreases whole.matches.size
+  claim whole.payment_numbers().count_of(number) == Int(whole.has_payment(number - 1))
+
+  if whole.matches.last() is some(last) {
+    earlier = CrossReference { ..whole, matches: whole.matches[..whole.matches.size - 1] }
+    payments_are_numbered_once(earlier, number)
+    prove whole.payment_numbers() == earlier.payment_numbers() + [last.payment_at + 1]
+  }
+}
+
 // How many lines of the claims an arrangement matches.
 pub spec fn CrossReference.lines_matched(self, arrangement_at: Int) -> Int {
   count_paid(@claim_ids, @payment_lines, arrangement_at)

@@ -5,7 +5,9 @@
 import parallel
 import ./arrangement { catalog, only_one_agrees, unchanged_at }
 import ./block { Block, lines_are_numbered_once }
-import ./cross_reference { CrossReference, Match, duplicates_matched, is_paid_at }
+import ./cross_reference {
+  CrossReference, Match, duplicates_matched, is_paid_at, payments_are_numbered_once,
+}
 import ./export { Duplicate, Export, Remainder, numbers_of, times_listed }
 import ./id { Id, Line }
 import ./id_set { IdSet, Salt, lookahead }
@@ -330,6 +332,13 @@ pub fn Ledger.close(take self, take printer: Printer, payments: Payments) -> Rec
     () => separate_duplicates(edit remainders, originals, salt),
     () => payments.without(paired),
   )
+
+  prove every number: Int {
+    cross_reference.payment_numbers().count_of(number) + times_listed(unpaired.remainders, number)
+      == Int(1 <= number <= unpaired.line_count)
+  } by {
+    payments_are_numbered_once(cross_reference, number)
+  }
 
   distinct_scores = without_duplicates(scores, remainders, index)
 

@@ -31,10 +31,25 @@ pub inline fn Marks.prefetch(self, position: Size) { @words.prefetch(position / 
 
 // Returns the positions in `start..end` that aren't in the set.
 pub fn Marks.missing(self, start: Size, end: Size) -> List<Size> {
+  proved require start <= end
+  claim every at: Size {
+    result.count_of(at) == Int(start <= at < end and not @holds(at))
+  }
+
   var found = List<Size>()
   for word in start / 64..end.ceil_div(64) {
+    invariant every at: Size {
+      found.count_of(at) == Int(start <= at < end and at < 64 * word and not @holds(at))
+    }
+
     var bits = ~@words[word]
     while bits != 0 {
+      invariant every k in 0..64 { not (has_bit(bits, k) and has_bit(@words[word], k)) }
+      invariant every at: Size {
+        is_passed = at / 64 < word or (at / 64 == word and not has_bit(bits, at % 64))
+        found.count_of(at) == Int(start <= at < end and is_passed and not @holds(at))
+      }
+
       position = 64 * word + masks.first_set_bit(bits)
       if start <= position < end { found.push(position) }
       bits = masks.clear_first_set_bit(bits)

@@ -2,13 +2,14 @@
 part proofs/payments
 
 import parallel
-import ./arrangement { unchanged_at }
+import ./arrangement { unchanged_at, unchanged_means_equal }
 import ./block { Block, Casing, Malformed, lines_are_numbered_once, numbers_rise }
-import ./export { Duplicate, Export, Remainder }
+import ./cross_reference { is_paid, pays }
+import ./export { Duplicate, Export, Remainder, numbers_of, times_listed }
 import ./id { Id, Line, id_size, no_capitals }
-import ./index { Index }
+import ./index { Index, Pair }
 import ./marks { Marks }
-import ./pairing { pair_up }
+import ./pairing { is_in_order, pair_up }
 import ./pattern { Pattern }
 import ./printer { Printer }
 import ./shard { Listing, Part, are_placed, has_position, lines_in, parts_of }
@@ -156,29 +157,99 @@ pub inline fn Payments.line(self, position: Size) -> Line {
 
 // Lists the lines whose positions aren't among `paired`.
 pub fn Payments.without(self, take paired: Marks) -> Export {
+  proved require every at: Int {
+    if paired.holds(at) { has_position(@index.lines, at) }
+  }
+
+  claim result.line_count == @index.ids.size
+  claim every number: Int {
+    times_listed(result.remainders, number)
+      == Int(1 <= number <= result.line_count and not (old paired).holds(number - 1))
+  }
+
+  spec only_paired = paired
   var listed = paired
-  for malformed in @malformed { malformed.each_line((number, _) => listed.add(number - 1)) }
-  remainders = parallel.filled_by(@malformed.size, n => {
-    @remainder(@malformed[n], listed.missing(@starts[n], @starts[n + 1]))
-  })
+  for n, malformed in @malformed {
+    invariant every at: Size {
+      listed.holds(at)
+        == (only_paired.holds(at) or (at < @starts[n] and not has_position(@index.lines, at)))
+    }
+
+    prove are_the_rest(malformed, @index.lines, @starts[n], @starts[n + 1])
+    prove every at: Size {
+      malformed.numbers().has(at + 1)
+        == (@starts[n] <= at < @starts[n + 1] and not has_position(@index.lines, at))
+    } by {
+      prove malformed.numbers().has(at + 1) == (malformed.numbers().count_of(at + 1) > 0)
+    }
+
+    mark_lines(edit listed, malformed)
+  }
+
+  remainders = parallel.filled_by(@malformed.size, n => @remainder(n, listed))
+  prove every n, remainder in remainders {
+    lists_unpaired(remainder, only_paired, @starts[n], @starts[n + 1])
+  } by {
+    prove are_the_rest(@malformed[n], @index.lines, @starts[n], @starts[n + 1])
+  }
+
+  prove every number: Int {
+    times_listed(remainders, number)
+      == Int(1 <= number <= @index.ids.size and not only_paired.holds(number - 1))
+  } by {
+    blocks_add_up(remainders, only_paired, @starts, number)
+  }
 
   Export { printer: @printer, line_count: @index.ids.size, remainders }
 }
 
+fn mark_lines(edit marks: Marks, lines: Malformed) {
+  claim every at: Size {
+    marks.holds(at) == ((old marks).holds(at) or lines.numbers().has(at + 1))
+  }
+
+  for n in 0..lines.count() {
+    invariant every at: Size {
+      marks.holds(at) == ((old marks).holds(at) or lines.numbers()[..n].has(at + 1))
+    }
+
+    marks.add(lines.number(n) - 1)
+  }
+}
+
 // Only an identifier's first line is ever paired, so every duplicate is among the rest.
-fn Payments.remainder(self, take malformed: Frozen<Malformed>, positions: [Size]) -> Remainder {
-  ids = positions.map(position => @index.ids[position])
-  var remainder = Remainder { malformed }
-  remainder.unmatched.reserve_exact(ids.size)
-  for first in pair_up(ids, @index, unchanged_at).pairs {
-    position = positions[first.claim_at]
+fn Payments.remainder(self, block: Size, listed: Marks) -> Remainder {
+  require block < @malformed.size
+  claim every number: Int {
+    result.numbers().count_of(number)
+      == @malformed[block].numbers().count_of(number)
+        + Int(@starts[block] < number <= @starts[block + 1] and not listed.holds(number - 1))
+  }
+
+  positions = listed.missing(@starts[block], @starts[block + 1])
+  firsts = first_positions(@index, positions)
+  var unmatched = List<Line>(), duplicates = List<Duplicate>()
+  unmatched.reserve_exact(positions.size)
+  for i, position in positions {
+    invariant every number: Int {
+      numbers_of(unmatched).count_of(number)
+          + duplicates.map(duplicate => Int(duplicate.line.number)).count_of(number)
+        == if 1 <= number <= Size.largest() { positions[..i].count_of(number - 1) } else { 0 }
+    }
+
     line = @line(position)
-    if first.payment_at == position {
-      remainder.unmatched.push(line)
+    if firsts[i] == position {
+      unmatched.push(line)
     } else {
-      remainder.duplicates.push(Duplicate { line, first_number: first.payment_at + 1 })
+      duplicates.push(Duplicate { line, first_number: firsts[i] + 1 })
     }
   }
 
-  remainder
+  Remainder { malformed: @malformed[block], duplicates, unmatched }
+}
+
+// For each of these lines, returns the position of the first that has its identifier.
+fn first_positions(index: Index, positions: [Size]) -> List<Size> {
+  ids = positions.map(position => index.ids[position])
+  pair_up(ids, index, unchanged_at).pairs.map(pair => pair.payment_at)
 }

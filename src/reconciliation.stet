@@ -25,6 +25,7 @@ pub type Reconciliation {
 
   claim @cross_reference.has_no_payment_twice()
   claim @claims.lists_each_line_once(@cross_reference.claim_numbers())
+  claim @payments.lists_each_line_once(@cross_reference.payment_numbers())
 
   // The pairs and the leftover claims add up to the distinct claims.
   claim @cross_reference.matches.size + @claims.leftover_lines() == @claims.distinct_lines()
@@ -45,6 +46,7 @@ pub fn Reconciliation.new(
     and every at, score in scores { score == cross_reference.score(claims, at) }
   proved require cross_reference.has_no_payment_twice()
   proved require claims.lists_each_line_once(cross_reference.claim_numbers())
+  proved require payments.lists_each_line_once(cross_reference.payment_numbers())
   claim if succeeds { result.verdict == decide(result.scores) }
 
   // The pairs were made under the chosen arrangement, and there are none after a tie.

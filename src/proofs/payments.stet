@@ -42,3 +42,27 @@ proof fn next_block_loses_none(
     prove are_the_rest(malformed[n], lines, starts[n], starts[n + 1])
   }
 }
+
+// It lists each line in `start..end` that isn't paired, just once, and no other.
+spec fn lists_unpaired(remainder: Remainder, paired: Marks, start: Size, end: Size) -> Bool {
+  every number: Int {
+    remainder.numbers().count_of(number)
+      == Int(start < number <= end and not paired.holds(number - 1))
+  }
+}
+
+proof fn blocks_add_up(remainders: [Remainder], paired: Marks, starts: [Size], number: Int) {
+  require remainders.size < starts.size, starts[0] == 0
+  require every n, remainder in remainders {
+    starts[n] <= starts[n + 1] and lists_unpaired(remainder, paired, starts[n], starts[n + 1])
+  }
+
+  claim times_listed(remainders, number)
+    == Int(1 <= number <= starts[remainders.size] and not paired.holds(number - 1))
+
+  if remainders.size > 0 {
+    last = remainders.size - 1
+    blocks_add_up(remainders[..last], paired, starts, number)
+    prove lists_unpaired(remainders[last], paired, starts[last], starts[last + 1])
+  }
+}
