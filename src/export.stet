@@ -1,7 +1,8 @@
 // What the report says of one system's export, apart from the lines that were paired.
 import ./block { Malformed }
-import ./id { Line }
+import ./id { Id, Line }
 import ./printer { Printer }
+import ./shard { Listing }
 
 pub data Export { printer: Printer, line_count: Size, remainders: List<Remainder> }
 
@@ -38,6 +39,28 @@ pub spec fn Export.lists_each_line_once(self, paired: [Int]) -> Bool {
   paired.all(number => 1 <= number <= @line_count) and every number: Int {
     paired.count_of(number) + times_listed(@remainders, number) == Int(1 <= number <= @line_count)
   }
+}
+
+pub spec fn has_line(lines: [Listing], number: Int, id: Id) -> Bool {
+  any line in lines { line.position + 1 == number and line.id == id }
+}
+
+pub spec fn has_first_line(lines: [Listing], number: Int, id: Id) -> Bool {
+  has_line(lines, number, id)
+    and every line in lines { line.id != id or line.position + 1 >= number }
+}
+
+// A leftover is the first of `lines` with its identifier. A duplicate is a later one, and names the
+// first.
+pub spec fn Remainder.is_true_of(self, lines: [Listing]) -> Bool {
+  (every line in @unmatched { has_first_line(lines, line.number, line.id) })
+    and every duplicate in @duplicates { duplicate.is_true_of(lines) }
+}
+
+pub spec fn Duplicate.is_true_of(self, lines: [Listing]) -> Bool {
+  has_line(lines, @line.number, @line.id)
+    and has_first_line(lines, @first_number, @line.id)
+    and @first_number < @line.number
 }
 
 // The lines that are neither malformed nor duplicates.

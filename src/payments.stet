@@ -5,7 +5,7 @@ import parallel
 import ./arrangement { unchanged_at, unchanged_means_equal }
 import ./block { Block, Casing, Malformed, lines_are_numbered_once, numbers_rise }
 import ./cross_reference { is_paid, pays }
-import ./export { Duplicate, Export, Remainder, numbers_of, times_listed }
+import ./export { Duplicate, Export, Remainder, has_first_line, numbers_of, times_listed }
 import ./id { Id, Line, id_size, no_capitals }
 import ./index { Index, Pair }
 import ./marks { Marks }
@@ -162,6 +162,7 @@ pub fn Payments.without(self, take paired: Marks) -> Export {
   }
 
   claim result.line_count == @index.ids.size
+  claim every remainder in result.remainders { remainder.is_true_of(@index.lines) }
   claim every number: Int {
     times_listed(result.remainders, number)
       == Int(1 <= number <= result.line_count and not (old paired).holds(number - 1))
@@ -220,6 +221,11 @@ fn mark_lines(edit marks: Marks, lines: Malformed) {
 // Only an identifier's first line is ever paired, so every duplicate is among the rest.
 fn Payments.remainder(self, block: Size, listed: Marks) -> Remainder {
   require block < @malformed.size
+  proved require every at in 0..@index.ids.size {
+    listed.holds(at) or has_position(@index.lines, at)
+  }
+
+  claim result.is_true_of(@index.lines)
   claim every number: Int {
     result.numbers().count_of(number)
       == @malformed[block].numbers().count_of(number)
@@ -227,10 +233,16 @@ fn Payments.remainder(self, block: Size, listed: Marks) -> Remainder {
   }
 
   positions = listed.missing(@starts[block], @starts[block + 1])
+  prove every at in positions { has_position(@index.lines, at) } by {
+    prove positions.count_of(at) > 0
+  }
+
   firsts = first_positions(@index, positions)
   var unmatched = List<Line>(), duplicates = List<Duplicate>()
   unmatched.reserve_exact(positions.size)
   for i, position in positions {
+    invariant every line in unmatched { has_first_line(@index.lines, line.number, line.id) }
+    invariant every duplicate in duplicates { duplicate.is_true_of(@index.lines) }
     invariant every number: Int {
       numbers_of(unmatched).count_of(number)
           + duplicates.map(duplicate => Int(duplicate.line.number)).count_of(number)
@@ -250,6 +262,19 @@ fn Payments.remainder(self, block: Size, listed: Marks) -> Remainder {
 
 // For each of these lines, returns the position of the first that has its identifier.
 fn first_positions(index: Index, positions: [Size]) -> List<Size> {
+  proved require every at in positions { has_position(index.lines, at) }
+  claim result.size == positions.size
+  claim every i, at in positions { has_first_line(index.lines, result[i] + 1, index.ids[at]) }
+
   ids = positions.map(position => index.ids[position])
-  pair_up(ids, index, unchanged_at).pairs.map(pair => pair.payment_at)
+  pairs = pair_up(ids, index, unchanged_at).pairs
+  prove every id in ids {
+    every line in index.lines { pays(line, id, unchanged_at) == (line.id == id) }
+  } by {
+    unchanged_means_equal(id, line.id)
+  }
+
+  prove every id in ids { is_paid(id, index.lines, unchanged_at) }
+  proof none_is_skipped(pairs, ids.size, ids.size)
+  pairs.map(pair => pair.payment_at)
 }

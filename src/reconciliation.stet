@@ -27,6 +27,9 @@ pub type Reconciliation {
   claim @claims.lists_each_line_once(@cross_reference.claim_numbers())
   claim @payments.lists_each_line_once(@cross_reference.payment_numbers())
 
+  // A line is listed as a duplicate only if it's a repeat, and as a leftover only if it isn't.
+  claim every each in @payments.remainders { each.is_true_of(@cross_reference.payment_lines) }
+
   // The pairs and the leftover claims add up to the distinct claims.
   claim @cross_reference.matches.size + @claims.leftover_lines() == @claims.distinct_lines()
 
@@ -47,6 +50,10 @@ pub fn Reconciliation.new(
   proved require cross_reference.has_no_payment_twice()
   proved require claims.lists_each_line_once(cross_reference.claim_numbers())
   proved require payments.lists_each_line_once(cross_reference.payment_numbers())
+  proved require every each in payments.remainders {
+    each.is_true_of(cross_reference.payment_lines)
+  }
+
   claim if succeeds { result.verdict == decide(result.scores) }
 
   // The pairs were made under the chosen arrangement, and there are none after a tie.

@@ -66,3 +66,14 @@ proof fn blocks_add_up(remainders: [Remainder], paired: Marks, starts: [Size], n
     prove lists_unpaired(remainders[last], paired, starts[last], starts[last + 1])
   }
 }
+
+proof fn none_is_skipped(pairs: [Pair], total: Size, count: Size) {
+  require is_in_order(pairs), count <= total
+  require every at in 0..total {
+    any pair in pairs { pair.claim_at == at }
+  }
+
+  claim count <= pairs.size and every at in 0..count { pairs[at].claim_at == at }
+
+  if count > 0 { none_is_skipped(pairs, total, count - 1) }
+}
