@@ -6,9 +6,11 @@
   nothing. The other reading would hold the first line back too.
 - **Which reversals belong in the catalog?** The spec names none. It has those of the usual ways to
   store 16 bytes as integers. An export that reverses other groups is matched only as far as one of
-  those happens to fit.
+  those happens to fit, and one match is enough to exit with 0. Nor does it cover two exports that
+  reverse overlapping groups, such as a Microsoft GUID against all sixteen bytes backward.
 - **How should a user settle a tie?** The spec says not to choose, so there's no option that forces
-  an arrangement, and a tie stands even if the tied arrangements would make the same pairs.
+  an arrangement, and a tie stands even if the tied arrangements would make the same pairs. So
+  identifiers that all have a group of zeros, as small serial numbers do, never get a cross-reference.
 - **May an export grow during a run?** Here that exits with 2, since its size and time can't tell an
   append from a longer version written over it. The other choice is to read as far as it first went,
   and risk a report that mixes two versions.
@@ -25,7 +27,8 @@
 7. A report is of one version of each export, as far as a file's size and time can tell.
 
 ## Other rules
-- Lines count from 1, and end in LF or CR LF. A UTF-8 byte-order mark at the start is ignored.
+- Lines count from 1, and end in LF or CR LF. The last may lack its LF. A UTF-8 byte-order mark at
+  the start is ignored.
 - A blank line, a header, and a line with spaces that its pattern lacks are all malformed.
 - Duplicates are found by their bytes, so the case of their digits doesn't matter. They add nothing
   to an arrangement's count. A malformed line is never a duplicate.
@@ -35,6 +38,9 @@
 - The exit code is 2 if an export's size or modification time changes while it's read, though one of
   up to 256 KB is just read again. It's also 2 if the claims have to be read twice and then choose
   differently. Renaming another file over an export does no harm.
+- A run that's interrupted or killed leaves its unfinished files in .partial-tree-of-FOLDER, beside
+  the report's folder, until the next run into that folder.
+- If only the summary can't be printed, the exit code is 3 but the report is saved.
 - Rows are in their export's order, and matches.csv is in the claims' order.
 - In malformed.csv, a byte is written as `\xNN` if it isn't printable ASCII, if it's a backslash, or
   if it's a leading `=`, `+`, `-` or `@`, which a spreadsheet would take for a formula.
