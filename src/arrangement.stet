@@ -55,8 +55,6 @@ pub const unchanged_at = 0
 
 pub proof fn unchanged_means_equal(a: Id, b: Id) {
   claim catalog[unchanged_at].agrees(a, b) == (a == b)
-
-  prove every k in 0..id_size { catalog[unchanged_at].sources[k] == k }
 }
 
 fn build_catalog() -> List<Arrangement> {

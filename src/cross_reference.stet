@@ -83,7 +83,6 @@ pub proof fn payments_are_numbered_once(whole: CrossReference, number: Int) {
   if whole.matches.last() is some(last) {
     earlier = CrossReference { ..whole, matches: whole.matches[..whole.matches.size - 1] }
     payments_are_numbered_once(earlier, number)
-    prove whole.payment_numbers() == earlier.payment_numbers() + [last.payment_at + 1]
   }
 }
 

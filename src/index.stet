@@ -262,7 +262,6 @@ simd fn place(
       spec before = buckets
       spec were_left = left_out
       (hash, position) = (entry.load_le32(0), part.position_of(entry))
-      prove position == line.position and has_position(lines, position)
       prove shape.home_of(hash) == shape.home_of(family_hash(line.id))
         and tag_of(hash) == tag_of(family_hash(line.id))
       if not shape.insert(edit buckets, edit counts, hash, position, proof_only(lines)) {

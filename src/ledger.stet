@@ -119,11 +119,7 @@ pub fn Ledger.enter_all(edit self, edit comparisons: [Comparison]) {
       == (old self).times_owed(number) + comparisons.sum(each => each.times_unpaired(number))
   }
 
-  for n in 0..comparisons.size {
-    invariant @cross_reference.payment_lines == old @cross_reference.payment_lines
-
-    @enter(edit comparisons[n])
-  }
+  for n in 0..comparisons.size { @enter(edit comparisons[n]) }
 }
 
 // The comparison was made under this ledger's arrangement, and against its payments.
@@ -287,14 +283,7 @@ inline fn add_lines(edit lines: List<Line>, block: Block, start: Size, end: Size
       == block.malformed.ids_numbered(end, number) - block.malformed.ids_numbered(start, number)
   }
 
-  for at in start..end {
-    invariant every number: Int {
-      numbers_of(lines).count_of(number) - numbers_of(old lines).count_of(number)
-        == block.malformed.ids_numbered(at, number) - block.malformed.ids_numbered(start, number)
-    }
-
-    lines.push(block.line(at))
-  }
+  for at in start..end { lines.push(block.line(at)) }
 }
 
 pub fn Ledger.keep(edit self, take records: List<Record>) {

@@ -68,10 +68,6 @@ inline fn try_candidates(
     }
 
     invariant every tried in candidates[..i] {
-      tried.claim_at < claims.size and tried.payment_at < nobody
-    }
-
-    invariant every tried in candidates[..i] {
       if arrangement.agrees(claims[tried.claim_at], payments.ids[tried.payment_at]) {
         partners[tried.claim_at] <= tried.payment_at
       }

@@ -253,6 +253,7 @@ inline fn Window.read(
   characters = load_halves(line, @first_start, @second_start)
   found = shuffle(characters, @to_digits)
   for k in 0..lanes {
+    // Each lane that's done has gained the bits in which its punctuation differs.
     invariant every j in 0..lanes {
       mistakes[j]
         == (old mistakes)[j]

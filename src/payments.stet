@@ -4,7 +4,7 @@ part proofs/payments
 import parallel
 import ./arrangement { unchanged_at, unchanged_means_equal }
 import ./block { Block, Casing, Malformed, lines_are_numbered_once, numbers_rise }
-import ./cross_reference { is_paid, pays }
+import ./cross_reference { pays }
 import ./export { Duplicate, Export, Remainder, has_first_line, numbers_of, times_listed }
 import ./id { Id, Line, id_size, no_capitals }
 import ./index { Index, Pair }
@@ -110,7 +110,6 @@ fn Loading.add(edit self, pieces: [Piece], pattern: Pattern) {
   }
 
   for n, block in take blocks {
-    invariant no_line_is_lost(@starts, @malformed, lines_in(@parts))
     invariant @starts.last() == bounds[n]
       and bounds[n] <= @ids.size
       and are_placed(lines_in(@parts), @ids[..bounds[n]], 0)
@@ -145,6 +144,8 @@ fn load(text: [u8], pattern: Pattern, first: Size, edit lines: [Id]) -> Loaded {
   if block.last_number() != first + lines.size { panic("a block has its piece's lines") }
 
   block.malformed.spread(block.ids, edit lines)
+
+  // The parts' lines are in order, since a later identifier has a higher number.
   proof numbers_rise(block.malformed, block.ids.size)
   parts = parts_of(block.ids, block.numbers())
   proof the_rest_are_malformed(block, lines_in(parts))
@@ -174,14 +175,6 @@ pub fn Payments.without(self, take paired: Marks) -> Export {
     invariant every at: Size {
       listed.holds(at)
         == (only_paired.holds(at) or (at < @starts[n] and not has_position(@index.lines, at)))
-    }
-
-    prove are_the_rest(malformed, @index.lines, @starts[n], @starts[n + 1])
-    prove every at: Size {
-      malformed.numbers().has(at + 1)
-        == (@starts[n] <= at < @starts[n + 1] and not has_position(@index.lines, at))
-    } by {
-      prove malformed.numbers().has(at + 1) == (malformed.numbers().count_of(at + 1) > 0)
     }
 
     mark_lines(edit listed, malformed)
@@ -241,8 +234,6 @@ fn Payments.remainder(self, block: Size, listed: Marks) -> Remainder {
   var unmatched = List<Line>(), duplicates = List<Duplicate>()
   unmatched.reserve_exact(positions.size)
   for i, position in positions {
-    invariant every line in unmatched { has_first_line(@index.lines, line.number, line.id) }
-    invariant every duplicate in duplicates { duplicate.is_true_of(@index.lines) }
     invariant every number: Int {
       numbers_of(unmatched).count_of(number)
           + duplicates.map(duplicate => Int(duplicate.line.number)).count_of(number)
@@ -268,13 +259,14 @@ fn first_positions(index: Index, positions: [Size]) -> List<Size> {
 
   ids = positions.map(position => index.ids[position])
   pairs = pair_up(ids, index, unchanged_at).pairs
+
+  // Unchanged, a line agrees with just those that have its identifier, and it's one of them itself.
   prove every id in ids {
     every line in index.lines { pays(line, id, unchanged_at) == (line.id == id) }
   } by {
     unchanged_means_equal(id, line.id)
   }
 
-  prove every id in ids { is_paid(id, index.lines, unchanged_at) }
   proof none_is_skipped(pairs, ids.size, ids.size)
   pairs.map(pair => pair.payment_at)
 }

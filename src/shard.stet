@@ -68,8 +68,6 @@ pub proof fn comes_next(parts: [Part], n: Int, shard: Int) {
     == in_shard(lines_in(parts[..n]), shard) + in_shard(parts[n].lines, shard)
   claim in_shard(lines_in(parts[..n + 1]), shard).is_prefix_of(in_shard(lines_in(parts), shard))
   claim every line in in_shard(parts[n].lines, shard) { lines_in(parts).has(line) }
-
-  prove lines_in(parts) == lines_in(parts[..n + 1]) + lines_in(parts[n + 1..])
 }
 
 // The hash's bits within its shard, and then the line's offset from the part's first.

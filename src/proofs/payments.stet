@@ -13,7 +13,6 @@ proof fn the_rest_are_malformed(block: Block, lines: [Listing]) {
       == Int(start < number <= start + block.line_count() and not has_position(lines, number - 1))
   } by {
     lines_are_numbered_once(block, number)
-    prove has_position(lines, number - 1) == (block.malformed.ids_numbered(lines.size, number) > 0)
   }
 }
 
@@ -34,13 +33,6 @@ proof fn next_block_loses_none(
   require every line in added { line.position >= start }
 
   claim no_line_is_lost(starts + [end], malformed + [next], lines + added)
-
-  prove are_the_rest(next, lines + added, start, end)
-  prove every n in 0..malformed.size {
-    are_the_rest(malformed[n], lines + added, starts[n], starts[n + 1])
-  } by {
-    prove are_the_rest(malformed[n], lines, starts[n], starts[n + 1])
-  }
 }
 
 // It lists each line in `start..end` that isn't paired, just once, and no other.
