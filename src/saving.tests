@@ -1,3 +1,4 @@
+import file_details
 import system { FakeDisk, Fs }
 import unix { FileControl, Process }
 
@@ -55,4 +56,18 @@ test "nothing is left behind if the caller gives up" {
   }) fails GaveUp {}
 
   expect io.list_names(".") == []
+}
+
+const auditors = 50
+
+fn details_of(path: Path) -> unix.Metadata {
+  file_details.metadata(path, follow: false) else panic("it's there")
+}
+
+test "an empty folder that only one group may read isn't opened to another" {
+  file_details.make_folder("out", 0o750)
+  file_details.chown("out", none, auditors)
+  save_folder("out", () => add_bytes("file", "text"))
+  expect details_of("out").mode == 0o750
+  expect details_of("out").group == auditors
 }
