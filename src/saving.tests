@@ -60,14 +60,36 @@ test "nothing is left behind if the caller gives up" {
 
 const auditors = 50
 
-fn details_of(path: Path) -> unix.Metadata {
-  file_details.metadata(path, follow: false) else panic("it's there")
+// The fake disk has no ACLs, so test/permissions.py tries those.
+data Permissions { mode: Int, group: Int }
+
+fn permissions_of(path: Path) -> Permissions {
+  details = file_details.metadata_of(io.open(path))
+  Permissions { mode: details.mode, group: details.group }
+}
+
+fn make_folder_with(path: Path, wanted: Permissions) {
+  io.make_folders(path)
+  file_details.chown(path, none, wanted.group)
+  file_details.chmod(path, wanted.mode)
 }
 
 test "an empty folder that only one group may read isn't opened to another" {
-  file_details.make_folder("out", 0o750)
-  file_details.chown("out", none, auditors)
+  for_auditors = Permissions { mode: 0o750, group: auditors }
+  make_folder_with("out", for_auditors)
   save_folder("out", () => add_bytes("file", "text"))
-  expect details_of("out").mode == 0o750
-  expect details_of("out").group == auditors
+  expect permissions_of("out") == for_auditors
+}
+
+test "whatever an empty folder's permissions, it's as if the files had been written in it" (
+  mode: u16,
+  group: u8,
+) {
+  wanted = Permissions { mode: Int(mode & 0o3077) | 0o700, group }
+  make_folder_with("by_hand", wanted)
+  io.save("by_hand/file", "text")
+  make_folder_with("out", wanted)
+  save_folder("out", () => add_bytes("file", "text"))
+  expect permissions_of("out") == permissions_of("by_hand")
+  expect permissions_of("out/file") == permissions_of("by_hand/file")
 }

@@ -1,0 +1,71 @@
+#!/usr/bin/env python3
+"""Runs the built program, $PROGRAM, into empty folders that have POSIX ACLs.
+
+The report has to get the permissions of a file that's written by hand in a folder just like it.
+"""
+import errno
+import itertools
+import os
+import struct
+import subprocess
+import sys
+
+ACCESS, DEFAULT = "system.posix_acl_access", "system.posix_acl_default"
+NO_ID = 2**32 - 1
+
+if not hasattr(os, "setxattr"):
+    print("skipped: this system has no POSIX ACLs")
+    sys.exit()
+
+
+def acl(reader_tag, reader):
+    """Returns Linux's form of an ACL that lets in the owner and one reader, and nobody else."""
+    entries = [(1, 7, NO_ID), (reader_tag, 5, reader), (4, 0, NO_ID), (16, 5, NO_ID), (32, 0, NO_ID)]
+    return struct.pack("<I", 2) + b"".join(struct.pack("<HHI", *each) for each in sorted(entries))
+
+
+def make_folder(path, acls):
+    """Makes a folder with just these ACLs, whatever it would inherit."""
+    os.mkdir(path)
+    for name in {ACCESS, DEFAULT} & set(os.listxattr(path)):
+        os.removexattr(path, name)
+    os.chmod(path, 0o750)
+    for name, value in acls.items():
+        os.setxattr(path, name, value)
+
+
+def permissions_of(path):
+    stat = os.stat(path)
+    acls = {name: os.getxattr(path, name) for name in {ACCESS, DEFAULT} & set(os.listxattr(path))}
+    return oct(stat.st_mode), stat.st_gid, acls
+
+
+for_user, for_group = acl(2, os.getuid()), acl(8, os.getgid())
+try:
+    make_folder("probe", {ACCESS: for_user})
+except OSError as error:
+    if error.errno != errno.ENOTSUP:
+        raise
+    print("skipped: this disk has no POSIX ACLs")
+    sys.exit()
+
+with open("export", "w") as file:
+    print(bytes(range(16)).hex(), file=file)
+
+of_parent = [{}, {DEFAULT: for_group}]
+of_folder = [{}, {ACCESS: for_user}, {DEFAULT: for_user}, {ACCESS: for_user, DEFAULT: for_user}]
+for n, (inherited, own) in enumerate(itertools.product(of_parent, of_folder)):
+    parent, by_hand, out = f"case{n}", f"case{n}/by_hand", f"case{n}/out"
+    make_folder(parent, inherited)
+    make_folder(by_hand, own)
+    open(f"{by_hand}/matches.csv", "w").close()
+    make_folder(out, own)
+    subprocess.run(
+        [os.environ["PROGRAM"], "export", "export", "--out", out,
+         "--claims-pattern", "x" * 32, "--payments-pattern", "x" * 32],
+        check=True,
+        stdout=subprocess.DEVNULL,
+    )
+    for name in (".", "matches.csv"):
+        got, expected = permissions_of(f"{out}/{name}"), permissions_of(f"{by_hand}/{name}")
+        assert got == expected, f"{out}/{name} has {got}, and not {expected}"
