@@ -25,6 +25,7 @@
 5. A line is an identifier only if it fits its pattern exactly. Nothing is guessed or repaired.
 6. A report is whole or absent, and never replaces a file or mixes with an earlier report.
 7. A report is of one version of each export, as far as a file's size and time can tell.
+8. Nobody who was shut out of the report's folder can read the report.
 
 ## Other rules
 - Lines count from 1, and end in LF or CR LF. The last may lack its LF. A UTF-8 byte-order mark at
@@ -40,6 +41,8 @@
   differently. Renaming another file over an export does no harm.
 - A run that's interrupted or killed leaves its unfinished files in .partial-tree-of-FOLDER, beside
   the report's folder, until the next run into that folder.
+- An empty folder's owner gets full rights to it. It's refused, with exit code 3, if it's kept for a
+  group that the user isn't in, if its name is over 238 bytes, or if it's made after the save began.
 - If only the summary can't be printed, the exit code is 3 but the report is saved.
 - Rows are in their export's order, and matches.csv is in the claims' order.
 - In malformed.csv, a byte is written as `\xNN` if it isn't printable ASCII, if it's a backslash, or

@@ -182,7 +182,18 @@ test "a report replaces neither an earlier report nor an input" with scenarios {
 }
 
 test "whatever fails, the report is whole or absent" with scenarios {
+  set_time_limit(120s)
+
   with_tool(one_guid, () => check_all_or_nothing(command))
+}
+
+test "so is one that replaces an empty folder" with scenarios {
+  set_time_limit(120s)
+
+  with_tool(one_guid, () => {
+    main_host().edit_disk(disk => { disk.folders["report"] = true })
+    check_all_or_nothing(command)
+  })
 }
 
 test "two runs into one folder don't mix their reports" with scenarios {

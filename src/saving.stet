@@ -2,12 +2,13 @@
 // comes next, and the disk is set to work long before the sync that ends the save.
 import cores
 import error
+import file_details
 import file_trees { TreeWriter }
 import io
 import queue { Queue, Request, Response }
-import system { Disk }
+import system { Disk, OpenFile, OpenMode }
 import tasks
-import unix { FileInfo }
+import unix { FileControl, FileInfo }
 
 // A file is sent as batches of pieces. Each batch comes back once it's written, to be used again.
 pub type Pieces = List<List<u8>>
@@ -22,6 +23,9 @@ const syncs_at_once = 2
 
 // A write that ends inside one of the system's large pages can make it write that page twice.
 const alignment = 64 << 10
+
+const owner_rights = 0o700
+const default_acl = "system.posix_acl_default"
 
 // `end` closes the file, or the whole folder if no file is open.
 type Order = begin(name: Text) | write(Batch) | end
@@ -120,25 +124,77 @@ fn interrupted() -> error.Error { error.other("the save was interrupted") }
 // The rest runs on the writer's thread.
 
 fn write_folder(folder: Path) {
+  write_tree(folder) catch e {
+    _ = queue.put(replies, :failed(e))
+    return
+  }
+
+  _ = queue.put(replies, :saved)
+}
+
+fn write_tree(folder: Path) {
+  // A folder that's made later isn't replaced, since its permissions would be lost.
+  is_replacing = io.exists(folder) catch e { fail e.error() }
   options = system.TreeOptions {
     max_total_bytes: Size.largest(),
     mode: 0o666,
-    allow_empty_target: true,
+    allow_empty_target: is_replacing,
   }
 
   file_trees.save_tree_with(folder, options, (edit tree) => {
+    if is_replacing { keep_permissions(folder) }
     with Grown = Queue<Text>.new(1) {
       _ = tasks.all(
         () => write_files(edit tree),
         () => tasks.each_index(syncs_at_once, _ => sync_early(folder) catch e { fail e.error() }),
       )
     }
-  }) catch e {
-    _ = queue.put(replies, :failed(e))
-    return
+  })
+}
+
+// The new folder gets the mode of the empty one that it replaces, but not its group or its ACLs,
+// which would give their rights to other people. This comes first, so that the files inherit them.
+fn keep_permissions(folder: Path) {
+  is_kept = {
+    trees = empty_trees(folder)
+    not trees.is_empty()
+      and trees.all(tree => copy_permissions(io.Folder.open_to_read(folder), tree))
+  } catch e {
+    fail e.error()
   }
 
-  _ = queue.put(replies, :saved)
+  if not is_kept {
+    fail error.other("the folder's permissions can't be kept, so name a new one inside it")
+  }
+}
+
+// A save's tree is one of these until it has a file. It can't be told from one that a crash left.
+fn empty_trees(folder: Path) -> List<io.Folder> {
+  handle = open_stage(folder, :manage) else return []
+  stage = file_details.folder_of(io.File.of(handle, "the unfinished report"))
+  stage
+    .walk(enter: _ => true)
+    .filter(entry => entry.stat.kind is :folder and stage.list_names(entry.name).is_empty())
+    .map(entry => stage.subfolder(entry.name))
+}
+
+// Returns false if they can't all be copied.
+fn copy_permissions(from: io.Folder, to: io.Folder) -> Bool {
+  if not file_details.copy_permissions(from, to) { return false }
+
+  // That leaves out what new files inherit: the set-group-ID bit and the default ACL.
+  file_details.set_metadata(to, mode: file_details.metadata_of(from).mode | owner_rights)
+  wanted = default_acl_of(from)
+  default_acl_of(to) == wanted or FileControl.set_attribute(to.handle, default_acl, wanted) is :done
+}
+
+// It's empty if there's none, and setting an empty one removes it.
+fn default_acl_of(folder: io.Folder) -> List<u8> {
+  match FileInfo.get_attribute(folder.handle, default_acl) {
+    :ok(acl) => acl
+    :failed(:missing | :unsupported) => []
+    :failed(reason) => fail folder.error("", reason)
+  }
 }
 
 fn next_order() -> Order {
@@ -185,15 +241,21 @@ fn sync_early(folder: Path) {
   }
 }
 
-// A TreeWriter can't sync, so this looks for its file where `save_tree_with` says that it is. If it
-// isn't found, the save is slower but just as durable, since it ends by syncing every file.
+// A TreeWriter can't sync. If its file isn't found, the save is slower but just as durable, since
+// it ends by syncing every file.
 fn open_unfinished(folder: Path, name: Str) -> io.File? {
-  stage_name = concat([".partial-tree-of-", (try folder.name()).bytes])
-  :ok(parent) = FileInfo.open_parent(folder, :read) else return none
-  :ok(stage) = Disk.open(parent.entry(stage_name), :read, :default) else return none
+  stage = try open_stage(folder, :read)
   :ok(entries) = FileInfo.read_folder(stage) else return none
   tree = try entries.first_where(entry => entry.kind is :folder)
   :ok(file) =
     Disk.open(stage.below(concat([tree.name, "/", name])), :read, :default) else return none
   io.File.of(file, name)
+}
+
+// This is the private folder in which `save_tree_with` says that it builds its tree.
+fn open_stage(folder: Path, how: OpenMode) -> OpenFile? {
+  stage_name = concat([".partial-tree-of-", (try folder.name()).bytes])
+  :ok(parent) = FileInfo.open_parent(folder, how) else return none
+  :ok(stage) = Disk.open(parent.entry(stage_name), how, :default) else return none
+  stage
 }

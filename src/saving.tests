@@ -93,3 +93,43 @@ test "whatever an empty folder's permissions, it's as if the files had been writ
   expect permissions_of("out") == permissions_of("by_hand")
   expect permissions_of("out/file") == permissions_of("by_hand/file")
 }
+
+test "a leftover that the save won't remove doesn't get the permissions in its place" {
+  for_auditors = Permissions { mode: 0o750, group: auditors }
+  make_folder_with("out", for_auditors)
+  io.make_folders(".partial-tree-of-out/.partial-tree-1")
+  file_details.chmod(".partial-tree-of-out", each(0o700, 0o755))
+  save_folder("out", () => add_bytes("file", "text"))
+  expect permissions_of("out") == for_auditors
+}
+
+test "an empty folder whose group this user can't give is left as it is" {
+  outsider = 7
+  for_auditors = Permissions { mode: 0o750, group: auditors }
+  make_folder_with("out", for_auditors)
+  file_details.chown("out", outsider, none)
+  (Fs.user, Fs.group, Process.own_user) = (outsider, outsider, outsider)
+  expect save_folder("out", () => add_bytes("file", "text")) fails error.Error {
+    reason: "the folder's permissions can't be kept, so name a new one inside it",
+    ..,
+  }
+
+  expect io.list_names(".") == ["out"] and io.list_names("out") == []
+  expect permissions_of("out") == for_auditors
+}
+
+test "an empty folder is still replaced on a disk that has no modes" {
+  Fs.fixed_mode = 0o755
+  io.make_folders("out")
+  save_folder("out", () => add_bytes("file", "text"))
+  expect io.read_text("out/file") == "text"
+}
+
+test "an empty folder that's made during the save isn't replaced" {
+  expect save_folder("out", () => {
+    for n in 0..=spare_batches { add_bytes("file{n}", "text") }
+    file_details.make_folder("out", 0o700) catch e { fail e.error() }
+  }) fails error.Error { code: "exists", .. }
+
+  expect io.list_names("out") == []
+}
