@@ -6,14 +6,20 @@
   nothing. The other reading would hold the first line back too.
 - **Which reversals belong in the catalog?** The spec names none. It has those of the usual ways to
   store 16 bytes as integers. An export that reverses other groups is matched only as far as one of
-  those happens to fit, and one match is enough to exit with 0. Nor does it cover two exports that
-  reverse overlapping groups, such as a Microsoft GUID against all sixteen bytes backward.
+  those happens to fit, and one match is enough to exit with 0. Serial numbers can then be paired
+  wrongly: 65,536 of them with only their last two bytes swapped all match as `unchanged`, and 65,280
+  of those pairs are wrong. Nor does the catalog cover two exports that reverse overlapping groups,
+  such as a Microsoft GUID against all sixteen bytes backward.
 - **How should a user settle a tie?** The spec says not to choose, so there's no option that forces
   an arrangement, and a tie stands even if the tied arrangements would make the same pairs. So
-  identifiers that all have a group of zeros, as small serial numbers do, never get a cross-reference.
+  identifiers that all have a group of zeros, as small serial numbers do, may get no cross-reference,
+  even when the two exports are the same.
 - **May an export grow during a run?** Here that exits with 2, since its size and time can't tell an
   append from a longer version written over it. The other choice is to read as far as it first went,
   and risk a report that mixes two versions.
+- **Should one file be refused as both exports?** Here it's matched against itself, so with the same
+  pattern a slip on the command line reports every claim as paid. Refusing it would also stop someone
+  from listing one export's duplicates that way.
 
 ## Rules that must always hold
 1. A claim is paired with a payment only if all sixteen bytes agree after rearranging, and every
