@@ -72,6 +72,39 @@ test "bad input exits with 2, and saves nothing" with scenarios {
   })
 }
 
+const both_dashed = "--claims-pattern {dashed} --payments-pattern {dashed}"
+
+const same_file = CommandResult {
+  exit_code: 2,
+  stderr: "reconcile: the two exports are the same file\n",
+}
+
+const two_claims = """
+  00112233-4455-6677-8899-aabbccddeeff
+  0f1e2d3c-4b5a-6978-8796-a5b4c3d2e1f0
+
+  """
+
+test "one file is refused as both exports, but a copy of it isn't" with scenarios {
+  with_tool(two_claims, () => {
+    write_file("claims", two_claims)
+    expect run_command("claims ./claims {both_dashed} --out report") == same_file
+    expect read_file("report/summary.txt") is none
+
+    expect run_command("claims payments {both_dashed} --out report") == CommandResult {
+      stdout: """
+        claims: 2 lines, 0 malformed, 0 duplicates
+        payments: 2 lines, 0 malformed, 0 duplicates
+        arrangement: unchanged
+        matched: 2 claims
+        next best arrangement: 0 claims
+        left over: 0 claims and 0 payments
+
+        """,
+    }
+  })
+}
+
 test "a summary that nobody reads exits with 3, and the report is still saved" with scenarios {
   with_tool(one_guid, () => {
     process = start_command(command, has_piped_output: true)
