@@ -1,4 +1,6 @@
 // These tests run the real main on a simulated machine.
+import file_details
+import io
 import sim
 import server/scenarios {
   CommandResult, check_all_or_nothing, check_concurrent, main_host, read_file, run_command,
@@ -102,6 +104,75 @@ test "one file is refused as both exports, but a copy of it isn't" with scenario
 
         """,
     }
+  })
+}
+
+// These are ways to name FILE, once `add_links` has run.
+table Alias   | form: Str {
+  plain       | "FILE"
+  dotted      | "./FILE"
+  absolute    | "/here/FILE"
+  symlink     | "FILE.symlink"
+  hard_link   | "FILE.hard"
+  linked_path | "this-folder/FILE"
+}
+
+fn add_links() {
+  files: List<Path> = ["claims", "payments"]
+  main_host().run_function(() => {
+    file_details.make_symlink(".", "this-folder")
+    for file in files {
+      file_details.make_symlink(file, "{file}.symlink")
+      file_details.make_hard_link(file, "{file}.hard")
+    }
+  })
+}
+
+test "two names are refused exactly if they lead to one file" (
+  first: Alias,
+  second: Alias,
+  is_one_file: Bool,
+  is_large: Bool,
+  pattern_choice: u8,
+) with scenarios {
+  text = two_claims + "?".repeat(if is_large { block_bytes } else { 0 })
+  (pattern, exit_code) = [(dashed, 0), (bare, 1), ("xx", 2)][pattern_choice % 3]
+  other = if is_one_file { "claims" } else { "payments" }
+  names = first.form.replace("FILE", "claims") + " " + second.form.replace("FILE", other)
+  with_tool(text, () => {
+    write_file("claims", text)
+    add_links()
+    ran = run_command("{names} --claims-pattern {dashed} --payments-pattern {pattern} -o report")
+    if is_one_file {
+      expect ran == same_file
+      expect read_file("report/summary.txt") is none
+    } else {
+      expect ran != same_file and ran.exit_code == exit_code
+    }
+  })
+}
+
+test "no claim pays itself, whenever the payments become a link to the claims" with scenarios {
+  with_tool("", () => {
+    // The link comes later each time, until it comes too late to be seen.
+    for operation in 1..100 {
+      payments: Path = "./payments{operation}"
+      write_file("payments{operation}", "")
+      (ran, _) = sim.pause_at_file_operation(
+        operation,
+        1m,
+        () => run_command("claims payments{operation} {both_dashed} --out report"),
+        _ => main_host().run_function(() => {
+          io.remove(payments)
+          file_details.make_symlink("claims", payments)
+        }),
+      )
+
+      if ran.stdout.ends_with("left over: 2 claims and 0 payments\n") { return }
+      expect ran == same_file
+    }
+
+    panic("the payments are opened within 100 file operations")
   })
 }
 

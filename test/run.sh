@@ -7,7 +7,7 @@ expect_exit() {
   expected_code=$1
   shift
   code=0
-  "$PROGRAM" --claims-pattern xxxxxxxx-xxxx-xxxx-xxxx-xxxxxxxxxxxx \
+  timeout 60 "$PROGRAM" --claims-pattern xxxxxxxx-xxxx-xxxx-xxxx-xxxxxxxxxxxx \
     --payments-pattern '0\xXXXXXXXXXXXXXXXXXXXXXXXXXXXXXXXX' "$@" > out 2> err || code=$?
   if [ "$code" != "$expected_code" ]; then
     echo "$*: expected exit code $expected_code, but got $code: $(cat err)"
@@ -37,3 +37,27 @@ test ! -e never
 expect_exit 3 claims payments --out report
 expect_exit 3 claims payments --out .
 diff -r report empty
+
+# One file is refused under any two names, and so is one pipe, even before it has a writer.
+ln claims hard-link
+ln -s claims symlink
+mkfifo claims-pipe payments-pipe
+expect_same_file() {
+  expect_exit 2 "$@" --out never
+  grep -q 'the same file' err
+  test ! -s out
+  test ! -e never
+}
+
+expect_same_file hard-link symlink
+expect_same_file /dev/stdin claims < claims
+cat claims | expect_same_file /dev/stdin /dev/fd/0
+expect_same_file claims-pipe ./claims-pipe
+
+# Two pipes are two exports.
+timeout 60 sh -c 'cat claims > claims-pipe; cat payments > payments-pipe' &
+expect_exit 0 claims-pipe payments-pipe --out named-pipes
+wait
+diff -r report named-pipes
+cat claims | { cat payments | expect_exit 0 /dev/fd/3 /dev/stdin --out pipes; } 3<&0
+diff -r report pipes
