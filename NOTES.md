@@ -17,9 +17,6 @@
 - **May an export grow during a run?** Here that exits with 2, since its size and time can't tell an
   append from a longer version written over it. The other choice is to read as far as it first went,
   and risk a report that mixes two versions.
-- **Should one file be refused as both exports?** Here it's matched against itself, so with the same
-  pattern a slip on the command line reports every claim as paid. Refusing it would also stop someone
-  from listing one export's duplicates that way.
 
 ## Rules that must always hold
 1. A claim is paired with a payment only if all sixteen bytes agree after rearranging, and every
@@ -32,6 +29,7 @@
 6. A report is whole or absent, and never replaces a file or mixes with an earlier report.
 7. A report is of one version of each export, as far as a file's size and time can tell.
 8. Nobody who was shut out of the report's folder can read the report.
+9. One file is never reconciled against itself, under any two names.
 
 ## Other rules
 - Lines count from 1, and end in LF or CR LF. The last may lack its LF. A UTF-8 byte-order mark at

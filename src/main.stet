@@ -5,7 +5,7 @@ import io
 import ./job { ClaimsChanged, Job, Outcome }
 import ./pattern { Pattern }
 import ./payments { Payments }
-import ./source { Source }
+import ./source { SameFile, Source }
 
 // Matches two lists of 16-byte identifiers, and finds which groups of bytes one has reversed.
 // In a pattern, each x is a hexadecimal digit, and \x is the letter itself.
@@ -39,10 +39,11 @@ fn compile(option: Literal, text: Str) -> Pattern {
 }
 
 fn reconcile(options: Options) -> Outcome {
+  source.refuse_same_file(options.claims.path(), options.payments.path())
   claims_pattern = compile("--claims-pattern", options.claims_pattern)
   payments_pattern = compile("--payments-pattern", options.payments_pattern)
   claims = Source.open(options.claims.path())
-  payments = Payments(Source.open(options.payments.path()), payments_pattern)
+  payments = Payments(claims.open_another(options.payments.path()), payments_pattern)
   job = Job { claims, claims_pattern, payments }
   job.save_report(options.out.path())
 }
@@ -52,6 +53,9 @@ fn run(options: Options) -> u8 {
     fail match e {
       Failure(failure) => failure
       io.Error(cause) => Failure { exit_code: exit_bad_input, message: "{cause}" }
+      SameFile(_) => {
+        Failure { exit_code: exit_bad_input, message: "the two exports are the same file" }
+      }
       ClaimsChanged(_) => {
         Failure { exit_code: exit_bad_input, message: "the claims changed while they were read" }
       }

@@ -16,8 +16,12 @@ const round_size = 12
 
 type Contents = in_file(file: io.File, when_opened: io.Stat) | in_memory(List<u8>)
 
-pub type Source { contents: Contents, pub readonly size: Size, piece_size: Size }
-  where piece_size > 0
+pub type Source {
+  contents: Contents,
+  origin: io.Stat? = none,  // This identifies the file or the pipe that was opened.
+  pub readonly size: Size,
+  piece_size: Size,
+} where piece_size > 0
 
 // A pipe can't be read out of order, so it's read whole. So is a small file, since those in /proc
 // and /sys don't know their size. Any other file can only be read until it changes.
@@ -25,14 +29,32 @@ pub fn Source.open(path: Path, piece_size: Size = block_bytes) -> Source {
   file = io.open(path)
   stat = file.stat()
   if stat.kind is :file and stat.size > piece_size {
-    return Source { contents: :in_file(file, stat), size: stat.size, piece_size }
+    return Source { contents: :in_file(file, stat), origin: stat, size: stat.size, piece_size }
   }
 
-  Source.of(file.read_all(), piece_size)
+  Source { ..Source.of(file.read_all(), piece_size), origin: stat }
 }
 
 pub fn Source.of(take bytes: List<u8>, piece_size: Size = block_bytes) -> Source {
   Source { size: bytes.size, contents: :in_memory(bytes), piece_size }
+}
+
+// One file as both exports would report every claim as paid.
+pub data SameFile {}
+
+// Call this before either is opened, since a pipe that's read twice may wait forever.
+pub fn refuse_same_file(first: Path, second: Path) {
+  if io.is_same_file(first, second) { fail SameFile {} }
+}
+
+// This compares what was opened, since a name may have come to lead elsewhere after it was checked.
+pub fn Source.open_another(self, path: Path) -> Source {
+  other = Source.open(path)
+  if @origin is some(first) and other.origin is some(second) and first.is_same_file(second) {
+    fail SameFile {}
+  }
+
+  other
 }
 
 pub fn Source.piece_count(self) -> Size { @size.ceil_div(@piece_size) }

@@ -49,8 +49,9 @@ except OSError as error:
     print("skipped: this disk has no POSIX ACLs")
     sys.exit()
 
-with open("export", "w") as file:
-    print(bytes(range(16)).hex(), file=file)
+for name in ("claims", "payments"):
+    with open(name, "w") as file:
+        print(bytes(range(16)).hex(), file=file)
 
 of_parent = [{}, {DEFAULT: for_group}]
 of_folder = [{}, {ACCESS: for_user}, {DEFAULT: for_user}, {ACCESS: for_user, DEFAULT: for_user}]
@@ -61,7 +62,7 @@ for n, (inherited, own) in enumerate(itertools.product(of_parent, of_folder)):
     open(f"{by_hand}/matches.csv", "w").close()
     make_folder(out, own)
     subprocess.run(
-        [os.environ["PROGRAM"], "export", "export", "--out", out,
+        [os.environ["PROGRAM"], "claims", "payments", "--out", out,
          "--claims-pattern", "x" * 32, "--payments-pattern", "x" * 32],
         check=True,
         stdout=subprocess.DEVNULL,
