@@ -8,11 +8,12 @@ import ./report { Sheet }
 import ./samples { Printed }
 import ./source { Source }
 
-pub fn job_of(claims: Printed, payments: Printed, piece_size: Size) -> Job {
+pub fn job_of(claims: Printed, payments: Printed, piece_size: Size, named: Size? = none) -> Job {
   Job {
     claims: Source.of(claims.bytes, piece_size),
     claims_pattern: Pattern(claims.pattern),
     payments: Payments(Source.of(payments.bytes, piece_size), Pattern(payments.pattern)),
+    named,
   }
 }
 

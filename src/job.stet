@@ -20,7 +20,12 @@ import ./verdict { decide }
 
 const sample_pieces = 8
 
-pub data Job { claims: Source, claims_pattern: Pattern, payments: Payments }
+pub data Job {
+  claims: Source,
+  claims_pattern: Pattern,
+  payments: Payments,
+  named: Size? = none,  // This is the arrangement that the user wants if it's in a tie.
+}
 
 // The claims had other counts when they were read again.
 pub data ClaimsChanged {}
@@ -44,7 +49,7 @@ fn Job.guess(self) -> Size? {
     pair_up(block.ids, @payments.index, unchanged_at).scores
   })
 
-  decide(List.filled_by(catalog.size, at => parts.sum(scores => scores[at]))).winner()
+  decide(List.filled_by(catalog.size, at => parts.sum(scores => scores[at])), @named).winner()
 }
 
 fn Job.attempt(self, folder: Path, guess: Size?) -> Outcome {
@@ -79,7 +84,7 @@ fn Job.write_files(self, guess: Size?) -> Outcome {
 
   summary = reconciliation.summary()
   saving.add_file("summary.txt", send => report.write_text(summary, send))
-  Outcome { summary, is_chosen: reconciliation.verdict is :chosen(_) }
+  Outcome { summary, is_chosen: reconciliation.verdict.winner() is not none }
 }
 
 fn add_sheet<T: Owned, E>(
@@ -99,7 +104,7 @@ pub fn Job.reconcile<E>(self, guess: Size?, send: fn(edit Pieces) fails E) -> Re
   }
 
   printer = Printer(@claims_pattern)
-  @read_claims(guess, printer, send).close(printer, @payments)
+  @read_claims(guess, printer, send).close(printer, @payments, @named)
 }
 
 fn Job.read_claims<E>(

@@ -11,10 +11,10 @@ with Fs, Disk, FileInfo, FileControl = FakeDisk.new(), Process = FakeProcess.new
 
 const bare = "x".repeat(32)
 
-fn expect_plain_report(claims: Printed, payments: Printed, piece_size: Size) {
-  _ = job_of(claims, payments, piece_size).save_report("out")
+fn expect_plain_report(claims: Printed, payments: Printed, piece_size: Size, named: Size? = none) {
+  _ = job_of(claims, payments, piece_size, named).save_report("out")
   saved = Map.of(io.list_names("out"), name => (name, io.read_text("out/{name}")))
-  expect saved == plain_report(claims, payments)
+  expect saved == plain_report(claims, payments, named)
   expect io.list_names(".") == ["out"]
 }
 
@@ -31,6 +31,37 @@ test "the whole report is the plain version's" (
   claims = print(claimed.map(sample => sample.id()), seed)
   payments = print(paid.map(sample => sample.id()), u64(seed) + 1)
   expect_plain_report(claims, payments, Int(piece_size) + 20)
+}
+
+// Most names would change nothing, so this draws from the best few.
+test "so is that of a run that names an arrangement, which changes no more than it may" (
+  claimed: List<Sample>,
+  paid: List<Sample>,
+  seed: u32,
+  rank: u8,
+) {
+  claims = print(claimed.map(sample => sample.id()), seed)
+  payments = print(paid.map(sample => sample.id()), u64(seed) + 1)
+  unnamed = plain_report(claims, payments, none)
+  name = unnamed["arrangements.csv"].lines()[1 + rank % 4].cut(',').0
+  expect_plain_report(claims, payments, 100, catalog.find_where(each => each.name == name))
+
+  is_in_tie = unnamed["summary.txt"].contains("\n  {name}\n")
+  for file, text in unnamed {
+    if file != "summary.txt" or not is_in_tie { expect io.read_text("out/{file}") == text }
+  }
+
+  expect io.list_names("out").size == unnamed.size + if is_in_tie { 3 } else { 0 }
+}
+
+test "so is that of each way to settle a tie of serial numbers, with repeats and damage" {
+  ids = List.filled_by(40, n => {
+    var id = [u8(0); 16]
+    id[15] = u8(n + 1)
+    id
+  })
+
+  expect_plain_report(print(ids[..35], 1), print(ids[5..], 2), 100, each(0..catalog.size))
 }
 
 test "so is that of exports that mostly match" (seed: u32, choice: u8) {
@@ -72,10 +103,26 @@ test "a misleading sample changes nothing, whether it hides a winner, a tie or e
   expect_plain_report(tidy(many), payments, line_size)
 }
 
+test "the full counts decide whether a name settles a tie, whatever the sample has" {
+  // The sample has the first two of these. Each case gives the arrangement that each is paid under.
+  claimed = [many[0], many[4], many[1], many[2], many[3]]
+  (paid_under, outcome) = each(
+    ([0, 1, 0, 1, 2], "these 2 tie with 2 claims each"),
+    ([0, 0, 1, 1, 2], "these 2 tie with 2 claims each"),
+    ([0, 1, 2, 2, 0], "these 2 tie with 2 claims each"),
+    ([0, 1, 0, 2, 3], "matched: 2 claims\nnext best arrangement: 1 claim"),
+  )
+
+  named = each(0..3)
+  payments = tidy(List.filled_by(claimed.size, i => catalog[paid_under[i]].apply(claimed[i])))
+  expect plain_report(tidy(many), payments, named)["summary.txt"].contains(outcome)
+  expect_plain_report(tidy(many), payments, line_size, named)
+}
+
 test "a tie is saved on a disk that has no room for the guess's cross-reference" {
   ids = random_ids(800)
   paid = List.filled_by(ids.size, i => catalog[i % 2].apply(ids[i]))
-  job = job_of(tidy(ids), tidy(paid), line_size)
+  job = job_of(tidy(ids), tidy(paid), line_size, each(none, 2))
   expect job.guess() == 0
 
   Fs.free_bytes = 20_000

@@ -296,7 +296,12 @@ pub fn Ledger.keep(edit self, take records: List<Record>) {
 }
 
 // `printer` is the claims'.
-pub fn Ledger.close(take self, take printer: Printer, payments: Payments) -> Reconciliation {
+pub fn Ledger.close(
+  take self,
+  take printer: Printer,
+  payments: Payments,
+  named: Size?,
+) -> Reconciliation {
   proved require @cross_reference.payment_lines == payments.index.lines
   proved require every number: Int { @times_owed(number) == 0 }
   claim if succeeds { result.cross_reference == old @cross_reference }
@@ -332,7 +337,7 @@ pub fn Ledger.close(take self, take printer: Printer, payments: Payments) -> Rec
   distinct_scores = without_duplicates(scores, remainders, index)
 
   claims = Export { printer, line_count, remainders }
-  Reconciliation(claims, unpaired, distinct_scores, arrangement_at, cross_reference)
+  Reconciliation(claims, unpaired, distinct_scores, named, arrangement_at, cross_reference)
 }
 
 fn without_duplicates(scores: [Size], remainders: [Remainder], payments: Index) -> List<Size> {

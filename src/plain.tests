@@ -91,14 +91,18 @@ pub fn report(
   claims_bytes: [u8],
   payments_pattern: Str,
   payments_bytes: [u8],
+  settle_tie: Text?,
 ) -> Map<Text, Text> {
   claims = read_export("claims", claims_pattern, claims_bytes)
   payments = read_export("payments", payments_pattern, payments_bytes)
   scores = catalog
     .map(name => (name, claims.cells.count((id, _) => payments.cells.has(rearrange(name, id)))))
     .sorted_by(((_, score)) => -score)
-  (best_name, best) = scores[0]
-  leaders = scores.filter(((_, score)) => score == best)
+  best = scores[0].1
+  leaders = scores.filter(((_, score)) => score == best).map(((name, _)) => name)
+  is_tie = best > 0 and leaders.size > 1
+  settled_name = leaders.first_where(name => is_tie and settle_tie == name)
+  best_name = settled_name else leaders[0]
 
   var files = Map<Text, List<Text>>()
   files["arrangements.csv"] = ["arrangement,matches"] + scores.map(((name, n)) => "{name},{n}")
@@ -107,9 +111,9 @@ pub fn report(
 
   var summary: List<Text> = ["claims: {claims.describe()}", "payments: {payments.describe()}"]
   matched = best.with_noun("claim")
-  if best > 0 and leaders.size > 1 {
+  if is_tie and settled_name is none {
     summary.push("arrangement: none, because these {leaders.size} tie with {matched} each")
-    for (name, _) in leaders { summary.push("  {name}") }
+    for name in leaders { summary.push("  {name}") }
   } else {
     var matches = List<Text>(), unpaid = List<Text>(), paid = Set<Text>()
     for id, claim_cells in claims.cells {
@@ -128,7 +132,13 @@ pub fn report(
     if best == 0 {
       summary.push("arrangement: none, because none matches any claim")
     } else {
-      summary.push("arrangement: {best_name}\nmatched: {matched}")
+      summary.push("arrangement: {best_name}")
+      if is_tie {
+        summary.push("settled as named, because these {leaders.size} tie with {matched} each")
+        for name in leaders { summary.push("  {name}") }
+      }
+
+      summary.push("matched: {matched}")
       summary.push("next best arrangement: {scores[1].1.with_noun("claim")}")
     }
 

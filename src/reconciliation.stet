@@ -11,17 +11,17 @@ pub type Reconciliation {
   pub readonly verdict: Verdict,
   pub readonly cross_reference: ProofOnly<CrossReference>,
 }
-  // Every pair agrees in all sixteen bytes under one arrangement, which is the chosen one.
-  claim if @verdict is :chosen(winner) { @cross_reference.agrees_under(winner) }
+  // Every pair agrees in all sixteen bytes under one arrangement, which is the verdict's.
+  claim if @verdict.winner() is some(winner) { @cross_reference.agrees_under(winner) }
 
   // Every identifier that agrees with a payment under that arrangement is paired.
-  claim if @verdict is :chosen(winner) { @cross_reference.misses_nothing_under(winner) }
+  claim if @verdict.winner() is some(winner) { @cross_reference.misses_nothing_under(winner) }
 
   claim @scores.size == catalog.size
     and every at, score in @scores { score == @cross_reference.score(@claims, at) }
 
-  // A tie pairs nothing.
-  claim if @verdict is not :chosen(_) { @cross_reference.matches.size == 0 }
+  // A tie pairs nothing unless it's settled.
+  claim if @verdict is :tie(_, none) | :no_matches { @cross_reference.matches.size == 0 }
 
   claim @cross_reference.has_no_payment_twice()
   claim @claims.lists_each_line_once(@cross_reference.claim_numbers())
@@ -40,6 +40,7 @@ pub fn Reconciliation.new(
   take claims: Export,
   take payments: Export,
   take scores: List<Size>,
+  named: Size?,
   guess: Size?,
   cross_reference: ProofOnly<CrossReference>,
 ) -> Reconciliation {
@@ -54,15 +55,19 @@ pub fn Reconciliation.new(
     each.is_true_of(cross_reference.payment_lines)
   }
 
-  claim if succeeds { result.verdict == decide(result.scores) }
+  claim if succeeds { result.verdict == decide(result.scores, named) }
 
-  // The pairs were made under the chosen arrangement, and there are none after a tie.
+  // The pairs were made under the verdict's arrangement, and there are none if a tie stands.
   claim if succeeds {
-    if result.verdict is :chosen(winner) { guess == winner } else { guess is none }
+    match result.verdict {
+      :chosen(winner) => guess == winner
+      :tie(_, settled_on) => guess == settled_on
+      :no_matches => guess is none
+    }
   }
 
   proof counts_add_up(claims, cross_reference.claim_numbers())
-  verdict = decide(scores)
+  verdict = decide(scores, named)
   if verdict.winner() != guess { fail WrongGuess { winner: verdict.winner() } }
   Reconciliation { claims, payments, scores, verdict, cross_reference }
 }
@@ -70,21 +75,28 @@ pub fn Reconciliation.new(
 pub fn Reconciliation.summary(self) -> Text {
   var lines: List<Text> = ["claims: {describe(@claims)}", "payments: {describe(@payments)}"]
   match @verdict {
-    :chosen(winner) => {
-      next_best = @scores.sorted()[@scores.size - 2]
-      lines.push("arrangement: {catalog[winner].name}")
-      lines.push("matched: {@scores[winner].with_noun("claim")}")
-      lines.push("next best arrangement: {next_best.with_noun("claim")}")
-    }
-    :tie(leaders) => {
-      each_matches = @scores[leaders[0]].with_noun("claim")
-      lines.push("arrangement: none, because these {leaders.size} tie with {each_matches} each")
+    :chosen(winner) => lines.push("arrangement: {catalog[winner].name}")
+    :tie(leaders, settled_on) => {
+      reason = "because these {leaders.size} tie with {@scores[leaders[0]].with_noun("claim")} each"
+      if settled_on is some(winner) {
+        lines.push("arrangement: {catalog[winner].name}")
+        lines.push("settled as named, {reason}")
+      } else {
+        lines.push("arrangement: none, {reason}")
+      }
+
       for leader in leaders { lines.push("  {catalog[leader].name}") }
     }
     :no_matches => lines.push("arrangement: none, because none matches any claim")
   }
 
-  if @verdict is not :tie(_) {
+  if @verdict.winner() is some(winner) {
+    next_best = @scores.sorted()[@scores.size - 2]
+    lines.push("matched: {@scores[winner].with_noun("claim")}")
+    lines.push("next best arrangement: {next_best.with_noun("claim")}")
+  }
+
+  if @verdict is not :tie(_, none) {
     claims = @claims.unmatched_count().with_noun("claim")
     payments = @payments.unmatched_count().with_noun("payment")
     lines.push("left over: {claims} and {payments}")

@@ -22,9 +22,9 @@ pub table Sheet      | file_name: Str           | header: Str {
 // Cores format this many blocks side by side, and then those are sent to be written.
 const blocks_per_round = 64
 
-// After a tie, the sheets that depend on an arrangement are left out.
+// If a tie stands, the sheets that depend on an arrangement are left out.
 pub fn sheets_of(outcome: Reconciliation) -> List<Sheet> {
-  if outcome.verdict is :tie(_) {
+  if outcome.verdict is :tie(_, none) {
     [:arrangements, :malformed, :duplicates]
   } else {
     Sheet.all.list()

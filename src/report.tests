@@ -101,7 +101,7 @@ test "unless there's a tie, every line is listed exactly once" (
   payments: List<Sample?>,
 ) {
   run = reconcile(export_text(claims), export_text(payments))
-  if run.outcome.verdict is :tie(_) { return }
+  if run.outcome.verdict is :tie(_, none) { return }
 
   var listed = List<Text>()
   for sheet in sheets_of(run.outcome) {

@@ -102,7 +102,8 @@ pub fn print(ids: [Id], seed: u64) -> Printed {
   Printed { pattern, bytes }
 }
 
-pub fn plain_report(claims: Printed, payments: Printed) -> Map<Text, Text> {
+pub fn plain_report(claims: Printed, payments: Printed, named: Size?) -> Map<Text, Text> {
   names = catalog.map(arrangement => arrangement.name)
-  plain.report(names, claims.pattern, claims.bytes, payments.pattern, payments.bytes)
+  name = named.map(at => names[at])
+  plain.report(names, claims.pattern, claims.bytes, payments.pattern, payments.bytes, name)
 }

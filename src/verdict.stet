@@ -1,13 +1,19 @@
 // The rule that chooses an arrangement, from how many claims each one matches.
 
 // An arrangement is named by its position in the catalog.
-pub type Verdict = chosen(Size) | tie(List<Size>) | no_matches
+pub type Verdict = chosen(Size) | tie(leaders: List<Size>, settled_on: Size?) | no_matches
 
+// The arrangement that the claims are to be paired under.
 pub fn Verdict.winner(self) -> Size? {
-  if self is :chosen(winner) { winner } else { none }
+  match self {
+    :chosen(winner) => winner
+    :tie(_, settled_on) => settled_on
+    :no_matches => none
+  }
 }
 
-pub fn decide(scores: [Size]) -> Verdict {
+// `named` is the arrangement that the user wants if it's in a tie.
+pub fn decide(scores: [Size], named: Size?) -> Verdict {
   claim (result is :no_matches) == every score in scores { score == 0 }
 
   // No other arrangement matches as many claims as the chosen one.
@@ -17,18 +23,23 @@ pub fn decide(scores: [Size]) -> Verdict {
   }
 
   // A tie has at least two different arrangements, and is exactly those that nothing beats.
-  claim if result is :tie(leaders) {
+  claim if result is :tie(leaders, _) {
     leaders.size >= 2 and every i in 1..leaders.size { leaders[i - 1] < leaders[i] }
   }
 
-  claim if result is :tie(leaders) {
+  claim if result is :tie(leaders, _) {
     every leader in leaders {
       leader < scores.size and every score in scores { score <= scores[leader] }
     }
   }
 
-  claim if result is :tie(leaders) {
+  claim if result is :tie(leaders, _) {
     every other in 0..scores.size { leaders.has(other) or scores[other] < scores[leaders[0]] }
+  }
+
+  // A tie is settled exactly if the user named one of its arrangements, and then on that one.
+  claim if result is :tie(leaders, settled_on) {
+    if named is some(at) and leaders.has(at) { settled_on == named } else { settled_on is none }
   }
 
   best = scores.max() else return :no_matches
@@ -41,9 +52,15 @@ pub fn decide(scores: [Size]) -> Verdict {
     if score == best { leaders.push(position) }
   }
 
-  if leaders is [winner] { :chosen(winner) } else { :tie(leaders) }
+  if leaders is [winner] { return :chosen(winner) }
+  is_settled = named is some(at) and leaders.has(at)
+  :tie(leaders, if is_settled { named } else { none })
 }
 
-expect decide([3, 4, 3]) == :chosen(1)
-expect decide([4, 3, 4, 4]) == :tie([0, 2, 3])
-expect decide([0, 0]) == :no_matches
+expect decide([3, 4, 3], none) == :chosen(1)
+expect decide([3, 4, 3], 0) == :chosen(1)
+expect decide([4, 3, 4, 4], none) == :tie([0, 2, 3], none)
+expect decide([4, 3, 4, 4], 1) == :tie([0, 2, 3], none)
+expect decide([4, 3, 4, 4], 2) == :tie([0, 2, 3], 2)
+expect decide([0, 0], none) == :no_matches
+expect decide([0, 0], 0) == :no_matches
