@@ -53,6 +53,13 @@ pub const catalog: List<Arrangement> = build_catalog()
 
 pub const unchanged_at = 0
 
+pub fn position_named(name: Str) -> Size? {
+  claim (result is none) == every arrangement in catalog { arrangement.name != name }
+  claim if result is some(at) { at < catalog.size and catalog[at].name == name }
+
+  catalog.find_where(arrangement => arrangement.name == name)
+}
+
 pub proof fn unchanged_means_equal(a: Id, b: Id) {
   claim catalog[unchanged_at].agrees(a, b) == (a == b)
 }

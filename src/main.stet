@@ -1,7 +1,9 @@
 // reconcile CLAIMS PAYMENTS --claims-pattern PATTERN --payments-pattern PATTERN --out FOLDER
+//   [--settle-tie NAME]
 import cli
 import error
 import io
+import ./arrangement
 import ./job { ClaimsChanged, Job, Outcome }
 import ./pattern { Pattern }
 import ./payments { Payments }
@@ -15,6 +17,7 @@ data Options {
   claims_pattern: Text,    // how a claim is printed, as in xxxxxxxx-xxxx-xxxx-xxxx-xxxxxxxxxxxx
   payments_pattern: Text,  // how a payment is printed
   out: cli.File,           // a new or empty folder for the report
+  settle_tie: Text?,       // the arrangement to use if it's in a tie, as in 'reverse 1-4 5-6 7-8'
 }
 
 Options is cli.Cli {
@@ -22,7 +25,8 @@ Options is cli.Cli {
   payments as "PAYMENTS",
   claims_pattern as "--claims-pattern PATTERN",
   payments_pattern as "--payments-pattern PATTERN",
-  out as "-o --out FOLDER"
+  out as "-o --out FOLDER",
+  settle_tie as "--settle-tie NAME"
 }
 
 const exit_chosen: u8 = 0
@@ -38,13 +42,21 @@ fn compile(option: Literal, text: Str) -> Pattern {
   }
 }
 
+fn look_up(name: Str) -> Size {
+  arrangement.position_named(name) else fail Failure {
+    exit_code: exit_bad_input,
+    message: "--settle-tie needs an arrangement's name, spelled exactly as in arrangements.csv",
+  }
+}
+
 fn reconcile(options: Options) -> Outcome {
   source.refuse_same_file(options.claims.path(), options.payments.path())
   claims_pattern = compile("--claims-pattern", options.claims_pattern)
   payments_pattern = compile("--payments-pattern", options.payments_pattern)
+  named = options.settle_tie.map(name => look_up(name))
   claims = Source.open(options.claims.path())
   payments = Payments(claims.open_another(options.payments.path()), payments_pattern)
-  job = Job { claims, claims_pattern, payments }
+  job = Job { claims, claims_pattern, payments, named }
   job.save_report(options.out.path())
 }
 

@@ -55,6 +55,152 @@ test "a tie exits with 1, and saves no cross-reference" with scenarios {
   })
 }
 
+fn run_naming(name: Str, claimed: Str, paid: Str) -> CommandResult {
+  write_file("claims", claimed)
+  write_file("payments", paid)
+  run_command("{command} --settle-tie '{name}'")
+}
+
+const tied_claims = two_claims + "00112233-4455-6677-8899-aabbccddeeff\n"
+const tied_payments = "3C2D1E0F5A4B78698796A5B4C3D2E1F0\n00112233445566778899AABBCCDDEEFF\n"
+
+test "a tie is settled on the arrangement that's named" with scenarios {
+  summary = """
+    claims: 3 lines, 0 malformed, 1 duplicate
+    payments: 2 lines, 0 malformed, 0 duplicates
+    arrangement: reverse 1-4 5-6 7-8
+    settled as named, because these 2 tie with 1 claim each
+      unchanged
+      reverse 1-4 5-6 7-8
+    matched: 1 claim
+    next best arrangement: 1 claim
+    left over: 1 claim and 1 payment
+
+    """
+  with_tool("", () => {
+    expect run_naming("reverse 1-4 5-6 7-8", tied_claims, tied_payments)
+      == CommandResult { stdout: summary }
+    expect read_file("report/summary.txt") == summary
+    expect read_file("report/matches.csv") == """
+      claim_line,claim_id,payment_line,payment_id
+      2,0f1e2d3c-4b5a-6978-8796-a5b4c3d2e1f0,1,3C2D1E0F5A4B78698796A5B4C3D2E1F0
+
+      """
+    expect read_file("report/unmatched-claims.csv")
+      == "line,id\n1,00112233-4455-6677-8899-aabbccddeeff\n"
+    expect read_file("report/unmatched-payments.csv")
+      == "line,id\n2,00112233445566778899AABBCCDDEEFF\n"
+  })
+}
+
+test "a settled tie of serial numbers lists all 23 arrangements" with scenarios {
+  claimed = """
+    00000000-0000-0000-0000-000000000001
+    00000000-0000-0000-0000-000000000002
+    claim_id
+    00000000-0000-0000-0000-000000000003
+    00000000-0000-0000-0000-000000000002
+    00000000-0000-0000-0000-000000000004
+
+    """
+  paid = [3, 1, 2, 9].map(n => "{n.hex(32)}\n").join("")
+  summary = """
+    claims: 6 lines, 1 malformed, 1 duplicate
+    payments: 4 lines, 0 malformed, 0 duplicates
+    arrangement: reverse 1-4 5-6 7-8
+    settled as named, because these 23 tie with 3 claims each
+      unchanged
+      reverse 1-4
+      reverse 5-6
+      reverse 1-4 5-6
+      reverse 7-8
+      reverse 1-4 7-8
+      reverse 5-6 7-8
+      reverse 1-4 5-6 7-8
+      reverse 9-10
+      reverse 1-4 9-10
+      reverse 5-6 9-10
+      reverse 1-4 5-6 9-10
+      reverse 7-8 9-10
+      reverse 1-4 7-8 9-10
+      reverse 5-6 7-8 9-10
+      reverse 1-4 5-6 7-8 9-10
+      reverse 5-8
+      reverse 1-4 5-8
+      reverse 9-12
+      reverse 1-4 9-12
+      reverse 5-8 9-12
+      reverse 1-4 5-8 9-12
+      reverse 1-8
+    matched: 3 claims
+    next best arrangement: 3 claims
+    left over: 1 claim and 1 payment
+
+    """
+  with_tool("", () => {
+    expect run_naming("reverse 1-4 5-6 7-8", claimed, paid) == CommandResult { stdout: summary }
+  })
+}
+
+test "a tie stands if the name isn't in it" with scenarios {
+  summary = """
+    claims: 3 lines, 0 malformed, 1 duplicate
+    payments: 2 lines, 0 malformed, 0 duplicates
+    arrangement: none, because these 2 tie with 1 claim each
+      unchanged
+      reverse 1-4 5-6 7-8
+
+    """
+  with_tool("", () => {
+    expect run_naming("reverse 1-16", tied_claims, tied_payments)
+      == CommandResult { exit_code: 1, stdout: summary }
+    expect read_file("report/matches.csv") is none
+  })
+}
+
+test "an outright winner wins, whatever is named" with scenarios {
+  claimed = two_claims + "12345678-9abc-def0-0fed-cba987654321\n"
+  paid = tied_payments + "78563412BC9AF0DE0FEDCBA987654321\n"
+  summary = """
+    claims: 3 lines, 0 malformed, 0 duplicates
+    payments: 3 lines, 0 malformed, 0 duplicates
+    arrangement: reverse 1-4 5-6 7-8
+    matched: 2 claims
+    next best arrangement: 1 claim
+    left over: 1 claim and 1 payment
+
+    """
+  with_tool("", () => {
+    expect run_naming("unchanged", claimed, paid) == CommandResult { stdout: summary }
+  })
+}
+
+test "a name settles nothing if nothing matches" with scenarios {
+  claimed = "00112233-4455-6677-8899-aabbccddeeff\n"
+  summary = """
+    claims: 1 line, 0 malformed, 0 duplicates
+    payments: 1 line, 0 malformed, 0 duplicates
+    arrangement: none, because none matches any claim
+    left over: 1 claim and 1 payment
+
+    """
+  with_tool("", () => {
+    expect run_naming("unchanged", claimed, "0F1E2D3C4B5A69788796A5B4C3D2E1F0\n")
+      == CommandResult { exit_code: 1, stdout: summary }
+  })
+}
+
+test "a name that isn't in the catalog exits with 2, though there's no tie" with scenarios {
+  name = each("reverse 15-16", "", "Unchanged", "unchanged ", "reverse 5-6 1-4", "reverse", "-x")
+  paid = "3C2D1E0F5A4B78698796A5B4C3D2E1F0\n33221100554477668899AABBCCDDEEFF\n"
+  with_tool("", () => {
+    ran = run_naming(name, two_claims, paid)
+    expect ran.exit_code == 2 and ran.stdout == ""
+    expect ran.stderr.contains("--settle-tie")
+    expect read_file("report/summary.txt") is none
+  })
+}
+
 test "a run that matches nothing exits with 1" with scenarios {
   with_tool("", () => { expect run_command(command).exit_code == 1 })
 }
