@@ -12,6 +12,7 @@ import time
 import uuid
 
 COUNT = int(sys.argv[1]) if len(sys.argv) > 1 else 300_000
+GUID = "reverse 1-4 5-6 7-8"
 rng = random.Random(1)
 
 
@@ -29,6 +30,12 @@ def anagram_ids():
     """Yields the same bytes in different orders."""
     while True:
         yield bytes(rng.sample(range(16), 16))
+
+
+def serial_ids():
+    """Yields small numbers, which tie under each arrangement that only moves their zeros."""
+    for n in range(1, sys.maxsize):
+        yield n.to_bytes(16, "big")
 
 
 def write_export(name, ids, show):
@@ -51,7 +58,7 @@ def write_export(name, ids, show):
     return rows, malformed, duplicates
 
 
-def check(source):
+def check(source, options=(), listed_first=GUID):
     ids = [id for id, _ in zip(source(), range(COUNT + COUNT // 10))]
     paid = ids[COUNT // 10:]
     rng.shuffle(paid)
@@ -63,7 +70,7 @@ def check(source):
     folder = source.__name__
     start = time.monotonic()
     subprocess.run(
-        [os.environ["PROGRAM"], "claims", "payments", "--out", folder,
+        [os.environ["PROGRAM"], "claims", "payments", "--out", folder, *options,
          "--claims-pattern", "xxxxxxxx-xxxx-xxxx-xxxx-xxxxxxxxxxxx", "--payments-pattern", "X" * 32],
         check=True,
         stdout=subprocess.DEVNULL,
@@ -75,7 +82,7 @@ def check(source):
             return file.read().splitlines()[1:]
 
     matches = [f"{row},{payments[id]}" for id, row in claims.items() if id in payments]
-    assert rows_of("arrangements")[0] == f"reverse 1-4 5-6 7-8,{len(matches)}"
+    assert rows_of("arrangements")[0] == f"{listed_first},{len(matches)}"
     assert rows_of("matches") == matches
     assert rows_of("unmatched-claims") == [row for id, row in claims.items() if id not in payments]
     assert rows_of("unmatched-payments") == [row for id, row in payments.items() if id not in claims]
@@ -85,3 +92,5 @@ def check(source):
 
 for source in (random_ids, counting_ids, anagram_ids):
     check(source)
+
+check(serial_ids, ["--settle-tie", GUID], listed_first="unchanged")
