@@ -103,6 +103,27 @@ pub fn Job.reconcile<E>(self, guess: Size?, send: fn(edit Pieces) fails E) -> Re
     result.cross_reference.payment_lines == @payments.index.lines
   }
 
+  claim if succeeds { result.verdict == decide(result.scores, @named) }
+
+  // Whatever the user names, claims are only paired under an arrangement that nothing beats, and
+  // under one that another equals only if it's the named one.
+  claim if succeeds and result.cross_reference.matches.size > 0 {
+    result.verdict.winner() is some(used)
+      and used < result.scores.size
+      and result.cross_reference.agrees_under(used)
+      and every other, score in result.scores {
+        score <= result.scores[used]
+          and (score < result.scores[used] or other == used or @named == used)
+      }
+  }
+
+  // If the named arrangement matches a claim and nothing beats it, it's used, and misses no pair.
+  claim if succeeds and @named is some(at) and at < result.scores.size and result.scores[at] > 0 {
+    if result.scores.all(score => score <= result.scores[at]) {
+      result.cross_reference.agrees_under(at) and result.cross_reference.misses_nothing_under(at)
+    }
+  }
+
   printer = Printer(@claims_pattern)
   @read_claims(guess, printer, send).close(printer, @payments, @named)
 }

@@ -18,6 +18,7 @@ import ./payments { Payments }
 import ./printer { Printer }
 import ./reconciliation { Reconciliation }
 import ./shard { Listing, are_in_order }
+import ./verdict { decide }
 
 pub type Ledger {
   pub readonly arrangement_at: Size?,  // Nothing is paired without one.
@@ -305,6 +306,7 @@ pub fn Ledger.close(
   proved require @cross_reference.payment_lines == payments.index.lines
   proved require every number: Int { @times_owed(number) == 0 }
   claim if succeeds { result.cross_reference == old @cross_reference }
+  claim if succeeds { result.verdict == decide(result.scores, named) }
 
   index = payments.index
   originals = parallel.map(@records, record => @originals_in(record, index)).flatten()
