@@ -17,11 +17,16 @@ None.
 7. A report is of one version of each export, as far as a file's size and time can tell.
 8. Nobody who was shut out of the report's folder can read the report.
 9. One file is never reconciled against itself, under any two names.
+10. Every value that the report takes from a CSV export comes from a column that the user named, in
+    the very record whose line number is in its row. No message has any of an export's values.
+11. No record is lost, split or counted twice, wherever its quotes and line breaks fall and however
+    large the export is. The rules for lines, above and below, hold for records.
 
 ## Other rules
 - Lines count from 1, and end in LF or CR LF. The last may lack its LF. A UTF-8 byte-order mark at
   the start is ignored.
-- A blank line, a header, and a line with spaces that its pattern lacks are all malformed.
+- A blank line, and a line with spaces that its pattern lacks, are malformed. So is a header, unless
+  the export is read as CSV.
 - Duplicates are found by their bytes, so the case of their digits doesn't matter. They add nothing
   to an arrangement's count. A malformed line is never a duplicate.
 - A duplicated identifier's first line can match. Each later line matches nothing.
@@ -43,3 +48,11 @@ None.
 - Rows are in their export's order, and matches.csv is in the claims' order.
 - In malformed.csv, a byte is written as `\xNN` if it isn't printable ASCII, if it's a backslash, or
   if it's a leading `=`, `+`, `-` or `@`, which a spreadsheet would take for a formula.
+- In CSV, a CR is part of a value unless it's outside quotes, and just before an LF or the file's end.
+- A column's NAME is compared byte for byte, in any encoding, and may be empty. Names that nobody
+  asked for may repeat in the header.
+- Any column may be kept, including the identifier's. One that's named twice is written twice. If an
+  export's column option is given twice, the last one counts.
+- A refusal gives only the first fault: the claims' before the payments', and a NAME that the header
+  lacks before a bad quote in a later record.
+- A count of fields in malformed.csv has no thousands separator, as in `(1200 fields, not 4)`.
