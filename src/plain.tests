@@ -33,6 +33,45 @@ pub fn rearrange(name: Str, id: [u8]) -> List<u8> {
   moved
 }
 
+pub data Record { line: Int, fields: List<List<u8>> }
+pub data BadQuote { line: Int }
+
+// Reads CSV a field at a time.
+pub fn read_csv(bytes: [u8]) -> List<Record> {
+  text = concat([bytes, if bytes.is_empty() or bytes.ends_with("\n") { "" } else { "\n" }])
+  var records = List<Record>(), rest = text[..]
+  while not rest.is_empty() {
+    line = 1 + text[..text.size - rest.size].count(byte => byte == '\n')
+    var fields = List<List<u8>>()
+    loop {
+      (value, size) = first_field(rest) else fail BadQuote { line }
+      fields.push(value)
+      rest = rest[size..]
+      rest = rest.strip_prefix(",") else break
+    }
+
+    rest = after_line_break(rest) else fail BadQuote { line }
+    records.push(Record { line, fields })
+  }
+
+  records
+}
+
+fn after_line_break(text: [u8]) -> [u8]? { text.strip_prefix("\n") else text.strip_prefix("\r\n") }
+
+// Returns its value and how many bytes it takes, or none if its quote is never closed.
+fn first_field(text: [u8]) -> (List<u8>, Int)? {
+  if not text.starts_with("\"") {
+    var size = 0
+    while text[size] != ',' and after_line_break(text[size..]) is none { size += 1 }
+    return (text[..size].list(), size)
+  }
+
+  var close = 1 + try text[1..].find('"')
+  while text[close + 1] == '"' { close += 2 + try text[close + 2..].find('"') }
+  (text[1..close].replace("\"\"", "\""), close + 1)
+}
+
 // An export's rows. `cells` has the line number and the text of each distinct identifier.
 type Export {
   cells: Map<List<u8>, Text> = Map(),
