@@ -122,7 +122,7 @@ pub fn Block.new(text: [u8], pattern: Pattern) -> Block {
   Block { ids, malformed, casing: Casing { has_capitals, has_smalls, own } }
 }
 
-simd fn read_one(line: [u8], pattern: Pattern) -> Reading? { pattern.read(line) }
+pub simd fn read_one(line: [u8], pattern: Pattern) -> Reading? { pattern.read(line) }
 
 type Run { count: Size, size: Size, has_smalls: Bool }
 

@@ -6,7 +6,7 @@ import system { Disk }
 import ./block { block_bytes }
 import ./row { lanes }
 
-const byte_order_mark = "\u{feff}"
+pub const byte_order_mark = "\u{feff}"
 
 // A piece is read with this many more bytes, which nearly always have the end of its last line.
 const overrun = 256
@@ -20,7 +20,7 @@ pub type Source {
   contents: Contents,
   origin: io.Stat? = none,  // This identifies the file or the pipe that was opened.
   pub readonly size: Size,
-  piece_size: Size,
+  pub readonly piece_size: Size,
 } where piece_size > 0
 
 // A pipe can't be read out of order, so it's read whole. So is a small file, since those in /proc
@@ -65,6 +65,15 @@ pub type Piece { bytes: List<u8>, start: Size, end: Size, pub readonly line_coun
 pub fn Piece.new() -> Piece { Piece { bytes: [], start: 0, end: 0, line_count: 0 } }
 
 pub fn Piece.lines(self) -> [u8] { @bytes[@start..@end] }
+
+// Passes each piece's lines to `visit`, in order.
+pub inline fn Source.each_piece<E>(self, visit: fn([u8]) fails E | io.Error) {
+  var piece = Piece()
+  for number in 0..@piece_count() {
+    @read(number, edit piece)
+    visit(piece.lines())
+  }
+}
 
 // Passes the pieces to `work` in order, a round at a time, while it reads the next round. Then it
 // passes that round's result to `finish`.

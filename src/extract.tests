@@ -1,0 +1,49 @@
+const bare = "x".repeat(32)
+const a = "000102030405060708090a0b0c0d0e0f"
+
+// Returns each record's line, its line among the identifiers, and its text.
+fn extracted(text: Str, id: Str, pattern: Str = bare) -> List<(Int, Text, Text)> {
+  (ids, extract) =
+    read(Source.of(text.bytes, each(3, 1000)), Columns { id: id.bytes }, Pattern(pattern))
+  var lines = List<u8>()
+  ids.each_piece(piece => lines.extend(piece))
+  expect lines.count(byte => byte == '\n') == extract.entries.size
+  List.filled_by(extract.entries.size, at => {
+    line = lines.split('\n').list()[at]
+    (extract.line_of(at + 1), line.utf8_lossy(), extract.text_of(at + 1).utf8_lossy())
+  })
+}
+
+test "each record after the header gives its identifier, and the line on which it starts" {
+  expect extracted("\u{feff}\"a\nb\",id\r\n\"\n{a}\n\",\"{a}\"\r\nsecret,{a}", "id")
+    == [(3, a, ""), (6, a, "")]
+  expect extracted("id", "id") == []
+}
+
+test "a record with the wrong count of fields gives only that count" {
+  expect extracted("id,name\n\n{a}\n{a},Ann,Lee\n{",".repeat(1199)}", "id") == [
+    (2, "", "(1 field, not 2)"),
+    (3, "", "(1 field, not 2)"),
+    (4, "", "(3 fields, not 2)"),
+    (5, "", "(1200 fields, not 2)"),
+  ]
+}
+
+test "a value that doesn't fit exactly is malformed, though a line like it would be read" {
+  value = each("{a}\r", "{a}\n", "{a}\n{a}", "\u{feff}{a}", " {a}", "")
+  expect extracted("id,name\n\"{value}\",Ann\n", "id") == [(2, "", value)]
+}
+
+test "a pattern may start with a byte-order mark" {
+  expect extracted("id\n\u{feff}{a}", "id", "\u{feff}{bare}") == [(2, "\u{feff}{a}", "")]
+}
+
+test "a name has to equal exactly one of the header's values" {
+  (text, expected) = each(("", 0), ("\u{feff}", 0), ("ID, id,id \nid", 0), ("id,b,\"id\"\n", 2))
+  expect extracted(text, "id") fails BadName { name, count } and name == "id" and count == expected
+}
+
+test "an empty name is that of a blank header, but an empty export has no header" {
+  expect extracted("\n{a}", "") == [(2, a, "")]
+  expect extracted("", "") fails BadName { .. }
+}
