@@ -1,18 +1,29 @@
 // Runs the job in memory, with no disk.
 import ./block { block_bytes }
+import ./extract { Columns, Extract, Extracts }
 import ./job { Job }
 import ./pattern { Pattern }
 import ./payments { Payments }
+import ./plain { Printed }
 import ./reconciliation { Reconciliation }
 import ./report { Sheet }
-import ./samples { Printed }
 import ./source { Source }
 
+fn identifiers(export: Printed, piece_size: Size) -> (Source, Extract?) {
+  source = Source.of(export.bytes, piece_size)
+  columns = export.columns else return (source, none)
+  (ids, rest) = extract.read(source, Columns { id: columns.id.bytes }, Pattern(export.pattern))
+  (ids, rest)
+}
+
 pub fn job_of(claims: Printed, payments: Printed, piece_size: Size, named: Size? = none) -> Job {
+  (claim_ids, claims_extract) = identifiers(claims, piece_size)
+  (payment_ids, payments_extract) = identifiers(payments, piece_size)
   Job {
-    claims: Source.of(claims.bytes, piece_size),
+    claims: claim_ids,
     claims_pattern: Pattern(claims.pattern),
-    payments: Payments(Source.of(payments.bytes, piece_size), Pattern(payments.pattern)),
+    payments: Payments(payment_ids, Pattern(payments.pattern)),
+    extracts: Extracts { claims: claims_extract, payments: payments_extract },
     named,
   }
 }
@@ -42,8 +53,10 @@ pub fn DryRun.sheet(self, sheet: Sheet) -> Text {
   if sheet is :matches {
     out.extend(@matches)
   } else {
-    report.write(sheet, @outcome, (edit pieces) => out.extend(pieces.flatten()))
+    report.write(sheet, @outcome, Extracts {}, (edit pieces) => out.extend(pieces.flatten()))
   }
 
   out.into_text() else panic("a sheet is UTF-8")
 }
+
+pub fn DryRun.summary(self) -> Text { @outcome.summary(Extracts {}) }

@@ -3,6 +3,7 @@
 //
 // The identifiers become an export of their own, with a line for each record after the header. So
 // to the rest of the program, a record's number is its place among those, counting from 1.
+import system
 import ./block { read_one }
 import ./pattern { Pattern }
 import ./records { Reader, Record }
@@ -18,14 +19,26 @@ type Entry { line: Size, end: Size }
 
 pub fn Extract.line_of(self, number: Size) -> Size { @entries[number - 1].line }
 
+pub fn Extract.last_line(self) -> Size { @entries.last()?.line else 0 }
+
 // For a malformed record, this is what malformed.csv says of it, before that's escaped.
 pub fn Extract.text_of(self, number: Size) -> [u8] {
   start = if number > 1 { @entries[number - 2].end } else { 0 }
   @texts[start..@entries[number - 1].end]
 }
 
+// An export that isn't CSV has none.
+pub data Extracts { claims: Extract? = none, payments: Extract? = none }
+
 // The header has `count` columns with this name, and not one. An empty export has none.
 pub data BadName { name: Name, count: Size }
+
+BadName is Shown {
+  fn text(self) -> LogLine {
+    name = system.unquoted_line(system.decode_file_name(@name))
+    "needs exactly one column named '{name}', but has {@count}"
+  }
+}
 
 // Returns the identifiers, and what else the report needs.
 pub fn read(source: Source, columns: Columns, pattern: Pattern) -> (Source, Extract) {

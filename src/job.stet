@@ -7,6 +7,7 @@ import error
 import parallel
 import ./arrangement { catalog, unchanged_at }
 import ./block { Block }
+import ./extract { Extracts }
 import ./ledger { Comparison, Ledger }
 import ./pairing { pair_up }
 import ./pattern { Pattern }
@@ -24,6 +25,7 @@ pub data Job {
   claims: Source,
   claims_pattern: Pattern,
   payments: Payments,
+  extracts: Extracts,
   named: Size? = none,  // This is the arrangement that the user wants if it's in a tie.
 }
 
@@ -78,11 +80,11 @@ fn Job.write_files(self, guess: Size?) -> Outcome {
 
   for sheet in report.sheets_of(reconciliation) {
     if sheet is not :matches {
-      add_sheet(sheet, send => report.write(sheet, reconciliation, send))
+      add_sheet(sheet, send => report.write(sheet, reconciliation, @extracts, send))
     }
   }
 
-  summary = reconciliation.summary()
+  summary = reconciliation.summary(@extracts)
   saving.add_file("summary.txt", send => report.write_text(summary, send))
   Outcome { summary, is_chosen: reconciliation.verdict.winner() is not none }
 }
@@ -145,14 +147,15 @@ fn Job.read_claims<E>(
   // A parallel loop can't capture all of `self`, which has an open file.
   pattern = @claims_pattern
   payments = @payments
+  extracts = @extracts
   var pass = Pass { ledger: Ledger(payments.index, guess) }
   @claims.each_round(
     edit pass,
-    (edit state, pieces) => state.add_round(pieces, pattern, printer, payments),
+    (edit state, pieces) => state.add_round(pieces, pattern, printer, payments, extracts),
     (edit state) => send(edit state.rows),
   )
 
-  pass.add_round([], pattern, printer, payments)
+  pass.add_round([], pattern, printer, payments, extracts)
   send(edit pass.rows)
   take pass.ledger
 }
@@ -173,6 +176,7 @@ fn Pass.add_round(
   pattern: Pattern,
   printer: Printer,
   payments: Payments,
+  extracts: Extracts,
 ) {
   proved require @ledger.cross_reference.payment_lines == payments.index.lines
   claim @ledger.cross_reference.payment_lines == payments.index.lines
@@ -192,7 +196,7 @@ fn Pass.add_round(
       comparisons
     },
     () => parallel.map_parts(edit rows, List.filled_by(earlier.size + 1, n => n), (n, edit own) => {
-      report.put_matches(edit own[0], earlier[n], printer, payments)
+      report.put_matches(edit own[0], earlier[n], printer, payments, extracts)
       earlier[n].record(index)
     }),
   )

@@ -5,7 +5,8 @@ import unix { FakeProcess, FileControl, FileInfo, Process }
 import ./block { block_bytes }
 import ./dry_run { job_of }
 import ./id { Id }
-import ./samples { Printed, Sample, one_family, plain_report, print, random_ids }
+import ./plain { Printed }
+import ./samples { Sample, as_csv, one_family, plain_report, print, random_ids }
 
 with Fs, Disk, FileInfo, FileControl = FakeDisk.new(), Process = FakeProcess.new()
 
@@ -68,6 +69,27 @@ test "so is that of exports that mostly match" (seed: u32, choice: u8) {
   ids = random_ids(60)
   paid = ids[10..].reversed().map(id => catalog[Int(choice) % catalog.size].apply(id))
   expect_plain_report(print(ids[..50], seed), print(paid, u64(seed) + 1), 100)
+}
+
+test "so is that of one CSV export or two, wherever their pieces end" (
+  claimed: List<Sample>,
+  paid: List<Sample>,
+  seed: u32,
+  piece_size: u8,
+  named: u8,
+) {
+  var claims = print(claimed.map(sample => sample.id()), seed)
+  var payments = print(paid.map(sample => sample.id()), u64(seed) + 1)
+  if seed % 4 != 0 { claims = as_csv(claims, u64(seed) + 2) }
+  if seed % 4 != 1 { payments = as_csv(payments, u64(seed) + 3) }
+  expect_plain_report(claims, payments, Int(piece_size) + 20, named % 4)
+}
+
+test "so is that of CSV exports that mostly match" (seed: u32, choice: u8) {
+  ids = random_ids(60)
+  paid = ids[10..].reversed().map(id => catalog[Int(choice) % catalog.size].apply(id))
+  claims = as_csv(print(ids[..50], seed), u64(seed) + 1)
+  expect_plain_report(claims, as_csv(print(paid, u64(seed) + 2), u64(seed) + 3), 100)
 }
 
 test "so is that of long blocks, with a family that overflows its buckets" {

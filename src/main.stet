@@ -1,12 +1,15 @@
 // reconcile CLAIMS PAYMENTS --claims-pattern PATTERN --payments-pattern PATTERN --out FOLDER
-//   [--settle-tie NAME]
+//   [--settle-tie NAME] [--claims-column NAME] [--payments-column NAME]
 import cli
 import error
 import io
+import system
 import ./arrangement
-import ./job { ClaimsChanged, Job, Outcome }
+import ./extract { BadName, Columns, Extract, Extracts }
+import ./job { ClaimsChanged, Job }
 import ./pattern { Pattern }
 import ./payments { Payments }
+import ./records { BadQuote }
 import ./source { SameFile, Source }
 
 // Matches two lists of 16-byte identifiers, and finds which groups of bytes one has reversed.
@@ -18,6 +21,8 @@ data Options {
   payments_pattern: Text,  // how a payment is printed
   out: cli.File,           // a new or empty folder for the report
   settle_tie: Text?,       // the arrangement to use if it's in a tie, as in 'reverse 1-4 5-6 7-8'
+  claims_column: Text?,    // read the claims as CSV, with the identifier in this column
+  payments_column: Text?,  // read the payments as CSV, likewise
 }
 
 Options is cli.Cli {
@@ -26,7 +31,9 @@ Options is cli.Cli {
   claims_pattern as "--claims-pattern PATTERN",
   payments_pattern as "--payments-pattern PATTERN",
   out as "-o --out FOLDER",
-  settle_tie as "--settle-tie NAME"
+  settle_tie as "--settle-tie NAME",
+  claims_column as "--claims-column NAME",
+  payments_column as "--payments-column NAME"
 }
 
 const exit_chosen: u8 = 0
@@ -49,19 +56,49 @@ fn look_up(name: Str) -> Size {
   }
 }
 
-fn reconcile(options: Options) -> Outcome {
-  source.refuse_same_file(options.claims.path(), options.payments.path())
+fn columns_of(id: Text?) -> Columns? { Columns { id: system.raw_name_bytes(try id) } }
+
+// Returns an export's identifiers, one to a line, and its extract if it's CSV.
+fn identifiers(
+  take export: Source,
+  path: Path,
+  columns: Columns?,
+  pattern: Pattern,
+) -> (Source, Extract?) {
+  wanted = columns else return (export, none)
+  (ids, rest) = extract.read(export, wanted, pattern) catch e {
+    message: LogLine = match e {
+      io.Error(cause) => "{cause}"
+      BadQuote(cause) => "{path}: {cause}"
+      BadName(cause) => "{path}: {cause}"
+    }
+
+    fail Failure { exit_code: exit_bad_input, message }
+  }
+
+  (ids, rest)
+}
+
+fn job_for(options: Options) -> Job {
+  (claims_path, payments_path) = (options.claims.path(), options.payments.path())
+  source.refuse_same_file(claims_path, payments_path)
   claims_pattern = compile("--claims-pattern", options.claims_pattern)
   payments_pattern = compile("--payments-pattern", options.payments_pattern)
   named = options.settle_tie.map(name => look_up(name))
-  claims = Source.open(options.claims.path())
-  payments = Payments(claims.open_another(options.payments.path()), payments_pattern)
-  job = Job { claims, claims_pattern, payments, named }
-  job.save_report(options.out.path())
+  claims_columns = columns_of(options.claims_column)
+  payments_columns = columns_of(options.payments_column)
+
+  claims_file = Source.open(claims_path)
+  payments_file = claims_file.open_another(payments_path)
+  (claims, claims_extract) = identifiers(claims_file, claims_path, claims_columns, claims_pattern)
+  (paid, payments_extract) =
+    identifiers(payments_file, payments_path, payments_columns, payments_pattern)
+  extracts = Extracts { claims: claims_extract, payments: payments_extract }
+  Job { claims, claims_pattern, payments: Payments(paid, payments_pattern), extracts, named }
 }
 
 fn run(options: Options) -> u8 {
-  outcome = reconcile(options) catch e {
+  outcome = job_for(options).save_report(options.out.path()) catch e {
     fail match e {
       Failure(failure) => failure
       io.Error(cause) => Failure { exit_code: exit_bad_input, message: "{cause}" }

@@ -452,3 +452,156 @@ test "two runs into one folder don't mix their reports" with scenarios {
     check_concurrent(command, "claims tied {patterns} --out report")
   })
 }
+
+// Runs with `options` on two exports of these contents.
+fn run_on(claimed: Str, paid: Str, options: Str) -> CommandResult {
+  write_file("claims", claimed)
+  write_file("payments", paid)
+  run_command("{command} {options}")
+}
+
+fn expect_refusal(ran: CommandResult, message: Str) {
+  expect ran == CommandResult { exit_code: 2, stderr: "reconcile: {message}\n" }
+  main_host().edit_disk(disk => {
+    expect not disk.files.any((name, _) => name.contains("report"))
+  })
+}
+
+const four_payments = """
+  102030405060708090a0b0c0d0e0f001
+  a1a2a3a4b1b2c1c2d1d2e1e2e3e4e5e6
+  0f1e2d3c4b5a69788796a5b4c3d2e1f0
+  00112233445566778899aabbccddeeff
+
+  """
+
+test "a CSV export's records are counted, and listed by the lines that start them" with scenarios {
+  claimed = """
+    \u{feff}"claim, id",item,note\r
+    "00112233-4455-6677-8899-aabbccddeeff",2" gauze,\r
+    0f1e2d3c-4b5a-6978-8796-a5b4c3d2e1f0,splint,"see also\r
+    a1a2a3a4-b1b2-c1c2-d1d2-e1e2e3e4e5e6,splint,x\r
+    "\r
+    \r
+    a1a2a3a4-b1b2-c1c2-d1d2-e1e2e3e4e5e6,splint\r
+    a1a2a3a4-b1b2-c1c2-d1d2-e1e2e3e4e5e6,splint,a,b\r
+    \u{20}a1a2a3a4-b1b2-c1c2-d1d2-e1e2e3e4e5e6,splint,\r
+    ,splint,\r
+    00112233-4455-6677-8899-AABBCCDDEEFF,,""\r
+    10203040-5060-7080-90a0-b0c0d0e0f001,"",last
+    """
+  with_tool("", () => {
+    expect run_on(claimed, four_payments, "--claims-column 'claim, id'") == CommandResult {
+      stdout: """
+        claims: 9 records, 5 malformed, 1 duplicate
+        payments: 4 lines, 0 malformed, 0 duplicates
+        arrangement: unchanged
+        matched: 3 claims
+        next best arrangement: 0 claims
+        left over: 0 claims and 1 payment
+
+        """,
+    }
+
+    expect read_file("report/matches.csv") == """
+      claim_line,claim_id,payment_line,payment_id
+      2,00112233-4455-6677-8899-aabbccddeeff,4,00112233445566778899aabbccddeeff
+      3,0f1e2d3c-4b5a-6978-8796-a5b4c3d2e1f0,3,0f1e2d3c4b5a69788796a5b4c3d2e1f0
+      12,10203040-5060-7080-90a0-b0c0d0e0f001,1,102030405060708090a0b0c0d0e0f001
+
+      """
+    expect read_file("report/malformed.csv") == """
+      export,line,text
+      claims,6,"(1 field, not 3)"
+      claims,7,"(2 fields, not 3)"
+      claims,8,"(4 fields, not 3)"
+      claims,9, a1a2a3a4-b1b2-c1c2-d1d2-e1e2e3e4e5e6
+      claims,10,
+
+      """
+    expect read_file("report/duplicates.csv")
+      == "export,line,id,first_line\nclaims,11,00112233-4455-6677-8899-AABBCCDDEEFF,2\n"
+  })
+}
+
+test "a bad quote is refused, with its file and the line that starts its record" with scenarios {
+  text = """
+    claim_id,note
+    00112233-4455-6677-8899-aabbccddeeff,fine
+    0f1e2d3c-4b5a-6978-8796-a5b4c3d2e1f0,"never closed
+    a1a2a3a4-b1b2-c1c2-d1d2-e1e2e3e4e5e6,fine
+    10203040-5060-7080-90a0-b0c0d0e0f001,{each("\"fine\"", "fine")}
+
+    """
+  (file, claimed, paid) = each(("claims", text, four_payments), ("payments", two_claims, text))
+  with_tool(
+    "",
+    () => expect_refusal(
+      run_on(claimed, paid, "--{file}-column claim_id"),
+      "\"{file}\": line 3 starts a record with an unclosed quote, or text after a closing quote",
+    ),
+  )
+}
+
+test "a name that isn't once in the header is refused, without the header's values" with scenarios {
+  name = "réf \"1\""
+  (paid, count) = each(("", 0), ("Ann Lee,{name} \n", 0), ("{name},\"réf \"\"1\"\"\"", 2))
+  with_tool(
+    "",
+    () => expect_refusal(
+      run_on(two_claims, paid, "--payments-column '{name}'"),
+      "\"payments\": needs exactly one column named '{name}', but has {count}",
+    ),
+  )
+}
+
+test "one file is refused as both exports, though different columns are named" with scenarios {
+  with_tool("a,b\n", () => {
+    columns = "--claims-column a --payments-column b"
+    expect run_command("payments ./payments {patterns} {columns} --out report") == same_file
+  })
+}
+
+test "a large CSV export that's rewritten is refused, or read as one version" with scenarios {
+  set_time_limit(120s)
+
+  note = "?".repeat(block_bytes)
+  versions: List<Text> = ["note,id\n\"\n{note}\",{one_guid}", "note,id\n{note},{one_unchanged},\n"]
+
+  options = "--payments-column id"
+  with_tool("", () => {
+    results = versions.map(version => {
+      write_file("payments", version)
+      run_command("{command}-of-{version.size} {options}")
+    })
+
+    // The rewrite comes later each time, until it comes too late to be seen.
+    var was_refused = false
+    for operation in 1..100 {
+      write_file("payments", versions[0])
+      (ran, _) = sim.pause_at_file_operation(
+        operation,
+        1m,
+        () => run_command("{command}{operation} {options}"),
+        _ => write_file("payments", versions[1]),
+      )
+
+      if ran == results[0] {
+        expect was_refused
+        return
+      }
+
+      if ran != results[1] {
+        was_refused = true
+        expect ran == CommandResult {
+          exit_code: 2,
+          stderr: "reconcile: \"payments\": it has changed since it was read\n",
+        }
+
+        expect read_file("report{operation}/summary.txt") is none
+      }
+    }
+
+    panic("the payments are read within 100 file operations")
+  })
+}

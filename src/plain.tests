@@ -74,29 +74,59 @@ fn first_field(text: [u8]) -> (List<u8>, Int)? {
 
 // An export's rows. `cells` has the line number and the text of each distinct identifier.
 type Export {
+  unit: Text,
   cells: Map<List<u8>, Text> = Map(),
   first_numbers: Map<List<u8>, Int> = Map(),
   malformed: List<Text> = [],
   duplicates: List<Text> = [],
 }
 
-fn read_export(name: Str, pattern: Str, bytes: [u8]) -> Export {
-  var lines = (bytes.strip_prefix("\u{feff}") else bytes).split('\n').list()
-  if lines.last() is some([]) { lines.pop() }
+// An export is CSV if it has columns.
+pub data Printed { pattern: Text, bytes: List<u8>, columns: Columns? = none }
+pub data Columns { id: Text }
 
-  var export = Export {}
-  for i, whole_line in lines {
-    line = whole_line.strip_suffix("\r") else whole_line
-    id = read_id(pattern, line) else {
-      export.malformed.push("{name},{i + 1},{quoted(escaped(line))}")
+// A line, or a record after the header. `text` is its identifier, or else why it has none.
+type Item { line: Int, text: List<u8>, has_id: Bool = true }
+
+fn items_of(printed: Printed) -> List<Item> {
+  bytes = printed.bytes.strip_prefix("\u{feff}") else printed.bytes[..]
+  columns = printed.columns else {
+    var lines = bytes.split('\n').list()
+    if lines.last() is some([]) { lines.pop() }
+    return List.filled_by(lines.size, i => {
+      Item { line: i + 1, text: lines[i].strip_suffix("\r") else lines[i] }
+    })
+  }
+
+  records = read_csv(bytes)
+  header = records[0].fields
+  records[1..].map(record => {
+    if record.fields.size != header.size {
+      text = "({record.fields.size.with_noun("field")}, not {header.size})"
+      return Item { line: record.line, text: text.bytes, has_id: false }
+    }
+
+    Item { line: record.line, text: value_of(columns.id, header, record) }
+  })
+}
+
+fn value_of(name: Str, header: [List<u8>], record: Record) -> List<u8> {
+  record.fields[header.find_where(each => each == name) else panic("the header has each name")]
+}
+
+fn read_export(name: Str, printed: Printed) -> Export {
+  var export = Export { unit: if printed.columns is none { "line" } else { "record" } }
+  for item in items_of(printed) {
+    id = (if item.has_id { read_id(printed.pattern, item.text) } else { none }) else {
+      export.malformed.push("{name},{item.line},{quoted(escaped(item.text))}")
       continue
     }
 
-    cells = "{i + 1},{quoted(line.utf8_lossy())}"
+    cells = "{item.line},{quoted(item.text.utf8_lossy())}"
     if export.first_numbers.get(id) is some(first) {
       export.duplicates.push("{name},{cells},{first}")
     } else {
-      export.first_numbers[id] = i + 1
+      export.first_numbers[id] = item.line
       export.cells[id] = cells
     }
   }
@@ -119,21 +149,19 @@ fn quoted(cell: Str) -> Text {
 }
 
 fn Export.describe(self) -> Text {
-  lines = (@cells.size + @malformed.size + @duplicates.size).with_noun("line")
+  lines = (@cells.size + @malformed.size + @duplicates.size).with_noun(@unit)
   "{lines}, {@malformed.size.with_commas()} malformed, {@duplicates.size.with_noun("duplicate")}"
 }
 
 // Returns the text of each file of the report, by its name. `catalog` has the arrangements' names.
 pub fn report(
   catalog: [Text],
-  claims_pattern: Str,
-  claims_bytes: [u8],
-  payments_pattern: Str,
-  payments_bytes: [u8],
+  printed_claims: Printed,
+  printed_payments: Printed,
   settle_tie: Text?,
 ) -> Map<Text, Text> {
-  claims = read_export("claims", claims_pattern, claims_bytes)
-  payments = read_export("payments", payments_pattern, payments_bytes)
+  claims = read_export("claims", printed_claims)
+  payments = read_export("payments", printed_payments)
   scores = catalog
     .map(name => (name, claims.cells.count((id, _) => payments.cells.has(rearrange(name, id)))))
     .sorted_by(((_, score)) => -score)

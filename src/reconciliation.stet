@@ -2,6 +2,7 @@
 import ./arrangement { catalog }
 import ./cross_reference { CrossReference }
 import ./export { Export, counts_add_up }
+import ./extract { Extract, Extracts }
 import ./verdict { Verdict, decide }
 
 pub type Reconciliation {
@@ -72,8 +73,12 @@ pub fn Reconciliation.new(
   Reconciliation { claims, payments, scores, verdict, cross_reference }
 }
 
-pub fn Reconciliation.summary(self) -> Text {
-  var lines: List<Text> = ["claims: {describe(@claims)}", "payments: {describe(@payments)}"]
+pub fn Reconciliation.summary(self, extracts: Extracts) -> Text {
+  var lines: List<Text> = [
+    "claims: {describe(@claims, extracts.claims)}",
+    "payments: {describe(@payments, extracts.payments)}",
+  ]
+
   match @verdict {
     :chosen(winner) => lines.push("arrangement: {catalog[winner].name}")
     :tie(leaders, settled_on) => {
@@ -105,8 +110,8 @@ pub fn Reconciliation.summary(self) -> Text {
   lines.join("\n") + "\n"
 }
 
-fn describe(export: Export) -> Text {
-  lines = export.line_count.with_noun("line")
+fn describe(export: Export, extract: Extract?) -> Text {
+  lines = export.line_count.with_noun(if extract is none { "line" } else { "record" })
   duplicates = export.duplicate_count().with_noun("duplicate")
   "{lines}, {export.malformed_count().with_commas()} malformed, {duplicates}"
 }

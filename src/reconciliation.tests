@@ -19,7 +19,7 @@ test "the best arrangement is used for every line, even one that another would m
   expect run.matches == "1,{a},3,{a_as_guid}\n2,{b},2,{b_as_guid}\n".bytes
   expect unmatched(run.outcome.claims) == [3]
   expect unmatched(run.outcome.payments) == [1]
-  expect run.outcome.summary() == """
+  expect run.summary() == """
     claims: 3 lines, 0 malformed, 0 duplicates
     payments: 4 lines, 1 malformed, 0 duplicates
     arrangement: reverse 1-4 5-6 7-8
@@ -33,7 +33,7 @@ test "the best arrangement is used for every line, even one that another would m
 test "a tie pairs nothing, and duplicates don't break it" {
   run = reconcile([a, a, c], [a_as_guid, a_as_guid, a_as_guid, c])
   expect run.matches == []
-  expect run.outcome.summary() == """
+  expect run.summary() == """
     claims: 3 lines, 0 malformed, 1 duplicate
     payments: 4 lines, 0 malformed, 2 duplicates
     arrangement: none, because these 2 tie with 1 claim each
@@ -48,7 +48,7 @@ test "if nothing matches, everything is left over" {
   expect run.matches == []
   expect unmatched(run.outcome.claims) == [1, 2]
   expect unmatched(run.outcome.payments) == [1]
-  expect run.outcome.summary().ends_with(
+  expect run.summary().ends_with(
     "arrangement: none, because none matches any claim\nleft over: 2 claims and 1 payment\n"
   )
   expect reconcile([], []).outcome.verdict == :no_matches

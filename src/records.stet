@@ -15,6 +15,12 @@ pub type Reader { pub readonly record: Record, place: Place, line: Size }
 // The record that starts on `line` has a quote that's never closed, or text after a closing one.
 pub data BadQuote { line: Size }
 
+BadQuote is Shown {
+  fn text(self) -> LogLine {
+    "line {@line} starts a record with an unclosed quote, or text after a closing quote"
+  }
+}
+
 pub fn Reader.new() -> Reader {
   Reader { record: Record {}, place: :between_records, line: 1 }
 }

@@ -2,6 +2,7 @@
 import parallel
 import ./arrangement { Arrangement, catalog, unchanged_at }
 import ./export { Export, Remainder }
+import ./extract { Extract, Extracts }
 import ./id { Line }
 import ./ledger { Comparison }
 import ./numbers { digits_of_each, short_limit }
@@ -32,19 +33,24 @@ pub fn sheets_of(outcome: Reconciliation) -> List<Sheet> {
 }
 
 // Passes the rows of one of `sheets_of(outcome)` to `send`, a batch at a time.
-pub fn write<E>(sheet: Sheet, outcome: Reconciliation, send: fn(edit Pieces) fails E) {
+pub fn write<E>(
+  sheet: Sheet,
+  outcome: Reconciliation,
+  extracts: Extracts,
+  send: fn(edit Pieces) fails E,
+) {
   match sheet {
     :arrangements => write_scores(outcome.scores, send)
     :matches => panic("the cross-reference is written as the claims are read")
-    :unmatched_claims => write_unmatched(outcome.claims, send)
-    :unmatched_payments => write_unmatched(outcome.payments, send)
+    :unmatched_claims => write_unmatched(outcome.claims, extracts.claims, send)
+    :unmatched_payments => write_unmatched(outcome.payments, extracts.payments, send)
     :malformed => {
-      write_malformed("claims", outcome.claims, send)
-      write_malformed("payments", outcome.payments, send)
+      write_malformed("claims", outcome.claims, extracts.claims, send)
+      write_malformed("payments", outcome.payments, extracts.payments, send)
     }
     :duplicates => {
-      write_duplicates("claims", outcome.claims, send)
-      write_duplicates("payments", outcome.payments, send)
+      write_duplicates("claims", outcome.claims, extracts.claims, send)
+      write_duplicates("payments", outcome.payments, extracts.payments, send)
     }
   }
 }
@@ -59,24 +65,42 @@ fn write_scores<E>(scores: [Size], send: fn(edit Pieces) fails E) {
   write_text(best_first.map(at => "{catalog[at].name},{scores[at]}\n").join(""), send)
 }
 
+// In a CSV export, a number is a record's, and the report gives the line on which that starts.
+inline fn line_number(number: Size, extract: Extract?) -> Size {
+  extract?.line_of(number) else number
+}
+
+inline fn renumbered(line: Line, extract: Extract?) -> Line {
+  Line { ..line, number: line_number(line.number, extract) }
+}
+
+// Returns a bound on the line numbers that go with the first `count` numbers.
+fn last_line(count: Size, extract: Extract?) -> Size { extract?.last_line() else count }
+
 // Replaces what's in `out` with a block's rows of the cross-reference.
 pub fn put_matches(
   edit out: List<u8>,
   comparison: Comparison,
   printer: Printer,
   payments: Payments,
+  extracts: Extracts,
 ) {
   proved require comparison.payment_lines == payments.index.lines
 
   arrangement = catalog[comparison.arrangement_at else unchanged_at]
-  last_number = max(comparison.claims.last_number(), payments.index.ids.size)
+  last_number = max(
+    last_line(comparison.claims.last_number(), extracts.claims),
+    last_line(payments.index.ids.size, extracts.payments),
+  )
+
+  has_csv = extracts.claims is not none or extracts.payments is not none
   has_one_case = comparison.claims.casing.own.is_empty() and payments.casing.own.is_empty()
   row_room = printer.room(last_number) + payments.printer.room(last_number)
   out.grow_to(comparison.pairs.size * row_room + printer.short_room(), 0)
-  size = if last_number < short_limit and has_one_case {
+  size = if last_number < short_limit and has_one_case and not has_csv {
     put_usual_matches(edit out, comparison, printer, payments, arrangement)
   } else {
-    put_any_matches(edit out, comparison, printer, payments)
+    put_any_matches(edit out, comparison, printer, payments, extracts)
   }
 
   out.truncate(size)
@@ -87,11 +111,13 @@ simd fn put_any_matches(
   comparison: Comparison,
   printer: Printer,
   payments: Payments,
+  extracts: Extracts,
 ) -> Size {
-  paid = comparison.pairs.map(pair => payments.line(pair.payment_at))
+  paid = comparison.pairs.map(pair => renumbered(payments.line(pair.payment_at), extracts.payments))
   var end: Size = 0
   for i, pair in comparison.pairs {
-    end = printer.put(edit out, end, comparison.claims.line(pair.claim_at), ',')
+    claimed = comparison.claims.line(pair.claim_at)
+    end = printer.put(edit out, end, renumbered(claimed, extracts.claims), ',')
     end = payments.printer.put(edit out, end, paid[i], '\n')
   }
 
@@ -139,23 +165,27 @@ simd fn put_usual_matches(
   end
 }
 
-fn write_unmatched<E>(export: Export, send: fn(edit Pieces) fails E) {
-  write_blocks(export, send, remainder => unmatched_rows(export, remainder.unmatched))
+fn write_unmatched<E>(export: Export, extract: Extract?, send: fn(edit Pieces) fails E) {
+  write_blocks(export, send, remainder => unmatched_rows(export, extract, remainder.unmatched))
 }
 
-simd fn unmatched_rows(export: Export, lines: [Line]) -> List<u8> {
-  var out = List.filled(lines.size * export.printer.room(export.line_count), u8(0)), end: Size = 0
-  for line in lines { end = export.printer.put(edit out, end, line, '\n') }
+simd fn unmatched_rows(export: Export, extract: Extract?, lines: [Line]) -> List<u8> {
+  room = export.printer.room(last_line(export.line_count, extract))
+  var out = List.filled(lines.size * room, u8(0)), end: Size = 0
+  for line in lines {
+    end = export.printer.put(edit out, end, renumbered(line, extract), '\n')
+  }
+
   out.truncate(end)
   out
 }
 
-fn write_malformed<E>(name: Str, export: Export, send: fn(edit Pieces) fails E) {
+fn write_malformed<E>(name: Str, export: Export, extract: Extract?, send: fn(edit Pieces) fails E) {
   write_blocks(export, send, remainder => {
     var out = List<u8>()
     remainder.malformed.each_line((number, text) => {
-      out.extend("{name},{number},")
-      put_cell(edit out, defused(text))
+      out.extend("{name},{line_number(number, extract)},")
+      put_cell(edit out, defused(extract?.text_of(number) else text))
       out.push('\n')
     })
 
@@ -163,18 +193,29 @@ fn write_malformed<E>(name: Str, export: Export, send: fn(edit Pieces) fails E) 
   })
 }
 
-fn write_duplicates<E>(name: Str, export: Export, send: fn(edit Pieces) fails E) {
-  write_blocks(export, send, remainder => duplicate_rows(name, export, remainder))
+fn write_duplicates<E>(
+  name: Str,
+  export: Export,
+  extract: Extract?,
+  send: fn(edit Pieces) fails E,
+) {
+  write_blocks(export, send, remainder => duplicate_rows(name, export, extract, remainder))
 }
 
-simd fn duplicate_rows(name: Str, export: Export, remainder: Remainder) -> List<u8> {
-  var out = List<u8>(), cells = List.filled(export.printer.room(export.line_count), u8(0))
+simd fn duplicate_rows(
+  name: Str,
+  export: Export,
+  extract: Extract?,
+  remainder: Remainder,
+) -> List<u8> {
+  room = export.printer.room(last_line(export.line_count, extract))
+  var out = List<u8>(), cells = List.filled(room, u8(0))
   for duplicate in remainder.duplicates {
-    end = export.printer.put(edit cells, 0, duplicate.line, ',')
+    end = export.printer.put(edit cells, 0, renumbered(duplicate.line, extract), ',')
     out.extend(name)
     out.push(',')
     out.extend(cells[..end])
-    out.extend_number(duplicate.first_number, 10)
+    out.extend_number(line_number(duplicate.first_number, extract), 10)
     out.push('\n')
   }
 

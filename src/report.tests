@@ -76,7 +76,7 @@ test "pairs keep their line numbers where those get too long for the quick print
   var claims = Block(text, pattern), out = List<u8>()
   claims.place_after(last - 2)
   comparison = Ledger(paid.index, unchanged_at).compare(claims, paid.index)
-  put_matches(edit out, comparison, Printer(pattern), paid)
+  put_matches(edit out, comparison, Printer(pattern), paid, Extracts {})
   expect out == "{last - 1},{a},1,{a}\n{last},{b},2,{b}\n".bytes
 }
 

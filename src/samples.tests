@@ -6,7 +6,7 @@ import ./arrangement { catalog }
 import ./id { Id }
 import ./id_set { IdSet, Salt }
 import ./index { Index }
-import ./plain
+import ./plain { Columns, Printed }
 import ./shard { Part }
 
 // The symmetric families look the same under several arrangements, which makes ties.
@@ -67,8 +67,6 @@ const patterns: List<Text> = [
   "Ab·" + "xx:".repeat(16),
 ]
 
-pub data Printed { pattern: Text, bytes: List<u8> }
-
 // Prints an export in a style that `seed` chooses, with some lines repeated and some damaged.
 pub fn print(ids: [Id], seed: u64) -> Printed {
   var rng = random.new(seed)
@@ -102,8 +100,57 @@ pub fn print(ids: [Id], seed: u64) -> Printed {
   Printed { pattern, bytes }
 }
 
+const titles: List<Text> = ["id", "ID", "id ", "", "a, \"b\"", "two\r\nlines"]
+const scraps: List<Text> = ["-1.5", "=", "é", " ", ",", "\"", "\r", "\n", "\r\n", "0".repeat(32)]
+
+// Makes each line of an export a field of a CSV record, among others that `seed` chooses. Some
+// records have too many fields, or too few.
+pub fn as_csv(export: Printed, seed: u64) -> Printed {
+  var rng = random.new(seed), names = copy titles
+  rng.shuffle(edit names)
+  names.truncate(1 + rng.below(names.size))
+  id_at = rng.below(names.size)
+
+  var bytes = List<u8>()
+  if rng.below(4) == 0 { bytes.extend("\u{feff}") }
+  add_record(edit bytes, names.map(name => name.bytes.list()), edit rng)
+  header_size = bytes.size
+  for line in export.bytes.split('\n') {
+    var fields = List.filled_by(names.size, _ => {
+      List.filled_by(rng.below(4), _ => scraps[rng.below(scraps.size)]).join("").into_bytes()
+    })
+
+    fields[id_at] = if rng.below(8) == 0 { line } else { line.strip_suffix("\r") else line }
+    match rng.below(24) {
+      0 => fields.truncate(rng.below(fields.size))
+      1 => fields.insert(rng.below(fields.size + 1), [])
+      else => {}
+    }
+
+    add_record(edit bytes, fields, edit rng)
+  }
+
+  if bytes.size > header_size and rng.below(2) == 0 { bytes.pop() }
+  Printed { pattern: export.pattern, bytes, columns: Columns { id: names[id_at] } }
+}
+
+fn add_record(edit bytes: List<u8>, fields: [List<u8>], edit rng: random.Rng) {
+  for at, field in fields {
+    if at > 0 { bytes.push(',') }
+    needs_quotes =
+      field.starts_with("\"") or field.ends_with("\r") or field.has(',') or field.has('\n')
+    if needs_quotes or rng.below(4) == 0 {
+      bytes.extend(concat(["\"", field.replace("\"", "\"\""), "\""]))
+    } else {
+      bytes.extend(field)
+    }
+  }
+
+  bytes.extend(if rng.below(2) == 0 { "\r\n" } else { "\n" })
+}
+
 pub fn plain_report(claims: Printed, payments: Printed, named: Size?) -> Map<Text, Text> {
   names = catalog.map(arrangement => arrangement.name)
   name = named.map(at => names[at])
-  plain.report(names, claims.pattern, claims.bytes, payments.pattern, payments.bytes, name)
+  plain.report(names, claims, payments, name)
 }
