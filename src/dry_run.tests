@@ -12,7 +12,9 @@ import ./source { Source }
 fn identifiers(export: Printed, piece_size: Size) -> (Source, Extract?) {
   source = Source.of(export.bytes, piece_size)
   columns = export.columns else return (source, none)
-  (ids, rest) = extract.read(source, Columns { id: columns.id.bytes }, Pattern(export.pattern))
+  kept = columns.kept.map(name => name.bytes.list())
+  (ids, rest) =
+    extract.read(source, Columns { id: columns.id.bytes, kept }, Pattern(export.pattern))
   (ids, rest)
 }
 

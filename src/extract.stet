@@ -6,13 +6,13 @@
 import system
 import ./block { read_one }
 import ./pattern { Pattern }
-import ./records { Reader, Record }
+import ./records { Reader, Record, put_cell }
 import ./source { Source, byte_order_mark }
 
 pub type Name = List<u8>
-pub data Columns { id: Name }
+pub data Columns { id: Name, kept: List<Name> }
 
-pub type Extract { entries: List<Entry> = [], texts: List<u8> = [] }
+pub type Extract { pub readonly kept: List<Name>, entries: List<Entry> = [], texts: List<u8> = [] }
 
 // A record's text ends at `end`, where the next one's starts.
 type Entry { line: Size, end: Size }
@@ -21,7 +21,8 @@ pub fn Extract.line_of(self, number: Size) -> Size { @entries[number - 1].line }
 
 pub fn Extract.last_line(self) -> Size { @entries.last()?.line else 0 }
 
-// For a malformed record, this is what malformed.csv says of it, before that's escaped.
+// Returns a record's kept values as CSV cells, each after a comma. For a malformed record, this is
+// what malformed.csv says of it, before that's escaped.
 pub fn Extract.text_of(self, number: Size) -> [u8] {
   start = if number > 1 { @entries[number - 2].end } else { 0 }
   @texts[start..@entries[number - 1].end]
@@ -42,7 +43,7 @@ BadName is Shown {
 
 // Returns the identifiers, and what else the report needs.
 pub fn read(source: Source, columns: Columns, pattern: Pattern) -> (Source, Extract) {
-  var reader = Reader(), extraction = Extraction {}
+  var reader = Reader(), extraction = Extraction { extract: Extract { kept: columns.kept } }
   source.each_piece(text => {
     var at: Size = 0
     while at < text.size {
@@ -58,10 +59,14 @@ pub fn read(source: Source, columns: Columns, pattern: Pattern) -> (Source, Extr
   (Source.of(ids, source.piece_size), extract)
 }
 
-type Header { field_count: Size, id_at: Size }
+type Header { field_count: Size, id_at: Size, kept_at: List<Size> }
 
 fn Header.new(record: Record, columns: Columns) -> Header {
-  Header { field_count: record.field_count(), id_at: position_of(columns.id, record) }
+  Header {
+    field_count: record.field_count(),
+    id_at: position_of(columns.id, record),
+    kept_at: columns.kept.map(name => position_of(name, record)),
+  }
 }
 
 fn position_of(name: Name, header: Record) -> Size {
@@ -76,11 +81,7 @@ fn position_of(name: Name, header: Record) -> Size {
 
 // `ids` starts with a mark of its own, so that none is dropped from its first identifier. A
 // malformed record's line there is blank, since its value may have line breaks.
-type Extraction {
-  header: Header? = none,
-  ids: List<u8> = byte_order_mark.bytes,
-  extract: Extract = Extract {},
-}
+type Extraction { header: Header? = none, ids: List<u8> = byte_order_mark.bytes, extract: Extract }
 
 fn Extraction.add(edit self, record: Record, columns: Columns, pattern: Pattern) {
   header = @header else {
@@ -98,6 +99,10 @@ fn Extraction.add(edit self, record: Record, columns: Columns, pattern: Pattern)
     texts.extend(record.field(header.id_at))
   } else {
     @ids.extend(record.field(header.id_at))
+    for at in header.kept_at {
+      texts.push(',')
+      put_cell(edit texts, record.field(at))
+    }
   }
 
   @ids.push('\n')

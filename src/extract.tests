@@ -4,7 +4,7 @@ const a = "000102030405060708090a0b0c0d0e0f"
 // Returns each record's line, its line among the identifiers, and its text.
 fn extracted(text: Str, id: Str, pattern: Str = bare) -> List<(Int, Text, Text)> {
   (ids, extract) =
-    read(Source.of(text.bytes, each(3, 1000)), Columns { id: id.bytes }, Pattern(pattern))
+    read(Source.of(text.bytes, each(3, 1000)), Columns { id: id.bytes, kept: [] }, Pattern(pattern))
   var lines = List<u8>()
   ids.each_piece(piece => lines.extend(piece))
   expect lines.count(byte => byte == '\n') == extract.entries.size

@@ -71,16 +71,16 @@ fn Job.write_files(self, guess: Size?) -> Outcome {
   reconciliation = if guess is none {
     @reconcile(none, (edit _) => {})
   } else {
-    add_sheet(:matches, send => @reconcile(guess, send))
+    @add_sheet(:matches, send => @reconcile(guess, send))
   }
 
   if reconciliation.verdict is :no_matches {
-    add_sheet(:matches, _ => {})
+    @add_sheet(:matches, _ => {})
   }
 
   for sheet in report.sheets_of(reconciliation) {
     if sheet is not :matches {
-      add_sheet(sheet, send => report.write(sheet, reconciliation, @extracts, send))
+      @add_sheet(sheet, send => report.write(sheet, reconciliation, @extracts, send))
     }
   }
 
@@ -89,12 +89,13 @@ fn Job.write_files(self, guess: Size?) -> Outcome {
   Outcome { summary, is_chosen: reconciliation.verdict.winner() is not none }
 }
 
-fn add_sheet<T: Owned, E>(
+fn Job.add_sheet<T: Owned, E>(
+  self,
   sheet: Sheet,
   fill: fn(fn(edit Pieces) fails error.Error) -> T fails E | error.Error,
 ) -> T {
   saving.add_file(sheet.file_name, send => {
-    report.write_text("{sheet.header}\n", send)
+    report.write_text(report.header_of(sheet, @extracts), send)
     fill(send)
   })
 }

@@ -1,5 +1,6 @@
 // reconcile CLAIMS PAYMENTS --claims-pattern PATTERN --payments-pattern PATTERN --out FOLDER
 //   [--settle-tie NAME] [--claims-column NAME] [--payments-column NAME]
+//   [--claims-keep NAME]... [--payments-keep NAME]...
 import cli
 import error
 import io
@@ -15,14 +16,16 @@ import ./source { SameFile, Source }
 // Matches two lists of 16-byte identifiers, and finds which groups of bytes one has reversed.
 // In a pattern, each x is a hexadecimal digit, and \x is the letter itself.
 data Options {
-  claims: cli.File,        // the claims export, with one identifier on each line
-  payments: cli.File,      // the payments export, likewise
-  claims_pattern: Text,    // how a claim is printed, as in xxxxxxxx-xxxx-xxxx-xxxx-xxxxxxxxxxxx
+  claims: cli.File,  // the claims export, with one identifier on each line
+  payments: cli.File,  // the payments export, likewise
+  claims_pattern: Text,  // how a claim is printed, as in xxxxxxxx-xxxx-xxxx-xxxx-xxxxxxxxxxxx
   payments_pattern: Text,  // how a payment is printed
-  out: cli.File,           // a new or empty folder for the report
-  settle_tie: Text?,       // the arrangement to use if it's in a tie, as in 'reverse 1-4 5-6 7-8'
-  claims_column: Text?,    // read the claims as CSV, with the identifier in this column
+  out: cli.File,  // a new or empty folder for the report
+  settle_tie: Text?,  // the arrangement to use if it's in a tie, as in 'reverse 1-4 5-6 7-8'
+  claims_column: Text?,  // read the claims as CSV, with the identifier in this column
   payments_column: Text?,  // read the payments as CSV, likewise
+  claims_keep: List<Text>,  // copy this column of the claims into the report; may be repeated
+  payments_keep: List<Text>,  // copy this column of the payments, likewise
 }
 
 Options is cli.Cli {
@@ -33,7 +36,9 @@ Options is cli.Cli {
   out as "-o --out FOLDER",
   settle_tie as "--settle-tie NAME",
   claims_column as "--claims-column NAME",
-  payments_column as "--payments-column NAME"
+  payments_column as "--payments-column NAME",
+  claims_keep as "--claims-keep NAME",
+  payments_keep as "--payments-keep NAME"
 }
 
 const exit_chosen: u8 = 0
@@ -56,7 +61,13 @@ fn look_up(name: Str) -> Size {
   }
 }
 
-fn columns_of(id: Text?) -> Columns? { Columns { id: system.raw_name_bytes(try id) } }
+fn columns_of(export: Literal, id: Text?, kept: [Text]) -> Columns? {
+  if id is none and not kept.is_empty() {
+    fail Failure { exit_code: exit_bad_input, message: "--{export}-keep needs --{export}-column" }
+  }
+
+  Columns { id: system.raw_name_bytes(try id), kept: kept.map(name => system.raw_name_bytes(name)) }
+}
 
 // Returns an export's identifiers, one to a line, and its extract if it's CSV.
 fn identifiers(
@@ -85,8 +96,8 @@ fn job_for(options: Options) -> Job {
   claims_pattern = compile("--claims-pattern", options.claims_pattern)
   payments_pattern = compile("--payments-pattern", options.payments_pattern)
   named = options.settle_tie.map(name => look_up(name))
-  claims_columns = columns_of(options.claims_column)
-  payments_columns = columns_of(options.payments_column)
+  claims_columns = columns_of("claims", options.claims_column, options.claims_keep)
+  payments_columns = columns_of("payments", options.payments_column, options.payments_keep)
 
   claims_file = Source.open(claims_path)
   payments_file = claims_file.open_another(payments_path)

@@ -605,3 +605,143 @@ test "a large CSV export that's rewritten is refused, or read as one version" wi
     panic("the payments are read within 100 file operations")
   })
 }
+
+test "kept columns follow the others, in a report that can be read as an export" with scenarios {
+  claimed = """
+    provider,claim_id,billed,note
+    "Northside, Inc.",00112233-4455-6677-8899-aabbccddeeff,120.00,"called back,
+    resubmitted"
+    Mercy Clinic,a1a2a3a4-b1b2-c1c2-d1d2-e1e2e3e4e5e6,45.00,
+    "The ""Elm"" Clinic",0f1e2d3c-4b5a-6978-8796-a5b4c3d2e1f0,80.50,
+
+    """
+  paid = """
+    ref,paid\r
+    3C2D1E0F5A4B78698796A5B4C3D2E1F0,80.50\r
+    33221100554477668899AABBCCDDEEFF,96.00\r
+    33221100554477668899AABBCCDDEEFF,-96.00\r
+    403020106050807090A0B0C0D0E0F001,12.00\r
+
+    """
+  options = "--claims-column claim_id --claims-keep billed --claims-keep provider"
+    + " --payments-column ref --payments-keep paid"
+  with_tool("", () => {
+    expect run_on(claimed, paid, options) == CommandResult {
+      stdout: """
+        claims: 3 records, 0 malformed, 0 duplicates
+        payments: 4 records, 0 malformed, 1 duplicate
+        arrangement: reverse 1-4 5-6 7-8
+        matched: 2 claims
+        next best arrangement: 0 claims
+        left over: 1 claim and 1 payment
+
+        """,
+    }
+
+    expect read_file("report/matches.csv") == """
+      claim_line,claim_id,payment_line,payment_id,claim:billed,claim:provider,payment:paid
+      2,00112233-4455-6677-8899-aabbccddeeff,3,33221100554477668899AABBCCDDEEFF,120.00,"Northside, Inc.",96.00
+      5,0f1e2d3c-4b5a-6978-8796-a5b4c3d2e1f0,2,3C2D1E0F5A4B78698796A5B4C3D2E1F0,80.50,"The ""Elm"" Clinic",80.50
+
+      """
+    expect read_file("report/duplicates.csv") == """
+      export,line,id,first_line,claim:billed,claim:provider,payment:paid
+      payments,4,33221100554477668899AABBCCDDEEFF,3,,,-96.00
+
+      """
+    expect read_file("report/unmatched-claims.csv") == """
+      line,id,claim:billed,claim:provider
+      4,a1a2a3a4-b1b2-c1c2-d1d2-e1e2e3e4e5e6,45.00,Mercy Clinic
+
+      """
+    expect read_file("report/unmatched-payments.csv")
+      == "line,id,payment:paid\n5,403020106050807090A0B0C0D0E0F001,12.00\n"
+
+    again = "report/matches.csv payments --claims-pattern {bare} --payments-pattern {bare} -o again"
+      + " --claims-column payment_id --claims-keep claim:provider --claims-keep payment:paid"
+      + " --payments-column ref"
+    expect run_command(again) == CommandResult {
+      stdout: """
+        claims: 2 records, 0 malformed, 0 duplicates
+        payments: 4 records, 0 malformed, 1 duplicate
+        arrangement: unchanged
+        matched: 2 claims
+        next best arrangement: 0 claims
+        left over: 0 claims and 1 payment
+
+        """,
+    }
+  })
+}
+
+test "a settled tie has its kept values, and a formula stays as it is" with scenarios {
+  claimed = "01020201-0506-0708-090a-0b0c0d0e0f10\n00112233-4455-6677-8899-aabbccddeeff\n"
+  paid = "paid,ref\n=1+1,0102020105060708090a0b0c0d0e0f10\n"
+  options = "--payments-column ref --payments-keep paid --settle-tie 'reverse 1-4'"
+  with_tool("", () => {
+    expect run_on(claimed, paid, options) == CommandResult {
+      stdout: """
+        claims: 2 lines, 0 malformed, 0 duplicates
+        payments: 1 record, 0 malformed, 0 duplicates
+        arrangement: reverse 1-4
+        settled as named, because these 2 tie with 1 claim each
+          unchanged
+          reverse 1-4
+        matched: 1 claim
+        next best arrangement: 1 claim
+        left over: 1 claim and 0 payments
+
+        """,
+    }
+
+    expect read_file("report/matches.csv") == """
+      claim_line,claim_id,payment_line,payment_id,payment:paid
+      1,01020201-0506-0708-090a-0b0c0d0e0f10,2,0102020105060708090a0b0c0d0e0f10,=1+1
+
+      """
+  })
+}
+
+test "a kept column needs one column of its name, and its export's column option" with scenarios {
+  claimed = "claim_id,billed\n00112233-4455-6677-8899-aabbccddeeff,120.00\n"
+  paid = "ref,amount,\"amount\"\n33221100554477668899AABBCCDDEEFF,120.00,96.00\n"
+  (options, message) = each(
+    (
+      "--claims-column claim_id --payments-column ref --payments-keep amount",
+      "\"payments\": needs exactly one column named 'amount', but has 2",
+    ),
+    (
+      "--claims-column claim_id --claims-keep billed --claims-keep Billed",
+      "\"claims\": needs exactly one column named 'Billed', but has 0",
+    ),
+    ("--claims-column claim_id --payments-keep ref", "--payments-keep needs --payments-column"),
+    ("--claims-keep billed --payments-column ref", "--claims-keep needs --claims-column"),
+  )
+
+  with_tool("", () => expect_refusal(run_on(claimed, paid, options), message))
+}
+
+test "a header may be the only record, and may repeat a name that isn't asked for" with scenarios {
+  paid = """
+    REF,ref,note,note
+    3C2D1E0F5A4B78698796A5B4C3D2E1F0,33221100554477668899AABBCCDDEEFF,a,b
+    3C2D1E0F5A4B78698796A5B4C3D2E1F0,A4A3A2A1B2B1C2C1D1D2E1E2E3E4E5E6,c,d
+
+    """
+  options = "--claims-column claim_id --claims-keep billed --payments-column ref"
+  with_tool("", () => {
+    expect run_on("claim_id,billed", paid, options) == CommandResult {
+      exit_code: 1,
+      stdout: """
+        claims: 0 records, 0 malformed, 0 duplicates
+        payments: 2 records, 0 malformed, 0 duplicates
+        arrangement: none, because none matches any claim
+        left over: 0 claims and 2 payments
+
+        """,
+    }
+
+    expect read_file("report/matches.csv")
+      == "claim_line,claim_id,payment_line,payment_id,claim:billed\n"
+  })
+}

@@ -76,6 +76,7 @@ fn first_field(text: [u8]) -> (List<u8>, Int)? {
 type Export {
   unit: Text,
   cells: Map<List<u8>, Text> = Map(),
+  kept: Map<List<u8>, Text> = Map(),
   first_numbers: Map<List<u8>, Int> = Map(),
   malformed: List<Text> = [],
   duplicates: List<Text> = [],
@@ -83,10 +84,10 @@ type Export {
 
 // An export is CSV if it has columns.
 pub data Printed { pattern: Text, bytes: List<u8>, columns: Columns? = none }
-pub data Columns { id: Text }
+pub data Columns { id: Text, kept: List<Text> }
 
 // A line, or a record after the header. `text` is its identifier, or else why it has none.
-type Item { line: Int, text: List<u8>, has_id: Bool = true }
+type Item { line: Int, text: List<u8>, has_id: Bool = true, kept: List<Text> = [] }
 
 fn items_of(printed: Printed) -> List<Item> {
   bytes = printed.bytes.strip_prefix("\u{feff}") else printed.bytes[..]
@@ -106,7 +107,8 @@ fn items_of(printed: Printed) -> List<Item> {
       return Item { line: record.line, text: text.bytes, has_id: false }
     }
 
-    Item { line: record.line, text: value_of(columns.id, header, record) }
+    kept = columns.kept.map(name => value_of(name, header, record).utf8_lossy())
+    Item { line: record.line, text: value_of(columns.id, header, record), kept }
   })
 }
 
@@ -114,7 +116,14 @@ fn value_of(name: Str, header: [List<u8>], record: Record) -> List<u8> {
   record.fields[header.find_where(each => each == name) else panic("the header has each name")]
 }
 
-fn read_export(name: Str, printed: Printed) -> Export {
+fn later_cells(values: [Text]) -> Text { values.map(value => ",{quoted(value)}").join("") }
+
+fn headings(prefix: Str, printed: Printed) -> List<Text> {
+  (printed.columns?.kept else []).map(name => "{prefix}:{name}")
+}
+
+// The other export keeps `others` columns.
+fn read_export(name: Str, printed: Printed, others: Size) -> Export {
   var export = Export { unit: if printed.columns is none { "line" } else { "record" } }
   for item in items_of(printed) {
     id = (if item.has_id { read_id(printed.pattern, item.text) } else { none }) else {
@@ -124,10 +133,13 @@ fn read_export(name: Str, printed: Printed) -> Export {
 
     cells = "{item.line},{quoted(item.text.utf8_lossy())}"
     if export.first_numbers.get(id) is some(first) {
-      export.duplicates.push("{name},{cells},{first}")
+      empty = List<Text>.filled(others, "")
+      kept = if name == "claims" { item.kept + empty } else { empty + item.kept }
+      export.duplicates.push("{name},{cells},{first}{later_cells(kept)}")
     } else {
       export.first_numbers[id] = item.line
       export.cells[id] = cells
+      export.kept[id] = later_cells(item.kept)
     }
   }
 
@@ -145,7 +157,11 @@ fn escaped(line: [u8]) -> Text {
 }
 
 fn quoted(cell: Str) -> Text {
-  if cell.has(',') or cell.has('"') { "\"" + cell.replace("\"", "\"\"") + "\"" } else { cell }
+  if cell.has(',') or cell.has('"') or cell.has('\r') or cell.has('\n') {
+    "\"" + cell.replace("\"", "\"\"") + "\""
+  } else {
+    cell
+  }
 }
 
 fn Export.describe(self) -> Text {
@@ -160,8 +176,11 @@ pub fn report(
   printed_payments: Printed,
   settle_tie: Text?,
 ) -> Map<Text, Text> {
-  claims = read_export("claims", printed_claims)
-  payments = read_export("payments", printed_payments)
+  claim_headings = headings("claim", printed_claims)
+  payment_headings = headings("payment", printed_payments)
+  all_headings = later_cells(claim_headings + payment_headings)
+  claims = read_export("claims", printed_claims, payment_headings.size)
+  payments = read_export("payments", printed_payments, claim_headings.size)
   scores = catalog
     .map(name => (name, claims.cells.count((id, _) => payments.cells.has(rearrange(name, id)))))
     .sorted_by(((_, score)) => -score)
@@ -174,7 +193,8 @@ pub fn report(
   var files = Map<Text, List<Text>>()
   files["arrangements.csv"] = ["arrangement,matches"] + scores.map(((name, n)) => "{name},{n}")
   files["malformed.csv"] = ["export,line,text"] + claims.malformed + payments.malformed
-  files["duplicates.csv"] = ["export,line,id,first_line"] + claims.duplicates + payments.duplicates
+  files["duplicates.csv"] =
+    ["export,line,id,first_line{all_headings}"] + claims.duplicates + payments.duplicates
 
   var summary: List<Text> = ["claims: {claims.describe()}", "payments: {payments.describe()}"]
   matched = best.with_noun("claim")
@@ -184,18 +204,22 @@ pub fn report(
   } else {
     var matches = List<Text>(), unpaid = List<Text>(), paid = Set<Text>()
     for id, claim_cells in claims.cells {
-      if payments.cells.get(rearrange(best_name, id)) is some(payment_cells) {
-        matches.push("{claim_cells},{payment_cells}")
+      paid_id = rearrange(best_name, id)
+      if payments.cells.get(paid_id) is some(payment_cells) {
+        matches.push("{claim_cells},{payment_cells}{claims.kept[id]}{payments.kept[paid_id]}")
         paid.add(payment_cells)
       } else {
-        unpaid.push(claim_cells)
+        unpaid.push(claim_cells + claims.kept[id])
       }
     }
 
-    spare = payments.cells.values().filter(cells => not paid.has(cells))
-    files["matches.csv"] = ["claim_line,claim_id,payment_line,payment_id"] + matches
-    files["unmatched-claims.csv"] = ["line,id"] + unpaid
-    files["unmatched-payments.csv"] = ["line,id"] + spare
+    spare = payments.cells.filter_map((id, cells) => {
+      if paid.has(cells) { none } else { cells + payments.kept[id] }
+    })
+
+    files["matches.csv"] = ["claim_line,claim_id,payment_line,payment_id{all_headings}"] + matches
+    files["unmatched-claims.csv"] = ["line,id{later_cells(claim_headings)}"] + unpaid
+    files["unmatched-payments.csv"] = ["line,id{later_cells(payment_headings)}"] + spare
     if best == 0 {
       summary.push("arrangement: none, because none matches any claim")
     } else {

@@ -1,4 +1,5 @@
-// Cuts CSV text into records. The text may come in pieces, which can end anywhere.
+// Cuts CSV text into records, and writes cells. The text may come in pieces, which can end
+// anywhere.
 
 // Its fields' values, without CSV's quoting, lie end to end in `bytes`.
 pub type Record { pub readonly line: Size = 1, bytes: List<u8> = [], bounds: List<Size> = [0] }
@@ -90,4 +91,21 @@ inline fn Reader.step(edit self, byte: u8) {
       @place = :bare
     }
   }
+}
+
+const needs_quotes = ascii_set(",\"\r\n")
+
+pub fn put_cell(edit out: List<u8>, value: [u8]) {
+  if value.find_in(needs_quotes) is none {
+    out.extend(value)
+    return
+  }
+
+  out.push('"')
+  for byte in value {
+    if byte == '"' { out.push('"') }
+    out.push(byte)
+  }
+
+  out.push('"')
 }

@@ -9,6 +9,7 @@ import ./numbers { digits_of_each, short_limit }
 import ./payments { Payments }
 import ./printer { Printer }
 import ./reconciliation { Reconciliation }
+import ./records { put_cell }
 import ./saving { Pieces }
 
 pub table Sheet      | file_name: Str           | header: Str {
@@ -32,6 +33,29 @@ pub fn sheets_of(outcome: Reconciliation) -> List<Sheet> {
   }
 }
 
+// Returns a sheet's first row, which ends with the headings of its kept columns.
+pub fn header_of(sheet: Sheet, extracts: Extracts) -> List<u8> {
+  var row = copy sheet.header.bytes
+  if sheet is :matches | :duplicates | :unmatched_claims {
+    put_headings(edit row, "claim:", extracts.claims)
+  }
+
+  if sheet is :matches | :duplicates | :unmatched_payments {
+    put_headings(edit row, "payment:", extracts.payments)
+  }
+
+  row.push('\n')
+  row
+}
+
+fn put_headings(edit row: List<u8>, prefix: Str, extract: Extract?) {
+  names = extract?.kept else return
+  for name in names {
+    row.push(',')
+    put_cell(edit row, concat([prefix, name]))
+  }
+}
+
 // Passes the rows of one of `sheets_of(outcome)` to `send`, a batch at a time.
 pub fn write<E>(
   sheet: Sheet,
@@ -49,14 +73,16 @@ pub fn write<E>(
       write_malformed("payments", outcome.payments, extracts.payments, send)
     }
     :duplicates => {
-      write_duplicates("claims", outcome.claims, extracts.claims, send)
-      write_duplicates("payments", outcome.payments, extracts.payments, send)
+      claims = Margins { name: "claims", after: empty_cells(extracts.payments) }
+      payments = Margins { name: "payments", before: empty_cells(extracts.claims) }
+      write_duplicates(claims, outcome.claims, extracts.claims, send)
+      write_duplicates(payments, outcome.payments, extracts.payments, send)
     }
   }
 }
 
-pub fn write_text<E>(take text: Text, send: fn(edit Pieces) fails E) {
-  var pieces: Pieces = [text.into_bytes()]
+pub fn write_text<E>(text: [u8], send: fn(edit Pieces) fails E) {
+  var pieces: Pieces = [text]
   send(edit pieces)
 }
 
@@ -77,6 +103,17 @@ inline fn renumbered(line: Line, extract: Extract?) -> Line {
 // Returns a bound on the line numbers that go with the first `count` numbers.
 fn last_line(count: Size, extract: Extract?) -> Size { extract?.last_line() else count }
 
+inline fn kept_cells(number: Size, extract: Extract?) -> [u8] { extract?.text_of(number) else [] }
+
+// Lengthens the row whose line feed is just before `end`, and returns its new end.
+inline fn add_cells(edit out: [u8], end: Size, cells: [u8]) -> Size {
+  if cells.is_empty() { return end }
+
+  out[end - 1..][..cells.size].copy_from(cells)
+  out[end - 1 + cells.size] = '\n'
+  end + cells.size
+}
+
 // Replaces what's in `out` with a block's rows of the cross-reference.
 pub fn put_matches(
   edit out: List<u8>,
@@ -96,7 +133,8 @@ pub fn put_matches(
   has_csv = extracts.claims is not none or extracts.payments is not none
   has_one_case = comparison.claims.casing.own.is_empty() and payments.casing.own.is_empty()
   row_room = printer.room(last_number) + payments.printer.room(last_number)
-  out.grow_to(comparison.pairs.size * row_room + printer.short_room(), 0)
+  kept_size = if has_csv { kept_size_of(comparison, extracts) } else { 0 }
+  out.grow_to(comparison.pairs.size * row_room + kept_size + printer.short_room(), 0)
   size = if last_number < short_limit and has_one_case and not has_csv {
     put_usual_matches(edit out, comparison, printer, payments, arrangement)
   } else {
@@ -104,6 +142,13 @@ pub fn put_matches(
   }
 
   out.truncate(size)
+}
+
+fn kept_size_of(comparison: Comparison, extracts: Extracts) -> Size {
+  comparison.pairs.sum(pair => {
+    kept_cells(comparison.claims.line(pair.claim_at).number, extracts.claims).size
+      + kept_cells(pair.payment_at + 1, extracts.payments).size
+  })
 }
 
 simd fn put_any_matches(
@@ -119,6 +164,8 @@ simd fn put_any_matches(
     claimed = comparison.claims.line(pair.claim_at)
     end = printer.put(edit out, end, renumbered(claimed, extracts.claims), ',')
     end = payments.printer.put(edit out, end, paid[i], '\n')
+    end = add_cells(edit out, end, kept_cells(claimed.number, extracts.claims))
+    end = add_cells(edit out, end, kept_cells(pair.payment_at + 1, extracts.payments))
   }
 
   end
@@ -171,9 +218,11 @@ fn write_unmatched<E>(export: Export, extract: Extract?, send: fn(edit Pieces) f
 
 simd fn unmatched_rows(export: Export, extract: Extract?, lines: [Line]) -> List<u8> {
   room = export.printer.room(last_line(export.line_count, extract))
-  var out = List.filled(lines.size * room, u8(0)), end: Size = 0
+  kept_size = lines.sum(line => kept_cells(line.number, extract).size)
+  var out = List.filled(lines.size * room + kept_size, u8(0)), end: Size = 0
   for line in lines {
     end = export.printer.put(edit out, end, renumbered(line, extract), '\n')
+    end = add_cells(edit out, end, kept_cells(line.number, extract))
   }
 
   out.truncate(end)
@@ -193,17 +242,23 @@ fn write_malformed<E>(name: Str, export: Export, extract: Extract?, send: fn(edi
   })
 }
 
+// What all of an export's duplicates have in their rows: its name, and the other export's empty
+// cells, which come before or after its own.
+type Margins { name: Text, before: Text = "", after: Text = "" }
+
+fn empty_cells(extract: Extract?) -> Text { ",".repeat(extract?.kept.size else 0) }
+
 fn write_duplicates<E>(
-  name: Str,
+  margins: Margins,
   export: Export,
   extract: Extract?,
   send: fn(edit Pieces) fails E,
 ) {
-  write_blocks(export, send, remainder => duplicate_rows(name, export, extract, remainder))
+  write_blocks(export, send, remainder => duplicate_rows(margins, export, extract, remainder))
 }
 
 simd fn duplicate_rows(
-  name: Str,
+  margins: Margins,
   export: Export,
   extract: Extract?,
   remainder: Remainder,
@@ -212,10 +267,13 @@ simd fn duplicate_rows(
   var out = List<u8>(), cells = List.filled(room, u8(0))
   for duplicate in remainder.duplicates {
     end = export.printer.put(edit cells, 0, renumbered(duplicate.line, extract), ',')
-    out.extend(name)
+    out.extend(margins.name)
     out.push(',')
     out.extend(cells[..end])
     out.extend_number(line_number(duplicate.first_number, extract), 10)
+    out.extend(margins.before)
+    out.extend(kept_cells(duplicate.line.number, extract))
+    out.extend(margins.after)
     out.push('\n')
   }
 
@@ -230,19 +288,6 @@ fn write_blocks<E>(
   for round in export.remainders.chunks(blocks_per_round) {
     var pieces = parallel.map(round, rows_of)
     send(edit pieces)
-  }
-}
-
-// No cell has a line break, since a pattern can't have one and `defused` escapes them.
-const needs_quotes = ascii_set(",\"")
-
-fn put_cell(edit out: List<u8>, text: [u8]) {
-  if text.find_in(needs_quotes) is none {
-    out.extend(text)
-  } else {
-    out.push('"')
-    out.extend(text.replace("\"", "\"\""))
-    out.push('"')
   }
 }
 

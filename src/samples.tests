@@ -131,7 +131,8 @@ pub fn as_csv(export: Printed, seed: u64) -> Printed {
   }
 
   if bytes.size > header_size and rng.below(2) == 0 { bytes.pop() }
-  Printed { pattern: export.pattern, bytes, columns: Columns { id: names[id_at] } }
+  kept = List.filled_by(rng.below(4), _ => names[rng.below(names.size)])
+  Printed { pattern: export.pattern, bytes, columns: Columns { id: names[id_at], kept } }
 }
 
 fn add_record(edit bytes: List<u8>, fields: [List<u8>], edit rng: random.Rng) {
