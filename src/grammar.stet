@@ -1,5 +1,6 @@
 // What CSV text means, a byte at a time. Reading and writing are both proved against this, and
 // neither calls it.
+part proofs/grammar
 
 // `line` is the one on which the record starts.
 pub spec data Parsed { line: Int, fields: List<List<u8>> }
@@ -105,4 +106,30 @@ pub proof fn run_is_kept(text: [u8], run: [u8]) {
   claim scan(text + run) == Scan { ..scan(text), value: scan(text).value + run }
 
   if run.size > 0 { run_is_kept(text, run[..run.size - 1]) }
+}
+
+// A value as a writer put it. It may go without quotes only if it couldn't be taken for another.
+pub spec data Cell { value: List<u8>, is_quoted: Bool }
+
+pub spec fn Cell.is_sound(self) -> Bool {
+  @is_quoted
+    or (@value.first() != '"'
+      and @value.last() != '\r'
+      and every byte in @value { byte is not ',' | '\n' })
+}
+
+pub spec fn Cell.text(self) -> [u8] {
+  if @is_quoted { ['"'] + doubled(@value) + ['"'] } else { @value }
+}
+
+pub spec fn doubled(value: [u8]) -> [u8] {
+  last = value.last() else return []
+  doubled(value[..value.size - 1]) + if last == '"' { [last, last] } else { [last] }
+}
+
+// The report quotes a value if it has a comma, a quote, a CR or an LF.
+pub spec fn cell_for(value: [u8]) -> Cell {
+  claim result.is_sound()
+
+  Cell { value, is_quoted: any byte in value { byte is ',' | '"' | '\r' | '\n' } }
 }

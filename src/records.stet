@@ -1,6 +1,6 @@
 // Cuts CSV text into records, and writes cells. The text may come in pieces, which can end
 // anywhere.
-import ./grammar { Parsed, Place, Scan, parse, run_is_kept, scan, stays_broken }
+import ./grammar { Parsed, Place, Scan, cell_for, doubled, parse, run_is_kept, scan, stays_broken }
 
 // Its fields' values, without CSV's quoting, lie end to end in `bytes`.
 pub type Record { pub readonly line: Size = 1, bytes: List<u8> = [], bounds: List<Size> = [0] }
@@ -184,13 +184,17 @@ inline fn Reader.step(edit self, byte: u8) {
 const needs_quotes = ascii_set(",\"\r\n")
 
 pub fn put_cell(edit out: List<u8>, value: [u8]) {
+  claim out == old out + cell_for(value).text()
+
   if value.find_in(needs_quotes) is none {
     out.extend(value)
     return
   }
 
   out.push('"')
-  for byte in value {
+  for at, byte in value {
+    invariant out == old out + ['"'] + doubled(value[..at])
+
     if byte == '"' { out.push('"') }
     out.push(byte)
   }
