@@ -3,11 +3,15 @@
 //
 // The identifiers become an export of their own, with a line for each record after the header. So
 // to the rest of the program, a record's number is its place among those, counting from 1.
+part proofs/extract
+
 import system
 import ./block { read_one }
-import ./pattern { Pattern }
-import ./records { Reader, Record, put_cell }
+import ./grammar { Parsed, cell_for, parse, scan }
+import ./pattern { Pattern, Symbol }
+import ./records { BadQuote, Reader, Record, put_cell }
 import ./source { Source, byte_order_mark }
+import ./spelling { fits }
 
 pub type Name = List<u8>
 pub data Columns { id: Name, kept: List<Name> }
@@ -24,6 +28,9 @@ pub fn Extract.last_line(self) -> Size { @entries.last()?.line else 0 }
 // Returns a record's kept values as CSV cells, each after a comma. For a malformed record, this is
 // what malformed.csv says of it, before that's escaped.
 pub fn Extract.text_of(self, number: Size) -> [u8] {
+  claim 0 < number <= @entries.size
+    and result == @texts[@start_of(number - 1)..@entries[number - 1].end]
+
   start = if number > 1 { @entries[number - 2].end } else { 0 }
   @texts[start..@entries[number - 1].end]
 }
@@ -43,68 +50,138 @@ BadName is Shown {
 
 // Returns the identifiers, and what else the report needs.
 pub fn read(source: Source, columns: Columns, pattern: Pattern) -> (Source, Extract) {
-  var reader = Reader(), extraction = Extraction { extract: Extract { kept: columns.kept } }
+  var reader = Reader()
+  var extraction = Extraction { columns, pattern, extract: Extract { kept: columns.kept } }
   source.each_piece(text => {
-    var at: Size = 0
-    while at < text.size {
-      at += reader.read(text[at..])
-      if reader.is_between_records() { extraction.add(reader.record, columns, pattern) }
-    }
+    invariant extraction.records == scan(reader.seen).records
+
+    extraction.add_piece(edit reader, text)
   })
 
-  if reader.finish() { extraction.add(reader.record, columns, pattern) }
-  if extraction.header is none { fail BadName { name: columns.id, count: 0 } }
-
+  extraction.finish(edit reader)
   Extraction { ids, extract, .. } = take extraction
   (Source.of(ids, source.piece_size), extract)
 }
 
 type Header { field_count: Size, id_at: Size, kept_at: List<Size> }
 
-fn Header.new(record: Record, columns: Columns) -> Header {
+fn Header.new(record: Record, columns: Columns, parsed: ProofOnly<Parsed>) -> Header {
+  proved require record.stands_for(parsed)
+  claim succeeds == columns.are_in(parsed)
+  claim if succeeds { result.is_for(parsed, columns) }
+
   Header {
     field_count: record.field_count(),
-    id_at: position_of(columns.id, record),
-    kept_at: columns.kept.map(name => position_of(name, record)),
+    id_at: position_of(columns.id, record, parsed),
+    kept_at: columns.kept.map(name => position_of(name, record, parsed)),
   }
 }
 
-fn position_of(name: Name, header: Record) -> Size {
-  var found = List<Size>()
+fn position_of(name: Name, header: Record, parsed: ProofOnly<Parsed>) -> Size {
+  proved require header.stands_for(parsed)
+  claim succeeds == has_once(parsed, name)
+  claim if succeeds { result == column_named(name, parsed) }
+
+  var count: Size = 0, found: Size = 0
   for at in 0..header.field_count() {
-    if header.field(at) == name { found.push(at) }
+    invariant count == parsed.fields[..at].count(field => field == name)
+    invariant if count == 1 { found == column_named(name, parsed) }
+
+    if header.field(at) == name { (count, found) = (count + 1, at) }
   }
 
-  [only] = found else fail BadName { name, count: found.size }
-  only
+  if count != 1 { fail BadName { name, count } }
+  found
 }
 
 // `ids` starts with a mark of its own, so that none is dropped from its first identifier. A
 // malformed record's line there is blank, since its value may have line breaks.
-type Extraction { header: Header? = none, ids: List<u8> = byte_order_mark.bytes, extract: Extract }
-
-fn Extraction.add(edit self, record: Record, columns: Columns, pattern: Pattern) {
-  header = @header else {
-    @header = Header(record, columns)
-    return
-  }
-
-  edit texts = @extract.texts
-  count = record.field_count()
-  if count != header.field_count {
-    texts.extend(
-      "({count} {if count == 1 { "field" } else { "fields" }}, not {header.field_count})"
-    )
-  } else if read_one(record.field(header.id_at), pattern) is none {
-    texts.extend(record.field(header.id_at))
+type Extraction {
+  columns: Columns,
+  pattern: Pattern,
+  extract: Extract,
+  header: Header? = none,
+  ids: List<u8> = byte_order_mark.bytes,
+  records: ProofOnly<List<Parsed>> = proof_only([]),
+}
+  claim if @header is some(header) {
+    @records.size > 0 and header.is_for(@records[0], @columns)
   } else {
-    @ids.extend(record.field(header.id_at))
-    for at in header.kept_at {
-      texts.push(',')
-      put_cell(edit texts, record.field(at))
-    }
+    @records.size == 0
+  }
+  claim @extract.is_of(@records, @columns, @pattern.symbols)
+  claim @ids == ids_for(@records, @columns, @pattern.symbols)
+
+fn Extraction.add_piece(edit self, edit reader: Reader, text: [u8]) {
+  proved require @records == scan(reader.seen).records
+  claim if succeeds {
+    reader.seen == old reader.seen + text and @records == scan(reader.seen).records
   }
 
-  @ids.push('\n')
-  @extract.entries.push(Entry { line: record.line, end: texts.size })
+  claim if fails BadQuote { line } {
+    scan(old reader.seen + text).is_broken and line == scan(old reader.seen + text).open.line
+  }
+
+  var at: Size = 0
+  while at < text.size {
+    invariant at <= text.size and reader.seen == old reader.seen + text[..at]
+    invariant @records == scan(reader.seen).records
+
+    prove reader.seen + text[at..] == old reader.seen + text
+    at += reader.read(text[at..])
+    if reader.is_between_records() { @add(reader.record, proof_only(reader.last_parsed())) }
+  }
+}
+
+fn Extraction.finish(edit self, edit reader: Reader) {
+  proved require @records == scan(reader.seen).records
+
+  spec whole = parse((old reader).seen)
+  claim succeeds
+    == (not whole.has_bad_quote() and whole.records.size > 0 and @columns.are_in(whole.records[0]))
+  claim if succeeds { @records == whole.records }
+
+  if reader.finish() { @add(reader.record, proof_only(reader.last_parsed())) }
+  if @header is none { fail BadName { name: @columns.id, count: 0 } }
+}
+
+fn Extraction.add(edit self, record: Record, parsed: ProofOnly<Parsed>) {
+  proved require record.stands_for(parsed)
+  claim fails == ((old @records).size == 0 and not @columns.are_in(parsed))
+  claim if succeeds { @records == old @records + [parsed] }
+
+  if @header is some(header) {
+    edit texts = @extract.texts
+    if record.field_count() != header.field_count {
+      put_counts(edit texts, record.field_count(), header.field_count)
+    } else if read_one(record.field(header.id_at), @pattern) is none {
+      texts.extend(record.field(header.id_at))
+    } else {
+      @ids.extend(record.field(header.id_at))
+      spec before = texts
+      for n, at in header.kept_at {
+        invariant texts == before + cells_named(@columns.kept[..n], @records[0], parsed)
+
+        texts.push(',')
+        put_cell(edit texts, record.field(at))
+      }
+    }
+
+    @ids.push('\n')
+    @extract.entries.push(Entry { line: record.line, end: texts.size })
+  } else {
+    @header = Header(record, @columns, parsed)
+  }
+
+  @records = proof_only(@records + [parsed])
+}
+
+fn put_counts(edit out: List<u8>, count: Size, wanted: Size) {
+  claim out == old out + count_text(count, wanted)
+
+  out.extend("(")
+  out.extend_number(count, 10)
+  out.extend(if count == 1 { " field, not " } else { " fields, not " })
+  out.extend_number(wanted, 10)
+  out.extend(")")
 }

@@ -74,6 +74,8 @@ pub spec fn Reader.has_added(self, earlier: [Parsed]) -> Bool {
   }
 }
 
+pub spec fn Reader.last_parsed(self) -> Parsed { scan(@seen).records.last() else scan(@seen).open }
+
 const special = ascii_set(",\"\n")
 
 // Reads `text` until it ends or a record does, and returns how many bytes that took.

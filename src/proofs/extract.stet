@@ -1,0 +1,77 @@
+// What an extract has to say of an export's records, whose first is the header.
+part of extract
+
+spec fn has_once(header: Parsed, name: [u8]) -> Bool {
+  header.fields.count(field => field == name) == 1
+}
+
+spec fn Columns.are_in(self, header: Parsed) -> Bool {
+  has_once(header, @id) and every name in @kept { has_once(header, name) }
+}
+
+spec fn column_named(name: [u8], header: Parsed) -> Int {
+  header.fields.find_where(field => field == name) else -1
+}
+
+spec fn value_named(name: [u8], header: Parsed, record: Parsed) -> [u8] {
+  record.fields.get(column_named(name, header)) else []
+}
+
+spec fn cells_named(names: [Name], header: Parsed, record: Parsed) -> [u8] {
+  last = names.last() else return []
+  cells_named(names[..names.size - 1], header, record)
+    + [',']
+    + cell_for(value_named(last, header, record)).text()
+}
+
+spec fn count_text(count: Int, wanted: Int) -> [u8] {
+  noun = if count == 1 { " field, not " } else { " fields, not " }
+  "(".bytes + signed_decimal(count) + noun.bytes + signed_decimal(wanted) + ")".bytes
+}
+
+// A record gives the report only its count of fields, its identifier or its kept values.
+spec fn text_for(record: Parsed, header: Parsed, columns: Columns, symbols: [Symbol]) -> [u8] {
+  id = value_named(columns.id, header, record)
+  if record.fields.size != header.fields.size {
+    count_text(record.fields.size, header.fields.size)
+  } else if fits(id, symbols) {
+    cells_named(columns.kept, header, record)
+  } else {
+    id
+  }
+}
+
+// There's a line for each record after the header, which is blank if the record is malformed.
+spec fn ids_for(records: [Parsed], columns: Columns, symbols: [Symbol]) -> [u8] {
+  if records.size <= 1 { return byte_order_mark.bytes }
+
+  (header, last) = (records[0], records[records.size - 1])
+  id = value_named(columns.id, header, last)
+  is_well_formed = last.fields.size == header.fields.size and fits(id, symbols)
+  ids_for(records[..records.size - 1], columns, symbols)
+    + (if is_well_formed { id } else { [] })
+    + ['\n']
+}
+
+// There's an entry for each record after the header, with that record's own line and text.
+spec fn Extract.is_of(self, records: [Parsed], columns: Columns, symbols: [Symbol]) -> Bool {
+  @kept == columns.kept
+    and @entries.size == max(records.size - 1, 0)
+    and @texts.size == @start_of(@entries.size)
+    and every at, entry in @entries {
+      entry.line == records[at + 1].line
+        and @start_of(at) <= entry.end <= @texts.size
+        and @texts[@start_of(at)..entry.end]
+          == text_for(records[at + 1], records[0], columns, symbols)
+    }
+}
+
+spec fn Extract.start_of(self, at: Int) -> Int { @entries.get(at - 1)?.end else 0 }
+
+spec fn Header.is_for(self, header: Parsed, columns: Columns) -> Bool {
+  columns.are_in(header)
+    and @field_count == header.fields.size
+    and @id_at == column_named(columns.id, header)
+    and @kept_at.size == columns.kept.size
+    and every n, name in columns.kept { @kept_at[n] == column_named(name, header) }
+}
