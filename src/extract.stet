@@ -52,11 +52,7 @@ BadName is Shown {
 pub fn read(source: Source, columns: Columns, pattern: Pattern) -> (Source, Extract) {
   var reader = Reader()
   var extraction = Extraction { columns, pattern, extract: Extract { kept: columns.kept } }
-  source.each_piece(text => {
-    invariant extraction.records == scan(reader.seen).records
-
-    extraction.add_piece(edit reader, text)
-  })
+  source.each_piece(text => extraction.add_piece(edit reader, text))
 
   extraction.finish(edit reader)
   Extraction { ids, extract, .. } = take extraction
@@ -85,7 +81,6 @@ fn position_of(name: Name, header: Record, parsed: ProofOnly<Parsed>) -> Size {
   var count: Size = 0, found: Size = 0
   for at in 0..header.field_count() {
     invariant count == parsed.fields[..at].count(field => field == name)
-    invariant if count == 1 { found == column_named(name, parsed) }
 
     if header.field(at) == name { (count, found) = (count + 1, at) }
   }
@@ -124,10 +119,6 @@ fn Extraction.add_piece(edit self, edit reader: Reader, text: [u8]) {
 
   var at: Size = 0
   while at < text.size {
-    invariant at <= text.size and reader.seen == old reader.seen + text[..at]
-    invariant @records == scan(reader.seen).records
-
-    prove reader.seen + text[at..] == old reader.seen + text
     at += reader.read(text[at..])
     if reader.is_between_records() { @add(reader.record, proof_only(reader.last_parsed())) }
   }

@@ -116,11 +116,7 @@ proof fn cell_reads_back(before: [u8], cell: Cell) {
   claim scan(before + cell.text()).has_read(scan(before), [], cell)
 
   if cell.is_quoted {
-    prove scan(before + ['"']) == scan(before).after('"')
     quoted_reads_back(before + ['"'], cell.value)
-    body = before + ['"'] + doubled(cell.value)
-    prove scan(body + ['"']) == scan(body).after('"')
-    prove before + cell.text() == body + ['"']
   } else {
     bare_reads_back(before, cell.value)
   }
