@@ -1,5 +1,5 @@
-// What's taken from a CSV export. No other module sees its records, so the columns that the user
-// didn't name can't reach the report or a message.
+// What's taken from a CSV export. Its records go no further than this module, so the columns that
+// the user didn't name can't reach the report or a message.
 //
 // The identifiers become an export of their own, with a line for each record after the header. So
 // to the rest of the program, a record's number is its place among those, counting from 1.

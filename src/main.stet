@@ -16,7 +16,7 @@ import ./source { SameFile, Source }
 // Matches two lists of 16-byte identifiers, and finds which groups of bytes one has reversed.
 // In a pattern, each x is a hexadecimal digit, and \x is the letter itself.
 data Options {
-  claims: cli.File,  // the claims export, with one identifier on each line
+  claims: cli.File,  // the claims export, with one identifier on each line, unless it's CSV
   payments: cli.File,  // the payments export, likewise
   claims_pattern: Text,  // how a claim is printed, as in xxxxxxxx-xxxx-xxxx-xxxx-xxxxxxxxxxxx
   payments_pattern: Text,  // how a payment is printed
@@ -24,7 +24,7 @@ data Options {
   settle_tie: Text?,  // the arrangement to use if it's in a tie, as in 'reverse 1-4 5-6 7-8'
   claims_column: Text?,  // read the claims as CSV, with the identifier in this column
   payments_column: Text?,  // read the payments as CSV, likewise
-  claims_keep: List<Text>,  // copy this column of the claims into the report; may be repeated
+  claims_keep: List<Text>,  // copy this column of the claims into the report
   payments_keep: List<Text>,  // copy this column of the payments, likewise
 }
 
