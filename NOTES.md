@@ -1,7 +1,10 @@
 # Notes
 
 ## Open questions
-None.
+- Should a record with more or fewer fields than the header show any kept values in malformed.csv?
+  Today its kept cells are empty. A comma too many or too few shifts its fields, so what's in a kept
+  column's place may be from a column that nobody named, such as a patient's. Showing it would break
+  rule 10. So such a record still has to be looked up in the export.
 
 ## Rules that must always hold
 1. A claim is paired with a payment only if all sixteen bytes agree after rearranging, and every
@@ -46,8 +49,8 @@ None.
   group that the user isn't in, if its name is over 238 bytes, or if it's made after the save began.
 - If only the summary can't be printed, the exit code is 3 but the report is saved.
 - Rows are in their export's order, and matches.csv is in the claims' order.
-- In malformed.csv, a byte is written as `\xNN` if it isn't printable ASCII, if it's a backslash, or
-  if it's a leading `=`, `+`, `-` or `@`, which a spreadsheet would take for a formula.
+- In malformed.csv's `text`, a byte is written as `\xNN` if it isn't printable ASCII, if it's a
+  backslash, or if it's a leading `=`, `+`, `-` or `@`, which a spreadsheet would take for a formula.
 - In CSV, a CR is part of a value unless it's outside quotes, and just before an LF or the file's end.
 - A column's NAME is compared byte for byte, in any encoding, and may be empty. Names that nobody
   asked for may repeat in the header.
@@ -56,3 +59,6 @@ None.
 - A refusal gives only the first fault: the claims' before the payments', and a NAME that the header
   lacks before a bad quote in a later record.
 - A count of fields in malformed.csv has no thousands separator, as in `(1200 fields, not 4)`.
+- malformed.csv has the kept columns as duplicates.csv does, whatever the verdict, and every row has a
+  cell for each heading. A record whose identifier doesn't fit has its own values there, with no
+  `\xNN`, even if the identifier's column is kept. One with the wrong count of fields has empty cells.
