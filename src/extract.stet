@@ -18,21 +18,29 @@ pub data Columns { id: Name, kept: List<Name> }
 
 pub type Extract { pub readonly kept: List<Name>, entries: List<Entry> = [], texts: List<u8> = [] }
 
-// A record's text ends at `end`, where the next one's starts.
-type Entry { line: Size, end: Size }
+// A record's fault starts in `texts` where the last entry ends, and its cells follow it.
+type Entry { line: Size, cells_at: Size, end: Size }
 
 pub fn Extract.line_of(self, number: Size) -> Size { @entries[number - 1].line }
 
 pub fn Extract.last_line(self) -> Size { @entries.last()?.line else 0 }
 
-// Returns a record's kept values as CSV cells, each after a comma. For a malformed record, this is
-// what malformed.csv says of it, before that's escaped.
-pub fn Extract.text_of(self, number: Size) -> [u8] {
+// Returns what malformed.csv says of a malformed record, before that's escaped.
+pub fn Extract.fault_of(self, number: Size) -> [u8] {
   claim 0 < number <= @entries.size
-    and result == @texts[@start_of(number - 1)..@entries[number - 1].end]
+    and result == @texts[@start_of(number - 1)..@entries[number - 1].cells_at]
 
   start = if number > 1 { @entries[number - 2].end } else { 0 }
-  @texts[start..@entries[number - 1].end]
+  @texts[start..@entries[number - 1].cells_at]
+}
+
+// Returns a CSV cell for each of a record's kept columns, each after a comma.
+pub fn Extract.cells_of(self, number: Size) -> [u8] {
+  claim 0 < number <= @entries.size
+    and result == @texts[@entries[number - 1].cells_at..@entries[number - 1].end]
+
+  entry = @entries[number - 1]
+  @texts[entry.cells_at..entry.end]
 }
 
 // An export that isn't CSV has none.
@@ -143,12 +151,17 @@ fn Extraction.add(edit self, record: Record, parsed: ProofOnly<Parsed>) {
 
   if @header is some(header) {
     edit texts = @extract.texts
-    if record.field_count() != header.field_count {
+    has_each_column = record.field_count() == header.field_count
+    if not has_each_column {
       put_counts(edit texts, record.field_count(), header.field_count)
     } else if read_one(record.field(header.id_at), @pattern) is none {
       texts.extend(record.field(header.id_at))
     } else {
       @ids.extend(record.field(header.id_at))
+    }
+
+    cells_at = texts.size
+    if has_each_column {
       spec before = texts
       for n, at in header.kept_at {
         invariant texts == before + cells_named(@columns.kept[..n], @records[0], parsed)
@@ -156,10 +169,13 @@ fn Extraction.add(edit self, record: Record, parsed: ProofOnly<Parsed>) {
         texts.push(',')
         put_cell(edit texts, record.field(at))
       }
+    } else {
+      // The fields may have shifted, so any of them could be from a column that wasn't named.
+      texts.grow_by(header.kept_at.size, ',')
     }
 
     @ids.push('\n')
-    @extract.entries.push(Entry { line: record.line, end: texts.size })
+    @extract.entries.push(Entry { line: record.line, cells_at, end: texts.size })
   } else {
     @header = Header(record, @columns, parsed)
   }

@@ -1,7 +1,7 @@
 const bare = "x".repeat(32)
 const a = "000102030405060708090a0b0c0d0e0f"
 
-// Returns each record's line, its line among the identifiers, and its text.
+// Returns each record's line, its line among the identifiers, and its fault.
 fn extracted(text: Str, id: Str, pattern: Str = bare) -> List<(Int, Text, Text)> {
   (ids, extract) =
     read(Source.of(text.bytes, each(3, 1000)), Columns { id: id.bytes, kept: [] }, Pattern(pattern))
@@ -10,7 +10,7 @@ fn extracted(text: Str, id: Str, pattern: Str = bare) -> List<(Int, Text, Text)>
   expect lines.count(byte => byte == '\n') == extract.entries.size
   List.filled_by(extract.entries.size, at => {
     line = lines.split('\n').list()[at]
-    (extract.line_of(at + 1), line.utf8_lossy(), extract.text_of(at + 1).utf8_lossy())
+    (extract.line_of(at + 1), line.utf8_lossy(), extract.fault_of(at + 1).utf8_lossy())
   })
 }
 
@@ -46,4 +46,24 @@ test "a name has to equal exactly one of the header's values" {
 test "an empty name is that of a blank header, but an empty export has no header" {
   expect extracted("\n{a}", "") == [(2, a, "")]
   expect extracted("", "") fails BadName { .. }
+}
+
+// Returns each record's fault and its cells.
+fn kept_from(text: Str, kept: [Text]) -> List<(Text, Text)> {
+  columns = Columns { id: "id".bytes, kept: kept.map(name => name.bytes.list()) }
+  (_, extract) = read(Source.of(text.bytes, each(3, 1000)), columns, Pattern(bare))
+  List.filled_by(extract.entries.size, at => {
+    (extract.fault_of(at + 1).utf8_lossy(), extract.cells_of(at + 1).utf8_lossy())
+  })
+}
+
+test "a record has its kept values, whether or not its identifier fits" {
+  text = "name,id,paid\nAnn,,-1.50\nLee,{a},2\nKim,\",x\",\"3,00\"\n"
+  expect kept_from(text, ["paid", "id"])
+    == [("", ",-1.50,"), ("", ",2,{a}"), (",x", `,"3,00",",x"`)]
+}
+
+test "a record with the wrong count of fields has an empty cell for each kept column" {
+  expect kept_from("id,name,paid\n{a},Lee, Ann,1\n{a},Lee\n\n", ["paid", "id"])
+    == [("(4 fields, not 3)", ",,"), ("(2 fields, not 3)", ",,"), ("(1 field, not 3)", ",,")]
 }

@@ -103,7 +103,7 @@ inline fn renumbered(line: Line, extract: Extract?) -> Line {
 // Returns a bound on the line numbers that go with the first `count` numbers.
 fn last_line(count: Size, extract: Extract?) -> Size { extract?.last_line() else count }
 
-inline fn kept_cells(number: Size, extract: Extract?) -> [u8] { extract?.text_of(number) else [] }
+inline fn kept_cells(number: Size, extract: Extract?) -> [u8] { extract?.cells_of(number) else [] }
 
 // Lengthens the row whose line feed is just before `end`, and returns its new end.
 inline fn add_cells(edit out: [u8], end: Size, cells: [u8]) -> Size {
@@ -234,7 +234,7 @@ fn write_malformed<E>(name: Str, export: Export, extract: Extract?, send: fn(edi
     var out = List<u8>()
     remainder.malformed.each_line((number, text) => {
       out.extend("{name},{line_number(number, extract)},")
-      put_cell(edit out, defused(extract?.text_of(number) else text))
+      put_cell(edit out, defused(extract?.fault_of(number) else text))
       out.push('\n')
     })
 

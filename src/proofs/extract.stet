@@ -29,15 +29,24 @@ spec fn count_text(count: Int, wanted: Int) -> [u8] {
   "(".bytes + signed_decimal(count) + noun.bytes + signed_decimal(wanted) + ")".bytes
 }
 
-// A record gives the report only its count of fields, its identifier or its kept values.
-spec fn text_for(record: Parsed, header: Parsed, columns: Columns, symbols: [Symbol]) -> [u8] {
+// A malformed record's fault is only its count of fields or its identifier.
+spec fn fault_for(record: Parsed, header: Parsed, columns: Columns, symbols: [Symbol]) -> [u8] {
   id = value_named(columns.id, header, record)
   if record.fields.size != header.fields.size {
     count_text(record.fields.size, header.fields.size)
   } else if fits(id, symbols) {
-    cells_named(columns.kept, header, record)
+    []
   } else {
     id
+  }
+}
+
+// A record has its kept values whatever its identifier is, unless its fields can't be told apart.
+spec fn cells_for(record: Parsed, header: Parsed, columns: Columns) -> [u8] {
+  if record.fields.size == header.fields.size {
+    cells_named(columns.kept, header, record)
+  } else {
+    columns.kept.map(_ => u8(','))
   }
 }
 
@@ -53,16 +62,17 @@ spec fn ids_for(records: [Parsed], columns: Columns, symbols: [Symbol]) -> [u8] 
     + ['\n']
 }
 
-// There's an entry for each record after the header, with that record's own line and text.
+// There's an entry for each record after the header, with that record's own line, fault and cells.
 spec fn Extract.is_of(self, records: [Parsed], columns: Columns, symbols: [Symbol]) -> Bool {
   @kept == columns.kept
     and @entries.size == max(records.size - 1, 0)
     and @texts.size == @start_of(@entries.size)
     and every at, entry in @entries {
       entry.line == records[at + 1].line
-        and @start_of(at) <= entry.end <= @texts.size
-        and @texts[@start_of(at)..entry.end]
-          == text_for(records[at + 1], records[0], columns, symbols)
+        and @start_of(at) <= entry.cells_at <= entry.end <= @texts.size
+        and @texts[@start_of(at)..entry.cells_at]
+          == fault_for(records[at + 1], records[0], columns, symbols)
+        and @texts[entry.cells_at..entry.end] == cells_for(records[at + 1], records[0], columns)
     }
 }
 
