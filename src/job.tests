@@ -1,6 +1,6 @@
 import codec
 import io
-import system { Disk, FakeDisk, Fs }
+import system { Disk, FakeDisk, Fs, decode_file_name }
 import unix { FakeProcess, FileControl, FileInfo, Process }
 import ./block { block_bytes }
 import ./dry_run { job_of }
@@ -14,7 +14,7 @@ const bare = "x".repeat(32)
 
 fn expect_plain_report(claims: Printed, payments: Printed, piece_size: Size, named: Size? = none) {
   _ = job_of(claims, payments, piece_size, named).save_report("out")
-  saved = Map.of(io.list_names("out"), name => (name, io.read_text("out/{name}")))
+  saved = Map.of(io.list_names("out"), name => (name, decode_file_name(io.read("out/{name}"))))
   expect saved == plain_report(claims, payments, named)
   expect io.list_names(".") == ["out"]
 }

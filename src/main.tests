@@ -743,5 +743,189 @@ test "a header may be the only record, and may repeat a name that isn't asked fo
 
     expect read_file("report/matches.csv")
       == "claim_line,claim_id,payment_line,payment_id,claim:billed\n"
+    expect read_file("report/malformed.csv") == "export,line,text,claim:billed\n"
+  })
+}
+
+test "a malformed record has its own kept values, and only its text is escaped" with scenarios {
+  claimed = """
+    claim_id,provider,billed
+    00112233-4455-6677-8899-aabbccddeeff,Mercy Clinic,120.00
+    ,"Northside, Inc.",45.00
+    0f1e2d3c-4b5a,"The ""Elm"" Clinic",80.50
+
+    """
+  paid = "ref,paid\n33221100554477668899AABBCCDDEEFF,96.00\n=VOID,-12.50\n"
+  options = "--claims-column claim_id --claims-keep billed --claims-keep provider"
+    + " --payments-column ref --payments-keep paid"
+  with_tool("", () => {
+    expect run_on(claimed, paid, options) == CommandResult {
+      stdout: """
+        claims: 3 records, 2 malformed, 0 duplicates
+        payments: 2 records, 1 malformed, 0 duplicates
+        arrangement: reverse 1-4 5-6 7-8
+        matched: 1 claim
+        next best arrangement: 0 claims
+        left over: 0 claims and 0 payments
+
+        """,
+    }
+
+    expect read_file("report/malformed.csv") == """
+      export,line,text,claim:billed,claim:provider,payment:paid
+      claims,3,,45.00,"Northside, Inc.",
+      claims,4,0f1e2d3c-4b5a,80.50,"The ""Elm"" Clinic",
+      payments,3,\\x3dVOID,,,-12.50
+
+      """
+  })
+}
+
+test "a malformed record's kept identifier neither matches nor repeats" with scenarios {
+  claimed = """
+    note,claim_id,replaces\r
+    "called back,\r
+    resubmitted",pending,0f1e2d3c-4b5a-6978-8796-a5b4c3d2e1f0\r
+    ok,00112233-4455-6677-8899-aabbccddeeff,\r
+    "a ""new"" one",,00112233-4455-6677-8899-aabbccddeeff\r
+
+    """
+  paid = """
+    ref,offsets
+    33221100554477668899AABBCCDDEEFF,
+    3C2D1E0F5A4B78698796A5B4C3D2E1F0,
+    none,a1a2a3a4-b1b2-c1c2-d1d2-e1e2e3e4e5e6
+
+    """
+  options = "--claims-column claim_id --claims-keep note --claims-keep replaces"
+    + " --payments-column ref --payments-keep offsets"
+  with_tool("", () => {
+    expect run_on(claimed, paid, options) == CommandResult {
+      stdout: """
+        claims: 3 records, 2 malformed, 0 duplicates
+        payments: 3 records, 1 malformed, 0 duplicates
+        arrangement: reverse 1-4 5-6 7-8
+        matched: 1 claim
+        next best arrangement: 0 claims
+        left over: 0 claims and 1 payment
+
+        """,
+    }
+
+    again = "report/malformed.csv payments {patterns} -o again --claims-column claim:replaces"
+      + " --claims-keep claim:note --claims-keep payment:offsets --payments-column ref"
+    expect run_command(again) == CommandResult {
+      stdout: """
+        claims: 3 records, 1 malformed, 0 duplicates
+        payments: 3 records, 1 malformed, 0 duplicates
+        arrangement: reverse 1-4 5-6 7-8
+        matched: 2 claims
+        next best arrangement: 0 claims
+        left over: 0 claims and 0 payments
+
+        """,
+    }
+  })
+}
+
+test "a malformed line of an export that isn't CSV has empty cells" with scenarios {
+  claimed = "00112233-4455-6677-8899-aabbccddeeff\n\{0f1e2d3c-4b5a-6978-8796-a5b4c3d2e1f0}\n"
+  paid = """
+    paid,ref
+    96.00,33221100554477668899AABBCCDDEEFF
+    80.50,3C2D1E0F5A4B78698796A5B4C3D2E1F0
+
+    """
+  with_tool("", () => {
+    expect run_on(claimed, paid, "--payments-column ref --payments-keep paid") == CommandResult {
+      stdout: """
+        claims: 2 lines, 1 malformed, 0 duplicates
+        payments: 2 records, 0 malformed, 0 duplicates
+        arrangement: reverse 1-4 5-6 7-8
+        matched: 1 claim
+        next best arrangement: 0 claims
+        left over: 0 claims and 1 payment
+
+        """,
+    }
+
+    expect read_file("report/malformed.csv")
+      == "export,line,text,payment:paid\nclaims,2,\{0f1e2d3c-4b5a-6978-8796-a5b4c3d2e1f0},\n"
+
+    again = "report/malformed.csv payments --claims-pattern '\{{dashed}}' --payments-pattern {bare}"
+      + " -o again --claims-column text --claims-keep payment:paid --payments-column ref"
+    expect run_command(again) == CommandResult {
+      stdout: """
+        claims: 1 record, 0 malformed, 0 duplicates
+        payments: 2 records, 0 malformed, 0 duplicates
+        arrangement: reverse 1-4 5-6 7-8
+        matched: 1 claim
+        next best arrangement: 0 claims
+        left over: 0 claims and 1 payment
+
+        """,
+    }
+  })
+}
+
+test "malformed.csv has kept columns after a tie, and none without a keep option" with scenarios {
+  claimed = "00112233-4444-6677-8899-aabbccddeeff\n0f1e2d3c-4b5a-6978-8796-a5b4c3d2e1f0\n"
+  paid = "ref,memo\n00112233444466778899aabbccddeeff,\n?,3C2D1E0F5A4B78698796A5B4C3D2E1F0\n"
+  with_tool("", () => {
+    expect run_on(claimed, paid, "--payments-column ref --payments-keep memo") == CommandResult {
+      exit_code: 1,
+      stdout: """
+        claims: 2 lines, 0 malformed, 0 duplicates
+        payments: 2 records, 1 malformed, 0 duplicates
+        arrangement: none, because these 2 tie with 1 claim each
+          unchanged
+          reverse 5-6
+
+        """,
+    }
+
+    options = "{patterns} --payments-column payment:memo"
+    expect run_command("claims report/malformed.csv {options} -o again") == CommandResult {
+      stdout: """
+        claims: 2 lines, 0 malformed, 0 duplicates
+        payments: 1 record, 0 malformed, 0 duplicates
+        arrangement: reverse 1-4 5-6 7-8
+        matched: 1 claim
+        next best arrangement: 0 claims
+        left over: 1 claim and 0 payments
+
+        """,
+    }
+
+    expect run_command("claims again/malformed.csv {options} -o third") == CommandResult {
+      exit_code: 2,
+      stderr: "reconcile: \"again/malformed.csv\": needs exactly one column named 'payment:memo',"
+        + " but has 0\n",
+    }
+  })
+}
+
+test "a comma too many or too few can't put a patient's name in a kept column" with scenarios {
+  claimed = """
+    claim_id,provider,patient,billed
+    00112233-4455-6677-8899-aabbccddeeff,Northside, Inc.,Ann Lee,45.00
+    0f1e2d3c-4b5a-6978-8796-a5b4c3d2e1f0,Kim Roe,80.50
+
+    ,Mercy Clinic,Joe Bloggs,12.00
+
+    """
+  options = "--claims-column claim_id --claims-keep provider --claims-keep billed"
+    + " --payments-column ref --payments-keep paid"
+  with_tool("", () => {
+    expect run_on(claimed, "ref,patient,paid\n?,Lee, Ann,9.00\n", options).exit_code == 1
+    expect read_file("report/malformed.csv") == """
+      export,line,text,claim:provider,claim:billed,payment:paid
+      claims,2,"(5 fields, not 4)",,,
+      claims,3,"(3 fields, not 4)",,,
+      claims,4,"(1 field, not 4)",,,
+      claims,5,,Mercy Clinic,12.00,
+      payments,2,"(4 fields, not 3)",,,
+
+      """
   })
 }

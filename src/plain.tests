@@ -1,4 +1,5 @@
 // Slow and obvious versions, written from the spec's words. They call none of the program's code.
+import system { decode_file_name }
 
 // Reads `line` one character at a time.
 pub fn read_id(pattern: Str, line: [u8]) -> List<u8>? {
@@ -104,10 +105,16 @@ fn items_of(printed: Printed) -> List<Item> {
   records[1..].map(record => {
     if record.fields.size != header.size {
       text = "({record.fields.size.with_noun("field")}, not {header.size})"
-      return Item { line: record.line, text: text.bytes, has_id: false }
+      return Item {
+        line: record.line,
+        text: text.bytes,
+        has_id: false,
+        kept: columns.kept.map(_ => ""),
+      }
     }
 
-    kept = columns.kept.map(name => value_of(name, header, record).utf8_lossy())
+    // A kept value needn't be UTF-8, and this conversion loses none of its bytes.
+    kept = columns.kept.map(name => decode_file_name(value_of(name, header, record)))
     Item { line: record.line, text: value_of(columns.id, header, record), kept }
   })
 }
@@ -125,17 +132,17 @@ fn headings(prefix: Str, printed: Printed) -> List<Text> {
 // The other export keeps `others` columns.
 fn read_export(name: Str, printed: Printed, others: Size) -> Export {
   var export = Export { unit: if printed.columns is none { "line" } else { "record" } }
+  empty = List<Text>.filled(others, "")
   for item in items_of(printed) {
+    all_kept = later_cells(if name == "claims" { item.kept + empty } else { empty + item.kept })
     id = (if item.has_id { read_id(printed.pattern, item.text) } else { none }) else {
-      export.malformed.push("{name},{item.line},{quoted(escaped(item.text))}")
+      export.malformed.push("{name},{item.line},{quoted(escaped(item.text))}{all_kept}")
       continue
     }
 
     cells = "{item.line},{quoted(item.text.utf8_lossy())}"
     if export.first_numbers.get(id) is some(first) {
-      empty = List<Text>.filled(others, "")
-      kept = if name == "claims" { item.kept + empty } else { empty + item.kept }
-      export.duplicates.push("{name},{cells},{first}{later_cells(kept)}")
+      export.duplicates.push("{name},{cells},{first}{all_kept}")
     } else {
       export.first_numbers[id] = item.line
       export.cells[id] = cells
@@ -192,7 +199,8 @@ pub fn report(
 
   var files = Map<Text, List<Text>>()
   files["arrangements.csv"] = ["arrangement,matches"] + scores.map(((name, n)) => "{name},{n}")
-  files["malformed.csv"] = ["export,line,text"] + claims.malformed + payments.malformed
+  files["malformed.csv"] =
+    ["export,line,text{all_headings}"] + claims.malformed + payments.malformed
   files["duplicates.csv"] =
     ["export,line,id,first_line{all_headings}"] + claims.duplicates + payments.duplicates
 

@@ -36,11 +36,11 @@ pub fn sheets_of(outcome: Reconciliation) -> List<Sheet> {
 // Returns a sheet's first row, which ends with the headings of its kept columns.
 pub fn header_of(sheet: Sheet, extracts: Extracts) -> List<u8> {
   var row = copy sheet.header.bytes
-  if sheet is :matches | :duplicates | :unmatched_claims {
+  if sheet is :matches | :malformed | :duplicates | :unmatched_claims {
     put_headings(edit row, "claim:", extracts.claims)
   }
 
-  if sheet is :matches | :duplicates | :unmatched_payments {
+  if sheet is :matches | :malformed | :duplicates | :unmatched_payments {
     put_headings(edit row, "payment:", extracts.payments)
   }
 
@@ -63,18 +63,18 @@ pub fn write<E>(
   extracts: Extracts,
   send: fn(edit Pieces) fails E,
 ) {
+  claims = Margins { name: "claims", after: empty_cells(extracts.payments) }
+  payments = Margins { name: "payments", before: empty_cells(extracts.claims) }
   match sheet {
     :arrangements => write_scores(outcome.scores, send)
     :matches => panic("the cross-reference is written as the claims are read")
     :unmatched_claims => write_unmatched(outcome.claims, extracts.claims, send)
     :unmatched_payments => write_unmatched(outcome.payments, extracts.payments, send)
     :malformed => {
-      write_malformed("claims", outcome.claims, extracts.claims, send)
-      write_malformed("payments", outcome.payments, extracts.payments, send)
+      write_malformed(claims, outcome.claims, extracts.claims, send)
+      write_malformed(payments, outcome.payments, extracts.payments, send)
     }
     :duplicates => {
-      claims = Margins { name: "claims", after: empty_cells(extracts.payments) }
-      payments = Margins { name: "payments", before: empty_cells(extracts.claims) }
       write_duplicates(claims, outcome.claims, extracts.claims, send)
       write_duplicates(payments, outcome.payments, extracts.payments, send)
     }
@@ -229,24 +229,36 @@ simd fn unmatched_rows(export: Export, extract: Extract?, lines: [Line]) -> List
   out
 }
 
-fn write_malformed<E>(name: Str, export: Export, extract: Extract?, send: fn(edit Pieces) fails E) {
+// What all of an export's rows have in a list of both exports: its name, and the other export's
+// empty cells, which come before or after its own.
+type Margins { name: Text, before: Text = "", after: Text = "" }
+
+fn empty_cells(extract: Extract?) -> Text { ",".repeat(extract?.kept.size else 0) }
+
+inline fn Margins.end_row(self, edit out: List<u8>, cells: [u8]) {
+  out.extend(@before)
+  out.extend(cells)
+  out.extend(@after)
+  out.push('\n')
+}
+
+fn write_malformed<E>(
+  margins: Margins,
+  export: Export,
+  extract: Extract?,
+  send: fn(edit Pieces) fails E,
+) {
   write_blocks(export, send, remainder => {
     var out = List<u8>()
     remainder.malformed.each_line((number, text) => {
-      out.extend("{name},{line_number(number, extract)},")
+      out.extend("{margins.name},{line_number(number, extract)},")
       put_cell(edit out, defused(extract?.fault_of(number) else text))
-      out.push('\n')
+      margins.end_row(edit out, kept_cells(number, extract))
     })
 
     out
   })
 }
-
-// What all of an export's duplicates have in their rows: its name, and the other export's empty
-// cells, which come before or after its own.
-type Margins { name: Text, before: Text = "", after: Text = "" }
-
-fn empty_cells(extract: Extract?) -> Text { ",".repeat(extract?.kept.size else 0) }
 
 fn write_duplicates<E>(
   margins: Margins,
@@ -271,10 +283,7 @@ simd fn duplicate_rows(
     out.push(',')
     out.extend(cells[..end])
     out.extend_number(line_number(duplicate.first_number, extract), 10)
-    out.extend(margins.before)
-    out.extend(kept_cells(duplicate.line.number, extract))
-    out.extend(margins.after)
-    out.push('\n')
+    margins.end_row(edit out, kept_cells(duplicate.line.number, extract))
   }
 
   out

@@ -44,14 +44,14 @@ def write_export(name, ids, show):
             provider = LONG if n == COUNT // 2 else rng.choice(PROVIDERS)
             note = LONG if n == COUNT // 3 else rng.choice(NOTES)
             fields = [f"Lastname, Firstname {n:09}", provider, text, amount, note]
+            kept = (amount, provider, "", "") if name == "claims" else ("", "", amount, provider)
             if n % 997 == 0:
                 fields[2] += "\n"
-                malformed.append((name, str(line), text + r"\x0a"))
+                malformed.append((name, str(line), text + r"\x0a", *kept))
             elif n % 991 == 0:
                 fields.insert(0, "Ms")
-                malformed.append((name, str(line), "(6 fields, not 5)"))
+                malformed.append((name, str(line), "(6 fields, not 5)", "", "", "", ""))
             elif id in firsts:
-                kept = (amount, provider, "", "") if name == "claims" else ("", "", amount, provider)
                 duplicates.append((name, str(line), text, firsts[id][0], *kept))
             else:
                 firsts[id] = (str(line), text, amount, provider)
@@ -103,7 +103,7 @@ expect_rows("unmatched-claims", ["line", "id"] + claim_headings,
             (row for id, row in claims.items() if id not in payments))
 expect_rows("unmatched-payments", ["line", "id"] + payment_headings,
             (row for id, row in payments.items() if id not in claims))
-expect_rows("malformed", ["export", "line", "text"], claims_malformed + payments_malformed)
+expect_rows("malformed", ["export", "line", "text"] + headings, claims_malformed + payments_malformed)
 expect_rows("duplicates", ["export", "line", "id", "first_line"] + headings,
             claims_duplicates + payments_duplicates)
 
