@@ -50,6 +50,33 @@ spec fn cells_for(record: Parsed, header: Parsed, columns: Columns) -> [u8] {
   }
 }
 
+// The report can't tell two records apart by the columns that weren't named. If their count of
+// fields is wrong, it can't tell them apart by any of their values.
+pub proof fn hides_other_columns(
+  a: Parsed,
+  b: Parsed,
+  header: Parsed,
+  columns: Columns,
+  symbols: [Symbol],
+) {
+  require a.fields.size == b.fields.size
+  require a.fields.size != header.fields.size or every at, name in header.fields {
+    a.fields[at] == b.fields[at] or (name != columns.id and not columns.kept.has(name))
+  }
+
+  claim fault_for(a, header, columns, symbols) == fault_for(b, header, columns, symbols)
+  claim cells_for(a, header, columns) == cells_for(b, header, columns)
+
+  if a.fields.size == header.fields.size { same_cells(columns.kept, header, a, b) }
+}
+
+proof fn same_cells(names: [Name], header: Parsed, a: Parsed, b: Parsed) {
+  require every name in names { value_named(name, header, a) == value_named(name, header, b) }
+  claim cells_named(names, header, a) == cells_named(names, header, b)
+
+  if names.size > 0 { same_cells(names[..names.size - 1], header, a, b) }
+}
+
 // There's a line for each record after the header, which is blank if the record is malformed.
 spec fn ids_for(records: [Parsed], columns: Columns, symbols: [Symbol]) -> [u8] {
   if records.size <= 1 { return byte_order_mark.bytes }
