@@ -158,20 +158,94 @@ test "a tie stands if the name isn't in it" with scenarios {
   })
 }
 
-test "an outright winner wins, whatever is named" with scenarios {
+test "nothing is paired if an outright winner beats the named arrangement" with scenarios {
   claimed = two_claims + "12345678-9abc-def0-0fed-cba987654321\n"
   paid = tied_payments + "78563412BC9AF0DE0FEDCBA987654321\n"
   summary = """
     claims: 3 lines, 0 malformed, 0 duplicates
     payments: 3 lines, 0 malformed, 0 duplicates
-    arrangement: reverse 1-4 5-6 7-8
-    matched: 2 claims
-    next best arrangement: 1 claim
-    left over: 1 claim and 1 payment
+    arrangement: none, because the named one is beaten
+    named: unchanged, with 1 claim
+    best: reverse 1-4 5-6 7-8, with 2 claims
 
     """
   with_tool("", () => {
-    expect run_naming("unchanged", claimed, paid) == CommandResult { stdout: summary }
+    expect run_naming("unchanged", claimed, paid) == CommandResult { exit_code: 1, stdout: summary }
+    expect read_file("report/summary.txt") == summary
+    expect main_host().run_function(() => io.list_names("report"))
+      == ["arrangements.csv", "duplicates.csv", "malformed.csv", "summary.txt"]
+  })
+}
+
+const both_bare = "--claims-pattern {bare} --payments-pattern {bare}"
+
+test "serial numbers that a 2-byte swap fits best aren't paired under another name" with scenarios {
+  swapped = "reverse 1-2 3-4 5-6 7-8 9-10 11-12 13-14 15-16"
+  counts = """
+    claims: 3 lines, 0 malformed, 0 duplicates
+    payments: 3 lines, 0 malformed, 0 duplicates
+
+    """
+  with_tool([0x102, 0x301, 0x401].map(n => "{n.hex(32)}\n").join(""), () => {
+    write_file("claims", [0x102, 0x103, 0x104].map(n => "{n.hex(32)}\n").join(""))
+    naming = "claims payments {both_bare} --settle-tie"
+    expect run_command("{naming} unchanged -o report") == CommandResult {
+      exit_code: 1,
+      stdout: counts + """
+        arrangement: none, because the named one is beaten
+        named: unchanged, with 1 claim
+        best: {swapped}, with 2 claims
+
+        """,
+    }
+
+    expect run_command("report/matches.csv payments {both_bare} -o again --claims-column claim_id")
+      == CommandResult {
+        exit_code: 2,
+        stderr: "reconcile: \"report/matches.csv\": no such file or folder\n",
+      }
+
+    expect run_command("{naming} '{swapped}' -o third") == CommandResult {
+      stdout: counts + """
+        arrangement: {swapped}
+        matched: 2 claims
+        next best arrangement: 1 claim
+        left over: 1 claim and 1 payment
+
+        """,
+    }
+  })
+}
+
+test "a name that matches no record is beaten by one match" with scenarios {
+  claimed = """
+    id,billed
+    0011223344556677–8899aabbccddeeff,120.00
+    0011223344556677–8899AABBCCDDEEFF,120.00
+    0f1e2d3c4b5a6978-8796a5b4c3d2e1f0,80.50
+
+    """
+  paid = """
+    ref,paid
+    33221100554477668899AABBCCDDEEFF,96.00
+    3C2D1E0F5A4B78698796A5B4C3D2E1F0,80.50
+
+    """
+  options = "--claims-pattern xxxxxxxxxxxxxxxx–xxxxxxxxxxxxxxxx --payments-pattern {bare}"
+    + " --claims-column id --claims-keep billed --payments-column ref --settle-tie 'reverse 1-16'"
+  with_tool(paid, () => {
+    write_file("claims", claimed)
+    expect run_command("claims payments {options} -o report") == CommandResult {
+      exit_code: 1,
+      stdout: """
+        claims: 3 records, 1 malformed, 1 duplicate
+        payments: 2 records, 0 malformed, 0 duplicates
+        arrangement: none, because the named one is beaten
+        named: reverse 1-16, with 0 claims
+        best: reverse 1-4 5-6 7-8, with 1 claim
+
+        """,
+    }
   })
 }
 

@@ -38,6 +38,19 @@ expect_exit 3 claims payments --out report
 expect_exit 3 claims payments --out .
 diff -r report empty
 
+# Nothing is reversed here, but by chance more claims match with each pair of bytes swapped.
+printf '00000000-0000-0000-0000-%012x\n' $(seq 30001 60000) > serial-claims
+printf '0x%032x\n' $(seq 1 40000) > serial-payments
+expect_exit 1 serial-claims serial-payments --out beaten --settle-tie unchanged
+diff - out <<END
+claims: 30,000 lines, 0 malformed, 0 duplicates
+payments: 40,000 lines, 0 malformed, 0 duplicates
+arrangement: none, because the named one is beaten
+named: unchanged, with 10,000 claims
+best: reverse 1-2 3-4 5-6 7-8 9-10 11-12 13-14 15-16, with 18,300 claims
+END
+test ! -e beaten/matches.csv
+
 # One file is refused under any two names, and so is one pipe, even before it has a writer.
 ln claims hard-link
 ln -s claims symlink
