@@ -120,6 +120,12 @@ pub fn Job.reconcile<E>(self, guess: Size?, send: fn(edit Pieces) fails E) -> Re
       }
   }
 
+  // If the user names an arrangement, no pair is made under any other, and no other's rows are
+  // kept.
+  claim if succeeds and @named is some(at) {
+    result.cross_reference.agrees_under(at) and (guess is none or guess == at)
+  }
+
   // If the named arrangement matches a claim and nothing beats it, it's used, and misses no pair.
   claim if succeeds and @named is some(at) and at < result.scores.size and result.scores[at] > 0 {
     if result.scores.all(score => score <= result.scores[at]) {
