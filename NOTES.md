@@ -10,11 +10,12 @@
 1. A claim is paired with a payment only if all sixteen bytes agree after rearranging, and every
    such pair is found.
 2. One arrangement is used for the whole export, and no other in the catalog matches more claims,
-   whatever the user names.
+   whatever the user names. If the user names one, no pair is made under any other. So if it's
+   beaten, nothing is paired.
 3. A tie is reported with every arrangement that's in it. Nothing is paired unless the user named
    one of those, which is then the one that's used. The program never settles a tie by itself.
-4. No line is lost or counted twice. Unless a tie stands, each one is matched, left over, malformed
-   or a duplicate, and is listed once, with its line number.
+4. No line is lost or counted twice. Unless a tie stands or the named arrangement is beaten, each
+   one is matched, left over, malformed or a duplicate, and is listed once, with its line number.
 5. A line is an identifier only if it fits its pattern exactly. Nothing is guessed or repaired.
 6. A report is whole or absent, and never replaces a file or mixes with an earlier report.
 7. A report is of one version of each export, as far as a file's size and time can tell.
@@ -35,8 +36,8 @@
 - A duplicated identifier's first line can match. Each later line matches nothing.
 - The catalog stays at 58 arrangements, and one match under one of them is enough to exit with 0.
 - A tie stands even if the tied arrangements would make the same pairs.
-- `--settle-tie` changes nothing unless the full counts tie and it names one of the tied
-  arrangements. It never changes arrangements.csv, malformed.csv or duplicates.csv.
+- The full counts decide whether `--settle-tie` settles a tie or is beaten. It never changes
+  arrangements.csv, malformed.csv or duplicates.csv.
 - If no arrangement matches any claim, that isn't called a tie. None is chosen, matches.csv has only
   its header, and every distinct identifier is left over.
 - Malformed lines, duplicates and leftovers don't change the exit code.

@@ -26,7 +26,7 @@ pub data Job {
   claims_pattern: Pattern,
   payments: Payments,
   extracts: Extracts,
-  named: Size? = none,  // This is the arrangement that the user wants if it's in a tie.
+  named: Size? = none,  // This is the only arrangement that the user will accept.
 }
 
 // The claims had other counts when they were read again.
@@ -57,7 +57,7 @@ fn Job.guess(self) -> Size? {
 fn Job.attempt(self, folder: Path, guess: Size?) -> Outcome {
   with Mail = Mailboxes() {
     saving.save_folder(folder, () => @write_files(guess)) catch error.Error(e) {
-      // The disk may have been filled by a cross-reference that a tie won't have.
+      // The disk may have been filled by a cross-reference that the report won't have.
       if e.code != "exists" {
         _ = @reconcile(guess, (edit _) => {})
       }
@@ -120,8 +120,7 @@ pub fn Job.reconcile<E>(self, guess: Size?, send: fn(edit Pieces) fails E) -> Re
       }
   }
 
-  // If the user names an arrangement, no pair is made under any other, and no other's rows are
-  // kept.
+  // If the user names an arrangement, no pair or row is made under any other.
   claim if succeeds and @named is some(at) {
     result.cross_reference.agrees_under(at) and (guess is none or guess == at)
   }
@@ -148,7 +147,7 @@ fn Job.read_claims<E>(
   }
 
   claim if succeeds {
-    result.cross_reference.payment_lines == @payments.index.lines
+    result.cross_reference.payment_lines == @payments.index.lines and result.arrangement_at == guess
   }
 
   // A parallel loop can't capture all of `self`, which has an open file.
@@ -187,6 +186,7 @@ fn Pass.add_round(
 ) {
   proved require @ledger.cross_reference.payment_lines == payments.index.lines
   claim @ledger.cross_reference.payment_lines == payments.index.lines
+  claim @ledger.arrangement_at == old @ledger.arrangement_at
   claim @entered.size == pieces.size
 
   index = payments.index

@@ -48,11 +48,17 @@ test "so is that of a run that names an arrangement, which changes no more than 
   expect_plain_report(claims, payments, 100, catalog.find_where(each => each.name == name))
 
   is_in_tie = unnamed["summary.txt"].contains("\n  {name}\n")
+  is_beaten = unnamed["summary.txt"].contains("\nmatched: ") and rank % 4 > 0
   for file, text in unnamed {
-    if file != "summary.txt" or not is_in_tie { expect io.read_text("out/{file}") == text }
+    if is_beaten and file.contains("matche") {
+      expect not io.exists("out/{file}")
+    } else if file != "summary.txt" or not (is_in_tie or is_beaten) {
+      expect io.read_text("out/{file}") == text
+    }
   }
 
-  expect io.list_names("out").size == unnamed.size + if is_in_tie { 3 } else { 0 }
+  expect io.list_names("out").size
+    == if is_beaten { 4 } else if is_in_tie { 7 } else { unnamed.size }
 }
 
 test "so is that of each way to settle a tie of serial numbers, with repeats and damage" {
@@ -132,7 +138,6 @@ test "the full counts decide whether a name settles a tie, whatever the sample h
     ([0, 1, 0, 1, 2], "these 2 tie with 2 claims each"),
     ([0, 0, 1, 1, 2], "these 2 tie with 2 claims each"),
     ([0, 1, 2, 2, 0], "these 2 tie with 2 claims each"),
-    ([0, 1, 0, 2, 3], "matched: 2 claims\nnext best arrangement: 1 claim"),
   )
 
   named = each(0..3)
@@ -141,12 +146,40 @@ test "the full counts decide whether a name settles a tie, whatever the sample h
   expect_plain_report(tidy(many), payments, line_size, named)
 }
 
+test "the full counts decide whether a name is beaten, whatever the sample has" {
+  // As above. The first arrangement wins outright, where the sample has a tie, a loser or it.
+  claimed = [many[0], many[4], many[1], many[2], many[3]]
+  paid_under = each([0, 1, 0, 2, 3], [1, 1, 0, 0, 0], [0, 0, 1, 2, 3])
+  named = each(0..3)
+  payments = tidy(List.filled_by(claimed.size, i => catalog[paid_under[i]].apply(claimed[i])))
+  outcome = if named == 0 {
+    "arrangement: unchanged\nmatched: "
+  } else {
+    "\nbest: unchanged, with "
+  }
+
+  expect plain_report(tidy(many), payments, named)["summary.txt"]
+    .contains(outcome + "{paid_under.count(at => at == 0)} claims")
+  expect_plain_report(tidy(many), payments, line_size, named)
+}
+
 test "a tie is saved on a disk that has no room for the guess's cross-reference" {
   ids = random_ids(800)
   paid = List.filled_by(ids.size, i => catalog[i % 2].apply(ids[i]))
-  job = job_of(tidy(ids), tidy(paid), line_size, each(none, 2))
-  expect job.guess() == 0
+  named: Size? = each(none, 2)
+  job = job_of(tidy(ids), tidy(paid), line_size, named)
+  expect job.guess() == if named is none { 0 } else { none }
 
   Fs.free_bytes = 20_000
   expect job.save_report("out").summary.contains("these 2 tie with 400 claims each")
+}
+
+test "so is the report of a name that wins the sample, and is then beaten" {
+  ids = random_ids(800)
+  paid = List.filled_by(ids.size, i => catalog[i % 2].apply(ids[i]))
+  job = job_of(tidy(ids), tidy(paid[1..]), line_size, 0)
+  expect job.guess() == 0
+
+  Fs.free_bytes = 20_000
+  expect job.save_report("out").summary.contains("named: unchanged, with 399 claims")
 }

@@ -307,6 +307,7 @@ pub fn Ledger.close(
   proved require every number: Int { @times_owed(number) == 0 }
   claim if succeeds { result.cross_reference == old @cross_reference }
   claim if succeeds { result.verdict == decide(result.scores, named) }
+  claim if succeeds { result.verdict.winner() == old @arrangement_at }
 
   index = payments.index
   originals = parallel.map(@records, record => @originals_in(record, index)).flatten()

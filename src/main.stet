@@ -21,7 +21,7 @@ data Options {
   claims_pattern: Text,  // how a claim is printed, as in xxxxxxxx-xxxx-xxxx-xxxx-xxxxxxxxxxxx
   payments_pattern: Text,  // how a payment is printed
   out: cli.File,  // a new or empty folder for the report
-  settle_tie: Text?,  // the arrangement to use if it's in a tie, as in 'reverse 1-4 5-6 7-8'
+  settle_tie: Text?,  // pair under this arrangement or not at all, as in 'reverse 1-4 5-6 7-8'
   claims_column: Text?,  // read the claims as CSV, with the identifier in this column
   payments_column: Text?,  // read the payments as CSV, likewise
   claims_keep: List<Text>,  // copy this column of the claims into the report

@@ -209,6 +209,11 @@ pub fn report(
   if is_tie and settled_name is none {
     summary.push("arrangement: none, because these {leaders.size} tie with {matched} each")
     for name in leaders { summary.push("  {name}") }
+  } else if best > 0 and settle_tie is some(named) and named != best_name {
+    count = claims.cells.count((id, _) => payments.cells.has(rearrange(named, id)))
+    summary.push("arrangement: none, because the named one is beaten")
+    summary.push("named: {named}, with {count.with_noun("claim")}")
+    summary.push("best: {best_name}, with {matched}")
   } else {
     var matches = List<Text>(), unpaid = List<Text>(), paid = Set<Text>()
     for id, claim_cells in claims.cells {

@@ -21,8 +21,10 @@ pub type Reconciliation {
   claim @scores.size == catalog.size
     and every at, score in @scores { score == @cross_reference.score(@claims, at) }
 
-  // A tie pairs nothing unless it's settled.
-  claim if @verdict is :tie(_, none) | :no_matches { @cross_reference.matches.size == 0 }
+  // Nothing is paired if the named arrangement is beaten, or if a tie isn't settled.
+  claim if @verdict is :beaten(_, _) | :tie(_, none) | :no_matches {
+    @cross_reference.matches.size == 0
+  }
 
   claim @cross_reference.has_no_payment_twice()
   claim @claims.lists_each_line_once(@cross_reference.claim_numbers())
@@ -58,12 +60,12 @@ pub fn Reconciliation.new(
 
   claim if succeeds { result.verdict == decide(result.scores, named) }
 
-  // The pairs were made under the verdict's arrangement, and there are none if a tie stands.
+  // The pairs were made under the verdict's arrangement, and there are none if it has none.
   claim if succeeds {
     match result.verdict {
       :chosen(winner) => guess == winner
       :tie(_, settled_on) => guess == settled_on
-      :no_matches => guess is none
+      :beaten(_, _) | :no_matches => guess is none
     }
   }
 
@@ -81,6 +83,11 @@ pub fn Reconciliation.summary(self, extracts: Extracts) -> Text {
 
   match @verdict {
     :chosen(winner) => lines.push("arrangement: {catalog[winner].name}")
+    :beaten(named, best) => {
+      lines.push("arrangement: none, because the named one is beaten")
+      lines.push("named: {catalog[named].name}, with {@scores[named].with_noun("claim")}")
+      lines.push("best: {catalog[best].name}, with {@scores[best].with_noun("claim")}")
+    }
     :tie(leaders, settled_on) => {
       reason = "because these {leaders.size} tie with {@scores[leaders[0]].with_noun("claim")} each"
       if settled_on is some(winner) {
@@ -101,7 +108,7 @@ pub fn Reconciliation.summary(self, extracts: Extracts) -> Text {
     lines.push("next best arrangement: {next_best.with_noun("claim")}")
   }
 
-  if @verdict is not :tie(_, none) {
+  if not @verdict.is_unresolved() {
     claims = @claims.unmatched_count().with_noun("claim")
     payments = @payments.unmatched_count().with_noun("payment")
     lines.push("left over: {claims} and {payments}")

@@ -24,9 +24,9 @@ pub table Sheet      | file_name: Str           | header: Str {
 // Cores format this many blocks side by side, and then those are sent to be written.
 const blocks_per_round = 64
 
-// If a tie stands, the sheets that depend on an arrangement are left out.
+// If a tie stands or the named arrangement is beaten, the sheets that depend on one are left out.
 pub fn sheets_of(outcome: Reconciliation) -> List<Sheet> {
-  if outcome.verdict is :tie(_, none) {
+  if outcome.verdict.is_unresolved() {
     [:arrangements, :malformed, :duplicates]
   } else {
     Sheet.all.list()

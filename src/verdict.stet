@@ -1,26 +1,37 @@
 // The rule that chooses an arrangement, from how many claims each one matches.
 
 // An arrangement is named by its position in the catalog.
-pub type Verdict = chosen(Size) | tie(leaders: List<Size>, settled_on: Size?) | no_matches
+pub type Verdict =
+  | chosen(Size)
+  | beaten(named: Size, best: Size)
+  | tie(leaders: List<Size>, settled_on: Size?)
+  | no_matches
 
 // The arrangement that the claims are to be paired under.
 pub fn Verdict.winner(self) -> Size? {
   match self {
     :chosen(winner) => winner
     :tie(_, settled_on) => settled_on
-    :no_matches => none
+    :beaten(_, _) | :no_matches => none
   }
 }
 
-// `named` is the arrangement that the user wants if it's in a tie.
+// Some claims match, but there's no saying which are paired and which are left over.
+pub fn Verdict.is_unresolved(self) -> Bool { self is :beaten(_, _) | :tie(_, none) }
+
+// `named` is the only arrangement that the user will accept.
 pub fn decide(scores: [Size], named: Size?) -> Verdict {
   claim (result is :no_matches) == every score in scores { score == 0 }
 
-  // No other arrangement matches as many claims as the chosen one.
-  claim if result is :chosen(winner) {
+  // No other arrangement matches as many claims as an outright winner.
+  claim if result is :chosen(winner) | :beaten(_, winner) {
     winner < scores.size
       and every other in 0..scores.size { other == winner or scores[other] < scores[winner] }
   }
+
+  // It's chosen unless the user named another.
+  claim if result is :chosen(winner) { named is none or named == winner }
+  claim if result is :beaten(loser, winner) { named == loser and loser != winner }
 
   // A tie has at least two different arrangements, and is exactly those that nothing beats.
   claim if result is :tie(leaders, _) {
@@ -52,13 +63,17 @@ pub fn decide(scores: [Size], named: Size?) -> Verdict {
     if score == best { leaders.push(position) }
   }
 
-  if leaders is [winner] { return :chosen(winner) }
+  if leaders is [winner] {
+    return if named is some(at) and at != winner { :beaten(at, winner) } else { :chosen(winner) }
+  }
+
   is_settled = named is some(at) and leaders.has(at)
   :tie(leaders, if is_settled { named } else { none })
 }
 
 expect decide([3, 4, 3], none) == :chosen(1)
-expect decide([3, 4, 3], 0) == :chosen(1)
+expect decide([3, 4, 3], 1) == :chosen(1)
+expect decide([3, 4, 3], 0) == :beaten(0, 1)
 expect decide([4, 3, 4, 4], none) == :tie([0, 2, 3], none)
 expect decide([4, 3, 4, 4], 1) == :tie([0, 2, 3], none)
 expect decide([4, 3, 4, 4], 2) == :tie([0, 2, 3], 2)
