@@ -1003,3 +1003,87 @@ test "a comma too many or too few can't put a patient's name in a kept column" w
       """
   })
 }
+
+test "forgetting a column option puts no patient in the report" with scenarios {
+  paid = """
+    id,patient,paid
+    00112233445566778899aabbccddeeff,Ann Lee,45.00
+    0f1e2d3c4b5a69788796a5b4c3d2e1f0,Bob Ray,9.00
+
+    """
+  with_tool(paid, () => {
+    write_file("claims", "id,billed\n00112233445566778899aabbccddeeff,45.00\n")
+    options = "{both_bare} --claims-column id --claims-keep billed"
+    expect run_command("claims payments {options} -o report") == CommandResult {
+      exit_code: 1,
+      stdout: """
+        claims: 1 record, 0 malformed, 0 duplicates
+        payments: 3 lines, 3 malformed, 0 duplicates
+        arrangement: none, because none matches any claim
+        left over: 1 claim and 0 payments
+
+        """,
+    }
+
+    expect read_file("report/malformed.csv") == """
+      export,line,text,claim:billed
+      payments,1,(hidden: no line fits),
+      payments,2,(hidden: no line fits),
+      payments,3,(hidden: no line fits),
+
+      """
+
+    again = "claims report/malformed.csv -o again --claims-column id --payments-column text"
+      + " --claims-pattern {bare} --payments-pattern '{bare},Ann Lee,45.00'"
+    expect run_command(again) == CommandResult {
+      exit_code: 1,
+      stdout: """
+        claims: 1 record, 0 malformed, 0 duplicates
+        payments: 3 records, 3 malformed, 0 duplicates
+        arrangement: none, because none matches any claim
+        left over: 1 claim and 0 payments
+
+        """,
+    }
+  })
+}
+
+test "one line that fits shows the others of its own export, and of no other" with scenarios {
+  (first, second) = ("00112233445566778899aabbccddeeff", "0f1e2d3c4b5a69788796a5b4c3d2e1f0")
+  with_tool("{second};void\n123456789abcdef00fedcba987654321\n", () => {
+    write_file("claims", "id;note\n{first};void\n")
+    expect run_command("claims payments {both_bare} -o report") == CommandResult {
+      exit_code: 1,
+      stdout: """
+        claims: 2 lines, 2 malformed, 0 duplicates
+        payments: 2 lines, 1 malformed, 0 duplicates
+        arrangement: none, because none matches any claim
+        left over: 0 claims and 1 payment
+
+        """,
+    }
+
+    expect read_file("report/malformed.csv") == """
+      export,line,text
+      claims,1,(hidden: no line fits)
+      claims,2,(hidden: no line fits)
+      payments,1,{second};void
+
+      """
+
+    write_file("both", "{first}\n{second}\n")
+    again = "report/malformed.csv both -o again --claims-column text"
+      + " --claims-pattern '{bare};void' --payments-pattern {bare}"
+    expect run_command(again) == CommandResult {
+      stdout: """
+        claims: 3 records, 2 malformed, 0 duplicates
+        payments: 2 lines, 0 malformed, 0 duplicates
+        arrangement: unchanged
+        matched: 1 claim
+        next best arrangement: 0 claims
+        left over: 0 claims and 1 payment
+
+        """,
+    }
+  })
+}
