@@ -1087,3 +1087,41 @@ test "one line that fits shows the others of its own export, and of no other" wi
     }
   })
 }
+
+// Returns all that a run gives its user, if these are the lines of `export`.
+fn all_output(
+  export: Str,
+  lines: [List<u8>],
+  options: Str,
+  out: Str,
+) -> (CommandResult, List<Text?>) {
+  write_file(export, lines.flat_map(line => concat([line, "\n"])))
+  ran = run_command("claims payments {patterns} {options} -o {out}")
+  names = main_host().run_function(() => io.list_names("./{out}"))
+  (ran, names.map(name => read_file("{out}/{name}").map(text => "{name}: {text}")))
+}
+
+test "if no line of an export fits, only their count affects the report and the messages" (
+  notes: List<List<u8>>,
+  is_claims: Bool,
+  is_other_csv: Bool,
+) with scenarios {
+  (export, id, other, other_id) = if is_claims {
+    ("claims", claims.lines()[0], "payments", one_guid.trim())
+  } else {
+    ("payments", one_guid.trim(), "claims", claims.lines()[0])
+  }
+
+  lines = notes.map(note => {
+    text = note.filter(byte => byte != '\n')
+    if text.size % 2 == 0 { concat([id, ",", text]) } else { concat(["?", text]) }
+  })
+
+  options = if is_other_csv { "--{other}-column id --{other}-keep id" } else { "" }
+  with_tool("", () => {
+    write_file(other, "id\n{other_id}\n{other_id}\n?\n")
+    blanks = List<List<u8>>.filled(lines.size, [])
+    expect all_output(export, lines, options, "report")
+      == all_output(export, blanks, options, "again")
+  })
+}
