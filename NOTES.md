@@ -25,6 +25,8 @@
     the very record whose line number is in its row. No message has any of an export's values.
 11. No record is lost, split or counted twice, wherever its quotes and line breaks fall and however
     large the export is. The rules for lines, above and below, hold for records.
+12. An export that isn't read as CSV, and has no line that fits, puts none of its text in the report
+    or in a message.
 
 ## Other rules
 - Lines count from 1, and end in LF or CR LF. The last may lack its LF. A UTF-8 byte-order mark at
@@ -63,3 +65,4 @@
 - malformed.csv has the kept columns as duplicates.csv does, whatever the verdict, and every row has a
   cell for each heading. A record whose identifier doesn't fit has its own values there, with no
   `\xNN`, even if the identifier's column is kept. One with the wrong count of fields has empty cells.
+- A CSV export's records are never hidden in malformed.csv, even if none of their identifiers fits.

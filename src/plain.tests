@@ -133,10 +133,14 @@ fn headings(prefix: Str, printed: Printed) -> List<Text> {
 fn read_export(name: Str, printed: Printed, others: Size) -> Export {
   var export = Export { unit: if printed.columns is none { "line" } else { "record" } }
   empty = List<Text>.filled(others, "")
-  for item in items_of(printed) {
+  items = items_of(printed)
+  is_shown = printed.columns is not none
+    or items.any(item => read_id(printed.pattern, item.text) is not none)
+  for item in items {
     all_kept = later_cells(if name == "claims" { item.kept + empty } else { empty + item.kept })
     id = (if item.has_id { read_id(printed.pattern, item.text) } else { none }) else {
-      export.malformed.push("{name},{item.line},{quoted(escaped(item.text))}{all_kept}")
+      text = if is_shown { quoted(escaped(item.text)) } else { "(hidden: no line fits)" }
+      export.malformed.push("{name},{item.line},{text}{all_kept}")
       continue
     }
 

@@ -248,11 +248,18 @@ fn write_malformed<E>(
   extract: Extract?,
   send: fn(edit Pieces) fails E,
 ) {
+  // This may be CSV whose column option was forgotten, so its lines could have anything in them.
+  is_hidden = extract is none and export.malformed_count() == export.line_count
   write_blocks(export, send, remainder => {
     var out = List<u8>()
     remainder.malformed.each_line((number, text) => {
       out.extend("{margins.name},{line_number(number, extract)},")
-      put_cell(edit out, defused(extract?.fault_of(number) else text))
+      if is_hidden {
+        out.extend("(hidden: no line fits)")
+      } else {
+        put_cell(edit out, defused(extract?.fault_of(number) else text))
+      }
+
       margins.end_row(edit out, kept_cells(number, extract))
     })
 

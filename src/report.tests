@@ -44,7 +44,7 @@ test "an identifier whose punctuation has commas or quotes stays one cell" {
 }
 
 test "a malformed line can't act on a terminal or a spreadsheet" {
-  expect reconcile("=1+1\n\u{1b}[2J\r\t\né\\\na,\"b\"\n", "").sheet(:malformed).lines()[1..] == [
+  expect reconcile("=1+1\n\u{1b}[2J\r\t\né\\\na,\"b\"\n{a}", "").sheet(:malformed).lines()[1..] == [
     `claims,1,\x3d1+1`,
     `claims,2,\x1b[2J\x0d\x09`,
     `claims,3,\xc3\xa9\x5c`,
@@ -53,10 +53,21 @@ test "a malformed line can't act on a terminal or a spreadsheet" {
 }
 
 test "any bytes at all give one row of three cells for each malformed line" (bytes: List<u8>) {
-  run = reconcile(bytes, "")
+  run = reconcile(bytes, concat([bytes, "\n{a}"]))
   rows = csv.rows(run.sheet(:malformed), ',')
-  expect rows.size == 1 + run.outcome.claims.malformed_count()
+  expect rows.size
+    == 1 + run.outcome.claims.malformed_count() + run.outcome.payments.malformed_count()
   expect rows.all(row => row.size == 3)
+}
+
+test "one line that fits shows the others, whichever block or round it's in" {
+  count = blocks_per_round + 2
+  fitting = each(none, 0, count / 2, count - 1)
+  lines = List.filled_by(count, i => if i == fitting { a } else { "?".repeat(a.size) })
+  run = DryRun(lines.join("\n"), lines.join("\n"), bare, a.size + 1)
+  text = if fitting is none { "(hidden: no line fits)" } else { "?".repeat(a.size) }
+  expect csv.rows(run.sheet(:malformed), ',')[1..].map(row => row[2])
+    == List.filled(2 * lines.count(line => line != a), text)
 }
 
 test "no row is lost where a block or a round ends" {
