@@ -133,3 +133,25 @@ test "an empty folder that's made during the save isn't replaced" {
 
   expect io.list_names("out") == []
 }
+
+test "an empty folder that's locked, given to a group or made again during the save stays so" {
+  make_folder_with("out", Permissions { mode: 0o755, group: 0 })
+  (wanted, is_made_again) = each(
+    (Permissions { mode: 0o700, group: 0 }, false),
+    (Permissions { mode: 0o755, group: auditors }, false),
+    (Permissions { mode: 0o700, group: 0 }, true),
+  )
+
+  expect save_folder("out", () => {
+    for n in 0..=spare_batches { add_bytes("file{n}", "text") }
+    {
+      if is_made_again { io.remove("out") }
+      make_folder_with("out", wanted)
+    } catch e {
+      fail e.error()
+    }
+  }) fails error.Error { .. }
+
+  expect io.list_names(".") == ["out"] and io.list_names("out") == []
+  expect permissions_of("out") == wanted
+}
