@@ -520,6 +520,90 @@ test "so is one that replaces an empty folder" with scenarios {
   })
 }
 
+type FolderChange = locked | regrouped | given_away | made_again | removed
+
+// It's empty if there's no such folder.
+fn mode_and_owners(folder: Path) -> List<Int> {
+  details = file_details.metadata(folder, false) else return []
+  [details.mode, details.user, details.group]
+}
+
+// Returns the folder's mode and owners afterward.
+fn change_folder(folder: Path, change: FolderChange) -> List<Int> {
+  match change {
+    :locked => file_details.chmod(folder, 0o700)
+    :regrouped => file_details.chown(folder, none, 50)
+    :given_away => file_details.chown(folder, 7, none)
+    :made_again | :removed => io.remove(folder)
+  }
+
+  if change is :made_again { file_details.make_folder(folder, 0o755) }
+  mode_and_owners(folder)
+}
+
+// This counts every write, sync and rename.
+fn disk_changes() -> Int { main_host().edit_disk(disk => disk.changes_tried) }
+
+test "a change to the empty folder holds, unless only the rename is left" with scenarios {
+  set_time_limit(120s)
+
+  // A repeated claim misleads the sample, so that the report is begun twice.
+  (change, repeats) = each(
+    (FolderChange.locked, 1),
+    (FolderChange.locked, 2),
+    (FolderChange.regrouped, 1),
+    (FolderChange.given_away, 1),
+    (FolderChange.made_again, 1),
+    (FolderChange.removed, 1),
+  )
+
+  with_tool(one_guid + one_unchanged, () => {
+    write_file("claims", "{claims.lines()[0]}\n".repeat(repeats) + claims.lines()[1])
+
+    // The change comes later each time, until the report is there. Each run that misses it notes
+    // how many changes it had made to the disk by then.
+    var missed_after = Set<Int>()
+    for operation in 1..1000 {
+      folder: Path = "./report"
+      main_host().run_function(() => {
+        io.remove_tree(folder)
+        file_details.make_folder(folder, 0o755)
+      })
+
+      start = disk_changes()
+      (ran, paused) = sim.pause_at_file_operation(
+        operation,
+        1m,
+        () => run_command(command),
+        _ => {
+          progress = disk_changes() - start
+          is_saved = read_file("report/summary.txt") is not none
+          wanted = main_host()
+            .run_function(() => if is_saved { [] } else { change_folder(folder, change) })
+          (progress, is_saved, wanted)
+        },
+      )
+
+      (progress, is_saved, wanted) = paused else panic("a run syncs after its rename")
+      if is_saved {
+        expect ran.exit_code != 3
+        expect missed_after.keys().all(count => count == progress - 1)
+        return
+      }
+
+      is_refused = ran.exit_code == 3
+      expect read_file("report/summary.txt") == if is_refused { none } else { ran.stdout }
+      if progress > 0 and not is_refused {
+        missed_after.add(progress)
+      } else if is_refused or change is not :removed {
+        expect main_host().run_function(() => mode_and_owners(folder)) == wanted
+      }
+    }
+
+    panic("a report is saved within 1,000 file operations")
+  })
+}
+
 test "two runs into one folder don't mix their reports" with scenarios {
   with_tool(one_guid, () => {
     write_file("tied", one_guid + one_unchanged)

@@ -1,11 +1,14 @@
 #!/usr/bin/env python3
 """Runs the built program, $PROGRAM, into empty folders that have POSIX ACLs.
 
-The report has to get the permissions of a file that's written by hand in a folder just like it.
+The report has to get the permissions of a file that's written by hand in a folder just like it. A
+folder that's changed while the report is being written has to stay as it was set.
 """
 import errno
+import glob
 import itertools
 import os
+import signal
 import struct
 import subprocess
 import sys
@@ -40,6 +43,11 @@ def permissions_of(path):
     return oct(stat.st_mode), stat.st_gid, acls
 
 
+def command(claims, out):
+    return [os.environ["PROGRAM"], claims, "payments", "--out", out,
+            "--claims-pattern", "x" * 32, "--payments-pattern", "x" * 32]
+
+
 for_user, for_group = acl(2, os.getuid()), acl(8, os.getgid())
 try:
     make_folder("probe", {ACCESS: for_user})
@@ -61,12 +69,55 @@ for n, (inherited, own) in enumerate(itertools.product(of_parent, of_folder)):
     make_folder(by_hand, own)
     open(f"{by_hand}/matches.csv", "w").close()
     make_folder(out, own)
-    subprocess.run(
-        [os.environ["PROGRAM"], "claims", "payments", "--out", out,
-         "--claims-pattern", "x" * 32, "--payments-pattern", "x" * 32],
-        check=True,
-        stdout=subprocess.DEVNULL,
-    )
+    subprocess.run(command("claims", out), check=True, stdout=subprocess.DEVNULL)
     for name in (".", "matches.csv"):
         got, expected = permissions_of(f"{out}/{name}"), permissions_of(f"{by_hand}/{name}")
         assert got == expected, f"{out}/{name} has {got}, and not {expected}"
+
+
+def stopped_while_writing(parent):
+    """Returns a run that's stopped before its last file, and its folder. It may take a few tries."""
+    for attempt in range(20):
+        out, tree = f"{parent}/out{attempt}", f"{parent}/.partial-tree-of-out{attempt}/.partial-tree-*"
+        make_folder(out, {ACCESS: for_user})
+        run = subprocess.Popen(command("many", out), stdout=subprocess.PIPE, stderr=subprocess.PIPE)
+        while run.poll() is None and not glob.glob(f"{tree}/matches.csv"):
+            pass
+        if run.poll() is None:
+            os.kill(run.pid, signal.SIGSTOP)
+            os.waitid(os.P_PID, run.pid, os.WSTOPPED | os.WEXITED | os.WNOWAIT)
+            if not glob.glob(f"{tree}/summary.txt") and not os.listdir(out):
+                return run, out
+        run.kill()
+        run.communicate()
+    sys.exit("no run was caught while it was writing")
+
+
+def make_again(path):
+    """A real disk may give the new folder the old one's number, so that nothing looks different."""
+    os.rmdir(path)
+    make_folder(path, {ACCESS: for_user})
+
+
+with open("many", "w") as file:
+    file.write(f"{bytes(range(16)).hex()}\n" * 1_000_000)
+
+changes = {
+    "mode": lambda path: os.chmod(path, 0o700),
+    "other-reader": lambda path: os.setxattr(path, ACCESS, for_group),
+    "no-reader": lambda path: os.removexattr(path, ACCESS),
+    "default-acl": lambda path: os.setxattr(path, DEFAULT, for_group),
+    "made-again": make_again,
+}
+for name, change in changes.items():
+    make_folder(name, {})
+    run, out = stopped_while_writing(name)
+    try:
+        change(out)
+        expected = permissions_of(out)
+    finally:
+        run.send_signal(signal.SIGCONT)
+    printed, message = run.communicate()
+    assert (run.returncode, printed) == (3, b""), f"{name}: exit code {run.returncode}"
+    assert b"changed" in message, message
+    assert permissions_of(out) == expected and not os.listdir(out), name
