@@ -19,7 +19,8 @@
 5. A line is an identifier only if it fits its pattern exactly. Nothing is guessed or repaired.
 6. A report is whole or absent, and never replaces a file or mixes with an earlier report.
 7. A report is of one version of each export, as far as a file's size and time can tell.
-8. Nobody who was shut out of the report's folder can read the report.
+8. Nobody who was shut out of the report's folder can read the report. After a run that saves into an
+   empty folder, the same people can use it as just before. README.md has the one instant that's left out.
 9. One file is never reconciled against itself, under any two names.
 10. Every value that the report takes from a CSV export comes from a column that the user named, in
     the very record whose line number is in its row. No message has any of an export's values.
@@ -50,6 +51,8 @@
   the report's folder, until the next run into that folder.
 - An empty folder's owner gets full rights to it. It's refused, with exit code 3, if it's kept for a
   group that the user isn't in, if its name is over 238 bytes, or if it's made after the save began.
+- The save begins once the payments, and any CSV or pipe, have been read. A change to the empty folder
+  before that is kept, and isn't refused. Nor is a later one that's put back in time.
 - If only the summary can't be printed, the exit code is 3 but the report is saved.
 - Rows are in their export's order, and matches.csv is in the claims' order.
 - In malformed.csv's `text`, a byte is written as `\xNN` if it isn't printable ASCII, if it's a

@@ -15,7 +15,7 @@ import ./payments { Payments }
 import ./printer { Printer }
 import ./reconciliation { Reconciliation, WrongGuess }
 import ./report { Sheet }
-import ./saving { Mail, Mailboxes, Pieces }
+import ./saving { Mail, Mailboxes, Pieces, Target }
 import ./source { Piece, Source }
 import ./verdict { decide }
 
@@ -36,8 +36,10 @@ pub data ClaimsChanged {}
 pub data Outcome { summary: Text, is_chosen: Bool }
 
 pub fn Job.save_report(self, folder: Path) -> Outcome {
-  @attempt(folder, @guess()) catch WrongGuess(wrong) {
-    @attempt(folder, wrong.winner) catch WrongGuess(_) { fail ClaimsChanged {} }
+  guess = @guess()
+  target = Target(folder)
+  @attempt(target, guess) catch WrongGuess(wrong) {
+    @attempt(target, wrong.winner) catch WrongGuess(_) { fail ClaimsChanged {} }
   }
 }
 
@@ -54,9 +56,9 @@ fn Job.guess(self) -> Size? {
   decide(List.filled_by(catalog.size, at => parts.sum(scores => scores[at])), @named).winner()
 }
 
-fn Job.attempt(self, folder: Path, guess: Size?) -> Outcome {
+fn Job.attempt(self, target: Target, guess: Size?) -> Outcome {
   with Mail = Mailboxes() {
-    saving.save_folder(folder, () => @write_files(guess)) catch error.Error(e) {
+    saving.save_folder(target, () => @write_files(guess)) catch error.Error(e) {
       // The disk may have been filled by a cross-reference that the report won't have.
       if e.code != "exists" {
         _ = @reconcile(guess, (edit _) => {})

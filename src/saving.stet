@@ -25,7 +25,30 @@ const syncs_at_once = 2
 const alignment = 64 << 10
 
 const owner_rights = 0o700
+const access_acl = "system.posix_acl_access"
 const default_acl = "system.posix_acl_default"
+
+// Who may use a folder, and the files that are made in it.
+data Rights { mode: Int, owner: Int, group: Int, access_acl: List<u8>, default_acl: List<u8> }
+
+// Where a report goes, and the folder that was there when its save began.
+pub type Target { path: Path, original: Original? }
+
+// It's held open, so that a folder that's made in its place can't get its inode.
+type Original { folder: io.Folder, rights: Rights }
+
+pub fn Target.new(path: Path) -> Target {
+  {
+    if file_details.metadata(path, follow: false)?.kind != :folder {
+      return Target { path, original: none }
+    }
+
+    folder = io.Folder.open_to_read(path)
+    Target { path, original: Original { rights: rights_of(folder), folder } }
+  } catch e {
+    fail e.error()
+  }
+}
 
 // `end` closes the file, or the whole folder if no file is open.
 type Order = begin(name: Text) | write(Batch) | end
@@ -60,7 +83,7 @@ fn replies(take request: Request<Reply>) -> Response<Reply> { Mail.reply(request
 // The folder appears all at once, and only where there's nothing to overwrite. So a cross-reference
 // from an earlier run can't be left beside the report of a tie. If `fill` fails, it never appears.
 pub fn save_folder<T: Copy + Owned, E: Copy>(
-  folder: Path,
+  target: Target,
   fill: concurrent fn() -> T fails E | error.Error,
 ) -> T {
   with Writers = cores.Crew<()>.new(1) {
@@ -76,10 +99,10 @@ pub fn save_folder<T: Copy + Owned, E: Copy>(
             finish()
             filled
           },
-          () => if not has_thread { write_folder(folder) },
+          () => if not has_thread { write_folder(target) },
         ).0
       },
-      _ => write_folder(folder),
+      _ => write_folder(target),
     )
   }
 }
@@ -123,8 +146,8 @@ fn interrupted() -> error.Error { error.other("the save was interrupted") }
 
 // The rest runs on the writer's thread.
 
-fn write_folder(folder: Path) {
-  write_tree(folder) catch e {
+fn write_folder(target: Target) {
+  write_tree(target) catch e {
     _ = queue.put(replies, :failed(e))
     return
   }
@@ -132,13 +155,16 @@ fn write_folder(folder: Path) {
   _ = queue.put(replies, :saved)
 }
 
-fn write_tree(folder: Path) {
+fn write_tree(target: Target) {
+  folder = target.path
+
   // A folder that's made later isn't replaced, since its permissions would be lost.
-  is_replacing = io.exists(folder) catch e { fail e.error() }
+  is_replacing = target.original is not none
   options = system.TreeOptions {
     max_total_bytes: Size.largest(),
     mode: 0o666,
     allow_empty_target: is_replacing,
+    durable: not is_replacing,  // Its own syncs would come after `prepare_to_replace`.
   }
 
   file_trees.save_tree_with(folder, options, (edit tree) => {
@@ -149,7 +175,35 @@ fn write_tree(folder: Path) {
         () => tasks.each_index(syncs_at_once, _ => sync_early(folder) catch e { fail e.error() }),
       )
     }
+
+    if target.original is some(original) { prepare_to_replace(folder, original) }
   })
+
+  if is_replacing {
+    sync_name(folder) catch e { fail e.error() }
+  }
+}
+
+fn sync_name(folder: Path) {
+  io.sync_parent(folder)
+  io.sync(folder)  // This stands in for a parent that the user can't read, and so can't sync.
+}
+
+// The rename that follows would undo any change to the folder, so this looks for one last of all.
+fn prepare_to_replace(folder: Path, original: Original) {
+  is_unchanged = {
+    stage = stage_of(folder) else fail io.error(folder, :changed)
+    stage.sync_tree()
+    file_details.metadata(folder, follow: false) is some(now)
+      and now.is_same_file(file_details.metadata_of(original.folder))
+      and rights_of(original.folder) == original.rights
+  } catch e {
+    fail e.error()
+  }
+
+  if not is_unchanged {
+    fail error.other("the folder or its permissions changed meanwhile")
+  }
 }
 
 // The new folder gets the mode of the empty one that it replaces, but not its group or its ACLs,
@@ -170,8 +224,7 @@ fn keep_permissions(folder: Path) {
 
 // A save's tree is one of these until it has a file. It can't be told from one that a crash left.
 fn empty_trees(folder: Path) -> List<io.Folder> {
-  handle = open_stage(folder, :manage) else return []
-  stage = file_details.folder_of(io.File.of(handle, "the unfinished report"))
+  stage = stage_of(folder) else return []
   stage
     .walk(enter: _ => true)
     .filter(entry => entry.stat.kind is :folder and stage.list_names(entry.name).is_empty())
@@ -184,13 +237,25 @@ fn copy_permissions(from: io.Folder, to: io.Folder) -> Bool {
 
   // That leaves out what new files inherit: the set-group-ID bit and the default ACL.
   file_details.set_metadata(to, mode: file_details.metadata_of(from).mode | owner_rights)
-  wanted = default_acl_of(from)
-  default_acl_of(to) == wanted or FileControl.set_attribute(to.handle, default_acl, wanted) is :done
+  wanted = acl_of(from, default_acl)
+  acl_of(to, default_acl) == wanted
+    or FileControl.set_attribute(to.handle, default_acl, wanted) is :done
+}
+
+fn rights_of(folder: io.Folder) -> Rights {
+  details = file_details.metadata_of(folder)
+  Rights {
+    mode: details.mode,
+    owner: details.user,
+    group: details.group,
+    access_acl: acl_of(folder, access_acl),
+    default_acl: acl_of(folder, default_acl),
+  }
 }
 
 // It's empty if there's none, and setting an empty one removes it.
-fn default_acl_of(folder: io.Folder) -> List<u8> {
-  match FileInfo.get_attribute(folder.handle, default_acl) {
+fn acl_of(folder: io.Folder, kind: Str) -> List<u8> {
+  match FileInfo.get_attribute(folder.handle, kind) {
     :ok(acl) => acl
     :failed(:missing | :unsupported) => []
     :failed(reason) => fail folder.error("", reason)
@@ -250,6 +315,10 @@ fn open_unfinished(folder: Path, name: Str) -> io.File? {
   :ok(file) =
     Disk.open(stage.below(concat([tree.name, "/", name])), :read, :default) else return none
   io.File.of(file, name)
+}
+
+fn stage_of(folder: Path) -> io.Folder? {
+  file_details.folder_of(io.File.of(try open_stage(folder, :manage), "the unfinished report"))
 }
 
 // This is the private folder in which `save_tree_with` says that it builds its tree.

@@ -30,7 +30,7 @@ test "writes are aligned, and lose no byte" {
 
 test "a file that's large enough to be synced early is saved whole" {
   large = List.filled(sync_step + 1, u8(7))
-  save_folder("out", () => {
+  save_folder(Target("out"), () => {
     add_bytes("large", large)
     add_bytes("empty", [])
   })
@@ -42,7 +42,7 @@ test "a file that's large enough to be synced early is saved whole" {
 test "nothing is saved if an early sync fails" {
   Disk.sync_yielding.answer_next(:failed(:other))
   expect save_folder(
-    "out",
+    Target("out"),
     () => add_bytes("large", List.filled(sync_step, u8(7))),
   ) fails error.Error { .. }
   expect FileInfo.open_parent(how: :read) called
@@ -50,7 +50,7 @@ test "nothing is saved if an early sync fails" {
 }
 
 test "nothing is left behind if the caller gives up" {
-  expect save_folder("out", () => {
+  expect save_folder(Target("out"), () => {
     for n in 0..=spare_batches { add_bytes("file{n}", "text") }
     fail GaveUp {}
   }) fails GaveUp {}
@@ -77,7 +77,7 @@ fn make_folder_with(path: Path, wanted: Permissions) {
 test "an empty folder that only one group may read isn't opened to another" {
   for_auditors = Permissions { mode: 0o750, group: auditors }
   make_folder_with("out", for_auditors)
-  save_folder("out", () => add_bytes("file", "text"))
+  save_folder(Target("out"), () => add_bytes("file", "text"))
   expect permissions_of("out") == for_auditors
 }
 
@@ -89,7 +89,7 @@ test "whatever an empty folder's permissions, it's as if the files had been writ
   make_folder_with("by_hand", wanted)
   io.save("by_hand/file", "text")
   make_folder_with("out", wanted)
-  save_folder("out", () => add_bytes("file", "text"))
+  save_folder(Target("out"), () => add_bytes("file", "text"))
   expect permissions_of("out") == permissions_of("by_hand")
   expect permissions_of("out/file") == permissions_of("by_hand/file")
 }
@@ -99,7 +99,7 @@ test "a leftover that the save won't remove doesn't get the permissions in its p
   make_folder_with("out", for_auditors)
   io.make_folders(".partial-tree-of-out/.partial-tree-1")
   file_details.chmod(".partial-tree-of-out", each(0o700, 0o755))
-  save_folder("out", () => add_bytes("file", "text"))
+  save_folder(Target("out"), () => add_bytes("file", "text"))
   expect permissions_of("out") == for_auditors
 }
 
@@ -109,7 +109,7 @@ test "an empty folder whose group this user can't give is left as it is" {
   make_folder_with("out", for_auditors)
   file_details.chown("out", outsider, none)
   (Fs.user, Fs.group, Process.own_user) = (outsider, outsider, outsider)
-  expect save_folder("out", () => add_bytes("file", "text")) fails error.Error {
+  expect save_folder(Target("out"), () => add_bytes("file", "text")) fails error.Error {
     reason: "the folder's permissions can't be kept, so name a new one inside it",
     ..,
   }
@@ -121,12 +121,12 @@ test "an empty folder whose group this user can't give is left as it is" {
 test "an empty folder is still replaced on a disk that has no modes" {
   Fs.fixed_mode = 0o755
   io.make_folders("out")
-  save_folder("out", () => add_bytes("file", "text"))
+  save_folder(Target("out"), () => add_bytes("file", "text"))
   expect io.read_text("out/file") == "text"
 }
 
 test "an empty folder that's made during the save isn't replaced" {
-  expect save_folder("out", () => {
+  expect save_folder(Target("out"), () => {
     for n in 0..=spare_batches { add_bytes("file{n}", "text") }
     file_details.make_folder("out", 0o700) catch e { fail e.error() }
   }) fails error.Error { code: "exists", .. }
@@ -142,7 +142,7 @@ test "an empty folder that's locked, given to a group or made again during the s
     (Permissions { mode: 0o700, group: 0 }, true),
   )
 
-  expect save_folder("out", () => {
+  expect save_folder(Target("out"), () => {
     for n in 0..=spare_batches { add_bytes("file{n}", "text") }
     {
       if is_made_again { io.remove("out") }
