@@ -8,6 +8,7 @@ import errno
 import glob
 import itertools
 import os
+import shutil
 import signal
 import struct
 import subprocess
@@ -121,3 +122,21 @@ for name, change in changes.items():
     assert (run.returncode, printed) == (3, b""), f"{name}: exit code {run.returncode}"
     assert b"changed" in message, message
     assert permissions_of(out) == expected and not os.listdir(out), name
+
+
+if os.geteuid() != 0 or not shutil.which("setpriv"):
+    print("skipped the runs without privileges: it takes root and setpriv to set them up")
+    sys.exit()
+
+UNPRIVILEGED = ["setpriv", "--bounding-set=-all", "--inh-caps=-all"]
+AUDITORS = 1234
+
+# A folder inherits its group, and the set-group-ID bit, from one for a group that the user isn't in.
+make_folder("drop", {})
+os.chown("drop", -1, AUDITORS)
+os.chmod("drop", 0o2750)
+os.umask(0o027)
+os.mkdir("drop/report")
+subprocess.run(UNPRIVILEGED + command("claims", "drop/report"), check=True, stdout=subprocess.DEVNULL)
+assert permissions_of("drop/report") == ("0o42750", AUDITORS, {}), permissions_of("drop/report")
+assert permissions_of("drop/report/matches.csv") == ("0o100640", AUDITORS, {})
