@@ -140,3 +140,33 @@ os.mkdir("drop/report")
 subprocess.run(UNPRIVILEGED + command("claims", "drop/report"), check=True, stdout=subprocess.DEVNULL)
 assert permissions_of("drop/report") == ("0o42750", AUDITORS, {}), permissions_of("drop/report")
 assert permissions_of("drop/report/matches.csv") == ("0o100640", AUDITORS, {})
+
+# Whatever the folder and its parent, a run is refused, or gives what writing by hand would.
+of_parent = [(0o755, os.getgid()), (0o2750, AUDITORS), (0o2755, AUDITORS + 1)]
+modes = [special | usual for special in (0, 0o1000, 0o2000) for usual in (0o700, 0o750, 0o755, 0o775)]
+cases = itertools.product(of_parent, modes, (os.getgid(), AUDITORS), of_folder, (0o002, 0o027))
+for n, ((parent_mode, parent_group), mode, group, own, umask) in enumerate(cases):
+    parent, by_hand, out = f"plain{n}", f"plain{n}/by_hand", f"plain{n}/out"
+    for path, acls, its_mode, its_group in (
+        (parent, {}, parent_mode, parent_group), (by_hand, own, mode, group), (out, own, mode, group)
+    ):
+        make_folder(path, acls)
+        os.chown(path, -1, its_group)
+        os.chmod(path, its_mode)
+
+    os.umask(umask)
+    open(f"{by_hand}/matches.csv", "w").close()
+    before = permissions_of(out), os.stat(out).st_ino
+    code = subprocess.run(UNPRIVILEGED + command("claims", out), capture_output=True).returncode
+    case = f"{out}, with {before[0]} and umask {umask:o}"
+
+    # A group with just everyone's rights, and which no file inherits, lets in nobody new.
+    is_group_idle = not mode & 0o2000 and mode >> 3 & 7 == mode & 7 and ACCESS not in own
+    if code == 3 and group == AUDITORS and not is_group_idle:
+        assert (permissions_of(out), os.stat(out).st_ino) == before and not os.listdir(out), case
+        continue
+
+    assert code == 0, f"{case}: exit code {code}"
+    assert permissions_of(f"{out}/matches.csv") == permissions_of(f"{by_hand}/matches.csv"), case
+    got, expected = permissions_of(out), permissions_of(by_hand)
+    assert got == expected or is_group_idle and got[::2] == expected[::2], f"{case}, has {got}"
