@@ -49,8 +49,11 @@
   read twice and then choose differently. Renaming another file over an export does no harm.
 - A run that's interrupted or killed leaves its unfinished files in .partial-tree-of-FOLDER, beside
   the report's folder, until the next run into that folder.
-- An empty folder's owner gets full rights to it. It's refused, with exit code 3, if it's kept for a
-  group that the user isn't in, if its name is over 238 bytes, or if it's made after the save began.
+- An empty folder's owner gets full rights to it. It's refused, with exit code 3, if its name is over
+  238 bytes, or if it's made after the save began.
+- An empty folder that's kept for a group that the user isn't in is refused too, unless a new folder
+  beside it would inherit that group. Even then, a set-group-ID one is refused if the new folder would
+  need a chmod to match it, as it may under a stricter umask.
 - The save begins once the payments, and any CSV or pipe, have been read. A change to the empty folder
   before that is kept, and isn't refused. Nor is a later one that's put back in time.
 - If only the summary can't be printed, the exit code is 3 but the report is saved.

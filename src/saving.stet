@@ -25,6 +25,7 @@ const syncs_at_once = 2
 const alignment = 64 << 10
 
 const owner_rights = 0o700
+const set_group_id = 0o2000
 const access_acl = "system.posix_acl_access"
 const default_acl = "system.posix_acl_default"
 
@@ -168,7 +169,7 @@ fn write_tree(target: Target) {
   }
 
   file_trees.save_tree_with(folder, options, (edit tree) => {
-    if is_replacing { keep_permissions(folder) }
+    if target.original is some(original) { keep_permissions(folder, original) }
     with Grown = Queue<Text>.new(1) {
       _ = tasks.all(
         () => write_files(edit tree),
@@ -208,11 +209,10 @@ fn prepare_to_replace(folder: Path, original: Original) {
 
 // The new folder gets the mode of the empty one that it replaces, but not its group or its ACLs,
 // which would give their rights to other people. This comes first, so that the files inherit them.
-fn keep_permissions(folder: Path) {
+fn keep_permissions(folder: Path, original: Original) {
   is_kept = {
     trees = empty_trees(folder)
-    not trees.is_empty()
-      and trees.all(tree => copy_permissions(io.Folder.open_to_read(folder), tree))
+    not trees.is_empty() and trees.all(tree => copy_permissions(original, tree))
   } catch e {
     fail e.error()
   }
@@ -231,15 +231,32 @@ fn empty_trees(folder: Path) -> List<io.Folder> {
     .map(entry => stage.subfolder(entry.name))
 }
 
-// Returns false if they can't all be copied.
-fn copy_permissions(from: io.Folder, to: io.Folder) -> Bool {
-  if not file_details.copy_permissions(from, to) { return false }
+// Returns false if they can't all be copied. That goes by the result, since a step can fall short
+// with no error. For example, a chmod drops the set-group-ID bit if the user isn't in the group.
+fn copy_permissions(from: Original, to: io.Folder) -> Bool {
+  wanted = from.rights
+  if rights_of(to) != wanted {
+    _ = file_details.copy_permissions(from.folder, to)
 
-  // That leaves out what new files inherit: the set-group-ID bit and the default ACL.
-  file_details.set_metadata(to, mode: file_details.metadata_of(from).mode | owner_rights)
-  wanted = acl_of(from, default_acl)
-  acl_of(to, default_acl) == wanted
-    or FileControl.set_attribute(to.handle, default_acl, wanted) is :done
+    // That leaves out what new files inherit: the set-group-ID bit and the default ACL.
+    file_details.set_metadata(to, mode: wanted.mode)
+    if acl_of(to, default_acl) != wanted.default_acl {
+      _ = FileControl.set_attribute(to.handle, default_acl, wanted.default_acl)
+    }
+  }
+
+  if not rights_of(to).admit_same_people_as(wanted) { return false }
+  if (wanted.mode & owner_rights) == owner_rights { return true }
+
+  file_details.set_metadata(to, mode: wanted.mode | owner_rights)
+  file_details.metadata_of(to).mode == (wanted.mode | owner_rights)
+}
+
+// The group makes no difference if it has just everyone's rights, and new files don't inherit it.
+fn Rights.admit_same_people_as(self, other: Rights) -> Bool {
+  is_group_idle =
+    (@mode & set_group_id) == 0 and ((@mode >> 3) & 7) == (@mode & 7) and @access_acl.is_empty()
+  other == Rights { ..self, group: if is_group_idle { other.group } else { @group } }
 }
 
 fn rights_of(folder: io.Folder) -> Rights {

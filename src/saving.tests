@@ -118,6 +118,12 @@ test "an empty folder whose group this user can't give is left as it is" {
   expect permissions_of("out") == for_auditors
 }
 
+test "the owner of an empty folder gets full rights to it" {
+  make_folder_with("out", Permissions { mode: 0o2550, group: auditors })
+  save_folder(Target("out"), () => add_bytes("file", "text"))
+  expect permissions_of("out") == Permissions { mode: 0o2750, group: auditors }
+}
+
 test "an empty folder is still replaced on a disk that has no modes" {
   Fs.fixed_mode = 0o755
   io.make_folders("out")
