@@ -2,9 +2,10 @@
 import file_details
 import io
 import sim
+import system { decode_file_name }
 import server/scenarios {
-  CommandResult, check_all_or_nothing, check_concurrent, main_host, read_file, run_command,
-  start_command, write_file,
+  CommandResult, check_all_or_nothing, check_concurrent, main_host, read_file, read_file_bytes,
+  run_command, start_command, write_file,
 }
 import ./block { block_bytes }
 
@@ -1207,5 +1208,41 @@ test "if no line of an export fits, only their count affects the report and the 
     blanks = List<List<u8>>.filled(lines.size, [])
     expect all_output(export, lines, options, "report")
       == all_output(export, blanks, options, "again")
+  })
+}
+
+test "a pattern's punctuation is compared byte for byte, in any encoding" with scenarios {
+  // The last is the character that stands for the first in an argument.
+  dashes: List<List<u8>> = [
+    [0x96],
+    [0xa0],
+    [0xff, 0xfe],
+    [0xe2, 0x80],
+    "–".bytes,
+    "\u{10fe96}".bytes,
+  ]
+  dash = dashes[each(0..dashes.size)]
+  (header, options) = each(("", ""), ("id\n", "--claims-column id --payments-column id"))
+  pattern = "x".repeat(16) + decode_file_name(dash) + "x".repeat(16)
+  both = "--claims-pattern '{pattern}' --payments-pattern '{pattern}'"
+  lines = ([dash] + dashes.filter(other => other != dash)).map(each => concat([
+    "0001020304050607",
+    each,
+    "08090a0b0c0d0e0f",
+  ]))
+  with_tool("", () => {
+    write_file("claims", concat([header, lines.join("\n".bytes)]))
+    write_file("payments", concat([header, lines[0]]))
+    ran = run_command("claims payments {both} {options} -o report")
+    expect ran.exit_code == 0 and ran.stdout.contains("5 malformed, 0 duplicates\n")
+
+    line = header.lines().size + 1
+    expect read_file_bytes("report/matches.csv") == concat([
+      "claim_line,claim_id,payment_line,payment_id\n{line},",
+      lines[0],
+      ",{line},",
+      lines[0],
+      "\n",
+    ])
   })
 }

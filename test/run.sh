@@ -74,3 +74,10 @@ wait
 diff -r report named-pipes
 cat claims | { cat payments | expect_exit 0 /dev/fd/3 /dev/stdin --out pipes; } 3<&0
 diff -r report pipes
+
+# A pattern needn't be UTF-8. This has the dash of Windows-1252.
+dash=$(printf '\226')
+echo "0001020304050607${dash}08090a0b0c0d0e0f" > dashed
+expect_exit 0 dashed payments --out dash --claims-pattern "xxxxxxxxxxxxxxxx${dash}xxxxxxxxxxxxxxxx"
+tail -n 1 dash/matches.csv > row
+echo "1,$(cat dashed),1,0x030201000504070608090A0B0C0D0E0F" | cmp - row
