@@ -35,7 +35,7 @@ pub data DryRun { outcome: Reconciliation, matches: List<u8> }
 pub fn DryRun.new(
   claims: [u8],
   payments: [u8],
-  pattern: Str,
+  pattern: [u8],
   piece_size: Size = block_bytes,
 ) -> DryRun {
   job = job_of(Printed { pattern, bytes: claims }, Printed { pattern, bytes: payments }, piece_size)

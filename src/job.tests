@@ -20,7 +20,7 @@ fn expect_plain_report(claims: Printed, payments: Printed, piece_size: Size, nam
 }
 
 fn tidy(ids: [Id]) -> Printed {
-  Printed { pattern: bare, bytes: ids.map(id => codec.hex(id) + "\n").join("").into_bytes() }
+  Printed { pattern: bare.bytes, bytes: ids.map(id => codec.hex(id) + "\n").join("").into_bytes() }
 }
 
 test "the whole report is the plain version's" (
@@ -53,7 +53,7 @@ test "so is that of a run that names an arrangement, which changes no more than 
     if is_beaten and file.contains("matche") {
       expect not io.exists("out/{file}")
     } else if file != "summary.txt" or not (is_in_tie or is_beaten) {
-      expect io.read_text("out/{file}") == text
+      expect decode_file_name(io.read("out/{file}")) == text
     }
   }
 
@@ -114,8 +114,8 @@ const example_claims: [u8] = embed "../example/claims.txt"
 const example_payments: [u8] = embed "../example/payments.txt"
 
 test "so is the example's" {
-  claims = Printed { pattern: "xxxxxxxx-xxxx-xxxx-xxxx-xxxxxxxxxxxx", bytes: example_claims }
-  expect_plain_report(claims, Printed { pattern: bare, bytes: example_payments }, block_bytes)
+  claims = Printed { pattern: "xxxxxxxx-xxxx-xxxx-xxxx-xxxxxxxxxxxx".bytes, bytes: example_claims }
+  expect_plain_report(claims, Printed { pattern: bare.bytes, bytes: example_payments }, block_bytes)
 }
 
 // With a piece for each line, the sample has the first claim and not the next two.

@@ -49,7 +49,7 @@ const exit_not_written: u8 = 3
 type Failure { exit_code: u8, message: LogLine }
 
 fn compile(option: Literal, text: Str) -> Pattern {
-  Pattern(text) catch e {
+  Pattern(system.raw_name_bytes(text)) catch e {
     fail Failure { exit_code: exit_bad_input, message: "{option} {e}" }
   }
 }

@@ -49,9 +49,9 @@ PatternError is Shown {
   }
 }
 
-// Each x or X is a hexadecimal digit. Any other character stands for itself, and so does one that
+// Each x or X is a hexadecimal digit. Any other byte stands for itself, and so does one that
 // follows a backslash.
-pub fn Pattern.new(text: Str) -> Pattern {
+pub fn Pattern.new(text: [u8]) -> Pattern {
   symbols = read_symbols(text)
   digits = symbols.count(symbol => symbol is :digit)
   if digits != digit_count { fail PatternError.wrong_digit_count(digits) }
@@ -109,9 +109,9 @@ fn Window.new(symbols: [Symbol], middle: Size, number: Size) -> Window {
   Window { ..window, first_start, second_start }
 }
 
-fn read_symbols(text: Str) -> List<Symbol> {
+fn read_symbols(text: [u8]) -> List<Symbol> {
   var symbols = List<Symbol>(), is_escaped = false
-  for byte in text.bytes {
+  for byte in text {
     match byte {
       '\n' | '\r' => fail PatternError.line_break
       'x' | 'X' if not is_escaped => symbols.push(:digit)

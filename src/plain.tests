@@ -2,7 +2,7 @@
 import system { decode_file_name }
 
 // Reads `line` one character at a time.
-pub fn read_id(pattern: Str, line: [u8]) -> List<u8>? {
+pub fn read_id(pattern: [u8], line: [u8]) -> List<u8>? {
   var digits = List<Int>(), at = 0, position = 0
   while position < pattern.size {
     character = try line.get(at)
@@ -84,7 +84,7 @@ type Export {
 }
 
 // An export is CSV if it has columns.
-pub data Printed { pattern: Text, bytes: List<u8>, columns: Columns? = none }
+pub data Printed { pattern: List<u8>, bytes: List<u8>, columns: Columns? = none }
 pub data Columns { id: Text, kept: List<Text> }
 
 // A line, or a record after the header. `text` is its identifier, or else why it has none.
@@ -144,7 +144,7 @@ fn read_export(name: Str, printed: Printed, others: Size) -> Export {
       continue
     }
 
-    cells = "{item.line},{quoted(item.text.utf8_lossy())}"
+    cells = "{item.line},{quoted(decode_file_name(item.text))}"
     if export.first_numbers.get(id) is some(first) {
       export.duplicates.push("{name},{cells},{first}{all_kept}")
     } else {

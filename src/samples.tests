@@ -60,11 +60,12 @@ pub fn parts_of(ids: [Id]) -> List<Part> {
 
 pub fn index_of(ids: [Id]) -> Index { Index(ids, parts_of(ids)) }
 
-const patterns: List<Text> = [
-  "x".repeat(32),
-  "xxxxxxxx-xxxx-xxxx-xxxx-xxxxxxxxxxxx",
-  "\"{"x".repeat(31)}\",x",
-  "Ab·" + "xx:".repeat(16),
+const patterns: List<List<u8>> = [
+  "x".repeat(32).into_bytes(),
+  "xxxxxxxx-xxxx-xxxx-xxxx-xxxxxxxxxxxx".bytes,
+  "\"{"x".repeat(31)}\",x".into_bytes(),
+  concat(["Ab·", "xx:".repeat(16)]),
+  concat([[0xef], "x".repeat(16), [0x96], "x".repeat(16), [0xa0]]),  // This isn't UTF-8.
 ]
 
 // Prints an export in a style that `seed` chooses, with some lines repeated and some damaged.
@@ -78,7 +79,7 @@ pub fn print(ids: [Id], seed: u64) -> Printed {
   if rng.below(4) == 0 { bytes.extend("\u{feff}") }
   for i, id in ids {
     digits = codec.hex(if rng.below(8) == 0 { ids[rng.below(i + 1)] } else { id })
-    var line = copy pattern.bytes, used = 0
+    var line = copy pattern, used = 0
     for edit character in line {
       if character != 'x' { continue }
       character = if rng.below(2) < capitals { digits[used].upper_ascii() } else { digits[used] }
