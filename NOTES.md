@@ -1,10 +1,7 @@
 # Notes
 
 ## Open questions
-- Should a record with more or fewer fields than the header show any kept values in malformed.csv?
-  Today its kept cells are empty. A comma too many or too few shifts its fields, so what's in a kept
-  column's place may be from a column that nobody named, such as a patient's. Showing it would break
-  rule 10. So such a record still has to be looked up in the export.
+None.
 
 ## Rules that must always hold
 1. A claim is paired with a payment only if all sixteen bytes agree after rearranging, and every
@@ -19,8 +16,9 @@
 5. A line is an identifier only if it fits its pattern exactly. Nothing is guessed or repaired.
 6. A report is whole or absent, and never replaces a file or mixes with an earlier report.
 7. A report is of one version of each export, as far as a file's size and time can tell.
-8. Nobody who was shut out of the report's folder can read the report. After a run that saves into an
-   empty folder, the same people can use it as just before. README.md has the one instant that's left out.
+8. Nobody who was shut out of the report's folder can read the report. After a run that saves into
+   an empty folder, the same people can use it as just before. README.md gives the one limit, which
+   is a change in the last instant.
 9. One file is never reconciled against itself, under any two names.
 10. Every value that the report takes from a CSV export comes from a column that the user named, in
     the very record whose line number is in its row. No message has any of an export's values.

@@ -1,4 +1,6 @@
 # Reviews
+Each review describes the program as it was then. Since these, bugs 1 to 3 have been fixed, and the
+owner has decided items 3, 7 and 9. README.md has today's rules.
 
 ## 2027-01-07, at fe094e5
 **No bug found.** The gaps below could still hurt a user, and are for the owner to decide.
