@@ -1246,3 +1246,140 @@ test "a pattern's punctuation is compared byte for byte, in any encoding" with s
     ])
   })
 }
+
+const prefixed = `0\x` + bare
+
+test "a byte-order mark, CR LF and a prefix are read, and a repeat keeps its case" with scenarios {
+  claimed = """
+    \u{feff}00112233-4455-6677-8899-aabbccddeeff\r
+    \r
+    0f1e2d3c-4b5a-6978-8796-a5b4c3d2e1f0\r
+    00112233-4455-6677-8899-AABBCCDDEEFF\r
+    a1a2a3a4-b1b2-c1c2-d1d2-e1e2e3e4e5e6
+    """
+  paid = """
+    0x3C2D1E0F5A4B78698796A5B4C3D2E1F0
+    0XA4A3A2A1B2B1C2C1D1D2E1E2E3E4E5E6
+    0x33221100554477668899AABBCCDDEEFF
+
+    """
+  with_tool("", () => {
+    expect run_on(claimed, paid, "--payments-pattern '{prefixed}'") == CommandResult {
+      stdout: """
+        claims: 5 lines, 1 malformed, 1 duplicate
+        payments: 3 lines, 1 malformed, 0 duplicates
+        arrangement: reverse 1-4 5-6 7-8
+        matched: 2 claims
+        next best arrangement: 0 claims
+        left over: 1 claim and 0 payments
+
+        """,
+    }
+
+    swapped = "payments claims --claims-pattern '{prefixed}' --payments-pattern {dashed} -o report"
+    expect run_command(swapped) == CommandResult {
+      exit_code: 3,
+      stderr: "reconcile: can't write the report: \"report\": it already exists\n",
+    }
+
+    expect read_file("report/duplicates.csv")
+      == "export,line,id,first_line\nclaims,4,00112233-4455-6677-8899-AABBCCDDEEFF,1\n"
+
+    again = "report/duplicates.csv payments -o again"
+      + " --claims-pattern claims,4,{dashed},1 --payments-pattern '{prefixed}'"
+    expect run_command(again) == CommandResult {
+      stdout: """
+        claims: 2 lines, 1 malformed, 0 duplicates
+        payments: 3 lines, 1 malformed, 0 duplicates
+        arrangement: reverse 1-4 5-6 7-8
+        matched: 1 claim
+        next best arrangement: 0 claims
+        left over: 0 claims and 1 payment
+
+        """,
+    }
+  })
+}
+
+test "the x of a prefix counts as a digit unless it has a backslash" with scenarios {
+  paid = "0x33221100554477668899AABBCCDDEEFF\n"
+  with_tool("", () => {
+    ran = run_on(two_claims, paid, "--payments-pattern 0x{bare}")
+    expect_refusal(ran, "--payments-pattern needs an x for each of 32 digits, but has 33")
+  })
+}
+
+test "the last column option counts, and a column may be kept twice or unnamed" with scenarios {
+  claimed = """
+    note,id,,billed
+    "called back,
+    resubmitted",a1a2a3a4-b1b2-c1c2-d1d2-e1e2e3e4e5e6,north,45.00
+    ,00112233-4455-6677-8899-aabbccddeeff,"south, ""B""\",120.00
+
+    """
+  paid = """
+    memo,ref,paid
+    "one
+    two
+    three",403020106050807090A0B0C0D0E0F001,12.00
+    "four
+    five",33221100554477668899AABBCCDDEEFF,96.00
+    ,33221100554477668899aabbccddeeff,-96.00
+
+    """
+  options = "--claims-column note --claims-column id"
+    + " --claims-keep billed --claims-keep '' --claims-keep billed"
+    + " --payments-column ref --payments-keep paid"
+  with_tool("", () => {
+    expect run_on(claimed, paid, options) == CommandResult {
+      stdout: """
+        claims: 2 records, 0 malformed, 0 duplicates
+        payments: 3 records, 0 malformed, 1 duplicate
+        arrangement: reverse 1-4 5-6 7-8
+        matched: 1 claim
+        next best arrangement: 0 claims
+        left over: 1 claim and 1 payment
+
+        """,
+    }
+
+    // Each of these patterns spells out a whole row of the report.
+    pair = "4,{dashed},5,33221100554477668899AABBCCDDEEFF,120.00,\"south, \"\"B\"\"\",120.00,96.00"
+    again = "report/matches.csv payments -o again --payments-column ref"
+      + " --claims-pattern '{pair}' --payments-pattern {bare}"
+    expect run_command(again) == CommandResult {
+      stdout: """
+        claims: 2 lines, 1 malformed, 0 duplicates
+        payments: 3 records, 0 malformed, 1 duplicate
+        arrangement: reverse 1-4 5-6 7-8
+        matched: 1 claim
+        next best arrangement: 0 claims
+        left over: 0 claims and 1 payment
+
+        """,
+    }
+
+    third = "claims report/duplicates.csv -o third --claims-column id"
+      + " --claims-pattern {dashed} --payments-pattern payments,7,{bare},5,,,,-96.00"
+    expect run_command(third) == CommandResult {
+      stdout: """
+        claims: 2 records, 0 malformed, 0 duplicates
+        payments: 2 lines, 1 malformed, 0 duplicates
+        arrangement: reverse 1-4 5-6 7-8
+        matched: 1 claim
+        next best arrangement: 0 claims
+        left over: 1 claim and 0 payments
+
+        """,
+    }
+  })
+}
+
+test "a name that the claims' header lacks is refused before any bad quote" with scenarios {
+  claimed = "id,amount\n00112233-4455-6677-8899-aabbccddeeff,\"120.00\n"
+  paid = "ref,paid\n33221100554477668899AABBCCDDEEFF,\"96.00\n"
+  with_tool("", () => {
+    ran = run_on(claimed, paid, "--claims-column id --claims-keep billed --payments-column ref")
+    expect_refusal(ran, "\"claims\": needs exactly one column named 'billed', but has 0")
+  })
+}
