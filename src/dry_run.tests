@@ -1,33 +1,25 @@
 // Runs the job in memory, with no disk.
 import ./block { block_bytes }
-import ./extract { Columns, Extract, Extracts }
+import ./extract { Columns }
+import ./format { Side }
+import ./input { Input }
 import ./job { Job }
 import ./pattern { Pattern }
-import ./payments { Payments }
 import ./plain { Printed }
 import ./reconciliation { Reconciliation }
 import ./report { Sheet }
 import ./source { Source }
 
-fn identifiers(export: Printed, piece_size: Size) -> (Source, Extract?) {
-  source = Source.of(export.bytes, piece_size)
-  columns = export.columns else return (source, none)
-  kept = columns.kept.map(name => name.bytes.list())
-  (ids, rest) =
-    extract.read(source, Columns { id: columns.id.bytes, kept }, Pattern(export.pattern))
-  (ids, rest)
+pub fn input_of(side: Side, export: Printed, piece_size: Size = block_bytes) -> Input {
+  columns = export.columns.map(names => {
+    Columns { id: names.id.bytes, kept: names.kept.map(name => name.bytes.list()) }
+  })
+
+  Input(side, Source.of(export.bytes, piece_size), Pattern(export.pattern), columns)
 }
 
 pub fn job_of(claims: Printed, payments: Printed, piece_size: Size, named: Size? = none) -> Job {
-  (claim_ids, claims_extract) = identifiers(claims, piece_size)
-  (payment_ids, payments_extract) = identifiers(payments, piece_size)
-  Job {
-    claims: claim_ids,
-    claims_pattern: Pattern(claims.pattern),
-    payments: Payments(payment_ids, Pattern(payments.pattern)),
-    extracts: Extracts { claims: claims_extract, payments: payments_extract },
-    named,
-  }
+  Job(input_of(:claims, claims, piece_size), input_of(:payments, payments, piece_size), named)
 }
 
 pub data DryRun { outcome: Reconciliation, matches: List<u8> }
@@ -55,10 +47,10 @@ pub fn DryRun.sheet(self, sheet: Sheet) -> Text {
   if sheet is :matches {
     out.extend(@matches)
   } else {
-    report.write(sheet, @outcome, Extracts {}, (edit pieces) => out.extend(pieces.flatten()))
+    report.write(sheet, @outcome, (edit pieces) => out.extend(pieces.flatten()))
   }
 
   out.into_text() else panic("a sheet is UTF-8")
 }
 
-pub fn DryRun.summary(self) -> Text { @outcome.summary(Extracts {}) }
+pub fn DryRun.summary(self) -> Text { @outcome.summary() }

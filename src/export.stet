@@ -1,10 +1,10 @@
 // What the report says of one system's export, apart from the lines that were paired.
 import ./block { Malformed }
+import ./format { Format }
 import ./id { Id, Line }
-import ./printer { Printer }
 import ./shard { Listing }
 
-pub data Export { printer: Printer, line_count: Size, remainders: List<Remainder> }
+pub data Export { format: Format, line_count: Size, remainders: List<Remainder> }
 
 // The lines of one block that weren't paired, in order.
 pub data Remainder {

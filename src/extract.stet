@@ -23,8 +23,6 @@ type Entry { line: Size, cells_at: Size, end: Size }
 
 pub fn Extract.line_of(self, number: Size) -> Size { @entries[number - 1].line }
 
-pub fn Extract.last_line(self) -> Size { @entries.last()?.line else 0 }
-
 // Returns what malformed.csv says of a malformed record, before that's escaped.
 pub fn Extract.fault_of(self, number: Size) -> [u8] {
   claim 0 < number <= @entries.size
@@ -42,9 +40,6 @@ pub fn Extract.cells_of(self, number: Size) -> [u8] {
   entry = @entries[number - 1]
   @texts[entry.cells_at..entry.end]
 }
-
-// An export that isn't CSV has none.
-pub data Extracts { claims: Extract? = none, payments: Extract? = none }
 
 // The header has `count` columns with this name, and not one. An empty export has none.
 pub data BadName { name: Name, count: Size }

@@ -7,26 +7,31 @@ import error
 import parallel
 import ./arrangement { catalog, unchanged_at }
 import ./block { Block }
-import ./extract { Extracts }
+import ./format { Format }
+import ./input { Input }
 import ./ledger { Comparison, Ledger }
 import ./pairing { pair_up }
 import ./pattern { Pattern }
 import ./payments { Payments }
-import ./printer { Printer }
 import ./reconciliation { Reconciliation, WrongGuess }
 import ./report { Sheet }
 import ./saving { Mail, Mailboxes, Pieces, Target }
-import ./source { Piece, Source }
+import ./source { Piece }
 import ./verdict { decide }
 
 const sample_pieces = 8
 
-pub data Job {
-  claims: Source,
-  claims_pattern: Pattern,
+pub type Job {
+  claims: Input,
   payments: Payments,
-  extracts: Extracts,
-  named: Size? = none,  // This is the only arrangement that the user will accept.
+  named: Size?,  // This is the only arrangement that the user will accept.
+}
+
+// Reads all of the payments.
+pub fn Job.new(take claims: Input, payments: Input, named: Size?) -> Job {
+  require claims.format.side is :claims, payments.format.side is :payments
+
+  Job { claims, payments: Payments(payments), named }
 }
 
 // The claims had other counts when they were read again.
@@ -44,12 +49,13 @@ pub fn Job.save_report(self, folder: Path) -> Outcome {
 }
 
 fn Job.guess(self) -> Size? {
-  count = min(sample_pieces, @claims.piece_count())
+  ids = @claims.ids
+  count = min(sample_pieces, ids.piece_count())
   var pieces = List.filled(count, Piece())
-  for n, edit piece in pieces { @claims.read(n * @claims.piece_count() / count, edit piece) }
+  for n, edit piece in pieces { ids.read(n * ids.piece_count() / count, edit piece) }
 
   parts = parallel.map(pieces, piece => {
-    block = Block(piece.lines(), @claims_pattern)
+    block = Block(piece.lines(), @claims.pattern)
     pair_up(block.ids, @payments.index, unchanged_at).scores
   })
 
@@ -82,11 +88,11 @@ fn Job.write_files(self, guess: Size?) -> Outcome {
 
   for sheet in report.sheets_of(reconciliation) {
     if sheet is not :matches {
-      @add_sheet(sheet, send => report.write(sheet, reconciliation, @extracts, send))
+      @add_sheet(sheet, send => report.write(sheet, reconciliation, send))
     }
   }
 
-  summary = reconciliation.summary(@extracts)
+  summary = reconciliation.summary()
   saving.add_file("summary.txt", send => report.write_text(summary, send))
   Outcome { summary, is_chosen: reconciliation.verdict.winner() is not none }
 }
@@ -97,7 +103,7 @@ fn Job.add_sheet<T: Owned, E>(
   fill: fn(fn(edit Pieces) fails error.Error) -> T fails E | error.Error,
 ) -> T {
   saving.add_file(sheet.file_name, send => {
-    report.write_text(report.header_of(sheet, @extracts), send)
+    report.write_text(report.header_of(sheet, @claims.format, @payments.format), send)
     fill(send)
   })
 }
@@ -134,16 +140,10 @@ pub fn Job.reconcile<E>(self, guess: Size?, send: fn(edit Pieces) fails E) -> Re
     }
   }
 
-  printer = Printer(@claims_pattern)
-  @read_claims(guess, printer, send).close(printer, @payments, @named)
+  @read_claims(guess, send).close(@claims.format, @payments, @named)
 }
 
-fn Job.read_claims<E>(
-  self,
-  guess: Size?,
-  printer: Printer,
-  send: fn(edit Pieces) fails E,
-) -> Ledger {
+fn Job.read_claims<E>(self, guess: Size?, send: fn(edit Pieces) fails E) -> Ledger {
   claim if succeeds {
     every number: Int { result.times_owed(number) == 0 }
   }
@@ -153,17 +153,17 @@ fn Job.read_claims<E>(
   }
 
   // A parallel loop can't capture all of `self`, which has an open file.
-  pattern = @claims_pattern
+  pattern = @claims.pattern
+  format = @claims.format
   payments = @payments
-  extracts = @extracts
   var pass = Pass { ledger: Ledger(payments.index, guess) }
-  @claims.each_round(
+  @claims.ids.each_round(
     edit pass,
-    (edit state, pieces) => state.add_round(pieces, pattern, printer, payments, extracts),
+    (edit state, pieces) => state.add_round(pieces, pattern, format, payments),
     (edit state) => send(edit state.rows),
   )
 
-  pass.add_round([], pattern, printer, payments, extracts)
+  pass.add_round([], pattern, format, payments)
   send(edit pass.rows)
   take pass.ledger
 }
@@ -182,9 +182,8 @@ fn Pass.add_round(
   edit self,
   pieces: [Piece],
   pattern: Pattern,
-  printer: Printer,
+  format: Format,
   payments: Payments,
-  extracts: Extracts,
 ) {
   proved require @ledger.cross_reference.payment_lines == payments.index.lines
   claim @ledger.cross_reference.payment_lines == payments.index.lines
@@ -205,7 +204,7 @@ fn Pass.add_round(
       comparisons
     },
     () => parallel.map_parts(edit rows, List.filled_by(earlier.size + 1, n => n), (n, edit own) => {
-      report.put_matches(edit own[0], earlier[n], printer, payments, extracts)
+      report.put_matches(edit own[0], earlier[n], format, payments)
       earlier[n].record(index)
     }),
   )

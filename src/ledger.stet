@@ -9,13 +9,13 @@ import ./cross_reference {
   CrossReference, Match, duplicates_matched, is_paid_at, payments_are_numbered_once,
 }
 import ./export { Duplicate, Export, Remainder, numbers_of, times_listed }
+import ./format { Format }
 import ./id { Id, Line }
 import ./id_set { IdSet, Salt, lookahead }
 import ./index { Index, Pair }
 import ./marks { Marks }
 import ./pairing { Pairing, agrees, are_scores_of, has_each_paid_claim, is_in_order, pair_up }
 import ./payments { Payments }
-import ./printer { Printer }
 import ./reconciliation { Reconciliation }
 import ./shard { Listing, are_in_order }
 import ./verdict { decide }
@@ -296,10 +296,10 @@ pub fn Ledger.keep(edit self, take records: List<Record>) {
   @records.append(records)
 }
 
-// `printer` is the claims'.
+// `format` is the claims'.
 pub fn Ledger.close(
   take self,
-  take printer: Printer,
+  take format: Format,
   payments: Payments,
   named: Size?,
 ) -> Reconciliation {
@@ -339,7 +339,7 @@ pub fn Ledger.close(
 
   distinct_scores = without_duplicates(scores, remainders, index)
 
-  claims = Export { printer, line_count, remainders }
+  claims = Export { format, line_count, remainders }
   Reconciliation(claims, unpaired, distinct_scores, named, arrangement_at, cross_reference)
 }
 

@@ -6,10 +6,11 @@ import error
 import io
 import system
 import ./arrangement
-import ./extract { BadName, Columns, Extract, Extracts }
+import ./extract { BadName, Columns }
+import ./format { Side }
+import ./input { Input }
 import ./job { ClaimsChanged, Job }
 import ./pattern { Pattern }
-import ./payments { Payments }
 import ./records { BadQuote }
 import ./source { SameFile, Source }
 
@@ -69,15 +70,14 @@ fn columns_of(export: Literal, id: Text?, kept: [Text]) -> Columns? {
   Columns { id: system.raw_name_bytes(try id), kept: kept.map(name => system.raw_name_bytes(name)) }
 }
 
-// Returns an export's identifiers, one to a line, and its extract if it's CSV.
-fn identifiers(
+fn input_of(
+  side: Side,
   take export: Source,
   path: Path,
-  columns: Columns?,
   pattern: Pattern,
-) -> (Source, Extract?) {
-  wanted = columns else return (export, none)
-  (ids, rest) = extract.read(export, wanted, pattern) catch e {
+  columns: Columns?,
+) -> Input {
+  Input(side, export, pattern, columns) catch e {
     message: LogLine = match e {
       io.Error(cause) => "{cause}"
       BadQuote(cause) => "{path}: {cause}"
@@ -86,8 +86,6 @@ fn identifiers(
 
     fail Failure { exit_code: exit_bad_input, message }
   }
-
-  (ids, rest)
 }
 
 fn job_for(options: Options) -> Job {
@@ -101,11 +99,9 @@ fn job_for(options: Options) -> Job {
 
   claims_file = Source.open(claims_path)
   payments_file = claims_file.open_another(payments_path)
-  (claims, claims_extract) = identifiers(claims_file, claims_path, claims_columns, claims_pattern)
-  (paid, payments_extract) =
-    identifiers(payments_file, payments_path, payments_columns, payments_pattern)
-  extracts = Extracts { claims: claims_extract, payments: payments_extract }
-  Job { claims, claims_pattern, payments: Payments(paid, payments_pattern), extracts, named }
+  claims = input_of(:claims, claims_file, claims_path, claims_pattern, claims_columns)
+  payments = input_of(:payments, payments_file, payments_path, payments_pattern, payments_columns)
+  Job(claims, payments, named)
 }
 
 fn run(options: Options) -> u8 {

@@ -6,18 +6,19 @@ import ./arrangement { unchanged_at, unchanged_means_equal }
 import ./block { Block, Casing, Malformed, lines_are_numbered_once, numbers_rise }
 import ./cross_reference { pays }
 import ./export { Duplicate, Export, Remainder, has_first_line, numbers_of, times_listed }
+import ./format { Format }
 import ./id { Id, Line, id_size, no_capitals }
 import ./index { Index, Pair }
+import ./input { Input }
 import ./marks { Marks }
 import ./pairing { is_in_order, pair_up }
 import ./pattern { Pattern }
-import ./printer { Printer }
 import ./shard { Listing, Part, are_placed, has_position, lines_in, parts_of }
-import ./source { Piece, Source }
+import ./source { Piece }
 
 pub type Payments {
   pub readonly index: Index,
-  pub readonly printer: Printer,
+  pub readonly format: Format,
   starts: List<Size>,  // This has the position of each block's first line, and then the line count.
   malformed: List<Frozen<Malformed>>,
   pub readonly casing: Casing,
@@ -55,11 +56,13 @@ type Loading {
     and are_placed(lines_in(@parts), @ids[..count], 0)
   claim no_line_is_lost(@starts, @malformed, lines_in(@parts))
 
-pub fn Payments.new(source: Source, pattern: Pattern) -> Payments {
+pub fn Payments.new(input: Input) -> Payments {
+  pattern = input.pattern
+
   // Room that's never used costs nothing, and there has to be some for short lines.
-  room = source.size / pattern.layout.width * 9 / 8
+  room = input.ids.size / pattern.layout.width * 9 / 8
   var loading = Loading { ids: List.filled(room, [0; id_size]) }
-  source.each_round(
+  input.ids.each_round(
     edit loading,
     (edit state, pieces) => state.add(pieces, pattern),
     (edit _) => {},
@@ -68,7 +71,7 @@ pub fn Payments.new(source: Source, pattern: Pattern) -> Payments {
   loading.ids.truncate(loading.line_count())
   casing = loading.whole_casing()
   Loading { ids, starts, parts, malformed, .. } = take loading
-  Payments { index: Index(ids, parts), printer: Printer(pattern), starts, malformed, casing }
+  Payments { index: Index(ids, parts), format: input.format, starts, malformed, casing }
 }
 
 fn Loading.line_count(self) -> Size { @starts[@starts.size - 1] }
@@ -194,7 +197,7 @@ pub fn Payments.without(self, take paired: Marks) -> Export {
     blocks_add_up(remainders, only_paired, @starts, number)
   }
 
-  Export { printer: @printer, line_count: @index.ids.size, remainders }
+  Export { format: @format, line_count: @index.ids.size, remainders }
 }
 
 fn mark_lines(edit marks: Marks, lines: Malformed) {

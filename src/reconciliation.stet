@@ -2,7 +2,6 @@
 import ./arrangement { catalog }
 import ./cross_reference { CrossReference }
 import ./export { Export, counts_add_up }
-import ./extract { Extract, Extracts }
 import ./verdict { Verdict, decide }
 
 pub type Reconciliation {
@@ -75,12 +74,8 @@ pub fn Reconciliation.new(
   Reconciliation { claims, payments, scores, verdict, cross_reference }
 }
 
-pub fn Reconciliation.summary(self, extracts: Extracts) -> Text {
-  var lines: List<Text> = [
-    "claims: {describe(@claims, extracts.claims)}",
-    "payments: {describe(@payments, extracts.payments)}",
-  ]
-
+pub fn Reconciliation.summary(self) -> Text {
+  var lines: List<Text> = [describe(@claims), describe(@payments)]
   match @verdict {
     :chosen(winner) => lines.push("arrangement: {catalog[winner].name}")
     :beaten(named, best) => {
@@ -117,8 +112,9 @@ pub fn Reconciliation.summary(self, extracts: Extracts) -> Text {
   lines.join("\n") + "\n"
 }
 
-fn describe(export: Export, extract: Extract?) -> Text {
-  lines = export.line_count.with_noun(if extract is none { "line" } else { "record" })
+fn describe(export: Export) -> Text {
+  lines = export.line_count.with_noun(if export.format.is_csv() { "record" } else { "line" })
+  malformed = export.malformed_count().with_commas()
   duplicates = export.duplicate_count().with_noun("duplicate")
-  "{lines}, {export.malformed_count().with_commas()} malformed, {duplicates}"
+  "{export.format.side.name}: {lines}, {malformed} malformed, {duplicates}"
 }

@@ -2,7 +2,7 @@
 import parallel
 import ./arrangement { Arrangement, catalog, unchanged_at }
 import ./export { Export, Remainder }
-import ./extract { Extract, Extracts }
+import ./format { Format }
 import ./id { Line }
 import ./ledger { Comparison }
 import ./numbers { digits_of_each, short_limit }
@@ -34,49 +34,36 @@ pub fn sheets_of(outcome: Reconciliation) -> List<Sheet> {
 }
 
 // Returns a sheet's first row, which ends with the headings of its kept columns.
-pub fn header_of(sheet: Sheet, extracts: Extracts) -> List<u8> {
+pub fn header_of(sheet: Sheet, claims: Format, payments: Format) -> List<u8> {
   var row = copy sheet.header.bytes
   if sheet is :matches | :malformed | :duplicates | :unmatched_claims {
-    put_headings(edit row, "claim:", extracts.claims)
+    row.extend(claims.headings())
   }
 
   if sheet is :matches | :malformed | :duplicates | :unmatched_payments {
-    put_headings(edit row, "payment:", extracts.payments)
+    row.extend(payments.headings())
   }
 
   row.push('\n')
   row
 }
 
-fn put_headings(edit row: List<u8>, prefix: Str, extract: Extract?) {
-  names = extract?.kept else return
-  for name in names {
-    row.push(',')
-    put_cell(edit row, concat([prefix, name]))
-  }
-}
-
 // Passes the rows of one of `sheets_of(outcome)` to `send`, a batch at a time.
-pub fn write<E>(
-  sheet: Sheet,
-  outcome: Reconciliation,
-  extracts: Extracts,
-  send: fn(edit Pieces) fails E,
-) {
-  claims = Margins { name: "claims", after: empty_cells(extracts.payments) }
-  payments = Margins { name: "payments", before: empty_cells(extracts.claims) }
+pub fn write<E>(sheet: Sheet, outcome: Reconciliation, send: fn(edit Pieces) fails E) {
+  claims = Margins { after: outcome.payments.format.empty_cells() }
+  payments = Margins { before: outcome.claims.format.empty_cells() }
   match sheet {
     :arrangements => write_scores(outcome.scores, send)
     :matches => panic("the cross-reference is written as the claims are read")
-    :unmatched_claims => write_unmatched(outcome.claims, extracts.claims, send)
-    :unmatched_payments => write_unmatched(outcome.payments, extracts.payments, send)
+    :unmatched_claims => write_unmatched(outcome.claims, send)
+    :unmatched_payments => write_unmatched(outcome.payments, send)
     :malformed => {
-      write_malformed(claims, outcome.claims, extracts.claims, send)
-      write_malformed(payments, outcome.payments, extracts.payments, send)
+      write_malformed(claims, outcome.claims, send)
+      write_malformed(payments, outcome.payments, send)
     }
     :duplicates => {
-      write_duplicates(claims, outcome.claims, extracts.claims, send)
-      write_duplicates(payments, outcome.payments, extracts.payments, send)
+      write_duplicates(claims, outcome.claims, send)
+      write_duplicates(payments, outcome.payments, send)
     }
   }
 }
@@ -91,19 +78,9 @@ fn write_scores<E>(scores: [Size], send: fn(edit Pieces) fails E) {
   write_text(best_first.map(at => "{catalog[at].name},{scores[at]}\n").join(""), send)
 }
 
-// In a CSV export, a number is a record's, and the report gives the line on which that starts.
-inline fn line_number(number: Size, extract: Extract?) -> Size {
-  extract?.line_of(number) else number
+inline fn renumbered(line: Line, format: Format) -> Line {
+  Line { ..line, number: format.details(line.number).file_line }
 }
-
-inline fn renumbered(line: Line, extract: Extract?) -> Line {
-  Line { ..line, number: line_number(line.number, extract) }
-}
-
-// Returns a bound on the line numbers that go with the first `count` numbers.
-fn last_line(count: Size, extract: Extract?) -> Size { extract?.last_line() else count }
-
-inline fn kept_cells(number: Size, extract: Extract?) -> [u8] { extract?.cells_of(number) else [] }
 
 // Lengthens the row whose line feed is just before `end`, and returns its new end.
 inline fn add_cells(edit out: [u8], end: Size, cells: [u8]) -> Size {
@@ -115,57 +92,46 @@ inline fn add_cells(edit out: [u8], end: Size, cells: [u8]) -> Size {
 }
 
 // Replaces what's in `out` with a block's rows of the cross-reference.
-pub fn put_matches(
-  edit out: List<u8>,
-  comparison: Comparison,
-  printer: Printer,
-  payments: Payments,
-  extracts: Extracts,
-) {
+pub fn put_matches(edit out: List<u8>, comparison: Comparison, format: Format, payments: Payments) {
   proved require comparison.payment_lines == payments.index.lines
 
   arrangement = catalog[comparison.arrangement_at else unchanged_at]
-  last_number = max(
-    last_line(comparison.claims.last_number(), extracts.claims),
-    last_line(payments.index.ids.size, extracts.payments),
-  )
-
-  has_csv = extracts.claims is not none or extracts.payments is not none
+  (last_claim, last_payment) = (comparison.claims.last_number(), payments.index.ids.size)
+  has_csv = format.is_csv() or payments.format.is_csv()
   has_one_case = comparison.claims.casing.own.is_empty() and payments.casing.own.is_empty()
-  row_room = printer.room(last_number) + payments.printer.room(last_number)
-  kept_size = if has_csv { kept_size_of(comparison, extracts) } else { 0 }
-  out.grow_to(comparison.pairs.size * row_room + kept_size + printer.short_room(), 0)
-  size = if last_number < short_limit and has_one_case and not has_csv {
-    put_usual_matches(edit out, comparison, printer, payments, arrangement)
+  row_room = format.room(last_claim) + payments.format.room(last_payment)
+  kept_size = if has_csv { kept_size_of(comparison, format, payments) } else { 0 }
+  out.grow_to(comparison.pairs.size * row_room + kept_size + format.printer.short_room(), 0)
+  size = if max(last_claim, last_payment) < short_limit and has_one_case and not has_csv {
+    put_usual_matches(edit out, comparison, format.printer, payments, arrangement)
   } else {
-    put_any_matches(edit out, comparison, printer, payments, extracts)
+    put_any_matches(edit out, comparison, format, payments)
   }
 
   out.truncate(size)
 }
 
-fn kept_size_of(comparison: Comparison, extracts: Extracts) -> Size {
+fn kept_size_of(comparison: Comparison, format: Format, payments: Payments) -> Size {
   comparison.pairs.sum(pair => {
-    kept_cells(comparison.claims.line(pair.claim_at).number, extracts.claims).size
-      + kept_cells(pair.payment_at + 1, extracts.payments).size
+    format.details(comparison.claims.line(pair.claim_at).number).cells.size
+      + payments.format.details(pair.payment_at + 1).cells.size
   })
 }
 
 simd fn put_any_matches(
   edit out: [u8],
   comparison: Comparison,
-  printer: Printer,
+  format: Format,
   payments: Payments,
-  extracts: Extracts,
 ) -> Size {
-  paid = comparison.pairs.map(pair => renumbered(payments.line(pair.payment_at), extracts.payments))
+  paid = comparison.pairs.map(pair => renumbered(payments.line(pair.payment_at), payments.format))
   var end: Size = 0
   for i, pair in comparison.pairs {
     claimed = comparison.claims.line(pair.claim_at)
-    end = printer.put(edit out, end, renumbered(claimed, extracts.claims), ',')
-    end = payments.printer.put(edit out, end, paid[i], '\n')
-    end = add_cells(edit out, end, kept_cells(claimed.number, extracts.claims))
-    end = add_cells(edit out, end, kept_cells(pair.payment_at + 1, extracts.payments))
+    end = format.printer.put(edit out, end, renumbered(claimed, format), ',')
+    end = payments.format.printer.put(edit out, end, paid[i], '\n')
+    end = add_cells(edit out, end, format.details(claimed.number).cells)
+    end = add_cells(edit out, end, payments.format.details(pair.payment_at + 1).cells)
   }
 
   end
@@ -189,7 +155,7 @@ simd fn put_usual_matches(
   claim_numbers = digits_of_each(claims.numbers().map(number => u32(number)))
   paid_numbers = digits_of_each(comparison.pairs.map(pair => u32(pair.payment_at + 1)))
   (claim_capitals, paid_capitals) = (claims.casing.of(0), payments.casing.of(0))
-  (claim_room, paid_room) = (printer.short_room(), payments.printer.short_room())
+  (claim_room, paid_room) = (printer.short_room(), payments.format.printer.short_room())
   var end = 0
   for i, pair in comparison.pairs {
     edit row = out[end..][..claim_room + paid_room]
@@ -206,34 +172,31 @@ simd fn put_usual_matches(
     paid_id = arrangement.apply(id)
     edit rest = row[middle..][..paid_room]
     end += middle
-      + payments.printer.put_short(edit rest, paid_numbers[i], paid_id, paid_capitals, '\n')
+      + payments.format.printer.put_short(edit rest, paid_numbers[i], paid_id, paid_capitals, '\n')
   }
 
   end
 }
 
-fn write_unmatched<E>(export: Export, extract: Extract?, send: fn(edit Pieces) fails E) {
-  write_blocks(export, send, remainder => unmatched_rows(export, extract, remainder.unmatched))
+fn write_unmatched<E>(export: Export, send: fn(edit Pieces) fails E) {
+  write_blocks(export, send, remainder => unmatched_rows(export, remainder.unmatched))
 }
 
-simd fn unmatched_rows(export: Export, extract: Extract?, lines: [Line]) -> List<u8> {
-  room = export.printer.room(last_line(export.line_count, extract))
-  kept_size = lines.sum(line => kept_cells(line.number, extract).size)
+simd fn unmatched_rows(export: Export, lines: [Line]) -> List<u8> {
+  room = export.format.room(export.line_count)
+  kept_size = lines.sum(line => export.format.details(line.number).cells.size)
   var out = List.filled(lines.size * room + kept_size, u8(0)), end: Size = 0
   for line in lines {
-    end = export.printer.put(edit out, end, renumbered(line, extract), '\n')
-    end = add_cells(edit out, end, kept_cells(line.number, extract))
+    end = export.format.printer.put(edit out, end, renumbered(line, export.format), '\n')
+    end = add_cells(edit out, end, export.format.details(line.number).cells)
   }
 
   out.truncate(end)
   out
 }
 
-// What all of an export's rows have in a list of both exports: its name, and the other export's
-// empty cells, which come before or after its own.
-type Margins { name: Text, before: Text = "", after: Text = "" }
-
-fn empty_cells(extract: Extract?) -> Text { ",".repeat(extract?.kept.size else 0) }
+// In a list of both exports, these are the other export's empty cells.
+type Margins { before: Text = "", after: Text = "" }
 
 inline fn Margins.end_row(self, edit out: List<u8>, cells: [u8]) {
   out.extend(@before)
@@ -242,55 +205,40 @@ inline fn Margins.end_row(self, edit out: List<u8>, cells: [u8]) {
   out.push('\n')
 }
 
-fn write_malformed<E>(
-  margins: Margins,
-  export: Export,
-  extract: Extract?,
-  send: fn(edit Pieces) fails E,
-) {
+fn write_malformed<E>(margins: Margins, export: Export, send: fn(edit Pieces) fails E) {
   // This may be CSV whose column option was forgotten, so its lines could have anything in them.
-  is_hidden = extract is none and export.malformed_count() == export.line_count
+  is_hidden = not export.format.is_csv() and export.malformed_count() == export.line_count
   write_blocks(export, send, remainder => {
     var out = List<u8>()
     remainder.malformed.each_line((number, text) => {
-      out.extend("{margins.name},{line_number(number, extract)},")
+      out.extend("{export.format.side.name},{export.format.details(number).file_line},")
       if is_hidden {
         out.extend("(hidden: no line fits)")
       } else {
-        put_cell(edit out, defused(extract?.fault_of(number) else text))
+        put_cell(edit out, defused(export.format.malformed_text(number, text)))
       }
 
-      margins.end_row(edit out, kept_cells(number, extract))
+      margins.end_row(edit out, export.format.details(number).cells)
     })
 
     out
   })
 }
 
-fn write_duplicates<E>(
-  margins: Margins,
-  export: Export,
-  extract: Extract?,
-  send: fn(edit Pieces) fails E,
-) {
-  write_blocks(export, send, remainder => duplicate_rows(margins, export, extract, remainder))
+fn write_duplicates<E>(margins: Margins, export: Export, send: fn(edit Pieces) fails E) {
+  write_blocks(export, send, remainder => duplicate_rows(margins, export, remainder))
 }
 
-simd fn duplicate_rows(
-  margins: Margins,
-  export: Export,
-  extract: Extract?,
-  remainder: Remainder,
-) -> List<u8> {
-  room = export.printer.room(last_line(export.line_count, extract))
+simd fn duplicate_rows(margins: Margins, export: Export, remainder: Remainder) -> List<u8> {
+  room = export.format.room(export.line_count)
   var out = List<u8>(), cells = List.filled(room, u8(0))
   for duplicate in remainder.duplicates {
-    end = export.printer.put(edit cells, 0, renumbered(duplicate.line, extract), ',')
-    out.extend(margins.name)
+    end = export.format.printer.put(edit cells, 0, renumbered(duplicate.line, export.format), ',')
+    out.extend(export.format.side.name)
     out.push(',')
     out.extend(cells[..end])
-    out.extend_number(line_number(duplicate.first_number, extract), 10)
-    margins.end_row(edit out, kept_cells(duplicate.line.number, extract))
+    out.extend_number(export.format.details(duplicate.first_number).file_line, 10)
+    margins.end_row(edit out, export.format.details(duplicate.line.number).cells)
   }
 
   out

@@ -1,11 +1,11 @@
 import codec
 import csv
 import ./block { Block }
-import ./dry_run { DryRun }
+import ./dry_run { DryRun, input_of }
 import ./ledger { Ledger }
 import ./pattern { Pattern }
+import ./plain { Printed }
 import ./samples { Sample }
-import ./source { Source }
 
 const bare = "xxxxxxxxxxxxxxxxxxxxxxxxxxxxxxxx"
 const a = "000102030405060708090a0b0c0d0e0f"
@@ -82,12 +82,12 @@ test "no row is lost where a block or a round ends" {
 test "pairs keep their line numbers where those get too long for the quick printer" {
   pattern = Pattern(bare)
   text = "{a}\n{b}\n"
-  paid = Payments(Source.of(text.bytes), pattern)
+  paid = Payments(input_of(:payments, Printed { pattern: bare.bytes, bytes: text.bytes }))
   last = short_limit + each(-1, 0, 1)
   var claims = Block(text, pattern), out = List<u8>()
   claims.place_after(last - 2)
   comparison = Ledger(paid.index, unchanged_at).compare(claims, paid.index)
-  put_matches(edit out, comparison, Printer(pattern), paid, Extracts {})
+  put_matches(edit out, comparison, Format.of_lines(:claims, pattern), paid)
   expect out == "{last - 1},{a},1,{a}\n{last},{b},2,{b}\n".bytes
 }
 
