@@ -20,8 +20,8 @@ fn Export.duplicates(self) -> List<Duplicate> { @remainders.flat_map(each => eac
 
 fn Export.show(self, lines: [Line]) -> List<Text> {
   lines.map(line => {
-    var out = List.filled(@format.printer.room(line.number), u8(0))
-    out[..@format.printer.put(edit out, 0, line, '\n') - 1].utf8_lossy().replace(",", ":")
+    var out = List.filled(@format.room(line.number), u8(0))
+    out[..@format.put(edit out, 0, line, '\n') - 1].utf8_lossy().replace(",", ":")
   })
 }
 

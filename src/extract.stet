@@ -21,7 +21,7 @@ pub type Extract { pub readonly kept: List<Name>, entries: List<Entry> = [], tex
 // A record's fault starts in `texts` where the last entry ends, and its cells follow it.
 type Entry { line: Size, cells_at: Size, end: Size }
 
-pub fn Extract.line_of(self, number: Size) -> Size { @entries[number - 1].line }
+pub fn Extract.file_line_of(self, number: Size) -> Size { @entries[number - 1].line }
 
 // Returns what malformed.csv says of a malformed record, before that's escaped.
 pub fn Extract.fault_of(self, number: Size) -> [u8] {

@@ -10,7 +10,7 @@ fn extracted(text: Str, id: Str, pattern: Str = bare) -> List<(Int, Text, Text)>
   expect lines.count(byte => byte == '\n') == extract.entries.size
   List.filled_by(extract.entries.size, at => {
     line = lines.split('\n').list()[at]
-    (extract.line_of(at + 1), line.utf8_lossy(), extract.fault_of(at + 1).utf8_lossy())
+    (extract.file_line_of(at + 1), line.utf8_lossy(), extract.fault_of(at + 1).utf8_lossy())
   })
 }
 

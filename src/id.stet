@@ -8,5 +8,6 @@ pub type Capitals = u32
 pub const no_capitals: Capitals = 0
 pub const all_capitals: Capitals = 0xffff_ffff
 
-// All that it takes to print a line again, given its pattern. Numbers count from 1.
+// All that it takes to print a line again, given its pattern. Numbers count from 1, and in a
+// CSV export they count records, as format.stet explains.
 pub data Line { number: Size, id: Id, capitals: Capitals }

@@ -14,6 +14,9 @@ pub inline fn put_digits(edit out: [u8], digits: Digits) -> Int {
   8 - zeros
 }
 
+// `put_number` never writes more bytes than this.
+pub const max_number_size = "{Size.largest()}".size
+
 // Returns where the number ends. This writes at least eight bytes.
 pub inline fn put_number(edit out: [u8], at: Size, number: Size) -> Size {
   if number >= short_limit { return put_long_number(edit out, at, number) }

@@ -1,6 +1,6 @@
 // Prints an identifier again exactly as its export had it, so that no export's text has to be kept.
 // It's reading in reverse: shuffles spread the digits out among the punctuation.
-import ./id { Capitals, Id, Line, id_size }
+import ./id { Capitals, Id, id_size }
 import ./numbers { Digits, put_digits, put_number }
 import ./pattern { Layout, Pattern, Symbol, Window }
 import ./row { Row, lanes, shuffle, store_halves }
@@ -24,24 +24,33 @@ pub fn Printer.new(pattern: Pattern) -> Printer {
   Printer { layout: Layout(cell), symbols: proof_only(cell) }
 }
 
-// Returns how many bytes `put` needs for a line whose number is at most `last_number`.
-pub fn Printer.room(self, last_number: Size) -> Size { "{last_number}".size + @layout.width + 2 }
+// Returns how many bytes `put` needs for any file line up to `last_file_line`.
+pub fn Printer.room(self, last_file_line: Size) -> Size {
+  "{last_file_line}".size + @layout.width + 2
+}
 
-// Writes a line's number and its identifier as two CSV cells, and then `end`. Returns where it
-// stopped.
-pub inline fn Printer.put(self, edit out: [u8], at: Size, line: Line, end: u8) -> Size {
-  claim @ends_with_cell(out, result, line.id, line.capitals)
+// Writes a file line and an identifier as two CSV cells, and then `end`. Returns where it stopped.
+pub inline fn Printer.put(
+  self,
+  edit out: [u8],
+  at: Size,
+  file_line: Size,
+  id: Id,
+  capitals: Capitals,
+  end: u8,
+) -> Size {
+  claim @ends_with_cell(out, result, id, capitals)
 
-  comma_at = put_number(edit out, at, line.number)
-  @put_id(edit out[comma_at..][..@layout.width + 2], line.id, line.capitals, end)
+  comma_at = put_number(edit out, at, file_line)
+  @put_id(edit out[comma_at..][..@layout.width + 2], id, capitals, end)
   comma_at + @layout.width + 2
 }
 
-// Does the same at the start of `out`, and more quickly, for a number that's already in decimal.
+// Does the same at the start of `out`, and more quickly, for a file line that's in decimal.
 pub inline fn Printer.put_short(
   self,
   edit out: [u8],
-  number: Digits,
+  file_line: Digits,
   id: Id,
   capitals: Capitals,
   end: u8,
@@ -49,7 +58,7 @@ pub inline fn Printer.put_short(
   require out.size == @short_room()
   claim @ends_with_cell(out, result, id, capitals)
 
-  comma_at = put_digits(edit out, number)
+  comma_at = put_digits(edit out, file_line)
   @put_id(edit out[comma_at..][..@layout.width + 2], id, capitals, end)
   comma_at + @layout.width + 2
 }

@@ -6,8 +6,7 @@ fn reprinted(pattern: Pattern, number: Size, text: [u8]) -> Text {
   reading = pattern.read(text) else panic("the line fits")
   printer = Printer(pattern)
   var out = List.filled(printer.room(number), u8(0))
-  line = Line { number, id: reading.id, capitals: reading.capitals() }
-  expect printer.put(edit out, 0, line, '\n') == out.size
+  expect printer.put(edit out, 0, number, reading.id, reading.capitals(), '\n') == out.size
   out.utf8_lossy()
 }
 

@@ -1,11 +1,12 @@
 // The report's CSV files.
 import parallel
 import ./arrangement { Arrangement, catalog, unchanged_at }
-import ./export { Export, Remainder }
+import ./export { Duplicate, Export, Remainder }
 import ./format { Format }
+import ./block { Malformed }
 import ./id { Line }
 import ./ledger { Comparison }
-import ./numbers { digits_of_each, short_limit }
+import ./numbers { digits_of_each, max_number_size, put_number, short_limit }
 import ./payments { Payments }
 import ./printer { Printer }
 import ./reconciliation { Reconciliation }
@@ -50,22 +51,20 @@ pub fn header_of(sheet: Sheet, claims: Format, payments: Format) -> List<u8> {
 
 // Passes the rows of one of `sheets_of(outcome)` to `send`, a batch at a time.
 pub fn write<E>(sheet: Sheet, outcome: Reconciliation, send: fn(edit Pieces) fails E) {
-  claims = Margins { after: outcome.payments.format.empty_cells() }
-  payments = Margins { before: outcome.claims.format.empty_cells() }
   match sheet {
     :arrangements => write_scores(outcome.scores, send)
     :matches => panic("the cross-reference is written as the claims are read")
     :unmatched_claims => write_unmatched(outcome.claims, send)
     :unmatched_payments => write_unmatched(outcome.payments, send)
-    :malformed => {
-      write_malformed(claims, outcome.claims, send)
-      write_malformed(payments, outcome.payments, send)
-    }
-    :duplicates => {
-      write_duplicates(claims, outcome.claims, send)
-      write_duplicates(payments, outcome.payments, send)
-    }
+    :malformed => each_export(outcome, (export, blanks) => write_malformed(export, blanks, send))
+    :duplicates => each_export(outcome, (export, blanks) => write_duplicates(export, blanks, send))
   }
+}
+
+// In a sheet that lists both exports, a row has blanks in the other export's kept columns.
+fn each_export<E>(outcome: Reconciliation, visit: fn(Export, [u8]) fails E) {
+  visit(outcome.claims, outcome.payments.format.empty_cells())
+  visit(outcome.payments, outcome.claims.format.empty_cells())
 }
 
 pub fn write_text<E>(text: [u8], send: fn(edit Pieces) fails E) {
@@ -76,19 +75,6 @@ pub fn write_text<E>(text: [u8], send: fn(edit Pieces) fails E) {
 fn write_scores<E>(scores: [Size], send: fn(edit Pieces) fails E) {
   best_first = scores.sorted_indexes((a, b) => a > b)
   write_text(best_first.map(at => "{catalog[at].name},{scores[at]}\n").join(""), send)
-}
-
-inline fn renumbered(line: Line, format: Format) -> Line {
-  Line { ..line, number: format.details(line.number).file_line }
-}
-
-// Lengthens the row whose line feed is just before `end`, and returns its new end.
-inline fn add_cells(edit out: [u8], end: Size, cells: [u8]) -> Size {
-  if cells.is_empty() { return end }
-
-  out[end - 1..][..cells.size].copy_from(cells)
-  out[end - 1 + cells.size] = '\n'
-  end + cells.size
 }
 
 // Replaces what's in `out` with a block's rows of the cross-reference.
@@ -113,8 +99,8 @@ pub fn put_matches(edit out: List<u8>, comparison: Comparison, format: Format, p
 
 fn kept_size_of(comparison: Comparison, format: Format, payments: Payments) -> Size {
   comparison.pairs.sum(pair => {
-    format.details(comparison.claims.line(pair.claim_at).number).cells.size
-      + payments.format.details(pair.payment_at + 1).cells.size
+    format.kept_size(comparison.claims.line(pair.claim_at).number)
+      + payments.format.kept_size(pair.payment_at + 1)
   })
 }
 
@@ -124,14 +110,14 @@ simd fn put_any_matches(
   format: Format,
   payments: Payments,
 ) -> Size {
-  paid = comparison.pairs.map(pair => renumbered(payments.line(pair.payment_at), payments.format))
+  paid = comparison.pairs.map(pair => payments.line(pair.payment_at))
   var end: Size = 0
   for i, pair in comparison.pairs {
     claimed = comparison.claims.line(pair.claim_at)
-    end = format.printer.put(edit out, end, renumbered(claimed, format), ',')
-    end = payments.format.printer.put(edit out, end, paid[i], '\n')
-    end = add_cells(edit out, end, format.details(claimed.number).cells)
-    end = add_cells(edit out, end, payments.format.details(pair.payment_at + 1).cells)
+    end = format.put(edit out, end, claimed, ',')
+    end = payments.format.put(edit out, end, paid[i], '\n')
+    end = format.add_kept(edit out, end, claimed.number)
+    end = payments.format.add_kept(edit out, end, paid[i].number)
   }
 
   end
@@ -183,64 +169,68 @@ fn write_unmatched<E>(export: Export, send: fn(edit Pieces) fails E) {
 }
 
 simd fn unmatched_rows(export: Export, lines: [Line]) -> List<u8> {
-  room = export.format.room(export.line_count)
-  kept_size = lines.sum(line => export.format.details(line.number).cells.size)
-  var out = List.filled(lines.size * room + kept_size, u8(0)), end: Size = 0
+  format = export.format
+  kept_size = lines.sum(line => format.kept_size(line.number))
+  var out = List.filled(lines.size * format.room(export.line_count) + kept_size, u8(0))
+  var end: Size = 0
   for line in lines {
-    end = export.format.printer.put(edit out, end, renumbered(line, export.format), '\n')
-    end = add_cells(edit out, end, export.format.details(line.number).cells)
+    end = format.put(edit out, end, line, '\n')
+    end = format.add_kept(edit out, end, line.number)
   }
 
   out.truncate(end)
   out
 }
 
-// In a list of both exports, these are the other export's empty cells.
-type Margins { before: Text = "", after: Text = "" }
-
-inline fn Margins.end_row(self, edit out: List<u8>, cells: [u8]) {
-  out.extend(@before)
-  out.extend(cells)
-  out.extend(@after)
-  out.push('\n')
-}
-
-fn write_malformed<E>(margins: Margins, export: Export, send: fn(edit Pieces) fails E) {
+fn write_malformed<E>(export: Export, blanks: [u8], send: fn(edit Pieces) fails E) {
   // This may be CSV whose column option was forgotten, so its lines could have anything in them.
   is_hidden = not export.format.is_csv() and export.malformed_count() == export.line_count
   write_blocks(export, send, remainder => {
-    var out = List<u8>()
-    remainder.malformed.each_line((number, text) => {
-      out.extend("{export.format.side.name},{export.format.details(number).file_line},")
-      if is_hidden {
-        out.extend("(hidden: no line fits)")
-      } else {
-        put_cell(edit out, defused(export.format.malformed_text(number, text)))
-      }
-
-      margins.end_row(edit out, export.format.details(number).cells)
-    })
-
-    out
+    malformed_rows(export.format, blanks, is_hidden, remainder.malformed)
   })
 }
 
-fn write_duplicates<E>(margins: Margins, export: Export, send: fn(edit Pieces) fails E) {
-  write_blocks(export, send, remainder => duplicate_rows(margins, export, remainder))
+fn malformed_rows(format: Format, blanks: [u8], is_hidden: Bool, lines: Malformed) -> List<u8> {
+  var out = List<u8>()
+  lines.each_line((number, text) => {
+    out.extend(format.side.name)
+    out.push(',')
+    out.extend_number(format.file_line(number), 10)
+    out.push(',')
+    if is_hidden {
+      out.extend("(hidden: no line fits)")
+    } else {
+      put_cell(edit out, defused(format.malformed_text(number, text)))
+    }
+
+    out.push('\n')
+    end = out.size
+    out.grow_by(format.kept_size(number) + blanks.size, 0)
+    _ = format.add_kept(edit out, end, number, blanks)
+  })
+
+  out
 }
 
-simd fn duplicate_rows(margins: Margins, export: Export, remainder: Remainder) -> List<u8> {
-  room = export.format.room(export.line_count)
-  var out = List<u8>(), cells = List.filled(room, u8(0))
-  for duplicate in remainder.duplicates {
-    end = export.format.printer.put(edit cells, 0, renumbered(duplicate.line, export.format), ',')
-    out.extend(export.format.side.name)
-    out.push(',')
-    out.extend(cells[..end])
-    out.extend_number(export.format.details(duplicate.first_number).file_line, 10)
-    margins.end_row(edit out, export.format.details(duplicate.line.number).cells)
+fn write_duplicates<E>(export: Export, blanks: [u8], send: fn(edit Pieces) fails E) {
+  write_blocks(export, send, remainder => duplicate_rows(export, blanks, remainder.duplicates))
+}
+
+simd fn duplicate_rows(export: Export, blanks: [u8], duplicates: [Duplicate]) -> List<u8> {
+  format = export.format
+  start = "{format.side.name},"
+  room = start.size + format.room(export.line_count) + max_number_size + blanks.size + 1
+  kept_size = duplicates.sum(duplicate => format.kept_size(duplicate.line.number))
+  var out = List.filled(duplicates.size * room + kept_size, u8(0)), end: Size = 0
+  for duplicate in duplicates {
+    out[end..][..start.size].copy_from(start)
+    end = format.put(edit out, end + start.size, duplicate.line, ',')
+    end = put_number(edit out, end, format.file_line(duplicate.first_number))
+    out[end] = '\n'
+    end = format.add_kept(edit out, end + 1, duplicate.line.number, blanks)
   }
 
+  out.truncate(end)
   out
 }
 
