@@ -14,16 +14,25 @@ const bare = "XXXXXXXXXXXXXXXXXXXXXXXXXXXXXXXX"
 const patterns = "--claims-pattern {dashed} --payments-pattern {bare}"
 const command = "claims payments {patterns} --out report"
 
-const claims = """
+const counting_claims = """
   00010203-0405-0607-0809-0a0b0c0d0e0f
   10111213-1415-1617-1819-1a1b1c1d1e1f
   """
 const one_guid = "030201000504070608090A0B0C0D0E0F\n"
 const one_unchanged = "101112131415161718191A1B1C1D1E1F\n"
 
-fn with_tool(payments: Str, scene: fn()) {
+const two_claims = """
+  00112233-4455-6677-8899-aabbccddeeff
+  0f1e2d3c-4b5a-6978-8796-a5b4c3d2e1f0
+
+  """
+
+// Runs `scene` on a machine whose files `claims` and `payments` have these contents.
+fn with_exports(claims: [u8], payments: [u8], scene: fn()) {
   scenarios.run(main, autostart: false, files: [("claims", claims), ("payments", payments)], scene)
 }
+
+fn run_with(options: Str) -> CommandResult { run_command("{command} {options}") }
 
 test "a run prints its summary and saves its report" with scenarios {
   summary = """
@@ -35,7 +44,7 @@ test "a run prints its summary and saves its report" with scenarios {
     left over: 1 claim and 0 payments
 
     """
-  with_tool(one_guid, () => {
+  with_exports(counting_claims, one_guid, () => {
     expect run_command(command) == CommandResult { stdout: summary }
     expect read_file("report/summary.txt") == summary
     expect read_file("report/matches.csv") == """
@@ -47,7 +56,7 @@ test "a run prints its summary and saves its report" with scenarios {
 }
 
 test "a tie exits with 1, and saves no cross-reference" with scenarios {
-  with_tool(one_guid + one_unchanged, () => {
+  with_exports(counting_claims, one_guid + one_unchanged, () => {
     ran = run_command(command)
     expect ran.exit_code == 1
     expect ran.stdout.ends_with("tie with 1 claim each\n  unchanged\n  reverse 1-4 5-6 7-8\n")
@@ -56,11 +65,7 @@ test "a tie exits with 1, and saves no cross-reference" with scenarios {
   })
 }
 
-fn run_naming(name: Str, claimed: Str, paid: Str) -> CommandResult {
-  write_file("claims", claimed)
-  write_file("payments", paid)
-  run_command("{command} --settle-tie '{name}'")
-}
+fn serials(numbers: [Int]) -> Text { numbers.map(n => "{n.hex(32)}\n").join("") }
 
 const tied_claims = two_claims + "00112233-4455-6677-8899-aabbccddeeff\n"
 const tied_payments = "3C2D1E0F5A4B78698796A5B4C3D2E1F0\n00112233445566778899AABBCCDDEEFF\n"
@@ -78,9 +83,8 @@ test "a tie is settled on the arrangement that's named" with scenarios {
     left over: 1 claim and 1 payment
 
     """
-  with_tool("", () => {
-    expect run_naming("reverse 1-4 5-6 7-8", tied_claims, tied_payments)
-      == CommandResult { stdout: summary }
+  with_exports(tied_claims, tied_payments, () => {
+    expect run_with("--settle-tie 'reverse 1-4 5-6 7-8'") == CommandResult { stdout: summary }
     expect read_file("report/summary.txt") == summary
     expect read_file("report/matches.csv") == """
       claim_line,claim_id,payment_line,payment_id
@@ -104,7 +108,7 @@ test "a settled tie of serial numbers lists all 23 arrangements" with scenarios 
     00000000-0000-0000-0000-000000000004
 
     """
-  paid = [3, 1, 2, 9].map(n => "{n.hex(32)}\n").join("")
+  paid = serials([3, 1, 2, 9])
   summary = """
     claims: 6 lines, 1 malformed, 1 duplicate
     payments: 4 lines, 0 malformed, 0 duplicates
@@ -138,8 +142,8 @@ test "a settled tie of serial numbers lists all 23 arrangements" with scenarios 
     left over: 1 claim and 1 payment
 
     """
-  with_tool("", () => {
-    expect run_naming("reverse 1-4 5-6 7-8", claimed, paid) == CommandResult { stdout: summary }
+  with_exports(claimed, paid, () => {
+    expect run_with("--settle-tie 'reverse 1-4 5-6 7-8'") == CommandResult { stdout: summary }
   })
 }
 
@@ -152,8 +156,8 @@ test "a tie stands if the name isn't in it" with scenarios {
       reverse 1-4 5-6 7-8
 
     """
-  with_tool("", () => {
-    expect run_naming("reverse 1-16", tied_claims, tied_payments)
+  with_exports(tied_claims, tied_payments, () => {
+    expect run_with("--settle-tie 'reverse 1-16'")
       == CommandResult { exit_code: 1, stdout: summary }
     expect read_file("report/matches.csv") is none
   })
@@ -170,8 +174,8 @@ test "nothing is paired if an outright winner beats the named arrangement" with 
     best: reverse 1-4 5-6 7-8, with 2 claims
 
     """
-  with_tool("", () => {
-    expect run_naming("unchanged", claimed, paid) == CommandResult { exit_code: 1, stdout: summary }
+  with_exports(claimed, paid, () => {
+    expect run_with("--settle-tie 'unchanged'") == CommandResult { exit_code: 1, stdout: summary }
     expect read_file("report/summary.txt") == summary
     expect main_host().run_function(() => io.list_names("report"))
       == ["arrangements.csv", "duplicates.csv", "malformed.csv", "summary.txt"]
@@ -187,8 +191,7 @@ test "serial numbers that a 2-byte swap fits best aren't paired under another na
     payments: 3 lines, 0 malformed, 0 duplicates
 
     """
-  with_tool([0x102, 0x301, 0x401].map(n => "{n.hex(32)}\n").join(""), () => {
-    write_file("claims", [0x102, 0x103, 0x104].map(n => "{n.hex(32)}\n").join(""))
+  with_exports(serials([0x102, 0x103, 0x104]), serials([0x102, 0x301, 0x401]), () => {
     naming = "claims payments {both_bare} --settle-tie"
     expect run_command("{naming} unchanged -o report") == CommandResult {
       exit_code: 1,
@@ -234,8 +237,7 @@ test "a name that matches no record is beaten by one match" with scenarios {
     """
   options = "--claims-pattern xxxxxxxxxxxxxxxx–xxxxxxxxxxxxxxxx --payments-pattern {bare}"
     + " --claims-column id --claims-keep billed --payments-column ref --settle-tie 'reverse 1-16'"
-  with_tool(paid, () => {
-    write_file("claims", claimed)
+  with_exports(claimed, paid, () => {
     expect run_command("claims payments {options} -o report") == CommandResult {
       exit_code: 1,
       stdout: """
@@ -252,6 +254,7 @@ test "a name that matches no record is beaten by one match" with scenarios {
 
 test "a name settles nothing if nothing matches" with scenarios {
   claimed = "00112233-4455-6677-8899-aabbccddeeff\n"
+  paid = "0F1E2D3C4B5A69788796A5B4C3D2E1F0\n"
   summary = """
     claims: 1 line, 0 malformed, 0 duplicates
     payments: 1 line, 0 malformed, 0 duplicates
@@ -259,17 +262,16 @@ test "a name settles nothing if nothing matches" with scenarios {
     left over: 1 claim and 1 payment
 
     """
-  with_tool("", () => {
-    expect run_naming("unchanged", claimed, "0F1E2D3C4B5A69788796A5B4C3D2E1F0\n")
-      == CommandResult { exit_code: 1, stdout: summary }
+  with_exports(claimed, paid, () => {
+    expect run_with("--settle-tie 'unchanged'") == CommandResult { exit_code: 1, stdout: summary }
   })
 }
 
 test "a name that isn't in the catalog exits with 2, though there's no tie" with scenarios {
   name = each("reverse 15-16", "", "Unchanged", "unchanged ", "reverse 5-6 1-4", "reverse", "-x")
   paid = "3C2D1E0F5A4B78698796A5B4C3D2E1F0\n33221100554477668899AABBCCDDEEFF\n"
-  with_tool("", () => {
-    ran = run_naming(name, two_claims, paid)
+  with_exports(two_claims, paid, () => {
+    ran = run_with("--settle-tie '{name}'")
     expect ran.exit_code == 2 and ran.stdout == ""
     expect ran.stderr.contains("--settle-tie")
     expect read_file("report/summary.txt") is none
@@ -277,11 +279,11 @@ test "a name that isn't in the catalog exits with 2, though there's no tie" with
 }
 
 test "a run that matches nothing exits with 1" with scenarios {
-  with_tool("", () => { expect run_command(command).exit_code == 1 })
+  with_exports(counting_claims, "", () => { expect run_command(command).exit_code == 1 })
 }
 
 test "bad input exits with 2, and saves nothing" with scenarios {
-  with_tool(one_guid, () => {
+  with_exports(counting_claims, one_guid, () => {
     expect run_command("claims lost {patterns} -o report")
       == CommandResult { exit_code: 2, stderr: "reconcile: \"lost\": no such file or folder\n" }
     expect run_command("claims payments --claims-pattern {dashed} --payments-pattern xx -o report")
@@ -302,15 +304,8 @@ const same_file = CommandResult {
   stderr: "reconcile: the two exports are the same file\n",
 }
 
-const two_claims = """
-  00112233-4455-6677-8899-aabbccddeeff
-  0f1e2d3c-4b5a-6978-8796-a5b4c3d2e1f0
-
-  """
-
 test "one file is refused as both exports, but a copy of it isn't" with scenarios {
-  with_tool(two_claims, () => {
-    write_file("claims", two_claims)
+  with_exports(two_claims, two_claims, () => {
     expect run_command("claims ./claims {both_dashed} --out report") == same_file
     expect read_file("report/summary.txt") is none
 
@@ -360,8 +355,7 @@ test "two names are refused exactly if they lead to one file" (
   (pattern, exit_code) = [(dashed, 0), (bare, 1), ("xx", 2)][pattern_choice % 3]
   other = if is_one_file { "claims" } else { "payments" }
   names = first.form.replace("FILE", "claims") + " " + second.form.replace("FILE", other)
-  with_tool(text, () => {
-    write_file("claims", text)
+  with_exports(text, text, () => {
     add_links()
     ran = run_command("{names} --claims-pattern {dashed} --payments-pattern {pattern} -o report")
     if is_one_file {
@@ -374,7 +368,7 @@ test "two names are refused exactly if they lead to one file" (
 }
 
 test "no claim pays itself, whenever the payments become a link to the claims" with scenarios {
-  with_tool("", () => {
+  with_exports(counting_claims, "", () => {
     // The link comes later each time, until it comes too late to be seen.
     for operation in 1..100 {
       payments: Path = "./payments{operation}"
@@ -398,7 +392,7 @@ test "no claim pays itself, whenever the payments become a link to the claims" w
 }
 
 test "a summary that nobody reads exits with 3, and the report is still saved" with scenarios {
-  with_tool(one_guid, () => {
+  with_exports(counting_claims, one_guid, () => {
     process = start_command(command, has_piped_output: true)
     process.close_output()
     expect process.wait_for_exit(1m) == 3
@@ -441,7 +435,7 @@ test "claims that choose differently when read again exit with 2, and save nothi
     (false, "\"claims\": it has changed since it was read"),
   )
 
-  with_tool(one_guid + one_unchanged, () => {
+  with_exports(counting_claims, one_guid + one_unchanged, () => {
     var exit_codes = List<Int>()
     while not exit_codes.has(1) {
       operation = exit_codes.size + 1
@@ -466,7 +460,7 @@ test "claims that choose differently when read again exit with 2, and save nothi
 
 test "a small export that's rewritten at any moment is read as one version" with scenarios {
   versions: List<Text> = [one_guid, one_unchanged.repeat(2)]
-  with_tool("", () => {
+  with_exports(counting_claims, "", () => {
     results = versions.map(version => {
       write_file("payments", version)
       run_command("{command}-of-{version.size}")
@@ -491,7 +485,7 @@ test "a small export that's rewritten at any moment is read as one version" with
 }
 
 test "a report replaces neither an earlier report nor an input" with scenarios {
-  with_tool(one_guid, () => {
+  with_exports(counting_claims, one_guid, () => {
     summary = run_command(command).stdout
     write_file("payments", one_guid + one_unchanged)
     expect run_command(command) == CommandResult {
@@ -502,20 +496,20 @@ test "a report replaces neither an earlier report nor an input" with scenarios {
     expect read_file("report/summary.txt") == summary
 
     expect run_command("claims payments {patterns} --out claims").exit_code == 3
-    expect read_file("claims") == claims
+    expect read_file("claims") == counting_claims
   })
 }
 
 test "whatever fails, the report is whole or absent" with scenarios {
   set_time_limit(120s)
 
-  with_tool(one_guid, () => check_all_or_nothing(command))
+  with_exports(counting_claims, one_guid, () => check_all_or_nothing(command))
 }
 
 test "so is one that replaces an empty folder" with scenarios {
   set_time_limit(120s)
 
-  with_tool(one_guid, () => {
+  with_exports(counting_claims, one_guid, () => {
     main_host().edit_disk(disk => { disk.folders["report"] = true })
     check_all_or_nothing(command)
   })
@@ -558,9 +552,8 @@ test "a change to the empty folder holds, unless only the rename is left" with s
     (FolderChange.removed, 1),
   )
 
-  with_tool(one_guid + one_unchanged, () => {
-    write_file("claims", "{claims.lines()[0]}\n".repeat(repeats) + claims.lines()[1])
-
+  claimed = "{counting_claims.lines()[0]}\n".repeat(repeats) + counting_claims.lines()[1]
+  with_exports(claimed, one_guid + one_unchanged, () => {
     // The change comes later each time, until the report is there. Each run that misses it notes
     // how many changes it had made to the disk by then.
     var missed_after = Set<Int>()
@@ -606,17 +599,10 @@ test "a change to the empty folder holds, unless only the rename is left" with s
 }
 
 test "two runs into one folder don't mix their reports" with scenarios {
-  with_tool(one_guid, () => {
+  with_exports(counting_claims, one_guid, () => {
     write_file("tied", one_guid + one_unchanged)
     check_concurrent(command, "claims tied {patterns} --out report")
   })
-}
-
-// Runs with `options` on two exports of these contents.
-fn run_on(claimed: Str, paid: Str, options: Str) -> CommandResult {
-  write_file("claims", claimed)
-  write_file("payments", paid)
-  run_command("{command} {options}")
 }
 
 fn expect_refusal(ran: CommandResult, message: Str) {
@@ -649,8 +635,8 @@ test "a CSV export's records are counted, and listed by the lines that start the
     00112233-4455-6677-8899-AABBCCDDEEFF,,""\r
     10203040-5060-7080-90a0-b0c0d0e0f001,"",last
     """
-  with_tool("", () => {
-    expect run_on(claimed, four_payments, "--claims-column 'claim, id'") == CommandResult {
+  with_exports(claimed, four_payments, () => {
+    expect run_with("--claims-column 'claim, id'") == CommandResult {
       stdout: """
         claims: 9 records, 5 malformed, 1 duplicate
         payments: 4 lines, 0 malformed, 0 duplicates
@@ -693,29 +679,27 @@ test "a bad quote is refused, with its file and the line that starts its record"
 
     """
   (file, claimed, paid) = each(("claims", text, four_payments), ("payments", two_claims, text))
-  with_tool(
-    "",
-    () => expect_refusal(
-      run_on(claimed, paid, "--{file}-column claim_id"),
+  with_exports(claimed, paid, () => {
+    expect_refusal(
+      run_with("--{file}-column claim_id"),
       "\"{file}\": line 3 starts a record with an unclosed quote, or text after a closing quote",
-    ),
-  )
+    )
+  })
 }
 
 test "a name that isn't once in the header is refused, without the header's values" with scenarios {
   name = "réf \"1\""
   (paid, count) = each(("", 0), ("Ann Lee,{name} \n", 0), ("{name},\"réf \"\"1\"\"\"", 2))
-  with_tool(
-    "",
-    () => expect_refusal(
-      run_on(two_claims, paid, "--payments-column '{name}'"),
+  with_exports(two_claims, paid, () => {
+    expect_refusal(
+      run_with("--payments-column '{name}'"),
       "\"payments\": needs exactly one column named '{name}', but has {count}",
-    ),
-  )
+    )
+  })
 }
 
 test "one file is refused as both exports, though different columns are named" with scenarios {
-  with_tool("a,b\n", () => {
+  with_exports("", "a,b\n", () => {
     columns = "--claims-column a --payments-column b"
     expect run_command("payments ./payments {patterns} {columns} --out report") == same_file
   })
@@ -728,7 +712,7 @@ test "a large CSV export that's rewritten is refused, or read as one version" wi
   versions: List<Text> = ["note,id\n\"\n{note}\",{one_guid}", "note,id\n{note},{one_unchanged},\n"]
 
   options = "--payments-column id"
-  with_tool("", () => {
+  with_exports(counting_claims, "", () => {
     results = versions.map(version => {
       write_file("payments", version)
       run_command("{command}-of-{version.size} {options}")
@@ -784,8 +768,8 @@ test "kept columns follow the others, in a report that can be read as an export"
     """
   options = "--claims-column claim_id --claims-keep billed --claims-keep provider"
     + " --payments-column ref --payments-keep paid"
-  with_tool("", () => {
-    expect run_on(claimed, paid, options) == CommandResult {
+  with_exports(claimed, paid, () => {
+    expect run_with(options) == CommandResult {
       stdout: """
         claims: 3 records, 0 malformed, 0 duplicates
         payments: 4 records, 0 malformed, 1 duplicate
@@ -837,8 +821,8 @@ test "a settled tie has its kept values, and a formula stays as it is" with scen
   claimed = "01020201-0506-0708-090a-0b0c0d0e0f10\n00112233-4455-6677-8899-aabbccddeeff\n"
   paid = "paid,ref\n=1+1,0102020105060708090a0b0c0d0e0f10\n"
   options = "--payments-column ref --payments-keep paid --settle-tie 'reverse 1-4'"
-  with_tool("", () => {
-    expect run_on(claimed, paid, options) == CommandResult {
+  with_exports(claimed, paid, () => {
+    expect run_with(options) == CommandResult {
       stdout: """
         claims: 2 lines, 0 malformed, 0 duplicates
         payments: 1 record, 0 malformed, 0 duplicates
@@ -877,7 +861,7 @@ test "a kept column needs one column of its name, and its export's column option
     ("--claims-keep billed --payments-column ref", "--claims-keep needs --claims-column"),
   )
 
-  with_tool("", () => expect_refusal(run_on(claimed, paid, options), message))
+  with_exports(claimed, paid, () => expect_refusal(run_with(options), message))
 }
 
 test "a header may be the only record, and may repeat a name that isn't asked for" with scenarios {
@@ -887,9 +871,10 @@ test "a header may be the only record, and may repeat a name that isn't asked fo
     3C2D1E0F5A4B78698796A5B4C3D2E1F0,A4A3A2A1B2B1C2C1D1D2E1E2E3E4E5E6,c,d
 
     """
+  claimed = "claim_id,billed"
   options = "--claims-column claim_id --claims-keep billed --payments-column ref"
-  with_tool("", () => {
-    expect run_on("claim_id,billed", paid, options) == CommandResult {
+  with_exports(claimed, paid, () => {
+    expect run_with(options) == CommandResult {
       exit_code: 1,
       stdout: """
         claims: 0 records, 0 malformed, 0 duplicates
@@ -917,8 +902,8 @@ test "a malformed record has its own kept values, and only its text is escaped" 
   paid = "ref,paid\n33221100554477668899AABBCCDDEEFF,96.00\n=VOID,-12.50\n"
   options = "--claims-column claim_id --claims-keep billed --claims-keep provider"
     + " --payments-column ref --payments-keep paid"
-  with_tool("", () => {
-    expect run_on(claimed, paid, options) == CommandResult {
+  with_exports(claimed, paid, () => {
+    expect run_with(options) == CommandResult {
       stdout: """
         claims: 3 records, 2 malformed, 0 duplicates
         payments: 2 records, 1 malformed, 0 duplicates
@@ -958,8 +943,8 @@ test "a malformed record's kept identifier neither matches nor repeats" with sce
     """
   options = "--claims-column claim_id --claims-keep note --claims-keep replaces"
     + " --payments-column ref --payments-keep offsets"
-  with_tool("", () => {
-    expect run_on(claimed, paid, options) == CommandResult {
+  with_exports(claimed, paid, () => {
+    expect run_with(options) == CommandResult {
       stdout: """
         claims: 3 records, 2 malformed, 0 duplicates
         payments: 3 records, 1 malformed, 0 duplicates
@@ -995,8 +980,8 @@ test "a malformed line of an export that isn't CSV has empty cells" with scenari
     80.50,3C2D1E0F5A4B78698796A5B4C3D2E1F0
 
     """
-  with_tool("", () => {
-    expect run_on(claimed, paid, "--payments-column ref --payments-keep paid") == CommandResult {
+  with_exports(claimed, paid, () => {
+    expect run_with("--payments-column ref --payments-keep paid") == CommandResult {
       stdout: """
         claims: 2 lines, 1 malformed, 0 duplicates
         payments: 2 records, 0 malformed, 0 duplicates
@@ -1030,8 +1015,8 @@ test "a malformed line of an export that isn't CSV has empty cells" with scenari
 test "malformed.csv has kept columns after a tie, and none without a keep option" with scenarios {
   claimed = "00112233-4444-6677-8899-aabbccddeeff\n0f1e2d3c-4b5a-6978-8796-a5b4c3d2e1f0\n"
   paid = "ref,memo\n00112233444466778899aabbccddeeff,\n?,3C2D1E0F5A4B78698796A5B4C3D2E1F0\n"
-  with_tool("", () => {
-    expect run_on(claimed, paid, "--payments-column ref --payments-keep memo") == CommandResult {
+  with_exports(claimed, paid, () => {
+    expect run_with("--payments-column ref --payments-keep memo") == CommandResult {
       exit_code: 1,
       stdout: """
         claims: 2 lines, 0 malformed, 0 duplicates
@@ -1073,10 +1058,11 @@ test "a comma too many or too few can't put a patient's name in a kept column" w
     ,Mercy Clinic,Joe Bloggs,12.00
 
     """
+  paid = "ref,patient,paid\n?,Lee, Ann,9.00\n"
   options = "--claims-column claim_id --claims-keep provider --claims-keep billed"
     + " --payments-column ref --payments-keep paid"
-  with_tool("", () => {
-    expect run_on(claimed, "ref,patient,paid\n?,Lee, Ann,9.00\n", options).exit_code == 1
+  with_exports(claimed, paid, () => {
+    expect run_with(options).exit_code == 1
     expect read_file("report/malformed.csv") == """
       export,line,text,claim:provider,claim:billed,payment:paid
       claims,2,"(5 fields, not 4)",,,
@@ -1096,8 +1082,7 @@ test "forgetting a column option puts no patient in the report" with scenarios {
     0f1e2d3c4b5a69788796a5b4c3d2e1f0,Bob Ray,9.00
 
     """
-  with_tool(paid, () => {
-    write_file("claims", "id,billed\n00112233445566778899aabbccddeeff,45.00\n")
+  with_exports("id,billed\n00112233445566778899aabbccddeeff,45.00\n", paid, () => {
     options = "{both_bare} --claims-column id --claims-keep billed"
     expect run_command("claims payments {options} -o report") == CommandResult {
       exit_code: 1,
@@ -1135,8 +1120,8 @@ test "forgetting a column option puts no patient in the report" with scenarios {
 
 test "one line that fits shows the others of its own export, and of no other" with scenarios {
   (first, second) = ("00112233445566778899aabbccddeeff", "0f1e2d3c4b5a69788796a5b4c3d2e1f0")
-  with_tool("{second};void\n123456789abcdef00fedcba987654321\n", () => {
-    write_file("claims", "id;note\n{first};void\n")
+  paid = "{second};void\n123456789abcdef00fedcba987654321\n"
+  with_exports("id;note\n{first};void\n", paid, () => {
     expect run_command("claims payments {both_bare} -o report") == CommandResult {
       exit_code: 1,
       stdout: """
@@ -1192,9 +1177,9 @@ test "if no line of an export fits, only their count affects the report and the 
   is_other_csv: Bool,
 ) with scenarios {
   (export, id, other, other_id) = if is_claims {
-    ("claims", claims.lines()[0], "payments", one_guid.trim())
+    ("claims", counting_claims.lines()[0], "payments", one_guid.trim())
   } else {
-    ("payments", one_guid.trim(), "claims", claims.lines()[0])
+    ("payments", one_guid.trim(), "claims", counting_claims.lines()[0])
   }
 
   lines = notes.map(note => {
@@ -1203,7 +1188,7 @@ test "if no line of an export fits, only their count affects the report and the 
   })
 
   options = if is_other_csv { "--{other}-column id --{other}-keep id" } else { "" }
-  with_tool("", () => {
+  with_exports("", "", () => {
     write_file(other, "id\n{other_id}\n{other_id}\n?\n")
     blanks = List<List<u8>>.filled(lines.size, [])
     expect all_output(export, lines, options, "report")
@@ -1230,9 +1215,7 @@ test "a pattern's punctuation is compared byte for byte, in any encoding" with s
     each,
     "08090a0b0c0d0e0f",
   ]))
-  with_tool("", () => {
-    write_file("claims", concat([header, lines.join("\n".bytes)]))
-    write_file("payments", concat([header, lines[0]]))
+  with_exports(concat([header, lines.join("\n".bytes)]), concat([header, lines[0]]), () => {
     ran = run_command("claims payments {both} {options} -o report")
     expect ran.exit_code == 0 and ran.stdout.contains("5 malformed, 0 duplicates\n")
 
@@ -1263,8 +1246,9 @@ test "a byte-order mark, CR LF and a prefix are read, and a repeat keeps its cas
     0x33221100554477668899AABBCCDDEEFF
 
     """
-  with_tool("", () => {
-    expect run_on(claimed, paid, "--payments-pattern '{prefixed}'") == CommandResult {
+  with_exports(claimed, paid, () => {
+    first = "claims payments --claims-pattern {dashed} --payments-pattern '{prefixed}' -o report"
+    expect run_command(first) == CommandResult {
       stdout: """
         claims: 5 lines, 1 malformed, 1 duplicate
         payments: 3 lines, 1 malformed, 0 duplicates
@@ -1303,8 +1287,10 @@ test "a byte-order mark, CR LF and a prefix are read, and a repeat keeps its cas
 
 test "the x of a prefix counts as a digit unless it has a backslash" with scenarios {
   paid = "0x33221100554477668899AABBCCDDEEFF\n"
-  with_tool("", () => {
-    ran = run_on(two_claims, paid, "--payments-pattern 0x{bare}")
+  with_exports(two_claims, paid, () => {
+    ran = run_command(
+      "claims payments --claims-pattern {dashed} --payments-pattern 0x{bare} -o report"
+    )
     expect_refusal(ran, "--payments-pattern needs an x for each of 32 digits, but has 33")
   })
 }
@@ -1330,8 +1316,8 @@ test "the last column option counts, and a column may be kept twice or unnamed" 
   options = "--claims-column note --claims-column id"
     + " --claims-keep billed --claims-keep '' --claims-keep billed"
     + " --payments-column ref --payments-keep paid"
-  with_tool("", () => {
-    expect run_on(claimed, paid, options) == CommandResult {
+  with_exports(claimed, paid, () => {
+    expect run_with(options) == CommandResult {
       stdout: """
         claims: 2 records, 0 malformed, 0 duplicates
         payments: 3 records, 0 malformed, 1 duplicate
@@ -1378,8 +1364,8 @@ test "the last column option counts, and a column may be kept twice or unnamed" 
 test "a name that the claims' header lacks is refused before any bad quote" with scenarios {
   claimed = "id,amount\n00112233-4455-6677-8899-aabbccddeeff,\"120.00\n"
   paid = "ref,paid\n33221100554477668899AABBCCDDEEFF,\"96.00\n"
-  with_tool("", () => {
-    ran = run_on(claimed, paid, "--claims-column id --claims-keep billed --payments-column ref")
+  with_exports(claimed, paid, () => {
+    ran = run_with("--claims-column id --claims-keep billed --payments-column ref")
     expect_refusal(ran, "\"claims\": needs exactly one column named 'billed', but has 0")
   })
 }
