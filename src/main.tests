@@ -34,6 +34,39 @@ fn with_exports(claims: [u8], payments: [u8], scene: fn()) {
 
 fn run_with(options: Str) -> CommandResult { run_command("{command} {options}") }
 
+fn expect_refusal(ran: CommandResult, message: Str) {
+  expect ran == CommandResult { exit_code: 2, stderr: "reconcile: {message}\n" }
+  main_host().edit_disk(disk => {
+    expect not disk.files.any((name, _) => name.contains("report"))
+  })
+}
+
+// Runs the command over and over, and pauses each run at a later file operation than the last, for
+// `interfere` to act as another program might. Each run starts with no report, after `prepare`.
+// `check` judges the run, and returns true once the interference has come too late.
+fn interfere_ever_later<S: Copy + Owned, T: Owned>(
+  arguments: Str,
+  max_operations: Int,
+  prepare: fn() -> S,
+  interfere: concurrent fn(S) -> T,
+  check: fn(CommandResult, T?) -> Bool,
+) {
+  for operation in 1..max_operations {
+    main_host().run_function(() => io.remove_tree("report"))
+    prepared = prepare()
+    (ran, interference) = sim.pause_at_file_operation(
+      operation,
+      1m,
+      () => run_command(arguments),
+      _ => interfere(prepared),
+    )
+
+    if check(ran, interference) { return }
+  }
+
+  panic("the interference comes too late within {max_operations} file operations")
+}
+
 test "a run prints its summary and saves its report" with scenarios {
   summary = """
     claims: 2 lines, 0 malformed, 0 duplicates
@@ -369,25 +402,23 @@ test "two names are refused exactly if they lead to one file" (
 
 test "no claim pays itself, whenever the payments become a link to the claims" with scenarios {
   with_exports(counting_claims, "", () => {
-    // The link comes later each time, until it comes too late to be seen.
-    for operation in 1..100 {
-      payments: Path = "./payments{operation}"
-      write_file("payments{operation}", "")
-      (ran, _) = sim.pause_at_file_operation(
-        operation,
-        1m,
-        () => run_command("claims payments{operation} {both_dashed} --out report"),
-        _ => main_host().run_function(() => {
-          io.remove(payments)
-          file_details.make_symlink("claims", payments)
-        }),
-      )
-
-      if ran.stdout.ends_with("left over: 2 claims and 0 payments\n") { return }
-      expect ran == same_file
-    }
-
-    panic("the payments are opened within 100 file operations")
+    interfere_ever_later(
+      "claims payments {both_dashed} --out report",
+      max_operations: 100,
+      prepare: () => {
+        main_host().run_function(() => io.remove("payments"))
+        write_file("payments", "")
+      },
+      interfere: _ => main_host().run_function(() => {
+        io.remove("payments")
+        file_details.make_symlink("claims", "payments")
+      }),
+      check: (ran, _) => {
+        is_too_late = ran.stdout.ends_with("left over: 2 claims and 0 payments\n")
+        expect is_too_late or ran == same_file
+        is_too_late
+      },
+    )
   })
 }
 
@@ -409,21 +440,10 @@ fn write_claims(text: Str, keeps_time: Bool) {
   }
 }
 
-// Returns how a run ends if another program rewrites the claims just before that file operation.
-// The repeated claim misleads the sample, so that they're read twice. The padding is there because
-// a small export would be held in memory.
-fn run_with_rewrite(operation: Int, keeps_time: Bool) -> CommandResult {
-  repeated = "00010203-0405-0607-0809-0a0b0c0d0e0f\n".repeat(2)
-  padding = "?".repeat(block_bytes)
-  write_claims("{repeated}10111213-1415-1617-1819-1a1b1c1d1e1f\n{padding}", keeps_time)
-  (ran, _) = sim.pause_at_file_operation(
-    operation,
-    1m,
-    () => run_command("claims payments {patterns} --out report{operation}"),
-    _ => write_claims("{repeated}ffffffff-ffff-ffff-ffff-ffffffffffff\n{padding}", keeps_time),
-  )
-
-  ran
+// The repeated claim misleads the sample, so that the claims are read twice. The padding is there
+// because a small export would be held in memory.
+fn claims_ending_with(last: Str) -> Text {
+  "{counting_claims.lines()[0]}\n".repeat(2) + "{last}\n" + "?".repeat(block_bytes)
 }
 
 test "claims that choose differently when read again exit with 2, and save nothing" with scenarios {
@@ -435,22 +455,26 @@ test "claims that choose differently when read again exit with 2, and save nothi
     (false, "\"claims\": it has changed since it was read"),
   )
 
-  with_exports(counting_claims, one_guid + one_unchanged, () => {
+  tied = claims_ending_with(counting_claims.lines()[1])
+  untied = claims_ending_with("ffffffff-ffff-ffff-ffff-ffffffffffff")
+  with_exports(tied, one_guid + one_unchanged, () => {
     var exit_codes = List<Int>()
-    while not exit_codes.has(1) {
-      operation = exit_codes.size + 1
-      ran = run_with_rewrite(operation, keeps_time)
-      exit_codes.push(ran.exit_code)
-      if ran.exit_code == 2 {
-        expect ran.stdout == ""
-        expect ran.stderr == "reconcile: {message}\n"
-        main_host().edit_disk(disk => {
-          expect not disk.files.any((name, _) => name.contains("report{operation}"))
-        })
-      } else {
-        expect read_file("report{operation}/summary.txt") == ran.stdout
-      }
-    }
+    interfere_ever_later(
+      command,
+      max_operations: 1000,
+      prepare: () => write_claims(tied, keeps_time),
+      interfere: _ => write_claims(untied, keeps_time),
+      check: (ran, _) => {
+        exit_codes.push(ran.exit_code)
+        if ran.exit_code == 2 {
+          expect_refusal(ran, message)
+        } else {
+          expect read_file("report/summary.txt") == ran.stdout
+        }
+
+        ran.exit_code == 1
+      },
+    )
 
     // Before both readings, the rewrite breaks a tie. After both, it isn't seen.
     exit_codes.dedup()
@@ -458,29 +482,46 @@ test "claims that choose differently when read again exit with 2, and save nothi
   })
 }
 
+// Rewrites the payments from `before` to `after` at each moment of a run. Each run has to be
+// refused, or else give the answer for one version. Returns how many were refused.
+fn refusals_of_rewrite(before: Str, after: Str, options: Str = "") -> Int {
+  write_file("payments", before)
+  for_before = run_command("claims payments {patterns} {options} -o before")
+  write_file("payments", after)
+  for_after = run_command("claims payments {patterns} {options} -o after")
+
+  var refusals = 0
+  interfere_ever_later(
+    "{command} {options}",
+    max_operations: 100,
+    prepare: () => write_file("payments", before),
+    interfere: _ => write_file("payments", after),
+    check: (ran, _) => {
+      if ran != for_before and ran != for_after {
+        expect_refusal(ran, "\"payments\": it has changed since it was read")
+        refusals += 1
+      }
+
+      ran == for_before
+    },
+  )
+
+  refusals
+}
+
 test "a small export that's rewritten at any moment is read as one version" with scenarios {
-  versions: List<Text> = [one_guid, one_unchanged.repeat(2)]
   with_exports(counting_claims, "", () => {
-    results = versions.map(version => {
-      write_file("payments", version)
-      run_command("{command}-of-{version.size}")
-    })
+    expect refusals_of_rewrite(one_guid, one_unchanged.repeat(2)) == 0
+  })
+}
 
-    // The rewrite comes later each time, until it comes too late to be seen.
-    for operation in 1..100 {
-      write_file("payments", versions[0])
-      (ran, _) = sim.pause_at_file_operation(
-        operation,
-        1m,
-        () => run_command("{command}{operation}"),
-        _ => write_file("payments", versions[1]),
-      )
+test "a large CSV export that's rewritten is refused, or read as one version" with scenarios {
+  set_time_limit(120s)
 
-      if ran == results[0] { return }
-      expect ran == results[1]
-    }
-
-    panic("the payments are read within 100 file operations")
+  note = "?".repeat(block_bytes)
+  (before, after) = ("note,id\n\"\n{note}\",{one_guid}", "note,id\n{note},{one_unchanged},\n")
+  with_exports(counting_claims, "", () => {
+    expect refusals_of_rewrite(before, after, "--payments-column id") > 0
   })
 }
 
@@ -506,7 +547,7 @@ test "whatever fails, the report is whole or absent" with scenarios {
   with_exports(counting_claims, one_guid, () => check_all_or_nothing(command))
 }
 
-test "so is one that replaces an empty folder" with scenarios {
+test "whatever fails, a report that replaces an empty folder is whole or absent" with scenarios {
   set_time_limit(120s)
 
   with_exports(counting_claims, one_guid, () => {
@@ -554,47 +595,41 @@ test "a change to the empty folder holds, unless only the rename is left" with s
 
   claimed = "{counting_claims.lines()[0]}\n".repeat(repeats) + counting_claims.lines()[1]
   with_exports(claimed, one_guid + one_unchanged, () => {
-    // The change comes later each time, until the report is there. Each run that misses it notes
-    // how many changes it had made to the disk by then.
+    // Each run that misses the change notes how many changes it had made to the disk by then.
     var missed_after = Set<Int>()
-    for operation in 1..1000 {
-      folder: Path = "./report"
-      main_host().run_function(() => {
-        io.remove_tree(folder)
-        file_details.make_folder(folder, 0o755)
-      })
+    interfere_ever_later(
+      command,
+      max_operations: 1000,
+      prepare: () => {
+        main_host().run_function(() => file_details.make_folder("report", 0o755))
+        disk_changes()
+      },
+      interfere: start => {
+        progress = disk_changes() - start
+        is_saved = read_file("report/summary.txt") is not none
+        wanted = main_host()
+          .run_function(() => if is_saved { [] } else { change_folder("report", change) })
+        (progress, is_saved, wanted)
+      },
+      check: (ran, interference) => {
+        (progress, is_saved, wanted) = interference else panic("a run syncs after its rename")
+        is_refused = ran.exit_code == 3
+        if is_saved {
+          expect not is_refused
+          expect missed_after.keys().all(count => count == progress - 1)
+          return true
+        }
 
-      start = disk_changes()
-      (ran, paused) = sim.pause_at_file_operation(
-        operation,
-        1m,
-        () => run_command(command),
-        _ => {
-          progress = disk_changes() - start
-          is_saved = read_file("report/summary.txt") is not none
-          wanted = main_host()
-            .run_function(() => if is_saved { [] } else { change_folder(folder, change) })
-          (progress, is_saved, wanted)
-        },
-      )
+        expect read_file("report/summary.txt") == if is_refused { none } else { ran.stdout }
+        if progress > 0 and not is_refused {
+          missed_after.add(progress)
+        } else if is_refused or change is not :removed {
+          expect main_host().run_function(() => mode_and_owners("report")) == wanted
+        }
 
-      (progress, is_saved, wanted) = paused else panic("a run syncs after its rename")
-      if is_saved {
-        expect ran.exit_code != 3
-        expect missed_after.keys().all(count => count == progress - 1)
-        return
-      }
-
-      is_refused = ran.exit_code == 3
-      expect read_file("report/summary.txt") == if is_refused { none } else { ran.stdout }
-      if progress > 0 and not is_refused {
-        missed_after.add(progress)
-      } else if is_refused or change is not :removed {
-        expect main_host().run_function(() => mode_and_owners(folder)) == wanted
-      }
-    }
-
-    panic("a report is saved within 1,000 file operations")
+        false
+      },
+    )
   })
 }
 
@@ -602,13 +637,6 @@ test "two runs into one folder don't mix their reports" with scenarios {
   with_exports(counting_claims, one_guid, () => {
     write_file("tied", one_guid + one_unchanged)
     check_concurrent(command, "claims tied {patterns} --out report")
-  })
-}
-
-fn expect_refusal(ran: CommandResult, message: Str) {
-  expect ran == CommandResult { exit_code: 2, stderr: "reconcile: {message}\n" }
-  main_host().edit_disk(disk => {
-    expect not disk.files.any((name, _) => name.contains("report"))
   })
 }
 
@@ -702,50 +730,6 @@ test "one file is refused as both exports, though different columns are named" w
   with_exports("", "a,b\n", () => {
     columns = "--claims-column a --payments-column b"
     expect run_command("payments ./payments {patterns} {columns} --out report") == same_file
-  })
-}
-
-test "a large CSV export that's rewritten is refused, or read as one version" with scenarios {
-  set_time_limit(120s)
-
-  note = "?".repeat(block_bytes)
-  versions: List<Text> = ["note,id\n\"\n{note}\",{one_guid}", "note,id\n{note},{one_unchanged},\n"]
-
-  options = "--payments-column id"
-  with_exports(counting_claims, "", () => {
-    results = versions.map(version => {
-      write_file("payments", version)
-      run_command("{command}-of-{version.size} {options}")
-    })
-
-    // The rewrite comes later each time, until it comes too late to be seen.
-    var was_refused = false
-    for operation in 1..100 {
-      write_file("payments", versions[0])
-      (ran, _) = sim.pause_at_file_operation(
-        operation,
-        1m,
-        () => run_command("{command}{operation} {options}"),
-        _ => write_file("payments", versions[1]),
-      )
-
-      if ran == results[0] {
-        expect was_refused
-        return
-      }
-
-      if ran != results[1] {
-        was_refused = true
-        expect ran == CommandResult {
-          exit_code: 2,
-          stderr: "reconcile: \"payments\": it has changed since it was read\n",
-        }
-
-        expect read_file("report{operation}/summary.txt") is none
-      }
-    }
-
-    panic("the payments are read within 100 file operations")
   })
 }
 
