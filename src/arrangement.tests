@@ -1,7 +1,8 @@
 import codec
 import ./plain
+import ./samples { Family }
 
-const counting: Id = [0, 1, 2, 3, 4, 5, 6, 7, 8, 9, 10, 11, 12, 13, 14, 15]
+const counting = Family.counting.bytes
 
 fn moved_by(name: Str) -> Text? {
   arrangement = try catalog.first_where(arrangement => arrangement.name == name)

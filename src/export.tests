@@ -1,16 +1,13 @@
 import ./dry_run { DryRun }
-
-const a = "0123456789abcdef-0123456789abcdef"
-const b = "ffffffffffffffff-0000000000000000"
+import ./samples { a_dashed, b_dashed, dashed }
 
 // Claims and payments are sorted by different code, so this tries the text as each.
 fn export_of(text: [u8]) -> Export {
-  pattern = "xxxxxxxxxxxxxxxx-xxxxxxxxxxxxxxxx"
   piece_size = each(7, 70, 700)
   if each(true, false) {
-    DryRun(text, "", pattern, piece_size).outcome.claims
+    DryRun(text, "", dashed, piece_size).outcome.claims
   } else {
-    DryRun("", text, pattern, piece_size).outcome.payments
+    DryRun("", text, dashed, piece_size).outcome.payments
   }
 }
 
@@ -35,18 +32,20 @@ fn Export.show_malformed(self) -> List<Text> {
 }
 
 test "each line is distinct, a duplicate or malformed" {
-  export = export_of("{a}\nnonsense\n{b}\n{a.upper_ascii()}\n\n {b}\n{a}\nnonsense\n")
+  export = export_of(
+    "{a_dashed}\nnonsense\n{b_dashed}\n{a_dashed.upper_ascii()}\n\n {b_dashed}\n{a_dashed}\nnonsense\n"
+  )
   expect export.line_count == 8
-  expect export.show(export.first_lines()) == ["1:{a}", "3:{b}"]
-  expect export.show_malformed() == ["2:nonsense", "5:", "6: {b}", "8:nonsense"]
+  expect export.show(export.first_lines()) == ["1:{a_dashed}", "3:{b_dashed}"]
+  expect export.show_malformed() == ["2:nonsense", "5:", "6: {b_dashed}", "8:nonsense"]
   expect export.duplicates().map(each => (each.line.number, each.first_number)) == [(4, 1), (7, 1)]
 }
 
 test "a byte-order mark and line breaks aren't part of a line" {
   start = each("", "\u{feff}")
   line_break = each("\n", "\r\n")
-  export = export_of("{start}{a}{line_break}{b}{each("", line_break)}")
-  expect export.show(export.first_lines()) == ["1:{a}", "2:{b}"]
+  export = export_of("{start}{a_dashed}{line_break}{b_dashed}{each("", line_break)}")
+  expect export.show(export.first_lines()) == ["1:{a_dashed}", "2:{b_dashed}"]
   expect export.line_count == 2
 }
 

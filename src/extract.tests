@@ -1,5 +1,4 @@
-const bare = "x".repeat(32)
-const a = "000102030405060708090a0b0c0d0e0f"
+import ./samples { a, bare }
 
 // Returns each record's line, its line among the identifiers, and its fault.
 fn extracted(text: Str, id: Str, pattern: Str = bare) -> List<(Int, Text, Text)> {

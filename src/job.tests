@@ -6,11 +6,9 @@ import ./block { block_bytes }
 import ./dry_run { job_of }
 import ./id { Id }
 import ./plain { Printed }
-import ./samples { Sample, as_csv, one_family, plain_report, print, random_ids }
+import ./samples { Sample, as_csv, bare, dashed, one_family, plain_report, print, random_ids }
 
 with Fs, Disk, FileInfo, FileControl = FakeDisk.new(), Process = FakeProcess.new()
-
-const bare = "x".repeat(32)
 
 fn expect_plain_report(claims: Printed, payments: Printed, piece_size: Size, named: Size? = none) {
   _ = job_of(claims, payments, piece_size, named).save_report("out")
@@ -114,7 +112,7 @@ const example_claims: [u8] = embed "../example/claims.txt"
 const example_payments: [u8] = embed "../example/payments.txt"
 
 test "so is the example's" {
-  claims = Printed { pattern: "xxxxxxxx-xxxx-xxxx-xxxx-xxxxxxxxxxxx".bytes, bytes: example_claims }
+  claims = Printed { pattern: dashed.bytes, bytes: example_claims }
   expect_plain_report(claims, Printed { pattern: bare.bytes, bytes: example_payments }, block_bytes)
 }
 

@@ -8,18 +8,14 @@ import server/scenarios {
   run_command, start_command, write_file,
 }
 import ./block { block_bytes }
+import ./samples { a_as_guid, a_dashed, b, b_dashed, bare, dashed }
 
-const dashed = "xxxxxxxx-xxxx-xxxx-xxxx-xxxxxxxxxxxx"
-const bare = "XXXXXXXXXXXXXXXXXXXXXXXXXXXXXXXX"
-const patterns = "--claims-pattern {dashed} --payments-pattern {bare}"
+const patterns = "--claims-pattern {dashed} --payments-pattern {bare.upper_ascii()}"
 const command = "claims payments {patterns} --out report"
 
-const counting_claims = """
-  00010203-0405-0607-0809-0a0b0c0d0e0f
-  10111213-1415-1617-1819-1a1b1c1d1e1f
-  """
-const one_guid = "030201000504070608090A0B0C0D0E0F\n"
-const one_unchanged = "101112131415161718191A1B1C1D1E1F\n"
+const counting_claims = "{a_dashed}\n{b_dashed}"
+const one_guid = "{a_as_guid.upper_ascii()}\n"
+const one_unchanged = "{b.upper_ascii()}\n"
 
 const two_claims = """
   00112233-4455-6677-8899-aabbccddeeff
@@ -443,7 +439,7 @@ fn write_claims(text: Str, keeps_time: Bool) {
 // The repeated claim misleads the sample, so that the claims are read twice. The padding is there
 // because a small export would be held in memory.
 fn claims_ending_with(last: Str) -> Text {
-  "{counting_claims.lines()[0]}\n".repeat(2) + "{last}\n" + "?".repeat(block_bytes)
+  "{a_dashed}\n".repeat(2) + "{last}\n" + "?".repeat(block_bytes)
 }
 
 test "claims that choose differently when read again exit with 2, and save nothing" with scenarios {
@@ -455,7 +451,7 @@ test "claims that choose differently when read again exit with 2, and save nothi
     (false, "\"claims\": it has changed since it was read"),
   )
 
-  tied = claims_ending_with(counting_claims.lines()[1])
+  tied = claims_ending_with(b_dashed)
   untied = claims_ending_with("ffffffff-ffff-ffff-ffff-ffffffffffff")
   with_exports(tied, one_guid + one_unchanged, () => {
     var exit_codes = List<Int>()
@@ -593,7 +589,7 @@ test "a change to the empty folder holds, unless only the rename is left" with s
     (FolderChange.removed, 1),
   )
 
-  claimed = "{counting_claims.lines()[0]}\n".repeat(repeats) + counting_claims.lines()[1]
+  claimed = "{a_dashed}\n".repeat(repeats) + b_dashed
   with_exports(claimed, one_guid + one_unchanged, () => {
     // Each run that misses the change notes how many changes it had made to the disk by then.
     var missed_after = Set<Int>()
@@ -1161,9 +1157,9 @@ test "if no line of an export fits, only their count affects the report and the 
   is_other_csv: Bool,
 ) with scenarios {
   (export, id, other, other_id) = if is_claims {
-    ("claims", counting_claims.lines()[0], "payments", one_guid.trim())
+    ("claims", a_dashed, "payments", one_guid.trim())
   } else {
-    ("payments", one_guid.trim(), "claims", counting_claims.lines()[0])
+    ("payments", one_guid.trim(), "claims", a_dashed)
   }
 
   lines = notes.map(note => {

@@ -1,7 +1,6 @@
 import codec
 import ./plain
-
-const dashed = "xxxxxxxx-xxxx-xxxx-xxxx-xxxxxxxxxxxx"
+import ./samples { bare, dashed }
 
 const example: Id = [
   0x01, 0x23, 0x45, 0x67, 0x89, 0xab, 0xcd, 0xef, 0xfe, 0xdc, 0xba, 0x98, 0x76, 0x54, 0x32, 0x10,
@@ -18,7 +17,7 @@ test "punctuation is stripped, and digits may be in either case" {
 }
 
 test "a backslash makes the next character stand for itself" {
-  pattern = Pattern(`0\x` + "x".repeat(32) + `\\`)
+  pattern = Pattern(`0\x` + bare + `\\`)
   expect pattern.read(`0x0123456789abcdeffedcba9876543210\`)?.id == example
   expect pattern.read(`000123456789abcdeffedcba9876543210\`) is none
 }
@@ -36,7 +35,7 @@ test "a line of another size doesn't fit" {
 test "a bad pattern is refused" {
   expect Pattern("") fails :wrong_digit_count(0)
   expect Pattern("x".repeat(31)) fails :wrong_digit_count(31)
-  expect Pattern("0x" + "x".repeat(32)) fails :wrong_digit_count(33)
+  expect Pattern("0x" + bare) fails :wrong_digit_count(33)
   expect Pattern(dashed + `\`) fails :unfinished_escape
   expect Pattern(dashed + each("\n", "\r", "\\\n")) fails :line_break
 }

@@ -1,6 +1,7 @@
 import codec
 import csv
 import ./id { Id }
+import ./samples { bare }
 
 fn reprinted(pattern: Pattern, number: Size, text: [u8]) -> Text {
   reading = pattern.read(text) else panic("the line fits")
@@ -27,7 +28,7 @@ test "numbers of every length are printed in full" {
   text = "a".repeat(32)
   for zeros in 1..=16 {
     for number in [10.pow(zeros) - 1, 10.pow(zeros), 12_345_678_901_234_567 / 10.pow(zeros)] {
-      expect reprinted(Pattern("x".repeat(32)), number, text) == "{number},{text}\n"
+      expect reprinted(Pattern(bare), number, text) == "{number},{text}\n"
     }
   }
 }

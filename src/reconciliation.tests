@@ -1,13 +1,8 @@
 import ./dry_run { DryRun }
-
-const a = "000102030405060708090a0b0c0d0e0f"
-const a_as_guid = "030201000504070608090a0b0c0d0e0f"
-const b = "101112131415161718191a1b1c1d1e1f"
-const b_as_guid = "131211101514171618191a1b1c1d1e1f"
-const c = "202122232425262728292a2b2c2d2e2f"
+import ./samples { a, a_as_guid, b, b_as_guid, bare, c }
 
 fn reconcile(claims: [Str], payments: [Str]) -> DryRun {
-  DryRun(claims.join("\n"), payments.join("\n"), "x".repeat(32))
+  DryRun(claims.join("\n"), payments.join("\n"), bare)
 }
 
 fn unmatched(export: Export) -> List<Size> {

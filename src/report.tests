@@ -5,13 +5,7 @@ import ./dry_run { DryRun, input_of }
 import ./ledger { Ledger }
 import ./pattern { Pattern }
 import ./plain { Printed }
-import ./samples { Sample }
-
-const bare = "xxxxxxxxxxxxxxxxxxxxxxxxxxxxxxxx"
-const a = "000102030405060708090a0b0c0d0e0f"
-const a_backward = "0F0E0D0C0B0A09080706050403020100"
-const b = "101112131415161718191a1b1c1d1e1f"
-const c = "202122232425262728292a2b2c2d2e2f"
+import ./samples { Sample, a, a_backward, b, bare, c }
 
 fn reconcile(claims: [u8], payments: [u8], pattern: Str = bare) -> DryRun {
   DryRun(claims, payments, pattern)

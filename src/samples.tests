@@ -1,5 +1,4 @@
-// Identifiers for generated tests. Random ones would never match, so these come from a few families
-// whose members are rearrangements of one another.
+// The patterns, identifiers and exports that tests share.
 import codec
 import random
 import ./arrangement { catalog }
@@ -9,7 +8,21 @@ import ./index { Index }
 import ./plain { Columns, Printed }
 import ./shard { Part }
 
-// The symmetric families look the same under several arrangements, which makes ties.
+pub const bare = "x".repeat(32)
+pub const dashed = "xxxxxxxx-xxxx-xxxx-xxxx-xxxxxxxxxxxx"
+
+// Three identifiers that match only themselves, and other ways to print them.
+pub const a = "000102030405060708090a0b0c0d0e0f"
+pub const a_dashed = "00010203-0405-0607-0809-0a0b0c0d0e0f"
+pub const a_as_guid = "030201000504070608090a0b0c0d0e0f"
+pub const a_backward = "0F0E0D0C0B0A09080706050403020100"
+pub const b = "101112131415161718191a1b1c1d1e1f"
+pub const b_dashed = "10111213-1415-1617-1819-1a1b1c1d1e1f"
+pub const b_as_guid = "131211101514171618191a1b1c1d1e1f"
+pub const c = "202122232425262728292a2b2c2d2e2f"
+
+// Random identifiers would never match, so generated tests take rearrangements of a few families.
+// The symmetric ones look the same under several arrangements, which makes ties.
 pub table Family | bytes: Id {
   counting       | [0, 1, 2, 3, 4, 5, 6, 7, 8, 9, 10, 11, 12, 13, 14, 15]
   one_bit_off    | [0, 1, 2, 3, 4, 5, 6, 7, 8, 9, 10, 11, 12, 13, 14, 14]
@@ -61,8 +74,8 @@ pub fn parts_of(ids: [Id]) -> List<Part> {
 pub fn index_of(ids: [Id]) -> Index { Index(ids, parts_of(ids)) }
 
 const patterns: List<List<u8>> = [
-  "x".repeat(32).into_bytes(),
-  "xxxxxxxx-xxxx-xxxx-xxxx-xxxxxxxxxxxx".bytes,
+  bare.bytes,
+  dashed.bytes,
   "\"{"x".repeat(31)}\",x".into_bytes(),
   concat(["Ab·", "xx:".repeat(16)]),
   concat([[0xef], "x".repeat(16), [0x96], "x".repeat(16), [0xa0]]),  // This isn't UTF-8.
