@@ -1,66 +1,16 @@
-// These tests run the real main on a simulated machine.
+// What a run prints and how it exits. The other tests of the whole command are in src/command/.
 import file_details
 import io
-import sim
 import system { decode_file_name }
 import server/scenarios {
   CommandResult, check_all_or_nothing, check_concurrent, main_host, read_file, read_file_bytes,
   run_command, start_command, write_file,
 }
 import ./block { block_bytes }
-import ./samples { a_as_guid, a_dashed, b, b_dashed, bare, dashed }
-
-const patterns = "--claims-pattern {dashed} --payments-pattern {bare.upper_ascii()}"
-const command = "claims payments {patterns} --out report"
-
-const counting_claims = "{a_dashed}\n{b_dashed}"
-const one_guid = "{a_as_guid.upper_ascii()}\n"
-const one_unchanged = "{b.upper_ascii()}\n"
-
-const two_claims = """
-  00112233-4455-6677-8899-aabbccddeeff
-  0f1e2d3c-4b5a-6978-8796-a5b4c3d2e1f0
-
-  """
-
-// Runs `scene` on a machine whose files `claims` and `payments` have these contents.
-fn with_exports(claims: [u8], payments: [u8], scene: fn()) {
-  scenarios.run(main, autostart: false, files: [("claims", claims), ("payments", payments)], scene)
-}
-
-fn run_with(options: Str) -> CommandResult { run_command("{command} {options}") }
-
-fn expect_refusal(ran: CommandResult, message: Str) {
-  expect ran == CommandResult { exit_code: 2, stderr: "reconcile: {message}\n" }
-  main_host().edit_disk(disk => {
-    expect not disk.files.any((name, _) => name.contains("report"))
-  })
-}
-
-// Runs the command over and over, and pauses each run at a later file operation than the last, for
-// `interfere` to act as another program might. Each run starts with no report, after `prepare`.
-// `check` judges the run, and returns true once the interference has come too late.
-fn interfere_ever_later<S: Copy + Owned, T: Owned>(
-  arguments: Str,
-  max_operations: Int,
-  prepare: fn() -> S,
-  interfere: concurrent fn(S) -> T,
-  check: fn(CommandResult, T?) -> Bool,
-) {
-  for operation in 1..max_operations {
-    main_host().run_function(() => io.remove_tree("report"))
-    prepared = prepare()
-    (ran, interference) = sim.pause_at_file_operation(
-      operation,
-      1m,
-      () => run_command(arguments),
-      _ => interfere(prepared),
-    )
-
-    if check(ran, interference) { return }
-  }
-
-  panic("the interference comes too late within {max_operations} file operations")
+import ./samples { a_dashed, b_dashed, bare, dashed }
+import ./command/tool {
+  both_bare, command, counting_claims, expect_refusal, interfere_ever_later, one_guid,
+  one_unchanged, patterns, run_with, two_claims, with_exports,
 }
 
 test "a run prints its summary and saves its report" with scenarios {
@@ -210,8 +160,6 @@ test "nothing is paired if an outright winner beats the named arrangement" with 
       == ["arrangements.csv", "duplicates.csv", "malformed.csv", "summary.txt"]
   })
 }
-
-const both_bare = "--claims-pattern {bare} --payments-pattern {bare}"
 
 test "serial numbers that a 2-byte swap fits best aren't paired under another name" with scenarios {
   swapped = "reverse 1-2 3-4 5-6 7-8 9-10 11-12 13-14 15-16"
