@@ -6,7 +6,7 @@ import file_details
 import file_trees { TreeWriter }
 import io
 import queue { Queue, Request, Response }
-import system { Disk, OpenFile, OpenMode }
+import system { Disk }
 import tasks
 import unix { FileControl, FileInfo }
 
@@ -148,7 +148,13 @@ fn interrupted() -> error.Error { error.other("the save was interrupted") }
 // The rest runs on the writer's thread.
 
 fn write_folder(target: Target) {
-  write_tree(target) catch e {
+  {
+    if target.original is some(original) {
+      replace_folder(target.path, original)
+    } else {
+      create_folder(target.path)
+    }
+  } catch e {
     _ = queue.put(replies, :failed(e))
     return
   }
@@ -156,32 +162,37 @@ fn write_folder(target: Target) {
   _ = queue.put(replies, :saved)
 }
 
-fn write_tree(target: Target) {
-  folder = target.path
+const tree_options = system.TreeOptions { max_total_bytes: Size.largest(), mode: 0o666 }
 
-  // A folder that's made later isn't replaced, since its permissions would be lost.
-  is_replacing = target.original is not none
-  options = system.TreeOptions {
-    max_total_bytes: Size.largest(),
-    mode: 0o666,
-    allow_empty_target: is_replacing,
-    durable: not is_replacing,  // Its own syncs would come after `prepare_to_replace`.
-  }
+// An empty folder that's made meanwhile isn't replaced, since its permissions would be lost.
+fn create_folder(folder: Path) {
+  file_trees.save_tree_with(folder, tree_options, (edit tree) => {
+    // Only the early syncs need these, and the save is as durable without them.
+    places = empty_trees(folder) catch _ { [] }
+    write_and_sync(edit tree, places)
+  })
+}
 
+fn replace_folder(folder: Path, original: Original) {
+  // The library's own syncs would come after `prepare_to_replace`.
+  options = system.TreeOptions { ..tree_options, allow_empty_target: true, durable: false }
   file_trees.save_tree_with(folder, options, (edit tree) => {
-    if target.original is some(original) { keep_permissions(folder, original) }
-    with Grown = Queue<Text>.new(1) {
-      _ = tasks.all(
-        () => write_files(edit tree),
-        () => tasks.each_index(syncs_at_once, _ => sync_early(folder) catch e { fail e.error() }),
-      )
-    }
-
-    if target.original is some(original) { prepare_to_replace(folder, original) }
+    places = empty_trees(folder) catch e { fail e.error() }
+    keep_permissions(original, places)
+    write_and_sync(edit tree, places)
+    prepare_to_replace(folder, original)
   })
 
-  if is_replacing {
-    sync_name(folder) catch e { fail e.error() }
+  sync_name(folder) catch e { fail e.error() }
+}
+
+// `places` are the folders that may be the tree's.
+fn write_and_sync(edit tree: TreeWriter, places: [io.Folder]) {
+  with Grown = Queue<Text>.new(1) {
+    _ = tasks.all(
+      () => write_files(edit tree),
+      () => tasks.each_index(syncs_at_once, _ => sync_early(places) catch e { fail e.error() }),
+    )
   }
 }
 
@@ -207,12 +218,11 @@ fn prepare_to_replace(folder: Path, original: Original) {
   }
 }
 
-// The new folder gets the mode of the empty one that it replaces, but not its group or its ACLs,
-// which would give their rights to other people. This comes first, so that the files inherit them.
-fn keep_permissions(folder: Path, original: Original) {
+// Gives the new folder the mode, the group and the ACLs of the empty one, since the mode alone
+// could let in other people. This comes before any file is written, so that the files inherit them.
+fn keep_permissions(original: Original, places: [io.Folder]) {
   is_kept = {
-    trees = empty_trees(folder)
-    not trees.is_empty() and trees.all(tree => copy_permissions(original, tree))
+    not places.is_empty() and places.all(place => copy_permissions(original, place))
   } catch e {
     fail e.error()
   }
@@ -316,32 +326,22 @@ fn add_aligned<E>(edit rest: List<u8>, piece: [u8], add: fn([u8]) fails E) {
   rest.extend(piece[end..])
 }
 
-// The system reports a lost write to only one sync, so a failure here has to fail the save.
-fn sync_early(folder: Path) {
+// A TreeWriter can't sync, so this opens its file again. One that isn't found waits for the last
+// sync. The system reports a lost write to only one sync, so a failure here has to fail the save.
+fn sync_early(places: [io.Folder]) {
   while queue.pop(grown) is :ok(name) {
-    if open_unfinished(folder, name) is some(file) { file.sync() }
+    for place in places {
+      if Disk.open(place.handle.below(name), :read, :default) is :ok(file) {
+        io.File.of(file, name).sync()
+      }
+    }
   }
 }
 
-// A TreeWriter can't sync. If its file isn't found, the save is slower but just as durable, since
-// it ends by syncing every file.
-fn open_unfinished(folder: Path, name: Str) -> io.File? {
-  stage = try open_stage(folder, :read)
-  :ok(entries) = FileInfo.read_folder(stage) else return none
-  tree = try entries.first_where(entry => entry.kind is :folder)
-  :ok(file) =
-    Disk.open(stage.below(concat([tree.name, "/", name])), :read, :default) else return none
-  io.File.of(file, name)
-}
-
-fn stage_of(folder: Path) -> io.Folder? {
-  file_details.folder_of(io.File.of(try open_stage(folder, :manage), "the unfinished report"))
-}
-
 // This is the private folder in which `save_tree_with` says that it builds its tree.
-fn open_stage(folder: Path, how: OpenMode) -> OpenFile? {
-  stage_name = concat([".partial-tree-of-", (try folder.name()).bytes])
-  :ok(parent) = FileInfo.open_parent(folder, how) else return none
-  :ok(stage) = Disk.open(parent.entry(stage_name), how, :default) else return none
-  stage
+fn stage_of(folder: Path) -> io.Folder? {
+  name = concat([".partial-tree-of-", (try folder.name()).bytes])
+  :ok(parent) = FileInfo.open_parent(folder, :manage) else return none
+  :ok(stage) = Disk.open(parent.entry(name), :manage, :default) else return none
+  file_details.folder_of(io.File.of(stage, "the unfinished report"))
 }
