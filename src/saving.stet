@@ -2,13 +2,13 @@
 // comes next, and the disk is set to work long before the sync that ends the save.
 import cores
 import error
-import file_details
 import file_trees { TreeWriter }
 import io
 import queue { Queue, Request, Response }
 import system { Disk }
 import tasks
-import unix { FileControl, FileInfo }
+import ./permissions { Original }
+import ./stage
 
 // A file is sent as batches of pieces. Each batch comes back once it's written, to be used again.
 pub type Pieces = List<List<u8>>
@@ -24,31 +24,11 @@ const syncs_at_once = 2
 // A write that ends inside one of the system's large pages can make it write that page twice.
 const alignment = 64 << 10
 
-const owner_rights = 0o700
-const set_group_id = 0o2000
-const access_acl = "system.posix_acl_access"
-const default_acl = "system.posix_acl_default"
-
-// Who may use a folder, and the files that are made in it.
-data Rights { mode: Int, owner: Int, group: Int, access_acl: List<u8>, default_acl: List<u8> }
-
 // Where a report goes, and the folder that was there when its save began.
 pub type Target { path: Path, original: Original? }
 
-// It's held open, so that a folder that's made in its place can't get its inode.
-type Original { folder: io.Folder, rights: Rights }
-
 pub fn Target.new(path: Path) -> Target {
-  {
-    if file_details.metadata(path, follow: false)?.kind != :folder {
-      return Target { path, original: none }
-    }
-
-    folder = io.Folder.open_to_read(path)
-    Target { path, original: Original { rights: rights_of(folder), folder } }
-  } catch e {
-    fail e.error()
-  }
+  Target { path, original: Original.at(path) catch e { fail e.error() } }
 }
 
 // `end` closes the file, or the whole folder if no file is open.
@@ -168,7 +148,7 @@ const tree_options = system.TreeOptions { max_total_bytes: Size.largest(), mode:
 fn create_folder(folder: Path) {
   file_trees.save_tree_with(folder, tree_options, (edit tree) => {
     // Only the early syncs need these, and the save is as durable without them.
-    places = empty_trees(folder) catch _ { [] }
+    places = stage.empty_trees(folder) catch _ { [] }
     write_and_sync(edit tree, places)
   })
 }
@@ -177,7 +157,7 @@ fn replace_folder(folder: Path, original: Original) {
   // The library's own syncs would come after `prepare_to_replace`.
   options = system.TreeOptions { ..tree_options, allow_empty_target: true, durable: false }
   file_trees.save_tree_with(folder, options, (edit tree) => {
-    places = empty_trees(folder) catch e { fail e.error() }
+    places = stage.empty_trees(folder) catch e { fail e.error() }
     keep_permissions(original, places)
     write_and_sync(edit tree, places)
     prepare_to_replace(folder, original)
@@ -204,11 +184,8 @@ fn sync_name(folder: Path) {
 // The rename that follows would undo any change to the folder, so this looks for one last of all.
 fn prepare_to_replace(folder: Path, original: Original) {
   is_unchanged = {
-    stage = stage_of(folder) else fail io.error(folder, :changed)
-    stage.sync_tree()
-    file_details.metadata(folder, follow: false) is some(now)
-      and now.is_same_file(file_details.metadata_of(original.folder))
-      and rights_of(original.folder) == original.rights
+    stage.sync(folder)
+    original.is_still_at(folder)
   } catch e {
     fail e.error()
   }
@@ -222,70 +199,13 @@ fn prepare_to_replace(folder: Path, original: Original) {
 // could let in other people. This comes before any file is written, so that the files inherit them.
 fn keep_permissions(original: Original, places: [io.Folder]) {
   is_kept = {
-    not places.is_empty() and places.all(place => copy_permissions(original, place))
+    not places.is_empty() and places.all(place => original.copy_to(place))
   } catch e {
     fail e.error()
   }
 
   if not is_kept {
     fail error.other("the folder's permissions can't be kept, so name a new one inside it")
-  }
-}
-
-// A save's tree is one of these until it has a file. It can't be told from one that a crash left.
-fn empty_trees(folder: Path) -> List<io.Folder> {
-  stage = stage_of(folder) else return []
-  stage
-    .walk(enter: _ => true)
-    .filter(entry => entry.stat.kind is :folder and stage.list_names(entry.name).is_empty())
-    .map(entry => stage.subfolder(entry.name))
-}
-
-// Returns false if they can't all be copied. That goes by the result, since a step can fall short
-// with no error. For example, a chmod drops the set-group-ID bit if the user isn't in the group.
-fn copy_permissions(from: Original, to: io.Folder) -> Bool {
-  wanted = from.rights
-  if rights_of(to) != wanted {
-    _ = file_details.copy_permissions(from.folder, to)
-
-    // That leaves out what new files inherit: the set-group-ID bit and the default ACL.
-    file_details.set_metadata(to, mode: wanted.mode)
-    if acl_of(to, default_acl) != wanted.default_acl {
-      _ = FileControl.set_attribute(to.handle, default_acl, wanted.default_acl)
-    }
-  }
-
-  if not rights_of(to).admit_same_people_as(wanted) { return false }
-  if (wanted.mode & owner_rights) == owner_rights { return true }
-
-  file_details.set_metadata(to, mode: wanted.mode | owner_rights)
-  file_details.metadata_of(to).mode == (wanted.mode | owner_rights)
-}
-
-// The group makes no difference if it has just everyone's rights, and new files don't inherit it.
-fn Rights.admit_same_people_as(self, other: Rights) -> Bool {
-  is_group_idle =
-    (@mode & set_group_id) == 0 and ((@mode >> 3) & 7) == (@mode & 7) and @access_acl.is_empty()
-  other == Rights { ..self, group: if is_group_idle { other.group } else { @group } }
-}
-
-fn rights_of(folder: io.Folder) -> Rights {
-  details = file_details.metadata_of(folder)
-  Rights {
-    mode: details.mode,
-    owner: details.user,
-    group: details.group,
-    access_acl: acl_of(folder, access_acl),
-    default_acl: acl_of(folder, default_acl),
-  }
-}
-
-// It's empty if there's none, and setting an empty one removes it.
-fn acl_of(folder: io.Folder, kind: Str) -> List<u8> {
-  match FileInfo.get_attribute(folder.handle, kind) {
-    :ok(acl) => acl
-    :failed(:missing | :unsupported) => []
-    :failed(reason) => fail folder.error("", reason)
   }
 }
 
@@ -336,12 +256,4 @@ fn sync_early(places: [io.Folder]) {
       }
     }
   }
-}
-
-// This is the private folder in which `save_tree_with` says that it builds its tree.
-fn stage_of(folder: Path) -> io.Folder? {
-  name = concat([".partial-tree-of-", (try folder.name()).bytes])
-  :ok(parent) = FileInfo.open_parent(folder, :manage) else return none
-  :ok(stage) = Disk.open(parent.entry(name), :manage, :default) else return none
-  file_details.folder_of(io.File.of(stage, "the unfinished report"))
 }

@@ -1,6 +1,6 @@
 import file_details
 import system { FakeDisk, Fs }
-import unix { FileControl, Process }
+import unix { FileControl, FileInfo, Process }
 
 with Fs, Disk, FileInfo, FileControl = FakeDisk.new(),
   Process = unix.FakeProcess.new(),
