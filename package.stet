@@ -4,6 +4,6 @@ stet 55 sha384:26ddffcae810c9e652173bd82c143449b901fbec22662ef3d37be99e9c436ea6b
 limits src/main.stet
   may read $1, $2
   may edit $--out
-  only src/permissions, src/saving, src/stage may use files except files.read
-  only src/permissions, src/saving, src/source, src/stage may use files.read
-  only src/saving may use src/permissions.stet, src/stage.stet
+  only src/permissions, src/saving, src/stage, src/writer may use files except files.read
+  only src/permissions, src/saving, src/source, src/stage, src/writer may use files.read
+  only src/saving may use src/permissions.stet, src/stage.stet, src/writer.stet

@@ -10,12 +10,13 @@ import ./block { Block }
 import ./format { Format }
 import ./input { Input }
 import ./ledger { Comparison, Ledger }
+import ./mail { Mail, Mailboxes, Pieces }
 import ./pairing { pair_up }
 import ./pattern { Pattern }
 import ./payments { Payments }
 import ./reconciliation { Reconciliation, WrongGuess }
 import ./report { Sheet }
-import ./saving { Mail, Mailboxes, Pieces, Target }
+import ./saving { Target }
 import ./source { Piece }
 import ./verdict { decide }
 
@@ -93,7 +94,7 @@ fn Job.write_files(self, guess: Size?) -> Outcome {
   }
 
   summary = reconciliation.summary()
-  saving.add_file("summary.txt", send => report.write_text(summary, send))
+  mail.add_file("summary.txt", send => report.write_text(summary, send))
   Outcome { summary, is_chosen: reconciliation.verdict.winner() is not none }
 }
 
@@ -102,7 +103,7 @@ fn Job.add_sheet<T: Owned, E>(
   sheet: Sheet,
   fill: fn(fn(edit Pieces) fails error.Error) -> T fails E | error.Error,
 ) -> T {
-  saving.add_file(sheet.file_name, send => {
+  mail.add_file(sheet.file_name, send => {
     report.write_text(report.header_of(sheet, @claims.format, @payments.format), send)
     fill(send)
   })

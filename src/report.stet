@@ -6,12 +6,12 @@ import ./format { Format }
 import ./block { Malformed }
 import ./id { Line }
 import ./ledger { Comparison }
+import ./mail { Pieces }
 import ./numbers { digits_of_each, max_number_size, put_number, short_limit }
 import ./payments { Payments }
 import ./printer { Printer }
 import ./reconciliation { Reconciliation }
 import ./records { put_cell }
-import ./saving { Pieces }
 
 pub table Sheet      | file_name: Str           | header: Str {
   arrangements       | "arrangements.csv"       | "arrangement,matches"

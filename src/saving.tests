@@ -1,6 +1,8 @@
 import file_details
-import system { FakeDisk, Fs }
+import system { Disk, FakeDisk, Fs }
 import unix { FileControl, FileInfo, Process }
+import ./mail { Mail, Mailboxes, add_file, spare_batches }
+import ./writer { sync_step }
 
 with Fs, Disk, FileInfo, FileControl = FakeDisk.new(),
   Process = unix.FakeProcess.new(),
@@ -13,19 +15,6 @@ fn add_bytes(name: Str, bytes: [u8]) {
     var pieces = bytes.chunks(100_000).map(piece => piece.list())
     send(edit pieces)
   })
-}
-
-test "writes are aligned, and lose no byte" {
-  bytes = List.filled_by(3 * alignment, i => u8(i % 251))
-  cut = each(1, alignment, 2 * alignment) + each(-1, 0, 1)
-  var written = List<u8>(), rest = List<u8>()
-  for piece in [bytes[..cut], [], bytes[cut..], "end".bytes] {
-    add_aligned(edit rest, piece, part => written.extend(part))
-    expect written.size % alignment == 0
-  }
-
-  expect written == bytes
-  expect rest == "end".bytes
 }
 
 test "a file that's large enough to be synced early is saved whole" {
