@@ -4,6 +4,7 @@ import ./extract { Columns }
 import ./format { Side }
 import ./input { Input }
 import ./job { Job }
+import ./matches
 import ./pattern { Pattern }
 import ./plain { Printed }
 import ./reconciliation { Reconciliation }
@@ -22,7 +23,8 @@ pub fn job_of(claims: Printed, payments: Printed, piece_size: Size, named: Size?
   Job(input_of(:claims, claims, piece_size), input_of(:payments, payments, piece_size), named)
 }
 
-pub data DryRun { outcome: Reconciliation, matches: List<u8> }
+// `pairs` has the rows of the cross-reference, without its header.
+pub data DryRun { outcome: Reconciliation, pairs: List<u8> }
 
 pub fn DryRun.new(
   claims: [u8],
@@ -31,25 +33,25 @@ pub fn DryRun.new(
   piece_size: Size = block_bytes,
 ) -> DryRun {
   job = job_of(Printed { pattern, bytes: claims }, Printed { pattern, bytes: payments }, piece_size)
-  var matches = List<u8>()
+  var pairs = List<u8>()
   outcome = job.reconcile(
     none,
-    (edit rows) => matches.extend(rows.flatten()),
+    (edit rows) => pairs.extend(rows.flatten()),
   ) catch reconciliation.WrongGuess(wrong) {
-    job.reconcile(wrong.winner, (edit rows) => matches.extend(rows.flatten()))
+    job.reconcile(wrong.winner, (edit rows) => pairs.extend(rows.flatten()))
   }
 
-  DryRun { outcome, matches }
+  DryRun { outcome, pairs }
+}
+
+pub fn DryRun.matches_csv(self) -> Text {
+  header = matches.header(@outcome.claims.format, @outcome.payments.format)
+  concat([header, @pairs]).into_text() else panic("the cross-reference is UTF-8")
 }
 
 pub fn DryRun.sheet(self, sheet: Sheet) -> Text {
-  var out = copy "{sheet.header}\n".bytes
-  if sheet is :matches {
-    out.extend(@matches)
-  } else {
-    report.write(sheet, @outcome, (edit pieces) => out.extend(pieces.flatten()))
-  }
-
+  var out = List<u8>()
+  report.write(sheet, @outcome, (edit pieces) => out.extend(pieces.flatten()))
   out.into_text() else panic("a sheet is UTF-8")
 }
 

@@ -11,11 +11,12 @@ import ./format { Format }
 import ./input { Input }
 import ./ledger { Comparison, Ledger }
 import ./mail { Mail, Mailboxes, Pieces }
+import ./matches
 import ./pairing { pair_up }
 import ./pattern { Pattern }
 import ./payments { Payments }
 import ./reconciliation { Reconciliation, WrongGuess }
-import ./report { Sheet }
+import ./report
 import ./saving { Target }
 import ./source { Piece }
 import ./verdict { decide }
@@ -63,34 +64,27 @@ fn Job.guess(self) -> Size? {
   decide(List.filled_by(catalog.size, at => parts.sum(scores => scores[at])), @named).winner()
 }
 
+// Fails with WrongGuess, and saves nothing, if the full counts don't choose `guess`.
 fn Job.attempt(self, target: Target, guess: Size?) -> Outcome {
   with Mail = Mailboxes() {
     saving.save_folder(target, () => @write_files(guess)) catch error.Error(e) {
-      // The disk may have been filled by a cross-reference that the report won't have.
-      if e.code != "exists" {
-        _ = @reconcile(guess, (edit _) => {})
-      }
-
+      // A wrong guess's rows may have filled a disk that has room for the right report, so check.
+      // If the folder's name is taken, though, no other guess could do better.
+      if e.code != "exists" { @check_guess(guess) }
       fail e
     }
   }
 }
 
+// Reads all of the claims and writes nothing, just to fail with WrongGuess if the guess is wrong.
+fn Job.check_guess(self, guess: Size?) {
+  _ = @reconcile(guess, (edit _) => {})
+}
+
 fn Job.write_files(self, guess: Size?) -> Outcome {
-  reconciliation = if guess is none {
-    @reconcile(none, (edit _) => {})
-  } else {
-    @add_sheet(:matches, send => @reconcile(guess, send))
-  }
-
-  if reconciliation.verdict is :no_matches {
-    @add_sheet(:matches, _ => {})
-  }
-
+  reconciliation = @write_matches(guess)
   for sheet in report.sheets_of(reconciliation) {
-    if sheet is not :matches {
-      @add_sheet(sheet, send => report.write(sheet, reconciliation, send))
-    }
+    mail.add_file(sheet.file_name, send => report.write(sheet, reconciliation, send))
   }
 
   summary = reconciliation.summary()
@@ -98,15 +92,23 @@ fn Job.write_files(self, guess: Size?) -> Outcome {
   Outcome { summary, is_chosen: reconciliation.verdict.winner() is not none }
 }
 
-fn Job.add_sheet<T: Owned, E>(
-  self,
-  sheet: Sheet,
-  fill: fn(fn(edit Pieces) fails error.Error) -> T fails E | error.Error,
-) -> T {
-  mail.add_file(sheet.file_name, send => {
-    report.write_text(report.header_of(sheet, @claims.format, @payments.format), send)
-    fill(send)
-  })
+// Reads all of the claims, and writes their cross-reference if the report is to have one.
+fn Job.write_matches(self, guess: Size?) -> Reconciliation {
+  header = matches.header(@claims.format, @payments.format)
+  if guess is not none {
+    return mail.add_file(matches.file_name, send => {
+      report.write_text(header, send)
+      @reconcile(guess, send)
+    })
+  }
+
+  // There are no pairs, and only the verdict can say whether that's because nothing matches.
+  reconciliation = @reconcile(none, (edit _) => {})
+  if reconciliation.verdict is :no_matches {
+    mail.add_file(matches.file_name, send => report.write_text(header, send))
+  }
+
+  reconciliation
 }
 
 // Reads all of the claims, and sends the rows of their cross-reference under `guess`.
@@ -205,7 +207,7 @@ fn Pass.add_round(
       comparisons
     },
     () => parallel.map_parts(edit rows, List.filled_by(earlier.size + 1, n => n), (n, edit own) => {
-      report.put_matches(edit own[0], earlier[n], format, payments)
+      matches.put_rows(edit own[0], earlier[n], format, payments)
       earlier[n].record(index)
     }),
   )

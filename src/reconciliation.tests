@@ -11,7 +11,7 @@ fn unmatched(export: Export) -> List<Size> {
 
 test "the best arrangement is used for every line, even one that another would match" {
   run = reconcile([a, b, c], [c, b_as_guid, a_as_guid, "?"])
-  expect run.matches == "1,{a},3,{a_as_guid}\n2,{b},2,{b_as_guid}\n".bytes
+  expect run.pairs == "1,{a},3,{a_as_guid}\n2,{b},2,{b_as_guid}\n".bytes
   expect unmatched(run.outcome.claims) == [3]
   expect unmatched(run.outcome.payments) == [1]
   expect run.summary() == """
@@ -27,7 +27,7 @@ test "the best arrangement is used for every line, even one that another would m
 
 test "a tie pairs nothing, and duplicates don't break it" {
   run = reconcile([a, a, c], [a_as_guid, a_as_guid, a_as_guid, c])
-  expect run.matches == []
+  expect run.pairs == []
   expect run.summary() == """
     claims: 3 lines, 0 malformed, 1 duplicate
     payments: 4 lines, 0 malformed, 2 duplicates
@@ -40,7 +40,7 @@ test "a tie pairs nothing, and duplicates don't break it" {
 
 test "if nothing matches, everything is left over" {
   run = reconcile([a, b], [c])
-  expect run.matches == []
+  expect run.pairs == []
   expect unmatched(run.outcome.claims) == [1, 2]
   expect unmatched(run.outcome.payments) == [1]
   expect run.summary().ends_with(

@@ -1,25 +1,23 @@
-// The report's CSV files.
+// The report's sheets, which are the CSV files that are written once every claim has been read.
+// The cross-reference is written before that, by matches.stet.
 import parallel
-import ./arrangement { Arrangement, catalog, unchanged_at }
-import ./export { Duplicate, Export, Remainder }
-import ./format { Format }
+import ./arrangement { catalog }
 import ./block { Malformed }
+import ./export { Duplicate, Export, Remainder }
+import ./format { Format, Side }
 import ./id { Line }
-import ./ledger { Comparison }
 import ./mail { Pieces }
-import ./numbers { digits_of_each, max_number_size, put_number, short_limit }
-import ./payments { Payments }
-import ./printer { Printer }
+import ./numbers { max_number_size, put_number }
 import ./reconciliation { Reconciliation }
 import ./records { put_cell }
 
-pub table Sheet      | file_name: Str           | header: Str {
-  arrangements       | "arrangements.csv"       | "arrangement,matches"
-  matches            | "matches.csv"            | "claim_line,claim_id,payment_line,payment_id"
-  unmatched_claims   | "unmatched-claims.csv"   | "line,id"
-  unmatched_payments | "unmatched-payments.csv" | "line,id"
-  malformed          | "malformed.csv"          | "export,line,text"
-  duplicates         | "duplicates.csv"         | "export,line,id,first_line"
+// A sheet has the kept columns of each export that it lists.
+pub table Sheet      | file_name: Str           | header: Str                 | lists: List<Side> {
+  arrangements       | "arrangements.csv"       | "arrangement,matches"       | []
+  unmatched_claims   | "unmatched-claims.csv"   | "line,id"                   | [:claims]
+  unmatched_payments | "unmatched-payments.csv" | "line,id"                   | [:payments]
+  malformed          | "malformed.csv"          | "export,line,text"          | [:claims, :payments]
+  duplicates         | "duplicates.csv"         | "export,line,id,first_line" | [:claims, :payments]
 }
 
 // Cores format this many blocks side by side, and then those are sent to be written.
@@ -34,31 +32,24 @@ pub fn sheets_of(outcome: Reconciliation) -> List<Sheet> {
   }
 }
 
-// Returns a sheet's first row, which ends with the headings of its kept columns.
-pub fn header_of(sheet: Sheet, claims: Format, payments: Format) -> List<u8> {
-  var row = copy sheet.header.bytes
-  if sheet is :matches | :malformed | :duplicates | :unmatched_claims {
-    row.extend(claims.headings())
-  }
-
-  if sheet is :matches | :malformed | :duplicates | :unmatched_payments {
-    row.extend(payments.headings())
-  }
-
-  row.push('\n')
-  row
-}
-
-// Passes the rows of one of `sheets_of(outcome)` to `send`, a batch at a time.
+// Passes a sheet's rows to `send`, a batch at a time.
 pub fn write<E>(sheet: Sheet, outcome: Reconciliation, send: fn(edit Pieces) fails E) {
+  write_text(header_of(sheet, outcome), send)
   match sheet {
     :arrangements => write_scores(outcome.scores, send)
-    :matches => panic("the cross-reference is written as the claims are read")
     :unmatched_claims => write_unmatched(outcome.claims, send)
     :unmatched_payments => write_unmatched(outcome.payments, send)
     :malformed => each_export(outcome, (export, blanks) => write_malformed(export, blanks, send))
     :duplicates => each_export(outcome, (export, blanks) => write_duplicates(export, blanks, send))
   }
+}
+
+fn header_of(sheet: Sheet, outcome: Reconciliation) -> List<u8> {
+  var row = copy sheet.header.bytes
+  if sheet.lists.has(:claims) { row.extend(outcome.claims.format.headings()) }
+  if sheet.lists.has(:payments) { row.extend(outcome.payments.format.headings()) }
+  row.push('\n')
+  row
 }
 
 // In a sheet that lists both exports, a row has blanks in the other export's kept columns.
@@ -75,93 +66,6 @@ pub fn write_text<E>(text: [u8], send: fn(edit Pieces) fails E) {
 fn write_scores<E>(scores: [Size], send: fn(edit Pieces) fails E) {
   best_first = scores.sorted_indexes((a, b) => a > b)
   write_text(best_first.map(at => "{catalog[at].name},{scores[at]}\n").join(""), send)
-}
-
-// Replaces what's in `out` with a block's rows of the cross-reference.
-pub fn put_matches(edit out: List<u8>, comparison: Comparison, format: Format, payments: Payments) {
-  proved require comparison.payment_lines == payments.index.lines
-
-  arrangement = catalog[comparison.arrangement_at else unchanged_at]
-  (last_claim, last_payment) = (comparison.claims.last_number(), payments.index.ids.size)
-  has_csv = format.is_csv() or payments.format.is_csv()
-  has_one_case = comparison.claims.casing.own.is_empty() and payments.casing.own.is_empty()
-  row_room = format.room(last_claim) + payments.format.room(last_payment)
-  kept_size = if has_csv { kept_size_of(comparison, format, payments) } else { 0 }
-  out.grow_to(comparison.pairs.size * row_room + kept_size + format.printer.short_room(), 0)
-  size = if max(last_claim, last_payment) < short_limit and has_one_case and not has_csv {
-    put_usual_matches(edit out, comparison, format.printer, payments, arrangement)
-  } else {
-    put_any_matches(edit out, comparison, format, payments)
-  }
-
-  out.truncate(size)
-}
-
-fn kept_size_of(comparison: Comparison, format: Format, payments: Payments) -> Size {
-  comparison.pairs.sum(pair => {
-    format.kept_size(comparison.claims.line(pair.claim_at).number)
-      + payments.format.kept_size(pair.payment_at + 1)
-  })
-}
-
-simd fn put_any_matches(
-  edit out: [u8],
-  comparison: Comparison,
-  format: Format,
-  payments: Payments,
-) -> Size {
-  paid = comparison.pairs.map(pair => payments.line(pair.payment_at))
-  var end: Size = 0
-  for i, pair in comparison.pairs {
-    claimed = comparison.claims.line(pair.claim_at)
-    end = format.put(edit out, end, claimed, ',')
-    end = payments.format.put(edit out, end, paid[i], '\n')
-    end = format.add_kept(edit out, end, claimed.number)
-    end = payments.format.add_kept(edit out, end, paid[i].number)
-  }
-
-  end
-}
-
-simd fn put_usual_matches(
-  edit out: [u8],
-  comparison: Comparison,
-  printer: Printer,
-  payments: Payments,
-  arrangement: Arrangement,
-) -> Size {
-  // This never reads a payment, so a wrong pair would look right in the report.
-  proved require every pair in comparison.pairs {
-    comparison.claims.ids.get(pair.claim_at) is some(claimed)
-      and payments.index.ids.get(pair.payment_at) is some(paid)
-      and arrangement.agrees(claimed, paid)
-  }
-
-  claims = comparison.claims
-  claim_numbers = digits_of_each(claims.numbers().map(number => u32(number)))
-  paid_numbers = digits_of_each(comparison.pairs.map(pair => u32(pair.payment_at + 1)))
-  (claim_capitals, paid_capitals) = (claims.casing.of(0), payments.casing.of(0))
-  (claim_room, paid_room) = (printer.short_room(), payments.format.printer.short_room())
-  var end = 0
-  for i, pair in comparison.pairs {
-    edit row = out[end..][..claim_room + paid_room]
-    id = claims.ids[pair.claim_at]
-    middle = printer.put_short(
-      edit row[..claim_room],
-      claim_numbers[pair.claim_at],
-      id,
-      claim_capitals,
-      ',',
-    )
-
-    // Rearranging the claim gives the payment's bytes without a cache miss.
-    paid_id = arrangement.apply(id)
-    edit rest = row[middle..][..paid_room]
-    end += middle
-      + payments.format.printer.put_short(edit rest, paid_numbers[i], paid_id, paid_capitals, '\n')
-  }
-
-  end
 }
 
 fn write_unmatched<E>(export: Export, send: fn(edit Pieces) fails E) {

@@ -1,10 +1,6 @@
 import codec
 import csv
-import ./block { Block }
-import ./dry_run { DryRun, input_of }
-import ./ledger { Ledger }
-import ./pattern { Pattern }
-import ./plain { Printed }
+import ./dry_run { DryRun }
 import ./samples { Sample, a, a_backward, b, bare, c }
 
 fn reconcile(claims: [u8], payments: [u8], pattern: Str = bare) -> DryRun {
@@ -14,8 +10,7 @@ fn reconcile(claims: [u8], payments: [u8], pattern: Str = bare) -> DryRun {
 test "each sheet lists its lines by number, as they were printed" {
   run = reconcile("{b}\noops\n{a}\n{b}\n", "{a_backward}\n{c}\n\n{a_backward.lower_ascii()}\n")
   expect sheets_of(run.outcome) == Sheet.all.list()
-  expect run.sheet(:matches)
-    == "claim_line,claim_id,payment_line,payment_id\n3,{a},1,{a_backward}\n"
+  expect run.matches_csv() == "claim_line,claim_id,payment_line,payment_id\n3,{a},1,{a_backward}\n"
   expect run.sheet(:unmatched_claims) == "line,id\n1,{b}\n"
   expect run.sheet(:unmatched_payments) == "line,id\n2,{c}\n"
   expect run.sheet(:malformed) == "export,line,text\nclaims,2,oops\npayments,3,\n"
@@ -30,6 +25,7 @@ test "each sheet lists its lines by number, as they were printed" {
 test "a tie has no cross-reference and no leftovers" {
   run = reconcile("{a}\n{b}\n", "{a_backward}\n{b}\n")
   expect sheets_of(run.outcome) == [:arrangements, :malformed, :duplicates]
+  expect run.pairs == []
 }
 
 test "an identifier whose punctuation has commas or quotes stays one cell" {
@@ -73,18 +69,6 @@ test "no row is lost where a block or a round ends" {
   expect run.sheet(:unmatched_claims) == "line,id\n" + rows.join("")
 }
 
-test "pairs keep their line numbers where those get too long for the quick printer" {
-  pattern = Pattern(bare)
-  text = "{a}\n{b}\n"
-  paid = Payments(input_of(:payments, Printed { pattern: bare.bytes, bytes: text.bytes }))
-  last = short_limit + each(-1, 0, 1)
-  var claims = Block(text, pattern), out = List<u8>()
-  claims.place_after(last - 2)
-  comparison = Ledger(paid.index, unchanged_at).compare(claims, paid.index)
-  put_matches(edit out, comparison, Format.of_lines(:claims, pattern), paid)
-  expect out == "{last - 1},{a},1,{a}\n{last},{b},2,{b}\n".bytes
-}
-
 // A missing sample is a malformed line.
 fn export_text(lines: [Sample?]) -> Text {
   lines.map(line => (line.map(sample => codec.hex(sample.id())) else "?") + "\n").join("")
@@ -94,7 +78,6 @@ fn export_text(lines: [Sample?]) -> Text {
 fn lines_listed(sheet: Sheet, row: [Text]) -> List<Text> {
   match sheet {
     :arrangements => []
-    :matches => ["claims {row[0]}", "payments {row[2]}"]
     :unmatched_claims => ["claims {row[0]}"]
     :unmatched_payments => ["payments {row[0]}"]
     :malformed | :duplicates => ["{row[0]} {row[1]}"]
@@ -108,7 +91,8 @@ test "unless there's a tie, every line is listed exactly once" (
   run = reconcile(export_text(claims), export_text(payments))
   if run.outcome.verdict is :tie(_, none) { return }
 
-  var listed = List<Text>()
+  pairs = csv.rows(run.matches_csv(), ',')[1..]
+  var listed = pairs.map(row => "claims {row[0]}") + pairs.map(row => "payments {row[2]}")
   for sheet in sheets_of(run.outcome) {
     rows = csv.rows(run.sheet(sheet), ',')
     for row in rows[1..] { listed.append(lines_listed(sheet, row)) }
