@@ -199,7 +199,7 @@ fn Pass.add_round(
   earlier = @entered.take()
   rows.grow_to(earlier.size, [])
   rows.truncate(earlier.size)
-  (entered, records) = parallel.both_complete(
+  (entered, memos) = parallel.both_complete(
     () => {
       var comparisons =
         parallel.map(pieces, piece => ledger.compare(Block(piece.lines(), pattern), index))
@@ -208,15 +208,15 @@ fn Pass.add_round(
     },
     () => parallel.map_parts(edit rows, List.filled_by(earlier.size + 1, n => n), (n, edit own) => {
       matches.put_rows(edit own[0], earlier[n], format, payments)
-      earlier[n].record(index)
+      earlier[n].memo(index)
     }),
   )
 
   prove every number: Int {
-    records.sum(record => record.times_listed(number))
+    memos.sum(memo => memo.times_listed(number))
       == earlier.sum(comparison => comparison.times_unpaired(number))
   }
 
   @entered = entered
-  @ledger.keep(records)
+  @ledger.keep(memos)
 }

@@ -24,9 +24,9 @@ pub type Ledger {
   pub readonly arrangement_at: Size?,  // Nothing is paired without one.
   line_count: Size = 0,
   paired: Marks,
-  claimed_again: Marks,  // This has line numbers, as `Record.partners` does, and not positions.
+  claimed_again: Marks,  // This has line numbers, as `Memo.partners` does, and not positions.
   scores: List<Size>,    // Until the end, these count duplicates too.
-  records: List<Record> = [],
+  memos: List<Memo> = [],
   pub readonly cross_reference: ProofOnly<CrossReference>,
 }
   claim @cross_reference.agrees_under(@arrangement_at)
@@ -54,9 +54,9 @@ pub type Comparison {
   claim is_in_order(@pairs)
   claim are_scores_of(@scores, @claims.ids, @payment_lines)
 
-// What's kept of a block. For each of its identifiers, `partners` has its payment's line number,
-// or else 0, in as few bytes as the index uses.
-pub type Record { remainder: Remainder, partners: List<u8> }
+// What's remembered of a block. For each of its identifiers, `partners` has its payment's line
+// number, or else 0, in as few bytes as the index uses.
+pub type Memo { remainder: Remainder, partners: List<u8> }
 
 // A number is read and written as eight bytes, so `partners` has that many to spare.
 const spare_bytes = 8
@@ -73,14 +73,14 @@ pub fn Ledger.new(payments: Index, arrangement_at: Size?) -> Ledger {
   }
 }
 
-// A line that isn't paired is owed from when it's entered until its record is kept.
+// A line that isn't paired is owed from when it's entered until its memo is kept.
 pub spec fn Ledger.times_owed(self, number: Int) -> Int {
   Int(1 <= number <= @line_count)
     - @cross_reference.claim_numbers().count_of(number)
-    - @records.sum(record => record.times_listed(number))
+    - @memos.sum(memo => memo.times_listed(number))
 }
 
-pub spec fn Record.times_listed(self, number: Int) -> Int { @remainder.numbers().count_of(number) }
+pub spec fn Memo.times_listed(self, number: Int) -> Int { @remainder.numbers().count_of(number) }
 
 pub spec fn Comparison.times_unpaired(self, number: Int) -> Int {
   first = @claims.first_number()
@@ -249,7 +249,7 @@ fn drop_taken(edit pairs: List<Pair>, edit paired: Marks, edit claimed_again: Ma
 }
 
 // Returns what to `keep` of a block that has been entered.
-pub fn Comparison.record(self, payments: Index) -> Record {
+pub fn Comparison.memo(self, payments: Index) -> Memo {
   claim every number: Int { result.times_listed(number) == @times_unpaired(number) }
 
   width = payments.position_size()
@@ -274,7 +274,7 @@ pub fn Comparison.record(self, payments: Index) -> Record {
     lines_are_numbered_once(@claims, number)
   }
 
-  Record { remainder, partners }
+  Memo { remainder, partners }
 }
 
 inline fn add_lines(edit lines: List<Line>, block: Block, start: Size, end: Size) {
@@ -287,13 +287,13 @@ inline fn add_lines(edit lines: List<Line>, block: Block, start: Size, end: Size
   for at in start..end { lines.push(block.line(at)) }
 }
 
-pub fn Ledger.keep(edit self, take records: List<Record>) {
+pub fn Ledger.keep(edit self, take memos: List<Memo>) {
   claim every number: Int {
     @times_owed(number)
-      == (old self).times_owed(number) - (old records).sum(record => record.times_listed(number))
+      == (old self).times_owed(number) - (old memos).sum(memo => memo.times_listed(number))
   }
 
-  @records.append(records)
+  @memos.append(memos)
 }
 
 // `format` is the claims'.
@@ -310,18 +310,18 @@ pub fn Ledger.close(
   claim if succeeds { result.verdict.winner() == old @arrangement_at }
 
   index = payments.index
-  originals = parallel.map(@records, record => @originals_in(record, index)).flatten()
-  Ledger { arrangement_at, line_count, paired, scores, records, cross_reference, .. } = take self
+  originals = parallel.map(@memos, memo => @originals_in(memo, index)).flatten()
+  Ledger { arrangement_at, line_count, paired, scores, memos, cross_reference, .. } = take self
   var remainders = List<Remainder>()
-  spec kept = records
-  for n, record in take records {
+  spec kept = memos
+  for n, memo in take memos {
     invariant remainders == kept[..n].map(each => each.remainder)
 
-    remainders.push(take record.remainder)
+    remainders.push(take memo.remainder)
   }
 
   prove every number: Int {
-    times_listed(remainders, number) == kept.sum(record => record.times_listed(number))
+    times_listed(remainders, number) == kept.sum(memo => memo.times_listed(number))
   }
 
   salt = Salt()
@@ -364,11 +364,11 @@ fn scores_of_duplicates(remainder: Remainder, payments: Index) -> List<Size> {
 // A paired claim that a later line repeats.
 type Original { id: Id, number: Size }
 
-fn Ledger.originals_in(self, record: Record, payments: Index) -> List<Original> {
+fn Ledger.originals_in(self, memo: Memo, payments: Index) -> List<Original> {
   arrangement = catalog[@arrangement_at else return []]
   width = payments.position_size()
   mask = (u64(1) << (8 * width)) - 1
-  partners = record.partners[..]
+  partners = memo.partners[..]
   var repeated = List<Pair>()
   for claim_at in 0..(partners.size - spare_bytes) / width {
     partner = Int(partners.load_le64(claim_at * width) & mask)
@@ -377,7 +377,7 @@ fn Ledger.originals_in(self, record: Record, payments: Index) -> List<Original> 
 
   repeated.map(pair => Original {
     id: arrangement.apply(payments.ids[pair.payment_at]),
-    number: record.remainder.malformed.number_of_id(pair.claim_at),
+    number: memo.remainder.malformed.number_of_id(pair.claim_at),
   })
 }
 
