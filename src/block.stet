@@ -4,7 +4,7 @@
 import masks
 import ./id { Capitals, Id, Line, all_capitals, id_size, no_capitals }
 import ./pattern { Pattern, Reading }
-import ./row { lanes }
+import ./vector { lanes }
 
 const block_capacity = 8192
 

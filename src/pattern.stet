@@ -7,8 +7,8 @@ part proofs/pattern
 
 import masks
 import ./id { Capitals, Id, id_size }
-import ./row { Row, half, lanes, load_halves, nowhere, shuffle }
 import ./spelling { digit_at, digit_for, digits_before, fits, is_hexadecimal, spells }
+import ./vector { Vector, half, lanes, load_halves, nowhere, shuffle }
 
 const digit_count = 2 * id_size
 
@@ -18,10 +18,10 @@ pub type Symbol = digit | literal(u8)
 pub data Window {
   first_start: Size = 0,
   second_start: Size = 0,
-  punctuation: Row = [0; lanes],
-  is_punctuation: Row = [0; lanes],  // All of a lane's bits are set if it holds punctuation.
-  to_digits: Row = [nowhere; lanes],
-  from_digits: Row = [nowhere; lanes],
+  punctuation: Vector = [0; lanes],
+  is_punctuation: Vector = [0; lanes],  // All of a lane's bits are set if it holds punctuation.
+  to_digits: Vector = [nowhere; lanes],
+  from_digits: Vector = [nowhere; lanes],
 }
 
 // The usual patterns need no more than two windows, which can then stay in registers.
@@ -35,7 +35,7 @@ pub type Pattern { pub readonly symbols: List<Symbol>, pub readonly layout: Layo
   claim @layout.is_for(@symbols)
 
 // `digits` are the line's characters without their punctuation.
-pub data Reading { id: Id, digits: Row }
+pub data Reading { id: Id, digits: Vector }
 
 pub type PatternError = wrong_digit_count(Int) | unfinished_escape | line_break
 
@@ -201,13 +201,13 @@ pub inline fn Pattern.read(self, line: [u8]) -> Reading? {
   Reading.of(digits)
 }
 
-inline fn is_faultless(digits: Row, mistakes: Row) -> Bool {
+inline fn is_faultless(digits: Vector, mistakes: Vector) -> Bool {
   claim result == (is_zero(mistakes) and every k in 0..lanes { is_hexadecimal(digits[k]) })
 
   masks.bitmask_x32(k => (mistakes[k] == 0) & is_hex_digit(digits[k])) == 0xffff_ffff
 }
 
-inline fn Reading.of(digits: Row) -> Reading {
+inline fn Reading.of(digits: Vector) -> Reading {
   proved require every k in 0..lanes { is_hexadecimal(digits[k]) }
   claim result.digits == digits
   claim every k in 0..lanes { digits[k] == digit_at(k, result.id, result.capitals()) }
@@ -230,8 +230,8 @@ inline fn Reading.of(digits: Row) -> Reading {
 inline fn Window.read(
   self,
   line: [u8],
-  edit digits: Row,
-  edit mistakes: Row,
+  edit digits: Vector,
+  edit mistakes: Vector,
   symbols: ProofOnly<List<Symbol>>,
 ) {
   proved require @is_for(symbols) and line.size == symbols.size
@@ -288,7 +288,7 @@ pub inline fn Reading.capitals(self) -> Capitals {
   masks.bitmask_x32(k => (@digits[k] & 0x20) == 0)
 }
 
-// These tables are indexed by half of a character, so a row of lookups is one shuffle. In the first
+// These tables are indexed by half of a character, so 32 lookups are one shuffle. In the first
 // two, bit 0 means that the character may be 0 to 9, and bit 1 that it may be A to F or a to f.
 const kinds_by_high_half: [u8; 16] = [0, 0, 0, 1, 2, 0, 2, 0, 0, 0, 0, 0, 0, 0, 0, 0]
 const kinds_by_low_half: [u8; 16] = [1, 3, 3, 3, 3, 3, 3, 1, 1, 1, 0, 0, 0, 0, 0, 0]

@@ -3,8 +3,8 @@
 import ./id { Capitals, Id, id_size }
 import ./numbers { Digits, put_digits, put_number }
 import ./pattern { Layout, Pattern, Symbol, Window }
-import ./row { Row, lanes, shuffle, store_halves }
 import ./spelling { character_at, digit_at, digit_for, spells }
+import ./vector { Vector, lanes, shuffle, store_halves }
 
 // `symbols` are the pattern's, with any quotes that CSV needs.
 pub type Printer { layout: Layout, pub readonly symbols: ProofOnly<List<Symbol>> }
@@ -107,14 +107,14 @@ const small_digits: [u8; 16] = [
   '0', '1', '2', '3', '4', '5', '6', '7', '8', '9', 'a', 'b', 'c', 'd', 'e', 'f',
 ]
 
-const bit_of_lane: Row = [
+const bit_of_lane: Vector = [
   1, 2, 4, 8, 16, 32, 64, 128, 1, 2, 4, 8, 16, 32, 64, 128,
   1, 2, 4, 8, 16, 32, 64, 128, 1, 2, 4, 8, 16, 32, 64, 128,
 ]
 
 const case_bits: [u8; 16] = [0, 0, 0, 0, 0, 0, 0, 0, 0, 0, 32, 32, 32, 32, 32, 32]
 
-inline fn digits_of(id: Id, capitals: Capitals) -> Row {
+inline fn digits_of(id: Id, capitals: Capitals) -> Vector {
   claim every k in 0..lanes { result[k] == digit_at(k, id, capitals) }
 
   var values = [u8(0); lanes], digits = [u8(0); lanes], copies = [u8(0); lanes]
@@ -151,7 +151,7 @@ inline fn digit_of(byte: u8, is_capital: Bool) -> u8 {
   small_digits[value] ^ (if is_capital { case_bits[value] } else { 0 })
 }
 
-inline fn put_window(edit cell: [u8], window: Window, digits: Row) {
+inline fn put_window(edit cell: [u8], window: Window, digits: Vector) {
   claim every at in 0..cell.size {
     cell[at]
       == if window.covers(at) {
@@ -166,7 +166,7 @@ inline fn put_window(edit cell: [u8], window: Window, digits: Row) {
   store_halves(edit cell, window.first_start, window.second_start, characters)
 }
 
-spec fn printed_by(window: Window, digits: Row, lane: Int) -> u8 {
+spec fn printed_by(window: Window, digits: Vector, lane: Int) -> u8 {
   require 0 <= lane < lanes
 
   shuffle(digits, window.from_digits)[lane] | window.punctuation[lane]
@@ -174,7 +174,7 @@ spec fn printed_by(window: Window, digits: Row, lane: Int) -> u8 {
 
 proof fn window_prints(
   window: Window,
-  digits: Row,
+  digits: Vector,
   line: [u8],
   symbols: [Symbol],
   id: Id,

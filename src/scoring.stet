@@ -4,7 +4,7 @@ part proofs/scoring
 import masks
 import ./arrangement { Arrangement, catalog }
 import ./id { Id, id_size }
-import ./row { Row, half, lanes, shuffle, twice }
+import ./vector { Vector, half, lanes, shuffle, twice }
 
 // Given a bit for each arrangement that matches each claim, returns how many claims each
 // arrangement matches, in the catalog's order. It's quickest if most have just the bit of
@@ -64,7 +64,7 @@ pub inline fn fitting(from: Id, to: Id) -> u64 {
 // try them all, two in each vector, and a pair that then differs rules out the arrangements that
 // take it from that place. Given a bit for each pair that agreed, a table has one for each
 // arrangement that's left.
-type Trial { sources: Row, by_first_half: [u64; 256], by_second_half: [u64; 256] }
+type Trial { sources: Vector, by_first_half: [u64; 256], by_second_half: [u64; 256] }
 
 const pair_count = id_size / 2
 

@@ -4,7 +4,7 @@ import io
 import parallel
 import system { Disk }
 import ./block { block_bytes }
-import ./row { lanes }
+import ./vector { lanes }
 
 pub const byte_order_mark = "\u{feff}"
 

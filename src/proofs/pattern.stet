@@ -123,11 +123,11 @@ spec fn is_punctuated_at(line: [u8], symbols: [Symbol], at: Int) -> Bool {
   if symbols.get(at) is some(:literal(byte)) { line.get(at) == byte } else { true }
 }
 
-spec fn is_zero(row: Row) -> Bool {
-  every k in 0..lanes { row[k] == 0 }
+spec fn is_zero(vector: Vector) -> Bool {
+  every k in 0..lanes { vector[k] == 0 }
 }
 
-proof fn digits_decide(line: [u8], symbols: [Symbol], digits: Row) {
+proof fn digits_decide(line: [u8], symbols: [Symbol], digits: Vector) {
   require line.size == symbols.size, digits_before(symbols, symbols.size) == digit_count
   require every k in 0..lanes { digits[k] == digit_in(line, symbols, k) }
   claim every at, symbol in symbols {
