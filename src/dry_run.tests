@@ -7,7 +7,7 @@ import ./job { Job }
 import ./matches
 import ./pattern { Pattern }
 import ./plain { Printed }
-import ./reconciliation { Reconciliation }
+import ./reconciliation { Reconciliation, WrongGuess }
 import ./report { Sheet }
 import ./source { Source }
 
@@ -24,7 +24,7 @@ pub fn job_of(claims: Printed, payments: Printed, piece_size: Size, named: Size?
 }
 
 // `pairs` has the rows of the cross-reference, without its header.
-pub data DryRun { outcome: Reconciliation, pairs: List<u8> }
+pub data DryRun { reconciliation: Reconciliation, pairs: List<u8> }
 
 pub fn DryRun.new(
   claims: [u8],
@@ -34,25 +34,25 @@ pub fn DryRun.new(
 ) -> DryRun {
   job = job_of(Printed { pattern, bytes: claims }, Printed { pattern, bytes: payments }, piece_size)
   var pairs = List<u8>()
-  outcome = job.reconcile(
+  reconciliation = job.reconcile(
     none,
     (edit rows) => pairs.extend(rows.flatten()),
-  ) catch reconciliation.WrongGuess(wrong) {
+  ) catch WrongGuess(wrong) {
     job.reconcile(wrong.winner, (edit rows) => pairs.extend(rows.flatten()))
   }
 
-  DryRun { outcome, pairs }
+  DryRun { reconciliation, pairs }
 }
 
 pub fn DryRun.matches_csv(self) -> Text {
-  header = matches.header(@outcome.claims.format, @outcome.payments.format)
+  header = matches.header(@reconciliation.claims.format, @reconciliation.payments.format)
   concat([header, @pairs]).into_text() else panic("the cross-reference is UTF-8")
 }
 
 pub fn DryRun.sheet(self, sheet: Sheet) -> Text {
   var out = List<u8>()
-  report.write(sheet, @outcome, (edit pieces) => out.extend(pieces.flatten()))
+  report.write(sheet, @reconciliation, (edit pieces) => out.extend(pieces.flatten()))
   out.into_text() else panic("a sheet is UTF-8")
 }
 
-pub fn DryRun.summary(self) -> Text { @outcome.summary() }
+pub fn DryRun.summary(self) -> Text { @reconciliation.summary() }

@@ -5,9 +5,9 @@ import ./samples { a_dashed, b_dashed, dashed }
 fn export_of(text: [u8]) -> Export {
   piece_size = each(7, 70, 700)
   if each(true, false) {
-    DryRun(text, "", dashed, piece_size).outcome.claims
+    DryRun(text, "", dashed, piece_size).reconciliation.claims
   } else {
-    DryRun("", text, dashed, piece_size).outcome.payments
+    DryRun("", text, dashed, piece_size).reconciliation.payments
   }
 }
 

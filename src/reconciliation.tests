@@ -12,8 +12,8 @@ fn unmatched(export: Export) -> List<Size> {
 test "the best arrangement is used for every line, even one that another would match" {
   run = reconcile([a, b, c], [c, b_as_guid, a_as_guid, "?"])
   expect run.pairs == "1,{a},3,{a_as_guid}\n2,{b},2,{b_as_guid}\n".bytes
-  expect unmatched(run.outcome.claims) == [3]
-  expect unmatched(run.outcome.payments) == [1]
+  expect unmatched(run.reconciliation.claims) == [3]
+  expect unmatched(run.reconciliation.payments) == [1]
   expect run.summary() == """
     claims: 3 lines, 0 malformed, 0 duplicates
     payments: 4 lines, 1 malformed, 0 duplicates
@@ -41,10 +41,10 @@ test "a tie pairs nothing, and duplicates don't break it" {
 test "if nothing matches, everything is left over" {
   run = reconcile([a, b], [c])
   expect run.pairs == []
-  expect unmatched(run.outcome.claims) == [1, 2]
-  expect unmatched(run.outcome.payments) == [1]
+  expect unmatched(run.reconciliation.claims) == [1, 2]
+  expect unmatched(run.reconciliation.payments) == [1]
   expect run.summary().ends_with(
     "arrangement: none, because none matches any claim\nleft over: 2 claims and 1 payment\n"
   )
-  expect reconcile([], []).outcome.verdict == :no_matches
+  expect reconcile([], []).reconciliation.verdict == :no_matches
 }

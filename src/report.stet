@@ -24,8 +24,8 @@ pub table Sheet      | file_name: Str           | header: Str                 | 
 const blocks_per_round = 64
 
 // If a tie stands or the named arrangement is beaten, the sheets that depend on one are left out.
-pub fn sheets_of(outcome: Reconciliation) -> List<Sheet> {
-  if outcome.verdict.is_unresolved() {
+pub fn sheets_of(reconciliation: Reconciliation) -> List<Sheet> {
+  if reconciliation.verdict.is_unresolved() {
     [:arrangements, :malformed, :duplicates]
   } else {
     Sheet.all.list()
@@ -33,29 +33,31 @@ pub fn sheets_of(outcome: Reconciliation) -> List<Sheet> {
 }
 
 // Passes a sheet's rows to `send`, a batch at a time.
-pub fn write<E>(sheet: Sheet, outcome: Reconciliation, send: fn(edit Pieces) fails E) {
-  write_text(header_of(sheet, outcome), send)
+pub fn write<E>(sheet: Sheet, reconciliation: Reconciliation, send: fn(edit Pieces) fails E) {
+  write_text(header_of(sheet, reconciliation), send)
   match sheet {
-    :arrangements => write_scores(outcome.scores, send)
-    :unmatched_claims => write_unmatched(outcome.claims, send)
-    :unmatched_payments => write_unmatched(outcome.payments, send)
-    :malformed => each_export(outcome, (export, blanks) => write_malformed(export, blanks, send))
-    :duplicates => each_export(outcome, (export, blanks) => write_duplicates(export, blanks, send))
+    :arrangements => write_scores(reconciliation.scores, send)
+    :unmatched_claims => write_unmatched(reconciliation.claims, send)
+    :unmatched_payments => write_unmatched(reconciliation.payments, send)
+    :malformed =>
+      each_export(reconciliation, (export, blanks) => write_malformed(export, blanks, send))
+    :duplicates =>
+      each_export(reconciliation, (export, blanks) => write_duplicates(export, blanks, send))
   }
 }
 
-fn header_of(sheet: Sheet, outcome: Reconciliation) -> List<u8> {
+fn header_of(sheet: Sheet, reconciliation: Reconciliation) -> List<u8> {
   var row = copy sheet.header.bytes
-  if sheet.lists.has(:claims) { row.extend(outcome.claims.format.headings()) }
-  if sheet.lists.has(:payments) { row.extend(outcome.payments.format.headings()) }
+  if sheet.lists.has(:claims) { row.extend(reconciliation.claims.format.headings()) }
+  if sheet.lists.has(:payments) { row.extend(reconciliation.payments.format.headings()) }
   row.push('\n')
   row
 }
 
 // In a sheet that lists both exports, a row has blanks in the other export's kept columns.
-fn each_export<E>(outcome: Reconciliation, visit: fn(Export, [u8]) fails E) {
-  visit(outcome.claims, outcome.payments.format.empty_cells())
-  visit(outcome.payments, outcome.claims.format.empty_cells())
+fn each_export<E>(reconciliation: Reconciliation, visit: fn(Export, [u8]) fails E) {
+  visit(reconciliation.claims, reconciliation.payments.format.empty_cells())
+  visit(reconciliation.payments, reconciliation.claims.format.empty_cells())
 }
 
 pub fn write_text<E>(text: [u8], send: fn(edit Pieces) fails E) {

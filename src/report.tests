@@ -9,7 +9,7 @@ fn reconcile(claims: [u8], payments: [u8], pattern: Str = bare) -> DryRun {
 
 test "each sheet lists its lines by number, as they were printed" {
   run = reconcile("{b}\noops\n{a}\n{b}\n", "{a_backward}\n{c}\n\n{a_backward.lower_ascii()}\n")
-  expect sheets_of(run.outcome) == Sheet.all.list()
+  expect sheets_of(run.reconciliation) == Sheet.all.list()
   expect run.matches_csv() == "claim_line,claim_id,payment_line,payment_id\n3,{a},1,{a_backward}\n"
   expect run.sheet(:unmatched_claims) == "line,id\n1,{b}\n"
   expect run.sheet(:unmatched_payments) == "line,id\n2,{c}\n"
@@ -24,7 +24,7 @@ test "each sheet lists its lines by number, as they were printed" {
 
 test "a tie has no cross-reference and no leftovers" {
   run = reconcile("{a}\n{b}\n", "{a_backward}\n{b}\n")
-  expect sheets_of(run.outcome) == [:arrangements, :malformed, :duplicates]
+  expect sheets_of(run.reconciliation) == [:arrangements, :malformed, :duplicates]
   expect run.pairs == []
 }
 
@@ -46,7 +46,9 @@ test "any bytes at all give one row of three cells for each malformed line" (byt
   run = reconcile(bytes, concat([bytes, "\n{a}"]))
   rows = csv.rows(run.sheet(:malformed), ',')
   expect rows.size
-    == 1 + run.outcome.claims.malformed_count() + run.outcome.payments.malformed_count()
+    == 1
+      + run.reconciliation.claims.malformed_count()
+      + run.reconciliation.payments.malformed_count()
   expect rows.all(row => row.size == 3)
 }
 
@@ -89,11 +91,11 @@ test "unless there's a tie, every line is listed exactly once" (
   payments: List<Sample?>,
 ) {
   run = reconcile(export_text(claims), export_text(payments))
-  if run.outcome.verdict is :tie(_, none) { return }
+  if run.reconciliation.verdict is :tie(_, none) { return }
 
   pairs = csv.rows(run.matches_csv(), ',')[1..]
   var listed = pairs.map(row => "claims {row[0]}") + pairs.map(row => "payments {row[2]}")
-  for sheet in sheets_of(run.outcome) {
+  for sheet in sheets_of(run.reconciliation) {
     rows = csv.rows(run.sheet(sheet), ',')
     for row in rows[1..] { listed.append(lines_listed(sheet, row)) }
   }
