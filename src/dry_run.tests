@@ -38,7 +38,7 @@ pub fn DryRun.new(
     none,
     (edit rows) => pairs.extend(rows.flatten()),
   ) catch WrongGuess(wrong) {
-    job.reconcile(wrong.winner, (edit rows) => pairs.extend(rows.flatten()))
+    job.reconcile(wrong.right, (edit rows) => pairs.extend(rows.flatten()))
   }
 
   DryRun { reconciliation, pairs }

@@ -40,13 +40,13 @@ pub fn Job.new(take claims: Input, payments: Input, named: Size?) -> Job {
 pub data ClaimsChanged {}
 
 // What the command tells its user.
-pub data Outcome { summary: Text, is_chosen: Bool }
+pub data Outcome { summary: Text, has_pairs: Bool }
 
 pub fn Job.save_report(self, folder: Path) -> Outcome {
   guess = @guess()
   target = Target(folder)
   @attempt(target, guess) catch WrongGuess(wrong) {
-    @attempt(target, wrong.winner) catch WrongGuess(_) { fail ClaimsChanged {} }
+    @attempt(target, wrong.right) catch WrongGuess(_) { fail ClaimsChanged {} }
   }
 }
 
@@ -61,7 +61,8 @@ fn Job.guess(self) -> Size? {
     pair_up(block.ids, @payments.index, unchanged_at).scores
   })
 
-  decide(List.filled_by(catalog.size, at => parts.sum(scores => scores[at])), @named).winner()
+  decide(List.filled_by(catalog.size, at => parts.sum(scores => scores[at])), @named)
+    .arrangement_used()
 }
 
 // Fails with WrongGuess, and saves nothing, if the full counts don't choose `guess`.
@@ -89,7 +90,7 @@ fn Job.write_files(self, guess: Size?) -> Outcome {
 
   summary = reconciliation.summary()
   mail.add_file("summary.txt", send => report.write_text(summary, send))
-  Outcome { summary, is_chosen: reconciliation.verdict.winner() is not none }
+  Outcome { summary, has_pairs: reconciliation.verdict.arrangement_used() is not none }
 }
 
 // Reads all of the claims, and writes their cross-reference if the report is to have one.
@@ -122,7 +123,7 @@ pub fn Job.reconcile<E>(self, guess: Size?, send: fn(edit Pieces) fails E) -> Re
   // Whatever the user names, claims are only paired under an arrangement that nothing beats, and
   // under one that another equals only if it's the named one.
   claim if succeeds and result.cross_reference.matches.size > 0 {
-    result.verdict.winner() is some(used)
+    result.verdict.arrangement_used() is some(used)
       and used < result.scores.size
       and result.cross_reference.agrees_under(used)
       and every other, score in result.scores {

@@ -307,7 +307,7 @@ pub fn Ledger.close(
   proved require every number: Int { @times_owed(number) == 0 }
   claim if succeeds { result.cross_reference == old @cross_reference }
   claim if succeeds { result.verdict == decide(result.scores, named) }
-  claim if succeeds { result.verdict.winner() == old @arrangement_at }
+  claim if succeeds { result.verdict.arrangement_used() == old @arrangement_at }
 
   index = payments.index
   originals = parallel.map(@memos, memo => @originals_in(memo, index)).flatten()

@@ -42,8 +42,8 @@ Options is cli.Cli {
   payments_keep as "--payments-keep NAME"
 }
 
-const exit_chosen: u8 = 0
-const exit_not_chosen: u8 = 1
+const exit_paired: u8 = 0
+const exit_nothing_paired: u8 = 1
 const exit_bad_input: u8 = 2
 const exit_not_written: u8 = 3
 
@@ -125,7 +125,7 @@ fn run(options: Options) -> u8 {
     fail Failure { exit_code: exit_not_written, message: "can't print the summary: {e}" }
   }
 
-  if outcome.is_chosen { exit_chosen } else { exit_not_chosen }
+  if outcome.has_pairs { exit_paired } else { exit_nothing_paired }
 }
 
 fn main() -> u8 {

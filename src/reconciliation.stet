@@ -12,10 +12,10 @@ pub type Reconciliation {
   pub readonly cross_reference: ProofOnly<CrossReference>,
 }
   // Every pair agrees in all sixteen bytes under one arrangement, which is the verdict's.
-  claim if @verdict.winner() is some(winner) { @cross_reference.agrees_under(winner) }
+  claim if @verdict.arrangement_used() is some(used) { @cross_reference.agrees_under(used) }
 
   // Every identifier that agrees with a payment under that arrangement is paired.
-  claim if @verdict.winner() is some(winner) { @cross_reference.misses_nothing_under(winner) }
+  claim if @verdict.arrangement_used() is some(used) { @cross_reference.misses_nothing_under(used) }
 
   claim @scores.size == catalog.size
     and every at, score in @scores { score == @cross_reference.score(@claims, at) }
@@ -35,7 +35,8 @@ pub type Reconciliation {
   // The pairs and the leftover claims add up to the distinct claims.
   claim @cross_reference.matches.size + @claims.leftover_lines() == @claims.distinct_lines()
 
-pub data WrongGuess { winner: Size? }
+// The full counts call for pairs under `right`, or for no pairs if that's none.
+pub data WrongGuess { right: Size? }
 
 // `guess` is the arrangement that the claims were paired under, or none if nothing was paired.
 pub fn Reconciliation.new(
@@ -70,7 +71,8 @@ pub fn Reconciliation.new(
 
   proof counts_add_up(claims, cross_reference.claim_numbers())
   verdict = decide(scores, named)
-  if verdict.winner() != guess { fail WrongGuess { winner: verdict.winner() } }
+  right = verdict.arrangement_used()
+  if right != guess { fail WrongGuess { right } }
   Reconciliation { claims, payments, scores, verdict, cross_reference }
 }
 
@@ -85,8 +87,8 @@ pub fn Reconciliation.summary(self) -> Text {
     }
     :tie(leaders, settled_on) => {
       reason = "because these {leaders.size} tie with {@scores[leaders[0]].with_noun("claim")} each"
-      if settled_on is some(winner) {
-        lines.push("arrangement: {catalog[winner].name}")
+      if settled_on is some(named) {
+        lines.push("arrangement: {catalog[named].name}")
         lines.push("settled as named, {reason}")
       } else {
         lines.push("arrangement: none, {reason}")
@@ -97,9 +99,9 @@ pub fn Reconciliation.summary(self) -> Text {
     :no_matches => lines.push("arrangement: none, because none matches any claim")
   }
 
-  if @verdict.winner() is some(winner) {
+  if @verdict.arrangement_used() is some(used) {
     next_best = @scores.sorted()[@scores.size - 2]
-    lines.push("matched: {@scores[winner].with_noun("claim")}")
+    lines.push("matched: {@scores[used].with_noun("claim")}")
     lines.push("next best arrangement: {next_best.with_noun("claim")}")
   }
 

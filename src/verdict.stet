@@ -7,8 +7,8 @@ pub type Verdict =
   | tie(leaders: List<Size>, settled_on: Size?)
   | no_matches
 
-// The arrangement that the claims are to be paired under.
-pub fn Verdict.winner(self) -> Size? {
+// The claims are paired under this one. There's none if the winner beat the named arrangement.
+pub fn Verdict.arrangement_used(self) -> Size? {
   match self {
     :chosen(winner) => winner
     :tie(_, settled_on) => settled_on
