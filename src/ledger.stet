@@ -23,9 +23,9 @@ import ./verdict { decide }
 pub type Ledger {
   pub readonly arrangement_at: Size?,  // Nothing is paired without one.
   line_count: Size = 0,
-  paired: Marks,
-  claimed_again: Marks,  // This has line numbers, as `Memo.partners` does, and not positions.
-  scores: List<Size>,    // Until the end, these count duplicates too.
+  paired: Marks,                 // This has the positions of the payments that are taken.
+  numbers_claimed_again: Marks,  // This has payments' numbers, as `Memo.partners` does.
+  scores: List<Size>,            // Until the end, these count duplicates too.
   memos: List<Memo> = [],
   pub readonly cross_reference: ProofOnly<CrossReference>,
 }
@@ -54,8 +54,8 @@ pub type Comparison {
   claim is_in_order(@pairs)
   claim are_scores_of(@scores, @claims.ids, @payment_lines)
 
-// What's remembered of a block. For each of its identifiers, `partners` has its payment's line
-// number, or else 0, in as few bytes as the index uses.
+// What's remembered of a block. For each of its identifiers, `partners` has its payment's number,
+// or else 0, in as few bytes as the index uses.
 pub type Memo { remainder: Remainder, partners: List<u8> }
 
 // A number is read and written as eight bytes, so `partners` has that many to spare.
@@ -65,7 +65,7 @@ pub fn Ledger.new(payments: Index, arrangement_at: Size?) -> Ledger {
   Ledger {
     arrangement_at,
     paired: Marks.below(payments.ids.size),
-    claimed_again: Marks.below(payments.ids.size + 1),
+    numbers_claimed_again: Marks.below(payments.ids.size + 1),
     scores: List.filled(catalog.size, 0),
     cross_reference: proof_only(
       CrossReference { claim_ids: [], payment_lines: payments.lines, matches: [] }
@@ -156,7 +156,7 @@ fn Ledger.enter(edit self, edit comparison: Comparison) {
     @scores[at] += score
   }
 
-  drop_taken(edit comparison.pairs, edit @paired, edit @claimed_again)
+  drop_taken(edit comparison.pairs, edit @paired, edit @numbers_claimed_again)
   @cross_reference = proof_only(
     CrossReference {
       claim_ids: @cross_reference.claim_ids + comparison.claims.ids,
@@ -200,7 +200,7 @@ proof fn taken_payment_has_same_claim(whole: CrossReference, at: Size, claimed: 
   only_one_agrees(catalog[at], pair.claimed, claimed, line.id)
 }
 
-fn drop_taken(edit pairs: List<Pair>, edit paired: Marks, edit claimed_again: Marks) {
+fn drop_taken(edit pairs: List<Pair>, edit paired: Marks, edit numbers_claimed_again: Marks) {
   proved require is_in_order(pairs)
   claim is_in_order(pairs)
   claim every pair in pairs { (old pairs).has(pair) }
@@ -237,7 +237,7 @@ fn drop_taken(edit pairs: List<Pair>, edit paired: Marks, edit claimed_again: Ma
     if pairs.get(i + lookahead) is some(later) { paired.prefetch(later.payment_at) }
     pair = pairs[i]
     if paired.has(pair.payment_at) {
-      claimed_again.add(pair.payment_at + 1)
+      numbers_claimed_again.add(pair.payment_at + 1)
     } else {
       paired.add(pair.payment_at)
       pairs[kept] = pair
@@ -372,7 +372,9 @@ fn Ledger.originals_in(self, memo: Memo, payments: Index) -> List<Original> {
   var repeated = List<Pair>()
   for claim_at in 0..(partners.size - spare_bytes) / width {
     partner = Int(partners.load_le64(claim_at * width) & mask)
-    if @claimed_again.has(partner) { repeated.push(Pair { claim_at, payment_at: partner - 1 }) }
+    if @numbers_claimed_again.has(partner) {
+      repeated.push(Pair { claim_at, payment_at: partner - 1 })
+    }
   }
 
   repeated.map(pair => Original {

@@ -1,35 +1,33 @@
-// A set of payments' positions, with a bit for each.
+// A set of whole numbers below some limit, with a bit for each.
 import masks
 
 pub type Marks { words: List<u64> }
 
-pub spec fn Marks.holds(self, position: Int) -> Bool {
-  0 <= position < 64 * @words.size and has_bit(@words[position / 64], position % 64)
+pub spec fn Marks.holds(self, value: Int) -> Bool {
+  0 <= value < 64 * @words.size and has_bit(@words[value / 64], value % 64)
 }
 
 pub fn Marks.below(limit: Size) -> Marks {
-  claim every position: Int { not result.holds(position) }
+  claim every value: Int { not result.holds(value) }
 
   Marks { words: List.filled(limit.ceil_div(64), u64(0)) }
 }
 
-pub inline fn Marks.has(self, position: Size) -> Bool {
-  claim result == @holds(position)
+pub inline fn Marks.has(self, value: Size) -> Bool {
+  claim result == @holds(value)
 
-  ((@words[position / 64] >> (position % 64)) & 1) == 1
+  ((@words[value / 64] >> (value % 64)) & 1) == 1
 }
 
-pub inline fn Marks.add(edit self, position: Size) {
-  claim every other: Int {
-    @holds(other) == (other == position or (old self).holds(other))
-  }
+pub inline fn Marks.add(edit self, value: Size) {
+  claim every other: Int { @holds(other) == (other == value or (old self).holds(other)) }
 
-  @words[position / 64] |= u64(1) << (position % 64)
+  @words[value / 64] |= u64(1) << (value % 64)
 }
 
-pub inline fn Marks.prefetch(self, position: Size) { @words.prefetch(position / 64) }
+pub inline fn Marks.prefetch(self, value: Size) { @words.prefetch(value / 64) }
 
-// Returns the positions in `start..end` that aren't in the set.
+// Returns the values in `start..end` that aren't in the set.
 pub fn Marks.missing(self, start: Size, end: Size) -> List<Size> {
   proved require start <= end
   claim every at: Size {
@@ -50,8 +48,8 @@ pub fn Marks.missing(self, start: Size, end: Size) -> List<Size> {
         found.count_of(at) == Int(start <= at < end and is_passed and not @holds(at))
       }
 
-      position = 64 * word + masks.first_set_bit(bits)
-      if start <= position < end { found.push(position) }
+      value = 64 * word + masks.first_set_bit(bits)
+      if start <= value < end { found.push(value) }
       bits = masks.clear_first_set_bit(bits)
     }
   }
@@ -61,9 +59,9 @@ pub fn Marks.missing(self, start: Size, end: Size) -> List<Size> {
 
 test "agrees with a plain list" (added: List<u8>, start: u8, count: u8) {
   var marks = Marks.below(512)
-  for position in added { marks.add(position) }
+  for value in added { marks.add(value) }
   asked = List.filled_by(count, i => start + i)
-  absent = asked.filter(position => not added.any(each => each == position))
+  absent = asked.filter(value => not added.any(each => each == value))
   expect marks.missing(start, Int(start) + count) == absent
-  expect asked.filter(position => not marks.has(position)) == absent
+  expect asked.filter(value => not marks.has(value)) == absent
 }
