@@ -10,6 +10,7 @@ import ./samples { Sample, as_csv, bare, dashed, one_family, plain_report, print
 
 with Fs, Disk, FileInfo, FileControl = FakeDisk.new(), Process = FakeProcess.new()
 
+// The plain report is the one that plain.tests gives.
 fn expect_plain_report(claims: Printed, payments: Printed, piece_size: Size, named: Size? = none) {
   _ = job_of(claims, payments, piece_size, named).save_report("out")
   saved = Map.of(io.list_names("out"), name => (name, decode_file_name(io.read("out/{name}"))))
@@ -33,7 +34,7 @@ test "the whole report is the plain version's" (
 }
 
 // Most names would change nothing, so this draws from the best few.
-test "so is that of a run that names an arrangement, which changes no more than it may" (
+test "naming an arrangement gives the plain report, and changes no more of it than it may" (
   claimed: List<Sample>,
   paid: List<Sample>,
   seed: u32,
@@ -59,7 +60,7 @@ test "so is that of a run that names an arrangement, which changes no more than 
     == if is_beaten { 4 } else if is_in_tie { 7 } else { unnamed.size }
 }
 
-test "so is that of each way to settle a tie of serial numbers, with repeats and damage" {
+test "each way to settle a tie of repeated and damaged serial numbers gives the plain report" {
   ids = List.filled_by(40, n => {
     var id = [u8(0); 16]
     id[15] = u8(n + 1)
@@ -69,13 +70,13 @@ test "so is that of each way to settle a tie of serial numbers, with repeats and
   expect_plain_report(print(ids[..35], 1), print(ids[5..], 2), 100, each(0..catalog.size))
 }
 
-test "so is that of exports that mostly match" (seed: u32, choice: u8) {
+test "exports that mostly match give the plain report" (seed: u32, choice: u8) {
   ids = random_ids(60)
   paid = ids[10..].reversed().map(id => catalog[Int(choice) % catalog.size].apply(id))
   expect_plain_report(print(ids[..50], seed), print(paid, u64(seed) + 1), 100)
 }
 
-test "so is that of one CSV export or two, wherever their pieces end" (
+test "one CSV export or two give the plain report, wherever their pieces end" (
   claimed: List<Sample>,
   paid: List<Sample>,
   seed: u32,
@@ -89,19 +90,19 @@ test "so is that of one CSV export or two, wherever their pieces end" (
   expect_plain_report(claims, payments, Int(piece_size) + 20, named % 4)
 }
 
-test "so is that of CSV exports that mostly match" (seed: u32, choice: u8) {
+test "CSV exports that mostly match give the plain report" (seed: u32, choice: u8) {
   ids = random_ids(60)
   paid = ids[10..].reversed().map(id => catalog[Int(choice) % catalog.size].apply(id))
   claims = as_csv(print(ids[..50], seed), u64(seed) + 1)
   expect_plain_report(claims, as_csv(print(paid, u64(seed) + 2), u64(seed) + 3), 100)
 }
 
-test "so is that of long blocks, with a family that overflows its buckets" {
+test "long blocks, with a family that overflows its buckets, give the plain report" {
   ids = random_ids(200) + one_family(200)
   expect_plain_report(print(ids[..380], 1), print(ids[20..].reversed(), 2), block_bytes)
 }
 
-test "so is that of exports with far more lines than their size suggests" {
+test "exports with far more lines than their size suggests give the plain report" {
   ids = random_ids(3)
   var spaced = tidy(ids)
   spaced.bytes = concat([spaced.bytes[..66], "\n".repeat(32_765), spaced.bytes[33..]])
@@ -111,7 +112,7 @@ test "so is that of exports with far more lines than their size suggests" {
 const example_claims: [u8] = embed "../example/claims.txt"
 const example_payments: [u8] = embed "../example/payments.txt"
 
-test "so is the example's" {
+test "the example's exports give the plain report" {
   claims = Printed { pattern: dashed.bytes, bytes: example_claims }
   expect_plain_report(claims, Printed { pattern: bare.bytes, bytes: example_payments }, block_bytes)
 }
@@ -129,35 +130,31 @@ test "a misleading sample changes nothing, whether it hides a winner, a tie or e
   expect_plain_report(tidy(many), payments, line_size)
 }
 
-test "the full counts decide whether a name settles a tie, whatever the sample has" {
+test "the full counts decide if a name settles a tie or is beaten, whatever the sample has" {
   // The sample has the first two of these. Each case gives the arrangement that each is paid under.
   claimed = [many[0], many[4], many[1], many[2], many[3]]
-  (paid_under, outcome) = each(
-    ([0, 1, 0, 1, 2], "these 2 tie with 2 claims each"),
-    ([0, 0, 1, 1, 2], "these 2 tie with 2 claims each"),
-    ([0, 1, 2, 2, 0], "these 2 tie with 2 claims each"),
+  (paid_under, is_tie) = each(
+    ([0, 1, 0, 1, 2], true),
+    ([0, 0, 1, 1, 2], true),
+    ([0, 1, 2, 2, 0], true),
+    // The first arrangement wins outright, where the sample has a tie, a loser or it.
+    ([0, 1, 0, 2, 3], false),
+    ([1, 1, 0, 0, 0], false),
+    ([0, 0, 1, 2, 3], false),
   )
 
   named = each(0..3)
-  payments = tidy(List.filled_by(claimed.size, i => catalog[paid_under[i]].apply(claimed[i])))
-  expect plain_report(tidy(many), payments, named)["summary.txt"].contains(outcome)
-  expect_plain_report(tidy(many), payments, line_size, named)
-}
-
-test "the full counts decide whether a name is beaten, whatever the sample has" {
-  // As above. The first arrangement wins outright, where the sample has a tie, a loser or it.
-  claimed = [many[0], many[4], many[1], many[2], many[3]]
-  paid_under = each([0, 1, 0, 2, 3], [1, 1, 0, 0, 0], [0, 0, 1, 2, 3])
-  named = each(0..3)
-  payments = tidy(List.filled_by(claimed.size, i => catalog[paid_under[i]].apply(claimed[i])))
-  outcome = if named == 0 {
-    "arrangement: unchanged\nmatched: "
+  best = "{paid_under.count(at => at == 0)} claims"
+  verdict = if is_tie {
+    "these 2 tie with {best} each"
+  } else if named == 0 {
+    "arrangement: unchanged\nmatched: {best}"
   } else {
-    "\nbest: unchanged, with "
+    "\nbest: unchanged, with {best}"
   }
 
-  expect plain_report(tidy(many), payments, named)["summary.txt"]
-    .contains(outcome + "{paid_under.count(at => at == 0)} claims")
+  payments = tidy(List.filled_by(claimed.size, i => catalog[paid_under[i]].apply(claimed[i])))
+  expect plain_report(tidy(many), payments, named)["summary.txt"].contains(verdict)
   expect_plain_report(tidy(many), payments, line_size, named)
 }
 
@@ -172,7 +169,7 @@ test "a tie is saved on a disk that has no room for the guess's cross-reference"
   expect job.save_report("out").summary.contains("these 2 tie with 400 claims each")
 }
 
-test "so is the report of a name that wins the sample, and is then beaten" {
+test "a beaten name's report is saved on a disk that has no room for the guess's cross-reference" {
   ids = random_ids(800)
   paid = List.filled_by(ids.size, i => catalog[i % 2].apply(ids[i]))
   job = job_of(tidy(ids), tidy(paid[1..]), line_size, 0)
