@@ -5,6 +5,6 @@ test "no arrangement changes an identifier's hash" (id: Id) {
   expect hashes == family_hashes([id]).repeat(catalog.size)
 }
 
-test "nor do its neighbors" (ids: List<Id>) {
+test "an identifier's neighbors don't change its hash" (ids: List<Id>) {
   expect family_hashes(ids) == ids.flat_map(id => family_hashes([id]))
 }

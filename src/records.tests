@@ -67,7 +67,10 @@ test "every short text is read as the plain version reads it" {
   }
 }
 
-test "so is any longer one, wherever its pieces end" (choices: List<u8>, piece_size: u8) {
+test "any text is read as the plain version reads it, wherever its pieces end" (
+  choices: List<u8>,
+  piece_size: u8,
+) {
   parts: List<Text> = ["a", "é".repeat(20), ",", ",\"", "\",", "\"\"", "\"\n", "\r", "\n"]
   text = choices.map(choice => parts[Int(choice) % parts.size]).join("")
   expect_plain_records(text, Int(piece_size) + 1)

@@ -17,7 +17,7 @@ test "the scores are the plain version's" (claim_samples: List<Sample>, paid: Li
   expect scores_of(claims.ids, payments) == plain_scores(claims.ids, set_of(payments).ids)
 }
 
-test "so are those of a family that overflows its buckets" {
+test "a family that overflows its buckets gets the plain version's scores" {
   family = one_family(300)
   distinct = set_of(family)
   expect scores_of(distinct.ids, family) == plain_scores(distinct.ids, distinct.ids)
