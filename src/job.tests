@@ -5,7 +5,7 @@ import unix { FakeProcess, FileControl, FileInfo, Process }
 import ./block { block_bytes }
 import ./dry_run { job_of }
 import ./id { Id }
-import ./plain { Printed }
+import ./plain { Columns, Printed }
 import ./samples { Sample, as_csv, bare, dashed, one_family, plain_report, print, random_ids }
 
 with Fs, Disk, FileInfo, FileControl = FakeDisk.new(), Process = FakeProcess.new()
@@ -115,6 +115,19 @@ const example_payments: [u8] = embed "../example/payments.txt"
 test "the example's exports give the plain report" {
   claims = Printed { pattern: dashed.bytes, bytes: example_claims }
   expect_plain_report(claims, Printed { pattern: bare.bytes, bytes: example_payments }, block_bytes)
+}
+
+const example_claims_csv: [u8] = embed "../example/claims.csv"
+const example_payments_csv: [u8] = embed "../example/payments.csv"
+
+test "the CSV example's exports give the plain report" {
+  claim_columns = Columns { id: "claim_id", kept: ["billed", "provider"] }
+  payment_columns = Columns { id: "reference", kept: ["paid"] }
+  expect_plain_report(
+    Printed { pattern: dashed.bytes, bytes: example_claims_csv, columns: claim_columns },
+    Printed { pattern: bare.bytes, bytes: example_payments_csv, columns: payment_columns },
+    block_bytes,
+  )
 }
 
 // With a piece for each line, the sample has the first claim and not the next two.
