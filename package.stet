@@ -6,4 +6,5 @@ limits src/main.stet
   may edit $--out
   only src/permissions, src/saving, src/stage, src/writer may use files except files.read
   only src/permissions, src/saving, src/source, src/stage, src/writer may use files.read
-  only src/saving may use src/permissions.stet, src/stage.stet, src/writer.stet
+  only src/saving may use src/permissions.stet, src/writer.stet
+  only src/saving, src/writer may use src/stage.stet

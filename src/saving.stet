@@ -8,7 +8,7 @@ import system
 import tasks
 import ./mail
 import ./permissions { Original }
-import ./stage
+import ./stage { Stage }
 import ./writer
 
 const tree_options = system.TreeOptions { max_total_bytes: Size.largest(), mode: 0o666 }
@@ -71,9 +71,9 @@ fn write_folder(target: Target) {
 // An empty folder that's made meanwhile isn't replaced, since its permissions would be lost.
 fn create_folder(folder: Path) {
   file_trees.save_tree_with(folder, tree_options, (edit tree) => {
-    // Only the early syncs need these, and the save is as durable without them.
-    places = stage.empty_trees(folder) catch _ { [] }
-    writer.write_files(edit tree, places)
+    // Only the early syncs need this, and the save is as durable without them.
+    stage = Stage.find(folder) catch _ { Stage.not_found(folder) }
+    writer.write_files(edit tree, stage)
   })
 }
 
@@ -81,10 +81,10 @@ fn replace_folder(folder: Path, original: Original) {
   // The library's own syncs would come after `prepare_to_replace`.
   options = system.TreeOptions { ..tree_options, allow_empty_target: true, durable: false }
   file_trees.save_tree_with(folder, options, (edit tree) => {
-    places = stage.empty_trees(folder) catch e { fail e.error() }
-    keep_permissions(original, places)
-    writer.write_files(edit tree, places)
-    prepare_to_replace(folder, original)
+    stage = Stage.find(folder) catch e { fail e.error() }
+    keep_permissions(original, stage)
+    writer.write_files(edit tree, stage)
+    prepare_to_replace(folder, original, stage)
   })
 
   sync_name(folder) catch e { fail e.error() }
@@ -96,9 +96,9 @@ fn sync_name(folder: Path) {
 }
 
 // The rename that follows would undo any change to the folder, so this looks for one last of all.
-fn prepare_to_replace(folder: Path, original: Original) {
+fn prepare_to_replace(folder: Path, original: Original, stage: Stage) {
   is_unchanged = {
-    stage.sync(folder)
+    stage.sync()
     original.is_still_at(folder)
   } catch e {
     fail e.error()
@@ -111,9 +111,10 @@ fn prepare_to_replace(folder: Path, original: Original) {
 
 // Gives the new folder the mode, the group and the ACLs of the empty one, since the mode alone
 // could let in other people. This comes before any file is written, so that the files inherit them.
-fn keep_permissions(original: Original, places: [io.Folder]) {
+fn keep_permissions(original: Original, stage: Stage) {
   is_kept = {
-    not places.is_empty() and places.all(place => original.copy_to(place))
+    trees = stage.open_trees()
+    not trees.is_empty() and trees.all(tree => original.copy_to(tree))
   } catch e {
     fail e.error()
   }

@@ -34,9 +34,7 @@ test "nothing is saved if an early sync fails" {
     Target("out"),
     () => add_bytes("large", List.filled(sync_step, u8(7))),
   ) fails error.Error { .. }
-
-  // Only an early sync opens a file in this way, so it was the one that failed.
-  expect Disk.open(mode: :read, access: :default) called
+  expect FileInfo.open_parent(how: :read) called
   expect io.list_names(".") == []
 }
 

@@ -1,11 +1,10 @@
 // Writes large files quickly. The writes are aligned, and the disk is set to work long before the
 // sync that ends the save.
 import file_trees { TreeWriter }
-import io
 import queue { Queue, Request, Response }
-import system { Disk }
 import tasks
 import ./mail
+import ./stage { Stage }
 
 // A file is synced each time that it has grown by this many bytes.
 pub const sync_step = 8 << 20
@@ -19,15 +18,15 @@ shared port Grown = Queue<Text> { handle }
 
 fn grown(take request: Request<Text>) -> Response<Text> { Grown.handle(request) }
 
-// Writes each file that comes in the mail. `places` are the folders that may be the tree's.
-pub fn write_files(edit tree: TreeWriter, places: [io.Folder]) {
+// Writes each file that comes in the mail.
+pub fn write_files(edit tree: TreeWriter, stage: Stage) {
   with Grown = Queue<Text>.new(1) {
     _ = tasks.all(
       () => {
         while mail.next_file() is some(name) { write_file(edit tree, name) }
         queue.close(grown)
       },
-      () => tasks.each_index(syncs_at_once, _ => sync_early(places) catch e { fail e.error() }),
+      () => tasks.each_index(syncs_at_once, _ => sync_early(stage) catch e { fail e.error() }),
     )
   }
 }
@@ -60,12 +59,8 @@ fn add_aligned<E>(edit rest: List<u8>, piece: [u8], add: fn([u8]) fails E) {
 
 // A TreeWriter can't sync, so this opens its file again. One that isn't found waits for the last
 // sync. The system reports a lost write to only one sync, so a failure here has to fail the save.
-fn sync_early(places: [io.Folder]) {
+fn sync_early(stage: Stage) {
   while queue.pop(grown) is :ok(name) {
-    for place in places {
-      if Disk.open(place.handle.below(name), :read, :default) is :ok(file) {
-        io.File.of(file, name).sync()
-      }
-    }
+    if stage.open_file(name) is some(file) { file.sync() }
   }
 }
